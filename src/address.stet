@@ -1,0 +1,95 @@
+// Addresses on the lost site, in a form in which two spellings of the same one are equal.
+import url
+
+// The scheme, a leading "www.", a default port and a final "index.html" are left out, since old
+// sites and their captures mix them freely. `path` begins with a slash. It and `query` are
+// percent-encoded in one way.
+pub data Address { host: Text, path: Text, query: Text = "" }
+
+pub Address is Shown {
+  fn text(self) -> Text {
+    if @query.is_empty() { "{@host}{@path}" } else { "{@host}{@path}?{@query}" }
+  }
+}
+
+table default_port(scheme: Str) -> Int? {
+  "http"  => 80
+  "https" => 443
+  "ftp"   => 21
+  else    => none
+}
+
+// Returns none unless `absolute` is an http, https or ftp URL.
+pub fn Address.parse(absolute: Str) -> Address? {
+  repaired = try url.repair(absolute)
+  parts = try url.parse(repaired)
+  usual_port = try default_port(try parts.normalized_scheme())
+  domain = try parts.normalized_host()
+
+  var host: Text = domain.trim_prefix("www.")
+  if parts.port is some(port) and Int(port) != usual_port { host.add(":{port}") }
+
+  whole_path = url.remove_dot_segments(if parts.path.is_empty() { "/" } else { parts.path })
+  var path = whole_path.split('/').map(name => respelled(name, plus_is_space: false)).join("/")
+  if path.ends_with("/index.html") { path = path.trim_suffix("index.html") }
+
+  query = (parts.query else "").split('&').map(pair => {
+    pair.split('=').map(half => respelled(half, plus_is_space: true)).join("=")
+  })
+
+  Address { host, path, query: query.join("&") }
+}
+
+fn respelled(part: Str, plus_is_space: Bool) -> Text {
+  legacy_text(part.percent_decode_lenient(plus_is_space)).percent_encode()
+}
+
+// Reads bytes as UTF-8 if they're valid, and otherwise as Latin-1, which most old sites used.
+pub fn legacy_text(bytes: [u8]) -> Text {
+  if bytes.utf8() is some(text) { text } else { Text.from_latin1(bytes) }
+}
+
+// The decoded names in the path. The last is empty if this is a folder.
+pub fn Address.names(self) -> List<Text> {
+  @path.trim_prefix("/").split('/').map(name => legacy_text(name.percent_decode_lenient()))
+}
+
+pub fn Address.file_name(self) -> Text {
+  legacy_text((@path.cut_last('/').1 else @path).percent_decode_lenient())
+}
+
+// In lower case and without its dot, or empty if there's none.
+pub fn Address.extension(self) -> Text {
+  name = @file_name()
+  (name.cut_last('.').1 else "").lower_ascii()
+}
+
+// Archives, programs, disk images, music and video.
+const release_extensions: List<Text> = [
+  "zip", "rar", "7z", "lha", "lzh", "lzx", "arj", "ace", "gz", "tgz", "bz2", "xz", "tar", "sit",
+  "exe", "com", "prg", "jar", "gba", "nds", "xex", "adf", "dms", "d64", "t64", "tap", "dmg", "iso",
+  "mod", "xm", "s3m", "it", "sid", "mp3", "ogg", "avi", "mpg", "mpeg", "mov", "mp4", "mkv", "wmv",
+]
+
+pub fn Address.is_release(self) -> Bool { release_extensions.has(@extension()) }
+
+// The path of the folder that this address is in, with its final slash.
+pub fn Address.folder(self) -> Text { "{@path.cut_last('/').0}/" }
+
+// A site is all that's in its front page's folder. One at the top of a host has its subdomains too.
+pub fn Address.is_on_site(self, front_page: Address) -> Bool {
+  folder = front_page.folder()
+  if @host == front_page.host { return "{@path}/".starts_with(folder) }
+  folder == "/" and @host.ends_with(".{front_page.host}")
+}
+
+// Reads a front page as a person types it, perhaps without its scheme or its final slash.
+pub fn parse_front_page(typed: Str) -> Address? {
+  address = try Address.parse(if typed.contains("://") { typed } else { "http://{typed}" })
+  name = address.file_name()
+  if name.is_empty() or name.has('.') {
+    address
+  } else {
+    Address { ..address, path: "{address.path}/" }
+  }
+}
