@@ -1,0 +1,152 @@
+// What a page says, as lines of lower-case words, and whether that marks it as a stand-in.
+import html
+import ./address { legacy_text }
+
+// `hrefs` are the links on the line, as they're written.
+pub data Line { text: Text = "", hrefs: List<Text> = [], is_heading: Bool = false }
+
+// `captions` are the words that a visitor may not see: pictures' labels and meta tags.
+pub data Prose { lines: List<Line> = [], captions: List<Text> = [] }
+
+fn starts_a_line(tag: Str) -> Bool {
+  tag is "title" | "body" | "p" | "br" | "hr" | "div" | "li" | "dt" | "dd" | "tr" | "pre" | "table"
+    | "h1" | "h2" | "h3" | "h4" | "h5" | "h6" | "center" | "address"
+}
+
+pub fn of_page(source: [u8]) -> Prose {
+  decoded = legacy_text(source)
+  var prose = Prose {}, line = Line {}, is_code = false, is_preformatted = false
+  for token in html.tokenizer(decoded) {
+    match token {
+      :start(tag) => {
+        if starts_a_line(tag.name) {
+          prose.add(replace(edit line, Line { is_heading: tag.name is "title" | "h1" | "h2" }))
+        }
+
+        is_code = tag.name is "script" | "style"
+        if tag.name == "pre" { is_preformatted = true }
+        if tag.name is "td" | "th" | "a" { line.text.add(" ") }
+        if tag.name == "a" and tag.get("href") is some(href) { line.hrefs.push(href) }
+        if (tag.get("alt") else tag.get("content")) is some(caption) {
+          prose.captions.push(caption.lower_ascii())
+        }
+      }
+      :end(name) => {
+        if starts_a_line(name) { prose.add(replace(edit line, Line {})) }
+        is_code = false
+        if name == "pre" { is_preformatted = false }
+      }
+      :text(text) if not is_code => for index, part in text.split('\n').list() {
+        if index > 0 and is_preformatted { prose.add(replace(edit line, Line {})) }
+        line.text.add(if index > 0 { " {part}" } else { part })
+      }
+      :text(_) | :comment(_) => {}
+    }
+  }
+
+  prose.add(line)
+  prose
+}
+
+pub fn of_plain_text(source: [u8]) -> Prose {
+  var prose = Prose {}
+  for line in source.lines() { prose.add(Line { text: legacy_text(line) }) }
+  prose
+}
+
+fn Prose.add(edit self, take line: Line) {
+  spaced = line.text.replace("\u{a0}", " ")
+  text = spaced.words().list().join(" ").lower_ascii()
+  if not text.is_empty() or not line.hrefs.is_empty() { @lines.push(Line { ..line, text }) }
+}
+
+pub fn Prose.word_count(self) -> Int { @lines.sum(line => line.text.words().count()) }
+
+fn Prose.says(self, phrase: Str) -> Bool { @lines.any(line => line.text.contains(phrase)) }
+
+// A group's own news may well mention an error or an expired domain. So one phrase in the body only
+// counts against a page that says little else.
+fn Prose.is_brief(self) -> Bool { @word_count() <= 60 }
+
+const parking_phrases: List<Text> = [
+  "domain is for sale",
+  "domain name is for sale",
+  "domain may be for sale",
+  "buy this domain",
+  "this domain has expired",
+  "this domain name has expired",
+  "this domain name expired",
+  "this domain is parked",
+  "page is parked",
+  "parked free",
+  "inquire about this domain",
+  "pending renewal or deletion",
+  "domain steht zum verkauf",
+  "diese domain kaufen",
+]
+
+const advert_phrases: List<Text> = ["related searches", "sponsored listings", "popular searches"]
+
+pub fn Prose.is_parked(self) -> Bool {
+  said = parking_phrases.filter(phrase => @says(phrase))
+  if said.size + advert_phrases.count(phrase => @says(phrase)) >= 2 { return true }
+  said.any(
+    phrase => @is_brief() or @lines.any(line => line.is_heading and line.text.contains(phrase))
+  )
+}
+
+const error_headings: List<Text> = [
+  "not found",
+  "page not found",
+  "file not found",
+  "object not found",
+  "document not found",
+  "the page cannot be found",
+  "the page cannot be displayed",
+  "forbidden",
+  "access forbidden",
+  "internal server",
+  "service unavailable",
+  "service temporarily unavailable",
+  "bad gateway",
+  "bandwidth limit exceeded",
+  "account suspended",
+  "seite nicht gefunden",
+]
+
+const error_phrases: List<Text> = [
+  "was not found on this server",
+  "you don't have permission to access",
+  "404 not found",
+  "error 404",
+  "page cannot be found",
+  "page could not be found",
+  "page does not exist",
+  "no input file specified",
+  "account has been suspended",
+  "bandwidth limit exceeded",
+  "too many connections",
+  "can't connect to local mysql server",
+  "fatal error:",
+  "parse error:",
+  "error establishing a database connection",
+  "could not connect to the database",
+]
+
+pub fn Prose.is_error(self) -> Bool {
+  is_brief = @is_brief()
+  if is_brief and error_phrases.any(phrase => @says(phrase)) { return true }
+  @lines.any(line => (line.is_heading or is_brief) and is_error_heading(line.text))
+}
+
+// A whole part of the heading has to be the message, as in "Moth - 404 Not Found", so that a demo
+// called "Love Not Found" keeps its page.
+fn is_error_heading(heading: Str) -> Bool {
+  heading.split_in(ascii_set("-|:!.,()[]")).any(part => {
+    words = part.words().filter(word => {
+      word is not "error" | "http" | "403" | "404" | "500" | "502" | "503" | "509"
+    })
+
+    error_headings.has(words.join(" "))
+  })
+}
