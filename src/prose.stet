@@ -66,7 +66,7 @@ fn Prose.says(self, phrase: Str) -> Bool { @lines.any(line => line.text.contains
 
 // A group's own news may well mention an error or an expired domain. So one phrase in the body only
 // counts against a page that says little else.
-fn Prose.is_brief(self) -> Bool { @word_count() <= 60 }
+pub fn Prose.is_brief(self) -> Bool { @word_count() <= 60 }
 
 const parking_phrases: List<Text> = [
   "domain is for sale",

@@ -1,0 +1,119 @@
+// Decides whether what was downloaded for an address is the real thing.
+import ./address { Address }
+import ./capture { Flaw }
+import ./document
+import ./formats { Format }
+import ./prose { Prose }
+
+pub data Download {
+  body: List<u8>,
+  content_type: Text = "",     // in lower case
+  full_size: Int? = none,      // the size that the site itself gave
+  is_truncated: Bool = false,  // the transfer broke off, or the archive says that its crawler's did
+}
+
+pub fn Download.charset(self) -> Str? {
+  (try @content_type.cut_text("charset=").1).cut(';').0.trim_chars(ascii_set("\"' "))
+}
+
+pub type Kind = page | style_sheet | text | binary(Format?)
+
+// Servers often gave the wrong content type, so the bytes count for more.
+pub fn kind_of(at: Address, download: Download) -> Kind {
+  if formats.sniff(download.body) is some(format) { return :binary(format) }
+
+  start = (download.body.strip_prefix("\u{feff}") else download.body).trim_start()
+  if page_openings.any(opening => start.starts_with_no_case_ascii(opening)) { return :page }
+  if start.first_items(1024).any(byte => byte < '\t') { return :binary(none) }
+  if at.extension() == "css" or download.content_type.starts_with("text/css") {
+    return :style_sheet
+  }
+
+  if download.content_type.contains("html") and expected(at) != :text { :page } else { :text }
+}
+
+const page_openings: List<Text> = [
+  "<!doctype html", "<html", "<head", "<body", "<title", "<h1", "<frameset",
+]
+
+// What an address's extension promises.
+type Expected = binary | text | anything
+
+fn expected(at: Address) -> Expected {
+  if at.is_release() { return :binary }
+  match at.extension() {
+    "gif" | "jpg" | "jpeg" | "png" | "bmp" | "ico" | "swf" | "wav" | "mid" | "class" => :binary
+    "css" | "js" | "txt" | "nfo" | "diz" | "md5" => :text
+    else => :anything
+  }
+}
+
+pub fn flaw_in(at: Address, download: Download) -> Flaw? {
+  // Nothing that's known to be short gets through, whatever it looks like.
+  claim if download.is_truncated { result == :cut_off }
+  claim if download.full_size is some(size) and download.body.size < size { result == :cut_off }
+
+  if download.is_truncated { return :cut_off }
+  if download.full_size is some(size) and download.body.size < size { return :cut_off }
+  content_flaw(at, download)
+}
+
+fn content_flaw(at: Address, download: Download) -> Flaw? {
+  body = download.body
+  promised = expected(at)
+  if body.is_empty() {
+    return if promised == :text and download.full_size == 0 { none } else { :cut_off }
+  }
+
+  match kind_of(at, download) {
+    :binary(format) => if format is some(known) and not known.is_whole(body) {
+      :cut_off
+    } else {
+      none
+    }
+    :page => {
+      if embeds_parking_service(at, body) { return :parked }
+      if prose_flaw(prose.of_page(body)) is some(flaw) { return flaw }
+      if promised != :anything { return :error_page }
+      if download.full_size is none and stops_abruptly(body) { :cut_off } else { none }
+    }
+    :style_sheet | :text => {
+      if promised == :binary and body.is_ascii() { return :error_page }
+      if at.extension() == "js" { none } else { prose_flaw(prose.of_plain_text(body)) }
+    }
+  }
+}
+
+fn prose_flaw(said: Prose) -> Flaw? {
+  if said.is_parked() { :parked } else if said.is_error() { :error_page } else { none }
+}
+
+const parking_services: List<Text> = [
+  "sedoparking.com", "sedo.com", "parkingcrew.net", "bodis.com", "above.com", "dan.com",
+  "hugedomains.com", "domainsponsor.com", "afternic.com", "parked.com",
+  "searchportal.information.com",
+]
+
+pub fn is_parking_service(at: Address) -> Bool {
+  parking_services.any(service => ".{at.host}".ends_with(".{service}"))
+}
+
+// Many parked pages have no words of their own, just a frame or a script from the parking service.
+fn embeds_parking_service(at: Address, page: [u8]) -> Bool {
+  document.page(copy page, "http://{at}").links().any(link => {
+    link.target is :address(target)
+      and is_parking_service(target)
+      and (link.role == :resource or prose.of_page(page).is_brief())
+  })
+}
+
+// Hand-written pages often lack their closing tags, so that alone isn't enough. The page also has
+// to stop inside a tag, or in the middle of a line of text.
+fn stops_abruptly(page: [u8]) -> Bool {
+  lower = page.lower_ascii()
+  if lower.contains("</html") or lower.contains("</body") { return false }
+
+  tail = lower.cut_last('>').1 else lower
+  is_document = lower.contains("<html") or lower.contains("<body")
+  tail.has('<') or (is_document and not tail.trim().is_empty() and not tail.ends_with("\n"))
+}

@@ -1,0 +1,38 @@
+import ./samples { at, zip }
+
+fn served_as_html(path: Str, body: Str) -> Flaw? {
+  flaw_in(at(path), Download { body: copy body.bytes, content_type: "text/html" })
+}
+
+test served_as_html {
+  "/", "<html><body>Moth</body></html>"         => none
+  "/", "<html><body>Nobody closed these tags\n" => none
+  "/", "<html><body>We won the comp"            => :cut_off
+  "/", "<p>Get it <a href=\"du"                 => :cut_off
+  "/", ""                                       => :cut_off
+  "/", "<title>404 Not Found</title>"           => :error_page
+  "/", "<h1>This domain is for sale</h1>"       => :parked
+  "/", "<frameset><frame src='http://www.sedoparking.com/moth'></frameset>" => :parked
+  "/", "<a href='http://jordan.com/'>A friend</a>" => none
+  "/dust.zip", "<html>Welcome to Moth</html>"   => :error_page
+  "/logo.gif", "No hotlinking"                  => :error_page
+  "/a.css", "<html>Welcome to Moth</html>"      => :error_page
+  "/a.css", `p { color: red }`                  => none
+  "/a.js", "alert('fatal error: no WebGL')"     => none
+  "/dust.nfo", "<<< MOTH presents <<<"          => none
+  "/dust.nfo", "File not found."                => :error_page
+}
+
+test "the size that the site gave settles whether a page is whole" {
+  body = copy "<html>Bye".bytes
+  expect flaw_in(at("/"), Download { body, full_size: 9 }) is none
+  expect flaw_in(at("/"), Download { body, full_size: 10 }) == :cut_off
+}
+
+test "half a zip is cut off, even if that's the size that was given" {
+  expect flaw_in(at("/dust.zip"), Download { body: zip(), content_type: "text/html" }) is none
+  expect flaw_in(at("/get.php"), Download { body: copy zip()[..2000], full_size: 2000 }) == :cut_off
+}
+
+expect flaw_in(at("/dust.zip"), Download { body: copy "Quota exceeded".bytes }) == :error_page
+expect Download { body: [], content_type: `text/html; charset="koi8-r"; a=b` }.charset() == "koi8-r"
