@@ -12,6 +12,10 @@ pub data Download {
   is_truncated: Bool = false,  // the transfer broke off, or the archive says that its crawler's did
 }
 
+pub fn Download.is_short(self) -> Bool {
+  @is_truncated or (@full_size is some(size) and @body.size < size)
+}
+
 pub fn Download.charset(self) -> Str? {
   (try @content_type.cut_text("charset=").1).cut(';').0.trim_chars(ascii_set("\"' "))
 }
@@ -53,9 +57,7 @@ pub fn flaw_in(at: Address, download: Download) -> Flaw? {
   claim if download.is_truncated { result == :cut_off }
   claim if download.full_size is some(size) and download.body.size < size { result == :cut_off }
 
-  if download.is_truncated { return :cut_off }
-  if download.full_size is some(size) and download.body.size < size { return :cut_off }
-  content_flaw(at, download)
+  if download.is_short() { :cut_off } else { content_flaw(at, download) }
 }
 
 fn content_flaw(at: Address, download: Download) -> Flaw? {
