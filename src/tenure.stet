@@ -1,4 +1,97 @@
-// When the domain was the group's.
+// Works out when the domain was the group's, from what its front page showed over the years.
+import unicode
+import ./choice
+import ./prose { Prose }
 
-// The group had the domain strictly between these two times. None leaves that side open.
-pub data Tenure { gained: Moment? = none, lost: Moment? = none }
+// The group had the domain strictly between `gained` and `lost`, where none leaves that side open.
+// After `last_seen`, nothing shows whose it was.
+pub data Tenure { gained: Moment? = none, lost: Moment? = none, last_seen: Moment? = none }
+
+pub type Owner = group | stranger | parked
+
+// One capture of the front page that shows whose it was.
+pub data Sighting { taken: Moment, owner: Owner }
+
+// A splash screen or a frameset has too few words for the lack of a name to mean anything.
+const min_telling_words = 20
+
+// Judges a front page that's neither parked nor an error. Any owner may show the host's name, so
+// the group's name doesn't count as a part of that.
+pub fn owner_of(front_page: Prose, group: Str, host: Str) -> Owner? {
+  said = front_page.lines.map(line => line.text) + front_page.captions
+  name = spaced_words(group)
+  if said.any(text => spaced_words(text.replace(host, " ")).contains(name)) { return :group }
+  if front_page.word_count() >= min_telling_words { :stranger } else { none }
+}
+
+const between_words = ascii_set_where(c => not c.is_letter() and not c.is_digit())
+
+fn spaced_words(text: Str) -> Text {
+  words = text.split_in(between_words).filter(word => not word.is_empty())
+  unicode.lower(" {words.join(" ")} ")
+}
+
+// Starts from the group's own front page that's closest to the target, and reaches out each way to
+// the last one that comes before any parked page. The next sighting past that ends the tenure.
+// Returns none if there's nowhere to start.
+pub fn infer(sightings: [Sighting], target: Moment) -> Tenure? {
+  claim (result is not none) == sightings.any(seen => is_credible(seen, sightings, target))
+
+  // The domain is never taken for the group's while it's parked. Once it's parked after the
+  // festival, it's gone for good, even if a later owner puts up the group's name.
+  claim if result is some(owned) {
+    every seen in sightings {
+      if seen.owner == :parked {
+        (owned.lost is some(lost) and lost <= seen.taken)
+          or (seen.taken <= target and owned.gained is some(gained) and seen.taken <= gained)
+      }
+    }
+  }
+
+  // None of the group's years are cut away without a sighting of someone else.
+  claim if result is some(owned) and owned.lost is some(lost) {
+    sightings.any(seen => seen.taken == lost and seen.owner != :group)
+  }
+
+  claim if result is some(owned) and owned.gained is some(gained) {
+    sightings.any(seen => seen.taken == gained and seen.owner != :group)
+  }
+
+  var closest: Moment? = none
+  for seen in sightings {
+    if not is_credible(seen, sightings, target) { continue }
+    if closest is some(leader) and not choice.beats(seen.taken, leader, target) { continue }
+    closest = seen.taken
+  }
+
+  anchor = try closest
+  parked_after = earliest(sightings, seen => seen.owner == :parked and seen.taken >= anchor)
+  parked_before = latest(sightings, seen => seen.owner == :parked and seen.taken < anchor)
+  last_seen = latest(sightings, seen => {
+    seen.owner == :group and not (parked_after is some(parked) and seen.taken > parked)
+  }) else panic("the anchor is such a sighting")
+
+  first_seen = earliest(sightings, seen => {
+    seen.owner == :group and not (parked_before is some(parked) and seen.taken <= parked)
+  }) else panic("the anchor is such a sighting")
+
+  Tenure {
+    gained: latest(sightings, seen => seen.owner != :group and seen.taken < first_seen),
+    lost: earliest(sightings, seen => seen.owner != :group and seen.taken >= last_seen),
+    last_seen,
+  }
+}
+
+// Whether this is the group's front page, with no parked one between the festival and it.
+fn is_credible(seen: Sighting, sightings: [Sighting], target: Moment) -> Bool {
+  seen.owner == :group
+    and not sightings.any(other => other.owner == :parked and target < other.taken <= seen.taken)
+}
+
+fn earliest(sightings: [Sighting], counts: fn(Sighting) -> Bool) -> Moment? {
+  sightings.filter(counts).min_by(seen => seen.taken.micros())?.taken
+}
+
+fn latest(sightings: [Sighting], counts: fn(Sighting) -> Bool) -> Moment? {
+  sightings.filter(counts).max_by(seen => seen.taken.micros())?.taken
+}
