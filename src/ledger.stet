@@ -1,0 +1,93 @@
+// The record of a rescue: what became of everything that a saved page links to.
+import ./address { Address }
+import ./capture { Capture }
+import ./choice { Candidate }
+import ./document { Document, Link, Target }
+
+// `url` is the original, as it was first linked to. `passed_over` has the captures that were closer
+// than the one that's used, and `links` are those in the saved file.
+pub data Entry {
+  target: Target,
+  url: Text,
+  outcome: Outcome,
+  passed_over: List<Candidate> = [],
+  links: List<Link> = [],
+}
+
+pub type Outcome = saved(SavedFile) | gap(Gap)
+
+// `size` and `sha256` describe the file as it was downloaded. A page or a style sheet keeps its
+// `document`, which can't be written until all of its links are settled.
+pub data SavedFile {
+  path: Text,
+  source: Source,
+  size: Int,
+  sha256: Text,
+  document: Document? = none,
+}
+
+pub type Source = archive(Capture)
+
+pub table Gap        | label: Str {
+  never_captured     | "The archive has no capture of it."
+  nothing_acceptable | "None of the archive's captures of it is acceptable."
+  off_site           | "It's on another site, which isn't part of this rescue."
+  broken_link        | "The link was already broken on the original site."
+}
+
+// An address whose chosen capture sends visitors on to the entry at position `to`.
+pub data Redirect { from: Address, capture: Capture, to: Size, passed_over: List<Candidate> }
+
+pub type Ledger {
+  pub readonly entries: List<Entry> = [],
+  pub readonly redirects: List<Redirect> = [],
+  pub readonly positions: Map<Target, Size> = Map(),
+  finished: Size = 0,  // how many entries are known to have all of their links settled
+}
+  // A settled target leads to an entry, which is a saved file or a gap.
+  claim every _, position in @positions { position < @entries.size }
+  claim @finished <= @entries.size
+  claim every at in 0..@finished {
+    every link in @entries[at].links { @positions.has(link.target) }
+  }
+
+pub fn Ledger.new() -> Ledger { Ledger {} }
+
+// Returns the new entry's position.
+pub fn Ledger.add(edit self, take entry: Entry) -> Size {
+  claim result < @entries.size
+
+  position = @entries.size
+  @positions[entry.target] = position
+  @entries.push(entry)
+  position
+}
+
+pub fn Ledger.add_redirect(edit self, take redirect: Redirect) {
+  require redirect.to < @entries.size
+
+  @positions[:address(redirect.from)] = redirect.to
+  @redirects.push(redirect)
+}
+
+// Whether every link in every saved file leads to a saved file or a gap.
+pub spec fn Ledger.is_closed(self) -> Bool {
+  every entry in @entries {
+    every link in entry.links {
+      @positions.get(link.target) is some(at) and at < @entries.size
+    }
+  }
+}
+
+// Returns the next links that lead nowhere yet.
+pub fn Ledger.unsettled_links(edit self) -> List<Link> {
+  claim if result.is_empty() { @is_closed() }
+
+  while @finished < @entries.size {
+    open = @entries[@finished].links.filter(link => not @positions.has(link.target))
+    if not open.is_empty() { return open }
+    @finished += 1
+  }
+
+  []
+}
