@@ -1,4 +1,5 @@
 // Works out when the domain was the group's, from what its front page showed over the years.
+import time
 import unicode
 import ./choice
 import ./prose { Prose }
@@ -94,4 +95,17 @@ fn earliest(sightings: [Sighting], counts: fn(Sighting) -> Bool) -> Moment? {
 
 fn latest(sightings: [Sighting], counts: fn(Sighting) -> Bool) -> Moment? {
   sightings.filter(counts).max_by(seen => seen.taken.micros())?.taken
+}
+
+pub fn Tenure.description(self) -> Text {
+  var text = match @lost {
+    some(lost) => "Captures from {time.date(lost)} on are a later owner's."
+    none => "Nothing shows that the domain had a later owner."
+  }
+
+  if @gained is some(gained) {
+    text.add(" Captures up to {time.date(gained)} are an earlier owner's.")
+  }
+
+  text
 }

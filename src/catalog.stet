@@ -1,0 +1,29 @@
+// The archive's list of a site, arranged by address.
+import ./address { Address }
+import ./capture { Capture }
+
+data Listing { address: Address, capture: Capture }
+
+// Keyed by the address in lower case.
+pub type Catalog { listings: Map<Text, List<Listing>> }
+
+// A capture whose URL isn't valid is left out, since no link could lead to it.
+pub fn Catalog.new(captures: [Capture]) -> Catalog {
+  var listings = Map<Text, List<Listing>>()
+  for listed in captures {
+    at = Address.parse(listed.url) else continue
+    listings.get_or_insert(at.text().lower_ascii(), [])
+      .push(Listing { address: at, capture: listed })
+  }
+
+  Catalog { listings }
+}
+
+// Some servers ignored case, so other spellings are used if this one was never captured.
+pub fn Catalog.captures_of(self, wanted: Address) -> List<Capture> {
+  alike = @listings.get(wanted.text().lower_ascii()) else return []
+  has_exact = alike.any(listing => listing.address == wanted)
+  alike
+    .filter(listing => listing.address == wanted or not has_exact)
+    .map(listing => listing.capture)
+}

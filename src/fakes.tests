@@ -1,0 +1,75 @@
+// A fake web archive, for the tests that run the whole command.
+import codec
+import json
+import time
+import server/scenarios { FakeResponse, PeerRequest, Peers }
+import ./capture
+import ./digests { Algorithm }
+import ./samples
+
+// One capture. `url` may be just a path on moth.example, and `day` counts from the festival.
+pub data Record {
+  url: Text,
+  day: Int,
+  body: List<u8> = [],
+  status: Int = 200,
+  location: Text? = none,
+  full_size: Int? = none,
+  archive_status: Int? = none,  // what the archive answers in place of this capture
+}
+
+pub fn page(url: Str, day: Int, markup: Str) -> Record {
+  Record { url, day, body: concat(["<html><body>", markup, "</body></html>"]) }
+}
+
+fn Record.original(self) -> Text {
+  if @url.starts_with("/") { "http://www.moth.example:80{@url}" } else { @url }
+}
+
+fn Record.timestamp(self) -> Text { capture.timestamp(samples.day(@day)) }
+
+pub shared data Internet { records: List<Record> = [] }
+
+pub Internet is Peers {
+  fn respond(edit self, request: PeerRequest) -> FakeResponse {
+    match request.route {
+      ["GET", "cdx", "search", "cdx"] => list(@records, request)
+      ["GET", "web", ..] => replay(@records, request)
+      else => FakeResponse { status: 404 }
+    }
+  }
+}
+
+const rows_per_page = 5
+
+fn list(records: [Record], request: PeerRequest) -> FakeResponse {
+  pattern = request.query.get("url") else return FakeResponse { status: 400 }
+  start = request.query.get("resumeKey")?.to_int() else 0
+  matching = records.filter(record => record.original().replace(":80", "").contains(pattern))
+
+  var rows: List<List<Text>> = [["original", "timestamp", "statuscode", "digest"]]
+  for record in matching[start..].first_items(rows_per_page) {
+    digest = codec.base32(Algorithm.sha1.digest(record.body))
+    rows.push([record.original(), record.timestamp(), "{record.status}", digest])
+  }
+
+  if start + rows_per_page < matching.size { rows.append([[], ["{start + rows_per_page}"]]) }
+  FakeResponse { body: json.encode(rows) }
+}
+
+fn replay(records: [Record], request: PeerRequest) -> FakeResponse {
+  var wanted = request.route[2..].join("")
+  for name, value in request.query { wanted.add("?{name}={value}") }
+  record = records.first_where(
+    each => "{each.timestamp()}id_{each.original().replace("/", "")}" == wanted
+  ) else return FakeResponse { status: 404 }
+  if record.archive_status is some(status) { return FakeResponse { status } }
+
+  var headers: List<(Text, Text)> = [
+    ("content-type", "text/html"),
+    ("memento-datetime", time.format_http(samples.day(record.day))),
+  ]
+  if record.location is some(location) { headers.push(("location", location)) }
+  if record.full_size is some(size) { headers.push(("x-archive-orig-content-length", "{size}")) }
+  FakeResponse { status: record.status, headers, binary_body: record.body }
+}
