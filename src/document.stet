@@ -11,6 +11,8 @@ pub type Target = address(Address) | broken(Text)
 // `url` is absolute unless the link is broken. `fragment` is empty, or begins with #.
 pub data Link { target: Target, url: Text, fragment: Text = "", role: Role = :visit }
 
+pub fn Link.to(at: Address) -> Link { Link { target: :address(at), url: "http://{at}" } }
+
 pub type Syntax = page | style_sheet
 
 // A part of the source that's replaced in the saved copy.

@@ -1,4 +1,6 @@
 // The record of a rescue: what became of everything that a saved page links to.
+import codec
+import sha256
 import ./address { Address }
 import ./capture { Capture }
 import ./choice { Candidate }
@@ -24,6 +26,10 @@ pub data SavedFile {
   size: Int,
   sha256: Text,
   document: Document? = none,
+}
+
+pub fn SavedFile.new(path: Str, take source: Source, body: [u8]) -> SavedFile {
+  SavedFile { path, source, size: body.size, sha256: codec.hex(sha256.sha256(body)) }
 }
 
 pub type Source = archive(Capture)
@@ -90,4 +96,11 @@ pub fn Ledger.unsettled_links(edit self) -> List<Link> {
   }
 
   []
+}
+
+pub fn Ledger.saved_count(self) -> Int { @entries.count(entry => entry.outcome is :saved(_)) }
+
+pub fn Ledger.summary(self) -> Text {
+  saved = @saved_count()
+  "{saved.with_noun("file", "files")} saved, and {(@entries.size - saved).with_noun("gap", "gaps")}."
 }

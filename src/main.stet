@@ -2,6 +2,7 @@
 //
 // Rebuilds a vanished website from a web archive, as it stood around one day.
 import cli
+import error
 import io
 import settings
 import system
@@ -10,6 +11,9 @@ import web
 import ./address
 import ./archive { Archive }
 import ./catalog { Catalog }
+import ./crawl { Crawl }
+import ./document { Link }
+import ./output
 import ./remote { Outage, Pause }
 import ./survey { Goal }
 import ./tenure { Tenure }
@@ -19,6 +23,7 @@ data Options {
   site: Text,               // the lost front page, such as moth.example or example.org/~moth/
   group: GroupName,         // the group's name, as its front page gave it
   date: time.Date,          // the day of the festival, such as 2003-04-19
+  out: cli.File,            // the folder to create
   archive: cli.Setting?,    // an archive to use in place of https://web.archive.org
   owned_from: time.Date?,   // the first day that the group had the domain
   owned_until: time.Date?,  // the last day that it did, in place of working that out
@@ -33,6 +38,7 @@ Options is cli.Cli {
   site as "SITE",
   group as "--group NAME",
   date as "--date DAY",
+  out as "--out FOLDER",
   archive as "--archive URL",
   owned_from as "--owned-from DAY",
   owned_until as "--owned-until DAY"
@@ -42,6 +48,7 @@ table Trouble       | exit_code: u8 {
   nothing_to_rescue | 1
   bad_option        | 2
   outage            | 3
+  cannot_write      | 4
 }
 
 data Failure { trouble: Trouble, message: Text }
@@ -86,9 +93,28 @@ fn run(options: Options) {
 
   source = Archive { server: connect("--archive", archive_url, options.pause) }
 
+  if io.exists(options.out.path()) {
+    fail Failure { trouble: :bad_option, message: "{options.out.text()} already exists" }
+  }
+
   listed = Catalog(source.list_site(goal.front_page))
   owned = find_tenure(options, goal, source, listed)
   Console.print(owned.description())
+
+  var rescue = Crawl { archive: source, catalog: listed, goal, tenure: owned }
+  output.create(options.out.path(), (edit tree) => {
+    rescue.follow(edit tree, Link.to(goal.front_page))
+    if rescue.ledger.saved_count() == 0 {
+      fail Failure {
+        trouble: :nothing_to_rescue,
+        message: "{goal.front_page} has no acceptable capture",
+      }
+    }
+
+    output.add_documents_and_gaps(edit tree, rescue.ledger, rescue.archive)
+  })
+
+  Console.print(rescue.ledger.summary())
 }
 
 fn main() -> u8 {
@@ -96,6 +122,11 @@ fn main() -> u8 {
   run(options) catch e {
     failure = match e {
       Failure(known) => known
+      io.Error(problem) => Failure { trouble: :cannot_write, message: "{problem}" }
+      error.Error(problem) => Failure {
+        trouble: :cannot_write,
+        message: problem.operator_message(),
+      }
       Outage(outage) => Failure {
         trouble: :outage,
         message: "nothing was saved, because of an outage at {outage.message}",

@@ -1,6 +1,10 @@
 // These tests run the real command against fake servers, on a simulated machine.
-import server/scenarios { CommandResult, Peers, checkpoint, peer_address, run_command, set_peer }
+import server/scenarios {
+  CommandResult, Peers, checkpoint, peer_address, read_file, read_file_bytes, write_file,
+  run_command, set_peer,
+}
 import ./fakes { Internet, Record, page }
+import ./samples { zip }
 
 with scenarios
 with Peers = Internet {}
@@ -12,9 +16,15 @@ fn with_archive(take records: List<Record>, story: fn()) {
 
 fn rescue(more_options: Str = "") -> CommandResult {
   run_command(
-    "moth.example --group Moth --date 2003-04-19 --archive {peer_address("archive")} {more_options}"
+    "moth.example --group Moth --date 2003-04-19 --out out --archive {peer_address("archive")} {more_options}"
   )
 }
+
+fn written(path: Str) -> Text {
+  read_file("out/{path}") else panic("the file should have been written")
+}
+
+fn saved(path: Str) -> Text { written("site/moth.example/{path}") }
 
 const for_sale = "This domain is for sale."
 
@@ -51,7 +61,90 @@ test "if the front page never names the group, the user has to give the dates" {
   })
 }
 
+test "a later owner's file isn't used, however close and sound it is" {
+  with_archive(
+    [
+      page("/", -9, "Moth <a href=news.html></a>"),
+      page("/", 1, for_sale),
+      page("/news.html", -300, "We won"),
+      page("/news.html", 2, "Cheap pills"),
+    ],
+    () => {
+      expect rescue().exit_code == 0
+      expect saved("news.html").contains("We won")
+    },
+  )
+}
+
+// ## Choosing and following
+
+test "each address gets its own closest sound capture" {
+  with_archive(
+    [
+      page("/", -200, "Moth <a href=a.html></a><a href='b.php?id=1'></a><a href=dust.zip></a>"),
+      page("/a.html", -200, "with the front page"),
+      page("/a.html", 5, "later"),
+      page("/a.html", -5, "earlier"),
+      page("/b.php?id=1", 0, "<h1>Not Found</h1>"),
+      Record { url: "/b.php?id=1", day: 1, status: 500 },
+      page("/b.php?id=1", 90, "sound"),
+      Record { url: "/dust.zip", day: 0, body: copy zip()[..2000] },
+      Record { url: "/dust.zip", day: 400, body: zip() },
+    ],
+    () => {
+      expect rescue().stdout.ends_with("4 files saved, and 0 gaps.\n")
+      expect saved("a.html").contains("earlier") and saved("b_id_1.php.html").contains("sound")
+      expect saved("index.html").contains("<a href='b_id_1.php.html'>")
+      expect read_file_bytes("out/site/moth.example/dust.zip") == zip()
+    },
+  )
+}
+
+test "what can't be rescued gets a label that says why" {
+  with_archive(
+    [
+      page(
+        "/",
+        0,
+        "Moth <img src=logo.gif><a href=a.html><a href=http://friend.example/><a href=c:/b>",
+      ),
+      page("/a.html", 3, for_sale),
+    ],
+    () => {
+      expect rescue().stdout.ends_with("1 file saved, and 4 gaps.\n")
+      expect saved("index.html").contains("<img src=../../gaps/1.svg><a href=../../gaps/2.html>")
+      expect written("gaps/1.svg").contains("logo.gif")
+      expect written("gaps/2.html").contains("2003-04-22</a>: a parked-domain page")
+      expect written("gaps/3.html").contains("on another site")
+      expect written("gaps/4.html").contains("already broken")
+    },
+  )
+}
+
+test "a release on another server is rescued too" {
+  release = Record { url: "http://ftp.party.example/dust.zip", day: 9, body: zip() }
+  with_archive([page("/", 0, "Moth <a href={release.url}>"), release], () => {
+    expect rescue().exit_code == 0
+    expect saved("index.html").contains("<a href=../ftp.party.example/dust.zip>")
+  })
+}
+
 // ## Failures
+
+test "a folder that's there is never touched" {
+  with_archive([page("/", 0, "Moth")], () => {
+    write_file("out/notes.txt", "ours")
+    expect rescue() == CommandResult { exit_code: 2, stderr: "site-rescue: out already exists\n" }
+    expect written("notes.txt") == "ours"
+  })
+}
+
+test "with no acceptable front page, there's nothing to rescue" {
+  with_archive([page("/", 0, for_sale)], () => {
+    expect rescue("--owned-until 2004-01-01").exit_code == 1
+    expect read_file("out/gaps/0.html") is none
+  })
+}
 
 test "a wrong option is refused" {
   with_archive([], () => {
