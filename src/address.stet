@@ -76,6 +76,13 @@ pub fn Address.is_release(self) -> Bool { release_extensions.has(@extension()) }
 // The path of the folder that this address is in, with its final slash.
 pub fn Address.folder(self) -> Text { "{@path.cut_last('/').0}/" }
 
+// Whether this is a usual way to reach the same folder's main page, as /a and /a/index.php are.
+pub fn Address.is_alias_of(self, main_page: Address) -> Bool {
+  name = @file_name()
+  "{@path}/" == main_page.folder()
+    or (@folder() == main_page.folder() and name.cut('.').0 is "" | "index" | "default")
+}
+
 // A site is all that's in its front page's folder. One at the top of a host has its subdomains too.
 pub fn Address.is_on_site(self, front_page: Address) -> Bool {
   folder = front_page.folder()

@@ -7,7 +7,7 @@ import ./catalog { Catalog }
 import ./choice { Choice }
 import ./document { Document, Link }
 import ./layout { Layout }
-import ./ledger { Entry, Gap, Ledger, SavedFile }
+import ./ledger { Entry, Gap, Ledger, Redirect, SavedFile }
 import ./output
 import ./screening { Download }
 import ./survey { Goal }
@@ -28,14 +28,15 @@ pub fn Crawl.follow(edit self, edit tree: TreeWriter, start: Link) {
 
   var links: List<Link> = [start]
   loop {
-    for link in links { _ = @settle(edit tree, link) }
+    for link in links { _ = @settle(edit tree, link, trail: []) }
     links = @ledger.unsettled_links()
     if links.is_empty() { return }
   }
 }
 
-// Returns the position of the entry that the link leads to.
-fn Crawl.settle(edit self, edit tree: TreeWriter, link: Link) -> Size {
+// Returns the position of the entry that the link leads to. `trail` has the addresses whose
+// redirects led here, and are waiting to hear whether it's a dead end.
+fn Crawl.settle(edit self, edit tree: TreeWriter, link: Link, trail: [Address]) -> Size {
   if @ledger.positions.get(link.target) is some(position) { return position }
   :address(at) = link.target else return @ledger.add(gap_entry(link, :broken_link))
   if not @is_wanted(at) { return @ledger.add(gap_entry(link, :off_site)) }
@@ -49,11 +50,51 @@ fn Crawl.settle(edit self, edit tree: TreeWriter, link: Link) -> Size {
         entry = @save(edit tree, link, at, listed, download)
         return @ledger.add(Entry { ..entry, passed_over: options.passed_over() })
       }
+      :redirect(onward) => match @follow_redirect(edit tree, at, onward, trail + [at]) {
+        none => options.reject(best, :dead_redirect)
+        some(to) => {
+          @ledger.add_redirect(Redirect {
+            from: at,
+            capture: listed,
+            to,
+            passed_over: options.passed_over(),
+          })
+
+          return to
+        }
+      }
     }
   }
 
   gap: Gap = if options.candidates.is_empty() { :never_captured } else { :nothing_acceptable }
   @ledger.add(Entry { ..gap_entry(link, gap), passed_over: options.passed_over() })
+}
+
+// As many as a browser follows.
+const max_redirects = 20
+
+// Returns the position of the entry that a redirect leads to, or none if that's no use in place of
+// the address.
+fn Crawl.follow_redirect(
+  edit self,
+  edit tree: TreeWriter,
+  from: Address,
+  onward: Link,
+  trail: [Address],
+) -> Size? {
+  :address(to) = onward.target else return none
+  if trail.has(to) or trail.size > max_redirects or not @is_wanted(to) { return none }
+
+  // Many servers sent every unknown address to the front page.
+  if to == @goal.front_page and not from.is_alias_of(to) { return none }
+
+  position = @settle(edit tree, onward, trail)
+  is_usable = match @ledger.entries[position].outcome {
+    :saved(file) => file.document?.syntax != :page or screening.may_be_page(from)
+    :gap(_) => to.is_release() and not from.is_release()  // A download script names the lost file.
+  }
+
+  if is_usable { position } else { none }
 }
 
 fn gap_entry(link: Link, gap: Gap) -> Entry {
@@ -68,7 +109,7 @@ fn Crawl.captures_of(self, at: Address) -> List<Capture> {
   Catalog(@archive.list_address(at)).captures_of(at)
 }
 
-type Verdict = sound(Download) | flawed(Flaw)
+type Verdict = sound(Download) | redirect(Link) | flawed(Flaw)
 
 fn Crawl.examine(self, at: Address, listed: Capture) -> Verdict {
   match @archive.replay(listed) {
@@ -76,7 +117,8 @@ fn Crawl.examine(self, at: Address, listed: Capture) -> Verdict {
       some(flaw) => :flawed(flaw)
       none => :sound(download)
     }
-    :redirect(_) => :flawed(:dead_redirect)
+    :redirect(location) =>
+      :redirect(document.resolve(listed.url, location) else return :flawed(:dead_redirect))
     :flawed(flaw) => :flawed(flaw)
   }
 }

@@ -129,6 +129,65 @@ test "a release on another server is rescued too" {
   })
 }
 
+// ## Redirects
+
+fn moved(url: Str, day: Int, location: Str) -> Record { Record { url, day, status: 302, location } }
+
+test "a link to a redirect goes straight to where it led" {
+  with_archive(
+    [
+      page("/", 0, "Moth <a href=get.php?id=1><a href=index.php>"),
+      moved("/get.php?id=1", 0, "old.zip"),
+      moved("/old.zip", 0, "/files/dust.zip"),
+      moved("/index.php", 0, "/"),
+      Record { url: "/files/dust.zip", day: 1, body: zip() },
+    ],
+    () => {
+      expect rescue().exit_code == 0
+      expect saved("index.html").contains("<a href=files/dust.zip><a href=index.html>")
+    },
+  )
+}
+
+test "a redirect that only means that the page is gone gives way to the page" {
+  location = each(
+    "/",
+    "/404.html",
+    "/nowhere",
+    "http://host.example/oops",
+    "/loop",
+    "https://moth.example/a.html",
+  )
+  with_archive(
+    [
+      page("/", 0, "Moth <a href=a.html>"),
+      moved("/a.html", 0, location),
+      page("/a.html", -50, "real"),
+      page("/404.html", 0, "<h1>Not Found</h1>"),
+      moved("/loop", 0, "/a.html"),
+    ],
+    () => {
+      expect rescue().exit_code == 0
+      expect saved("a.html").contains("real")
+    },
+  )
+}
+
+test "a release isn't replaced by the page that it redirects to" {
+  with_archive(
+    [
+      page("/", 0, "Moth <a href=dust.zip>"),
+      moved("/dust.zip", 0, each("/sorry.html", "/lost.zip")),
+      page("/sorry.html", 0, "No leeching"),
+      Record { url: "/dust.zip", day: 30, body: zip() },
+    ],
+    () => {
+      expect rescue().exit_code == 0
+      expect saved("index.html").contains("<a href=dust.zip>")
+    },
+  )
+}
+
 // ## Failures
 
 test "a folder that's there is never touched" {

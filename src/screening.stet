@@ -52,6 +52,8 @@ fn expected(at: Address) -> Expected {
   }
 }
 
+pub fn may_be_page(at: Address) -> Bool { expected(at) == :anything }
+
 pub fn flaw_in(at: Address, download: Download) -> Flaw? {
   // Nothing that's known to be short gets through, whatever it looks like.
   claim if download.is_truncated { result == :cut_off }
