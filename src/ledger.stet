@@ -5,6 +5,7 @@ import ./address { Address }
 import ./capture { Capture }
 import ./choice { Candidate }
 import ./document { Document, Link, Target }
+import ./references { Role }
 
 // `url` is the original, as it was first linked to. `passed_over` has the captures that were closer
 // than the one that's used, and `links` are those in the saved file.
@@ -98,9 +99,11 @@ pub fn Ledger.unsettled_links(edit self) -> List<Link> {
   []
 }
 
-pub fn Ledger.saved_count(self) -> Int { @entries.count(entry => entry.outcome is :saved(_)) }
-
-pub fn Ledger.summary(self) -> Text {
-  saved = @saved_count()
-  "{saved.with_noun("file", "files")} saved, and {(@entries.size - saved).with_noun("gap", "gaps")}."
+// Returns the path of an entry's file, or of the label for its gap.
+pub fn Ledger.path_of(self, position: Size, role: Role = :visit) -> Text {
+  match @entries[position].outcome {
+    :saved(file) => file.path
+    :gap(_) if role == :picture => "gaps/{position}.svg"
+    :gap(_) => "gaps/{position}.html"
+  }
 }

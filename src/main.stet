@@ -13,6 +13,7 @@ import ./archive { Archive }
 import ./catalog { Catalog }
 import ./crawl { Crawl }
 import ./document { Link }
+import ./manifest { Manifest }
 import ./output
 import ./remote { Outage, Pause }
 import ./survey { Goal }
@@ -101,20 +102,22 @@ fn run(options: Options) {
   owned = find_tenure(options, goal, source, listed)
   Console.print(owned.description())
 
-  var rescue = Crawl { archive: source, catalog: listed, goal, tenure: owned }
+  var rescue = Crawl { archive: source, catalog: listed, goal, tenure: owned }, summary = ""
   output.create(options.out.path(), (edit tree) => {
     rescue.follow(edit tree, Link.to(goal.front_page))
-    if rescue.ledger.saved_count() == 0 {
+    rescued = Manifest(rescue.ledger, goal, owned, rescue.archive)
+    if rescued.files.is_empty() {
       fail Failure {
         trouble: :nothing_to_rescue,
         message: "{goal.front_page} has no acceptable capture",
       }
     }
 
-    output.add_documents_and_gaps(edit tree, rescue.ledger, rescue.archive)
+    output.finish(edit tree, rescue.ledger, rescued)
+    summary = rescued.summary()
   })
 
-  Console.print(rescue.ledger.summary())
+  Console.print(summary)
 }
 
 fn main() -> u8 {

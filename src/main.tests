@@ -1,10 +1,13 @@
 // These tests run the real command against fake servers, on a simulated machine.
+import codec
+import json
+import sha256
 import server/scenarios {
   CommandResult, Peers, checkpoint, peer_address, read_file, read_file_bytes, write_file,
   run_command, set_peer,
 }
 import ./fakes { Internet, Record, page }
-import ./samples { zip }
+import ./samples { day, zip }
 
 with scenarios
 with Peers = Internet {}
@@ -131,7 +134,9 @@ test "a release on another server is rescued too" {
 
 // ## Redirects
 
-fn moved(url: Str, day: Int, location: Str) -> Record { Record { url, day, status: 302, location } }
+fn moved(url: Str, offset: Int, location: Str) -> Record {
+  Record { url, day: offset, status: 302, location }
+}
 
 test "a link to a redirect goes straight to where it led" {
   with_archive(
@@ -184,6 +189,52 @@ test "a release isn't replaced by the page that it redirects to" {
     () => {
       expect rescue().exit_code == 0
       expect saved("index.html").contains("<a href=dust.zip>")
+    },
+  )
+}
+
+// ## Sources and dates
+
+fn written_manifest() -> Manifest { json.decode<Manifest>(written("manifest.json")) }
+
+test "every file's source and date are on record, with what was passed over" {
+  with_archive(
+    [
+      moved("/", 0, "/main.html"),
+      page("/main.html", 0, "<a href=dust.zip>"),
+      page("/", -9, "Moth"),
+      page("/dust.zip", 1, "Sorry"),
+      Record { url: "/dust.zip", day: 400, body: zip() },
+    ],
+    () => {
+      expect rescue().exit_code == 0
+      rescued = written_manifest()
+      expect rescued.front_page == "site/moth.example/main.html"
+        and rescued.redirects[0].date == day(0)
+
+      original = "http://www.moth.example:80/dust.zip"
+      source = "{peer_address("archive")}/web/20040523120000id_/{original}"
+      expect rescued.files[1] == manifest.FileRecord {
+        path: "site/moth.example/dust.zip",
+        url: original,
+        source,
+        date: day(400),
+        size: zip().size,
+        sha256: codec.hex(sha256.sha256(zip())),
+        cautions: [
+          "Over a year from the target date.",
+          "Taken after the front page was last seen as the group's.",
+        ],
+        passed_over: [
+          manifest.Rejection {
+            source: source.replace("20040523", "20030420"),
+            date: day(1),
+            reason: :error_page,
+          },
+        ],
+      }
+
+      expect written("index.html").contains("<a href=\"{source}\">2004-05-23</a>")
     },
   )
 }

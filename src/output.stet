@@ -1,12 +1,13 @@
 // Writes the rescued folder, which appears whole or not at all.
 import error
 import file_trees { TreeWriter }
+import json
 import system
-import ./archive { Archive }
 import ./document { Link }
-import ./gaps
 import ./layout
 import ./ledger { Ledger }
+import ./manifest { Manifest }
+import ./report
 
 // Creates the folder, which mustn't exist yet, with what `fill` adds.
 pub fn create<E>(folder: Path, fill: fn(edit TreeWriter) fails E | error.Error) {
@@ -23,36 +24,42 @@ pub fn add(edit tree: TreeWriter, path: Str, contents: [u8]) {
   tree.add_file(path, write => write(contents))
 }
 
-// Adds the pages and style sheets with their links rewritten, and a label for each gap.
-pub fn add_documents_and_gaps(edit tree: TreeWriter, record: Ledger, source: Archive) {
+// Adds all that had to wait for the end of the crawl.
+pub fn finish(edit tree: TreeWriter, record: Ledger, rescued: Manifest) {
   proved require record.is_closed()
 
-  linked =
-    Set.of(record.entries.flat_map(entry => entry.links.map(link => destination(record, link))))
-  for position, entry in record.entries {
-    match entry.outcome {
-      :saved(file) => if file.document is some(parsed) {
-        add(
-          edit tree,
-          file.path,
-          parsed.rewritten(link => layout.href(file.path, destination(record, link))),
-        )
-      }
-      :gap(gap) => {
-        add(edit tree, gaps.page_path(position), gaps.page(entry, gap, source).text())
-        picture_path = gaps.picture_path(position)
-        if linked.has(picture_path) { add(edit tree, picture_path, gaps.picture(entry).xml()) }
+  add_documents(edit tree, record)
+  add_gap_pictures(edit tree, record)
+  for gap in rescued.gaps { add(edit tree, gap.path, report.gap_page(gap).text()) }
+  add(edit tree, "index.html", report.index(rescued).text())
+  add(edit tree, "manifest.json", json.pretty(json.encode(rescued)))
+}
+
+fn add_documents(edit tree: TreeWriter, record: Ledger) {
+  for entry in record.entries {
+    :saved(file) = entry.outcome else continue
+    parsed = file.document else continue
+    rewritten = parsed.rewritten(link => {
+      layout.href(file.path, record.path_of(position_of(record, link), link.role))
+    })
+
+    add(edit tree, file.path, rewritten)
+  }
+}
+
+fn add_gap_pictures(edit tree: TreeWriter, record: Ledger) {
+  var done = Set<Size>()
+  for entry in record.entries {
+    for link in entry.links {
+      position = position_of(record, link)
+      linked = record.entries[position]
+      if link.role == :picture and linked.outcome is :gap(_) and done.add(position) {
+        add(edit tree, record.path_of(position, :picture), report.gap_picture(linked.url).xml())
       }
     }
   }
 }
 
-// Returns the path of the file that a link leads to.
-fn destination(record: Ledger, link: Link) -> Text {
-  position = record.positions.get(link.target) else panic("every link has been settled")
-  match record.entries[position].outcome {
-    :saved(file) => file.path
-    :gap(_) if link.role == :picture => gaps.picture_path(position)
-    :gap(_) => gaps.page_path(position)
-  }
+fn position_of(record: Ledger, link: Link) -> Size {
+  record.positions.get(link.target) else panic("every link has been settled")
 }

@@ -1,0 +1,116 @@
+// Says where every file came from, and why every gap is one. It's saved as manifest.json.
+import json { Json }
+import ./archive { Archive }
+import ./capture { Capture }
+import ./choice { Candidate }
+import ./ledger { Entry, Gap, Ledger }
+import ./survey { Goal }
+import ./tenure { Tenure }
+
+// Each `path` is inside the rescued folder, each `url` is on the lost site, and each `source` is
+// where a copy was downloaded.
+pub data Manifest {
+  site: Text,
+  group: Text,
+  target: Moment,
+  ownership: Text,
+  front_page: Text,
+  files: List<FileRecord> = [],
+  redirects: List<RedirectRecord> = [],
+  gaps: List<GapRecord> = [],
+}
+
+pub Manifest is Json
+
+pub data FileRecord {
+  path: Text,
+  url: Text,
+  source: Text,
+  date: Moment,
+  size: Int,
+  sha256: Text,
+  cautions: List<Text>,
+  passed_over: List<Rejection>,
+}
+
+pub data RedirectRecord {
+  path: Text,
+  url: Text,
+  source: Text,
+  date: Moment,
+  passed_over: List<Rejection>,
+}
+
+pub data GapRecord { path: Text, url: Text, reason: Gap, passed_over: List<Rejection> }
+
+pub data Rejection { source: Text, date: Moment, reason: capture.Flaw }
+
+pub fn Manifest.new(record: Ledger, goal: Goal, owned: Tenure, source: Archive) -> Manifest {
+  front = record.positions.get(:address(goal.front_page)) else panic("the crawl starts there")
+  var manifest = Manifest {
+    site: goal.front_page.text(),
+    group: goal.group,
+    target: goal.target,
+    ownership: owned.description(),
+    front_page: record.path_of(front),
+  }
+
+  for position, entry in record.entries {
+    path = record.path_of(position)
+    passed_over = rejections(entry.passed_over, source)
+    match entry.outcome {
+      :gap(reason) => manifest.gaps.push(GapRecord { path, url: entry.url, reason, passed_over })
+      :saved(file) => manifest.files.push(match file.source {
+        :archive(listed) => FileRecord {
+          path,
+          url: listed.url,
+          source: source.url_of(listed),
+          date: listed.taken,
+          size: file.size,
+          sha256: file.sha256,
+          cautions: cautions(entry, listed, goal, owned),
+          passed_over,
+        }
+      })
+    }
+  }
+
+  manifest.redirects = record.redirects.map(redirect => RedirectRecord {
+    path: record.path_of(redirect.to),
+    url: redirect.capture.url,
+    source: source.url_of(redirect.capture),
+    date: redirect.capture.taken,
+    passed_over: rejections(redirect.passed_over, source),
+  })
+
+  manifest
+}
+
+fn rejections(passed_over: [Candidate], source: Archive) -> List<Rejection> {
+  passed_over.sorted_by(each => each.capture.taken).map(each => Rejection {
+    source: source.url_of(each.capture),
+    date: each.capture.taken,
+    reason: each.flaw else panic("only a flawed capture is passed over"),
+  })
+}
+
+// Reasons for a person to look at a capture, even though it's the best there is.
+fn cautions(entry: Entry, listed: Capture, goal: Goal, owned: Tenure) -> List<Text> {
+  var found = List<Text>()
+  year = 24h * 365
+  if not (goal.target - year <= listed.taken <= goal.target + year) {
+    found.push("Over a year from the target date.")
+  }
+
+  if entry.target is :address(at) and not at.is_on_site(goal.front_page) {
+    found.push("From another site, whose owner wasn't checked.")
+  } else if owned.last_seen is some(last) and listed.taken > max(last, goal.target) {
+    found.push("Taken after the front page was last seen as the group's.")
+  }
+
+  found
+}
+
+pub fn Manifest.summary(self) -> Text {
+  "{@files.size.with_noun("file", "files")} saved, and {@gaps.size.with_noun("gap", "gaps")}."
+}
