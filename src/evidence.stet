@@ -1,0 +1,93 @@
+// Decides whether a file from the mirror is the one that was lost. Nothing here sees a file's name.
+import time
+import ./capture { Capture }
+import ./digests { Algorithm }
+import ./screening { Download }
+
+pub data Checksum { algorithm: Algorithm, digest: List<u8> }
+
+// Something that's known about the lost file's contents.
+pub type Clue =
+  | published(Checksum, place: Text)  // by the group
+  | listed(Checksum, taken: Moment)   // by the archive, for a capture that it couldn't send
+  | fragment(Fragment)
+
+// The first `size` bytes of a file that had `full_size`, from a capture that was cut off.
+pub data Fragment { size: FragmentSize, checksum: Checksum, full_size: Int, taken: Moment }
+
+// A shorter start could be just a header that many files share.
+pub type FragmentSize = Int where it >= 1024
+
+// Returns what a capture that was cut off tells about the whole file. Its start isn't enough
+// without its size, since a release's party version and its final one often begin alike.
+pub fn from_cut_capture(listed: Capture, download: Download) -> Clue? {
+  size = try FragmentSize.of(download.body.size)
+  full_size = try download.full_size
+  if full_size <= size { return none }
+
+  checksum = Checksum { algorithm: :sha256, digest: Algorithm.sha256.digest(download.body) }
+  :fragment(Fragment { size, checksum, full_size, taken: listed.taken })
+}
+
+pub fn from_listing(listed: Capture) -> Clue? {
+  :listed(Checksum { algorithm: :sha1, digest: try listed.sha1 }, listed.taken)
+}
+
+fn Checksum.is_of(self, bytes: [u8]) -> Bool { @algorithm.digest(bytes) == @digest }
+
+fn Clue.fits(self, body: [u8]) -> Bool {
+  claim if self is :published(checksum, _) | :listed(checksum, _) { result == checksum.is_of(body) }
+  claim if result and self is :fragment(start) {
+    1024 <= start.size <= body.size
+      and body.size == start.full_size
+      and start.checksum.is_of(body[..start.size])
+  }
+
+  match self {
+    :published(checksum, _) | :listed(checksum, _) => checksum.is_of(body)
+    :fragment(start) => body.size == start.full_size
+      and start.size <= body.size
+      and start.checksum.is_of(body[..start.size])
+  }
+}
+
+// A mirror file that may be saved. Only `verify` makes one.
+pub type Verified { pub readonly body: List<u8>, pub readonly clue: Clue }
+
+// If the group published any checksums for the file, only those count.
+pub fn verify(take body: List<u8>, clues: [Clue]) -> Verified? {
+  claim if result is some(file) {
+    file.body == old body and clues.has(file.clue) and file.clue.fits(file.body)
+  }
+
+  claim if clues.is_empty() { result is none }
+  claim if result is some(file) and clues.any(clue => clue is :published(_, _)) {
+    file.clue is :published(_, _)
+  }
+
+  // A file that fits is only refused in favor of the group's own word.
+  claim if result is none {
+    every clue in clues {
+      if clue.fits(old body) {
+        clue is not :published(_, _) and clues.any(other => other is :published(_, _))
+      }
+    }
+  }
+
+  has_published = clues.any(clue => clue is :published(_, _))
+  for clue in clues {
+    if has_published and clue is not :published(_, _) { continue }
+    if clue.fits(body) { return Verified { body, clue } }
+  }
+
+  none
+}
+
+pub fn Clue.description(self) -> Text {
+  match self {
+    :published(checksum, place) => "It has the {checksum.algorithm.title} that's given in {place}."
+    :listed(checksum, taken) =>
+      "It has the {checksum.algorithm.title} that the archive lists for {time.date(taken)}."
+    :fragment(start) => "It has the full size and the first {start.size.with_commas()} bytes of the cut-off capture of {time.date(start.taken)}."
+  }
+}
