@@ -1,0 +1,66 @@
+// A community mirror, which is a tree of ordinary folder listings.
+import time
+import web
+import ./address { Address }
+import ./document
+import ./remote
+import ./screening { Download }
+
+pub data Mirror { server: web.Client }
+
+// The URLs of the mirror's files, by their names in lower case.
+pub type Index = Map<Text, List<Text>>
+
+// Reads every listing at or below the mirror's own address.
+pub fn Mirror.index(self) -> Index {
+  top = remote.top(@server)
+  var files = Index(), folders: List<Text> = [top], seen = Set<Address>()
+  while folders.pop() is some(folder) {
+    listing = @fetch(folder) else {
+      if folder != top { continue }  // Mirrors list some folders that they don't let anyone into.
+      fail remote.Outage { message: "{top}: there's no folder listing" }
+    }
+
+    if listing.download.is_short() {
+      fail remote.Outage { message: "{folder}: the listing is cut off" }
+    }
+
+    for link in document.page(listing.download.body, folder).links() {
+      :address(at) = link.target else continue
+      is_below = link.url.starts_with(folder) and link.url != folder and not link.url.has('?')
+      if not is_below or not seen.add(at) { continue }
+
+      if not link.url.ends_with("/") {
+        files.get_or_insert(at.file_name().lower_ascii(), []).push(link.url)
+      } else if not is_in_a_loop(link.url.trim_prefix(top)) {
+        folders.push(link.url)
+      }
+    }
+  }
+
+  files
+}
+
+// A folder that's a link to its own parent would go on for ever.
+fn is_in_a_loop(path: Str) -> Bool {
+  names = path.split('/').list()
+  names.any(name => names.count(other => other == name) > 2)
+}
+
+pub data MirrorFile { download: Download, modified: Moment? }
+
+// Returns none if the mirror says that it has no such file.
+pub fn Mirror.fetch(self, url: Str) -> MirrorFile? {
+  path = try @server.site.path_to(url)
+  response = remote.get(@server, path, max_redirects: 5)
+  if remote.is_refusal(response.status) { return none }
+  if response.status != 200 {
+    fail remote.outage(@server, path, "status {response.status}")
+  }
+
+  modified = time.parse_http(response.header("last-modified") else "", response.received_at)
+  MirrorFile {
+    download: Download { body: response.body, is_truncated: response.truncated },
+    modified,
+  }
+}
