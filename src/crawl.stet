@@ -4,11 +4,14 @@ import ./address { Address }
 import ./archive { Archive }
 import ./capture { Capture, Flaw }
 import ./catalog { Catalog }
+import ./checksums { Checksums }
 import ./choice { Choice }
 import ./document { Document, Link }
+import ./evidence { Clue }
 import ./layout { Layout }
 import ./ledger { Entry, Gap, Ledger, Redirect, SavedFile }
 import ./output
+import ./prose
 import ./screening { Download }
 import ./survey { Goal }
 import ./tenure { Tenure }
@@ -18,6 +21,7 @@ pub data Crawl {
   catalog: Catalog,
   goal: Goal,
   tenure: Tenure,
+  checksums: Checksums,
   layout: Layout = Layout(),
   ledger: Ledger = Ledger(),
 }
@@ -41,11 +45,14 @@ fn Crawl.settle(edit self, edit tree: TreeWriter, link: Link, trail: [Address]) 
   :address(at) = link.target else return @ledger.add(gap_entry(link, :broken_link))
   if not @is_wanted(at) { return @ledger.add(gap_entry(link, :off_site)) }
 
-  var options = Choice(@captures_of(at), @goal.target, @tenure)
+  var options = Choice(@captures_of(at), @goal.target, @tenure), clues = List<Clue>()
   while options.best() is some(best) {
     listed = options.candidates[best].capture
     match @examine(at, listed) {
-      :flawed(flaw) => options.reject(best, flaw)
+      :flawed(flaw, clue) => {
+        options.reject(best, flaw)
+        if clue is some(found) { clues.push(found) }
+      }
       :sound(download) => {
         entry = @save(edit tree, link, at, listed, download)
         return @ledger.add(Entry { ..entry, passed_over: options.passed_over() })
@@ -67,7 +74,7 @@ fn Crawl.settle(edit self, edit tree: TreeWriter, link: Link, trail: [Address]) 
   }
 
   gap: Gap = if options.candidates.is_empty() { :never_captured } else { :nothing_acceptable }
-  @ledger.add(Entry { ..gap_entry(link, gap), passed_over: options.passed_over() })
+  @ledger.add(Entry { ..gap_entry(link, gap), passed_over: options.passed_over(), clues })
 }
 
 // As many as a browser follows.
@@ -109,17 +116,17 @@ fn Crawl.captures_of(self, at: Address) -> List<Capture> {
   Catalog(@archive.list_address(at)).captures_of(at)
 }
 
-type Verdict = sound(Download) | redirect(Link) | flawed(Flaw)
+type Verdict = sound(Download) | redirect(Link) | flawed(Flaw, Clue?)
 
 fn Crawl.examine(self, at: Address, listed: Capture) -> Verdict {
   match @archive.replay(listed) {
     :content(download) => match screening.flaw_in(at, download) {
-      some(flaw) => :flawed(flaw)
+      some(flaw) => :flawed(flaw, evidence.from_cut_capture(listed, download))
       none => :sound(download)
     }
     :redirect(location) =>
-      :redirect(document.resolve(listed.url, location) else return :flawed(:dead_redirect))
-    :flawed(flaw) => :flawed(flaw)
+      :redirect(document.resolve(listed.url, location) else return :flawed(:dead_redirect, none))
+    :flawed(flaw) => :flawed(flaw, evidence.from_listing(listed))
   }
 }
 
@@ -137,6 +144,12 @@ fn Crawl.save(
     :page => document.page(download.body, listed.url, download.charset())
     :style_sheet => document.style_sheet(download.body, listed.url)
     :text | :binary(_) => none
+  }
+
+  if kind == :page and parsed is some(page) {
+    @checksums.collect(prose.of_page(download.body), page.base, listed.url)
+  } else if kind == :text {
+    @checksums.collect(prose.of_plain_text(download.body), listed.url, listed.url)
   }
 
   path = @layout.place(at, kind)

@@ -33,9 +33,9 @@ pub fn from_listing(listed: Capture) -> Clue? {
   :listed(Checksum { algorithm: :sha1, digest: try listed.sha1 }, listed.taken)
 }
 
-fn Checksum.is_of(self, bytes: [u8]) -> Bool { @algorithm.digest(bytes) == @digest }
+pub fn Checksum.is_of(self, bytes: [u8]) -> Bool { @algorithm.digest(bytes) == @digest }
 
-fn Clue.fits(self, body: [u8]) -> Bool {
+pub fn Clue.fits(self, body: [u8]) -> Bool {
   claim if self is :published(checksum, _) | :listed(checksum, _) { result == checksum.is_of(body) }
   claim if result and self is :fragment(start) {
     1024 <= start.size <= body.size

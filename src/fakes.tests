@@ -1,4 +1,4 @@
-// A fake web archive, for the tests that run the whole command.
+// A fake web archive and mirror, for the tests that run the whole command.
 import codec
 import json
 import time
@@ -28,10 +28,11 @@ fn Record.original(self) -> Text {
 
 fn Record.timestamp(self) -> Text { capture.timestamp(samples.day(@day)) }
 
-pub shared data Internet { records: List<Record> = [] }
+pub shared data Internet { records: List<Record> = [], mirrored: Map<Text, List<u8>> = Map() }
 
 pub Internet is Peers {
   fn respond(edit self, request: PeerRequest) -> FakeResponse {
+    if request.peer == "mirror" { return serve_mirror(@mirrored, request.route[1..].join("/")) }
     match request.route {
       ["GET", "cdx", "search", "cdx"] => list(@records, request)
       ["GET", "web", ..] => replay(@records, request)
@@ -72,4 +73,17 @@ fn replay(records: [Record], request: PeerRequest) -> FakeResponse {
   if record.location is some(location) { headers.push(("location", location)) }
   if record.full_size is some(size) { headers.push(("x-archive-orig-content-length", "{size}")) }
   FakeResponse { status: record.status, headers, binary_body: record.body }
+}
+
+fn serve_mirror(files: Map<Text, List<u8>>, path: Str) -> FakeResponse {
+  if files.get(path) is some(file) { return FakeResponse { binary_body: file } }
+
+  var listing = ""
+  for name, _ in files {
+    (first, rest) =
+      (name.strip_prefix(if path.is_empty() { "" } else { "{path}/" }) else continue).cut('/')
+    listing.add(if rest is none { "<a href='{first}'>" } else { "<a href='{first}/'>" })
+  }
+
+  FakeResponse { body: listing }
 }

@@ -5,6 +5,7 @@ import ./address { Address }
 import ./capture { Capture }
 import ./choice { Candidate }
 import ./document { Document, Link, Target }
+import ./evidence { Clue }
 import ./references { Role }
 
 // `url` is the original, as it was first linked to. `passed_over` has the captures that were closer
@@ -15,6 +16,15 @@ pub data Entry {
   outcome: Outcome,
   passed_over: List<Candidate> = [],
   links: List<Link> = [],
+  clues: List<Clue> = [],  // what flawed captures showed of a gap's contents
+  namesakes: List<Namesake> = [],
+}
+
+// A mirror file that has the right name, and was refused.
+pub data Namesake { source: Text, size: Int, sha256: Text }
+
+pub fn Namesake.new(source: Str, body: [u8]) -> Namesake {
+  Namesake { source, size: body.size, sha256: codec.hex(sha256.sha256(body)) }
 }
 
 pub type Outcome = saved(SavedFile) | gap(Gap)
@@ -33,7 +43,9 @@ pub fn SavedFile.new(path: Str, take source: Source, body: [u8]) -> SavedFile {
   SavedFile { path, source, size: body.size, sha256: codec.hex(sha256.sha256(body)) }
 }
 
-pub type Source = archive(Capture)
+pub type Source = archive(Capture) | mirror(MirrorSource)
+
+pub data MirrorSource { url: Text, fetched: Moment, modified: Moment?, clue: Clue }
 
 pub table Gap        | label: Str {
   never_captured     | "The archive has no capture of it."
@@ -75,6 +87,20 @@ pub fn Ledger.add_redirect(edit self, take redirect: Redirect) {
 
   @positions[:address(redirect.from)] = redirect.to
   @redirects.push(redirect)
+}
+
+pub fn Ledger.fill_gap(edit self, position: Size, take file: SavedFile) {
+  require position < @entries.size
+  claim if (old self).is_closed() { @is_closed() }
+
+  @entries[position].outcome = :saved(file)
+}
+
+pub fn Ledger.note_namesake(edit self, position: Size, take namesake: Namesake) {
+  require position < @entries.size
+  claim if (old self).is_closed() { @is_closed() }
+
+  @entries[position].namesakes.push(namesake)
 }
 
 // Whether every link in every saved file leads to a saved file or a gap.

@@ -11,10 +11,14 @@ import web
 import ./address
 import ./archive { Archive }
 import ./catalog { Catalog }
+import ./checksums { Checksums }
 import ./crawl { Crawl }
 import ./document { Link }
 import ./manifest { Manifest }
+import ./mirror { Mirror }
 import ./output
+import ./prose
+import ./recovery
 import ./remote { Outage, Pause }
 import ./survey { Goal }
 import ./tenure { Tenure }
@@ -26,6 +30,8 @@ data Options {
   date: time.Date,          // the day of the festival, such as 2003-04-19
   out: cli.File,            // the folder to create
   archive: cli.Setting?,    // an archive to use in place of https://web.archive.org
+  mirror: cli.Setting?,     // a folder on a mirror, to search for missing releases
+  checksums: cli.File?,     // checksums of releases that you vouch for, as sha256sum prints them
   owned_from: time.Date?,   // the first day that the group had the domain
   owned_until: time.Date?,  // the last day that it did, in place of working that out
   pause: Pause = 1s,        // the least time between two calls to a server
@@ -41,6 +47,8 @@ Options is cli.Cli {
   date as "--date DAY",
   out as "--out FOLDER",
   archive as "--archive URL",
+  mirror as "--mirror URL",
+  checksums as "--checksums FILE",
   owned_from as "--owned-from DAY",
   owned_until as "--owned-until DAY"
 }
@@ -85,6 +93,14 @@ fn find_tenure(options: Options, goal: Goal, source: Archive, listed: Catalog) -
   owned
 }
 
+fn read_checksums(file: cli.File?, goal: Goal) -> Checksums {
+  var vouched = Checksums()
+  named = file else return vouched
+  text = io.read(named.path()) catch e { fail Failure { trouble: :bad_option, message: "{e}" } }
+  vouched.collect(prose.of_plain_text(text), Link.to(goal.front_page).url, "the --checksums file")
+  vouched
+}
+
 fn run(options: Options) {
   goal = goal_of(options)
   archive_url: Url? = match options.archive {
@@ -93,6 +109,14 @@ fn run(options: Options) {
   }
 
   source = Archive { server: connect("--archive", archive_url, options.pause) }
+  community: Mirror? = match options.mirror {
+    some(given) => Mirror {
+      server: connect("--mirror", settings.parse_url(given.setting()), options.pause),
+    }
+    none => none
+  }
+
+  vouched = read_checksums(options.checksums, goal)
 
   if io.exists(options.out.path()) {
     fail Failure { trouble: :bad_option, message: "{options.out.text()} already exists" }
@@ -102,9 +126,12 @@ fn run(options: Options) {
   owned = find_tenure(options, goal, source, listed)
   Console.print(owned.description())
 
-  var rescue = Crawl { archive: source, catalog: listed, goal, tenure: owned }, summary = ""
+  var rescue = Crawl { archive: source, catalog: listed, goal, tenure: owned, checksums: vouched }
+  var summary = ""
   output.create(options.out.path(), (edit tree) => {
     rescue.follow(edit tree, Link.to(goal.front_page))
+    if community is some(files) { recovery.recover_releases(edit rescue, edit tree, files) }
+
     rescued = Manifest(rescue.ledger, goal, owned, rescue.archive)
     if rescued.files.is_empty() {
       fail Failure {

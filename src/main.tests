@@ -6,6 +6,7 @@ import server/scenarios {
   CommandResult, Peers, checkpoint, peer_address, read_file, read_file_bytes, write_file,
   run_command, set_peer,
 }
+import ./digests { Algorithm }
 import ./fakes { Internet, Record, page }
 import ./samples { day, zip }
 
@@ -191,6 +192,60 @@ test "a release isn't replaced by the page that it redirects to" {
       expect saved("index.html").contains("<a href=dust.zip>")
     },
   )
+}
+
+// ## The mirror
+
+// The mirror has two files called dust.zip, and `zip()` is the lost one.
+fn rescue_with_mirror(more_options: Str = "") -> CommandResult {
+  Peers.mirrored = Map.of_pairs([("dust.zip", zip("someone else's")), ("2003/DUST.ZIP", zip())])
+  rescue("--mirror {peer_address("mirror")} {more_options}")
+}
+
+fn dust_page(after_link: Str = "") -> Record {
+  page("/", 0, "Moth <a href=dust.zip>Dust</a> {after_link}")
+}
+
+fn saved_dust() -> List<u8>? { read_file_bytes("out/site/moth.example/dust.zip") }
+
+test "each kind of clue picks the right one of two namesakes" {
+  cut = Record { url: "/dust.zip", day: 0, body: copy zip()[..2000], full_size: zip().size }
+  withheld = Record { url: "/dust.zip", day: 0, body: zip(), archive_status: 404 }
+  md5 = codec.hex(Algorithm.md5.digest(zip()))
+  (records, evidence): (List<Record>, Str) = each(
+    ([dust_page(), cut], "the first 2,000 bytes"),
+    ([dust_page(), withheld], "the SHA-1 that the archive lists"),
+    ([dust_page("MD5: {md5}")], "It has the MD5"),
+  )
+  with_archive(records, () => {
+    expect rescue_with_mirror().stdout.ends_with("2 files saved, and 0 gaps.\n")
+    expect saved_dust() == zip() and saved("index.html").contains("<a href=dust.zip>")
+    expect written_manifest().files[1].source == "{peer_address("mirror")}/2003/DUST.ZIP"
+    expect written("index.html").contains(evidence)
+  })
+}
+
+test "a name alone leaves a gap, which shows what the mirror has" {
+  with_archive([dust_page()], () => {
+    expect rescue_with_mirror().stdout.ends_with("1 file saved, and 1 gap.\n")
+    expect saved_dust() is none
+    expect written("gaps/1.html").contains(codec.hex(sha256.sha256(zip())))
+  })
+}
+
+test "a later owner's capture vouches for nothing" {
+  theirs = Record { url: "/dust.zip", day: 9, body: zip(), archive_status: 404 }
+  with_archive([dust_page(), page("/", 5, for_sale), theirs], () => {
+    expect rescue_with_mirror().exit_code == 0 and saved_dust() is none
+  })
+}
+
+test "a member can vouch for a file by its checksum" {
+  with_archive([dust_page()], () => {
+    expect rescue_with_mirror("--checksums sums").exit_code == 2
+    write_file("sums", "{codec.hex(sha256.sha256(zip()))}  dust.zip\n")
+    expect rescue_with_mirror("--checksums sums").exit_code == 0 and saved_dust() == zip()
+  })
 }
 
 // ## Sources and dates

@@ -3,7 +3,7 @@ import json { Json }
 import ./archive { Archive }
 import ./capture { Capture }
 import ./choice { Candidate }
-import ./ledger { Entry, Gap, Ledger }
+import ./ledger { Entry, Gap, Ledger, Namesake, SavedFile }
 import ./survey { Goal }
 import ./tenure { Tenure }
 
@@ -26,12 +26,15 @@ pub data FileRecord {
   path: Text,
   url: Text,
   source: Text,
-  date: Moment,
+  date: Moment,  // of the capture, or of the download from the mirror
+  mirror: MirrorRecord? = none,
   size: Int,
   sha256: Text,
-  cautions: List<Text>,
+  cautions: List<Text> = [],
   passed_over: List<Rejection>,
 }
+
+pub data MirrorRecord { evidence: Text, modified: Moment? }
 
 pub data RedirectRecord {
   path: Text,
@@ -41,7 +44,13 @@ pub data RedirectRecord {
   passed_over: List<Rejection>,
 }
 
-pub data GapRecord { path: Text, url: Text, reason: Gap, passed_over: List<Rejection> }
+pub data GapRecord {
+  path: Text,
+  url: Text,
+  reason: Gap,
+  passed_over: List<Rejection>,
+  namesakes: List<Namesake>,
+}
 
 pub data Rejection { source: Text, date: Moment, reason: capture.Flaw }
 
@@ -56,22 +65,15 @@ pub fn Manifest.new(record: Ledger, goal: Goal, owned: Tenure, source: Archive) 
   }
 
   for position, entry in record.entries {
-    path = record.path_of(position)
-    passed_over = rejections(entry.passed_over, source)
     match entry.outcome {
-      :gap(reason) => manifest.gaps.push(GapRecord { path, url: entry.url, reason, passed_over })
-      :saved(file) => manifest.files.push(match file.source {
-        :archive(listed) => FileRecord {
-          path,
-          url: listed.url,
-          source: source.url_of(listed),
-          date: listed.taken,
-          size: file.size,
-          sha256: file.sha256,
-          cautions: cautions(entry, listed, goal, owned),
-          passed_over,
-        }
+      :gap(reason) => manifest.gaps.push(GapRecord {
+        path: record.path_of(position),
+        url: entry.url,
+        reason,
+        passed_over: rejections(entry.passed_over, source),
+        namesakes: entry.namesakes,
       })
+      :saved(file) => manifest.files.push(file_record(entry, file, goal, owned, source))
     }
   }
 
@@ -84,6 +86,39 @@ pub fn Manifest.new(record: Ledger, goal: Goal, owned: Tenure, source: Archive) 
   })
 
   manifest
+}
+
+fn file_record(
+  entry: Entry,
+  file: SavedFile,
+  goal: Goal,
+  owned: Tenure,
+  source: Archive,
+) -> FileRecord {
+  SavedFile { path, size, sha256, .. } = file
+  passed_over = rejections(entry.passed_over, source)
+  match file.source {
+    :archive(listed) => FileRecord {
+      path,
+      url: listed.url,
+      source: source.url_of(listed),
+      date: listed.taken,
+      size,
+      sha256,
+      cautions: cautions(entry, listed, goal, owned),
+      passed_over,
+    }
+    :mirror(copied) => FileRecord {
+      path,
+      url: entry.url,
+      source: copied.url,
+      date: copied.fetched,
+      mirror: MirrorRecord { evidence: copied.clue.description(), modified: copied.modified },
+      size,
+      sha256,
+      passed_over,
+    }
+  }
 }
 
 fn rejections(passed_over: [Candidate], source: Archive) -> List<Rejection> {

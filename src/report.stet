@@ -33,6 +33,12 @@ fn row(path: Str, url: Str, middle: Html, notes: Html) -> Html {
 fn dated_link(source: Str, date: Moment) -> Html { "<a href=\"{source}\">{time.date(date)}</a>" }
 
 fn file_row(file: FileRecord) -> Html {
+  if file.mirror is some(copied) {
+    dated = copied.modified.map(moment => ", which dates it {time.date(moment)}") else ""
+    source: Html = "Mirror{dated}, downloaded {dated_link(file.source, file.date)}"
+    return row(file.path, file.url, source, "{copied.evidence}{rejected(file.passed_over)}")
+  }
+
   notes: Html = "<strong>{file.cautions.join(" ")}</strong>{rejected(file.passed_over)}"
   row(file.path, file.url, "Archive, {dated_link(file.source, file.date)}", notes)
 }
@@ -43,7 +49,7 @@ fn redirect_row(redirect: RedirectRecord) -> Html {
 }
 
 fn gap_row(gap: GapRecord) -> Html {
-  row(gap.path, gap.url, "{gap.reason.label}", rejected(gap.passed_over))
+  row(gap.path, gap.url, "{gap.reason.label}", "{rejected(gap.passed_over)}{namesakes(gap)}")
 }
 
 // Each date links to the capture, so that a reader can judge it too.
@@ -59,6 +65,18 @@ fn rejected(passed_over: [Rejection], is_open: Bool = false) -> Html {
   "<details open={is_open}><summary>{count} passed over</summary><ul>{items}</ul></details>"
 }
 
+fn namesakes(gap: GapRecord) -> List<Html> {
+  var paragraphs = List<Html>()
+  for file in gap.namesakes {
+    paragraphs.push("""
+      <p>The mirror has <a href="{file.source}">a file of the same name</a>, which couldn't be verified.
+      It has {file.size.with_commas()} bytes, and its SHA-256 is <code>{file.sha256}</code>.</p>
+      """)
+  }
+
+  paragraphs
+}
+
 pub fn gap_page(gap: GapRecord) -> Html {
   live: Html = if gap.reason == :broken_link {
     ""
@@ -72,6 +90,7 @@ pub fn gap_page(gap: GapRecord) -> Html {
     <p><code>{gap.url}</code></p>
     <p><strong>{gap.reason.label}</strong></p>
     {rejected(gap.passed_over, is_open: true)}
+    {namesakes(gap)}
     {live}
     <p><a href="../index.html" target="_top">All files and gaps</a></p>
     """

@@ -1,0 +1,84 @@
+// Fills the gaps that are release files from a mirror. A name only says which files to look at.
+import file_trees { TreeWriter }
+import ./address { Address }
+import ./crawl { Crawl }
+import ./evidence { Clue }
+import ./ledger { MirrorSource, Namesake, SavedFile }
+import ./mirror { Mirror }
+import ./output
+import ./screening
+
+// A release that's a gap at this position in the ledger.
+data LostRelease { position: Size, address: Address, clues: List<Clue> }
+
+pub fn recover_releases(edit rescue: Crawl, edit tree: TreeWriter, source: Mirror) {
+  claim if (old rescue.ledger).is_closed() { rescue.ledger.is_closed() }
+
+  lost = lost_releases(rescue)
+  if lost.is_empty() { return }
+
+  index = source.index()
+  for release in lost {
+    urls = index.get(name_of(release.address)) else continue
+    recover(edit rescue, edit tree, source, release, urls)
+  }
+}
+
+fn name_of(release: Address) -> Text { release.file_name().lower_ascii() }
+
+fn lost_releases(rescue: Crawl) -> List<LostRelease> {
+  var name_counts = Map<Text, Int>()
+  for entry in rescue.ledger.entries {
+    if entry.target is :address(at) { name_counts.increment(name_of(at)) }
+  }
+
+  var lost = List<LostRelease>()
+  for position, entry in rescue.ledger.entries {
+    if entry.outcome is :gap(_) and entry.target is :address(at) and at.is_release() {
+      published = rescue.checksums.clues_for(at, has_namesake: name_counts[name_of(at)] > 1)
+      lost.push(LostRelease { position, address: at, clues: published + entry.clues })
+    }
+  }
+
+  lost
+}
+
+fn recover(
+  edit rescue: Crawl,
+  edit tree: TreeWriter,
+  source: Mirror,
+  release: LostRelease,
+  urls: [Text],
+) {
+  // Whatever is saved fits something that's known about the lost file's contents.
+  claim before output.add(_, _, contents) {
+    any clue in release.clues { clue.fits(contents) }
+  }
+
+  claim if (old rescue.ledger).is_closed() { rescue.ledger.is_closed() }
+
+  for url in urls {
+    found = source.fetch(url) else continue
+
+    // What the archive knows may itself be of an error page, or of half a file.
+    is_sound = screening.flaw_in(release.address, found.download) is none
+    if is_sound and evidence.verify(found.download.body, release.clues) is some(verified) {
+      path = rescue.layout.place(release.address, :binary(none))
+      output.add(edit tree, path, verified.body)
+
+      origin = MirrorSource {
+        url,
+        fetched: Clock.now(),
+        modified: found.modified,
+        clue: verified.clue,
+      }
+
+      return rescue.ledger.fill_gap(
+        release.position,
+        SavedFile(path, :mirror(origin), verified.body),
+      )
+    }
+
+    rescue.ledger.note_namesake(release.position, Namesake(url, found.download.body))
+  }
+}
