@@ -27,3 +27,15 @@ pub fn Catalog.captures_of(self, wanted: Address) -> List<Capture> {
     .filter(listing => listing.address == wanted or not has_exact)
     .map(listing => listing.capture)
 }
+
+// The addresses that have a capture which `counts`.
+pub fn Catalog.addresses(self, counts: fn(Capture) -> Bool) -> Set<Address> {
+  var found = Set<Address>()
+  for _, alike in @listings {
+    for listing in alike {
+      if counts(listing.capture) { found.add(listing.address) }
+    }
+  }
+
+  found
+}

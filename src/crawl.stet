@@ -1,5 +1,6 @@
 // Follows links outward from the front page, and settles each as a saved file or a gap.
 import file_trees { TreeWriter }
+import time
 import ./address { Address }
 import ./archive { Archive }
 import ./capture { Capture, Flaw }
@@ -26,11 +27,19 @@ pub data Crawl {
   ledger: Ledger = Ledger(),
 }
 
-// Settles a link, and all that can be reached from it.
-pub fn Crawl.follow(edit self, edit tree: TreeWriter, start: Link) {
+// All of the site's addresses that were captured as successes while it was the group's.
+pub fn Crawl.listed_addresses(self) -> List<Address> {
+  @catalog
+    .addresses(listed => listed.status == 200 and choice.listed_flaw(listed, @tenure) is none)
+    .keys()
+    .filter(at => at.is_on_site(@goal.front_page))
+}
+
+// Settles these addresses, and all that can be reached from them.
+pub fn Crawl.follow(edit self, edit tree: TreeWriter, starts: [Address]) {
   claim if succeeds { @ledger.is_closed() }
 
-  var links: List<Link> = [start]
+  var links = starts.map(at => Link.to(at))
   loop {
     for link in links { _ = @settle(edit tree, link, trail: []) }
     links = @ledger.unsettled_links()
@@ -154,6 +163,7 @@ fn Crawl.save(
 
   path = @layout.place(at, kind)
   if parsed is none { output.add(edit tree, path, download.body) }
+  Console.print("{time.date(listed.taken)} {at}")
 
   links = parsed?.links() else []
   file = SavedFile { ..SavedFile(path, :archive(listed), download.body), document: parsed }

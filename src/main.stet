@@ -8,7 +8,7 @@ import settings
 import system
 import time
 import web
-import ./address
+import ./address { Address }
 import ./archive { Archive }
 import ./catalog { Catalog }
 import ./checksums { Checksums }
@@ -25,16 +25,17 @@ import ./tenure { Tenure }
 
 // Rebuilds a vanished website from a web archive, as it stood around one day.
 data Options {
-  site: Text,               // the lost front page, such as moth.example or example.org/~moth/
-  group: GroupName,         // the group's name, as its front page gave it
-  date: time.Date,          // the day of the festival, such as 2003-04-19
-  out: cli.File,            // the folder to create
-  archive: cli.Setting?,    // an archive to use in place of https://web.archive.org
-  mirror: cli.Setting?,     // a folder on a mirror, to search for missing releases
-  checksums: cli.File?,     // checksums of releases that you vouch for, as sha256sum prints them
-  owned_from: time.Date?,   // the first day that the group had the domain
+  site: Text,  // the lost front page, such as moth.example or example.org/~moth/
+  group: GroupName,  // the group's name, as its front page gave it
+  date: time.Date,  // the day of the festival, such as 2003-04-19
+  out: cli.File,  // the folder to create
+  archive: cli.Setting?,  // an archive to use in place of https://web.archive.org
+  mirror: cli.Setting?,  // a folder on a mirror, to search for missing releases
+  checksums: cli.File?,  // checksums of releases that you vouch for, as sha256sum prints them
+  owned_from: time.Date?,  // the first day that the group had the domain
   owned_until: time.Date?,  // the last day that it did, in place of working that out
-  pause: Pause = 1s,        // the least time between two calls to a server
+  unlinked: Bool,  // also save files that no link leads to, such as those that scripts load
+  pause: Pause = 1s,  // the least time between two calls to a server
 }
   where not (owned_from is some(first) and owned_until is some(last) and first > last),
     "--owned-from is after --owned-until"
@@ -127,9 +128,11 @@ fn run(options: Options) {
   Console.print(owned.description())
 
   var rescue = Crawl { archive: source, catalog: listed, goal, tenure: owned, checksums: vouched }
-  var summary = ""
+  var starts: List<Address> = [goal.front_page], summary = ""
+  if options.unlinked { starts.append(rescue.listed_addresses()) }
+
   output.create(options.out.path(), (edit tree) => {
-    rescue.follow(edit tree, Link.to(goal.front_page))
+    rescue.follow(edit tree, starts)
     if community is some(files) { recovery.recover_releases(edit rescue, edit tree, files) }
 
     rescued = Manifest(rescue.ledger, goal, owned, rescue.archive)

@@ -133,6 +133,26 @@ test "a release on another server is rescued too" {
   })
 }
 
+test "files that only a script names are saved on request" {
+  with_archive(
+    [
+      page("/", 0, "Moth <a href=\"javascript:open('shots.html')\">"),
+      page("/shots.html", 1, "Pictures"),
+      page("/", 5, for_sale),
+      page("/pills.html", 6, "Cheap pills"),
+    ],
+    () => {
+      expect rescue("--unlinked").stdout == """
+        Captures from 2003-04-24 on are a later owner's.
+        2003-04-19 moth.example/
+        2003-04-20 moth.example/shots.html
+        2 files saved, and 0 gaps.
+
+        """
+    },
+  )
+}
+
 // ## Redirects
 
 fn moved(url: Str, offset: Int, location: Str) -> Record {
