@@ -86,7 +86,7 @@ pub type Replay = content(Download) | redirect(Text) | flawed(Flaw)
 
 pub fn Archive.replay(self, listed: Capture) -> Replay {
   path = @server.site.path_to(@url_of(listed)) else return :flawed(:withheld)
-  response = remote.get(@server, path)
+  response = remote.get(@server, path, listed.sha1)
 
   // In place of a capture that it can't read, an archive offers one from another date. Only an
   // answer that has this header is the site's own, and not the archive's.
@@ -113,8 +113,8 @@ pub fn Archive.replay(self, listed: Capture) -> Replay {
 
   // The size and the digest were those of the compressed bytes, so it's unpacked only now.
   unpacked = remote.get(@server, path, decompress: true)
-  if unpacked.status != 200 or unpacked.truncated {
-    fail remote.outage(@server, path, "it can't be unpacked")
+  if unpacked.status != 200 {
+    fail remote.outage(@server, path, "status {unpacked.status}")
   }
 
   :content(Download { ..download, body: unpacked.body, full_size: unpacked.body.size })

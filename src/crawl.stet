@@ -23,6 +23,7 @@ pub data Crawl {
   goal: Goal,
   tenure: Tenure,
   checksums: Checksums,
+  keeps_going: Bool,  // whether to pass over a capture that the archive keeps failing to send
   layout: Layout = Layout(),
   ledger: Ledger = Ledger(),
 }
@@ -128,7 +129,11 @@ fn Crawl.captures_of(self, at: Address) -> List<Capture> {
 type Verdict = sound(Download) | redirect(Link) | flawed(Flaw, Clue?)
 
 fn Crawl.examine(self, at: Address, listed: Capture) -> Verdict {
-  match @archive.replay(listed) {
+  replay = @archive.replay(listed) catch outage {
+    if @keeps_going { :flawed(:unreachable) } else { fail outage }
+  }
+
+  match replay {
     :content(download) => match screening.flaw_in(at, download) {
       some(flaw) => :flawed(flaw, evidence.from_cut_capture(listed, download))
       none => :sound(download)

@@ -35,6 +35,7 @@ data Options {
   owned_from: time.Date?,  // the first day that the group had the domain
   owned_until: time.Date?,  // the last day that it did, in place of working that out
   unlinked: Bool,  // also save files that no link leads to, such as those that scripts load
+  keep_going: Bool,  // pass over a capture that the archive keeps failing to send
   pause: Pause = 1s,  // the least time between two calls to a server
 }
   where not (owned_from is some(first) and owned_until is some(last) and first > last),
@@ -123,11 +124,22 @@ fn run(options: Options) {
     fail Failure { trouble: :bad_option, message: "{options.out.text()} already exists" }
   }
 
+  // A mistyped mirror should be noticed now, and not after an hour of crawling.
+  if community is some(files) { files.check_reachable() }
+
   listed = Catalog(source.list_site(goal.front_page))
   owned = find_tenure(options, goal, source, listed)
   Console.print(owned.description())
 
-  var rescue = Crawl { archive: source, catalog: listed, goal, tenure: owned, checksums: vouched }
+  var rescue = Crawl {
+    archive: source,
+    catalog: listed,
+    goal,
+    tenure: owned,
+    checksums: vouched,
+    keeps_going: options.keep_going,
+  }
+
   var starts: List<Address> = [goal.front_page], summary = ""
   if options.unlinked { starts.append(rescue.listed_addresses()) }
 

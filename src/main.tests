@@ -2,6 +2,7 @@
 import codec
 import json
 import sha256
+import tasks
 import server/scenarios {
   CommandResult, Peers, checkpoint, peer_address, read_file, read_file_bytes, write_file,
   run_command, set_peer,
@@ -343,5 +344,62 @@ test "an archive that's down is reported" {
     _ = peer_address("archive")
     set_peer("archive", each(:down, :stall, :status(503)))
     expect rescue().exit_code == 3
+  })
+}
+
+test "a capture that can't be fetched stops the rescue, unless it's told to keep going" {
+  failing = Record { ..page("/a.html", 0, "closest"), archive_status: 503 }
+  with_archive([page("/", 0, "Moth <a href=a.html>"), failing, page("/a.html", 9, "next")], () => {
+    expect rescue().exit_code == 3 and read_file("out/index.html") is none
+    expect rescue("--keep-going").exit_code == 0 and saved("a.html").contains("next")
+    expect written_manifest().files[1].passed_over.map(other => other.reason) == [:unreachable]
+  })
+}
+
+test "a mirror that's down is noticed before the crawl" {
+  with_archive([dust_page()], () => {
+    _ = peer_address("mirror")
+    set_peer("mirror", :down)
+    since = checkpoint()
+    expect rescue_with_mirror().exit_code == 3 and since.outgoing_calls("GET /cdx").is_empty()
+  })
+}
+
+fn two_versions() -> List<Record> {
+  [
+    dust_page(),
+    Record { url: "/dust.zip", day: -9, body: zip("party") },
+    Record { url: "/dust.zip", day: 1, body: zip() },
+  ]
+}
+
+fn count_written() -> Int {
+  paths = [
+    "index.html", "manifest.json", "site/moth.example/index.html", "site/moth.example/dust.zip",
+  ]
+  paths.count(path => read_file_bytes("out/{path}") is not none)
+}
+
+test "whatever fails, the folder is whole and right or isn't there, and a second run finishes" {
+  with_archive(two_versions(), () => {
+    first = simulate(() => rescue())
+    if count_written() == 0 { expect first.exit_code != 0 and rescue().exit_code == 0 }
+    expect count_written() == 4 and saved_dust() == zip()
+  })
+}
+
+test "of two rescues into one folder, just one succeeds" {
+  with_archive(two_versions(), () => {
+    runs = simulate(only: [], () => tasks.map_index(2, _ => rescue()))
+    expect runs.count(finished => finished.exit_code == 0) == 1
+    expect count_written() == 4 and saved_dust() == zip()
+  })
+}
+
+test "a transfer that keeps breaking isn't blamed on the capture" {
+  faults =
+    "closed_early(archive_reply, 4), closed_early(archive_reply, 5), closed_early(archive_reply, 6)"
+  with_archive(two_versions(), () => {
+    expect simulate(replay: faults, () => rescue()).exit_code == 3 and count_written() == 0
   })
 }

@@ -2,9 +2,8 @@
 import time
 import web
 import ./address { Address }
-import ./document
-import ./remote
-import ./screening { Download }
+import ./document { Link }
+import ./remote { Outage }
 
 pub data Mirror { server: web.Client }
 
@@ -16,16 +15,7 @@ pub fn Mirror.index(self) -> Index {
   top = remote.top(@server)
   var files = Index(), folders: List<Text> = [top], seen = Set<Address>()
   while folders.pop() is some(folder) {
-    listing = @fetch(folder) else {
-      if folder != top { continue }  // Mirrors list some folders that they don't let anyone into.
-      fail remote.Outage { message: "{top}: there's no folder listing" }
-    }
-
-    if listing.download.is_short() {
-      fail remote.Outage { message: "{folder}: the listing is cut off" }
-    }
-
-    for link in document.page(listing.download.body, folder).links() {
+    for link in @listing(folder) {
       :address(at) = link.target else continue
       is_below = link.url.starts_with(folder) and link.url != folder and not link.url.has('?')
       if not is_below or not seen.add(at) { continue }
@@ -41,13 +31,25 @@ pub fn Mirror.index(self) -> Index {
   files
 }
 
+pub fn Mirror.check_reachable(self) { _ = @listing(remote.top(@server)) }
+
+fn Mirror.listing(self, folder: Str) -> List<Link> {
+  found = @fetch(folder) else {
+    // Mirrors list some folders that they don't let anyone into.
+    if folder != remote.top(@server) { return [] }
+    fail Outage { message: "{folder}: there's no folder listing" }
+  }
+
+  document.page(found.body, folder).links()
+}
+
 // A folder that's a link to its own parent would go on for ever.
 fn is_in_a_loop(path: Str) -> Bool {
   names = path.split('/').list()
   names.any(name => names.count(other => other == name) > 2)
 }
 
-pub data MirrorFile { download: Download, modified: Moment? }
+pub data MirrorFile { body: List<u8>, modified: Moment? }
 
 // Returns none if the mirror says that it has no such file.
 pub fn Mirror.fetch(self, url: Str) -> MirrorFile? {
@@ -59,8 +61,5 @@ pub fn Mirror.fetch(self, url: Str) -> MirrorFile? {
   }
 
   modified = time.parse_http(response.header("last-modified") else "", response.received_at)
-  MirrorFile {
-    download: Download { body: response.body, is_truncated: response.truncated },
-    modified,
-  }
+  MirrorFile { body: response.body, modified }
 }

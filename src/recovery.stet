@@ -6,7 +6,7 @@ import ./evidence { Clue }
 import ./ledger { MirrorSource, Namesake, SavedFile }
 import ./mirror { Mirror }
 import ./output
-import ./screening
+import ./screening { Download }
 
 // A release that's a gap at this position in the ledger.
 data LostRelease { position: Size, address: Address, clues: List<Clue> }
@@ -61,8 +61,8 @@ fn recover(
     found = source.fetch(url) else continue
 
     // What the archive knows may itself be of an error page, or of half a file.
-    is_sound = screening.flaw_in(release.address, found.download) is none
-    if is_sound and evidence.verify(found.download.body, release.clues) is some(verified) {
+    is_sound = screening.flaw_in(release.address, Download { body: found.body }) is none
+    if is_sound and evidence.verify(found.body, release.clues) is some(verified) {
       path = rescue.layout.place(release.address, :binary(none))
       output.add(edit tree, path, verified.body)
 
@@ -79,6 +79,6 @@ fn recover(
       )
     }
 
-    rescue.ledger.note_namesake(release.position, Namesake(url, found.download.body))
+    rescue.ledger.note_namesake(release.position, Namesake(url, found.body))
   }
 }

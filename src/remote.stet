@@ -2,6 +2,7 @@
 import rate_limit
 import system
 import web
+import ./digests { Algorithm }
 
 // A server couldn't be asked, which says nothing about whether it has the file.
 pub data Outage { message: Text }
@@ -31,11 +32,12 @@ pub fn top(server: web.Client) -> Text {
 
 const max_transfers = 3
 
-// Returns the response, whatever its status. A body that breaks off at the same byte every time is
-// all that the server has, so it's returned as `truncated`. Any other break is an outage.
+// Returns the response, whatever its status. A body that breaks off is an outage, unless what came
+// has the `sha1` that the server listed. Then it's all that there is, and is marked `truncated`.
 pub fn get(
   server: web.Client,
   path: Url,
+  sha1: List<u8>? = none,
   max_redirects: Int = 0,
   decompress: Bool = false,
 ) -> web.Response {
@@ -46,19 +48,17 @@ pub fn get(
     decompress,
   }
 
-  var breaks = List<Int>()
-  loop {
+  for _ in 0..max_transfers {
     response = transfer(server, path, request) catch result {
       fail outage(server, path, result.describe())
     }
 
-    if not response.truncated { return response }
-
-    breaks.push(response.body.size)
-    if breaks.size < max_transfers { continue }
-    if breaks.all(size => size == response.body.size) { return response }
-    fail outage(server, path, "the transfer keeps breaking off")
+    is_in_doubt = response.truncated or (response.maybe_truncated and sha1 is not none)
+    if not response.ok() or not is_in_doubt { return response }
+    if sha1 == Algorithm.sha1.digest(response.body) { return response }
   }
+
+  fail outage(server, path, "the transfer keeps breaking off")
 }
 
 fn transfer(server: web.Client, path: Url, request: web.Request) -> web.Response {
