@@ -1,8 +1,10 @@
 // These tests run the real command against fake servers, on a simulated machine.
 import codec
+import html
 import json
 import sha256
 import tasks
+import url as urls
 import server/scenarios {
   CommandResult, Peers, checkpoint, peer_address, read_file, read_file_bytes, write_file,
   run_command, set_peer,
@@ -401,5 +403,71 @@ test "a transfer that keeps breaking isn't blamed on the capture" {
     "closed_early(archive_reply, 4), closed_early(archive_reply, 5), closed_early(archive_reply, 6)"
   with_archive(two_versions(), () => {
     expect simulate(replay: faults, () => rescue()).exit_code == 3 and count_written() == 0
+  })
+}
+
+// ## Generated sites
+
+table Place | url: Str              | path: Str {
+  news      | "/news.html"          | "news.html"
+  crew      | "/crew/ann/"          | "crew/ann/index.html"
+  demo      | "/crew/show.php?id=1" | "crew/show_id_1.php.html"
+}
+
+type Quality = sound | parked | error_page | error_status | cut_off | withheld
+type Offset = Int where -3 <= it <= 3
+data Version { place: Place, offset: Offset, quality: Quality, links: List<Place> }
+
+fn Version.record(self) -> Record {
+  links = @links.map(to => "<a href='{to.url}'></a><img src='{to.name}.gif'>").join("")
+  sound = page(@place.url, @offset, "Day {@offset}. {links}")
+  match @quality {
+    :sound => sound
+    :parked => page(@place.url, @offset, for_sale)
+    :error_page => page(@place.url, @offset, "<h1>Not Found</h1>")
+    :error_status => Record { ..sound, status: 404 }
+    :cut_off => Record { ..sound, full_size: sound.body.size + 1 }
+    :withheld => Record { ..sound, archive_status: 403 }
+  }
+}
+
+// Follows links as a visitor would, and expects each to lead to a file.
+fn expect_no_dead_links(path: Str, edit visited: Set<Text>) {
+  if not visited.add(path) { return }
+  contents = written(path)
+  if path.starts_with("gaps/") {
+    expect contents.contains("Gap")
+    return
+  }
+
+  for token in html.tokens(contents) {
+    :start(tag) = token else continue
+    reference = tag.get("href") else tag.get("src") else continue
+    next = urls.resolve("file:///out/{path}", reference) else panic("a rewritten link is valid")
+    expect_no_dead_links(next.trim_prefix("file:///out/"), edit visited)
+  }
+}
+
+test "a generated site matches a simple model" (generated: List<Version>, last_day: Offset) {
+  // An archive has one capture of an address at a time.
+  versions = Map.of(generated, version => ((version.place, version.offset), version)).values()
+  front = page("/", -9, Place.all.map(place => "<a href='{place.url}'>").join(""))
+  with_archive([front] + versions.map(version => version.record()), () => {
+    expect rescue("--owned-until 2003-04-{19 + last_day}").exit_code == 0
+    var visited = Set<Text>()
+    expect_no_dead_links("site/moth.example/index.html", edit visited)
+
+    for place in Place.all {
+      sound = versions.filter(version => version.place == place and version.quality == :sound)
+      best = [0, -1, 1, -2, 2, -3, 3].first_where(offset => {
+        offset <= last_day and sound.any(version => version.offset == offset)
+      })
+
+      if best is some(offset) {
+        expect saved(place.path).contains("Day {offset}.")
+      } else {
+        expect read_file("out/site/moth.example/{place.path}") is none
+      }
+    }
   })
 }
