@@ -81,14 +81,10 @@ fn goal_of(options: Options) -> Goal {
 fn find_tenure(options: Options, goal: Goal, source: Archive, listed: Catalog) -> Tenure {
   var owned = match options.owned_until {
     some(last_day) => Tenure { lost: last_day.start_of_day() + 24h }
-    none => tenure.infer(
-      survey.sightings(source, listed.captures_of(goal.front_page), goal),
-      goal.target,
-    )
-      else fail Failure {
-        trouble: :nothing_to_rescue,
-        message: "no capture of {goal.front_page} shows that it was {goal.group}'s. Check --group, or give --owned-until",
-      }
+    none => tenure.infer(survey.sightings(source, listed, goal), goal.target) else fail Failure {
+      trouble: :nothing_to_rescue,
+      message: "no capture of {goal.front_page} shows that it was {goal.group}'s. Check --group, or give --owned-until",
+    }
   }
 
   if options.owned_from is some(first_day) { owned.gained = first_day.start_of_day() - 1s }

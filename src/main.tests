@@ -21,9 +21,9 @@ fn with_archive(take records: List<Record>, story: fn()) {
   scenarios.run(main, autostart: false, story)
 }
 
-fn rescue(more_options: Str = "") -> CommandResult {
+fn rescue(more_options: Str = "", site: Str = "moth.example") -> CommandResult {
   run_command(
-    "moth.example --group Moth --date 2003-04-19 --out out --archive {peer_address("archive")} {more_options}"
+    "{site} --group Moth --date 2003-04-19 --out out --archive {peer_address("archive")} {more_options}"
   )
 }
 
@@ -55,6 +55,12 @@ test "a front page that comes to redirect elsewhere has changed hands" {
   sold = Record { url: "/", day: 10, status: 301, location: "http://casino.example/" }
   with_archive([page("/", 0, "Moth"), sold], () => {
     expect rescue().stdout.starts_with("Captures from 2003-04-29 on are a later owner's.\n")
+  })
+}
+
+test "a loss is noticed at the top of the site, when the front page is elsewhere" {
+  with_archive([page("/main.php", 0, "Moth"), page("/", 10, for_sale)], () => {
+    expect rescue(site: "moth.example/main.php").stdout.starts_with("Captures from 2003-04-29 on")
   })
 }
 

@@ -2,6 +2,7 @@
 import ./address { Address }
 import ./archive { Archive }
 import ./capture { Capture }
+import ./catalog { Catalog }
 import ./choice
 import ./document
 import ./prose
@@ -11,9 +12,18 @@ import ./tenure { Owner, Sighting }
 // What the group wants back.
 pub data Goal { front_page: Address, group: Text, target: Moment }
 
-pub fn sightings(source: Archive, captures: [Capture], goal: Goal) -> List<Sighting> {
+// A front page such as /main.php just stops being captured when the domain is lost. The new owner
+// shows at the top of its folder.
+fn front_captures(site: Catalog, front_page: Address) -> List<Capture> {
+  top = Address { host: front_page.host, path: front_page.folder() }
+  var captures = site.captures_of(front_page)
+  if top != front_page { captures.append(site.captures_of(top)) }
+  captures.sorted_by(each => each.taken)
+}
+
+pub fn sightings(source: Archive, site: Catalog, goal: Goal) -> List<Sighting> {
   var found = List<Sighting>(), by_digest = Map<List<u8>, Owner>()
-  for listed in captures.sorted_by(each => each.taken) {
+  for listed in front_captures(site, goal.front_page) {
     if listed.status is some(status) and choice.status_flaw(status) is not none { continue }
 
     // Redirects to different places may have the same body, so their digests say nothing.
