@@ -15,19 +15,22 @@ pub data Archive { server: web.Client }
 // Returns the captures of all that's on a site, and perhaps of some neighboring addresses.
 pub fn Archive.list_site(self, front_page: Address) -> List<Capture> {
   folder = front_page.folder()
-  if folder == "/" and not front_page.host.has(':') { return @list(front_page.host, "domain") }
-  @list("{front_page.host}{folder.trim_suffix("/")}", "prefix")
+  if folder == "/" and not front_page.host.has(':') { return @list(front_page.host, :domain) }
+  @list("{front_page.host}{folder.trim_suffix("/")}", :prefix)
 }
 
-pub fn Archive.list_address(self, wanted: Address) -> List<Capture> {
-  @list(wanted.text(), "exact")
-}
+pub fn Archive.list_address(self, wanted: Address) -> List<Capture> { @list(wanted.text(), :exact) }
 
-fn Archive.list(self, pattern: Str, scope: Str) -> List<Capture> {
-  first: Url = "/cdx/search/cdx?url={pattern}&matchType={scope}&output=json&fl=original,timestamp,statuscode,digest&limit=10000&showResumeKey=true"
+type Scope = domain | prefix | exact
+
+fn Archive.list(self, pattern: Str, scope: Scope) -> List<Capture> {
+  first: Url = "/cdx/search/cdx?url={pattern}&matchType={scope.name}&output=json&fl=original,timestamp,statuscode,digest&limit=10000&showResumeKey=true"
   var captures = List<Capture>(), path = first, keys = Set<Text>()
   loop {
     response = remote.get(@server, path, decompress: true)
+
+    // Another site may have had itself excluded, which mustn't stop the rescue of this one.
+    if scope == :exact and remote.is_refusal(response.status) and keys.is_empty() { return [] }
     if response.status != 200 {
       fail remote.outage(@server, path, "status {response.status}")
     }

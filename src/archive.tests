@@ -28,6 +28,13 @@ test "a list that's damaged or endless isn't taken for a short one" {
   }
 }
 
+test "a refusal to list is only an empty list for a file on another site" {
+  with Http = web.FakeHttp { replies: [web.reply(403), web.reply(403)] } {
+    expect wayback().list_address(at("http://party.example/dust.zip")).is_empty()
+    expect wayback().list_site(at("/")) fails Outage { .. }
+  }
+}
+
 fn hello() -> Capture {
   Capture {
     url: "http://moth.example/a b?c=d",

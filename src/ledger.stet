@@ -48,7 +48,7 @@ pub type Source = archive(Capture) | mirror(MirrorSource)
 pub data MirrorSource { url: Text, fetched: Moment, modified: Moment?, clue: Clue }
 
 pub table Gap        | label: Str {
-  never_captured     | "The archive has no capture of it."
+  never_captured     | "The archive lists no capture of it."
   nothing_acceptable | "None of the archive's captures of it is acceptable."
   off_site           | "It's on another site, which isn't part of this rescue."
   broken_link        | "The link was already broken on the original site."
