@@ -242,7 +242,10 @@ test "each kind of clue picks the right one of two namesakes" {
   withheld = Record { url: "/dust.zip", day: 0, body: zip(), archive_status: 404 }
   md5 = codec.hex(Algorithm.md5.digest(zip()))
   (records, evidence): (List<Record>, Str) = each(
-    ([dust_page(), cut], "the first 2,000 bytes"),
+    (
+      [dust_page(), cut],
+      "2,000 bytes of the cut-off capture of 2003-04-19. <strong>Only its start",
+    ),
     ([dust_page(), withheld], "the SHA-1 that the archive lists"),
     ([dust_page("MD5: {md5}")], "It has the MD5"),
   )

@@ -30,7 +30,7 @@ pub data FileRecord {
   mirror: MirrorRecord? = none,
   size: Int,
   sha256: Text,
-  cautions: List<Text> = [],
+  cautions: List<Text>,
   passed_over: List<Rejection>,
 }
 
@@ -113,6 +113,11 @@ fn file_record(
       url: entry.url,
       source: copied.url,
       date: copied.fetched,
+      cautions: if copied.clue is :fragment(_) {
+        ["Only its start and its size could be checked."]
+      } else {
+        []
+      },
       mirror: MirrorRecord { evidence: copied.clue.description(), modified: copied.modified },
       size,
       sha256,

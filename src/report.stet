@@ -33,14 +33,12 @@ fn row(path: Str, url: Str, middle: Html, notes: Html) -> Html {
 fn dated_link(source: Str, date: Moment) -> Html { "<a href=\"{source}\">{time.date(date)}</a>" }
 
 fn file_row(file: FileRecord) -> Html {
-  if file.mirror is some(copied) {
-    dated = copied.modified.map(moment => ", which dates it {time.date(moment)}") else ""
-    source: Html = "Mirror{dated}, downloaded {dated_link(file.source, file.date)}"
-    return row(file.path, file.url, source, "{copied.evidence}{rejected(file.passed_over)}")
-  }
-
+  link = dated_link(file.source, file.date)
   notes: Html = "<strong>{file.cautions.join(" ")}</strong>{rejected(file.passed_over)}"
-  row(file.path, file.url, "Archive, {dated_link(file.source, file.date)}", notes)
+  copied = file.mirror else return row(file.path, file.url, "Archive, {link}", notes)
+
+  dated = copied.modified.map(moment => ", which dates it {time.date(moment)}") else ""
+  row(file.path, file.url, "Mirror{dated}, downloaded {link}", "{copied.evidence} {notes}")
 }
 
 fn redirect_row(redirect: RedirectRecord) -> Html {
