@@ -2,7 +2,9 @@
 
 ## Open questions
 - SPEC.md names no archive or mirror. The archive is taken to speak the Wayback Machine's protocol, and the mirror to be a tree of ordinary folder listings.
-- SPEC.md doesn't say what, beyond a name, makes a mirror file the right one, or how to tell that a domain changed hands.
+- What, beyond its name, makes a mirror file the right one? Any of these: an MD5, SHA-1 or SHA-256 from the group; the SHA-1 that the archive lists for a capture that it can't send; or the full size and all the surviving bytes (1,024 or more) of a cut-off capture. The last can't tell two versions that differ only after the cut, so it gets a caution. If the group gave a checksum, only that counts.
+- When did the domain change hands? At the first capture of the front page, after the last that names the group, that's parked, redirects to another site, or has 20 words without the name. A parked front page after the festival is final, even if the group really did renew the domain. Captures between the last sighting of the group and that date are used, with a caution.
+- Does "belong together in time" limit the distance from the target? Not here: a file is used however far off it is, with a caution beyond a year.
 
 ## Rules that must always hold
 1. Each address uses the acceptable capture closest to the target date, and the earlier one wins a tie.
@@ -12,3 +14,18 @@
 5. Every rewritten link leads to a saved file or a labeled gap.
 6. Every saved file has its true source and date on record.
 7. A bad day on the network or the disk never leaves a folder that only looks finished, and nothing of ours is overwritten.
+
+## Other rules
+- The target is noon UTC on the given day.
+- Captures from an earlier owner are found and refused in the same way as a later one's.
+- If no front page names the group, nothing is rescued until `--owned-until` is given.
+- http and https, a leading www., a default port and a final index.html make no difference to an address. Another letter case is used only if the exact one was never captured.
+- The site is all that's in its front page's folder, and at the top of a host, its subdomains too. A link to another site becomes a gap that offers the live address, unless it's to a release, which is rescued.
+- A release is known by its extension: an archive, a program, a disk image, music or a video.
+- A captured redirect is acceptable if it leads to a saved file, or from a download script to a release. It isn't if it loops, sends a release or a picture to a page, or sends an inner page to the front page.
+- A capture that doesn't have its listed SHA-1 is refused, unless the site sent it in chunks, which crawlers hashed in different ways.
+- A transfer that breaks off is an outage, unless what came has the listed SHA-1. `--keep-going` covers only the captures being chosen, and not the lists, the front page's history or the mirror.
+- A published checksum is for the one release named on its line, or the line above. A bare file name counts only if no other release has it.
+- A mirror file's date is that of its download. The mirror's own date is recorded too, if it gives one.
+- Pages keep their bytes, apart from their links, an emptied `<base>`, and a `<meta>` for a charset that the HTTP header gave. Scripts are kept and still run. Addresses inside scripts, Flash, SVG files and UTF-16 pages aren't followed or rewritten.
+- File names are reduced to safe ASCII, with the query in them, and pages end in .html or .htm. Clashes get ~2, ~3 and so on.
