@@ -11,6 +11,7 @@ import ./samples
 pub data Record {
   url: Text,
   day: Int,
+  after_noon: Duration = 0s,
   body: List<u8> = [],
   status: Int = 200,
   location: Text? = none,
@@ -26,7 +27,9 @@ fn Record.original(self) -> Text {
   if @url.starts_with("/") { "http://www.moth.example:80{@url}" } else { @url }
 }
 
-fn Record.timestamp(self) -> Text { capture.timestamp(samples.day(@day)) }
+fn Record.taken(self) -> Moment { samples.day(@day) + @after_noon }
+
+fn Record.timestamp(self) -> Text { capture.timestamp(@taken()) }
 
 pub shared data Internet { records: List<Record> = [], mirrored: Map<Text, List<u8>> = Map() }
 
@@ -68,7 +71,7 @@ fn replay(records: [Record], request: PeerRequest) -> FakeResponse {
 
   var headers: List<(Text, Text)> = [
     ("content-type", "text/html"),
-    ("memento-datetime", time.format_http(samples.day(record.day))),
+    ("memento-datetime", time.format_http(record.taken())),
   ]
   if record.location is some(location) { headers.push(("location", location)) }
   if record.full_size is some(size) { headers.push(("x-archive-orig-content-length", "{size}")) }

@@ -89,6 +89,32 @@ test "a later owner's file isn't used, however close and sound it is" {
   )
 }
 
+fn filler(word_count: Int) -> Text { "<p>{"word ".repeat(word_count)}" }
+
+test "a later owner shows on the page that the front page redirects to" {
+  with_archive(
+    [
+      page("/", -9, "Moth <a href=about.html>"),
+      moved("/", 654, "/shop.php"),
+      Record { ..page("/shop.php", 654, filler(60)), after_noon: 5s },
+      page("/about.html", 682, "About our shop"),
+    ],
+    () => {
+      expect rescue().stdout.starts_with("Captures from 2005-02-01 on are a later owner's.\n")
+      [about] = written_manifest().gaps else panic("there should be one gap")
+      expect about.url.ends_with("/about.html")
+      expect about.passed_over.map(other => other.reason) == [:later_owner]
+    },
+  )
+}
+
+test "the group shows on the page that the front page redirects to" {
+  with_archive([moved("/", 0, "/main.php"), page("/main.php", 0, "<h1>Moth</h1>")], () => {
+    expect rescue().exit_code == 0
+    expect written_manifest().front_page == "site/moth.example/main.php.html"
+  })
+}
+
 // ## Choosing and following
 
 test "each address gets its own closest sound capture" {
