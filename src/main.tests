@@ -115,6 +115,107 @@ test "the group shows on the page that the front page redirects to" {
   })
 }
 
+// Captures of one day, in which `start` leads by `steps` redirects to a page with this markup.
+fn entrance(start: Str, offset: Int, steps: Int, markup: Str) -> List<Record> {
+  var records = List<Record>(), url: Text = start
+  for step in 0..steps {
+    next = "/{offset}/step{step}.php"
+    records.push(moved(url, offset, next))
+    url = next
+  }
+
+  records + [page(url, offset, markup)]
+}
+
+test "however either owner's front page is reached, nothing of the later one's is saved" {
+  site = each("moth.example", "moth.example/main.php")
+  ours = entrance(address_path(site), -9, each(0..3), "Moth <a href=/news.html>")
+  theirs = entrance("/", 20, each(0..3), each(filler(20), for_sale))
+  news = [page("/news.html", -300, "We won"), page("/news.html", 21, "Cheap pills")]
+  with_archive(ours + theirs + news, () => {
+    expect rescue("--unlinked", site).exit_code == 0
+    expect saved("news.html").contains("We won")
+    expect written_manifest().files.all(file => file.date < day(20))
+  })
+}
+
+fn address_path(site: Str) -> Text { "/{site.cut('/').1 else ""}" }
+
+table Door | url: Str {
+  front    | "/"
+  hall     | "/hall.php"
+  shop     | "/shop.php"
+}
+
+// What a capture of a door shows.
+type Face = redirect(Door) | group | stranger | parked | splash | picture | down | elsewhere
+data Glimpse { door: Door, offset: Int, face: Face }
+
+fn Glimpse.record(self) -> Record {
+  url = @door.url
+  match @face {
+    :redirect(to) => moved(url, @offset, to.url)
+    :group => page(url, @offset, "Moth")
+    :stranger => page(url, @offset, filler(20))
+    :parked => page(url, @offset, for_sale)
+    :splash => page(url, @offset, "Enter")
+    :picture => Record { url, day: @offset, body: concat(["\u{1}", filler(20)]) }
+    :down => Record { url, day: @offset, status: 503 }
+    :elsewhere => moved(url, @offset, "http://casino.example/")
+  }
+}
+
+// Whether a visitor to the front page would have come to this capture, on the day it was taken.
+fn Glimpse.is_in_front(self, history: [Glimpse]) -> Bool {
+  var door = Door.front
+  for _ in Door.all {
+    if door == @door { return true }
+    nearest = history
+      .filter(other => other.door == door and other.face != :redirect(door))
+      .min_by(other => ((other.offset - @offset).abs(), other.offset))
+    some(:redirect(next)) = nearest?.face else return false
+    door = next
+  }
+
+  false
+}
+
+fn Glimpse.owner(self) -> tenure.Owner? {
+  match @face {
+    :group => :group
+    :stranger | :elsewhere => :stranger
+    :picture if @door == :front => :stranger
+    :parked => :parked
+    else => none
+  }
+}
+
+// Each row has a door's captures, in the week around the festival.
+test "the group's years match a simple model" (week: [[Face?; 7]; 3], leads_to: [Door?; 7]) {
+  var history = List<Glimpse>()
+  for door in Door.all {
+    for index, drawn in week[Int(door)] {
+      // The front page has to redirect often, for the other doors to matter.
+      face: Face? = if door == :front and leads_to[index] is some(to) {
+        :redirect(to)
+      } else {
+        drawn
+      }
+
+      history.push(Glimpse { door, offset: index - 3, face: face else continue })
+    }
+  }
+
+  seen = history.filter(glimpse => glimpse.is_in_front(history)).filter_map(glimpse => {
+    tenure.Sighting { taken: day(glimpse.offset), owner: try glimpse.owner() }
+  })
+
+  expected = tenure.infer(seen, day(0))?.description() else ""
+  with_archive(history.map(glimpse => glimpse.record()), () => {
+    expect rescue().stdout.cut('\n').0 == expected
+  })
+}
+
 // ## Choosing and following
 
 test "each address gets its own closest sound capture" {
