@@ -4,11 +4,12 @@
 - SPEC.md names no archive or mirror. The archive is taken to speak the Wayback Machine's protocol, and the mirror to be a tree of ordinary folder listings.
 - What, beyond its name, makes a mirror file the right one? Any of these: an MD5, SHA-1 or SHA-256 from the group; the SHA-1 that the archive lists for a capture that it can't send; or the full size and all the surviving bytes (1,024 or more) of a cut-off capture. The last can't tell two versions that differ only after the cut, so it gets a caution. If the group gave a checksum, only that counts.
 - When did the domain change hands? At the first capture of the front page, after the last that names the group, that's parked, redirects to another site, or has 20 words without the name. A parked front page after the festival is final, even if the group really did renew the domain. Captures between the last sighting of the group and that date are used, with a caution.
+- While the front page redirects within the site, the page that it leads to speaks for it. Which of its captures says so at a given time? The nearest, even one that's an error, and likewise at each further step. Only a redirect to another spelling of the same address is left out. The loss is dated by the capture of the page, so a later owner's redirect that was captured before it is still followed. A `<meta>` refresh is a page, and not a redirect.
 - Does "belong together in time" limit the distance from the target? Not here: a file is used however far off it is, with a caution beyond a year.
 
 ## Rules that must always hold
 1. Each address uses the acceptable capture closest to the target date, and the earlier one wins a tie.
-2. Nothing from after the domain changed hands is passed off as ours.
+2. Nothing from after the domain changed hands is passed off as ours, whether or not the front page redirects.
 3. No parked page, error page or cut-off download is saved as the real thing.
 4. A mirror file is never accepted on its name alone.
 5. Every rewritten link leads to a saved file or a labeled gap.
@@ -18,6 +19,7 @@
 ## Other rules
 - The target is noon UTC on the given day.
 - Captures from an earlier owner are found and refused in the same way as a later one's.
+- While the front page redirects to a page of the site, directly or in steps, that page's captures show whose the domain was as the front page's do, each at its own date. "While" goes by the front page's capture that's nearest in time, the earlier on a tie. A redirect to a release or a picture shows nothing.
 - If no front page names the group, nothing is rescued until `--owned-until` is given.
 - http and https, a leading www., a default port and a final index.html make no difference to an address. Another letter case is used only if the exact one was never captured.
 - The site is all that's in its front page's folder, and at the top of a host, its subdomains too. A link to another site becomes a gap that offers the live address, unless it's to a release, which is rescued.

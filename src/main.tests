@@ -47,7 +47,7 @@ test "the front page's history shows when the domain was lost, and isn't read pa
   with_archive(history, () => {
     since = checkpoint()
     expect rescue().stdout.starts_with("Captures from 2003-04-29 on are a later owner's.\n")
-    expect since.outgoing_calls("GET /web/20030509").is_empty()
+    expect since.outgoing_calls("GET /web/20030509120000id_").is_empty()
   })
 }
 
@@ -113,6 +113,37 @@ test "the group shows on the page that the front page redirects to" {
     expect rescue().exit_code == 0
     expect written_manifest().front_page == "site/moth.example/main.php.html"
   })
+}
+
+test "a page that the front page redirects to is read once, and not past the loss" {
+  history = [
+    moved("/", -1, "/main.php"),
+    moved("/", 1, "/main.php"),
+    moved("/", 40, "/main.php"),
+    moved("/main.php", 0, "/home.php"),
+    page("/home.php", -9, "Moth"),
+    page("/home.php", 10, for_sale),
+    page("/home.php", 15, "Moth casino"),
+  ]
+  with_archive(history, () => {
+    since = checkpoint()
+    expect rescue().stdout.starts_with("Captures from 2003-04-29 on are a later owner's.\n")
+    expect since.outgoing_calls("GET /web/20030419120000id_").size == 2  // The crawl reads it too.
+    expect since.outgoing_calls("GET /web/20030504120000id_").is_empty()
+    expect since.outgoing_calls("GET /web/20030529120000id_").is_empty()
+  })
+}
+
+test "halfway between two captures of the front page, the earlier one says where it led" {
+  (offset, past_noon, is_lost) =
+    each((10, 0s, false), (10, 1s, true), (30, 0s, true), (30, 1s, false))
+  shop = Record { ..page("/shop.php", offset, filler(20)), after_noon: past_noon }
+  with_archive(
+    [page("/", 0, "Moth"), moved("/", 20, "/shop.php"), page("/", 40, "Enter"), shop],
+    () => {
+      expect rescue().stdout.starts_with(if is_lost { "Captures from" } else { "Nothing shows" })
+    },
+  )
 }
 
 // Captures of one day, in which `start` leads by `steps` redirects to a page with this markup.

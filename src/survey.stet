@@ -1,4 +1,4 @@
-// Looks through the captures of the front page to see whose it was.
+// Looks through the captures of the front page, and of where it redirected, to see whose it was.
 import ./address { Address }
 import ./archive { Archive }
 import ./capture { Capture }
@@ -6,52 +6,134 @@ import ./catalog { Catalog }
 import ./choice
 import ./document
 import ./prose
-import ./screening
+import ./screening { Download }
 import ./tenure { Owner, Sighting }
 
 // What the group wants back.
 pub data Goal { front_page: Address, group: Text, target: Moment }
 
+// The times from `first` to `last`, in microseconds.
+data Span { first: Int = Int.min_value(), last: Int = Int.max_value() }
+
+fn Span.has(self, moment: Moment) -> Bool { @first <= moment.micros() <= @last }
+
+// During `span`, a visitor to the front page came to `at`, and this is its nearest capture.
+data Stint { at: Address, capture: Capture, span: Span }
+
+// Shares out a span among an address's captures. Each time goes to the nearest, and to the
+// earlier on a tie.
+fn stints(at: Address, captures: [Capture], within: Span) -> List<Stint> {
+  times = captures.map(listed => listed.taken.micros()).sorted()
+  captures.filter_map(listed => {
+    taken = listed.taken.micros()
+    var span = within
+    if times.get(times.partition_point(other => other < taken) - 1) is some(before) {
+      span.first = max(span.first, (before + taken).floor_div(2) + 1)
+    }
+
+    if times.get(times.partition_point(other => other <= taken)) is some(after) {
+      span.last = min(span.last, (taken + after).floor_div(2))
+    }
+
+    if span.first <= span.last { Stint { at, capture: listed, span } } else { none }
+  })
+}
+
+fn oldest_last(found: [Stint]) -> List<Stint> {
+  found.sorted_by(stint => stint.capture.taken).reversed()
+}
+
 // A front page such as /main.php just stops being captured when the domain is lost. The new owner
 // shows at the top of its folder.
-fn front_captures(site: Catalog, front_page: Address) -> List<Capture> {
-  top = Address { host: front_page.host, path: front_page.folder() }
-  var captures = site.captures_of(front_page)
-  if top != front_page { captures.append(site.captures_of(top)) }
-  captures.sorted_by(each => each.taken)
+fn Goal.entrances(self) -> List<Address> {
+  top = Address { host: @front_page.host, path: @front_page.folder() }
+  if top == @front_page { [top] } else { [@front_page, top] }
+}
+
+// Whether the capture can show anything before `end`. A page only speaks for its own date, but a
+// redirect holds for all of its span.
+fn Stint.matters(self, end: Moment?) -> Bool {
+  if @capture.status is some(status) and choice.status_flaw(status) is not none { return false }
+
+  var useful = @span
+  if end is some(moment) { useful.last = min(useful.last, moment.micros() - 1) }
+  if @capture.status == 200 { useful.has(@capture.taken) } else { useful.first <= useful.last }
 }
 
 pub fn sightings(source: Archive, site: Catalog, goal: Goal) -> List<Sighting> {
-  var found = List<Sighting>(), by_digest = Map<List<u8>, Owner>()
-  for listed in front_captures(site, goal.front_page) {
-    if listed.status is some(status) and choice.status_flaw(status) is not none { continue }
+  starts = goal.entrances().flat_map(at => stints(at, site.captures_of(at), Span {}))
+  var pending = oldest_last(starts), done = Set<Stint>()
+  var found = List<Sighting>(), views = Views {}, end: Moment? = none
+  while pending.pop() is some(stint) {
+    if not stint.matters(end) or not done.add(stint) { continue }
 
-    // Redirects to different places may have the same body, so their digests say nothing.
-    digest = if listed.status is none | some(200) { listed.sha1 } else { none }
-    known: Owner? = if digest is some(bytes) { by_digest.get(bytes) } else { none }
-    owner = known else owner_in(source, listed, goal) else continue
-    if listed.status == 200 and digest is some(bytes) { by_digest[bytes] = owner }
+    taken = stint.capture.taken
+    match views.look_at(source, stint.at, stint.capture, goal) {
+      some(:owner(owner)) if stint.span.has(taken) => {
+        found.push(Sighting { taken, owner })
 
-    found.push(Sighting { taken: listed.taken, owner })
-    if owner == :parked and listed.taken > goal.target { break }  // Nothing later can matter.
+        // Nothing later can matter.
+        if owner == :parked and taken > goal.target { end = min(end else taken, taken) }
+      }
+      some(:redirect(to)) => {
+        // A redirect to another spelling of the same address, such as with www., is only a step on
+        // the way to one of its other captures.
+        onward = site.captures_of(to).filter(listed => not views.is_redirect(listed, to))
+        pending.append(oldest_last(stints(to, onward, stint.span)))
+      }
+      else => {}
+    }
   }
 
   found
 }
 
-fn owner_in(source: Archive, listed: Capture, goal: Goal) -> Owner? {
+// What a capture shows: whose the domain was, or where on the site to look next.
+type View = owner(Owner) | redirect(Address)
+
+// What has been downloaded so far.
+data Views { by_capture: Map<Capture, View?> = Map(), by_digest: Map<List<u8>, Owner> = Map() }
+
+fn Views.is_redirect(self, listed: Capture, to: Address) -> Bool {
+  @by_capture.get(listed) is some(some(:redirect(known))) and known == to
+}
+
+fn Views.look_at(edit self, source: Archive, at: Address, listed: Capture, goal: Goal) -> View? {
+  if @by_capture.get(listed) is some(known) { return known }
+
+  // Redirects to different places may have the same body, so their digests say nothing.
+  digest = if listed.status is none | some(200) { listed.sha1 } else { none }
+  if digest is some(bytes) and @by_digest.get(bytes) is some(owner) { return :owner(owner) }
+
+  view = view_of(source, at, listed, goal)
+  @by_capture[listed] = view
+  if listed.status == 200 and digest is some(bytes) and view is some(:owner(owner)) {
+    @by_digest[bytes] = owner
+  }
+
+  view
+}
+
+fn view_of(source: Archive, at: Address, listed: Capture, goal: Goal) -> View? {
   match source.replay(listed) {
-    :content(download) => match screening.flaw_in(goal.front_page, download) {
-      none => tenure.owner_of(prose.of_page(download.body), goal.group, goal.front_page.host)
-      some(:parked) => :parked
-      some(_) => none
-    }
+    :content(download) => :owner(try owner_in(at, download, goal))
     :redirect(location) => {
       link = try document.resolve(listed.url, location)
       :address(to) = link.target else return none
-      if screening.is_parking_service(to) { return :parked }
-      if to.is_on_site(goal.front_page) { none } else { :stranger }
+      if screening.is_parking_service(to) { return :owner(:parked) }
+      if to.is_on_site(goal.front_page) { :redirect(to) } else { :owner(:stranger) }
     }
     :flawed(_) => none
+  }
+}
+
+fn owner_in(at: Address, download: Download, goal: Goal) -> Owner? {
+  // A redirect may lead to a release or a picture, whose bytes aren't words.
+  if not goal.entrances().has(at) and screening.kind_of(at, download) is :binary(_) { return none }
+
+  match screening.flaw_in(at, download) {
+    none => tenure.owner_of(prose.of_page(download.body), goal.group, goal.front_page.host)
+    some(:parked) => :parked
+    some(_) => none
   }
 }
