@@ -366,6 +366,23 @@ test "a redirect that only means that the page is gone gives way to the page" {
   )
 }
 
+test "a redirect to where the front page leads gives way to the page too" {
+  with_archive(
+    [
+      moved("/", 0, "/main.php"),
+      page("/main.php", 0, "<h1>Moth</h1><a href=gone.html>"),
+      moved("/gone.html", 0, "/main.php"),
+      page("/gone.html", -108, "January"),
+    ],
+    () => {
+      expect rescue(each("", "--owned-until 2004-01-01")).exit_code == 0
+      expect written_manifest().front_page == "site/moth.example/main.php.html"
+      expect saved("main.php.html").contains("<a href=gone.html>")
+      expect saved("gone.html").contains("January")
+    },
+  )
+}
+
 test "a release isn't replaced by the page that it redirects to" {
   with_archive(
     [
