@@ -383,6 +383,27 @@ test "a redirect to where the front page leads gives way to the page too" {
   )
 }
 
+test "by no way does an inner page lead to the front page, though its other names do" {
+  steps = each(0..3)
+  front = entrance("/", 0, steps, "Moth <a href=/a.html><a href=/index.php><a href=/0/>")
+  way_in = each(front.map(record => record.url) + ["/index.php"])
+  inner: List<Record> = each(
+    [moved("/a.html", 0, way_in)],
+    [moved("/a.html", 0, "/b.html"), moved("/b.html", 0, way_in)],
+  )
+
+  // Once the front page leads into /0/, that folder is one of its names.
+  other_names = [moved("/index.php", 0, front[steps].url), moved("/0/", 0, front[steps].url)]
+  with_archive(front + inner + other_names + [page("/a.html", -108, "January")], () => {
+    expect rescue().exit_code == 0 and saved("a.html").contains("January")
+
+    rescued = written_manifest()
+    to_front = rescued.redirects.filter(redirect => redirect.path == rescued.front_page)
+    expect to_front.any(redirect => redirect.url.ends_with("/index.php"))
+    expect to_front.any(redirect => redirect.url.ends_with("/0/")) == (steps > 0)
+  })
+}
+
 test "a release isn't replaced by the page that it redirects to" {
   with_archive(
     [
