@@ -24,7 +24,7 @@
 - http and https, a leading www., a default port and a final index.html make no difference to an address. Another letter case is used only if the exact one was never captured.
 - The site is all that's in its front page's folder, and at the top of a host, its subdomains too. A link to another site becomes a gap that offers the live address, unless it's to a release, which is rescued.
 - A release is known by its extension: an archive, a program, a disk image, music or a video.
-- A captured redirect is acceptable if it leads to a saved file, or from a download script to a release. It isn't if it loops, sends a release or a picture to a page, or sends an inner page to the front page.
+- A captured redirect is acceptable if it leads to a saved file, or from a download script to a release. It isn't if it loops, sends a release or a picture to a page, or sends an inner page to the front page, directly or in steps. The page that the rescued front page leads to counts as the front page too.
 - A capture that doesn't have its listed SHA-1 is refused, unless the site sent it in chunks, which crawlers hashed in different ways.
 - A transfer that breaks off is an outage, unless what came has the listed SHA-1. `--keep-going` covers only the captures being chosen, and not the lists, the front page's history or the mirror.
 - A published checksum is for the one release named on its line, or the line above. A bare file name counts only if no other release has it.

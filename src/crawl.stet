@@ -102,16 +102,23 @@ fn Crawl.follow_redirect(
   :address(to) = onward.target else return none
   if trail.has(to) or trail.size > max_redirects or not @is_wanted(to) { return none }
 
-  // Many servers sent every unknown address to the front page.
-  if to == @goal.front_page and not from.is_alias_of(to) { return none }
-
   position = @settle(edit tree, onward, trail)
+  if @sends_inner_page_to_front(from, to, position) { return none }
+
   is_usable = match @ledger.entries[position].outcome {
     :saved(file) => file.document?.syntax != :page or screening.may_be_page(from)
     :gap(_) => to.is_release() and not from.is_release()  // A download script names the lost file.
   }
 
   if is_usable { position } else { none }
+}
+
+// Many servers sent every unknown address to the front page. That may itself redirect, so what
+// counts is the entry that `to` was settled as. The front page is always settled first.
+fn Crawl.sends_inner_page_to_front(self, from: Address, to: Address, position: Size) -> Bool {
+  if @ledger.positions.get(:address(@goal.front_page)) != position { return false }
+  :address(landing) = @ledger.entries[position].target else panic("it was reached by its address")
+  not [@goal.front_page, to, landing].any(main_page => from.is_alias_of(main_page))
 }
 
 fn gap_entry(link: Link, gap: Gap) -> Entry {
