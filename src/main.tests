@@ -271,6 +271,32 @@ test "each address gets its own closest sound capture" {
   )
 }
 
+test "a plain error page gives way, and a long page that looks a little like one doesn't" {
+  warning = "Warning: mysql_connect(): Access denied for user: 'moth@localhost' in /home/moth/db.php on line 3"
+  april: List<Text> = [
+    "<title>Error 404</title><h1>Error 404</h1>{filler(80)}",
+    "<title>moth :: 404</title>404 oops, nothing here. go back.",
+    warning,
+    "<h1>404</h1>{filler(80)}",
+    "{warning}{filler(80)}",
+  ]
+
+  var records = List<Record>(), links = ""
+  for number, markup in april {
+    records.append([page("/{number}.html", -108, "January"), page("/{number}.html", 0, markup)])
+    links.add("<a href={number}.html>")
+  }
+
+  with_archive([page("/", 0, "Moth {links}")] + records, () => {
+    expect rescue().exit_code == 0
+    files = written_manifest().files[1..]
+    expect files.map(file => file.date) == [day(-108), day(-108), day(-108), day(0), day(0)]
+    for file in files[..3] {
+      expect file.passed_over.map(other => other.reason) == [:error_page]
+    }
+  })
+}
+
 test "what can't be rescued gets a label that says why" {
   with_archive(
     [
