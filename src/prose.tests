@@ -39,3 +39,58 @@ test "the group's own pages may talk about errors and domains" {
   )
   expect not prose.is_error() and not prose.is_parked()
 }
+
+// A page with this markup, and enough other words to have `word_count` in all.
+fn padded(markup: Str, word_count: Int) -> Prose {
+  of_page("{markup}<p>{"word ".repeat(word_count - of_page(markup).word_count())}")
+}
+
+// In the first three places, # is a whole part of a title or a main heading.
+const places: List<Text> = [
+  "<title>#</title>",
+  "<h1><center><b>#</b></center></h1>",
+  "<h2>Moth :: # (sorry)</h2>",
+  "<h3>#</h3>",
+  "<h1>Moth</h1><center>#</center>",
+  "<h1>Making of #</h1>",
+  "<title># remixed</title>",
+]
+
+test "a status in a heading marks an error page, and a bare 404 only a brief one" {
+  place = each(0..places.size)
+  code = each(200, 403, 404, 500, 502, 503, 509, 4040)
+  label = each("", "Error", "HTTP", "http ERROR", "Error HTTP")
+  part = each("{label} {code}", "{code} {label}")
+  word_count = each(60, 61)
+
+  is_brief = word_count == 60
+  is_status = if label.is_empty() {
+    code == 404 and is_brief
+  } else {
+    code is 403 | 404 | 500 | 502 | 503
+  }
+
+  // That phrase counts anywhere on a brief page.
+  has_phrase = is_brief and part.lower_ascii().contains("error 404")
+  expect padded(places[place].replace("#", part), word_count).is_error()
+    == (place < 3 and is_status or has_phrase)
+}
+
+expect long_page("<h1>HTTP 404 Error</h1>").is_error()
+expect not long_page("<h1>Error</h1><h2>HTTP Error</h2>").is_error()
+
+test "a line that's a warning marks a brief page, whatever it warns of" (message: List<u8>) {
+  about = message.percent_encode().first_bytes(40)
+  (line, is_warning) = each(
+    ("Warning: {about} on line 3", true),
+    ("<br />\n<b>WARNING</b>:  {about} in <b>db.php</b> ON\nLINE <b>1024</b><br />", true),
+    ("Warning: {about} on line three", false),
+    ("Warning: {about} on line 3 of the scroller", false),
+    ("Warning: {about} neon line 3", false),
+    ("Warning: {about}<br>on line 3", false),
+    ("A warning: {about} on line 3", false),
+  )
+
+  expect padded("<h1>Moth</h1>{line}", 60).is_error() == is_warning
+  expect not padded("<h1>Moth</h1>{line}", 61).is_error()
+}
