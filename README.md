@@ -37,7 +37,7 @@ It exits with 0 once the folder is written, gaps or not. Otherwise, 1 means that
 - When the pages are written, every link that was recorded for them has a saved file or a gap on record. That each link being rewritten is on that record is checked on every call. Finding the links, and the paths that replace them, are only tested.
 
 ## What's only tested
-- Recognizing parked pages, error pages and files that lack their end. These are rules of thumb, so the index links to each closer capture that was passed over.
+- Recognizing parked pages, error pages and files that lack their end. These are rules of thumb, so the index links to each closer capture that was passed over. Error pages are known by a few common wordings, and other wordings can get through and be saved as ours.
 - That each file's source and date are right.
 - That an outage, a kill, a failing disk or a second run never leaves half a folder.
 

@@ -20,7 +20,10 @@ pub fn of_page(source: [u8]) -> Prose {
     match token {
       :start(tag) => {
         if starts_a_line(tag.name) {
-          prose.add(replace(edit line, Line { is_heading: tag.name is "title" | "h1" | "h2" }))
+          // A heading's words may be inside another tag, as in <h1><center>.
+          is_heading =
+            tag.name is "title" | "h1" | "h2" or (line.is_heading and line.text.is_blank())
+          prose.add(replace(edit line, Line { is_heading }))
         }
 
         is_code = tag.name is "script" | "style"
@@ -136,17 +139,37 @@ const error_phrases: List<Text> = [
 pub fn Prose.is_error(self) -> Bool {
   is_brief = @is_brief()
   if is_brief and error_phrases.any(phrase => @says(phrase)) { return true }
-  @lines.any(line => (line.is_heading or is_brief) and is_error_heading(line.text))
+  if is_brief and @lines.any(line => is_script_warning(line.text)) { return true }
+
+  // A whole part of the line has to be the message, as in "Moth - 404 Not Found", so that a demo
+  // called "Love Not Found" keeps its page.
+  @lines.any(line => {
+    (line.is_heading or is_brief) and line.text.split_in(ascii_set("-|:!.,()[]")).any(part => {
+      is_error_message(part) or (line.is_heading and is_status(part, is_brief))
+    })
+  })
 }
 
-// A whole part of the heading has to be the message, as in "Moth - 404 Not Found", so that a demo
-// called "Love Not Found" keeps its page.
-fn is_error_heading(heading: Str) -> Bool {
-  heading.split_in(ascii_set("-|:!.,()[]")).any(part => {
-    words = part.words().filter(word => {
-      word is not "error" | "http" | "403" | "404" | "500" | "502" | "503" | "509"
-    })
-
-    error_headings.has(words.join(" "))
+fn is_error_message(part: Str) -> Bool {
+  words = part.words().filter(word => {
+    word is not "error" | "http" | "403" | "404" | "500" | "502" | "503" | "509"
   })
+
+  error_headings.has(words.join(" "))
+}
+
+// The words may come in any order. A bare "404" over a longer page may be the name of a demo.
+fn is_status(part: Str, is_brief: Bool) -> Bool {
+  match part.words().list().sorted() {
+    ["404"] => is_brief
+    [code, "error" | "http"] | [code, "error", "http"] =>
+      code is "403" | "404" | "500" | "502" | "503"
+    else => false
+  }
+}
+
+// As PHP prints one.
+fn is_script_warning(line: Str) -> Bool {
+  message = line.strip_prefix("warning:") else return false
+  message.words().list() is [.., "on", "line", number] and number.bytes.all(c => c.is_digit())
 }
