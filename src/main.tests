@@ -502,6 +502,47 @@ test "a member can vouch for a file by its checksum" {
   })
 }
 
+test "a line as sha256sum prints it may have folders and spaces in its name" {
+  links = ["/files/e.zip", "/files/f.zip", "/c%20d.zip", "/party/g.zip", "/final/g.zip"]
+  with_archive([page("/", 0, "Moth {links.map(link => "<a href={link}>").join("")}")], () => {
+    var sums = ""
+    for path in ["downloads/e.zip", "./f.zip", "c d.zip", "downloads/g.zip"] {
+      name = path.cut_last('/').1 else path
+      Peers.mirrored[name] = zip(name)
+      sums.add("{codec.hex(sha256.sha256(zip(name)))}  {path}\n")
+    }
+
+    write_file("sums", sums)
+    expect rescue("--mirror {peer_address("mirror")} --checksums sums").exit_code == 0
+    rescued = written_manifest()
+    expect rescued.files[1..].map(file => read_file_bytes("out/{file.path}") else [])
+      == [zip("e.zip"), zip("f.zip"), zip("c d.zip")]
+    expect rescued.gaps.map(gap => gap.url)
+      == links[3..].map(link => "http://www.moth.example:80{link}")
+  })
+}
+
+test "a file that gives no release's checksum is refused first of all" {
+  sum = "abb32701117d50a93f8ffb60e801097d8a18d0a75ba7f7a327d50103cb50278e"
+  (sums, has_folder, complaint): (Text, Bool, Text) = each(
+    ("{sum[..63]}  dust.zip\n", false, "checksum"),
+    ("{sum}  -\n", true, "checksum"),
+    ("{sum}  readme.txt\n", true, "checksum"),
+    ("", true, "checksum"),
+    ("{sum} *my demos/c d.zip\n\n{sum}  ./f.zip\n", true, "exists"),
+    ("MD5 (dust.zip) = 63712a25d63eb8793112cc6dc2641526\n", true, "exists"),
+  )
+  with_archive([dust_page()], () => {
+    write_file("sums", sums)
+    if has_folder { write_file("out/keep.txt", "ours\n") }
+
+    since = checkpoint()
+    refused = rescue_with_mirror("--checksums sums")
+    expect refused.exit_code == 2 and refused.stdout == "" and refused.stderr.contains(complaint)
+    expect since.outgoing_calls("").is_empty()
+  })
+}
+
 // ## Sources and dates
 
 fn written_manifest() -> Manifest { json.decode<Manifest>(written("manifest.json")) }
