@@ -85,7 +85,7 @@ fn serve_mirror(files: Map<Text, List<u8>>, path: Str) -> FakeResponse {
   for name, _ in files {
     (first, rest) =
       (name.strip_prefix(if path.is_empty() { "" } else { "{path}/" }) else continue).cut('/')
-    listing.add(if rest is none { "<a href='{first}'>" } else { "<a href='{first}/'>" })
+    listing.add("<a href='{first.percent_encode()}{if rest is none { "" } else { "/" }}'>")
   }
 
   FakeResponse { body: listing }

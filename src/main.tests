@@ -522,6 +522,63 @@ test "a line as sha256sum prints it may have folders and spaces in its name" {
   })
 }
 
+table Folder | typed: Str    | is_own: Bool {
+  bare       | ""            | false
+  here       | "./"          | false
+  download   | "my demos/"   | false
+  absolute   | "/home/ann/"  | false
+  above      | "../a.zip b/" | false
+  windows    | `C:\demos\`   | false
+  own        | "files/"      | true
+  own_dotted | "./Files/"    | true
+  own_rooted | "/files/"     | true
+}
+
+table Mark | typed: Str {
+  space    | " "
+  star     | "*"
+  percent  | "%"
+  hash     | "#"
+  question | "?"
+  colon    | ":"
+  plus     | "+"
+  quote    | "'"
+  bracket  | "("
+  umlaut   | "ä"
+  letter   | "C"
+}
+
+test "whatever a file is called, its line vouches for it and for nothing else" (
+  folder: Folder,
+  marks: [Mark; 3],
+  is_binary: Bool,
+  has_namesake: Bool,
+) {
+  name = "a{marks.map(mark => mark.typed).join("")}d.zip"
+  var links = "<a href=/files/{name.percent_encode()}><a href=/d.zip>"
+  if has_namesake { links.add("<a href=/party/{name.percent_encode()}>") }
+
+  with_archive([page("/", 0, "Moth {links}")], () => {
+    // Two of these fit a checksum that's given for some other name.
+    Peers.mirrored = Map.of_pairs([(name, zip("notes")), ("2003/{name}", zip()), ("d.zip", zip())])
+    gap = if is_binary { " *" } else { "  " }
+    write_file(
+      "sums",
+      """
+        {codec.hex(sha256.sha256(zip()))}{gap}{folder.typed}{name}
+        {codec.hex(sha256.sha256(zip("notes")))}{gap}notes.txt
+        """,
+    )
+
+    expect rescue("--mirror {peer_address("mirror")} --checksums sums").exit_code == 0
+    recovered = written_manifest().files[1..]
+    expect recovered.size == if folder.is_own or not has_namesake { 1 } else { 0 }
+    for file in recovered {
+      expect file.url.contains("/files/") and read_file_bytes("out/{file.path}") == zip()
+    }
+  })
+}
+
 test "a file that gives no release's checksum is refused first of all" {
   sum = "abb32701117d50a93f8ffb60e801097d8a18d0a75ba7f7a327d50103cb50278e"
   (sums, has_folder, complaint): (Text, Bool, Text) = each(
