@@ -6,6 +6,7 @@
 - When did the domain change hands? At the first capture of the front page, after the last that names the group, that's parked, redirects to another site, or has 20 words without the name. A parked front page after the festival is final, even if the group really did renew the domain. Captures between the last sighting of the group and that date are used, with a caution.
 - While the front page redirects within the site, the page that it leads to speaks for it. Which of its captures says so at a given time? The nearest, even one that's an error, and likewise at each further step. Only a redirect to another spelling of the same address is left out. The loss is dated by the capture of the page, so a later owner's redirect that was captured before it is still followed. A `<meta>` refresh is a page, and not a redirect.
 - What's a "main heading"? An `<h1>` or an `<h2>`, as for the other rules about headings. "HTTP 404 Error", with the status in the middle, counts as an error too.
+- Are folders ignored in checksums that the site itself published? No, only in the `--checksums` file, since a path on the site is a real address. In that file, `SUM  dust.zip (final)` is taken as a name and a remark, but `SUM  12345 dust.zip` as one name with a space in it.
 - Does "belong together in time" limit the distance from the target? Not here: a file is used however far off it is, with a caution beyond a year.
 
 ## Rules that must always hold
@@ -30,6 +31,7 @@
 - A capture that doesn't have its listed SHA-1 is refused, unless the site sent it in chunks, which crawlers hashed in different ways.
 - A transfer that breaks off is an outage, unless what came has the listed SHA-1. `--keep-going` covers only the captures being chosen, and not the lists, the front page's history or the mirror.
 - A published checksum is for the one release named on its line, or the line above. A bare file name counts only if no other release has it.
+- In a `--checksums` line as sha256sum prints it, the name is all that follows the checksum and its two spaces, or its space and star. A path that's a release's own on the site names that release. For a release that no line names in that way, the folders are ignored, and the rule for a bare file name applies.
 - A mirror file's date is that of its download. The mirror's own date is recorded too, if it gives one.
 - Pages keep their bytes, apart from their links, an emptied `<base>`, and a `<meta>` for a charset that the HTTP header gave. Scripts are kept and still run. Addresses inside scripts, Flash, SVG files and UTF-16 pages aren't followed or rewritten.
 - File names are reduced to safe ASCII, with the query in them, and pages end in .html or .htm. Clashes get ~2, ~3 and so on.

@@ -22,11 +22,11 @@ The archive is the Wayback Machine, unless `--archive` names one with the same p
 | If | Add |
 |-|-|
 | The first line that's printed has the wrong date for the loss of the domain | `--owned-until DAY`, and perhaps `--owned-from DAY` |
-| A gap shows a mirror file that couldn't be verified, and you know that it's yours | `--checksums FILE`, with a line as sha256sum prints it |
+| A gap shows a mirror file that couldn't be verified, and you know that it's yours | `--checksums FILE`, with a line as sha256sum prints it. If two releases have that name, give its path on the site |
 | Scripts or Flash loaded files that no link names | `--unlinked` |
 | The archive keeps failing on one capture | `--keep-going` |
 
-It exits with 0 once the folder is written, gaps or not. Otherwise, 1 means that there's nothing to rescue, 2 a wrong option or a folder that's already there, 3 that a server kept failing, and 4 that the folder couldn't be written.
+It exits with 0 once the folder is written, gaps or not. Otherwise, 1 means that there's nothing to rescue, 2 a wrong option, a `--checksums` file that gives no release's checksum or a folder that's already there, 3 that a server kept failing, and 4 that the folder couldn't be written.
 
 ## What's proved
 - Of an address's captures in which no flaw has been found, the one picked is the closest to the target date, and the earlier wins a tie. One is always picked, unless all have a flaw. Finding the captures, and saving the one picked, are only tested.

@@ -1,32 +1,105 @@
 // Collects the checksums that the group published, and works out which release each is for.
 import codec
-import ./address { Address }
+import ./address { Address, legacy_text }
 import ./digests { Algorithm }
 import ./document
 import ./evidence { Checksum, Clue }
 import ./prose { Line, Prose }
 
-// How a line refers to a release. Both are in lower case.
-type Subject = address(Text) | file_name(Text)
+// How a line refers to a release, in lower case. `in_folder` is the file name at the end of a path
+// that may be on a member's own disk.
+type Subject = address(Text) | file_name(Text) | in_folder(Text)
 
 pub type Checksums { clues: Map<Subject, List<Clue>> }
 
 pub fn Checksums.new() -> Checksums { Checksums { clues: Map() } }
 
-// A checksum is for the one release that's named on its line, or else on the line just above.
+pub fn Checksums.is_empty(self) -> Bool { @clues.is_empty() }
+
 // `base` is the URL that links are relative to, and `place` says where the text was found.
 pub fn Checksums.collect(edit self, text: Prose, base: Str, place: Str) {
   var subjects = List<Subject>()
-  for line in text.lines {
-    named = subjects_on(line, base)
-    found = line.text.split_in(between_checksums).filter_map(parse_checksum)
-    if not named.is_empty() or found.is_empty() { subjects = named }
+  for line in text.lines { subjects = @collect_line(line, subjects, base, place) }
+}
 
-    [subject] = subjects else continue
-    for checksum in found {
-      @clues.get_or_insert(subject, []).push(:published(checksum, place))
+// A checksum is for the one release that's named on its line, or else on the line just above.
+// Returns what's `above` the next line.
+fn Checksums.collect_line(
+  edit self,
+  line: Line,
+  above: [Subject],
+  base: Str,
+  place: Str,
+) -> List<Subject> {
+  named = subjects_on(line, base)
+  found = line.text.split_in(between_checksums).filter_map(parse_checksum)
+  if named.size > 1 { return [] }
+
+  subjects: List<Subject> = if named.is_empty() and not found.is_empty() { above } else { named }
+  for checksum in found { @add(subjects, checksum, place) }
+  subjects
+}
+
+fn Checksums.add(edit self, subjects: [Subject], checksum: Checksum, place: Str) {
+  for subject in subjects {
+    @clues.get_or_insert(subject, []).push(:published(checksum, place))
+  }
+}
+
+const vouched_place = "the --checksums file"
+
+// Reads a member's own list, which may have lines as sha256sum prints them and any that a page may.
+pub fn Checksums.vouched(file: [u8], base: Str) -> Checksums {
+  var sums = Checksums(), subjects = List<Subject>()
+  for written in (file.strip_prefix("\u{feff}") else file).lines() {
+    if parse_sum_line(legacy_text(written)) is some((checksum, name)) {
+      subjects = subjects_of_path(name, base)
+      sums.add(subjects, checksum, vouched_place)
+
+      // Otherwise it may be a release's name and then a remark, as in "dust.zip (final)".
+      if not subjects.is_empty() or has_extension(name) { continue }
+    }
+
+    for line in prose.of_plain_text(written).lines {
+      subjects = sums.collect_line(line, subjects, base, vouched_place)
     }
   }
+
+  sums
+}
+
+// Returns a line's checksum and name. sha256sum begins it with a backslash if it doubled one in the
+// name.
+fn parse_sum_line(line: Str) -> (Checksum, Text)? {
+  (first, rest) = line.trim().trim_prefix("\\").cut(' ')
+  marked = try rest
+  name =
+    (try (marked.strip_prefix(" ") else marked.strip_prefix("*"))).trim_start_chars(ascii_set(" *"))
+
+  // A table may have a column for each algorithm.
+  if parse_checksum(name.cut(' ').0) is not none { return none }
+  (try parse_checksum(first), name.replace(`\\`, "/").replace(`\`, "/"))
+}
+
+fn has_extension(name: Str) -> Bool {
+  name.cut_last('.').1 is some(end) and not end.is_empty() and end.bytes.all(c => c.is_letter())
+}
+
+// In a file's name, % and # are ordinary letters. But a member may also have typed a link.
+fn subjects_of_path(path: Str, base: Str) -> List<Subject> {
+  var subjects = List<Subject>()
+  for reference in [path.percent_encode(keep: "/"), copy path] {
+    release = release_at(base, reference) else continue
+    name = release.file_name().lower_ascii()
+    if path.has('/') {
+      subjects.push_unique(:address(release.text().lower_ascii()))
+      subjects.push_unique(:in_folder(name))
+    } else {
+      subjects.push_unique(:file_name(name))
+    }
+  }
+
+  subjects
 }
 
 const between_checksums = ascii_set(" ()[]<>,;:=.\"'|")
@@ -64,9 +137,17 @@ fn release_at(base: Str, reference: Str) -> Address? {
   if at.is_release() { at } else { none }
 }
 
-// A checksum that's given for a bare file name only counts if no other release has that name.
+// A checksum that's given for a bare file name only counts if no other release has that name. A
+// path's folders are ignored, unless the member's list also has the release's own path.
 pub fn Checksums.clues_for(self, release: Address, has_namesake: Bool) -> List<Clue> {
   by_address = @clues.get(:address(release.text().lower_ascii())) else []
   if has_namesake { return by_address }
-  by_address + (@clues.get(:file_name(release.file_name().lower_ascii())) else [])
+
+  name = release.file_name().lower_ascii()
+  found = by_address + (@clues.get(:file_name(name)) else [])
+  if by_address.any(clue => clue is :published(_, place) and place == vouched_place) {
+    return found
+  }
+
+  found + (@clues.get(:in_folder(name)) else [])
 }

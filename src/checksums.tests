@@ -22,3 +22,46 @@ test count_for_dust {
   "dust.zip<p>Our key<p>#", false                            => 0
   "dust.zip #00", false                                      => 0
 }
+
+// Which checksums a member's list gives for /files/Dust.zip. A digit in <> stands for an MD5.
+fn vouched_for_dust(list: Str, has_namesake: Bool) -> Text {
+  var file: Text = list
+  for digit in 1..=2 { file = file.replace("<{digit}>", "A{digit}".repeat(16)) }
+  Checksums.vouched(file, "http://moth.example/")
+    .clues_for(at("/files/Dust.zip"), has_namesake)
+    .filter_map(clue => if clue is :published(sum, _) { "{sum.digest[0] % 16}" } else { none })
+    .join("")
+}
+
+test vouched_for_dust {
+  "<1>  files/dust.zip\n<2>  party/dust.zip", false        => "1"
+  "<1>  files/dust.zip\n<2>  party/dust.zip", true         => "1"
+  "<1>  final/dust.zip\n<2>  party/dust.zip", false        => "12"
+  "<1>  final/dust.zip\n<2>  party/dust.zip", true         => ""
+  "<1>  files/dust.zip\n<2>  dust.zip", false              => "12"
+  "<1>  star dust.zip", false                              => ""
+  "<1>  dust.zip notes.txt", false                         => ""
+  "<1>  dust.zip\n<2>  -", false                           => "1"
+  "\u{feff}<1> *old/dust.zip \r\n", false                  => "1"
+  `\<1>  files\\dust.zip`, true                            => "1"
+
+  // The forms that sha256sum doesn't print.
+  "MD5 (files/dust.zip) = <1>\n<2>  party/dust.zip", false => "1"
+  "dust.zip\n\n<1>\n<2>", false                            => "12"
+  "<1>  old/dust.zip\nalso <2>", false                     => "12"
+  "<1> dust.zip\n<2>    *dust.zip", false                  => "12"
+  "<1>  dust.zip (final, v1.2)", false                     => "1"
+  "<1>  <2>  dust.zip", false                              => "12"
+  "<1>  http://www.moth.example/files/d%75st.zip", true    => "1"
+}
+
+test "a path on the site's own pages is an address, and doesn't silence a member's" {
+  var found = Checksums.vouched("{"1".repeat(32)}  old/dust.zip", "http://moth.example/")
+  published = "{"2".repeat(32)}  files/dust.zip\n{"3".repeat(32)}  party/dust.zip"
+  found.collect(prose.of_plain_text(published), "http://moth.example/", "a page")
+  expect found.clues_for(at("/files/dust.zip"), has_namesake: false).map(clue => clue.description())
+    == [
+      "It has the MD5 that's given in a page.",
+      "It has the MD5 that's given in the --checksums file.",
+    ]
+}

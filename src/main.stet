@@ -17,7 +17,6 @@ import ./document { Link }
 import ./manifest { Manifest }
 import ./mirror { Mirror }
 import ./output
-import ./prose
 import ./recovery
 import ./remote { Outage, Pause }
 import ./survey { Goal }
@@ -92,10 +91,16 @@ fn find_tenure(options: Options, goal: Goal, source: Archive, listed: Catalog) -
 }
 
 fn read_checksums(file: cli.File?, goal: Goal) -> Checksums {
-  var vouched = Checksums()
-  named = file else return vouched
+  named = file else return Checksums()
   text = io.read(named.path()) catch e { fail Failure { trouble: :bad_option, message: "{e}" } }
-  vouched.collect(prose.of_plain_text(text), Link.to(goal.front_page).url, "the --checksums file")
+  vouched = Checksums.vouched(text, Link.to(goal.front_page).url)
+  if vouched.is_empty() {
+    fail Failure {
+      trouble: :bad_option,
+      message: "{named.text()} gives no checksum for a release's name. Give lines as sha256sum prints them",
+    }
+  }
+
   vouched
 }
 
