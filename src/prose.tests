@@ -84,13 +84,16 @@ test "a line that's a warning marks a brief page, whatever it warns of" (message
   (line, is_warning) = each(
     ("Warning: {about} on line 3", true),
     ("<br />\n<b>WARNING</b>:  {about} in <b>db.php</b> ON\nLINE <b>1024</b><br />", true),
-    ("Warning: {about} on line three", false),
-    ("Warning: {about} on line 3 of the scroller", false),
-    ("Warning: {about} neon line 3", false),
-    ("Warning: {about}<br>on line 3", false),
-    ("A warning: {about} on line 3", false),
+    ("Warning: strobes on line three", false),
+    ("Warning: strobes on line 3 of the scroller", false),
+    ("Warning: strobes neon line 3", false),
+    ("Warning: strobes<br>on line 3", false),
+    ("A warning: strobes on line 3", false),
   )
 
   expect padded("<h1>Moth</h1>{line}", 60).is_error() == is_warning
   expect not padded("<h1>Moth</h1>{line}", 61).is_error()
 }
+
+// This one isn't a warning, but a part of it is one of the usual messages.
+expect of_page("Warning: forbidden<br>on line 3").is_error()
