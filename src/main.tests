@@ -247,6 +247,18 @@ test "the group's years match a simple model" (week: [[Face?; 7]; 3], leads_to: 
   })
 }
 
+test "the same bytes are judged afresh at another address" {
+  history = [
+    Glimpse { door: :front, offset: 0, face: :picture },
+    Glimpse { door: :front, offset: 1, face: :group },
+    Glimpse { door: :front, offset: 2, face: :redirect(:shop) },
+    Glimpse { door: :shop, offset: 2, face: :picture },
+  ]
+  with_archive(history.map(glimpse => glimpse.record()), () => {
+    expect rescue().stdout.starts_with("Nothing shows that the domain had a later owner.")
+  })
+}
+
 // ## Choosing and following
 
 test "each address gets its own closest sound capture" {

@@ -92,7 +92,10 @@ pub fn sightings(source: Archive, site: Catalog, goal: Goal) -> List<Sighting> {
 type View = owner(Owner) | redirect(Address)
 
 // What has been downloaded so far.
-data Views { by_capture: Map<Capture, View?> = Map(), by_digest: Map<List<u8>, Owner> = Map() }
+data Views {
+  by_capture: Map<Capture, View?> = Map(),
+  by_digest: Map<(Address, List<u8>), Owner> = Map(),
+}
 
 fn Views.is_redirect(self, listed: Capture, to: Address) -> Bool {
   @by_capture.get(listed) is some(some(:redirect(known))) and known == to
@@ -103,12 +106,12 @@ fn Views.look_at(edit self, source: Archive, at: Address, listed: Capture, goal:
 
   // Redirects to different places may have the same body, so their digests say nothing.
   digest = if listed.status is none | some(200) { listed.sha1 } else { none }
-  if digest is some(bytes) and @by_digest.get(bytes) is some(owner) { return :owner(owner) }
+  if digest is some(bytes) and @by_digest.get((at, bytes)) is some(owner) { return :owner(owner) }
 
   view = view_of(source, at, listed, goal)
   @by_capture[listed] = view
   if listed.status == 200 and digest is some(bytes) and view is some(:owner(owner)) {
-    @by_digest[bytes] = owner
+    @by_digest[(at, bytes)] = owner
   }
 
   view
