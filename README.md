@@ -31,7 +31,7 @@ It exits with 0 once the folder is written, gaps or not. Otherwise, 1 means that
 ## What's proved
 - Of an address's captures in which no flaw has been found, the one picked is the closest to the target date, and the earlier wins a tie. One is always picked, unless all have a flaw. Finding the captures, and saving the one picked, are only tested.
 - A capture from outside the group's years, or one listed as an error, is never picked.
-- When those years are worked out, they include no front page that was seen to be parked, and nothing after the first one that follows the festival. Judging each front page is only tested.
+- When those years are worked out, they include no front page that was seen to be parked, and nothing after the first one that follows the festival. Following the front page's redirects, and judging each page, are only tested.
 - A download that's marked as cut, or is shorter than its stated size, fails screening. Reading those signs from the archive is only tested.
 - The mirror search saves only bytes that fit a clue about the lost file: a checksum, or else its size and at least its first 1,024 bytes. Gathering the clues, and computing and comparing hashes, are only tested.
 - When the pages are written, every link that was recorded for them has a saved file or a gap on record. That each link being rewritten is on that record is checked on every call. Finding the links, and the paths that replace them, are only tested.
