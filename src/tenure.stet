@@ -8,6 +8,14 @@ import ./prose { Prose }
 // After `last_seen`, nothing shows whose it was.
 pub data Tenure { gained: Moment? = none, lost: Moment? = none, last_seen: Moment? = none }
 
+pub spec fn Tenure.has(self, moment: Moment) -> Bool { @reaches(moment) and @lost != moment }
+
+// The group and someone else may be seen in the same second, which is then that of the loss.
+spec fn Tenure.reaches(self, moment: Moment) -> Bool {
+  (if @gained is some(gained) { gained < moment } else { true })
+    and (if @lost is some(lost) { moment <= lost } else { true })
+}
+
 pub type Owner = group | stranger | parked
 
 // One capture of the front page that shows whose it was.
@@ -58,6 +66,39 @@ pub fn infer(sightings: [Sighting], target: Moment) -> Tenure? {
     sightings.any(seen => seen.taken == gained and seen.owner != :group)
   }
 
+  // `last_seen` is a real sighting of the group, and none comes between it and the loss.
+  claim if result is some(owned) {
+    owned.last_seen is some(last)
+      and sightings.any(seen => seen.owner == :group and seen.taken == last)
+      and owned.reaches(last)
+      and every seen in sightings {
+        if seen.owner == :group and owned.reaches(seen.taken) { seen.taken <= last }
+      }
+  }
+
+  // Someone else's front page is only inside the group's years if it's between two of the group's.
+  claim if result is some(owned) {
+    every seen in sightings {
+      if seen.owner != :group and owned.has(seen.taken) {
+        owned.last_seen is some(last) and seen.taken < last and any ours in sightings {
+          ours.owner == :group and ours.taken <= seen.taken and owned.has(ours.taken)
+        }
+      }
+    }
+  }
+
+  // Only a parked page can part one of the group's front pages from its years.
+  claim if result is some(owned) and owned.last_seen is some(last) {
+    every seen in sightings {
+      if seen.owner == :group and not owned.reaches(seen.taken) {
+        any other in sightings {
+          other.owner == :parked
+            and (last <= other.taken < seen.taken or seen.taken <= other.taken < last)
+        }
+      }
+    }
+  }
+
   var closest: Moment? = none
   for seen in sightings {
     if not is_credible(seen, sightings, target) { continue }
@@ -75,6 +116,9 @@ pub fn infer(sightings: [Sighting], target: Moment) -> Tenure? {
   first_seen = earliest(sightings, seen => {
     seen.owner == :group and not (parked_before is some(parked) and seen.taken <= parked)
   }) else panic("the anchor is such a sighting")
+
+  // This step makes the proofs several times quicker.
+  prove first_seen <= anchor <= last_seen
 
   Tenure {
     gained: latest(sightings, seen => seen.owner != :group and seen.taken < first_seen),
