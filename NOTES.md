@@ -22,6 +22,7 @@
 - The target is noon UTC on the given day.
 - Captures from an earlier owner are found and refused in the same way as a later one's.
 - While the front page redirects to a page of the site, directly or in steps, that page's captures show whose the domain was as the front page's do, each at its own date. "While" goes by the front page's capture that's nearest in time, the earlier on a tie. A redirect to a release or a picture shows nothing.
+- If nothing shows a later owner, a file gets the caution about the last sighting only if it's also from after the festival. With `--owned-until`, none gets it.
 - If no front page names the group, nothing is rescued until `--owned-until` is given.
 - http and https, a leading www., a default port and a final index.html make no difference to an address. Another letter case is used only if the exact one was never captured.
 - The site is all that's in its front page's folder, and at the top of a host, its subdomains too. A link to another site becomes a gap that offers the live address, unless it's to a release, which is rescued.

@@ -658,6 +658,31 @@ test "every file's source and date are on record, with what was passed over" {
   )
 }
 
+test "a file from between the group's last front page and the loss has a caution" {
+  lost_on = each(-100, 100)
+  history = [
+    page("/", -300, "Moth <a href=news.html>"),
+    page("/news.html", -101, "Cheap pills"),
+    page("/", lost_on, filler(20)),
+  ]
+  with_archive(history, () => {
+    expect rescue().exit_code == 0
+    expect written_manifest().files.map(file => file.cautions)
+      == [[], ["Taken after the front page was last seen as the group's."]]
+  })
+}
+
+test "if the domain was never seen to be lost, that caution starts after the festival" {
+  offset = each(-1, 0, 1)
+  with_archive(
+    [page("/", -300, "Moth <a href=news.html>"), page("/news.html", offset, "We won")],
+    () => {
+      expect rescue().exit_code == 0
+      expect written_manifest().files[1].cautions.is_empty() == (offset <= 0)
+    },
+  )
+}
+
 // ## Failures
 
 test "a folder that's there is never touched" {

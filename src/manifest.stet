@@ -144,7 +144,7 @@ fn cautions(entry: Entry, listed: Capture, goal: Goal, owned: Tenure) -> List<Te
 
   if entry.target is :address(at) and not at.is_on_site(goal.front_page) {
     found.push("From another site, whose owner wasn't checked.")
-  } else if owned.last_seen is some(last) and listed.taken > max(last, goal.target) {
+  } else if owned.is_in_doubt(listed.taken, goal.target) {
     found.push("Taken after the front page was last seen as the group's.")
   }
 

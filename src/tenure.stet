@@ -141,6 +141,12 @@ fn latest(sightings: [Sighting], counts: fn(Sighting) -> Bool) -> Moment? {
   sightings.filter(counts).max_by(seen => seen.taken.micros())?.taken
 }
 
+// Whether the domain may have had a new owner by then. If it was never seen to be lost, it's taken
+// to have been the group's up to the festival.
+pub fn Tenure.is_in_doubt(self, moment: Moment, target: Moment) -> Bool {
+  @last_seen is some(last) and moment > last and (@lost is not none or moment > target)
+}
+
 pub fn Tenure.description(self) -> Text {
   var text = match @lost {
     some(lost) => "Captures from {time.date(lost)} on are a later owner's."
