@@ -88,16 +88,24 @@ const safe_in_url =
 pub type Replay = content(Download) | redirect(Text) | flawed(Flaw)
 
 pub fn Archive.replay(self, listed: Capture) -> Replay {
-  path = @server.site.path_to(@url_of(listed)) else return :flawed(:withheld)
-  response = remote.get(@server, path, listed.sha1)
-
-  // In place of a capture that it can't read, an archive offers one from another date. Only an
-  // answer that has this header is the site's own, and not the archive's.
-  served = response.header("memento-datetime")
-  if served is some(date) and time.parse_http(date, listed.taken) != listed.taken {
-    return :flawed(:withheld)
+  // The bytes are the archive's answer at the capture's own URL, and it gave them no other date.
+  claim if succeeds and result is :content(download) {
+    any remote.get(server, asked) returned answer {
+      server.site.path_to(@url_of(listed)) == asked
+        and answer.status == 200
+        and answer.body == download.body
+        and if answer.header("memento-datetime") is some(date) {
+          time.parse_http(date, listed.taken) == listed.taken
+        }
+    }
   }
 
+  path = @server.site.path_to(@url_of(listed)) else return :flawed(:withheld)
+  response = remote.get(@server, path, listed.sha1)
+  if is_from_another_date(listed, response) { return :flawed(:withheld) }
+
+  // Only an answer that has this header is the site's own, and not the archive's.
+  served = response.header("memento-datetime")
   if served is none and response.status != 200 and listed.status != Int(response.status) {
     if remote.is_refusal(response.status) { return :flawed(:withheld) }
     fail remote.outage(@server, path, "status {response.status}")
@@ -120,7 +128,14 @@ pub fn Archive.replay(self, listed: Capture) -> Replay {
     fail remote.outage(@server, path, "status {unpacked.status}")
   }
 
+  if is_from_another_date(listed, unpacked) { return :flawed(:withheld) }
   :content(Download { ..download, body: unpacked.body, full_size: unpacked.body.size })
+}
+
+// In place of a capture that it can't read, an archive offers one from another date.
+fn is_from_another_date(listed: Capture, response: web.Response) -> Bool {
+  response.header("memento-datetime") is some(date)
+    and time.parse_http(date, listed.taken) != listed.taken
 }
 
 fn download_of(response: web.Response) -> Download {
