@@ -100,6 +100,14 @@ pub fn Archive.replay(self, listed: Capture) -> Replay {
     }
   }
 
+  // No sign of a cut is lost on the way. A compressed capture is judged before it's unpacked.
+  claim if succeeds and result is :content(download) and not download.is_short() {
+    any remote.get returned answer {
+      looks_whole(answer)
+        and (answer.body == download.body or answer.header("content-encoding") == "gzip")
+    }
+  }
+
   path = @server.site.path_to(@url_of(listed)) else return :flawed(:withheld)
   response = remote.get(@server, path, listed.sha1)
   if is_from_another_date(listed, response) { return :flawed(:withheld) }
@@ -130,6 +138,15 @@ pub fn Archive.replay(self, listed: Capture) -> Replay {
 
   if is_from_another_date(listed, unpacked) { return :flawed(:withheld) }
   :content(Download { ..download, body: unpacked.body, full_size: unpacked.body.size })
+}
+
+spec fn looks_whole(answer: web.Response) -> Bool {
+  stated = answer.header("x-archive-orig-x-crawler-content-length")
+    else answer.header("x-archive-orig-content-length")
+
+  not answer.truncated
+    and not (answer.header("warning") is some(warning) and warning.contains("truncated"))
+    and not (stated?.to_int() is some(size) and answer.body.size < size)
 }
 
 // In place of a capture that it can't read, an archive offers one from another date.

@@ -51,6 +51,12 @@ pub fn Crawl.follow(edit self, edit tree: TreeWriter, starts: [Address]) {
 // Returns the position of the entry that the link leads to. `trail` has the addresses whose
 // redirects led here, and are waiting to hear whether it's a dead end.
 fn Crawl.settle(edit self, edit tree: TreeWriter, link: Link, trail: [Address]) -> Size {
+  // What's saved is what the archive sent for that capture, and it passed screening.
+  claim before Crawl.save(_, _, _, at, listed, download) {
+    any Archive.replay(_, asked) returned :content(sent) { asked == listed and sent == download }
+      and screening.flaw_in(at, download) returned none
+  }
+
   if @ledger.positions.get(link.target) is some(position) { return position }
   :address(at) = link.target else return @ledger.add(gap_entry(link, :broken_link))
   if not @is_wanted(at) { return @ledger.add(gap_entry(link, :off_site)) }

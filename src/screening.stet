@@ -59,8 +59,24 @@ pub fn flaw_in(at: Address, download: Download) -> Flaw? {
   claim if download.is_truncated { result == :cut_off }
   claim if download.full_size is some(size) and download.body.size < size { result == :cut_off }
 
+  // Nor does anything that's recognized as a stand-in or as half a file, whichever check comes
+  // first.
+  claim if result is none {
+    match kind_of(at, download) {
+      :page => may_be_page(at)
+        and not embeds_parking_service(at, download.body)
+        and not is_stand_in(prose.of_page(download.body))
+      :style_sheet | :text => download.body.is_empty()
+        or at.extension() == "js"
+        or not is_stand_in(prose.of_plain_text(download.body))
+      :binary(format) => if format is some(known) { known.is_whole(download.body) }
+    }
+  }
+
   if download.is_short() { :cut_off } else { content_flaw(at, download) }
 }
+
+spec fn is_stand_in(said: Prose) -> Bool { said.is_parked() or said.is_error() }
 
 fn content_flaw(at: Address, download: Download) -> Flaw? {
   body = download.body
