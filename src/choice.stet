@@ -17,7 +17,7 @@ pub type Choice {
     if candidate.flaw is none { is_eligible(candidate.capture, @tenure) }
   }
 
-spec fn is_eligible(listed: Capture, owned: Tenure) -> Bool {
+pub spec fn is_eligible(listed: Capture, owned: Tenure) -> Bool {
   (if owned.lost is some(lost) { listed.taken < lost } else { true })
     and (if owned.gained is some(gained) { gained < listed.taken } else { true })
     and (if listed.status is some(status) {
@@ -102,6 +102,7 @@ pub fn Choice.reject(edit self, at: Size, flaw: Flaw) {
   require at < @candidates.size
   claim @target == old @target and @tenure == old @tenure
   claim @candidates.size == (old @candidates).size and @candidates[at].flaw == flaw
+  claim @candidates[at].capture == (old @candidates)[at].capture
   claim every other, candidate in @candidates {
     other == at or candidate == (old @candidates)[other]
   }

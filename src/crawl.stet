@@ -51,18 +51,51 @@ pub fn Crawl.follow(edit self, edit tree: TreeWriter, starts: [Address]) {
 // Returns the position of the entry that the link leads to. `trail` has the addresses whose
 // redirects led here, and are waiting to hear whether it's a dead end.
 fn Crawl.settle(edit self, edit tree: TreeWriter, link: Link, trail: [Address]) -> Size {
+  // A file or a redirect is only used if every capture that beats it was tried and refused.
+  claim before Crawl.save(_, _, _, at, listed, _) {
+    is_best_left(at, listed, old @goal.target, old @tenure)
+  }
+
+  claim before Ledger.add_redirect(_, redirect) {
+    is_best_left(redirect.from, redirect.capture, old @goal.target, old @tenure)
+  }
+
+  // An address that's wanted is only left as a gap once every eligible capture has been refused.
+  claim before Ledger.add(_, entry) {
+    if entry.outcome is :gap(_) and entry.target is :address(at) and (old self).is_wanted(at) {
+      any Crawl.captures_of(_, wanted) returned captures {
+        wanted == at and every listed in captures {
+          if choice.is_eligible(listed, old @tenure) { was_refused(at, listed) }
+        }
+      }
+    }
+  }
+
   // What's saved is what the archive sent for that capture, and it passed screening.
   claim before Crawl.save(_, _, _, at, listed, download) {
     any Archive.replay(_, asked) returned :content(sent) { asked == listed and sent == download }
       and screening.flaw_in(at, download) returned none
   }
 
+  claim @goal == old @goal and @tenure == old @tenure
+
   if @ledger.positions.get(link.target) is some(position) { return position }
   :address(at) = link.target else return @ledger.add(gap_entry(link, :broken_link))
   if not @is_wanted(at) { return @ledger.add(gap_entry(link, :off_site)) }
 
-  var options = Choice(@captures_of(at), @goal.target, @tenure), clues = List<Clue>()
+  captures = @captures_of(at)
+  var options = Choice(captures, @goal.target, @tenure), clues = List<Clue>()
   while options.best() is some(best) {
+    invariant @goal == old @goal and @tenure == old @tenure
+    invariant options.target == @goal.target and options.tenure == @tenure
+    invariant options.candidates.size == captures.size
+    invariant every index, candidate in options.candidates {
+      candidate.capture == captures[index]
+        and if candidate.flaw is not none and choice.is_eligible(candidate.capture, @tenure) {
+          was_refused(at, candidate.capture)
+        }
+    }
+
     listed = options.candidates[best].capture
     match @examine(at, listed) {
       :flawed(flaw, clue) => {
@@ -93,12 +126,37 @@ fn Crawl.settle(edit self, edit tree: TreeWriter, link: Link, trail: [Address]) 
   @ledger.add(Entry { ..gap_entry(link, gap), passed_over: options.passed_over(), clues })
 }
 
+// Whether this is one of the address's eligible captures, and any that beats it has been refused.
+spec fn is_best_left(at: Address, listed: Capture, target: Moment, owned: Tenure) -> Bool {
+  any Crawl.captures_of(_, wanted) returned captures {
+    wanted == at
+      and captures.has(listed)
+      and choice.is_eligible(listed, owned)
+      and every other in captures {
+        if choice.is_eligible(other, owned) and choice.beats(other.taken, listed.taken, target) {
+          was_refused(at, other)
+        }
+      }
+  }
+}
+
+// Whether this capture was tried, and had a flaw or was a redirect that's no use.
+spec fn was_refused(at: Address, listed: Capture) -> Bool {
+  any Crawl.examine(_, wanted, tried) returned verdict {
+    wanted == at and tried == listed and match verdict {
+      :sound(_) => false
+      :flawed(_, _) => true
+      :redirect(onward) => Crawl.follow_redirect(from: at, onward: onward) returned none
+    }
+  }
+}
+
 // As many as a browser follows.
 const max_redirects = 20
 
 // Returns the position of the entry that a redirect leads to, or none if that's no use in place of
-// the address.
-fn Crawl.follow_redirect(
+// the address. It's inline so that `settle`'s proofs see a plain recursion.
+inline fn Crawl.follow_redirect(
   edit self,
   edit tree: TreeWriter,
   from: Address,
@@ -142,6 +200,16 @@ fn Crawl.captures_of(self, at: Address) -> List<Capture> {
 type Verdict = sound(Download) | redirect(Link) | flawed(Flaw, Clue?)
 
 fn Crawl.examine(self, at: Address, listed: Capture) -> Verdict {
+  // A capture isn't refused if its bytes pass screening, nor for an outage unless we keep going.
+  claim Archive.replay(listed: listed) called
+  claim if succeeds and result is not :sound(_) {
+    every Archive.replay returned sent {
+      if sent is :content(download) { screening.flaw_in(at, download) is not none }
+    }
+  }
+
+  claim if succeeds and not @keeps_going { Archive.replay never failed }
+
   replay = @archive.replay(listed) catch outage {
     if @keeps_going { :flawed(:unreachable) } else { fail outage }
   }
