@@ -77,6 +77,15 @@ fn Crawl.settle(edit self, edit tree: TreeWriter, link: Link, trail: [Address]) 
       and screening.flaw_in(at, download) returned none
   }
 
+  // A file goes on record as it was saved, and under the address that it was chosen for.
+  claim before Ledger.add(_, entry) {
+    if entry.outcome is :saved(_) {
+      any Crawl.save(_, _, _, at, _, _) returned made {
+        entry.target == :address(at) and entry.outcome == made.outcome
+      }
+    }
+  }
+
   claim @goal == old @goal and @tenure == old @tenure
 
   if @ledger.positions.get(link.target) is some(position) { return position }
@@ -234,6 +243,19 @@ fn Crawl.save(
   listed: Capture,
   download: Download,
 ) -> Entry {
+  // The record names this capture and describes these bytes, which are either written or kept.
+  claim if succeeds {
+    result.outcome is :saved(file)
+      and file.source == :archive(listed)
+      and file.describes(download.body)
+      and match file.document {
+        some(kept) => kept.source == download.body and output.add never called
+        none => output.add(_, file.path, download.body) returned _
+      }
+  }
+
+  claim output.add.calls.size <= 1
+
   kind = screening.kind_of(at, download)
   parsed: Document? = match kind {
     :page => document.page(download.body, listed.url, download.charset())

@@ -43,6 +43,10 @@ pub fn SavedFile.new(path: Str, take source: Source, body: [u8]) -> SavedFile {
   SavedFile { path, source, size: body.size, sha256: codec.hex(sha256.sha256(body)) }
 }
 
+pub spec fn SavedFile.describes(self, body: List<u8>) -> Bool {
+  @size == body.size and @sha256 == codec.hex(sha256.sha256(body))
+}
+
 pub type Source = archive(Capture) | mirror(MirrorSource)
 
 pub data MirrorSource { url: Text, fetched: Moment, modified: Moment?, clue: Clue }
@@ -65,6 +69,20 @@ pub type Ledger {
 }
   // A settled target leads to an entry, which is a saved file or a gap.
   claim every _, position in @positions { position < @entries.size }
+  // That entry is the target's own, unless a redirect that's on record leads there.
+  claim every target, position in @positions {
+    @entries[position].target == target or any redirect in @redirects {
+      target == :address(redirect.from) and redirect.to == position
+    }
+  }
+  // Once a file is on record, its source and date stay as they are.
+  claim every method {
+    every at, was in old @entries {
+      at < @entries.size
+        and @entries[at].target == was.target
+        and if was.outcome is :saved(_) { @entries[at].outcome == was.outcome }
+    }
+  }
   claim @finished <= @entries.size
   claim every at in 0..@finished {
     every link in @entries[at].links { @positions.has(link.target) }
@@ -90,7 +108,7 @@ pub fn Ledger.add_redirect(edit self, take redirect: Redirect) {
 }
 
 pub fn Ledger.fill_gap(edit self, position: Size, take file: SavedFile) {
-  require position < @entries.size
+  require position < @entries.size and @entries[position].outcome is :gap(_)
   claim if (old self).is_closed() { @is_closed() }
 
   @entries[position].outcome = :saved(file)

@@ -55,6 +55,15 @@ pub data GapRecord {
 pub data Rejection { source: Text, date: Moment, reason: capture.Flaw }
 
 pub fn Manifest.new(record: Ledger, goal: Goal, owned: Tenure, source: Archive) -> Manifest {
+  // Every saved file is listed with its source and date, and nothing else is listed.
+  claim every entry in record.entries {
+    if entry.outcome is :saved(file) {
+      any told in result.files { told.is_true_of(file, source) }
+    }
+  }
+
+  claim result.files.size == record.entries.count(entry => entry.outcome is :saved(_))
+
   front = record.positions.get(:address(goal.front_page)) else panic("the crawl starts there")
   var manifest = Manifest {
     site: goal.front_page.text(),
@@ -88,6 +97,19 @@ pub fn Manifest.new(record: Ledger, goal: Goal, owned: Tenure, source: Archive) 
   manifest
 }
 
+spec fn FileRecord.is_true_of(self, file: SavedFile, source: Archive) -> Bool {
+  @path == file.path and @size == file.size and @sha256 == file.sha256 and match file.source {
+    :archive(listed) => @mirror is none
+      and @url == listed.url
+      and @source == source.url_of(listed)
+      and @date == listed.taken
+    :mirror(copied) => @mirror is some(more)
+      and more.modified == copied.modified
+      and @source == copied.url
+      and @date == copied.fetched
+  }
+}
+
 fn file_record(
   entry: Entry,
   file: SavedFile,
@@ -95,6 +117,20 @@ fn file_record(
   owned: Tenure,
   source: Archive,
 ) -> FileRecord {
+  claim result.is_true_of(file, source)
+
+  // A file from after the group was last seen has a caution, if the domain was then lost or the
+  // festival was over. So does one of which only the start could be checked.
+  claim if file.source is :archive(listed)
+      and owned.last_seen is some(last)
+      and listed.taken > last {
+    if owned.lost is not none or listed.taken > goal.target { not result.cautions.is_empty() }
+  }
+
+  claim if file.source is :mirror(copied) and copied.clue is :fragment(_) {
+    not result.cautions.is_empty()
+  }
+
   SavedFile { path, size, sha256, .. } = file
   passed_over = rejections(entry.passed_over, source)
   match file.source {
