@@ -3,7 +3,7 @@ import file_trees { TreeWriter }
 import ./address { Address }
 import ./crawl { Crawl }
 import ./evidence { Clue }
-import ./ledger { MirrorSource, Namesake, SavedFile }
+import ./ledger { Ledger, MirrorSource, Namesake, SavedFile }
 import ./mirror { Mirror }
 import ./output
 import ./screening { Download }
@@ -53,6 +53,37 @@ fn recover(
   // Whatever is saved fits something that's known about the lost file's contents.
   claim before output.add(_, _, contents) {
     any clue in release.clues { clue.fits(contents) }
+  }
+
+  // If the group gave any checksums, it has one of those.
+  claim before output.add(_, _, contents) {
+    if any clue in release.clues { clue is :published(_, _) } {
+      any clue in release.clues { clue is :published(checksum, _) and checksum.is_of(contents) }
+    }
+  }
+
+  // It passed screening too.
+  claim before output.add(_, _, contents) {
+    any screening.flaw_in(at, download) returned none {
+      at == release.address and download.body == contents
+    }
+  }
+
+  // The file fills this release's gap. Its record has the URL that sent those bytes, and the time.
+  claim output.add.calls.size <= 1
+  claim after output.add returned _ { Ledger.fill_gap called }
+  claim before Ledger.fill_gap(_, position, file) {
+    position == release.position
+      and file.source is :mirror(origin)
+      and any Clock.now returned now { now == origin.fetched }
+      and any Mirror.fetch(_, url) returned some(found) {
+        url == origin.url
+          and found.modified == origin.modified
+          and file.describes(found.body)
+          and release.clues.has(origin.clue)
+          and origin.clue.fits(found.body)
+          and output.add(_, file.path, found.body) returned _
+      }
   }
 
   claim if (old rescue.ledger).is_closed() { rescue.ledger.is_closed() }
