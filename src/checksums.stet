@@ -137,9 +137,20 @@ fn release_at(base: Str, reference: Str) -> Address? {
   if at.is_release() { at } else { none }
 }
 
+spec fn Checksums.given_for(self, subject: Subject) -> [Clue] { @clues.get(subject) else [] }
+
 // A checksum that's given for a bare file name only counts if no other release has that name. A
 // path's folders are ignored, unless the member's list also has the release's own path.
 pub fn Checksums.clues_for(self, release: Address, has_namesake: Bool) -> List<Clue> {
+  // Each was given for this release's address, or for a name that it doesn't share.
+  spec own = @given_for(:address(release.text().lower_ascii()))
+  claim if has_namesake { result == own }
+  claim if not has_namesake {
+    file_name = release.file_name().lower_ascii()
+    named = own + @given_for(:file_name(file_name))
+    result == named or result == named + @given_for(:in_folder(file_name))
+  }
+
   by_address = @clues.get(:address(release.text().lower_ascii())) else []
   if has_namesake { return by_address }
 

@@ -86,6 +86,15 @@ fn Crawl.settle(edit self, edit tree: TreeWriter, link: Link, trail: [Address]) 
     }
   }
 
+  // A gap's clues come from its own address's captures, and none is another owner's.
+  claim before Crawl.examine(_, at, listed) {
+    is_best_left(at, listed, old @goal.target, old @tenure)
+  }
+
+  claim before Ledger.add(_, entry) {
+    every clue in entry.clues { entry.target is :address(at) and was_shown(at, clue) }
+  }
+
   claim @goal == old @goal and @tenure == old @tenure
 
   if @ledger.positions.get(link.target) is some(position) { return position }
@@ -97,6 +106,7 @@ fn Crawl.settle(edit self, edit tree: TreeWriter, link: Link, trail: [Address]) 
   while options.best() is some(best) {
     invariant @goal == old @goal and @tenure == old @tenure
     invariant options.target == @goal.target and options.tenure == @tenure
+    invariant every clue in clues { was_shown(at, clue) }
     invariant options.candidates.size == captures.size
     invariant every index, candidate in options.candidates {
       candidate.capture == captures[index]
@@ -160,6 +170,12 @@ spec fn was_refused(at: Address, listed: Capture) -> Bool {
   }
 }
 
+spec fn was_shown(at: Address, clue: Clue) -> Bool {
+  any Crawl.examine(_, wanted, _) returned :flawed(_, some(found)) {
+    wanted == at and found == clue
+  }
+}
+
 // As many as a browser follows.
 const max_redirects = 20
 
@@ -218,6 +234,13 @@ fn Crawl.examine(self, at: Address, listed: Capture) -> Verdict {
   }
 
   claim if succeeds and not @keeps_going { Archive.replay never failed }
+
+  claim if succeeds and result is :flawed(_, some(clue)) {
+    clue == evidence.from_listing(listed)
+      or any Archive.replay returned :content(download) {
+        clue == evidence.from_cut_capture(listed, download)
+      }
+  }
 
   replay = @archive.replay(listed) catch outage {
     if @keeps_going { :flawed(:unreachable) } else { fail outage }

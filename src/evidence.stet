@@ -21,6 +21,14 @@ pub type FragmentSize = Int where it >= 1024
 // Returns what a capture that was cut off tells about the whole file. Its start isn't enough
 // without its size, since a release's party version and its final one often begin alike.
 pub fn from_cut_capture(listed: Capture, download: Download) -> Clue? {
+  // A fragment stands for all of the bytes that survive, and for the size that the site gave.
+  claim if result is some(clue) {
+    clue is :fragment(start)
+      and start.size == download.body.size
+      and start.checksum.is_of(download.body)
+      and start.full_size == download.full_size
+  }
+
   size = try FragmentSize.of(download.body.size)
   full_size = try download.full_size
   if full_size <= size { return none }

@@ -3,7 +3,7 @@ import file_trees { TreeWriter }
 import ./address { Address }
 import ./crawl { Crawl }
 import ./evidence { Clue }
-import ./ledger { Ledger, MirrorSource, Namesake, SavedFile }
+import ./ledger { Entry, Ledger, MirrorSource, Namesake, SavedFile }
 import ./mirror { Mirror }
 import ./output
 import ./screening { Download }
@@ -13,6 +13,9 @@ data LostRelease { position: Size, address: Address, clues: List<Clue> }
 
 pub fn recover_releases(edit rescue: Crawl, edit tree: TreeWriter, source: Mirror) {
   claim if (old rescue.ledger).is_closed() { rescue.ledger.is_closed() }
+  claim before recover(_, _, _, release, _) {
+    any lost_releases returned lost { lost.has(release) }
+  }
 
   lost = lost_releases(rescue)
   if lost.is_empty() { return }
@@ -26,12 +29,40 @@ pub fn recover_releases(edit rescue: Crawl, edit tree: TreeWriter, source: Mirro
 
 fn name_of(release: Address) -> Text { release.file_name().lower_ascii() }
 
-fn lost_releases(rescue: Crawl) -> List<LostRelease> {
-  var name_counts = Map<Text, Int>()
-  for entry in rescue.ledger.entries {
-    if entry.target is :address(at) { name_counts.increment(name_of(at)) }
+spec fn is_named(entry: Entry, name: Text) -> Bool {
+  entry.target is :address(at) and name_of(at) == name
+}
+
+fn count_names(entries: [Entry]) -> Map<Text, Int> {
+  claim every name: Text {
+    (result.get(name) else 0) == entries.count(entry => is_named(entry, name))
   }
 
+  var counts = Map<Text, Int>()
+  for done, entry in entries {
+    invariant every name: Text {
+      (counts.get(name) else 0) == entries[..done].count(each => is_named(each, name))
+    }
+
+    if entry.target is :address(at) { counts.increment(name_of(at)) }
+  }
+
+  counts
+}
+
+fn lost_releases(rescue: Crawl) -> List<LostRelease> {
+  // A release's clues are all of the checksums for it and what its own captures showed, and no
+  // more.
+  claim every release in result {
+    entries = rescue.ledger.entries
+    has_namesake = entries.count(entry => is_named(entry, name_of(release.address))) > 1
+    entries.get(release.position) is some(own)
+      and own.target == :address(release.address)
+      and own.outcome is :gap(_)
+      and release.clues == rescue.checksums.clues_for(release.address, has_namesake) + own.clues
+  }
+
+  name_counts = count_names(rescue.ledger.entries)
   var lost = List<LostRelease>()
   for position, entry in rescue.ledger.entries {
     if entry.outcome is :gap(_) and entry.target is :address(at) and at.is_release() {
