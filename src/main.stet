@@ -14,6 +14,7 @@ import ./catalog { Catalog }
 import ./checksums { Checksums }
 import ./crawl { Crawl }
 import ./document { Link }
+import ./ledger { Ledger }
 import ./manifest { Manifest }
 import ./mirror { Mirror }
 import ./output
@@ -21,6 +22,16 @@ import ./recovery
 import ./remote { Outage, Pause }
 import ./survey { Goal }
 import ./tenure { Tenure }
+
+// Nothing is written except inside the new folder, and nothing gets there, or onto the record, by a
+// way that goes around the claims of these functions.
+claim never uses files except [files.read, output.create, output.add]
+claim never uses output.add except [Crawl.save, recovery.recover, output.finish]
+claim never uses Crawl.save except [Crawl.settle]
+claim never uses Ledger.add except [Crawl.settle]
+claim never uses Ledger.add_redirect except [Crawl.settle]
+claim never uses Ledger.fill_gap except [recovery.recover]
+claim never uses recovery.recover except [recovery.recover_releases]
 
 // Rebuilds a vanished website from a web archive, as it stood around one day.
 data Options {
@@ -78,6 +89,17 @@ fn goal_of(options: Options) -> Goal {
 }
 
 fn find_tenure(options: Options, goal: Goal, source: Archive, listed: Catalog) -> Tenure {
+  // Whatever the user doesn't give is just what the front page's history shows.
+  claim if succeeds and options.owned_until is none {
+    any tenure.infer(seen, target) returned some(inferred) {
+      survey.sightings returned seen
+        and target == goal.target
+        and result.lost == inferred.lost
+        and result.last_seen == inferred.last_seen
+        and (options.owned_from is not none or result.gained == inferred.gained)
+    }
+  }
+
   var owned = match options.owned_until {
     some(last_day) => Tenure { lost: last_day.start_of_day() + 24h }
     none => tenure.infer(survey.sightings(source, listed, goal), goal.target) else fail Failure {
@@ -105,6 +127,23 @@ fn read_checksums(file: cli.File?, goal: Goal) -> Checksums {
 }
 
 fn run(options: Options) {
+  // The crawl and the manifest both go by the date that was asked for and the years that were
+  // found.
+  claim before Crawl.follow(crawl, _, _) {
+    any find_tenure(_, wanted, _, _) returned years {
+      goal_of returned wanted and crawl.goal == wanted and crawl.tenure == years
+    }
+  }
+
+  claim before output.finish(_, record, told) {
+    any Manifest.new(described, wanted, years, _) returned made {
+      identical(described, record) and made == told and find_tenure(goal: wanted) returned years
+    }
+  }
+
+  // No folder is left without its manifest.
+  claim if succeeds { output.finish returned _ }
+
   goal = goal_of(options)
   archive_url: Url? = match options.archive {
     some(given) => settings.parse_url(given.setting())

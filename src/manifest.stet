@@ -64,6 +64,12 @@ pub fn Manifest.new(record: Ledger, goal: Goal, owned: Tenure, source: Archive) 
 
   claim result.files.size == record.entries.count(entry => entry.outcome is :saved(_))
 
+  claim result.redirects.size == record.redirects.size
+  claim every at, redirect in record.redirects {
+    told = result.redirects[at]
+    told.source == source.url_of(redirect.capture) and told.date == redirect.capture.taken
+  }
+
   front = record.positions.get(:address(goal.front_page)) else panic("the crawl starts there")
   var manifest = Manifest {
     site: goal.front_page.text(),

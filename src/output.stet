@@ -3,7 +3,7 @@ import error
 import file_trees { TreeWriter }
 import json
 import system
-import ./document { Link }
+import ./document { Document, Link }
 import ./layout
 import ./ledger { Ledger }
 import ./manifest { Manifest }
@@ -27,6 +27,11 @@ pub fn add(edit tree: TreeWriter, path: Str, contents: [u8]) {
 // Adds all that had to wait for the end of the crawl.
 pub fn finish(edit tree: TreeWriter, record: Ledger, rescued: Manifest) {
   proved require record.is_closed()
+  claim if succeeds {
+    add_documents returned _ and any add(_, path, contents) returned _ {
+      path == "manifest.json" and contents == json.pretty(json.encode(rescued)).bytes
+    }
+  }
 
   add_documents(edit tree, record)
   add_gap_pictures(edit tree, record)
@@ -36,6 +41,17 @@ pub fn finish(edit tree: TreeWriter, record: Ledger, rescued: Manifest) {
 }
 
 fn add_documents(edit tree: TreeWriter, record: Ledger) {
+  // Each path gets its own document, with only the links rewritten.
+  claim before add(_, path, contents) {
+    any entry in record.entries {
+      entry.outcome is :saved(file)
+        and file.path == path
+        and any Document.rewritten(kept, _) returned bytes {
+          file.document == kept and bytes == contents
+        }
+    }
+  }
+
   for entry in record.entries {
     :saved(file) = entry.outcome else continue
     parsed = file.document else continue
