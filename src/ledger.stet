@@ -20,6 +20,15 @@ pub data Entry {
   namesakes: List<Namesake> = [],
 }
 
+// Whether the links on record are the ones that will be rewritten.
+pub spec fn Entry.has_its_links(self) -> Bool {
+  if @outcome is :saved(file) and file.document is some(kept) {
+    @links == kept.links()
+  } else {
+    true
+  }
+}
+
 // A mirror file that has the right name, and was refused.
 pub data Namesake { source: Text, size: Int, sha256: Text }
 
@@ -75,6 +84,7 @@ pub type Ledger {
       target == :address(redirect.from) and redirect.to == position
     }
   }
+  claim every entry in @entries { entry.has_its_links() }
   // Once a file is on record, its source and date stay as they are.
   claim every method {
     every at, was in old @entries {
@@ -92,6 +102,7 @@ pub fn Ledger.new() -> Ledger { Ledger {} }
 
 // Returns the new entry's position.
 pub fn Ledger.add(edit self, take entry: Entry) -> Size {
+  proved require entry.has_its_links()
   claim result < @entries.size
 
   position = @entries.size
@@ -109,6 +120,7 @@ pub fn Ledger.add_redirect(edit self, take redirect: Redirect) {
 
 pub fn Ledger.fill_gap(edit self, position: Size, take file: SavedFile) {
   require position < @entries.size and @entries[position].outcome is :gap(_)
+  proved require file.document is none
   claim if (old self).is_closed() { @is_closed() }
 
   @entries[position].outcome = :saved(file)

@@ -41,6 +41,8 @@ pub fn finish(edit tree: TreeWriter, record: Ledger, rescued: Manifest) {
 }
 
 fn add_documents(edit tree: TreeWriter, record: Ledger) {
+  proved require record.is_closed()
+
   // Each path gets its own document, with only the links rewritten.
   claim before add(_, path, contents) {
     any entry in record.entries {
@@ -64,6 +66,8 @@ fn add_documents(edit tree: TreeWriter, record: Ledger) {
 }
 
 fn add_gap_pictures(edit tree: TreeWriter, record: Ledger) {
+  proved require record.is_closed()
+
   var done = Set<Size>()
   for entry in record.entries {
     for link in entry.links {
@@ -77,5 +81,7 @@ fn add_gap_pictures(edit tree: TreeWriter, record: Ledger) {
 }
 
 fn position_of(record: Ledger, link: Link) -> Size {
+  proved require record.positions.has(link.target)
+
   record.positions.get(link.target) else panic("every link has been settled")
 }
