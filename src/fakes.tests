@@ -78,8 +78,14 @@ fn replay(records: [Record], request: PeerRequest) -> FakeResponse {
   FakeResponse { status: record.status, headers, binary_body: record.body }
 }
 
+// The day that the mirror gives for each of its files.
+pub const mirrored_on = 30
+
 fn serve_mirror(files: Map<Text, List<u8>>, path: Str) -> FakeResponse {
-  if files.get(path) is some(file) { return FakeResponse { binary_body: file } }
+  if files.get(path) is some(file) {
+    headers: List<(Text, Text)> = [("last-modified", time.format_http(samples.day(mirrored_on)))]
+    return FakeResponse { headers, binary_body: file }
+  }
 
   var listing = ""
   for name, _ in files {

@@ -2,6 +2,7 @@
 import codec
 import html
 import json
+import random
 import sha256
 import tasks
 import url as urls
@@ -11,6 +12,7 @@ import server/scenarios {
 }
 import ./digests { Algorithm }
 import ./fakes { Internet, Record, page }
+import ./model { Edition, Look, Rescue, Shot, Site, Spot }
 import ./samples { day, zip }
 
 with scenarios
@@ -836,4 +838,195 @@ test "a generated site matches a simple model" (generated: List<Version>, last_d
       }
     }
   })
+}
+
+// ## Whole rescues, beside the model
+
+fn record_of(site: Site, spot: Spot, shot: Shot) -> Record {
+  (url, offset) = (spot.url, shot.offset)
+  var markup = "{if shot.look == :theirs { filler(20) } else { "Moth" }}<p>{marker(spot, shot)}"
+  for to in site.linked { markup.add("<p><a href='{to.url}'></a>") }
+  if shot.other.is_release {
+    markup.add("<p>{shot.other.url} {codec.hex(Algorithm.md5.digest(zip(shot.edition.name)))}")
+  }
+
+  sound = if spot.is_release {
+    Record { url, day: offset, body: zip(shot.edition.name) }
+  } else {
+    page(url, offset, markup)
+  }
+
+  match shot.look {
+    :ours | :theirs => sound
+    :parked => page(url, offset, for_sale)
+    :error_page => page(url, offset, "<h1>Not Found</h1>")
+    :error_status => Record { ..sound, status: 404 }
+    :cut_off => Record {
+      ..sound,
+      body: copy sound.body[..sound.body.size / 2],
+      full_size: sound.body.size,
+    }
+    :withheld => Record { ..sound, archive_status: 403 }
+    :moved => moved(url, offset, shot.other.url)
+    :elsewhere => moved(url, offset, "http://casino.example/")
+  }
+}
+
+fn marker(spot: Spot, shot: Shot) -> Text { "{spot.name} on day {shot.offset}." }
+
+fn hex_sha256(body: [u8]) -> Text { codec.hex(sha256.sha256(body)) }
+
+fn archived_at(spot: Spot, shot: Shot) -> Text {
+  "{peer_address("archive")}/web/200304{19 + shot.offset}120000id_/http://www.moth.example:80{spot.url}"
+}
+
+// Expects the manifest and the folder to tell this fate, and returns where links should lead.
+fn expect_fate(expected: Rescue, spot: Spot, rescued: Manifest) -> Text {
+  fate = expected.fates[spot]
+  passed_over = fate.refused.sorted_by(((shot, _)) => shot.offset).map(((shot, reason)) => {
+    manifest.Rejection { source: archived_at(spot, shot), date: day(shot.offset), reason }
+  })
+
+  if fate.used is none and fate.copied is none {
+    gap = rescued.gaps.first_where(told => samples.at(told.url) == samples.at(spot.url))
+      else panic("it should be a gap")
+    expect gap.passed_over == passed_over and written(gap.path).contains("Gap")
+    expect gap.reason == if passed_over.is_empty() { :never_captured } else { :nothing_acceptable }
+    expect gap.namesakes.size == if spot.is_release { expected.site.mirrored.size } else { 0 }
+    return gap.path
+  }
+
+  if fate.used is some(shot) and fate.landing != spot {
+    path = expect_fate(expected, fate.landing, rescued)
+    expect rescued.redirects.has(manifest.RedirectRecord {
+      path,
+      url: "http://www.moth.example:80{spot.url}",
+      source: archived_at(spot, shot),
+      date: day(shot.offset),
+      passed_over,
+    })
+
+    return path
+  }
+
+  file = rescued.files.first_where(told => told.path == "site/moth.example/{spot.path}")
+    else panic("it should be a file")
+  expect file.url == "http://www.moth.example:80{spot.url}" and file.passed_over == passed_over
+  expect written("index.html").contains("<a href=\"{file.source}\">{time.date(file.date)}</a>")
+  if fate.used is some(shot) { expect_from_archive(expected, spot, shot, file) }
+  if fate.copied is some((name, edition)) { expect_from_mirror(name, zip(edition.name), file) }
+  file.path
+}
+
+fn expect_from_archive(expected: Rescue, spot: Spot, shot: Shot, file: manifest.FileRecord) {
+  body = record_of(expected.site, spot, shot).body
+  expect (file.source, file.date) == (archived_at(spot, shot), day(shot.offset))
+  expect (file.size, file.sha256) == (body.size, hex_sha256(body)) and file.mirror is none
+  if spot.is_release {
+    expect read_file_bytes("out/{file.path}") == body
+  } else {
+    expect written(file.path).contains(marker(spot, shot))
+  }
+
+  is_unwatched = day(shot.offset) > (expected.owned.last_seen else day(99))
+  has_caution = is_unwatched and (expected.owned.lost is not none or shot.offset > 0)
+  expect file.cautions.size == if has_caution { 1 } else { 0 }
+}
+
+fn expect_from_mirror(name: Str, body: List<u8>, file: manifest.FileRecord) {
+  expect file.source == "{peer_address("mirror")}/{name}"
+  expect Clock.now() - 10s <= file.date <= Clock.now()
+  expect file.mirror?.modified == day(fakes.mirrored_on)
+  expect (file.size, file.sha256) == (body.size, hex_sha256(body))
+  expect read_file_bytes("out/{file.path}") == body
+}
+
+// The paths in the folder that a saved page's links lead to.
+fn links_in(path: Str) -> List<Text> {
+  contents = written(path)
+  var paths = List<Text>()
+  for token in html.tokens(contents) {
+    :start(tag) = token else continue
+    next = urls.resolve("file:///out/{path}", tag.get("href") else continue)
+      else panic("a rewritten link is valid")
+    paths.push(next.trim_prefix("file:///out/"))
+  }
+
+  paths
+}
+
+fn rescue_site(site: Site) -> CommandResult {
+  Peers.mirrored = Map.of(site.mirrored, ((name, edition)) => (name, zip(edition.name)))
+  var options = "--mirror {peer_address("mirror")}"
+  if site.owned_from is some(first) { options.add(" --owned-from 2003-04-{19 + first}") }
+  if site.owned_until is some(last) { options.add(" --owned-until 2003-04-{19 + last}") }
+  if site.vouched is some(edition) {
+    write_file("sums", "{hex_sha256(zip(edition.name))}  dust.zip\n")
+    options.add(" --checksums sums")
+  }
+
+  rescue(options)
+}
+
+fn expect_as_modeled(site: Site) {
+  with_archive(site.shots.map((key, shot) => record_of(site, key.0, shot)), () => {
+    exit_code = rescue_site(site).exit_code
+    expected = site.rescued() else {
+      expect exit_code == 1 and read_file("out/manifest.json") is none
+      return
+    }
+
+    expect exit_code == 0
+    rescued = written_manifest()
+    expect rescued.ownership == expected.owned.description()
+    expect rescued.files.size + rescued.redirects.size + rescued.gaps.size == expected.fates.size
+
+    paths = Map.of(expected.fates.keys(), spot => (spot, expect_fate(expected, spot, rescued)))
+    expect rescued.front_page == paths[:front]
+    for file in rescued.files.filter(told => told.path.ends_with(".html")) {
+      expect links_in(file.path) == site.linked.map(spot => paths[spot])
+    }
+  })
+}
+
+// These are weighted so that most sites have something to rescue, and many a release is lost.
+const page_looks: List<Look> = Look.all + [:ours, :ours, :ours, :moved, :moved]
+const release_looks: List<Look> = Look.all + [:cut_off, :cut_off, :withheld, :withheld]
+
+fn pick<T: Copy>(edit rng: random.Rng, choices: [T]) -> T { choices[rng.below(choices.size)] }
+
+fn draw_site(edit rng: random.Rng) -> Site {
+  var shots = Map<(Spot, Int), Shot>()
+  if rng.below(4) > 0 { shots[(:front, -4)] = Shot { offset: -4, look: :ours } }
+  for spot in Spot.all {
+    for _ in 0..rng.below(if spot == :front { 7 } else { 4 }) {
+      offset = rng.below(7) - 3
+      shots[(spot, offset)] = Shot {
+        offset,
+        look: pick(edit rng, if spot.is_release { release_looks } else { page_looks }),
+        edition: pick(edit rng, Edition.all),
+        other: pick(edit rng, Spot.all),
+      }
+    }
+  }
+
+  var linked = Spot.all.filter(_ => rng.below(4) > 0)
+  rng.shuffle(edit linked)
+
+  names: List<Text> = ["dust.zip", "2003/DUST.ZIP", "2003/demo/dust.zip"]
+  mirrored = names[rng.below(3)..].map(name => (name, pick(edit rng, Edition.all)))
+  first = rng.below(4) - 3
+  Site {
+    shots,
+    linked,
+    mirrored,
+    vouched: if rng.below(3) == 0 { pick(edit rng, Edition.all) } else { none },
+    owned_from: if rng.below(6) == 0 { first } else { none },
+    owned_until: if rng.below(4) == 0 { first + rng.below(4) } else { none },
+  }
+}
+
+test "a site with redirects, releases, a mirror and other owners matches the model" (seed: u64) {
+  var rng = random.new(seed)
+  expect_as_modeled(draw_site(edit rng))
 }

@@ -1,3 +1,4 @@
+import ./model { walked_tenure }
 import ./samples { day }
 
 // A history has a letter for each day: g for the group, s for a stranger, p for parked, and * for
@@ -45,34 +46,6 @@ test judged {
 
 // There are few days, so that ties are common.
 type Offset = Int where -4 <= it <= 4
-
-// Walks a day at a time, out from the festival and then each way from the group's nearest day.
-fn walked_tenure(seen: [(Int, Owner)]) -> Tenure? {
-  days = List.filled_by(9, index => index - 4)
-  parked = days.filter(offset => seen.has((offset, :parked)))
-  theirs = days.filter(offset => parked.has(offset) or seen.has((offset, :stranger)))
-  gone_for_good = parked.first_where(offset => offset > 0) else 5
-  start = try [0, -1, 1, -2, 2, -3, 3, -4, 4].first_where(offset => {
-    offset < gone_for_good and seen.has((offset, :group))
-  })
-
-  var first = start, last = start
-  for offset in start..5 {
-    if seen.has((offset, :group)) { last = offset }
-    if parked.has(offset) { break }
-  }
-
-  for offset in reverse -4..start {
-    if parked.has(offset) { break }
-    if seen.has((offset, :group)) { first = offset }
-  }
-
-  Tenure {
-    gained: theirs.last_where(offset => offset < first).map(offset => day(offset)),
-    lost: theirs.first_where(offset => offset >= last).map(offset => day(offset)),
-    last_seen: day(last),
-  }
-}
 
 test "matches a walk through the days, with ties and in any order" (drawn: List<(Offset, Owner)>) {
   seen = drawn.map(((offset, owner)) => (Int(offset), owner))

@@ -1,0 +1,222 @@
+// A plain model of a whole rescue, by the rules in NOTES.md. It's told what each capture is, and
+// calls none of the program's code. Days count from the festival, and run from -4 to 4.
+import ./capture { Flaw }
+import ./samples { day }
+import ./tenure { Owner, Tenure }
+
+pub table Spot | url: Str          | path: Str             | is_release: Bool {
+  front        | "/"               | "index.html"          | false
+  home         | "/index.php"      | "index.php.html"      | false
+  crew         | "/crew/ann/"      | "crew/ann/index.html" | false
+  script       | "/get.php?id=1"   | "get_id_1.php.html"   | false
+  dust         | "/files/dust.zip" | "files/dust.zip"      | true
+  namesake     | "/party/dust.zip" | "party/dust.zip"      | true
+}
+
+// All begin alike, and the first two have the same size.
+pub type Edition = final | party | bootleg
+
+pub type Look =
+  | ours
+  | theirs
+  | parked
+  | error_page
+  | error_status
+  | cut_off
+  | withheld
+  | moved
+  | elsewhere
+
+// One capture. `other` is where it redirects, or the release that it gives `edition`'s checksum
+// for.
+pub data Shot { offset: Int, look: Look, edition: Edition = :final, other: Spot = :front }
+
+pub data Site {
+  shots: Map<(Spot, Int), Shot>,
+  linked: List<Spot>,               // by every page
+  mirrored: List<(Text, Edition)>,  // in the order that they're found
+  vouched: Edition?,                // by --checksums, for the bare name dust.zip
+  owned_from: Int?,
+  owned_until: Int?,
+}
+
+const outward = [0, -1, 1, -2, 2, -3, 3, -4, 4]
+
+// ## Whose domain it was
+
+// Walks a day at a time, out from the festival and then each way from the group's nearest day.
+pub fn walked_tenure(seen: [(Int, Owner)]) -> Tenure? {
+  days = List.filled_by(9, index => index - 4)
+  parked = days.filter(offset => seen.has((offset, :parked)))
+  theirs = days.filter(offset => parked.has(offset) or seen.has((offset, :stranger)))
+  gone_for_good = parked.first_where(offset => offset > 0) else 5
+  start =
+    try outward.first_where(offset => { offset < gone_for_good and seen.has((offset, :group)) })
+
+  var first = start, last = start
+  for offset in start..5 {
+    if seen.has((offset, :group)) { last = offset }
+    if parked.has(offset) { break }
+  }
+
+  for offset in reverse -4..start {
+    if parked.has(offset) { break }
+    if seen.has((offset, :group)) { first = offset }
+  }
+
+  Tenure {
+    gained: theirs.last_where(offset => offset < first).map(offset => day(offset)),
+    lost: theirs.first_where(offset => offset >= last).map(offset => day(offset)),
+    last_seen: day(last),
+  }
+}
+
+// What a visitor to the front page ended up at, if that was captured on the same day.
+fn Site.owner_on(self, offset: Int) -> Owner? {
+  var spot = Spot.front
+  for _ in Spot.all {
+    nearest = try outward
+      .filter_map(taken => @shots.get((spot, taken)))
+      .filter(shot => not (shot.look == :moved and shot.other == spot))
+      .min_by(shot => ((shot.offset - offset).abs(), shot.offset))
+
+    if nearest.look == :moved {
+      spot = nearest.other
+      continue
+    }
+
+    if nearest.offset != offset { return none }
+    return match nearest.look {
+      :ours if not spot.is_release => :group
+      :theirs if not spot.is_release => :stranger
+      :elsewhere => :stranger
+      :parked => :parked
+      else => none
+    }
+  }
+
+  none
+}
+
+fn Site.tenure(self) -> Tenure? {
+  var owned = match @owned_until {
+    some(last) => Tenure { lost: day(last + 1) }
+    none => try walked_tenure(outward.filter_map(offset => (offset, try @owner_on(offset))))
+  }
+
+  if @owned_from is some(first) { owned.gained = day(first - 1) }
+  owned
+}
+
+// ## The crawl
+
+// What became of an address. It has no `used` capture if it was left as a gap, and `landing` is
+// another address if it redirects.
+pub data Fate {
+  landing: Spot,
+  used: Shot?,
+  refused: List<(Shot, Flaw)>,
+  copied: (Text, Edition)? = none,  // the mirror file that fills the gap
+}
+
+pub data Rescue { site: Site, owned: Tenure, fates: Map<Spot, Fate> = Map() }
+
+// Returns none if there's nothing to rescue.
+pub fn Site.rescued(self) -> Rescue? {
+  var rescue = Rescue { site: self, owned: try @tenure() }
+  front = rescue.visit(:front, [])
+  if rescue.page_at(front) is not none {
+    for spot in @linked { _ = rescue.visit(spot, []) }
+  }
+
+  for spot in rescue.fates.keys() {
+    if spot.is_release and rescue.fates[spot].used is none {
+      copied = @mirrored.first_where(((_, edition)) => rescue.accepts(spot, edition))
+      rescue.fates[spot].copied = copied
+    }
+  }
+
+  has_file = rescue.fates.any((spot, fate) => {
+    fate.landing == spot and (fate.used is not none or fate.copied is not none)
+  })
+
+  if has_file { rescue } else { none }
+}
+
+fn Rescue.page_at(self, spot: Spot) -> Shot? {
+  fate = try @fates.get(spot)
+  if fate.landing == spot and not spot.is_release { fate.used } else { none }
+}
+
+// Returns where a link to the address ends up.
+fn Rescue.visit(edit self, spot: Spot, trail: [Spot]) -> Spot {
+  if @fates.get(spot) is some(known) { return known.landing }
+
+  var fate = Fate { landing: spot, used: none, refused: [] }
+  for offset in outward {
+    shot = @site.shots.get((spot, offset)) else continue
+    var flaw = shot.flaw(@owned)
+    if flaw is none and shot.look == :moved {
+      match @redirect(spot, shot.other, trail + [spot]) {
+        some(landing) => fate.landing = landing
+        none => flaw = :dead_redirect
+      }
+    }
+
+    if flaw is some(reason) {
+      fate.refused.push((shot, reason))
+    } else {
+      fate.used = shot
+      break
+    }
+  }
+
+  @fates[spot] = fate
+  fate.landing
+}
+
+fn Shot.flaw(self, owned: Tenure) -> Flaw? {
+  if day(@offset) >= (owned.lost else day(99)) { return :later_owner }
+  if day(@offset) <= (owned.gained else day(-99)) { return :earlier_owner }
+  match @look {
+    :ours | :theirs | :moved => none
+    :parked => :parked
+    :error_page => :error_page
+    :error_status => :error_status
+    :cut_off => :cut_off
+    :withheld => :withheld
+    :elsewhere => :dead_redirect
+  }
+}
+
+fn Rescue.redirect(edit self, from: Spot, to: Spot, trail: [Spot]) -> Spot? {
+  if trail.has(to) { return none }
+  landing = @visit(to, trail)
+  if from != :home and @fates.get(:front)?.landing == landing { return none }
+
+  is_acceptable = match @fates[landing].used {
+    some(_) => landing.is_release or not from.is_release
+    none => to.is_release and not from.is_release
+  }
+
+  if is_acceptable { landing } else { none }
+}
+
+// ## The mirror
+
+fn Rescue.accepts(self, release: Spot, edition: Edition) -> Bool {
+  var published = Spot.all
+    .filter_map(spot => @page_at(spot))
+    .filter(shot => shot.other == release)
+    .map(shot => shot.edition)
+
+  is_name_shared = @fates.has(:dust) and @fates.has(:namesake)
+  if @site.vouched is some(vouched) and not is_name_shared { published.push(vouched) }
+  if not published.is_empty() { return published.has(edition) }
+
+  @fates[release].refused.any(((shot, flaw)) => match flaw {
+    :withheld => shot.edition == edition
+    :cut_off => (shot.edition == :bootleg) == (edition == :bootleg)
+    else => false
+  })
+}
