@@ -758,6 +758,27 @@ test "whatever fails, the folder is whole and right or isn't there, and a second
   })
 }
 
+test "whatever fails, a release that the mirror has isn't left as a gap" {
+  with_archive([dust_page("SHA-256: {hex_sha256(zip())}")], () => {
+    first = simulate(() => rescue_with_mirror())
+    if count_written() == 0 {
+      expect first.exit_code != 0 and rescue_with_mirror().exit_code == 0
+    }
+
+    expect count_written() == 4 and saved_dust() == zip()
+    expect written_manifest().files[1].source == "{peer_address("mirror")}/2003/DUST.ZIP"
+  })
+}
+
+test "whatever fails, the loss of the domain isn't missed" {
+  theirs = [page("/", 1, for_sale), Record { url: "/dust.zip", day: 2, body: zip("theirs") }]
+  with_archive([dust_page(), Record { url: "/dust.zip", day: -9, body: zip() }] + theirs, () => {
+    first = simulate(() => rescue())
+    if count_written() == 0 { expect first.exit_code != 0 and rescue().exit_code == 0 }
+    expect count_written() == 4 and saved_dust() == zip()
+  })
+}
+
 test "of two rescues into one folder, just one succeeds" {
   with_archive(two_versions(), () => {
     runs = simulate(only: [], () => tasks.map_index(2, _ => rescue()))
