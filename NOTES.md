@@ -7,6 +7,7 @@
 - While the front page redirects within the site, the page that it leads to speaks for it. Which of its captures says so at a given time? The nearest, even one that's an error, and likewise at each further step. Only a redirect to another spelling of the same address is left out. The loss is dated by the capture of the page, so a later owner's redirect that was captured before it is still followed. A `<meta>` refresh is a page, and not a redirect.
 - What's a "main heading"? An `<h1>` or an `<h2>`, as for the other rules about headings. "HTTP 404 Error", with the status in the middle, counts as an error too.
 - Are folders ignored in checksums that the site itself published? No, only in the `--checksums` file, since a path on the site is a real address. In that file, `SUM  dust.zip (final)` is taken as a name and a remark, but `SUM  12345 dust.zip` as one name with a space in it.
+- Which redirect of a loop is refused? The one that closes it, in the order that links are followed. If its address has no other capture, it stays a gap, even where the address that it leads to is then saved from another capture.
 - Does "belong together in time" limit the distance from the target? Not here: a file is used however far off it is, with a caution beyond a year.
 
 ## Rules that must always hold
@@ -27,7 +28,7 @@
 - http and https, a leading www., a default port and a final index.html make no difference to an address. Another letter case is used only if the exact one was never captured.
 - The site is all that's in its front page's folder, and at the top of a host, its subdomains too. A link to another site becomes a gap that offers the live address, unless it's to a release, which is rescued.
 - A release is known by its extension: an archive, a program, a disk image, music or a video.
-- A captured redirect is acceptable if it leads to a saved file, or from a download script to a release. It isn't if it loops, sends a release or a picture to a page, or sends an inner page to the front page, directly or in steps. The page that the rescued front page leads to counts as the front page too.
+- A captured redirect is acceptable if it leads to a saved file, or from a download script to a release. It isn't if it loops, sends a release or a picture to a page, or sends an inner page to the front page, directly or in steps. The page that the rescued front page leads to counts as the front page too. A sound page that a refused redirect led to is still saved at its own address.
 - Besides the usual messages, such as "Not Found", these mark an error page, in any letter case. A whole part of a title or main heading is "Error" or "HTTP", or both, with 403, 404, 500, 502 or 503. Or the page has 60 words or fewer, and such a part is "404" alone, or a line begins "Warning:" and ends "on line" and a number.
 - A capture that doesn't have its listed SHA-1 is refused, unless the site sent it in chunks, which crawlers hashed in different ways.
 - A transfer that breaks off is an outage, unless what came has the listed SHA-1. `--keep-going` covers only the captures being chosen, and not the lists, the front page's history or the mirror.

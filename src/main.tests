@@ -1051,3 +1051,38 @@ test "a site with redirects, releases, a mirror and other owners matches the mod
   var rng = random.new(seed)
   expect_as_modeled(draw_site(edit rng))
 }
+
+fn site_of(shots: [(Spot, Shot)], linked: [Spot]) -> Site {
+  Site {
+    shots: Map.of(shots, ((spot, shot)) => ((spot, shot.offset), shot)),
+    linked,
+    mirrored: [],
+    vouched: none,
+    owned_from: none,
+    owned_until: 3,
+  }
+}
+
+test "a page that only a refused redirect led to is saved, and its links are settled" {
+  shots: List<(Spot, Shot)> = [
+    (:front, Shot { offset: 0, look: :moved, other: :dust }),
+    (:dust, Shot { offset: -1, look: :moved, other: :crew }),
+    (:crew, Shot { offset: 0, look: :ours }),
+  ]
+  expect_as_modeled(site_of(shots, linked: [:script]))
+}
+
+test "of two redirects that lead to each other, the one that's reached last is refused" {
+  shots: List<(Spot, Shot)> = [
+    (:front, Shot { offset: 0, look: :ours }),
+    (:crew, Shot { offset: 0, look: :moved, other: :script }),
+    (:crew, Shot { offset: 1, look: :ours }),
+    (:script, Shot { offset: 0, look: :moved, other: :crew }),
+  ]
+  (first, last) = each((Spot.crew, Spot.script), (Spot.script, Spot.crew))
+  site = site_of(shots, linked: [first, last])
+  expected = site.rescued() else panic("the front page is sound")
+  expect expected.fates[last].refused.size == 1 and expected.fates[:crew].used?.offset == 1
+  expect (expected.fates[:script].used is none) == (last == :script)
+  expect_as_modeled(site)
+}

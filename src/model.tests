@@ -124,8 +124,8 @@ pub data Rescue { site: Site, owned: Tenure, fates: Map<Spot, Fate> = Map() }
 // Returns none if there's nothing to rescue.
 pub fn Site.rescued(self) -> Rescue? {
   var rescue = Rescue { site: self, owned: try @tenure() }
-  front = rescue.visit(:front, [])
-  if rescue.page_at(front) is not none {
+  _ = rescue.visit(:front, [])
+  if Spot.all.any(spot => rescue.page_at(spot) is not none) {
     for spot in @linked { _ = rescue.visit(spot, []) }
   }
 
