@@ -64,6 +64,10 @@ test "the archive's signs of a cut are passed on" {
   expect replayed(web.reply(200, "hello", [header])) is :content(part) and part.is_short()
 }
 
+test "a capture of just a range of a file is cut off" {
+  expect replayed(web.reply(206, "hello", [on_the_day])) == :flawed(:cut_off)
+}
+
 test "a capture from another date is never taken in its place" {
   later: (Str, Str) = ("memento-datetime", "Sun, 19 Apr 2009 12:00:00 GMT")
   expect replayed(web.reply(200, "hello", [later])) == :flawed(:withheld)

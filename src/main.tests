@@ -508,6 +508,18 @@ test "a later owner's capture vouches for nothing" {
   })
 }
 
+test "an error page or half a file isn't taken from the mirror, even with the listed SHA-1" {
+  body = each(page("/", 0, "<h1>Not Found</h1>").body, copy zip()[..2000])
+  with_archive(
+    [dust_page(), Record { url: "/dust.zip", day: 0, body, archive_status: 404 }],
+    () => {
+      Peers.mirrored["dust.zip"] = body
+      expect rescue("--mirror {peer_address("mirror")}").exit_code == 0 and saved_dust() is none
+      expect written_manifest().gaps[0].namesakes.size == 1
+    },
+  )
+}
+
 test "a member can vouch for a file by its checksum" {
   with_archive([dust_page()], () => {
     expect rescue_with_mirror("--checksums sums").exit_code == 2

@@ -29,6 +29,12 @@ test "the size that the site gave settles whether a page is whole" {
   expect flaw_in(at("/"), Download { body, full_size: 10 }) == :cut_off
 }
 
+test "an empty file is whole only if it's a text that the site said was empty" {
+  expect flaw_in(at("/a.css"), Download { body: [], full_size: 0 }) is none
+  expect flaw_in(at("/a.css"), Download { body: [] }) == :cut_off
+  expect flaw_in(at(each("/", "/dust.zip")), Download { body: [], full_size: 0 }) == :cut_off
+}
+
 test "half a zip is cut off, even if that's the size that was given" {
   expect flaw_in(at("/dust.zip"), Download { body: zip(), content_type: "text/html" }) is none
   expect flaw_in(at("/get.php"), Download { body: copy zip()[..2000], full_size: 2000 }) == :cut_off
