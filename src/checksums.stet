@@ -142,7 +142,6 @@ spec fn Checksums.given_for(self, subject: Subject) -> [Clue] { @clues.get(subje
 // A checksum that's given for a bare file name only counts if no other release has that name. A
 // path's folders are ignored, unless the member's list also has the release's own path.
 pub fn Checksums.clues_for(self, release: Address, has_namesake: Bool) -> List<Clue> {
-  // Each was given for this release's address, or for a name that it doesn't share.
   spec own = @given_for(:address(release.text().lower_ascii()))
   claim if has_namesake { result == own }
   claim if not has_namesake {

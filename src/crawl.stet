@@ -51,6 +51,8 @@ pub fn Crawl.follow(edit self, edit tree: TreeWriter, starts: [Address]) {
 // Returns the position of the entry that the link leads to. `trail` has the addresses whose
 // redirects led here, and are waiting to hear whether it's a dead end.
 fn Crawl.settle(edit self, edit tree: TreeWriter, link: Link, trail: [Address]) -> Size {
+  claim if succeeds { @ledger.positions.get(link.target) == result }
+
   // A file or a redirect is only used if every capture that beats it was tried and refused.
   claim before Crawl.save(_, _, _, at, listed, _) {
     is_best_left(at, listed, old @goal.target, old @tenure)
@@ -235,6 +237,7 @@ fn Crawl.examine(self, at: Address, listed: Capture) -> Verdict {
 
   claim if succeeds and not @keeps_going { Archive.replay never failed }
 
+  // A clue is about this capture.
   claim if succeeds and result is :flawed(_, some(clue)) {
     clue == evidence.from_listing(listed)
       or any Archive.replay returned :content(download) {

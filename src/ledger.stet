@@ -104,6 +104,7 @@ pub fn Ledger.new() -> Ledger { Ledger {} }
 pub fn Ledger.add(edit self, take entry: Entry) -> Size {
   proved require entry.has_its_links()
   claim result < @entries.size
+  claim @entries == old @entries + [old entry] and @positions.get((old entry).target) == result
 
   position = @entries.size
   @positions[entry.target] = position
@@ -113,6 +114,8 @@ pub fn Ledger.add(edit self, take entry: Entry) -> Size {
 
 pub fn Ledger.add_redirect(edit self, take redirect: Redirect) {
   require redirect.to < @entries.size
+  claim @redirects == old @redirects + [old redirect]
+  claim @positions.get(:address((old redirect).from)) == (old redirect).to
 
   @positions[:address(redirect.from)] = redirect.to
   @redirects.push(redirect)
@@ -121,6 +124,7 @@ pub fn Ledger.add_redirect(edit self, take redirect: Redirect) {
 pub fn Ledger.fill_gap(edit self, position: Size, take file: SavedFile) {
   require position < @entries.size and @entries[position].outcome is :gap(_)
   proved require file.document is none
+  claim @entries[position].outcome == :saved(old file)
   claim if (old self).is_closed() { @is_closed() }
 
   @entries[position].outcome = :saved(file)
