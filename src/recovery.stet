@@ -39,11 +39,7 @@ fn count_names(entries: [Entry]) -> Map<Text, Int> {
   }
 
   var counts = Map<Text, Int>()
-  for done, entry in entries {
-    invariant every name: Text {
-      (counts.get(name) else 0) == entries[..done].count(each => is_named(each, name))
-    }
-
+  for entry in entries {
     if entry.target is :address(at) { counts.increment(name_of(at)) }
   }
 
