@@ -8,6 +8,7 @@
 - What's a "main heading"? An `<h1>` or an `<h2>`, as for the other rules about headings. "HTTP 404 Error", with the status in the middle, counts as an error too.
 - Are folders ignored in checksums that the site itself published? No, only in the `--checksums` file, since a path on the site is a real address. In that file, `SUM  dust.zip (final)` is taken as a name and a remark, but `SUM  12345 dust.zip` as one name with a space in it.
 - Which redirect of a loop is refused? The one that closes it, in the order that links are followed. If its address has no other capture, it stays a gap, even where the address that it leads to is then saved from another capture.
+- Which releases count as having the same name? Those that the rescue reached, in any letter case, and not one that's only in the archive's list. A checksum for an address also counts for one that differs only in letter case.
 - Does "belong together in time" limit the distance from the target? Not here: a file is used however far off it is, with a caution beyond a year.
 
 ## Rules that must always hold
@@ -23,7 +24,7 @@
 - The target is noon UTC on the given day.
 - Captures from an earlier owner are found and refused in the same way as a later one's.
 - While the front page redirects to a page of the site, directly or in steps, that page's captures show whose the domain was as the front page's do, each at its own date. "While" goes by the front page's capture that's nearest in time, the earlier on a tie. A redirect to a release or a picture shows nothing.
-- If nothing shows a later owner, a file gets the caution about the last sighting only if it's also from after the festival. With `--owned-until`, none gets it.
+- If nothing shows a later owner, a file gets the caution about the last sighting only if it's also from after the festival. With `--owned-until`, none gets it. Redirects get no cautions.
 - If no front page names the group, nothing is rescued until `--owned-until` is given.
 - http and https, a leading www., a default port and a final index.html make no difference to an address. Another letter case is used only if the exact one was never captured.
 - The site is all that's in its front page's folder, and at the top of a host, its subdomains too. A link to another site becomes a gap that offers the live address, unless it's to a release, which is rescued.

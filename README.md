@@ -29,16 +29,44 @@ The archive is the Wayback Machine, unless `--archive` names one with the same p
 It exits with 0 once the folder is written, gaps or not. Otherwise, 1 means that there's nothing to rescue, 2 a wrong option, a `--checksums` file that gives no release's checksum or a folder that's already there, 3 that a server kept failing, and 4 that the folder couldn't be written.
 
 ## What's proved
-- Of an address's captures in which no flaw has been found, the one picked is the closest to the target date, and the earlier wins a tie. One is always picked, unless all have a flaw. Finding the captures, and saving the one picked, are only tested.
-- A capture from outside the group's years, or one listed as an error, is never picked.
-- When those years are worked out, they include no front page that was seen to be parked, and nothing after the first one that follows the festival. Following the front page's redirects, and judging each page, are only tested.
-- A download that's marked as cut, or is shorter than its stated size, fails screening. Reading those signs from the archive is only tested.
-- The mirror search saves only bytes that fit a clue about the lost file: a checksum, or else its size and at least its first 1,024 bytes. Gathering the clues, and computing and comparing hashes, are only tested.
-- When the pages are written, every link that was recorded for them has a saved file or a gap on record. That each link being rewritten is on that record is checked on every call. Finding the links, and the paths that replace them, are only tested.
+The numbers are those of the rules in NOTES.md. Each part ends with where its proofs stop.
 
-## What's only tested
-- Recognizing parked pages, error pages and files that lack their end. These are rules of thumb, so the index links to each closer capture that was passed over. Error pages are known by a few common wordings, and other wordings can get through and be saved as ours.
-- That each file's source and date are right.
-- That an outage, a kill, a failing disk or a second run never leaves half a folder.
+**1. The closest capture**
+- A capture is saved, or used as a redirect, only if each one of that address that's closer, or as close and earlier, is from outside the group's years, is listed as an error, or was tried and refused. An address of the site, or a release, is left as a gap only if that's so of all its captures.
+- Bytes that pass screening aren't refused, and an outage refuses nothing without `--keep-going`.
+- Only tested: finding an address's captures, turning `--date` into noon, telling that the archive's answer is an error or is withheld or damaged, and which redirects are acceptable.
 
-The tests use fake servers. It hasn't been run against the real Wayback Machine or a real mirror.
+**2. Other owners**
+- No capture from outside the group's years is saved, used as a redirect or taken as a clue.
+- When those years are worked out, they include no front page that was seen to be parked, and nothing after the first one that follows the festival. They include a stranger's front page only if it's between two of the group's.
+- The last sighting is the group's latest front page up to the loss. An archived file from after it has a caution, unless no loss was seen and the file is from the festival or earlier.
+- Only tested: following the front page's redirects, judging each page, choosing among spells of the group's that parked pages divide, `--owned-from` and `--owned-until`.
+
+**3. Parked pages, error pages and cuts**
+- All that's saved, from the archive or the mirror, passed screening as it was downloaded.
+- A capture fails screening if its transfer is marked as broken, the archive warns that it's truncated, or it's shorter than its stated size.
+- A page or a text, other than a .js file, fails if it's recognized as parked or an error. So does a file of a known format whose end is found to be missing.
+- Only tested: that recognizing, telling a file's kind, noticing a broken transfer, and that sound files pass. These are rules of thumb, so the index links to each closer capture that was passed over. Error pages are known by a few common wordings, and other wordings can get through and be saved as ours.
+
+**4. The mirror**
+- If any checksums from the group were found for a release, the mirror file that's saved has one of them. Otherwise it has a checksum that the archive lists, or the size and all the surviving bytes, at least 1,024, of a cut-off capture.
+- The captures are those of the release whose gap it fills. The group's checksums are those filed under its address or, if nothing else on record has that name, under its file name, in any letter case.
+- Only tested: reading checksums and deciding which release each line names, when a line with other folders counts, computing and comparing hashes, and that a fitting file is found and saved at all.
+
+**5. Links**
+- Each link that's rewritten has a saved file or a gap on record. That's its own address's, or where a redirect on record leads.
+- Only tested: finding the links, the paths that replace them, that no two files share a path, and that every page and label is written.
+
+**6. Sources and dates**
+- An archived file's bytes are the archive's answer at the URL on record. Its date is the capture's, and that answer gave no other date.
+- A mirror file's record has the URL that was fetched for those bytes, and a time that was read from the clock during that release's search.
+- The size and SHA-256 on record are those of the download. It's written as it came or, for a page or a style sheet, by way of the rewriting of links.
+- A run that succeeds has written a manifest, which lists each file and redirect on record with its source and date, and no others.
+- Only tested: how a capture's URL is spelled, reading dates, the HTTP calls themselves, what the rewriting changes, and index.html.
+
+**7. Failures**
+- The compiler checks that the program writes nothing except by building the new folder.
+- Only tested: that an outage, a kill, a failing disk or a second run never leaves half a folder or a wrong one, and that a folder that's there is left alone.
+
+## How it's tested
+The tests use fake servers. Whole rescues of generated sites, with redirects, releases, a mirror and other owners, are compared with the plain model in src/model.tests, down to each source, date and link. It hasn't been run against the real Wayback Machine or a real mirror.
