@@ -16,6 +16,7 @@ pub data Record {
   status: Int = 200,
   location: Text? = none,
   full_size: Int? = none,
+  encoding: Text? = none,
   archive_status: Int? = none,  // what the archive answers in place of this capture
 }
 
@@ -75,6 +76,7 @@ fn replay(records: [Record], request: PeerRequest) -> FakeResponse {
   ]
   if record.location is some(location) { headers.push(("location", location)) }
   if record.full_size is some(size) { headers.push(("x-archive-orig-content-length", "{size}")) }
+  if record.encoding is some(name) { headers.push(("content-encoding", name)) }
   FakeResponse { status: record.status, headers, binary_body: record.body }
 }
 

@@ -1,5 +1,6 @@
 // These tests run the real command against fake servers, on a simulated machine.
 import codec
+import gzip
 import html
 import json
 import random
@@ -358,6 +359,37 @@ test "files that only a script names are saved on request" {
         """
     },
   )
+}
+
+// ## Compressed captures
+
+fn packed(record: Record, encoding: Str = "gzip", format: gzip.Format = :gzip) -> Record {
+  Record { ..record, body: gzip.compress(record.body, format), encoding }
+}
+
+test "a compressed error page, or half of a compressed page, gives way" {
+  whole = packed(page("/a.html", 0, "April"))
+  closest = each(packed(page("/a.html", 0, "<h1>Not Found</h1>"), "x-gzip"), Record {
+    ..whole,
+    body: copy whole.body[..20],
+  })
+
+  with_archive(
+    [page("/", 0, "Moth <a href=a.html>"), closest, page("/a.html", -108, "January")],
+    () => {
+      expect rescue().exit_code == 0
+      expect written_manifest().files[1].date == day(-108)
+    },
+  )
+}
+
+test "a release that's a gzip stays one, though it was served as compressed" {
+  name = each("dust.tar.gz", "DUST.TGZ")
+  release = packed(Record { url: "/{name}", day: 0, body: concat(["dust", [0; 508]]) })
+  with_archive([page("/", 0, "Moth <a href={name}>"), each(release, packed(release))], () => {
+    expect rescue().exit_code == 0
+    expect read_file_bytes("out/site/moth.example/{name}") == release.body
+  })
 }
 
 // ## Redirects
