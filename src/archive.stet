@@ -100,6 +100,16 @@ pub fn Archive.replay(self, listed: Capture) -> Replay {
     }
   }
 
+  // There's just one answer, so the bytes that are checked are the ones that are used.
+  claim remote.get.calls.size <= 1
+  claim if succeeds and result is :content(download) and not download.is_short() {
+    every remote.get returned answer {
+      listed.sha1 is none
+        or answer.header("x-archive-orig-transfer-encoding") is not none
+        or listed.sha1 == Algorithm.sha1.digest(answer.body)
+    }
+  }
+
   // No sign of a cut is lost on the way. A compressed capture is judged before it's unpacked.
   claim if succeeds and result is :content(download) and not download.is_short() {
     any remote.get returned answer {

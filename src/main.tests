@@ -392,6 +392,39 @@ test "a release that's a gzip stays one, though it was served as compressed" {
   })
 }
 
+table Packing | encoding: Str | format: gzip.Format {
+  usual       | "gzip"        | :gzip
+  early       | "x-gzip"      | :gzip
+  capitals    | "GZIP"        | :gzip
+  deflate     | "deflate"     | :zlib
+  bare        | "Deflate"     | :raw
+  unknown     | "br"          | :raw
+}
+
+test "however a page was compressed, it's saved as it was written or is passed over" (
+  packing: Packing,
+  cut_at: u8?,
+  is_error: Bool,
+) {
+  plain = page("/a.html", 0, if is_error { "<h1>Not Found</h1>" } else { "April" })
+  var closest = packed(plain, packing.encoding, packing.format)
+  if cut_at is some(size) { closest.body.truncate(Int(size) % closest.body.size) }
+
+  fallback = page("/a.html", -108, "January")
+  is_sound = cut_at is none and not is_error and packing != :unknown
+  with_archive([page("/", 0, "Moth <a href=a.html>"), closest, fallback], () => {
+    expect rescue().exit_code == 0
+    expect read_file_bytes("out/site/moth.example/a.html")
+      == if is_sound { plain.body } else { fallback.body }
+  })
+}
+
+test "a page that only claims to be compressed is saved as it is" {
+  with_archive([Record { ..page("/", 0, "Moth"), encoding: each("gzip", "UTF-8") }], () => {
+    expect rescue().exit_code == 0 and saved("index.html").contains("Moth")
+  })
+}
+
 // ## Redirects
 
 fn moved(url: Str, offset: Int, location: Str) -> Record {
