@@ -32,6 +32,7 @@
 - A captured redirect is acceptable if it leads to a saved file, or from a download script to a release. It isn't if it loops, sends a release or a picture to a page, or sends an inner page to the front page, directly or in steps. The page that the rescued front page leads to counts as the front page too. A sound page that a refused redirect led to is still saved at its own address.
 - Besides the usual messages, such as "Not Found", these mark an error page, in any letter case. A whole part of a title or main heading is "Error" or "HTTP", or both, with 403, 404, 500, 502 or 503. Or the page has 60 words or fewer, and such a part is "404" alone, or a line begins "Warning:" and ends "on line" and a number.
 - A capture that doesn't have its listed SHA-1 is refused, unless the site sent it in chunks, which crawlers hashed in different ways.
+- A capture that was sent as gzip or deflate is unpacked, unless that's a .gz or .tgz file's own compression. One that can't be unpacked, as with Brotli, is passed over.
 - A transfer that breaks off is an outage, unless what came has the listed SHA-1. `--keep-going` covers only the captures being chosen, and not the lists, the front page's history or the mirror.
 - A published checksum is for the one release named on its line, or the line above. A bare file name counts only if no other release has it.
 - In a `--checksums` line as sha256sum prints it, the name is all that follows the checksum and its two spaces, or its space and star. A path that's a release's own on the site names that release. For a release that no line names in that way, the folders are ignored, and the rule for a bare file name applies.

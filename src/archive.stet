@@ -6,6 +6,7 @@ import web
 import ./address { Address }
 import ./capture { Capture, Flaw }
 import ./choice
+import ./compression
 import ./digests { Algorithm }
 import ./remote { Outage }
 import ./screening { Download }
@@ -93,7 +94,7 @@ pub fn Archive.replay(self, listed: Capture) -> Replay {
     any remote.get(server, asked) returned answer {
       server.site.path_to(@url_of(listed)) == asked
         and answer.status == 200
-        and answer.body == download.body
+        and came_from(download, answer)
         and if answer.header("memento-datetime") is some(date) {
           time.parse_http(date, listed.taken) == listed.taken
         }
@@ -112,10 +113,7 @@ pub fn Archive.replay(self, listed: Capture) -> Replay {
 
   // No sign of a cut is lost on the way. A compressed capture is judged before it's unpacked.
   claim if succeeds and result is :content(download) and not download.is_short() {
-    any remote.get returned answer {
-      looks_whole(answer)
-        and (answer.body == download.body or answer.header("content-encoding") == "gzip")
-    }
+    any remote.get returned answer { looks_whole(answer) and came_from(download, answer) }
   }
 
   path = @server.site.path_to(@url_of(listed)) else return :flawed(:withheld)
@@ -138,16 +136,20 @@ pub fn Archive.replay(self, listed: Capture) -> Replay {
   download = download_of(response)
   if download.is_short() { return :content(download) }
   if is_damaged(listed, response) { return :flawed(:damaged) }
-  if response.header("content-encoding") != "gzip" { return :content(download) }
 
   // The size and the digest were those of the compressed bytes, so it's unpacked only now.
-  unpacked = remote.get(@server, path, decompress: true)
-  if unpacked.status != 200 {
-    fail remote.outage(@server, path, "status {unpacked.status}")
+  match compression.undo(response.body, response.header("content-encoding") else "", listed.url) {
+    :as_sent => :content(download)
+    :unpacked(body) => :content(Download { ..download, full_size: body.size, body })
+    :cut_off => :content(Download { ..download, is_truncated: true })
+    :unreadable => :flawed(:unreadable)
   }
+}
 
-  if is_from_another_date(listed, unpacked) { return :flawed(:withheld) }
-  :content(Download { ..download, body: unpacked.body, full_size: unpacked.body.size })
+spec fn came_from(download: Download, answer: web.Response) -> Bool {
+  answer.body == download.body or any compression.undo(sent, _, _) returned :unpacked(plain) {
+    sent == answer.body and plain == download.body
+  }
 }
 
 spec fn looks_whole(answer: web.Response) -> Bool {

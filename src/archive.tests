@@ -82,19 +82,3 @@ test "the site's errors are told from the archive's" {
   expect replayed(web.reply(404)) == :flawed(:withheld)
   expect replayed(web.reply(each(429, 500, 503))) fails Outage { .. }
 }
-
-test "a compressed capture has to be from the same date when it's fetched again to be unpacked" {
-  (date, is_kept): (Str, Bool) =
-    each((on_the_day.1, true), ("Sun, 19 Apr 2009 12:00:00 GMT", false))
-  packed = web.reply(200, "hello", [on_the_day, ("content-encoding", "gzip")])
-  unpacked = web.reply(200, "unpacked", [("memento-datetime", date)])
-  with Http = web.FakeHttp { replies: [packed, unpacked] } {
-    expected: Replay = if is_kept {
-      :content(Download { body: copy "unpacked".bytes, full_size: 8 })
-    } else {
-      :flawed(:withheld)
-    }
-
-    expect wayback().replay(hello()) == expected
-  }
-}

@@ -17,6 +17,7 @@ pub table Flaw  | label: Str {
   error_page    | "an error page saved as a success"
   cut_off       | "cut off before its end"
   damaged       | "not the bytes that the archive lists"
+  unreadable    | "compressed in a way that couldn't be undone"
   dead_redirect | "a redirect that doesn't lead to the file"
   withheld      | "listed, but the archive doesn't give it out"
   unreachable   | "the archive kept failing to send it"

@@ -392,6 +392,15 @@ test "a release that's a gzip stays one, though it was served as compressed" {
   })
 }
 
+test "a compressed error page isn't taken for a release that's a gzip" {
+  with_archive(
+    [page("/", 0, "Moth <a href=dust.tgz>"), packed(page("/dust.tgz", 0, "Sorry"))],
+    () => {
+      expect rescue().stdout.ends_with("1 file saved, and 1 gap.\n")
+    },
+  )
+}
+
 table Packing | encoding: Str | format: gzip.Format {
   usual       | "gzip"        | :gzip
   early       | "x-gzip"      | :gzip
