@@ -23,6 +23,21 @@ test served_as_html {
   "/dust.nfo", "File not found."                => :error_page
 }
 
+test "a stand-in isn't taken for a script, a style sheet or a release" {
+  filler = "<p>word".repeat(80) + " word".repeat(80)
+  (path, body, flaw): (Str, Text, Flaw) = each(
+    ("/a.js", "<center><h1>404 Not Found</h1></center>", :error_page),
+    ("/a.css", "<!-- lander --><html><title>Buy this domain</title>{filler}</html>", :parked),
+    (
+      "/a.txt",
+      "<?xml version='1.0'?><html><title>Object not found!</title>{filler}</html>",
+      :error_page,
+    ),
+    ("/dust.zip", "Zu viele Downloads, bitte später", :error_page),
+  )
+  expect flaw_in(at(path), Download { body: body.into_bytes() }) == flaw
+}
+
 test "the size that the site gave settles whether a page is whole" {
   body = copy "<html>Bye".bytes
   expect flaw_in(at("/"), Download { body, full_size: 9 }) is none
