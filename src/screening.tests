@@ -38,6 +38,43 @@ test "a stand-in isn't taken for a script, a style sheet or a release" {
   expect flaw_in(at(path), Download { body: body.into_bytes() }) == flaw
 }
 
+fn utf16(text: Str, is_big_endian: Bool) -> List<u8> {
+  "\u{feff}{text}".char_list().flat_map(c => {
+    unit = u16(Int(c))
+    if is_big_endian { copy unit.be_bytes()[..] } else { copy unit.le_bytes()[..] }
+  })
+}
+
+test "what's a stand-in as a page is one at any address, however it begins or is served" {
+  markup = each("", "<!-- a -->\n", "<?xml version='1.0'?>", "\u{feff} ")
+    + each("<html>", "<!DOCTYPE html>", "<center>", "<br />")
+    + each(
+      "<h1>Not Found</h1>{" word".repeat(80)}",
+      "<h2>Buy this domain</h2>{" word".repeat(80)}",
+      "<b>Warning</b>: no such file on line <b>3</b>",
+    )
+
+  download = Download {
+    body: each(copy markup.bytes, utf16(markup, true), utf16(markup, false)),
+    content_type: each("text/html", "text/css", ""),
+  }
+
+  path = each("/", "/a.php", "/a.js", "/a.css", "/a.nfo", "/a.gif", "/a.zip")
+  expect flaw_in(at(path), download) is some(:parked | :error_page)
+}
+
+test "the group's own files may begin like markup, or have no control bytes" {
+  (path, body, kind): (Str, List<u8>, Kind) = each(
+    ("/a.js", concat(["<!--\nalert('fatal error: no Flash')\n//-->"]), :text),
+    ("/a.css", concat(["<style>p \{ color: red }</style>"]), :style_sheet),
+    ("/news.txt", concat(["<p>We won"]), :text),
+    ("/news.xml", concat(["<?xml version='1.0'?><headlines>We won</headlines>"]), :text),
+    ("/tiny.com", concat([[0xb0, 0xdb, 0xcd, 0x29, 0xcd, 0x20]]), :text),
+  )
+  expect kind_of(at(path), Download { body }) == kind
+    and flaw_in(at(path), Download { body }) is none
+}
+
 test "the size that the site gave settles whether a page is whole" {
   body = copy "<html>Bye".bytes
   expect flaw_in(at("/"), Download { body, full_size: 9 }) is none
