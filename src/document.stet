@@ -51,6 +51,7 @@ pub fn page(take source: List<u8>, own_url: Str, charset: Str? = none) -> Docume
   }
 
   if charset is some(name) and not source.starts_with("\u{feff}") {
+    // A tag before the doctype would change how the page is laid out.
     start = after_doctype(source)
     edits.push(Edit {
       start,
@@ -63,8 +64,8 @@ pub fn page(take source: List<u8>, own_url: Str, charset: Str? = none) -> Docume
   Document { syntax: :page, source, base, edits }
 }
 
-// A tag before the doctype would change how the page is laid out.
-fn after_doctype(source: [u8]) -> Int {
+// Where a page's opening comments, XML declaration and doctype end.
+pub fn after_doctype(source: [u8]) -> Int {
   var at: Size = 0
   loop {
     next = source.size - source[at..].trim_start().size

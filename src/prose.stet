@@ -13,10 +13,19 @@ fn starts_a_line(tag: Str) -> Bool {
     | "h1" | "h2" | "h3" | "h4" | "h5" | "h6" | "center" | "address"
 }
 
+// A byte-order mark shows whether it's UTF-16, and is left out.
+pub fn decoded(source: [u8]) -> Text {
+  match source {
+    [0xff, 0xfe, ..] => Text.from_utf16(source[2..].chunks(2).filter_map(unit => unit.le16(0)))
+    [0xfe, 0xff, ..] => Text.from_utf16(source[2..].chunks(2).filter_map(unit => unit.be16(0)))
+    else => legacy_text(source.strip_prefix("\u{feff}") else source)
+  }
+}
+
 pub fn of_page(source: [u8]) -> Prose {
-  decoded = legacy_text(source)
+  markup = decoded(source)
   var prose = Prose {}, line = Line {}, is_code = false, is_preformatted = false
-  for token in html.tokenizer(decoded) {
+  for token in html.tokenizer(markup) {
     match token {
       :start(tag) => {
         if starts_a_line(tag.name) {

@@ -27,7 +27,10 @@ pub fn kind_of(at: Address, download: Download) -> Kind {
   if formats.sniff(download.body) is some(format) { return :binary(format) }
 
   start = (download.body.strip_prefix("\u{feff}") else download.body).trim_start()
-  if page_openings.any(opening => start.starts_with_no_case_ascii(opening)) { return :page }
+  if opens_page(start) or opens_page(start[document.after_doctype(start)..].trim_start()) {
+    return :page
+  }
+
   if start.first_items(1024).any(byte => byte < '\t') { return :binary(none) }
   if at.extension() == "css" or download.content_type.starts_with("text/css") {
     return :style_sheet
@@ -39,6 +42,19 @@ pub fn kind_of(at: Address, download: Download) -> Kind {
 const page_openings: List<Text> = [
   "<!doctype html", "<html", "<head", "<body", "<title", "<h1", "<frameset",
 ]
+
+fn opens_page(start: [u8]) -> Bool {
+  page_openings.any(opening => {
+    start.starts_with_no_case_ascii(opening)
+      and not (start.get(opening.size) is some(next) and next.is_letter())
+  })
+}
+
+// Whether it could be a stand-in's markup, whatever its kind. A feed's titles aren't headings.
+fn Download.may_be_markup(self) -> Bool {
+  start = prose.decoded(@body.first_items(1024)).replace("\u{feff}", "")
+  start.trim_start().starts_with("<") and not @content_type.contains("xml")
+}
 
 // What an address's extension promises.
 type Expected = binary | text | anything
@@ -73,6 +89,10 @@ pub fn flaw_in(at: Address, download: Download) -> Flaw? {
     }
   }
 
+  claim if result is none and not download.body.is_empty() and download.may_be_markup() {
+    not embeds_parking_service(at, download.body) and not is_stand_in(prose.of_page(download.body))
+  }
+
   if download.is_short() { :cut_off } else { content_flaw(at, download) }
 }
 
@@ -85,23 +105,33 @@ fn content_flaw(at: Address, download: Download) -> Flaw? {
     return if promised == :text and download.full_size == 0 { none } else { :cut_off }
   }
 
-  match kind_of(at, download) {
+  kind = kind_of(at, download)
+  if kind == :page or download.may_be_markup() {
+    if embeds_parking_service(at, body) { return :parked }
+    if prose_flaw(prose.of_page(body)) is some(flaw) { return flaw }
+  }
+
+  match kind {
     :binary(format) => if format is some(known) and not known.is_whole(body) {
       :cut_off
     } else {
       none
     }
     :page => {
-      if embeds_parking_service(at, body) { return :parked }
-      if prose_flaw(prose.of_page(body)) is some(flaw) { return flaw }
       if promised != :anything { return :error_page }
       if download.full_size is none and stops_abruptly(body) { :cut_off } else { none }
     }
     :style_sheet | :text => {
-      if promised == :binary and body.is_ascii() { return :error_page }
+      if promised == :binary and is_message(at, body) { return :error_page }
       if at.extension() == "js" { none } else { prose_flaw(prose.of_plain_text(body)) }
     }
   }
+}
+
+// Whether it's words, in any language. A tiny DOS program can look like those by chance.
+fn is_message(at: Address, body: [u8]) -> Bool {
+  body.is_ascii()
+    or (at.extension() != "com" and body.has(' ') and body.all(c => c >= ' ' or c.is_space()))
 }
 
 fn prose_flaw(said: Prose) -> Flaw? {

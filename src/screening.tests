@@ -75,6 +75,11 @@ test "the group's own files may begin like markup, or have no control bytes" {
     and flaw_in(at(path), Download { body }) is none
 }
 
+test "a feed's titles may be anything" {
+  body = copy "<rss><item><title>Forbidden</title>{" word".repeat(80)}</item></rss>".bytes
+  expect flaw_in(at("/news.xml"), Download { body, content_type: "text/xml" }) is none
+}
+
 test "the size that the site gave settles whether a page is whole" {
   body = copy "<html>Bye".bytes
   expect flaw_in(at("/"), Download { body, full_size: 9 }) is none
