@@ -533,6 +533,23 @@ test "a release isn't replaced by the page that it redirects to" {
   )
 }
 
+const dot_gif: [u8] = embed "golden/dot.gif"
+
+test "index.php with a query is an inner page, and a release isn't replaced by a picture" {
+  (real, location): (Record, Str) = each(
+    (page("/index.php?page=news", -108, "January"), "/"),
+    (Record { url: "/dust.zip", day: -108, body: zip() }, "/no-leeching.gif"),
+  )
+  picture = Record { url: "/no-leeching.gif", day: 0, body: dot_gif }
+  with_archive(
+    [page("/", 0, "Moth <a href={real.url}>"), moved(real.url, 0, location), real, picture],
+    () => {
+      expect rescue().exit_code == 0
+      expect written_manifest().files.any(file => file.date == day(-108))
+    },
+  )
+}
+
 // ## The mirror
 
 // The mirror has two files called dust.zip, and `zip()` is the lost one.
