@@ -550,6 +550,52 @@ test "index.php with a query is an inner page, and a release isn't replaced by a
   )
 }
 
+test "of all that redirects to the front page, only its own host, folder and query are names for it" {
+  host = each("moth.example", "forum.moth.example")
+  folder = each("/", "/old/")
+  name = each("index.php", "default.asp", "news.php")
+  query = each("", "?page=home", "?page=news")
+  url = "http://{host}{folder}{name}{query}"
+  home = "http://moth.example/main.php?page=home"
+  records = [
+    moved("/", 0, home),
+    page(home, 0, "Moth <a href={url}>"),
+    moved(url, 0, home),
+    page(url, -108, "January"),
+  ]
+
+  is_name =
+    host == "moth.example" and folder == "/" and name != "news.php" and query != "?page=news"
+  with_archive(records, () => {
+    expect rescue().exit_code == 0
+    expect written_manifest().files.map(file => file.date).has(day(-108)) == not is_name
+  })
+}
+
+test "wherever a release redirects, its link leads to a release" {
+  (url, body): (Str, List<u8>) = each(
+    ("/no.gif", copy dot_gif),
+    ("/no.php", copy dot_gif),
+    ("/no.swf", concat(["FWS", [5]])),
+    ("/rules.txt", concat(["No leeching"])),
+    ("/a.css", concat(["p \{}"])),
+    ("/new/dust.zip", zip()),
+    ("/get.php?id=1", zip()),
+  )
+  records = [
+    dust_page(),
+    moved("/dust.zip", 0, each(url, "/step")),
+    moved("/step", 0, url),
+    Record { url, day: 0, body },
+    Record { url: "/dust.zip", day: -108, body: zip("party") },
+  ]
+  with_archive(records, () => {
+    expect rescue().exit_code == 0
+    expect read_file_bytes("out/{links_in("site/moth.example/index.html")[0]}")
+      == if body == zip() { zip() } else { zip("party") }
+  })
+}
+
 // ## The mirror
 
 // The mirror has two files called dust.zip, and `zip()` is the lost one.
