@@ -77,7 +77,12 @@ pub fn Address.is_release(self) -> Bool { release_extensions.has(@extension()) }
 pub fn Address.folder(self) -> Text { "{@path.cut_last('/').0}/" }
 
 // Whether this is a usual way to reach the same folder's main page, as /a and /a/index.php are.
+// With a query of its own, as in index.php?page=news, it's another page.
 pub fn Address.is_alias_of(self, main_page: Address) -> Bool {
+  if @host != main_page.host or not (@query.is_empty() or @query == main_page.query) {
+    return false
+  }
+
   name = @file_name()
   "{@path}/" == main_page.folder()
     or (@folder() == main_page.folder() and name.cut('.').0 is "" | "index" | "default")

@@ -197,7 +197,7 @@ inline fn Crawl.follow_redirect(
   if @sends_inner_page_to_front(from, to, position) { return none }
 
   is_usable = match @ledger.entries[position].outcome {
-    :saved(file) => file.document?.syntax != :page or screening.may_be_page(from)
+    :saved(file) => screening.may_replace(from, @address_of(position), file.kind)
     :gap(_) => to.is_release() and not from.is_release()  // A download script names the lost file.
   }
 
@@ -208,8 +208,12 @@ inline fn Crawl.follow_redirect(
 // counts is the entry that `to` was settled as. The front page is always settled first.
 fn Crawl.sends_inner_page_to_front(self, from: Address, to: Address, position: Size) -> Bool {
   if @ledger.positions.get(:address(@goal.front_page)) != position { return false }
-  :address(landing) = @ledger.entries[position].target else panic("it was reached by its address")
-  not [@goal.front_page, to, landing].any(main_page => from.is_alias_of(main_page))
+  not [@goal.front_page, to, @address_of(position)].any(main_page => from.is_alias_of(main_page))
+}
+
+fn Crawl.address_of(self, position: Size) -> Address {
+  :address(at) = @ledger.entries[position].target else panic("it was reached by its address")
+  at
 }
 
 fn gap_entry(link: Link, gap: Gap) -> Entry {
@@ -300,6 +304,6 @@ fn Crawl.save(
   Console.print("{time.date(listed.taken)} {at}")
 
   links = parsed?.links() else []
-  file = SavedFile { ..SavedFile(path, :archive(listed), download.body), document: parsed }
+  file = SavedFile { ..SavedFile(path, :archive(listed), download.body), kind, document: parsed }
   Entry { target: link.target, url: link.url, outcome: :saved(file), links }
 }

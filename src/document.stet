@@ -13,23 +13,16 @@ pub data Link { target: Target, url: Text, fragment: Text = "", role: Role = :vi
 
 pub fn Link.to(at: Address) -> Link { Link { target: :address(at), url: "http://{at}" } }
 
-pub type Syntax = page | style_sheet
-
 // A part of the source that's replaced in the saved copy.
 data Edit { start: Int, end: Int, change: Change }
 type Change = link(Link) | text(Text)
 
 // `edits` are in order, and don't overlap.
-pub type Document {
-  pub readonly syntax: Syntax,
-  pub readonly source: List<u8>,
-  pub readonly base: Text,
-  edits: List<Edit>,
-}
+pub type Document { pub readonly source: List<u8>, pub readonly base: Text, edits: List<Edit> }
 
 pub fn style_sheet(take source: List<u8>, own_url: Str) -> Document {
   edits = link_edits(source, references.in_css(source), own_url)
-  Document { syntax: :style_sheet, source, base: own_url, edits }
+  Document { source, base: own_url, edits }
 }
 
 // `charset` is the one in the page's HTTP header. A file has no headers, so it's put in the page.
@@ -61,7 +54,7 @@ pub fn page(take source: List<u8>, own_url: Str, charset: Str? = none) -> Docume
   }
 
   edits.sort_by(each => each.start)
-  Document { syntax: :page, source, base, edits }
+  Document { source, base, edits }
 }
 
 // Where a page's opening comments, XML declaration and doctype end.

@@ -7,6 +7,7 @@ import ./choice { Candidate }
 import ./document { Document, Link, Target }
 import ./evidence { Clue }
 import ./references { Role }
+import ./screening { Kind }
 
 // `url` is the original, as it was first linked to. `passed_over` has the captures that were closer
 // than the one that's used, and `links` are those in the saved file.
@@ -45,6 +46,7 @@ pub data SavedFile {
   source: Source,
   size: Int,
   sha256: Text,
+  kind: Kind = :binary(none),
   document: Document? = none,
 }
 

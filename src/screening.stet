@@ -68,7 +68,18 @@ fn expected(at: Address) -> Expected {
   }
 }
 
-pub fn may_be_page(at: Address) -> Bool { expected(at) == :anything }
+fn may_be_page(at: Address) -> Bool { expected(at) == :anything }
+
+// Whether a file of this kind, found at `landing`, could be what a link to `wanted` was for.
+pub fn may_replace(wanted: Address, landing: Address, kind: Kind) -> Bool {
+  match kind {
+    :page => may_be_page(wanted)
+    _ if not wanted.is_release() or landing.is_release() => true
+    :binary(some(format)) => format is not :png | :gif | :jpg
+    :binary(none) => expected(landing) == :anything
+    :style_sheet | :text => false
+  }
+}
 
 pub fn flaw_in(at: Address, download: Download) -> Flaw? {
   // Nothing that's known to be short gets through, whatever it looks like.
