@@ -92,6 +92,12 @@ test "a later owner's file isn't used, however close and sound it is" {
   )
 }
 
+test "a dash beside the group's name doesn't lose it the domain" {
+  with_archive([page("/", -400, "Moth"), page("/", 0, "Moth&mdash;demos {filler(20)}")], () => {
+    expect rescue().stdout.starts_with("Nothing shows that the domain had a later owner.")
+  })
+}
+
 fn filler(word_count: Int) -> Text { "<p>{"word ".repeat(word_count)}" }
 
 test "a later owner shows on the page that the front page redirects to" {
