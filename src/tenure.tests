@@ -44,6 +44,20 @@ test judged {
   "Mammoth casino at www.moth.example", true => :stranger
 }
 
+test "any mark parts the name from what's beside it, and no letter does" (drawn: u16) {
+  c = each(Char.of(drawn) else ' ', '’', '«', '©', '·', '\u{92}', '\u{3000}', 'ä')
+  verdict = judged(each("Moth{c} demos", "the {c}Moth"), is_long: true)
+  if unicode.is_letter(c) { expect verdict == :stranger }
+
+  is_mark = unicode.is_punctuation_or_symbol(c) or c is '\u{92}' | '\u{3000}'
+  if is_mark and c != '<' { expect verdict == :group }  // That would open a tag.
+}
+
+test "a name that's all marks is matched as it's written" {
+  (markup, verdict): (Str, Owner?) = each(("We are +++", :group), ("<img alt=''>", none))
+  expect owner_of(prose.of_page(markup), "+++", "moth.example") == verdict
+}
+
 // There are few days, so that ties are common.
 type Offset = Int where -4 <= it <= 4
 
