@@ -28,16 +28,22 @@ const min_telling_words = 20
 // the group's name doesn't count as a part of that.
 pub fn owner_of(front_page: Prose, group: Str, host: Str) -> Owner? {
   said = front_page.lines.map(line => line.text) + front_page.captions
-  name = spaced_words(group)
-  if said.any(text => spaced_words(text.replace(host, " ")).contains(name)) { return :group }
+  if said.any(text => has_name(text.replace(host, " "), group)) { return :group }
   if front_page.word_count() >= min_telling_words { :stranger } else { none }
 }
 
-const between_words = ascii_set_where(c => not c.is_letter() and not c.is_digit())
+fn has_name(text: Str, group: Str) -> Bool {
+  name = spaced_words(group)
+  if name.is_blank() { text.contains(group) } else { spaced_words(text).contains(name) }
+}
 
 fn spaced_words(text: Str) -> Text {
-  words = text.split_in(between_words).filter(word => not word.is_empty())
-  unicode.lower(" {words.join(" ")} ")
+  var plain = ""
+  for c in text.chars {
+    plain.push_char(if unicode.is_letter(c) or unicode.is_digit(c) { c } else { ' ' })
+  }
+
+  unicode.lower(" {plain.words().list().join(" ")} ")
 }
 
 // Starts from the group's own front page that's closest to the target, and reaches out each way to
