@@ -117,6 +117,18 @@ test "a later owner shows on the page that the front page redirects to" {
   )
 }
 
+fn refresh(url: Str, offset: Int, location: Str, words: Str = "") -> Record {
+  page(url, offset, "<meta http-equiv=refresh content='0; url={location}'>{words}")
+}
+
+test "a front page that refreshes to another site has changed hands, unless it names the group" {
+  words = each("", "Moth has moved")
+  with_archive([page("/", -108, "Moth"), refresh("/", 12, "http://casino.example/", words)], () => {
+    expect rescue().exit_code == 0
+    expect written_manifest().files[0].date == day(if words.is_empty() { -108 } else { 12 })
+  })
+}
+
 test "the group shows on the page that the front page redirects to" {
   with_archive([moved("/", 0, "/main.php"), page("/main.php", 0, "<h1>Moth</h1>")], () => {
     expect rescue().exit_code == 0
