@@ -201,11 +201,13 @@ table Door | url: Str {
 
 // What a capture of a door shows.
 type Face = redirect(Door) | group | stranger | parked | splash | picture | down | elsewhere
-data Glimpse { door: Door, offset: Int, face: Face }
+data Glimpse { door: Door, offset: Int, face: Face, is_refresh: Bool = false }
 
 fn Glimpse.record(self) -> Record {
   url = @door.url
   match @face {
+    :redirect(to) if @is_refresh => refresh(url, @offset, to.url)
+    :elsewhere if @is_refresh => refresh(url, @offset, "http://casino.example/")
     :redirect(to) => moved(url, @offset, to.url)
     :group => page(url, @offset, "Moth")
     :stranger => page(url, @offset, filler(20))
@@ -243,7 +245,11 @@ fn Glimpse.owner(self) -> tenure.Owner? {
 }
 
 // Each row has a door's captures, in the week around the festival.
-test "the group's years match a simple model" (week: [[Face?; 7]; 3], leads_to: [Door?; 7]) {
+test "the group's years match a simple model" (
+  week: [[Face?; 7]; 3],
+  leads_to: [Door?; 7],
+  refreshes: [[Bool; 7]; 3],
+) {
   var history = List<Glimpse>()
   for door in Door.all {
     for index, drawn in week[Int(door)] {
@@ -254,7 +260,12 @@ test "the group's years match a simple model" (week: [[Face?; 7]; 3], leads_to: 
         drawn
       }
 
-      history.push(Glimpse { door, offset: index - 3, face: face else continue })
+      history.push(Glimpse {
+        door,
+        offset: index - 3,
+        face: face else continue,
+        is_refresh: refreshes[Int(door)][index],
+      })
     }
   }
 

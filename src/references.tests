@@ -8,6 +8,8 @@ test written_in {
   `<param value="a.swf" name="Movie"><param name="quality" value="high">` => "a.swf"
   `<meta http-equiv=Refresh content="5; URL = 'main.html'">`              => "main.html"
   `<meta http-equiv=refresh content="0;urls.html"><meta content="a;b">`   => "urls.html"
+  `<meta http-equiv=refresh content=" 0 url=main.html">`                  => "main.html"
+  `<meta http-equiv=refresh content="0 ; url=main.html">`                 => "main.html"
   `<form action=a.php><video poster=b.jpg><object data=c.swf>`            => "a.php b.jpg c.swf"
   `<meta http-equiv=refresh content="60">`                                => ""
   `<img srcset="a.png, b,c.png 2x, d.png 3x">`                            => "a.png b,c.png d.png"
