@@ -2,8 +2,9 @@
 // encoding that extends ASCII can be rewritten with the rest of it left exactly as it was.
 import html/scan
 
-// How a reference is used: a visitor goes there, or it's loaded as a picture or as something else.
-pub type Role = visit | picture | resource
+// How a reference is used: a visitor goes there or is sent there, or it's loaded as a picture or as
+// something else.
+pub type Role = visit | refresh | picture | resource
 
 // A URL as it's written at `start..end`.
 pub data Reference { start: Int, end: Int, role: Role, has_entities: Bool = false }
@@ -86,16 +87,19 @@ fn References.add_attributes(edit self, page: [u8], tag: Str, attributes: [scan.
   }
 }
 
+const after_delay = ascii_set(";, \t\r\n")
+
 // Reads a value such as `5; URL='main.html'`.
 fn in_refresh(source: [u8], from: Int) -> Reference? {
-  delay_size = try source[from..].find_in(ascii_set(";,"))
-  var at = source.skip(from + delay_size + 1, blank)
+  delay = source.skip(from, blank)
+  delay_size = try source[delay..].find_in(after_delay)
+  var at = source.skip(delay + delay_size, after_delay)
   if source[at..].starts_with_no_case_ascii("url") {
     equals = source.skip(at + 3, blank)
     if source.get(equals) == '=' { at = source.skip(equals + 1, blank) }
   }
 
-  quoted(source, at, :visit) else Reference { start: at, end: source.size, role: :visit }
+  quoted(source, at, :refresh) else Reference { start: at, end: source.size, role: :refresh }
 }
 
 // Reads a value such as `a.png 1x, b.png 2x`.

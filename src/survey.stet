@@ -4,7 +4,7 @@ import ./archive { Archive }
 import ./capture { Capture }
 import ./catalog { Catalog }
 import ./choice
-import ./document
+import ./document { Link }
 import ./prose
 import ./screening { Download }
 import ./tenure { Owner, Sighting }
@@ -50,14 +50,11 @@ fn Goal.entrances(self) -> List<Address> {
   if top == @front_page { [top] } else { [@front_page, top] }
 }
 
-// Whether the capture can show anything before `end`. A page only speaks for its own date, but a
-// redirect holds for all of its span.
+// Whether the capture can show anything before `end`. If it's a redirect, which any page may turn
+// out to be, it holds for all of its span.
 fn Stint.matters(self, end: Moment?) -> Bool {
   if @capture.status is some(status) and choice.status_flaw(status) is not none { return false }
-
-  var useful = @span
-  if end is some(moment) { useful.last = min(useful.last, moment.micros() - 1) }
-  if @capture.status == 200 { useful.has(@capture.taken) } else { useful.first <= useful.last }
+  not (end is some(moment) and moment.micros() <= @span.first)
 }
 
 pub fn sightings(source: Archive, site: Catalog, goal: Goal) -> List<Sighting> {
@@ -119,24 +116,30 @@ fn Views.look_at(edit self, source: Archive, at: Address, listed: Capture, goal:
 
 fn view_of(source: Archive, at: Address, listed: Capture, goal: Goal) -> View? {
   match source.replay(listed) {
-    :content(download) => :owner(try owner_in(at, download, goal))
-    :redirect(location) => {
-      link = try document.resolve(listed.url, location)
-      :address(to) = link.target else return none
-      if screening.is_parking_service(to) { return :owner(:parked) }
-      if to.is_on_site(goal.front_page) { :redirect(to) } else { :owner(:stranger) }
-    }
+    :content(download) => view_of_content(at, listed, download, goal)
+    :redirect(location) => view_of_redirect(try document.resolve(listed.url, location), goal)
     :flawed(_) => none
   }
 }
 
-fn owner_in(at: Address, download: Download, goal: Goal) -> Owner? {
+fn view_of_redirect(link: Link, goal: Goal) -> View? {
+  :address(to) = link.target else return none
+  if screening.is_parking_service(to) { return :owner(:parked) }
+  if to.is_on_site(goal.front_page) { :redirect(to) } else { :owner(:stranger) }
+}
+
+fn view_of_content(at: Address, listed: Capture, download: Download, goal: Goal) -> View? {
   // A redirect may lead to a release or a picture, whose bytes aren't words.
   if not goal.entrances().has(at) and screening.kind_of(at, download) is :binary(_) { return none }
 
-  match screening.flaw_in(at, download) {
-    none => tenure.owner_of(prose.of_page(download.body), goal.group, goal.front_page.host)
-    some(:parked) => :parked
-    some(_) => none
+  if screening.flaw_in(at, download) is some(flaw) {
+    return if flaw == :parked { :owner(:parked) } else { none }
   }
+
+  said = prose.of_page(download.body)
+  if tenure.owner_of(said, goal.group, goal.front_page.host) is some(owner) { return :owner(owner) }
+
+  // It says too little to tell, but it may send its visitors on.
+  links = document.page(download.body, listed.url).links()
+  view_of_redirect(try links.first_where(link => link.role == :refresh), goal)
 }
