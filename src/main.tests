@@ -667,6 +667,23 @@ test "a name alone leaves a gap, which shows what the mirror has" {
   })
 }
 
+// A disk that's blank, apart from the title in its directory.
+fn disk_image(size: Size, directory_at: Size, title: Str) -> List<u8> {
+  var image = concat([List.filled(directory_at, u8(0)), title])
+  image.grow_to(size, 0)
+  image
+}
+
+test "another group's disk isn't taken for ours because both begin blank" {
+  ours = disk_image(174_848, 91_536, "MOTH")
+  cut = Record { url: "/dust.d64", day: 0, body: copy ours[..65_536], full_size: ours.size }
+  with_archive([page("/", 0, "Moth <a href=dust.d64>"), cut], () => {
+    Peers.mirrored["dust.d64"] = disk_image(174_848, 91_536, "WASP")
+    expect rescue("--mirror {peer_address("mirror")}").stdout
+      .ends_with("1 file saved, and 1 gap.\n")
+  })
+}
+
 test "a later owner's capture vouches for nothing" {
   theirs = Record { url: "/dust.zip", day: 9, body: zip(), archive_status: 404 }
   with_archive([dust_page(), page("/", 5, for_sale), theirs], () => {
