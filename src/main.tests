@@ -684,6 +684,22 @@ test "another group's disk isn't taken for ours because both begin blank" {
   })
 }
 
+test "wherever a disk image is cut, only our own is taken, and it is once its directory survives" {
+  (name, size, title_at): (Str, Size, Size) =
+    each(("a.d64", 174_848, 91_536), ("A.ADF", 901_120, 450_993), ("a.iso", 65_536, 32_808))
+  cut_at = each(1024, title_at / 2, title_at, title_at + 1024)
+
+  ours = disk_image(size, title_at, "MOTH")
+  cut = Record { url: "/{name}", day: 0, body: copy ours[..cut_at], full_size: size }
+  with_archive([page("/", 0, "Moth <a href={name}>"), cut], () => {
+    Peers.mirrored[name] = disk_image(size, title_at, "WASP")
+    Peers.mirrored["moth/{name}"] = ours
+    expect rescue("--mirror {peer_address("mirror")}").exit_code == 0
+    expected: List<Text> = if cut_at > title_at { [hex_sha256(ours)] } else { [] }
+    expect written_manifest().files[1..].map(file => file.sha256) == expected
+  })
+}
+
 test "a later owner's capture vouches for nothing" {
   theirs = Record { url: "/dust.zip", day: 9, body: zip(), archive_status: 404 }
   with_archive([dust_page(), page("/", 5, for_sale), theirs], () => {
