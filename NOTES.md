@@ -2,7 +2,7 @@
 
 ## Open questions
 - SPEC.md names no archive or mirror. The archive is taken to speak the Wayback Machine's protocol, and the mirror to be a tree of ordinary folder listings.
-- What, beyond its name, makes a mirror file the right one? Any of these: an MD5, SHA-1 or SHA-256 from the group; the SHA-1 that the archive lists for a capture that it can't send; or the full size and all the surviving bytes (1,024 or more) of a cut-off capture. The last can't tell two versions that differ only after the cut, so it gets a caution. If the group gave a checksum, only that counts.
+- What, beyond its name, makes a mirror file the right one? Any of these: an MD5, SHA-1 or SHA-256 from the group; the SHA-1 that the archive lists for a capture that it can't send; or the full size and all the surviving bytes (1,024 or more, counted from the directory in an .adf, .d64 or .iso) of a cut-off capture. The last can't tell two versions that differ only after the cut, so it gets a caution. If the group gave a checksum, only that counts.
 - When did the domain change hands? At the first capture of the front page, after the last that names the group, that's parked, redirects to another site, or has 20 words without the name. A parked front page after the festival is final, even if the group really did renew the domain. Captures between the last sighting of the group and that date are used, with a caution.
 - While the front page redirects within the site, the page that it leads to speaks for it. Which of its captures says so at a given time? The nearest, even one that's an error, and likewise at each further step. Only a redirect to another spelling of the same address is left out. The loss is dated by the capture of the page, so a later owner's redirect that was captured before it is still followed. A page with a `<meta>` refresh counts as a redirect here, if it has under 20 words and doesn't name the group.
 - What's a "main heading"? An `<h1>` or an `<h2>`, as for the other rules about headings. "HTTP 404 Error", with the status in the middle, counts as an error too.

@@ -245,7 +245,7 @@ fn Crawl.examine(self, at: Address, listed: Capture) -> Verdict {
   claim if succeeds and result is :flawed(_, some(clue)) {
     clue == evidence.from_listing(listed)
       or any Archive.replay returned :content(download) {
-        clue == evidence.from_cut_capture(listed, download)
+        clue == evidence.from_cut_capture(at.extension(), listed, download)
       }
   }
 
@@ -255,7 +255,7 @@ fn Crawl.examine(self, at: Address, listed: Capture) -> Verdict {
 
   match replay {
     :content(download) => match screening.flaw_in(at, download) {
-      some(flaw) => :flawed(flaw, evidence.from_cut_capture(listed, download))
+      some(flaw) => :flawed(flaw, evidence.from_cut_capture(at.extension(), listed, download))
       none => :sound(download)
     }
     :redirect(location) =>

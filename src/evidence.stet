@@ -16,22 +16,33 @@ pub type Clue =
 pub data Fragment { size: FragmentSize, checksum: Checksum, full_size: Int, taken: Moment }
 
 // A shorter start could be just a header that many files share.
-pub type FragmentSize = Int where it >= 1024
+const min_fragment_size = 1024
+pub type FragmentSize = Int where it >= min_fragment_size
+
+// Where a disk image's directory begins. Up to there, many disks are blank or alike, and all
+// floppies of a kind have the same size.
+table common_start(extension: Str) -> Int {
+  "adf" => 450_560
+  "d64" => 91_392
+  "iso" => 32_768
+  else  => 0
+}
 
 // Returns what a capture that was cut off tells about the whole file. Its start isn't enough
 // without its size, since a release's party version and its final one often begin alike.
-pub fn from_cut_capture(listed: Capture, download: Download) -> Clue? {
+pub fn from_cut_capture(extension: Str, listed: Capture, download: Download) -> Clue? {
   // A fragment stands for all of the bytes that survive, and for the size that the site gave.
   claim if result is some(clue) {
     clue is :fragment(start)
       and start.size == download.body.size
+      and start.size >= common_start(extension) + 1024
       and start.checksum.is_of(download.body)
       and start.full_size == download.full_size
   }
 
-  size = try FragmentSize.of(download.body.size)
+  size = download.body.size
   full_size = try download.full_size
-  if full_size <= size { return none }
+  if not (common_start(extension) + min_fragment_size <= size < full_size) { return none }
 
   checksum = Checksum { algorithm: :sha256, digest: Algorithm.sha256.digest(download.body) }
   :fragment(Fragment { size, checksum, full_size, taken: listed.taken })

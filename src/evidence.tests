@@ -5,7 +5,10 @@ fn of_final() -> Capture {
 }
 
 fn cut_at(size: Int, full_size: Int?) -> List<Clue> {
-  [from_cut_capture(of_final(), Download { body: copy zip()[..size], full_size }) else return []]
+  [
+    from_cut_capture("zip", of_final(), Download { body: copy zip()[..size], full_size })
+      else return [],
+  ]
 }
 
 test "a listed digest tells two versions apart" {
