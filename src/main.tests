@@ -362,6 +362,15 @@ test "what can't be rescued gets a label that says why" {
   )
 }
 
+test "a site's folder may be typed in another letter case" {
+  with_archive(
+    [page("/~Moth/", 0, "Moth <a href=a.html>"), page("/~Moth/a.html", 0, "News")],
+    () => {
+      expect rescue(site: "moth.example/~moth/").stdout.ends_with("2 files saved, and 0 gaps.\n")
+    },
+  )
+}
+
 test "a release on another server is rescued too" {
   release = Record { url: "http://ftp.party.example/dust.zip", day: 9, body: zip() }
   with_archive([page("/", 0, "Moth <a href={release.url}>"), release], () => {
