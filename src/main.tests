@@ -371,6 +371,25 @@ test "a site's folder may be typed in another letter case" {
   )
 }
 
+test "however a site's folder is spelled in each place, the same pages are rescued" {
+  spellings = ["/~moth/", "/~Moth/"]
+  (typed, captured, linked, sent_to) =
+    (each(spellings), each(spellings), each(spellings), each(spellings))
+  records = [
+    page(captured, 0, "Moth <a href={linked}a.html><a href={linked}index.php><a href=/~moths/>"),
+    moved("{captured}index.php", 0, sent_to),
+    moved("{captured}a.html", 0, sent_to),
+    page("{captured}a.html", -108, "January"),
+    page("/~moths/", 0, "Someone else"),
+  ]
+  with_archive(records, () => {
+    expect rescue(site: "moth.example{typed}").exit_code == 0
+    rescued = written_manifest()
+    expect written(links_in(rescued.front_page)[0]).contains("January")
+    expect rescued.gaps.map(gap => gap.url) == ["http://www.moth.example:80/~moths/"]
+  })
+}
+
 test "a release on another server is rescued too" {
   release = Record { url: "http://ftp.party.example/dust.zip", day: 9, body: zip() }
   with_archive([page("/", 0, "Moth <a href={release.url}>"), release], () => {
