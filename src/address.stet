@@ -76,6 +76,11 @@ pub fn Address.is_release(self) -> Bool { release_extensions.has(@extension()) }
 // The path of the folder that this address is in, with its final slash.
 pub fn Address.folder(self) -> Text { "{@path.cut_last('/').0}/" }
 
+// Some servers ignored letter case.
+pub fn Address.is_spelling_of(self, other: Address) -> Bool {
+  @text().equals_no_case_ascii(other.text())
+}
+
 // Whether this is a usual way to reach the same folder's main page, as /a and /a/index.php are.
 // With a query of its own, as in index.php?page=news, it's another page.
 pub fn Address.is_alias_of(self, main_page: Address) -> Bool {
@@ -84,14 +89,15 @@ pub fn Address.is_alias_of(self, main_page: Address) -> Bool {
   }
 
   name = @file_name()
-  "{@path}/" == main_page.folder()
-    or (@folder() == main_page.folder() and name.cut('.').0 is "" | "index" | "default")
+  folder = main_page.folder()
+  "{@path}/".equals_no_case_ascii(folder)
+    or (@folder().equals_no_case_ascii(folder) and name.cut('.').0 is "" | "index" | "default")
 }
 
 // A site is all that's in its front page's folder. One at the top of a host has its subdomains too.
 pub fn Address.is_on_site(self, front_page: Address) -> Bool {
   folder = front_page.folder()
-  if @host == front_page.host { return "{@path}/".starts_with(folder) }
+  if @host == front_page.host { return "{@path}/".starts_with_no_case_ascii(folder) }
   folder == "/" and @host.ends_with(".{front_page.host}")
 }
 

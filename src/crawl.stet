@@ -207,8 +207,10 @@ inline fn Crawl.follow_redirect(
 // Many servers sent every unknown address to the front page. That may itself redirect, so what
 // counts is the entry that `to` was settled as. The front page is always settled first.
 fn Crawl.sends_inner_page_to_front(self, from: Address, to: Address, position: Size) -> Bool {
-  if @ledger.positions.get(:address(@goal.front_page)) != position { return false }
-  not [@goal.front_page, to, @address_of(position)].any(main_page => from.is_alias_of(main_page))
+  front = @ledger.positions.get(:address(@goal.front_page)) else return false
+  landing = @address_of(position)
+  landing.is_spelling_of(@address_of(front))
+    and not [@goal.front_page, to, landing].any(main_page => from.is_alias_of(main_page))
 }
 
 fn Crawl.address_of(self, position: Size) -> Address {

@@ -50,7 +50,9 @@ const rows_per_page = 5
 fn list(records: [Record], request: PeerRequest) -> FakeResponse {
   pattern = request.query.get("url") else return FakeResponse { status: 400 }
   start = request.query.get("resumeKey")?.to_int() else 0
-  matching = records.filter(record => record.original().replace(":80", "").lower_ascii().contains(pattern.lower_ascii()))
+  matching = records.filter(
+    record => record.original().replace(":80", "").lower_ascii().contains(pattern.lower_ascii())
+  )
 
   var rows: List<List<Text>> = [["original", "timestamp", "statuscode", "digest"]]
   for record in matching[start..].first_items(rows_per_page) {
