@@ -77,6 +77,16 @@ test "a capture from another date is never taken in its place" {
   expect replayed(web.reply(302, "", [elsewhere, on_the_day])) == :redirect("http://moth.example/b")
 }
 
+test "a capture whose URL has dot segments is asked for without them" {
+  with Http = web.FakeHttp { replies: [web.reply(200, "hello")] } {
+    expect wayback().replay(Capture { ..hello(), url: "http://moth.example/../a" }) is :content(_)
+  }
+}
+
+test "a site's own redirect is read whole" {
+  expect replayed(web.reply(302, "", [("location", "/vid_/b"), on_the_day])) == :redirect("/vid_/b")
+}
+
 test "the site's errors are told from the archive's" {
   expect replayed(web.reply(503, "", [on_the_day])) == :flawed(:error_status)
   expect replayed(web.reply(404)) == :flawed(:withheld)

@@ -85,7 +85,11 @@ fn replay(records: [Record], request: PeerRequest) -> FakeResponse {
 // The day that the mirror gives for each of its files.
 pub const mirrored_on = 30
 
+// The mirror asks for a password here.
+pub const locked_folder = "incoming"
+
 fn serve_mirror(files: Map<Text, List<u8>>, path: Str) -> FakeResponse {
+  if path.starts_with(locked_folder) { return FakeResponse { status: 401 } }
   if files.get(path) is some(file) {
     headers: List<(Text, Text)> = [("last-modified", time.format_http(samples.day(mirrored_on)))]
     return FakeResponse { headers, binary_body: file }

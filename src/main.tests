@@ -974,6 +974,14 @@ test "a mirror that's down is noticed before the crawl" {
   })
 }
 
+test "an address that can't be asked for, or a locked folder on the mirror, isn't an outage" {
+  (url, locked): (Str, Str) = each(("/%C0.html", "open"), ("/a.html", fakes.locked_folder))
+  with_archive([dust_page("{hex_sha256(zip())} <a href={url}>"), page(url, 0, "News")], () => {
+    Peers.mirrored = Map.of_pairs([("{locked}/ash.zip", zip("ash")), ("dust.zip", zip())])
+    expect rescue("--mirror {peer_address("mirror")}").exit_code == 0 and saved_dust() == zip()
+  })
+}
+
 fn two_versions() -> List<Record> {
   [
     dust_page(),
