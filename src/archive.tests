@@ -87,6 +87,22 @@ test "a site's own redirect is read whole" {
   expect replayed(web.reply(302, "", [("location", "/vid_/b"), on_the_day])) == :redirect("/vid_/b")
 }
 
+test "no address is an outage, and each is fetched unless it has an escape that can't be sent" (
+  pieces: List<u8>,
+) {
+  parts = ["a", "/", "/../", "/./", "id_/", "?", " ", "[", "|", "ä", "%E4", "%00", "%C0"]
+  url = "http://moth.example/" + pieces.map(piece => parts[Int(piece) % parts.size]).join("")
+  location = url.percent_encode(keep: safe_in_url)
+  prefix = each("", "/web/20030419120000id_/", "https://archive.example/web/20030419120000id_/")
+  reply = web.reply(302, "", [("location", "{prefix}{location}"), on_the_day])
+
+  with Http = web.FakeHttp { replies: [reply] } {
+    answer = wayback().replay(Capture { ..hello(), url })
+    expect answer == :redirect(location)
+      or (answer == :flawed(:withheld) and (url.contains("%00") or url.contains("%C0")))
+  }
+}
+
 test "the site's errors are told from the archive's" {
   expect replayed(web.reply(503, "", [on_the_day])) == :flawed(:error_status)
   expect replayed(web.reply(404)) == :flawed(:withheld)
