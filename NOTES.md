@@ -34,6 +34,7 @@
 - A capture that doesn't have its listed SHA-1 is refused, unless the site sent it in chunks, which crawlers hashed in different ways.
 - A capture that was sent as gzip or deflate is unpacked, unless that's a .gz or .tgz file's own compression. One that can't be unpacked, as with Brotli, is passed over.
 - A transfer that breaks off is an outage, unless what came has the listed SHA-1. `--keep-going` covers only the captures being chosen, and not the lists, the front page's history or the mirror.
+- A path with %00, %C0 or a hidden `..` can't be asked for, and its capture is shown as withheld. A mirror's folder or file is skipped if it's forbidden, wants a password or redirects out of the `--mirror` folder.
 - A published checksum is for the one release named on its line, or the line above. A bare file name counts only if no other release has it.
 - In a `--checksums` line as sha256sum prints it, the name is all that follows the checksum and its two spaces, or its space and star. A path that's a release's own on the site names that release. For a release that no line names in that way, the folders are ignored, and the rule for a bare file name applies.
 - A mirror file's date is that of its download. The mirror's own date is recorded too, if it gives one.

@@ -2,6 +2,7 @@
 import codec
 import json
 import time
+import url as urls
 import web
 import ./address { Address }
 import ./capture { Capture, Flaw }
@@ -78,8 +79,16 @@ fn parse_digest(listed: Str) -> List<u8>? {
 
 // Where a capture's bytes are, as the site sent them.
 pub fn Archive.url_of(self, listed: Capture) -> Text {
-  original = listed.url.percent_encode(keep: safe_in_url)
+  original = without_dot_segments(listed.url).percent_encode(keep: safe_in_url)
   "{remote.top(@server)}web/{capture.timestamp(listed.taken)}id_/{original}"
+}
+
+// Old crawlers left those in, but they can't be sent. The archive finds the capture without them.
+fn without_dot_segments(original: Str) -> Text {
+  (location, _) = original.cut('?')
+  (_, some(host_and_path)) = location.cut_text("://") else return original
+  path = host_and_path[host_and_path.find_or_end('/')..]
+  "{location.trim_suffix(path)}{urls.remove_dot_segments(path)}{original.trim_prefix(location)}"
 }
 
 const safe_in_url =
@@ -130,7 +139,7 @@ pub fn Archive.replay(self, listed: Capture) -> Replay {
   if choice.status_flaw(response.status) is some(flaw) { return :flawed(flaw) }
   if response.status != 200 {
     location = response.header("location") else return :flawed(:dead_redirect)
-    return :redirect(location.cut_text("id_/").1 else location)
+    return :redirect(original_of(location))
   }
 
   download = download_of(response)
@@ -159,6 +168,12 @@ spec fn looks_whole(answer: web.Response) -> Bool {
   not answer.truncated
     and not (answer.header("warning") is some(warning) and warning.contains("truncated"))
     and not (stated?.to_int() is some(size) and answer.body.size < size)
+}
+
+// An archive may rewrite a redirect to lead to its own copy.
+fn original_of(location: Str) -> Str {
+  (start, some(rest)) = location.cut_text("id_/") else return location
+  if capture.parse_timestamp(start.last_bytes(14)) is none { location } else { rest }
 }
 
 // In place of a capture that it can't read, an archive offers one from another date.

@@ -51,11 +51,11 @@ fn is_in_a_loop(path: Str) -> Bool {
 
 pub data MirrorFile { body: List<u8>, modified: Moment? }
 
-// Returns none if the mirror says that it has no such file.
+// Returns none if the mirror says that it has no such file, or wants a password for it.
 pub fn Mirror.fetch(self, url: Str) -> MirrorFile? {
   path = try @server.site.path_to(url)
   response = remote.get(@server, path, max_redirects: 5)
-  if remote.is_refusal(response.status) { return none }
+  if remote.is_refusal(response.status) or response.status == 401 { return none }
   if response.status != 200 {
     fail remote.outage(@server, path, "status {response.status}")
   }

@@ -50,6 +50,8 @@ pub fn get(
 
   for _ in 0..max_transfers {
     response = transfer(server, path, request) catch result {
+      // The client won't send some paths, such as one with %00, and no later try would help.
+      if result is :invalid(_) { return web.Response { status: 400 } }
       fail outage(server, path, result.describe())
     }
 
