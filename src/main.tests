@@ -362,6 +362,13 @@ test "what can't be rescued gets a label that says why" {
   )
 }
 
+test "a gap offers its live address" {
+  url = "{each("http", "https", "ftp")}://party.example/results.txt"
+  with_archive([page("/", 0, "Moth <a href={url}>")], () => {
+    expect rescue().exit_code == 0 and written("gaps/1.html").contains("<a href=\"{url}\">")
+  })
+}
+
 test "a site's folder may be typed in another letter case" {
   with_archive(
     [page("/~Moth/", 0, "Moth <a href=a.html>"), page("/~Moth/a.html", 0, "News")],
