@@ -76,10 +76,10 @@ fn namesakes(gap: GapRecord) -> List<Html> {
 }
 
 pub fn gap_page(gap: GapRecord) -> Html {
-  live: Html = if gap.reason == :broken_link {
-    ""
+  live: Html = if gap.reason != :broken_link and safe_href(gap.url, also: ["ftp:"]) is some(url) {
+    "<p><a href=\"{url}\">Try the address on the live web</a>, where it may now be someone else's.</p>"
   } else {
-    "<p><a href=\"{gap.url}\">Try the address on the live web</a>, where it may now be someone else's.</p>"
+    ""
   }
 
   """
