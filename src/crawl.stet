@@ -13,7 +13,7 @@ import ./layout { Layout }
 import ./ledger { Entry, Gap, Ledger, Redirect, SavedFile }
 import ./output
 import ./prose
-import ./screening { Download }
+import ./screening { Download, Kind }
 import ./survey { Goal }
 import ./tenure { Tenure }
 
@@ -289,12 +289,7 @@ fn Crawl.save(
   claim output.add.calls.size <= 1
 
   kind = screening.kind_of(at, download)
-  parsed: Document? = match kind {
-    :page => document.page(download.body, listed.url, download.charset())
-    :style_sheet => document.style_sheet(download.body, listed.url)
-    :text | :binary(_) => none
-  }
-
+  parsed = document_in(download, kind, listed.url)
   if kind == :page and parsed is some(page) {
     @checksums.collect(prose.of_page(download.body), page.base, listed.url)
   } else if kind == :text {
@@ -308,4 +303,14 @@ fn Crawl.save(
   links = parsed?.links() else []
   file = SavedFile { ..SavedFile(path, :archive(listed), download.body), kind, document: parsed }
   Entry { target: link.target, url: link.url, outcome: :saved(file), links }
+}
+
+fn document_in(download: Download, kind: Kind, url: Str) -> Document? {
+  claim if result is some(parsed) { parsed.source == download.body }
+
+  match kind {
+    :page => document.page(download.body, url, download.charset())
+    :style_sheet => document.style_sheet(download.body, url)
+    :text | :binary(_) => none
+  }
 }
