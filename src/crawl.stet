@@ -40,6 +40,13 @@ pub fn Crawl.listed_addresses(self) -> List<Address> {
 pub fn Crawl.follow(edit self, edit tree: TreeWriter, starts: [Address]) {
   claim if succeeds { @ledger.is_closed() }
 
+  // Every address is settled on the terms that the crawl began with.
+  claim before Crawl.settle(crawl, _, _, _) {
+    crawl.goal == old @goal
+      and crawl.tenure == old @tenure
+      and crawl.keeps_going == old @keeps_going
+  }
+
   var links = starts.map(at => Link.to(at))
   loop {
     for link in links { _ = @settle(edit tree, link, trail: []) }
@@ -97,7 +104,7 @@ fn Crawl.settle(edit self, edit tree: TreeWriter, link: Link, trail: [Address]) 
     every clue in entry.clues { entry.target is :address(at) and was_shown(at, clue) }
   }
 
-  claim @goal == old @goal and @tenure == old @tenure
+  claim @goal == old @goal and @tenure == old @tenure and @keeps_going == old @keeps_going
 
   if @ledger.positions.get(link.target) is some(position) { return position }
   :address(at) = link.target else return @ledger.add(gap_entry(link, :broken_link))

@@ -89,7 +89,8 @@ fn goal_of(options: Options) -> Goal {
 }
 
 fn find_tenure(options: Options, goal: Goal, source: Archive, listed: Catalog) -> Tenure {
-  // Whatever the user doesn't give is just what the front page's history shows.
+  // Without --owned-until, whatever the user doesn't give is just what the front page's history
+  // shows.
   claim if succeeds and options.owned_until is none {
     any tenure.infer(seen, target) returned some(inferred) {
       survey.sightings returned seen
@@ -135,6 +136,7 @@ fn run(options: Options) {
     }
   }
 
+  claim before Crawl.follow(crawl, _, _) { crawl.keeps_going == options.keep_going }
   claim before output.finish(_, record, told) {
     any Manifest.new(described, wanted, years, _) returned made {
       identical(described, record) and made == told and find_tenure(goal: wanted) returned years

@@ -55,10 +55,13 @@ pub data GapRecord {
 pub data Rejection { source: Text, date: Moment, reason: capture.Flaw }
 
 pub fn Manifest.new(record: Ledger, goal: Goal, owned: Tenure, source: Archive) -> Manifest {
-  // Every saved file is listed with its source and date, and nothing else is listed.
+  // Every saved file is listed with its source, date and cautions, and nothing else is listed.
   claim every entry in record.entries {
     if entry.outcome is :saved(file) {
-      any told in result.files { told.is_true_of(file, source) }
+      any told in result.files {
+        told.is_true_of(file, source)
+          and if needs_caution(file, goal.target, owned) { not told.cautions.is_empty() }
+      }
     }
   }
 
@@ -116,6 +119,17 @@ spec fn FileRecord.is_true_of(self, file: SavedFile, source: Archive) -> Bool {
   }
 }
 
+// A file from after the group was last seen has a caution, if the domain was then lost or the
+// festival was over. So does one of which only the start could be checked.
+spec fn needs_caution(file: SavedFile, target: Moment, owned: Tenure) -> Bool {
+  match file.source {
+    :archive(listed) => owned.last_seen is some(last)
+      and listed.taken > last
+      and (owned.lost is not none or listed.taken > target)
+    :mirror(copied) => copied.clue is :fragment(_)
+  }
+}
+
 fn file_record(
   entry: Entry,
   file: SavedFile,
@@ -124,18 +138,7 @@ fn file_record(
   source: Archive,
 ) -> FileRecord {
   claim result.is_true_of(file, source)
-
-  // A file from after the group was last seen has a caution, if the domain was then lost or the
-  // festival was over. So does one of which only the start could be checked.
-  claim if file.source is :archive(listed)
-      and owned.last_seen is some(last)
-      and listed.taken > last {
-    if owned.lost is not none or listed.taken > goal.target { not result.cautions.is_empty() }
-  }
-
-  claim if file.source is :mirror(copied) and copied.clue is :fragment(_) {
-    not result.cautions.is_empty()
-  }
+  claim if needs_caution(file, goal.target, owned) { not result.cautions.is_empty() }
 
   SavedFile { path, size, sha256, .. } = file
   passed_over = rejections(entry.passed_over, source)
