@@ -21,12 +21,12 @@ The archive is the Wayback Machine, unless `--archive` names one with the same p
 
 | If | Add |
 |-|-|
-| The first line that's printed has the wrong date for the loss of the domain | `--owned-until DAY`, and perhaps `--owned-from DAY` |
+| The first line that's printed has the wrong date for the loss of the domain | `--owned-until DAY`, and also `--owned-from DAY` if someone had the domain before you |
 | A gap shows a mirror file that couldn't be verified, and you know that it's yours | `--checksums FILE`, with a line as sha256sum prints it. If two releases have that name, give its path on the site |
 | Scripts or Flash loaded files that no link names | `--unlinked` |
 | The archive keeps failing on one capture | `--keep-going` |
 
-It exits with 0 once the folder is written, gaps or not. Otherwise, 1 means that there's nothing to rescue, 2 a wrong option, a `--checksums` file that gives no release's checksum or a folder that's already there, 3 that a server kept failing, and 4 that the folder couldn't be written.
+It exits with 0 once the folder is written, gaps or not. Otherwise, 1 means that there's nothing to rescue, 2 a wrong option, a `--checksums` file that gives no release's checksum or a folder that's already there, 3 that a server kept failing, and 4 that the folder couldn't be written. Closing its output, as `| head` does, can stop it with 141, and output that can't be written gives 101 even if the folder was.
 
 ## What's proved
 The numbers are those of the rules in NOTES.md. Each part ends with where its proofs stop.
@@ -34,7 +34,7 @@ The numbers are those of the rules in NOTES.md. Each part ends with where its pr
 **1. The closest capture**
 - A capture is saved, or used as a redirect, only if each one of that address that's closer, or as close and earlier, is from outside the group's years, is listed as an error, or was tried and refused. An address of the site, or a release, is left as a gap only if that's so of all its captures.
 - Bytes that pass screening aren't refused, and an outage refuses nothing without `--keep-going`.
-- Only tested: finding an address's captures, turning `--date` into noon, telling that the archive's answer is an error or is withheld or damaged, and which redirects are acceptable.
+- Only tested: finding an address's captures, turning `--date` into noon, telling that the archive's answer is an error or is withheld, damaged or can't be unpacked, and which redirects are acceptable.
 
 **2. Other owners**
 - No capture from outside the group's years is saved, used as a redirect or taken as a clue.
@@ -45,24 +45,24 @@ The numbers are those of the rules in NOTES.md. Each part ends with where its pr
 **3. Parked pages, error pages and cuts**
 - All that's saved, from the archive or the mirror, passed screening as it was downloaded.
 - A capture fails screening if its transfer is marked as broken, the archive warns that it's truncated, or it's shorter than its stated size.
-- A page or a text, other than a .js file, fails if it's recognized as parked or an error. So does a file of a known format whose end is found to be missing.
-- Only tested: that recognizing, telling a file's kind, noticing a broken transfer, and that sound files pass. These are rules of thumb, so the index links to each closer capture that was passed over. Error pages are known by a few common wordings, and other wordings can get through and be saved as ours.
+- A page, a text other than a .js file, or anything that begins like markup and wasn't served as XML, fails if it's recognized as parked or an error. So does a file of a known format whose end is found to be missing.
+- Only tested: that recognizing, telling a file's kind and whether it begins like markup, noticing a broken transfer or a cut in a compressed one, and that sound files pass. These are rules of thumb, so the index links to each closer capture that was passed over. Error pages are known by a few common wordings, and other wordings can get through and be saved as ours.
 
 **4. The mirror**
-- If any checksums from the group were found for a release, the mirror file that's saved has one of them. Otherwise it has a checksum that the archive lists, or the size and all the surviving bytes, at least 1,024, of a cut-off capture.
+- If any checksums from the group were found for a release, the mirror file that's saved has one of them. Otherwise it has a checksum that the archive lists, or the size and all the surviving bytes, at least 1,024, of a cut-off capture. Such a file has a caution.
 - The captures are those of the release whose gap it fills. The group's checksums are those filed under its address or, if nothing else on record has that name, under its file name, in any letter case.
-- Only tested: reading checksums and deciding which release each line names, when a line with other folders counts, computing and comparing hashes, and that a fitting file is found and saved at all.
+- Only tested: reading checksums and deciding which release each line names, when a line with other folders counts, how much of a disk image is needed to tell it from others, computing and comparing hashes, and that a fitting file is found and saved at all.
 
 **5. Links**
 - Each link that's rewritten has a saved file or a gap on record. That's its own address's, or where a redirect on record leads.
 - Only tested: finding the links, the paths that replace them, that no two files share a path, and that every page and label is written.
 
 **6. Sources and dates**
-- An archived file's bytes are the archive's answer at the URL on record. Its date is the capture's, and that answer gave no other date.
+- An archived file's bytes are the archive's answer at the URL on record, or were unpacked from it. Its date is the capture's. That answer gave no other date, and has the listed SHA-1, if there's one and the site didn't send it in chunks.
 - A mirror file's record has the URL that was fetched for those bytes, and a time that was read from the clock during that release's search.
-- The size and SHA-256 on record are those of the download. It's written as it came or, for a page or a style sheet, by way of the rewriting of links.
+- The size and SHA-256 on record are those of the download, once it's unpacked. It's written as it came or, for a page or a style sheet, by way of the rewriting of links.
 - A run that succeeds has written a manifest, which lists each file and redirect on record with its source and date, and no others.
-- Only tested: how a capture's URL is spelled, reading dates, the HTTP calls themselves, what the rewriting changes, and index.html.
+- Only tested: how a capture's URL is spelled, reading dates, unpacking, the HTTP calls themselves, what the rewriting changes, and index.html.
 
 **7. Failures**
 - The compiler checks that the program writes nothing except by building the new folder.
