@@ -457,12 +457,11 @@ test "a release that's a gzip stays one, though it was served as compressed" {
 }
 
 test "a compressed error page isn't taken for a release that's a gzip" {
-  with_archive(
-    [page("/", 0, "Moth <a href=dust.tgz>"), packed(page("/dust.tgz", 0, "Sorry"))],
-    () => {
-      expect rescue().stdout.ends_with("1 file saved, and 1 gap.\n")
-    },
-  )
+  body = concat([each("<p>Sorry{filler(200)}", "Quota exceeded")])
+  stand_in = packed(Record { url: "/dust.tgz", day: 0, body })
+  with_archive([page("/", 0, "Moth <a href=dust.tgz>"), stand_in], () => {
+    expect rescue().stdout.ends_with("1 file saved, and 1 gap.\n")
+  })
 }
 
 table Packing | encoding: Str | format: gzip.Format {
