@@ -19,7 +19,7 @@ pub fn undo(body: [u8], encoding: Str, url: Str) -> Unpacked {
 
   // Apache gave a .gz file's own compression as that of its transfer.
   is_gzip_file = Address.parse(url) is some(at) and at.extension() is "gz" | "tgz"
-  if format == :gzip and is_gzip_file and not begins_gzip(plain) and not is_markup(plain) {
+  if format == :gzip and is_gzip_file and not begins_gzip(plain) and not may_be_stand_in(plain) {
     :as_sent
   } else {
     :unpacked(plain)
@@ -35,4 +35,8 @@ fn begins_zlib(body: [u8]) -> Bool {
 }
 
 // An error page in a release's place has to be unpacked to be recognized.
-fn is_markup(body: [u8]) -> Bool { body.trim_start().starts_with("<") }
+fn may_be_stand_in(body: [u8]) -> Bool {
+  body.trim_start().starts_with("<") or (body.size < tar_block_size and not body.has(0))
+}
+
+const tar_block_size = 512
