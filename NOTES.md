@@ -1,20 +1,11 @@
 # Notes
 
 ## Open questions
-- SPEC.md names no archive or mirror. The archive is taken to speak the Wayback Machine's protocol, and the mirror to be a tree of ordinary folder listings.
-- What, beyond its name, makes a mirror file the right one? Any of these: an MD5, SHA-1 or SHA-256 from the group; the SHA-1 that the archive lists for a capture that it can't send; or the full size and all the surviving bytes (1,024 or more, counted from the directory in an .adf, .d64 or .iso) of a cut-off capture. The last can't tell two versions that differ only after the cut, so it gets a caution. If the group gave a checksum, only that counts.
-- When did the domain change hands? At the first capture of the front page, after the last that names the group, that's parked, redirects to another site, or has 20 words without the name. A parked front page after the festival is final, even if the group really did renew the domain. Captures between the last sighting of the group and that date are used, with a caution.
-- While the front page redirects within the site, the page that it leads to speaks for it. Which of its captures says so at a given time? The nearest, even one that's an error, and likewise at each further step. Only a redirect to another spelling of the same address is left out. The loss is dated by the capture of the page, so a later owner's redirect that was captured before it is still followed. A page with a `<meta>` refresh counts as a redirect here, if it has under 20 words and doesn't name the group.
-- Does a front page show a later owner if it's only a frame around another site, or is a parked page that's cut off or listed as an error? No, since groups framed their own hosting too, and a flawed capture says nothing. So that owner's files can be saved, with a caution. Counting those would cut short some groups' years.
 - With `--owned-until`, is an earlier owner still looked for? No. The front page's history isn't read, so only `--owned-from` keeps an earlier owner's files out. Reading it would take away the one way past a history that the archive can't send.
-- Is /index.php the front page, if / doesn't redirect there? No, since / may be a splash screen. So an inner page's redirect to /index.php is followed, even if it only meant that the page was gone.
-- What's a "main heading"? An `<h1>` or an `<h2>`, as for the other rules about headings. "HTTP 404 Error", with the status in the middle, counts as an error too.
-- Are folders ignored in checksums that the site itself published? No, only in the `--checksums` file, since a path on the site is a real address. In that file, `SUM  dust.zip (final)` is taken as a name and a remark, but `SUM  12345 dust.zip` as one name with a space in it.
 - Which redirect of a loop is refused? The one that closes it, in the order that links are followed. If its address has no other capture, it stays a gap, even where the address that it leads to is then saved from another capture.
 - Which releases count as having the same name? Those that the rescue reached, in any letter case, and not one that's only in the archive's list. A checksum for an address also counts for one that differs only in letter case. So the checksum of an unlinked /party/dust.zip, given by its bare name, can put the party version in the gap for /final/dust.zip, with no caution. Counting every listed address would instead lose the checksums of releases that only moved.
 - If a release's captures fit different mirror files, which is saved? The first that's found, even if another fits a capture that's closer to the festival. The index gives the date of the capture that it fits. Preferring the closest would mean downloading every namesake.
 - Does a capture that's listed as an error, or is another owner's, count as the exact letter case having been captured? Yes. So a later 404 for /Logo.gif leaves a gap, though /logo.gif is sound. Ignoring those could take a different file on a server that told the two apart.
-- Does "belong together in time" limit the distance from the target? Not here: a file is used however far off it is, with a caution beyond a year.
 
 ## Rules that must always hold
 1. Each address uses the acceptable capture closest to the target date, and the earlier one wins a tie.
@@ -26,23 +17,27 @@
 7. A bad day on the network or the disk never leaves a folder that only looks finished, and nothing of ours is overwritten.
 
 ## Other rules
-- The target is noon UTC on the given day.
+- The archive speaks the Wayback Machine's protocol, and the mirror is a tree of ordinary folder listings.
+- The target is noon UTC on the given day. A file is used however far from it it is, with a caution beyond a year.
+- The domain changed hands at the first capture of the front page, after the last that names the group, that's parked, redirects to another site, or has 20 words without the name. A parked front page after the festival is final, even if the group really did renew the domain. Captures between the last sighting of the group and that date are used, with a caution.
 - Captures from an earlier owner are found and refused in the same way as a later one's, unless `--owned-until` is given.
 - While the front page redirects to a page of the site, directly or in steps, that page's captures show whose the domain was as the front page's do, each at its own date. "While" goes by the front page's capture that's nearest in time, the earlier on a tie. A redirect to a release or a picture shows nothing.
+- At each further step, the nearest capture says where a visitor went, even one that's an error. Only a redirect to another spelling of the same address is left out. The loss is dated by the capture of the page, so a later owner's redirect that was captured before it is still followed. A page with a `<meta>` refresh counts as a redirect here, if it has under 20 words and doesn't name the group.
 - If nothing shows a later owner, a file gets the caution about the last sighting only if it's also from after the festival. With `--owned-until`, none gets it. Redirects get no cautions.
 - If no front page names the group, nothing is rescued until `--owned-until` is given.
 - http and https, a leading www., a default port and a final index.html make no difference to an address. Another letter case is used only if the exact one was never captured.
 - The site is all that's in its front page's folder, in any letter case, and at the top of a host, its subdomains too. A link to another site becomes a gap that offers the live address, unless it's to a release, which is rescued.
 - A release is known by its extension: an archive, a program, a disk image, music or a video.
-- A captured redirect is acceptable if it leads to a saved file, or from a download script to a release. It isn't if it loops, sends a picture to a page or a release to a page, a picture or a text, or sends an inner page to the front page, directly or in steps. The page that the rescued front page leads to counts as the front page too. A subdomain, or index.php with a query of its own, is an inner page. A sound page that a refused redirect led to is still saved at its own address.
-- Besides the usual messages, such as "Not Found", these mark an error page, in any letter case. A whole part of a title or main heading is "Error" or "HTTP", or both, with 403, 404, 500, 502 or 503. Or the page has 60 words or fewer, and such a part is "404" alone, or a line begins "Warning:" and ends "on line" and a number.
+- A captured redirect is acceptable if it leads to a saved file, or from a download script to a release. It isn't if it loops, sends a picture to a page or a release to a page, a picture or a text, or sends an inner page to the front page, directly or in steps. The page that the rescued front page leads to counts as the front page too. A subdomain, or index.php with a query of its own, is an inner page. /index.php isn't the front page unless / redirects there, so an inner page's redirect to it is followed. A sound page that a refused redirect led to is still saved at its own address.
+- Besides the usual messages, such as "Not Found", these mark an error page, in any letter case. A whole part of a title, an `<h1>` or an `<h2>` is "Error" or "HTTP", or both, with 403, 404, 500, 502 or 503, in any order. Or the page has 60 words or fewer, and such a part is "404" alone, or a line begins "Warning:" and ends "on line" and a number.
 - Any file that begins with `<`, and wasn't served as XML, is also read as a page to see whether it's parked or an error.
 - A capture that doesn't have its listed SHA-1 is refused, unless the site sent it in chunks, which crawlers hashed in different ways.
 - A capture that was sent as gzip or deflate is unpacked, unless that's a .gz or .tgz file's own compression. One that can't be unpacked, as with Brotli, is passed over.
 - A transfer that breaks off is an outage, unless what came has the listed SHA-1. `--keep-going` covers only the captures being chosen, and not the lists, the front page's history or the mirror.
 - A path with %00, %C0 or a hidden `..` can't be asked for, and its capture is shown as withheld. A mirror's folder or file is skipped if it's forbidden, wants a password or redirects out of the `--mirror` folder.
+- A mirror file is the right one if it has an MD5, SHA-1 or SHA-256 from the group, or the SHA-1 that the archive lists for a capture that it can't send, or the full size and all the surviving bytes of a cut-off capture. Those must be 1,024 or more, counted from the directory in an .adf, .d64 or .iso, and such a file gets a caution. If the group gave a checksum, only that counts.
 - A published checksum is for the one release named on its line, or the line above, even if its own line names a file that isn't a release. A bare file name counts only if no other release has it.
-- In a `--checksums` line as sha256sum prints it, the name is all that follows the checksum and its two spaces, or its space and star. A path that's a release's own on the site names that release. For a release that no line names in that way, the folders are ignored, and the rule for a bare file name applies.
+- In a `--checksums` line as sha256sum prints it, the name is all that follows the checksum and its two spaces, or its space and star. A path that's a release's own on the site names that release. For a release that no line names in that way, the folders are ignored, and the rule for a bare file name applies. `SUM  dust.zip (final)` is a name and a remark, but `SUM  12345 dust.zip` is one name. Folders are never ignored in checksums that the site itself published.
 - A mirror file's date is that of its download. The mirror's own date is recorded too, if it gives one.
 - Pages keep their bytes, apart from their links, an emptied `<base>`, and a `<meta>` for a charset that the HTTP header gave. Scripts are kept and still run. An applet's code, and addresses inside scripts, Flash, SVG files and UTF-16 pages, aren't followed or rewritten.
 - File names are reduced to safe ASCII, with the query in them, and pages end in .html or .htm. Clashes get ~2, ~3 and so on.

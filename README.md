@@ -28,6 +28,12 @@ The archive is the Wayback Machine, unless `--archive` names one with the same p
 
 It exits with 0 once the folder is written, gaps or not. Otherwise, 1 means that there's nothing to rescue, 2 a wrong option, a `--checksums` file that gives no release's checksum or a folder that's already there, 3 that a server kept failing, and 4 that the folder couldn't be written. Closing its output, as `| head` does, can stop it with 141, and output that can't be written gives 101 even if the folder was.
 
+## Limits
+- A later owner isn't noticed if its front page is only a frame, is cut off or is listed as an error. Its files can then be saved, with a caution.
+- The group's own front page, or the page that it refreshes to, can date the loss too early if its words don't name the group.
+
+In both cases, give the true day with `--owned-until`.
+
 ## What's proved
 The numbers are those of the rules in NOTES.md. Each part ends with where its proofs stop.
 
