@@ -77,6 +77,43 @@ test "if the front page never names the group, the user has to give the dates" {
   })
 }
 
+fn dentist_then_group() -> List<Record> {
+  [
+    page("/about.html", -869, "Our surgery"),
+    page("/", -838, "teeth ".repeat(90)),
+    page("/", -9, "Moth <a href=about.html>"),
+  ]
+}
+
+test "with --owned-until alone, an earlier owner is still kept out" {
+  with_archive(dentist_then_group(), () => {
+    expect rescue("--owned-until 2005-01-01").stdout.starts_with(
+      "Captures from 2005-01-02 on are a later owner's. Captures up to 2001-01-01 are an earlier owner's.\n"
+    )
+    [about] = written_manifest().gaps else panic("there should be one gap")
+    expect about.passed_over.map(other => other.reason) == [:earlier_owner]
+  })
+}
+
+test "there's no earlier owner if --owned-from says so, or if nothing names the group" {
+  options = each("--group Moth --owned-from 2000-01-01", "--group Lamp")
+  with_archive(dentist_then_group(), () => {
+    archive = peer_address("archive")
+    expect run_command(
+      "moth.example --date 2003-04-19 --out out --archive {archive} --owned-until 2005-01-01 {options}"
+    ).exit_code == 0
+    expect saved("about.html").contains("Our surgery")
+  })
+}
+
+test "the history isn't read past --owned-until, nor at all with --owned-from too" {
+  (offset, options) = each((654, ""), (-400, "--owned-from 2000-01-01"))
+  failing = Record { ..page("/", offset, "Moth"), archive_status: 503 }
+  with_archive(dentist_then_group() + [failing], () => {
+    expect rescue("--owned-until 2005-01-01 {options}").exit_code == 0
+  })
+}
+
 test "a later owner's file isn't used, however close and sound it is" {
   with_archive(
     [
@@ -951,6 +988,15 @@ test "a wrong option is refused" {
   with_archive([], () => {
     expect rescue(each("--pause 2h", "--owned-from 2004-01-01 --owned-until 2003-01-01")).exit_code
       == 2
+  })
+}
+
+test "days that are the wrong way round are refused before a folder that's there" {
+  with_archive([], () => {
+    write_file("out/keep.txt", "ours\n")
+    refused = rescue("--owned-from 2005-01-02 --owned-until 2005-01-01")
+    expect refused.exit_code == 2 and refused.stdout == ""
+    expect refused.stderr.contains("--owned-from")
   })
 }
 
