@@ -316,6 +316,41 @@ test "the group's years match a simple model" (
   })
 }
 
+// Each day of the week has a file of its own.
+test "whatever day is given for the loss, the group's years begin after an earlier owner's" (
+  week: [tenure.Owner?; 7],
+  last_day: Offset,
+) {
+  var records = List<Record>(), ours = List<Int>(), theirs = List<Int>()
+  for index, drawn in week {
+    offset = index - 3
+    records.push(page("/{index}.html", offset, "News"))
+    owner = drawn else continue
+    records.push(page("/", offset, match owner {
+      :group => "Moth"
+      :stranger => filler(20)
+      :parked => for_sale
+    }))
+
+    // A parked page after the festival could only show a loss, and the user has dated that.
+    if offset > last_day or (owner == :parked and offset > 0) { continue }
+    if owner == :group { ours.push(offset) } else { theirs.push(offset) }
+  }
+
+  with_archive([page("/", -9, "Enter")] + records, () => {
+    expect rescue("--unlinked --owned-until 2003-04-{19 + last_day}").exit_code == 0
+    files = written_manifest().files
+    expect files.all(file => file.cautions.is_empty())
+
+    for offset in -3..=last_day {
+      is_saved = files.any(file => file.url.ends_with("/{offset + 3}.html"))
+      later = theirs.filter(other => other >= offset)
+      if later.is_empty() or ours.is_empty() { expect is_saved }
+      if ours.first() is some(first) and later.any(other => other < first) { expect not is_saved }
+    }
+  })
+}
+
 test "the same bytes are judged afresh at another address" {
   history = [
     Glimpse { door: :front, offset: 0, face: :picture },

@@ -98,10 +98,24 @@ fn Site.owner_on(self, offset: Int) -> Owner? {
   none
 }
 
+fn Site.history(self) -> List<(Int, Owner)> {
+  outward.filter_map(offset => (offset, try @owner_on(offset)))
+}
+
+fn Site.tenure_until(self, last: Int) -> Tenure {
+  var so_far = copy self
+  so_far.shots.retain((_, shot) => shot.offset <= last)
+
+  seen = so_far.history()
+  walked = walked_tenure(seen)
+    else walked_tenure(seen.filter(((offset, owner)) => owner != :parked or offset <= 0))
+  Tenure { gained: walked?.gained, lost: day(last + 1) }
+}
+
 fn Site.tenure(self) -> Tenure? {
   var owned = match @owned_until {
-    some(last) => Tenure { lost: day(last + 1) }
-    none => try walked_tenure(outward.filter_map(offset => (offset, try @owner_on(offset))))
+    some(last) => @tenure_until(last)
+    none => try walked_tenure(@history())
   }
 
   if @owned_from is some(first) { owned.gained = day(first - 1) }
