@@ -1,7 +1,7 @@
 # Notes
 
 ## Open questions
-- With `--owned-until`, is an earlier owner still looked for? No. The front page's history isn't read, so only `--owned-from` keeps an earlier owner's files out. Reading it would take away the one way past a history that the archive can't send.
+- Under `--owned-until`, does a parked or nameless front page count against the group if it follows one of the group's? Not as a loss, since the option is there to overrule that. Nor is a parked page after the festival ever taken for an earlier owner's. If the group's name only shows after one, the group is taken to have renewed the domain, and an earlier owner is looked for as if that page weren't there.
 - Which redirect of a loop is refused? The one that closes it, in the order that links are followed. If its address has no other capture, it stays a gap, even where the address that it leads to is then saved from another capture.
 - Which releases count as having the same name? Those that the rescue reached, in any letter case, and not one that's only in the archive's list. A checksum for an address also counts for one that differs only in letter case. So the checksum of an unlinked /party/dust.zip, given by its bare name, can put the party version in the gap for /final/dust.zip, with no caution. Counting every listed address would instead lose the checksums of releases that only moved.
 - If a release's captures fit different mirror files, which is saved? The first that's found, even if another fits a capture that's closer to the festival. The index gives the date of the capture that it fits. Preferring the closest would mean downloading every namesake.
@@ -9,7 +9,7 @@
 
 ## Rules that must always hold
 1. Each address uses the acceptable capture closest to the target date, and the earlier one wins a tie.
-2. Nothing from after the domain changed hands is passed off as ours, whether or not the front page redirects.
+2. Nothing from years shown to be another owner's is saved as ours, whether or not the front page redirects, and even with `--owned-until`.
 3. No parked page, error page or cut-off download is saved as the real thing.
 4. A mirror file is never accepted on its name alone.
 5. Every rewritten link leads to a saved file or a labeled gap.
@@ -20,7 +20,7 @@
 - The archive speaks the Wayback Machine's protocol, and the mirror is a tree of ordinary folder listings.
 - The target is noon UTC on the given day. A file is used however far from it it is, with a caution beyond a year.
 - The domain changed hands at the first capture of the front page, after the last that names the group, that's parked, redirects to another site, or has 20 words without the name. A parked front page after the festival is final, even if the group really did renew the domain. Captures between the last sighting of the group and that date are used, with a caution.
-- Captures from an earlier owner are found and refused in the same way as a later one's, unless `--owned-until` is given.
+- Captures from an earlier owner are found and refused in the same way as a later one's. With `--owned-until`, that goes by the front page's captures up to that day, and there's no earlier owner if none of them names the group. The history is left unread only if `--owned-from` is given too.
 - While the front page redirects to a page of the site, directly or in steps, that page's captures show whose the domain was as the front page's do, each at its own date. "While" goes by the front page's capture that's nearest in time, the earlier on a tie. A redirect to a release or a picture shows nothing.
 - At each further step, the nearest capture says where a visitor went, even one that's an error. Only a redirect to another spelling of the same address is left out. The loss is dated by the capture of the page, so a later owner's redirect that was captured before it is still followed. A page with a `<meta>` refresh counts as a redirect here, if it has under 20 words and doesn't name the group.
 - If nothing shows a later owner, a file gets the caution about the last sighting only if it's also from after the festival. With `--owned-until`, none gets it. Redirects get no cautions.

@@ -1,6 +1,6 @@
 # site-rescue
 
-Rebuilds a vanished demo group's website from a web archive, as it stood around one festival. It follows links from the front page, takes each address's closest acceptable capture, and looks for missing releases on a mirror. It passes over parked pages, error pages saved as successes, cut-off downloads, and all that was captured after the domain changed hands.
+Rebuilds a vanished demo group's website from a web archive, as it stood around one festival. It follows links from the front page, takes each address's closest acceptable capture, and looks for missing releases on a mirror. It passes over parked pages, error pages saved as successes, cut-off downloads, and all that was captured while the domain was someone else's.
 
 ## Running it
 `stet build` writes the program to tmp/main. Put in your own site and mirror:
@@ -21,7 +21,9 @@ The archive is the Wayback Machine, unless `--archive` names one with the same p
 
 | If | Add |
 |-|-|
-| The first line that's printed has the wrong date for the loss of the domain | `--owned-until DAY`, and also `--owned-from DAY` if someone had the domain before you |
+| The first line that's printed has the wrong date for the loss of the domain | `--owned-until DAY` |
+| It has the wrong date for an earlier owner | `--owned-from DAY` |
+| The archive keeps failing on the front page's history | Both of those, which leaves it unread |
 | A gap shows a mirror file that couldn't be verified, and you know that it's yours | `--checksums FILE`, with a line as sha256sum prints it. If two releases have that name, give its path on the site |
 | Scripts or Flash loaded files that no link names | `--unlinked` |
 | The archive keeps failing on one capture | `--keep-going` |
@@ -46,7 +48,8 @@ The numbers are those of the rules in NOTES.md. Each part ends with where its pr
 - No capture from outside the group's years is saved, used as a redirect or taken as a clue.
 - When those years are worked out, they include no front page that was seen to be parked, and nothing after the first one that follows the festival. They include a stranger's front page only if it's between two of the group's.
 - The last sighting is the group's latest front page up to the loss. An archived file from after it has a caution, unless no loss was seen and the file is from the festival or earlier.
-- Only tested: following the front page's redirects, judging each page, choosing among spells of the group's that parked pages divide, `--owned-from` and `--owned-until`.
+- With `--owned-until` alone, the years still begin after each front page of someone else's that was seen before all of the group's, unless it's a parked one from after the festival. If the group was never seen, they have no start.
+- Only tested: following the front page's redirects, judging each page, choosing among spells of the group's that parked pages divide, turning `--owned-from` and `--owned-until` into times, and reading no further than the latter.
 
 **3. Parked pages, error pages and cuts**
 - All that's saved, from the archive or the mirror, passed screening as it was downloaded.

@@ -21,7 +21,7 @@ import ./output
 import ./recovery
 import ./remote { Outage, Pause }
 import ./survey { Goal }
-import ./tenure { Tenure }
+import ./tenure { Sighting, Tenure }
 
 // Nothing is written except inside the new folder, and nothing gets there, or onto the record, by a
 // way that goes around the claims of these functions.
@@ -101,9 +101,20 @@ fn find_tenure(options: Options, goal: Goal, source: Archive, listed: Catalog) -
     }
   }
 
-  var owned = match options.owned_until {
-    some(last_day) => Tenure { lost: last_day.start_of_day() + 24h }
-    none => tenure.infer(survey.sightings(source, listed, goal), goal.target) else fail Failure {
+  // With --owned-until alone, the history still says when the group's years began.
+  claim if succeeds and options.owned_until is not none and options.owned_from is none {
+    any tenure.ending_at(lost, seen, target) returned inferred {
+      survey.sightings(lost: lost) returned seen and target == goal.target and result == inferred
+    }
+  }
+
+  lost = options.owned_until.map(last_day => last_day.start_of_day() + 24h)
+  is_given = lost is not none and options.owned_from is not none
+  history: List<Sighting> = if is_given { [] } else { survey.sightings(source, listed, goal, lost) }
+
+  var owned = match lost {
+    some(end) => tenure.ending_at(end, history, goal.target)
+    none => tenure.infer(history, goal.target) else fail Failure {
       trouble: :nothing_to_rescue,
       message: "no capture of {goal.front_page} shows that it was {goal.group}'s. Check --group, or give --owned-until",
     }

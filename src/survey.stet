@@ -57,8 +57,13 @@ fn Stint.matters(self, end: Moment?) -> Bool {
   not (end is some(moment) and moment.micros() <= @span.first)
 }
 
-pub fn sightings(source: Archive, site: Catalog, goal: Goal) -> List<Sighting> {
-  starts = goal.entrances().flat_map(at => stints(at, site.captures_of(at), Span {}))
+fn history(site: Catalog, at: Address, lost: Moment?) -> List<Capture> {
+  site.captures_of(at).filter(listed => not (lost is some(end) and listed.taken >= end))
+}
+
+// If it's known when the domain was `lost`, just the captures from before then are read.
+pub fn sightings(source: Archive, site: Catalog, goal: Goal, lost: Moment?) -> List<Sighting> {
+  starts = goal.entrances().flat_map(at => stints(at, history(site, at, lost), Span {}))
   var pending = oldest_last(starts), done = Set<Stint>()
   var found = List<Sighting>(), views = Views {}, end: Moment? = none
   while pending.pop() is some(stint) {
@@ -67,15 +72,16 @@ pub fn sightings(source: Archive, site: Catalog, goal: Goal) -> List<Sighting> {
     taken = stint.capture.taken
     match views.look_at(source, stint.at, stint.capture, goal) {
       some(:owner(owner)) if stint.span.has(taken) => {
-        found.push(Sighting { taken, owner })
+        seen = Sighting { taken, owner }
+        found.push(seen)
 
         // Nothing later can matter.
-        if owner == :parked and taken > goal.target { end = min(end else taken, taken) }
+        if lost is none and seen.shows_lapse(goal.target) { end = min(end else taken, taken) }
       }
       some(:redirect(to)) => {
         // A redirect to another spelling of the same address, such as with www., is only a step on
         // the way to one of its other captures.
-        onward = site.captures_of(to).filter(listed => not views.is_redirect(listed, to))
+        onward = history(site, to, lost).filter(listed => not views.is_redirect(listed, to))
         pending.append(oldest_last(stints(to, onward, stint.span)))
       }
       else => {}

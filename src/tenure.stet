@@ -133,6 +133,30 @@ pub fn infer(sightings: [Sighting], target: Moment) -> Tenure? {
   }
 }
 
+// The group's years if it's known when they ended, from the sightings before then.
+pub fn ending_at(lost: Moment, sightings: [Sighting], target: Moment) -> Tenure {
+  claim result.lost == lost and result.last_seen is none
+  claim if infer(sightings, target) is some(usual) { result.gained == usual.gained }
+  claim if not sightings.any(seen => seen.owner == :group) { result.gained is none }
+
+  // Nothing is the group's up to a page of someone else's that comes before all of the group's.
+  claim if sightings.any(seen => seen.owner == :group) {
+    every seen in sightings {
+      if not seen.shows_lapse(target)
+          and sightings.all(ours => ours.owner != :group or seen.taken < ours.taken) {
+        result.gained is some(gained) and seen.taken <= gained
+      }
+    }
+  }
+
+  // If the group only shows after a lapse, it must have renewed the domain.
+  found = infer(sightings, target)
+    else infer(sightings.filter(seen => not seen.shows_lapse(target)), target)
+  Tenure { gained: found?.gained, lost }
+}
+
+pub fn Sighting.shows_lapse(self, target: Moment) -> Bool { @owner == :parked and @taken > target }
+
 // Whether this is the group's front page, with no parked one between the festival and it.
 fn is_credible(seen: Sighting, sightings: [Sighting], target: Moment) -> Bool {
   seen.owner == :group
