@@ -765,6 +765,42 @@ test "each kind of clue picks the right one of two namesakes" {
   })
 }
 
+fn withheld_zip(url: Str, offset: Int, ending: Str = "final") -> Record {
+  Record { url, day: offset, body: zip(ending), archive_status: 404 }
+}
+
+fn rescue_from(mirrored: [(Text, List<u8>)], more_options: Str = "") -> Manifest {
+  Peers.mirrored = Map.of_pairs(mirrored)
+  expect rescue("--mirror {peer_address("mirror")} {more_options}").exit_code == 0
+  written_manifest()
+}
+
+fn two_withheld_versions() -> List<Record> {
+  [
+    page("/", -9, "Moth <a href=dust.zip>"),
+    withheld_zip("/dust.zip", -10, "party"),
+    withheld_zip("/dust.zip", 927),
+  ]
+}
+
+test "the mirror's folder names don't decide which version is saved" {
+  folder = each("final", "z")
+  with_archive(two_withheld_versions(), () => {
+    rescued = rescue_from([("party/dust.zip", zip("party")), ("{folder}/dust.zip", zip())])
+    expect saved_dust() == zip("party") and rescued.files[1].cautions.is_empty()
+  })
+}
+
+test "a mirror file that fits only a late capture has that capture's cautions" {
+  with_archive(two_withheld_versions(), () => {
+    expect rescue_from([("final/dust.zip", zip())]).files[1].cautions == [
+      "Over a year from the target date.",
+      "Taken after the front page was last seen as the group's.",
+    ]
+    expect saved_dust() == zip()
+  })
+}
+
 test "a name alone leaves a gap, which shows what the mirror has" {
   with_archive([dust_page()], () => {
     expect rescue_with_mirror().stdout.ends_with("1 file saved, and 1 gap.\n")
