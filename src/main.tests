@@ -13,7 +13,7 @@ import server/scenarios {
 }
 import ./digests { Algorithm }
 import ./fakes { Internet, Record, page }
-import ./model { Edition, Look, Rescue, Shot, Site, Spot }
+import ./model { Copied, Edition, Look, Rescue, Shot, Site, Spot }
 import ./samples { day, zip }
 
 with scenarios
@@ -801,6 +801,20 @@ test "a mirror file that fits only a late capture has that capture's cautions" {
   })
 }
 
+test "a release has the same cautions whether a capture gave its bytes or only its SHA-1" {
+  offset = each(-366, -365, 0, 1, 365, 366)
+  host = each("http://www.moth.example:80", "http://ftp.party.example")
+  records = [
+    page("/", -9, "Moth <a href={host}/ash.zip><a href={host}/dust.zip>"),
+    Record { url: "{host}/ash.zip", day: offset, body: zip("ash") },
+    withheld_zip("{host}/dust.zip", offset),
+  ]
+  with_archive(records, () => {
+    files = rescue_from([("dust.zip", zip())]).files
+    expect files[2].cautions == files[1].cautions
+  })
+}
+
 test "a name alone leaves a gap, which shows what the mirror has" {
   with_archive([dust_page()], () => {
     expect rescue_with_mirror().stdout.ends_with("1 file saved, and 1 gap.\n")
@@ -1305,7 +1319,7 @@ fn expect_fate(expected: Rescue, spot: Spot, rescued: Manifest) -> Text {
   expect file.url == "http://www.moth.example:80{spot.url}" and file.passed_over == passed_over
   expect written("index.html").contains("<a href=\"{file.source}\">{time.date(file.date)}</a>")
   if fate.used is some(shot) { expect_from_archive(expected, spot, shot, file) }
-  if fate.copied is some((name, edition)) { expect_from_mirror(name, zip(edition.name), file) }
+  if fate.copied is some(copied) { expect_from_mirror(expected, copied, file) }
   file.path
 }
 
@@ -1319,13 +1333,19 @@ fn expect_from_archive(expected: Rescue, spot: Spot, shot: Shot, file: manifest.
     expect written(file.path).contains(marker(spot, shot))
   }
 
-  is_unwatched = day(shot.offset) > (expected.owned.last_seen else day(99))
-  has_caution = is_unwatched and (expected.owned.lost is not none or shot.offset > 0)
-  expect file.cautions.size == if has_caution { 1 } else { 0 }
+  expect file.cautions.size == count_cautions(expected, shot)
 }
 
-fn expect_from_mirror(name: Str, body: List<u8>, file: manifest.FileRecord) {
-  expect file.source == "{peer_address("mirror")}/{name}"
+fn count_cautions(expected: Rescue, shot: Shot) -> Int {
+  is_unwatched = day(shot.offset) > (expected.owned.last_seen else day(99))
+  is_in_doubt = is_unwatched and (expected.owned.lost is not none or shot.offset > 0)
+  [is_in_doubt, shot.look == :cut_off].count(has_caution => has_caution)
+}
+
+fn expect_from_mirror(expected: Rescue, copied: Copied, file: manifest.FileRecord) {
+  body = zip(copied.edition.name)
+  expect file.source == "{peer_address("mirror")}/{copied.name}"
+  expect file.cautions.size == (copied.shot.map(shot => count_cautions(expected, shot)) else 0)
   expect Clock.now() - 10s <= file.date <= Clock.now()
   expect file.mirror?.modified == day(fakes.mirrored_on)
   expect (file.size, file.sha256) == (body.size, hex_sha256(body))
@@ -1384,6 +1404,9 @@ fn expect_as_modeled(site: Site) {
 const page_looks: List<Look> = Look.all + [:ours, :ours, :ours, :moved, :moved]
 const release_looks: List<Look> = Look.all + [:cut_off, :cut_off, :withheld, :withheld]
 
+// In the order that they're found.
+const mirror_names: List<Text> = ["dust.zip", "2003/DUST.ZIP", "2003/demo/dust.zip"]
+
 fn pick<T: Copy>(edit rng: random.Rng, choices: [T]) -> T { choices[rng.below(choices.size)] }
 
 fn draw_site(edit rng: random.Rng) -> Site {
@@ -1404,8 +1427,7 @@ fn draw_site(edit rng: random.Rng) -> Site {
   var linked = Spot.all.filter(_ => rng.below(4) > 0)
   rng.shuffle(edit linked)
 
-  names: List<Text> = ["dust.zip", "2003/DUST.ZIP", "2003/demo/dust.zip"]
-  mirrored = names[rng.below(3)..].map(name => (name, pick(edit rng, Edition.all)))
+  mirrored = mirror_names[rng.below(3)..].map(name => (name, pick(edit rng, Edition.all)))
   first = rng.below(4) - 3
   Site {
     shots,
@@ -1431,6 +1453,21 @@ fn site_of(shots: [(Spot, Shot)], linked: [Spot]) -> Site {
     owned_from: none,
     owned_until: 3,
   }
+}
+
+test "whichever versions were captured and mirrored, the one that's saved matches the model" (
+  week: [(Edition, Bool)?; 7],
+  editions: [Edition; 3],
+) {
+  var shots: List<(Spot, Shot)> = [(:front, Shot { offset: -1, look: :ours })]
+  for index, drawn in week {
+    (edition, is_cut) = drawn else continue
+    look: Look = if is_cut { :cut_off } else { :withheld }
+    shots.push((:dust, Shot { offset: index - 3, look, edition }))
+  }
+
+  mirrored = List.filled_by(3, index => (mirror_names[index], editions[index]))
+  expect_as_modeled(Site { ..site_of(shots, linked: [:dust]), mirrored, owned_until: none })
 }
 
 test "a page that only a refused redirect led to is saved, and its links are settled" {

@@ -126,12 +126,10 @@ fn Site.tenure(self) -> Tenure? {
 
 // What became of an address. It has no `used` capture if it was left as a gap, and `landing` is
 // another address if it redirects.
-pub data Fate {
-  landing: Spot,
-  used: Shot?,
-  refused: List<(Shot, Flaw)>,
-  copied: (Text, Edition)? = none,  // the mirror file that fills the gap
-}
+pub data Fate { landing: Spot, used: Shot?, refused: List<(Shot, Flaw)>, copied: Copied? = none }
+
+// The mirror file that fills a gap. It has no `shot` if it's the group's checksum that it fits.
+pub data Copied { name: Text, edition: Edition, shot: Shot? }
 
 pub data Rescue { site: Site, owned: Tenure, fates: Map<Spot, Fate> = Map() }
 
@@ -145,7 +143,7 @@ pub fn Site.rescued(self) -> Rescue? {
 
   for spot in rescue.fates.keys() {
     if spot.is_release and rescue.fates[spot].used is none {
-      copied = @mirrored.first_where(((_, edition)) => rescue.accepts(spot, edition))
+      copied = rescue.copy_for(spot)
       rescue.fates[spot].copied = copied
     }
   }
@@ -218,7 +216,7 @@ fn Rescue.redirect(edit self, from: Spot, to: Spot, trail: [Spot]) -> Spot? {
 
 // ## The mirror
 
-fn Rescue.accepts(self, release: Spot, edition: Edition) -> Bool {
+fn Rescue.copy_for(self, release: Spot) -> Copied? {
   var published = Spot.all
     .filter_map(spot => @page_at(spot))
     .filter(shot => shot.other == release)
@@ -226,11 +224,21 @@ fn Rescue.accepts(self, release: Spot, edition: Edition) -> Bool {
 
   is_name_shared = @fates.has(:dust) and @fates.has(:namesake)
   if @site.vouched is some(vouched) and not is_name_shared { published.push(vouched) }
-  if not published.is_empty() { return published.has(edition) }
+  if not published.is_empty() {
+    (name, edition) = try @site.mirrored.first_where(((_, each)) => published.has(each))
+    return Copied { name, edition, shot: none }
+  }
 
-  @fates[release].refused.any(((shot, flaw)) => match flaw {
-    :withheld => shot.edition == edition
-    :cut_off => (shot.edition == :bootleg) == (edition == :bootleg)
-    else => false
-  })
+  // These were refused from the festival outward.
+  for (shot, flaw) in @fates[release].refused {
+    (name, edition) = @site.mirrored.first_where(((_, each)) => match flaw {
+      :withheld => shot.edition == each
+      :cut_off => (shot.edition == :bootleg) == (each == :bootleg)
+      else => false
+    }) else continue
+
+    return Copied { name, edition, shot }
+  }
+
+  none
 }
