@@ -4,7 +4,6 @@
 - Under `--owned-until`, does a parked or nameless front page count against the group if it follows one of the group's? Not as a loss, since the option is there to overrule that. Nor is a parked page after the festival ever taken for an earlier owner's. If the group's name only shows after one, the group is taken to have renewed the domain, and an earlier owner is looked for as if that page weren't there.
 - Which redirect of a loop is refused? The one that closes it, in the order that links are followed. If its address has no other capture, it stays a gap, even where the address that it leads to is then saved from another capture.
 - Which releases count as having the same name? Those that the rescue reached, in any letter case, and not one that's only in the archive's list. A checksum for an address also counts for one that differs only in letter case. So the checksum of an unlinked /party/dust.zip, given by its bare name, can put the party version in the gap for /final/dust.zip, with no caution. Counting every listed address would instead lose the checksums of releases that only moved.
-- If a release's captures fit different mirror files, which is saved? The first that's found, even if another fits a capture that's closer to the festival. The index gives the date of the capture that it fits. Preferring the closest would mean downloading every namesake.
 - Does a capture that's listed as an error, or is another owner's, count as the exact letter case having been captured? Yes. So a later 404 for /Logo.gif leaves a gap, though /logo.gif is sound. Ignoring those could take a different file on a server that told the two apart.
 
 ## Rules that must always hold
@@ -36,6 +35,7 @@
 - A transfer that breaks off is an outage, unless what came has the listed SHA-1. `--keep-going` covers only the captures being chosen, and not the lists, the front page's history or the mirror.
 - A path with %00, %C0 or a hidden `..` can't be asked for, and its capture is shown as withheld. A mirror's folder or file is skipped if it's forbidden, wants a password or redirects out of the `--mirror` folder.
 - A mirror file is the right one if it has an MD5, SHA-1 or SHA-256 from the group, or the SHA-1 that the archive lists for a capture that it can't send, or the full size and all the surviving bytes of a cut-off capture. Those must be 1,024 or more, counted from the directory in an .adf, .d64 or .iso, and such a file gets a caution. If the group gave a checksum, only that counts.
+- Of several right ones, the one that fits the capture closest to the target is saved, the earlier on a tie, and it gets the cautions that this capture would have had. Among those that fit the same capture, or the group's checksums, the first that's found wins.
 - A published checksum is for the one release named on its line, or the line above, even if its own line names a file that isn't a release. A bare file name counts only if no other release has it.
 - In a `--checksums` line as sha256sum prints it, the name is all that follows the checksum and its two spaces, or its space and star. A path that's a release's own on the site names that release. For a release that no line names in that way, the folders are ignored, and the rule for a bare file name applies. `SUM  dust.zip (final)` is a name and a remark, but `SUM  12345 dust.zip` is one name. Folders are never ignored in checksums that the site itself published.
 - A mirror file's date is that of its download. The mirror's own date is recorded too, if it gives one.

@@ -1,6 +1,7 @@
 // Decides whether a file from the mirror is the one that was lost. Nothing here sees a file's name.
 import time
 import ./capture { Capture }
+import ./choice
 import ./digests { Algorithm }
 import ./screening { Download }
 
@@ -70,11 +71,27 @@ pub fn Clue.fits(self, body: [u8]) -> Bool {
   }
 }
 
+// The time of the capture that it comes from, if it does.
+pub fn Clue.taken(self) -> Moment? {
+  match self {
+    :published(_, _) => none
+    :listed(_, taken) => taken
+    :fragment(start) => start.taken
+  }
+}
+
+// The group's own word comes first, and then the captures, as they do for any address.
+pub fn Clue.outranks(self, other: Clue, target: Moment) -> Bool {
+  theirs = other.taken() else return false
+  own = @taken() else return true
+  choice.beats(own, theirs, target)
+}
+
 // A mirror file that may be saved. Only `verify` makes one.
 pub type Verified { pub readonly body: List<u8>, pub readonly clue: Clue }
 
 // If the group published any checksums for the file, only those count.
-pub fn verify(take body: List<u8>, clues: [Clue]) -> Verified? {
+pub fn verify(take body: List<u8>, clues: [Clue], target: Moment) -> Verified? {
   claim if result is some(file) {
     file.body == old body and clues.has(file.clue) and file.clue.fits(file.body)
   }
@@ -82,6 +99,13 @@ pub fn verify(take body: List<u8>, clues: [Clue]) -> Verified? {
   claim if clues.is_empty() { result is none }
   claim if result is some(file) and clues.any(clue => clue is :published(_, _)) {
     file.clue is :published(_, _)
+  }
+
+  // It's credited with the best clue that it fits.
+  claim if result is some(file) {
+    every clue in clues {
+      if clue.fits(old body) { not clue.outranks(file.clue, target) }
+    }
   }
 
   // A file that fits is only refused in favor of the group's own word.
@@ -94,12 +118,14 @@ pub fn verify(take body: List<u8>, clues: [Clue]) -> Verified? {
   }
 
   has_published = clues.any(clue => clue is :published(_, _))
+  var best: Clue? = none
   for clue in clues {
     if has_published and clue is not :published(_, _) { continue }
-    if clue.fits(body) { return Verified { body, clue } }
+    if best is some(leader) and not clue.outranks(leader, target) { continue }
+    if clue.fits(body) { best = clue }
   }
 
-  none
+  Verified { body, clue: try best }
 }
 
 pub fn Clue.description(self) -> Text {

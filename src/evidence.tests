@@ -13,18 +13,18 @@ fn cut_at(size: Int, full_size: Int?) -> List<Clue> {
 
 test "a listed digest tells two versions apart" {
   clue = from_listing(of_final()) else panic("it has a digest")
-  expect verify(zip(), [clue])?.clue == clue
-  expect verify(zip("party"), [clue]) is none
+  expect verify(zip(), [clue], day(0))?.clue == clue
+  expect verify(zip("party"), [clue], day(0)) is none
 }
 
 test "a fragment needs the same start and the same full size" {
   clues = cut_at(1024, zip().size)
-  expect verify(zip(), clues) is not none
-  expect verify(zip("party version"), clues) is none
+  expect verify(zip(), clues, day(0)) is not none
+  expect verify(zip("party version"), clues, day(0)) is none
 
   var other = zip()
   other[1023] = 0
-  expect verify(other, clues) is none
+  expect verify(other, clues, day(0)) is none
 }
 
 test "a short fragment, or one of a file of unknown size, is no clue" {
@@ -36,5 +36,5 @@ test "a short fragment, or one of a file of unknown size, is no clue" {
 test "the group's own checksum overrules a fragment" {
   party = Checksum { algorithm: :md5, digest: Algorithm.md5.digest(zip("party")) }
   clues = cut_at(2000, zip().size) + [:published(party, "the news")]
-  expect verify(zip(), clues) is none and verify(zip("party"), clues) is not none
+  expect verify(zip(), clues, day(0)) is none and verify(zip("party"), clues, day(0)) is not none
 }

@@ -1,9 +1,9 @@
 // Says where every file came from, and why every gap is one. It's saved as manifest.json.
 import json { Json }
 import ./archive { Archive }
-import ./capture { Capture }
+import ./capture
 import ./choice { Candidate }
-import ./ledger { Entry, Gap, Ledger, Namesake, SavedFile }
+import ./ledger { Entry, Gap, Ledger, MirrorSource, Namesake, SavedFile }
 import ./survey { Goal }
 import ./tenure { Tenure }
 
@@ -120,14 +120,21 @@ spec fn FileRecord.is_true_of(self, file: SavedFile, source: Archive) -> Bool {
 }
 
 // A file from after the group was last seen has a caution, if the domain was then lost or the
-// festival was over. So does one of which only the start could be checked.
+// festival was over. So does a mirror file that such a capture vouches for, and one of which only
+// the start could be checked.
 spec fn needs_caution(file: SavedFile, target: Moment, owned: Tenure) -> Bool {
   match file.source {
-    :archive(listed) => owned.last_seen is some(last)
-      and listed.taken > last
-      and (owned.lost is not none or listed.taken > target)
-    :mirror(copied) => copied.clue is :fragment(_)
+    :archive(listed) => is_unwatched(listed.taken, target, owned)
+    :mirror(copied) => match copied.clue {
+      :published(_, _) => false
+      :listed(_, taken) => is_unwatched(taken, target, owned)
+      :fragment(_) => true
+    }
   }
+}
+
+spec fn is_unwatched(taken: Moment, target: Moment, owned: Tenure) -> Bool {
+  owned.last_seen is some(last) and taken > last and (owned.lost is not none or taken > target)
 }
 
 fn file_record(
@@ -150,7 +157,7 @@ fn file_record(
       date: listed.taken,
       size,
       sha256,
-      cautions: cautions(entry, listed, goal, owned),
+      cautions: capture_cautions(entry, listed.taken, goal, owned),
       passed_over,
     }
     :mirror(copied) => FileRecord {
@@ -158,11 +165,7 @@ fn file_record(
       url: entry.url,
       source: copied.url,
       date: copied.fetched,
-      cautions: if copied.clue is :fragment(_) {
-        ["Only its start and its size could be checked."]
-      } else {
-        []
-      },
+      cautions: mirror_cautions(entry, copied, goal, owned),
       mirror: MirrorRecord { evidence: copied.clue.description(), modified: copied.modified },
       size,
       sha256,
@@ -180,17 +183,27 @@ fn rejections(passed_over: [Candidate], source: Archive) -> List<Rejection> {
 }
 
 // Reasons for a person to look at a capture, even though it's the best there is.
-fn cautions(entry: Entry, listed: Capture, goal: Goal, owned: Tenure) -> List<Text> {
+fn capture_cautions(entry: Entry, taken: Moment, goal: Goal, owned: Tenure) -> List<Text> {
   var found = List<Text>()
   year = 24h * 365
-  if not (goal.target - year <= listed.taken <= goal.target + year) {
+  if not (goal.target - year <= taken <= goal.target + year) {
     found.push("Over a year from the target date.")
   }
 
   if entry.target is :address(at) and not at.is_on_site(goal.front_page) {
     found.push("From another site, whose owner wasn't checked.")
-  } else if owned.is_in_doubt(listed.taken, goal.target) {
+  } else if owned.is_in_doubt(taken, goal.target) {
     found.push("Taken after the front page was last seen as the group's.")
+  }
+
+  found
+}
+
+fn mirror_cautions(entry: Entry, copied: MirrorSource, goal: Goal, owned: Tenure) -> List<Text> {
+  var found = List<Text>()
+  if copied.clue is :fragment(_) { found.push("Only its start and its size could be checked.") }
+  if copied.clue.taken() is some(taken) {
+    found.append(capture_cautions(entry, taken, goal, owned))
   }
 
   found

@@ -70,6 +70,16 @@ fn lost_releases(rescue: Crawl) -> List<LostRelease> {
   lost
 }
 
+data Find { body: List<u8>, origin: MirrorSource }
+
+spec fn Find.was_downloaded(self) -> Bool {
+  any Clock.now returned now { now == @origin.fetched }
+    and any Mirror.fetch(_, url) returned some(found) {
+      url == @origin.url and found.modified == @origin.modified and found.body == @body
+    }
+}
+
+// Saves the file that fits the best clue, and of several that do, the first.
 fn recover(
   edit rescue: Crawl,
   edit tree: TreeWriter,
@@ -87,6 +97,16 @@ fn recover(
     if any clue in release.clues { clue is :published(_, _) } {
       any clue in release.clues { clue is :published(checksum, _) and checksum.is_of(contents) }
     }
+  }
+
+  // No file that was verified fits a better clue, and the search only stops early at the best.
+  claim before Ledger.fill_gap(_, _, file) {
+    file.source is :mirror(origin)
+      and every evidence.verify returned answer {
+        if answer is some(other) { not other.clue.outranks(origin.clue, old rescue.goal.target) }
+      }
+      and (urls.all(url => Mirror.fetch(url: url) called)
+        or not release.clues.any(clue => clue.outranks(origin.clue, old rescue.goal.target)))
   }
 
   // It passed screening too.
@@ -115,28 +135,40 @@ fn recover(
 
   claim if (old rescue.ledger).is_closed() { rescue.ledger.is_closed() }
 
-  for url in urls {
+  target = rescue.goal.target
+  var best: Find? = none
+  for index, url in urls {
+    invariant urls[..index].all(done => Mirror.fetch(url: done) called)
+    invariant if best is some(leader) {
+      leader.was_downloaded()
+        and release.clues.has(leader.origin.clue)
+        and leader.origin.clue.fits(leader.body)
+    }
+
+    invariant every evidence.verify returned answer {
+      if answer is some(other) {
+        best is some(leader) and not other.clue.outranks(leader.origin.clue, target)
+      }
+    }
+
     found = source.fetch(url) else continue
 
     // What the archive knows may itself be of an error page, or of half a file.
     is_sound = screening.flaw_in(release.address, Download { body: found.body }) is none
-    if is_sound and evidence.verify(found.body, release.clues) is some(verified) {
-      path = rescue.layout.place(release.address, :binary(none))
-      output.add(edit tree, path, verified.body)
+    if is_sound and evidence.verify(found.body, release.clues, target) is some(verified) {
+      clue = verified.clue
+      if best is some(leader) and not clue.outranks(leader.origin.clue, target) { continue }
 
-      origin = MirrorSource {
-        url,
-        fetched: Clock.now(),
-        modified: found.modified,
-        clue: verified.clue,
-      }
-
-      return rescue.ledger.fill_gap(
-        release.position,
-        SavedFile(path, :mirror(origin), verified.body),
-      )
+      origin = MirrorSource { url, fetched: Clock.now(), modified: found.modified, clue }
+      best = Find { body: verified.body, origin }
+      if not release.clues.any(other => other.outranks(clue, target)) { break }
+    } else {
+      rescue.ledger.note_namesake(release.position, Namesake(url, found.body))
     }
-
-    rescue.ledger.note_namesake(release.position, Namesake(url, found.body))
   }
+
+  chosen = best else return
+  path = rescue.layout.place(release.address, :binary(none))
+  output.add(edit tree, path, chosen.body)
+  rescue.ledger.fill_gap(release.position, SavedFile(path, :mirror(chosen.origin), chosen.body))
 }
