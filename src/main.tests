@@ -748,7 +748,7 @@ fn saved_dust() -> List<u8>? { read_file_bytes("out/site/moth.example/dust.zip")
 test "each kind of clue picks the right one of two namesakes" {
   cut = Record { url: "/dust.zip", day: 0, body: copy zip()[..2000], full_size: zip().size }
   withheld = Record { url: "/dust.zip", day: 0, body: zip(), archive_status: 404 }
-  md5 = codec.hex(Algorithm.md5.digest(zip()))
+  md5 = hex_md5(zip())
   (records, evidence): (List<Record>, Str) = each(
     (
       [dust_page(), cut],
@@ -812,6 +812,38 @@ test "a release has the same cautions whether a capture gave its bytes or only i
   with_archive(records, () => {
     files = rescue_from([("dust.zip", zip())]).files
     expect files[2].cautions == files[1].cautions
+  })
+}
+
+fn hex_md5(body: [u8]) -> Text { codec.hex(Algorithm.md5.digest(body)) }
+
+fn namesake_caution(url: Str) -> Text { "It may be moth.example{url}, which has the same name." }
+
+test "a checksum that may be an unlinked release's fills the gap, with a caution" {
+  (name, is_captured, has_caution) =
+    each(("dust.zip", true, true), ("/final/dust.zip", true, false), ("dust.zip", false, false))
+  var records: List<Record> = [
+    page("/", -9, "Moth <a href=final/dust.zip><a href=md5.txt>"),
+    Record { url: "/md5.txt", day: 0, body: concat(["{hex_md5(zip("party"))}  {name}\n"]) },
+  ]
+  if is_captured {
+    records.push(Record { url: "/party/dust.zip", day: 0, body: zip("party") })
+  }
+
+  with_archive(records, () => {
+    file = rescue_from([("dust.zip", zip("party"))]).files[1]
+    caution = namesake_caution("/party/dust.zip")
+    expect read_file_bytes("out/site/moth.example/final/dust.zip") == zip("party")
+    expect file.cautions == if has_caution { [caution] } else { [] }
+    expect written("index.html").contains(caution) == has_caution
+  })
+}
+
+test "a checksum for another letter case fills the gap, with a caution" {
+  links = "<a href=Dust.zip>Dust</a> {hex_md5(zip())}<br><a href=dust.zip>Dust</a>"
+  with_archive([page("/", -9, "Moth {links}")], () => {
+    expect rescue_from([("dust.zip", zip())]).files[1..].map(file => file.cautions)
+      == [[], [namesake_caution("/Dust.zip")]]
   })
 }
 
@@ -1252,7 +1284,7 @@ fn record_of(site: Site, spot: Spot, shot: Shot) -> Record {
   var markup = "{if shot.look == :theirs { filler(20) } else { "Moth" }}<p>{marker(spot, shot)}"
   for to in site.linked { markup.add("<p><a href='{to.url}'></a>") }
   if shot.other.is_release {
-    markup.add("<p>{shot.other.url} {codec.hex(Algorithm.md5.digest(zip(shot.edition.name)))}")
+    markup.add("<p>{shot.other.url} {hex_md5(zip(shot.edition.name))}")
   }
 
   sound = if spot.is_release {
