@@ -847,6 +847,83 @@ test "a checksum for another letter case fills the gap, with a caution" {
   })
 }
 
+// How the checksum of /Final/Dust.zip is given, on the front page or in --checksums. # is the MD5.
+table Voucher | on_page: Str                           | in_file: Str         | is_exact: Bool | is_by_name: Bool {
+  name        | "# Dust.zip"                           | ""                   | false          | true
+  path        | "# Final/Dust.zip"                     | ""                   | true           | false
+  lower_path  | "# final/dust.zip"                     | ""                   | false          | false
+  link        | "<a href=Final/Dust.zip>Dust</a><br>#" | ""                   | true           | false
+  both_cases  | "# Final/Dust.zip final/dust.zip"      | ""                   | false          | false
+  twice       | "# final/dust.zip<br># Final/Dust.zip" | ""                   | true           | false
+  wrong_sum   | "# final/dust.zip<br>? Final/Dust.zip" | ""                   | false          | false
+  own_name    | ""                                     | "#  Dust.zip"        | false          | true
+  own_path    | ""                                     | "#  Final/Dust.zip"  | true           | false
+  own_lower   | ""                                     | "#  final/dust.zip"  | false          | false
+  own_folder  | ""                                     | "#  demos/Dust.zip"  | false          | true
+  own_remark  | ""                                     | "Final/Dust.zip = #" | true           | false
+}
+
+// What's known of /party/DUST.zip.
+table Rival | status: Int | offset: Int | is_linked: Bool | counts: Bool {
+  sound     | 200         | 0           | false           | true
+  partial   | 206         | 0           | false           | true
+  moved     | 302         | 0           | false           | true
+  error     | 404         | 0           | false           | false
+  theirs    | 200         | 20          | false           | false
+  linked    | 404         | 0           | true            | true
+}
+
+test "however a checksum is given, there's a caution just when it may be a namesake's" {
+  (voucher, rival) = (each(Voucher.all), each(Rival.all))
+  rival_link = if rival.is_linked { "<p><a href=party/DUST.zip>" } else { "" }
+  line = voucher.on_page.replace("#", hex_md5(zip())).replace("?", hex_md5(zip("party")))
+  records = [
+    page("/", -9, "Moth <a href=Final/Dust.zip>{rival_link}<p>Checksums<p>{line}"),
+    page("/", 10, for_sale),
+    Record { url: "/party/DUST.zip", day: rival.offset, status: rival.status },
+  ]
+  with_archive(records, () => {
+    write_file("sums", voucher.in_file.replace("#", hex_md5(zip())))
+    options = if voucher.in_file.is_empty() { "" } else { "--checksums sums" }
+    cautions = rescue_from([("dust.zip", zip())], options).files[1..].map(file => file.cautions)
+    if voucher.is_by_name and rival.is_linked {
+      expect cautions.is_empty()
+    } else if rival.counts and not voucher.is_exact {
+      expect cautions == [[namesake_caution("/party/DUST.zip")]]
+    } else {
+      expect cautions == [[]]
+    }
+  })
+}
+
+test "a capture only clears a file of being a namesake if it's of the exact address" {
+  host = each("http://www.moth.example:80", "http://ftp.party.example")
+  (captured, is_cut, has_checksum) =
+    (each("/dust.zip", "/DUST.zip"), each(false, true), each(false, true))
+  url = "{host}{captured}"
+  records = [
+    page(
+      "/",
+      0,
+      "Moth <a href={host}/dust.zip><p>{if has_checksum { "dust.zip {hex_md5(zip())}" } else { "" }}",
+    ),
+    if is_cut {
+      Record { url, day: 0, body: copy zip()[..2000], full_size: zip().size }
+    } else {
+      withheld_zip(url, 0)
+    },
+    // A capture in another letter case is a namesake by itself.
+    Record { url: if captured == "/dust.zip" { "/party/dust.zip" } else { "/ash.zip" }, day: 0 },
+  ]
+
+  // The start of a file isn't enough to tell which release a bare name meant.
+  is_cleared = captured == "/dust.zip" and not (is_cut and has_checksum)
+  with_archive(records, () => {
+    cautions = rescue_from([("dust.zip", zip())]).files[1].cautions
+    expect cautions.any(caution => caution.contains("the same name")) == not is_cleared
+  })
+}
+
 test "a name alone leaves a gap, which shows what the mirror has" {
   with_archive([dust_page()], () => {
     expect rescue_with_mirror().stdout.ends_with("1 file saved, and 1 gap.\n")
@@ -1377,7 +1454,12 @@ fn count_cautions(expected: Rescue, shot: Shot) -> Int {
 fn expect_from_mirror(expected: Rescue, copied: Copied, file: manifest.FileRecord) {
   body = zip(copied.edition.name)
   expect file.source == "{peer_address("mirror")}/{copied.name}"
-  expect file.cautions.size == (copied.shot.map(shot => count_cautions(expected, shot)) else 0)
+  if copied.shot is some(shot) {
+    expect file.cautions.size == count_cautions(expected, shot)
+  } else {
+    expect file.cautions.size == if copied.may_be_namesake { 1 } else { 0 }
+  }
+
   expect Clock.now() - 10s <= file.date <= Clock.now()
   expect file.mirror?.modified == day(fakes.mirrored_on)
   expect (file.size, file.sha256) == (body.size, hex_sha256(body))

@@ -129,7 +129,7 @@ fn Site.tenure(self) -> Tenure? {
 pub data Fate { landing: Spot, used: Shot?, refused: List<(Shot, Flaw)>, copied: Copied? = none }
 
 // The mirror file that fills a gap. It has no `shot` if it's the group's checksum that it fits.
-pub data Copied { name: Text, edition: Edition, shot: Shot? }
+pub data Copied { name: Text, edition: Edition, shot: Shot?, may_be_namesake: Bool = false }
 
 pub data Rescue { site: Site, owned: Tenure, fates: Map<Spot, Fate> = Map() }
 
@@ -222,11 +222,21 @@ fn Rescue.copy_for(self, release: Spot) -> Copied? {
     .filter(shot => shot.other == release)
     .map(shot => shot.edition)
 
+  own = published + @fates[release].refused
+    .filter(((_, flaw)) => flaw == :withheld)
+    .map(((shot, _)) => shot.edition)
+
+  has_rival = @site.shots.any((key, shot) => {
+    key.0.is_release
+      and key.0 != release
+      and shot.flaw(@owned) is not some(:later_owner | :earlier_owner | :error_status)
+  })
+
   is_name_shared = @fates.has(:dust) and @fates.has(:namesake)
   if @site.vouched is some(vouched) and not is_name_shared { published.push(vouched) }
   if not published.is_empty() {
     (name, edition) = try @site.mirrored.first_where(((_, each)) => published.has(each))
-    return Copied { name, edition, shot: none }
+    return Copied { name, edition, shot: none, may_be_namesake: has_rival and not own.has(edition) }
   }
 
   // These were refused from the festival outward.
