@@ -3,14 +3,14 @@
 ## Open questions
 - Under `--owned-until`, does a parked or nameless front page count against the group if it follows one of the group's? Not as a loss, since the option is there to overrule that. Nor is a parked page after the festival ever taken for an earlier owner's. If the group's name only shows after one, the group is taken to have renewed the domain, and an earlier owner is looked for as if that page weren't there.
 - Which redirect of a loop is refused? The one that closes it, in the order that links are followed. If its address has no other capture, it stays a gap, even where the address that it leads to is then saved from another capture.
-- Which releases count as having the same name? Those that the rescue reached, in any letter case, and not one that's only in the archive's list. A checksum for an address also counts for one that differs only in letter case. So the checksum of an unlinked /party/dust.zip, given by its bare name, can put the party version in the gap for /final/dust.zip, with no caution. Counting every listed address would instead lose the checksums of releases that only moved.
+- Is the SHA-1 that the archive lists for a capture a checksum "given for this exact address"? Yes, if the capture has that very address, so the file gets no caution about a namesake. Nor does a file that's verified by the address's own cut-off capture, though that doesn't clear one that's verified by a checksum. A line that spells an address in two letter cases is exact for neither.
 - Does a capture that's listed as an error, or is another owner's, count as the exact letter case having been captured? Yes. So a later 404 for /Logo.gif leaves a gap, though /logo.gif is sound. Ignoring those could take a different file on a server that told the two apart.
 
 ## Rules that must always hold
 1. Each address uses the acceptable capture closest to the target date, and the earlier one wins a tie.
 2. Nothing from years shown to be another owner's is saved as ours, whether or not the front page redirects, and even with `--owned-until`.
 3. No parked page, error page or cut-off download is saved as the real thing.
-4. A mirror file is never accepted on its name alone.
+4. A mirror file is never accepted on its name alone, and has a caution if its checksum may be a namesake's.
 5. Every rewritten link leads to a saved file or a labeled gap.
 6. Every saved file has its true source and date on record.
 7. A bad day on the network or the disk never leaves a folder that only looks finished, and nothing of ours is overwritten.
@@ -36,7 +36,8 @@
 - A path with %00, %C0 or a hidden `..` can't be asked for, and its capture is shown as withheld. A mirror's folder or file is skipped if it's forbidden, wants a password or redirects out of the `--mirror` folder.
 - A mirror file is the right one if it has an MD5, SHA-1 or SHA-256 from the group, or the SHA-1 that the archive lists for a capture that it can't send, or the full size and all the surviving bytes of a cut-off capture. Those must be 1,024 or more, counted from the directory in an .adf, .d64 or .iso, and such a file gets a caution. If the group gave a checksum, only that counts.
 - Of several right ones, the one that fits the capture closest to the target is saved, the earlier on a tie, and it gets the cautions that this capture would have had. Among those that fit the same capture, or the group's checksums, the first that's found wins.
-- A published checksum is for the one release named on its line, or the line above, even if its own line names a file that isn't a release. A bare file name counts only if no other release has it.
+- A published checksum is for the one release named on its line, or the line above, even if its own line names a file that isn't a release. A bare file name counts only if no other release that was reached has it, in any letter case. A checksum for an address also counts for one that differs only in letter case.
+- If no checksum that a mirror file has was given for its exact address, letter case included, and another release has its file name in any letter case, it has a caution that names one such release. That one was reached, or has a capture from the group's years that isn't listed as an error.
 - In a `--checksums` line as sha256sum prints it, the name is all that follows the checksum and its two spaces, or its space and star. A path that's a release's own on the site names that release. For a release that no line names in that way, the folders are ignored, and the rule for a bare file name applies. `SUM  dust.zip (final)` is a name and a remark, but `SUM  12345 dust.zip` is one name. Folders are never ignored in checksums that the site itself published.
 - A mirror file's date is that of its download. The mirror's own date is recorded too, if it gives one.
 - Pages keep their bytes, apart from their links, an emptied `<base>`, and a `<meta>` for a charset that the HTTP header gave. Scripts are kept and still run. An applet's code, and addresses inside scripts, Flash, SVG files and UTF-16 pages, aren't followed or rewritten.

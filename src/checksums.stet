@@ -3,12 +3,20 @@ import codec
 import ./address { Address, legacy_text }
 import ./digests { Algorithm }
 import ./document
-import ./evidence { Checksum, Clue }
+import ./evidence { Checksum, Clue, Notice }
 import ./prose { Line, Prose }
 
 // How a line refers to a release, in lower case. `in_folder` is the file name at the end of a path
 // that may be on a member's own disk.
 type Subject = address(Text) | file_name(Text) | in_folder(Text)
+
+// What a line refers to, each with the exact address, if the line gives just one spelling of it.
+type Subjects = Map<Subject, Address?>
+
+fn add_address(edit subjects: Subjects, release: Address) {
+  edit spelling = subjects.get_or_insert(:address(release.text().lower_ascii()), release)
+  if spelling != release { spelling = none }
+}
 
 pub type Checksums { clues: Map<Subject, List<Clue>> }
 
@@ -18,7 +26,7 @@ pub fn Checksums.is_empty(self) -> Bool { @clues.is_empty() }
 
 // `base` is the URL that links are relative to, and `place` says where the text was found.
 pub fn Checksums.collect(edit self, text: Prose, base: Str, place: Str) {
-  var subjects = List<Subject>()
+  var subjects = Subjects()
   for line in text.lines { subjects = @collect_line(line, subjects, base, place) }
 }
 
@@ -27,22 +35,22 @@ pub fn Checksums.collect(edit self, text: Prose, base: Str, place: Str) {
 fn Checksums.collect_line(
   edit self,
   line: Line,
-  above: [Subject],
+  take above: Subjects,
   base: Str,
   place: Str,
-) -> List<Subject> {
+) -> Subjects {
   named = subjects_on(line, base)
   found = line.text.split_in(between_checksums).filter_map(parse_checksum)
-  if named.size > 1 { return [] }
+  if named.size > 1 { return Subjects() }
 
-  subjects: List<Subject> = if named.is_empty() and not found.is_empty() { above } else { named }
+  subjects: Subjects = if named.is_empty() and not found.is_empty() { above } else { named }
   for checksum in found { @add(subjects, checksum, place) }
   subjects
 }
 
-fn Checksums.add(edit self, subjects: [Subject], checksum: Checksum, place: Str) {
-  for subject in subjects {
-    @clues.get_or_insert(subject, []).push(:published(checksum, place))
+fn Checksums.add(edit self, subjects: Subjects, checksum: Checksum, place: Str) {
+  for subject, address in subjects {
+    @clues.get_or_insert(subject, []).push(:published(checksum, Notice { place, address }))
   }
 }
 
@@ -50,7 +58,7 @@ const vouched_place = "the --checksums file"
 
 // Reads a member's own list, which may have lines as sha256sum prints them and any that a page may.
 pub fn Checksums.vouched(file: [u8], base: Str) -> Checksums {
-  var sums = Checksums(), subjects = List<Subject>()
+  var sums = Checksums(), subjects = Subjects()
   for written in (file.strip_prefix("\u{feff}") else file).lines() {
     if parse_sum_line(legacy_text(written)) is some((checksum, name)) {
       subjects = subjects_of_path(name, base)
@@ -86,16 +94,16 @@ fn has_extension(name: Str) -> Bool {
 }
 
 // In a file's name, % and # are ordinary letters. But a member may also have typed a link.
-fn subjects_of_path(path: Str, base: Str) -> List<Subject> {
-  var subjects = List<Subject>()
+fn subjects_of_path(path: Str, base: Str) -> Subjects {
+  var subjects = Subjects()
   for reference in [path.percent_encode(keep: "/"), copy path] {
     release = release_at(base, reference) else continue
     name = release.file_name().lower_ascii()
     if path.has('/') {
-      subjects.push_unique(:address(release.text().lower_ascii()))
-      subjects.push_unique(:in_folder(name))
+      add_address(edit subjects, release)
+      subjects[:in_folder(name)] = none
     } else {
-      subjects.push_unique(:file_name(name))
+      subjects[:file_name(name)] = none
     }
   }
 
@@ -110,23 +118,21 @@ fn parse_checksum(word: Str) -> Checksum? {
   Checksum { algorithm, digest: try codec.from_hex(word) }
 }
 
-fn subjects_on(line: Line, base: Str) -> List<Subject> {
-  var subjects = List<Subject>()
+fn subjects_on(line: Line, base: Str) -> Subjects {
+  var subjects = Subjects()
   for href in line.hrefs {
     release = release_at(base, href) else continue
-    subjects.push_unique(:address(release.text().lower_ascii()))
+    add_address(edit subjects, release)
   }
 
   if not subjects.is_empty() { return subjects }
-  for word in line.text.split_in(between_names).filter(each => each.has('.')) {
+  for word in line.cased.split_in(between_names).filter(each => each.has('.')) {
     release = release_at(base, word.trim_end_chars(ascii_set(".:"))) else continue
-    subjects.push_unique(
-      if word.has('/') {
-        :address(release.text().lower_ascii())
-      } else {
-        :file_name(release.file_name().lower_ascii())
-      }
-    )
+    if word.has('/') {
+      add_address(edit subjects, release)
+    } else {
+      subjects[:file_name(release.file_name().lower_ascii())] = none
+    }
   }
 
   subjects
@@ -155,7 +161,7 @@ pub fn Checksums.clues_for(self, release: Address, has_namesake: Bool) -> List<C
 
   name = release.file_name().lower_ascii()
   found = by_address + (@clues.get(:file_name(name)) else [])
-  if by_address.any(clue => clue is :published(_, place) and place == vouched_place) {
+  if by_address.any(clue => clue is :published(_, notice) and notice.place == vouched_place) {
     return found
   }
 

@@ -1,5 +1,6 @@
 // Decides whether a file from the mirror is the one that was lost. Nothing here sees a file's name.
 import time
+import ./address { Address }
 import ./capture { Capture }
 import ./choice
 import ./digests { Algorithm }
@@ -9,12 +10,15 @@ pub data Checksum { algorithm: Algorithm, digest: List<u8> }
 
 // Something that's known about the lost file's contents.
 pub type Clue =
-  | published(Checksum, place: Text)  // by the group
-  | listed(Checksum, taken: Moment)   // by the archive, for a capture that it couldn't send
+  | published(Checksum, Notice)  // by the group
+  | listed(Checksum, Capture)    // by the archive, for a capture that it couldn't send
   | fragment(Fragment)
 
+// Where the group gave a checksum, and the exact address that it gave it for, if it named one.
+pub data Notice { place: Text, address: Address? }
+
 // The first `size` bytes of a file that had `full_size`, from a capture that was cut off.
-pub data Fragment { size: FragmentSize, checksum: Checksum, full_size: Int, taken: Moment }
+pub data Fragment { size: FragmentSize, checksum: Checksum, full_size: Int, capture: Capture }
 
 // A shorter start could be just a header that many files share.
 const min_fragment_size = 1024
@@ -46,11 +50,11 @@ pub fn from_cut_capture(extension: Str, listed: Capture, download: Download) -> 
   if not (common_start(extension) + min_fragment_size <= size < full_size) { return none }
 
   checksum = Checksum { algorithm: :sha256, digest: Algorithm.sha256.digest(download.body) }
-  :fragment(Fragment { size, checksum, full_size, taken: listed.taken })
+  :fragment(Fragment { size, checksum, full_size, capture: listed })
 }
 
 pub fn from_listing(listed: Capture) -> Clue? {
-  :listed(Checksum { algorithm: :sha1, digest: try listed.sha1 }, listed.taken)
+  :listed(Checksum { algorithm: :sha1, digest: try listed.sha1 }, listed)
 }
 
 pub fn Checksum.is_of(self, bytes: [u8]) -> Bool { @algorithm.digest(bytes) == @digest }
@@ -75,8 +79,17 @@ pub fn Clue.fits(self, body: [u8]) -> Bool {
 pub fn Clue.taken(self) -> Moment? {
   match self {
     :published(_, _) => none
-    :listed(_, taken) => taken
-    :fragment(start) => start.taken
+    :listed(_, listed) => listed.taken
+    :fragment(start) => start.capture.taken
+  }
+}
+
+// Whether it's about this exact address, letter case included.
+pub fn Clue.is_for(self, release: Address) -> Bool {
+  match self {
+    :published(_, notice) => notice.address == release
+    :listed(_, listed) => Address.parse(listed.url) == release
+    :fragment(start) => Address.parse(start.capture.url) == release
   }
 }
 
@@ -130,9 +143,10 @@ pub fn verify(take body: List<u8>, clues: [Clue], target: Moment) -> Verified? {
 
 pub fn Clue.description(self) -> Text {
   match self {
-    :published(checksum, place) => "It has the {checksum.algorithm.title} that's given in {place}."
-    :listed(checksum, taken) =>
-      "It has the {checksum.algorithm.title} that the archive lists for {time.date(taken)}."
-    :fragment(start) => "It has the full size and the first {start.size.with_commas()} bytes of the cut-off capture of {time.date(start.taken)}."
+    :published(checksum, notice) =>
+      "It has the {checksum.algorithm.title} that's given in {notice.place}."
+    :listed(checksum, listed) =>
+      "It has the {checksum.algorithm.title} that the archive lists for {time.date(listed.taken)}."
+    :fragment(start) => "It has the full size and the first {start.size.with_commas()} bytes of the cut-off capture of {time.date(start.capture.taken)}."
   }
 }

@@ -60,7 +60,14 @@ pub spec fn SavedFile.describes(self, body: List<u8>) -> Bool {
 
 pub type Source = archive(Capture) | mirror(MirrorSource)
 
-pub data MirrorSource { url: Text, fetched: Moment, modified: Moment?, clue: Clue }
+// `may_be` is another release of the same name, if nothing rules out that this is its file.
+pub data MirrorSource {
+  url: Text,
+  fetched: Moment,
+  modified: Moment?,
+  clue: Clue,
+  may_be: Address?,
+}
 
 pub table Gap        | label: Str {
   never_captured     | "The archive lists no capture of it."
@@ -159,6 +166,15 @@ pub fn Ledger.unsettled_links(edit self) -> List<Link> {
   }
 
   []
+}
+
+// The releases that were reached, whether each is a file, a redirect or a gap.
+pub fn Ledger.releases(self) -> List<Address> {
+  @positions.filter_map((target, _) => if target is :address(at) and at.is_release() {
+    at
+  } else {
+    none
+  })
 }
 
 // Returns the path of an entry's file, or of the label for its gap.

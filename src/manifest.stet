@@ -120,14 +120,14 @@ spec fn FileRecord.is_true_of(self, file: SavedFile, source: Archive) -> Bool {
 }
 
 // A file from after the group was last seen has a caution, if the domain was then lost or the
-// festival was over. So does a mirror file that such a capture vouches for, and one of which only
-// the start could be checked.
+// festival was over. So does a mirror file that such a capture vouches for, one of which only the
+// start could be checked, and one that may be a namesake.
 spec fn needs_caution(file: SavedFile, target: Moment, owned: Tenure) -> Bool {
   match file.source {
     :archive(listed) => is_unwatched(listed.taken, target, owned)
-    :mirror(copied) => match copied.clue {
+    :mirror(copied) => copied.may_be is not none or match copied.clue {
       :published(_, _) => false
-      :listed(_, taken) => is_unwatched(taken, target, owned)
+      :listed(_, listed) => is_unwatched(listed.taken, target, owned)
       :fragment(_) => true
     }
   }
@@ -202,6 +202,7 @@ fn capture_cautions(entry: Entry, taken: Moment, goal: Goal, owned: Tenure) -> L
 fn mirror_cautions(entry: Entry, copied: MirrorSource, goal: Goal, owned: Tenure) -> List<Text> {
   var found = List<Text>()
   if copied.clue is :fragment(_) { found.push("Only its start and its size could be checked.") }
+  if copied.may_be is some(other) { found.push("It may be {other}, which has the same name.") }
   if copied.clue.taken() is some(taken) {
     found.append(capture_cautions(entry, taken, goal, owned))
   }

@@ -2,8 +2,14 @@
 import html
 import ./address { legacy_text }
 
-// `hrefs` are the links on the line, as they're written.
-pub data Line { text: Text = "", hrefs: List<Text> = [], is_heading: Bool = false }
+// `cased` is the text in its own letter case. `hrefs` are the links on the line, as they're
+// written.
+pub data Line {
+  text: Text = "",
+  cased: Text = "",
+  hrefs: List<Text> = [],
+  is_heading: Bool = false,
+}
 
 // `captions` are the words that a visitor may not see: pictures' labels and meta tags.
 pub data Prose { lines: List<Line> = [], captions: List<Text> = [] }
@@ -68,8 +74,9 @@ pub fn of_plain_text(source: [u8]) -> Prose {
 
 fn Prose.add(edit self, take line: Line) {
   spaced = line.text.replace("\u{a0}", " ")
-  text = spaced.words().list().join(" ").lower_ascii()
-  if not text.is_empty() or not line.hrefs.is_empty() { @lines.push(Line { ..line, text }) }
+  cased = spaced.words().list().join(" ")
+  text = cased.lower_ascii()
+  if not text.is_empty() or not line.hrefs.is_empty() { @lines.push(Line { ..line, text, cased }) }
 }
 
 pub fn Prose.word_count(self) -> Int { @lines.sum(line => line.text.words().count()) }

@@ -1,19 +1,22 @@
 // Fills the gaps that are release files from a mirror. A name only says which files to look at.
 import file_trees { TreeWriter }
 import ./address { Address }
+import ./capture { Capture }
+import ./choice
 import ./crawl { Crawl }
-import ./evidence { Clue }
+import ./evidence { Clue, Verified }
 import ./ledger { Entry, Ledger, MirrorSource, Namesake, SavedFile }
 import ./mirror { Mirror }
 import ./output
 import ./screening { Download }
+import ./tenure { Tenure }
 
 // A release that's a gap at this position in the ledger.
 data LostRelease { position: Size, address: Address, clues: List<Clue> }
 
 pub fn recover_releases(edit rescue: Crawl, edit tree: TreeWriter, source: Mirror) {
   claim if (old rescue.ledger).is_closed() { rescue.ledger.is_closed() }
-  claim before recover(_, _, _, release, _) {
+  claim before recover(_, _, _, release, _, _) {
     any lost_releases returned lost { lost.has(release) }
   }
 
@@ -21,10 +24,33 @@ pub fn recover_releases(edit rescue: Crawl, edit tree: TreeWriter, source: Mirro
   if lost.is_empty() { return }
 
   index = source.index()
+  known = known_releases(rescue, lost).group_by(name_of)
   for release in lost {
-    urls = index.get(name_of(release.address)) else continue
-    recover(edit rescue, edit tree, source, release, urls)
+    name = name_of(release.address)
+    urls = index.get(name) else continue
+    namesake = known[name].first_where(other => other != release.address)
+    recover(edit rescue, edit tree, source, release, namesake, urls)
   }
+}
+
+// The releases that were reached, and those that the archive shows were there in the group's years.
+fn known_releases(rescue: Crawl, lost: [LostRelease]) -> List<Address> {
+  on_site = rescue.catalog
+    .addresses(listed => shows_a_file(listed, rescue.tenure))
+    .keys()
+    .filter(at => at.is_release() and at.is_on_site(rescue.goal.front_page))
+
+  // A release on another site may have been captured in another letter case.
+  respelled = lost
+    .flat_map(release => rescue.ledger.entries[release.position].passed_over)
+    .filter(tried => shows_a_file(tried.capture, rescue.tenure))
+    .filter_map(tried => Address.parse(tried.capture.url))
+
+  rescue.ledger.releases() + on_site + respelled
+}
+
+fn shows_a_file(listed: Capture, owned: Tenure) -> Bool {
+  choice.listed_flaw(listed, owned) is none | some(:cut_off)
 }
 
 fn name_of(release: Address) -> Text { release.file_name().lower_ascii() }
@@ -70,6 +96,15 @@ fn lost_releases(rescue: Crawl) -> List<LostRelease> {
   lost
 }
 
+// Whether the file is tied to this exact address. Versions often begin alike, so a cut-off capture
+// doesn't say which of them a checksum meant.
+fn LostRelease.is_shown_to_be(self, file: Verified) -> Bool {
+  file.clue.is_for(@address)
+    or @clues.any(
+      clue => clue is not :fragment(_) and clue.is_for(@address) and clue.fits(file.body)
+    )
+}
+
 data Find { body: List<u8>, origin: MirrorSource }
 
 spec fn Find.was_downloaded(self) -> Bool {
@@ -85,6 +120,7 @@ fn recover(
   edit tree: TreeWriter,
   source: Mirror,
   release: LostRelease,
+  namesake: Address?,
   urls: [Text],
 ) {
   // Whatever is saved fits something that's known about the lost file's contents.
@@ -107,6 +143,14 @@ fn recover(
       }
       and (urls.all(url => Mirror.fetch(url: url) called)
         or not release.clues.any(clue => clue.outranks(origin.clue, old rescue.goal.target)))
+  }
+
+  // If there's a namesake, it's named unless the file fits a clue about this exact address.
+  claim before Ledger.fill_gap(_, _, file) {
+    file.source is :mirror(origin)
+      and (origin.may_be == namesake or any output.add(_, _, contents) returned _ {
+        any clue in release.clues { clue.is_for(release.address) and clue.fits(contents) }
+      })
   }
 
   // It passed screening too.
@@ -143,6 +187,8 @@ fn recover(
       leader.was_downloaded()
         and release.clues.has(leader.origin.clue)
         and leader.origin.clue.fits(leader.body)
+        and (leader.origin.may_be == namesake
+          or any clue in release.clues { clue.is_for(release.address) and clue.fits(leader.body) })
     }
 
     invariant every evidence.verify returned answer {
@@ -159,7 +205,14 @@ fn recover(
       clue = verified.clue
       if best is some(leader) and not clue.outranks(leader.origin.clue, target) { continue }
 
-      origin = MirrorSource { url, fetched: Clock.now(), modified: found.modified, clue }
+      origin = MirrorSource {
+        url,
+        fetched: Clock.now(),
+        modified: found.modified,
+        clue,
+        may_be: if namesake is none or release.is_shown_to_be(verified) { none } else { namesake },
+      }
+
       best = Find { body: verified.body, origin }
       if not release.clues.any(other => other.outranks(clue, target)) { break }
     } else {
