@@ -1012,6 +1012,16 @@ test "a line as sha256sum prints it may have folders and spaces in its name" {
   })
 }
 
+test "a size may come before the name, unless a release has both as its name" {
+  has_rival = each(false, true)
+  with_archive([dust_page(if has_rival { "<a href='/4120 dust.zip'>" } else { "" })], () => {
+    write_file("sums", "{hex_sha256(zip())}  4120 dust.zip\n")
+    rescued = rescue_from([("dust.zip", zip()), ("4120 dust.zip", zip())], "--checksums sums")
+    expect rescued.files[1..].map(file => file.path)
+      == ["site/moth.example/{if has_rival { "4120_" } else { "" }}dust.zip"]
+  })
+}
+
 table Folder | typed: Str    | is_own: Bool {
   bare       | ""            | false
   here       | "./"          | false
@@ -1077,6 +1087,10 @@ test "a file that gives no release's checksum is refused first of all" {
     ("{sum}  readme.txt\n", true, "checksum"),
     ("", true, "checksum"),
     ("{sum} *my demos/c d.zip\n\n{sum}  ./f.zip\n", true, "exists"),
+    ("{sum}  4120 dust.zip\n", true, "exists"),
+    ("{sum}  4120   my demos/c d.zip\n", true, "exists"),
+    ("{sum}  4120 readme.txt\n", true, "checksum"),
+    ("{sum}  4120\n", true, "checksum"),
     ("MD5 (dust.zip) = 63712a25d63eb8793112cc6dc2641526\n", true, "exists"),
   )
   with_archive([dust_page()], () => {
