@@ -1052,6 +1052,7 @@ test "whatever a file is called, its line vouches for it and for nothing else" (
   folder: Folder,
   marks: [Mark; 3],
   is_binary: Bool,
+  size: u16?,
   has_namesake: Bool,
 ) {
   name = "a{marks.map(mark => mark.typed).join("")}d.zip"
@@ -1061,7 +1062,9 @@ test "whatever a file is called, its line vouches for it and for nothing else" (
   with_archive([page("/", 0, "Moth {links}")], () => {
     // Two of these fit a checksum that's given for some other name.
     Peers.mirrored = Map.of_pairs([(name, zip("notes")), ("2003/{name}", zip()), ("d.zip", zip())])
-    gap = if is_binary { " *" } else { "  " }
+    var gap: Text = if is_binary { " *" } else { "  " }
+    if size is some(bytes) { gap.add("{bytes}".pad_end(6)) }
+
     write_file(
       "sums",
       """
@@ -1076,6 +1079,33 @@ test "whatever a file is called, its line vouches for it and for nothing else" (
     for file in recovered {
       expect file.url.contains("/files/") and read_file_bytes("out/{file.path}") == zip()
     }
+  })
+}
+
+test "a name that begins with a number is read whole just when it's a reached release's" {
+  (path, whole, rest): (Str, Str, Str) = each(
+    ("64 kb.zip", "/files/64%20KB.zip", "/files/kb.zip"),
+    ("64 64 kb.zip", "/64%2064%20kb.zip", "/64%20kb.zip"),
+    ("2003 demos/kb.zip", "/2003%20demos/kb.zip", "/demos/kb.zip"),
+  )
+  (is_linked, is_captured) = (each(false, true), each(false, true))
+
+  // The last is there so that a path's folders can't be ignored.
+  var links = "<a href={rest}>"
+  if is_linked { links.add("<a href={whole}>") }
+  if path.has('/') { links.add("<a href=/party/kb.zip>") }
+
+  var records: List<Record> = [page("/", 0, "Moth {links}")]
+  if is_captured { records.push(Record { url: whole, day: 0, status: 404 }) }
+  with_archive(records, () => {
+    write_file("sums", "{hex_sha256(zip())}  {path}\n")
+    mirrored: List<(Text, List<u8>)> = [
+      ("kb.zip", zip()),
+      ("64 kb.zip", zip()),
+      ("64 64 kb.zip", zip()),
+    ]
+    expect rescue_from(mirrored, "--checksums sums").files[1..].map(file => samples.at(file.url))
+      == [samples.at(if is_linked { whole } else { rest })]
   })
 }
 
