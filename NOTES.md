@@ -38,7 +38,8 @@
 - Of several right ones, the one that fits the capture closest to the target is saved, the earlier on a tie, and it gets the cautions that this capture would have had. Among those that fit the same capture, or the group's checksums, the first that's found wins.
 - A published checksum is for the one release named on its line, or the line above, even if its own line names a file that isn't a release. A bare file name counts only if no other release that was reached has it, in any letter case. A checksum for an address also counts for one that differs only in letter case.
 - If no checksum that a mirror file has was given for its exact address, letter case included, and another release has its file name in any letter case, it has a caution that names one such release. That one was reached, or has a capture from the group's years that isn't listed as an error.
-- In a `--checksums` line as sha256sum prints it, the name is all that follows the checksum and its two spaces, or its space and star. A path that's a release's own on the site names that release. For a release that no line names in that way, the folders are ignored, and the rule for a bare file name applies. `SUM  dust.zip (final)` is a name and a remark, but `SUM  12345 dust.zip` is one name. Folders are never ignored in checksums that the site itself published.
+- In a `--checksums` line as sha256sum prints it, the name is all that follows the checksum and its two spaces, or its space and star. A path that's a release's own on the site names that release. For a release that no line names in that way, the folders are ignored, and the rule for a bare file name applies. `SUM  dust.zip (final)` is a name and a remark. Folders are never ignored in checksums that the site itself published.
+- If that name begins with digits and then spaces, as in `SUM  4120 dust.zip`, they're a size, which isn't checked, and what follows is the name. That's unless a release was reached that has the whole as its file name, or as its path if it has folders, in any letter case.
 - A mirror file's date is that of its download. The mirror's own date is recorded too, if it gives one.
 - Pages keep their bytes, apart from their links, an emptied `<base>`, and a `<meta>` for a charset that the HTTP header gave. Scripts are kept and still run. An applet's code, and addresses inside scripts, Flash, SVG files and UTF-16 pages, aren't followed or rewritten.
 - File names are reduced to safe ASCII, with the query in them, and pages end in .html or .htm. Clashes get ~2, ~3 and so on.

@@ -24,7 +24,7 @@ The archive is the Wayback Machine, unless `--archive` names one with the same p
 | The first line that's printed has the wrong date for the loss of the domain | `--owned-until DAY` |
 | It has the wrong date for an earlier owner | `--owned-from DAY` |
 | The archive keeps failing on the front page's history | Both of those, which leaves it unread |
-| A gap shows a mirror file that couldn't be verified, and you know that it's yours | `--checksums FILE`, with a line as sha256sum prints it. If two releases have that name, give its path on the site |
+| A gap shows a mirror file that couldn't be verified, and you know that it's yours | `--checksums FILE`, with a line as sha256sum prints it, which may have a size before the name. If two releases have that name, give its path on the site |
 | Scripts or Flash loaded files that no link names | `--unlinked` |
 | The archive keeps failing on one capture | `--keep-going` |
 

@@ -54,14 +54,30 @@ fn Checksums.add(edit self, subjects: Subjects, checksum: Checksum, place: Str) 
   }
 }
 
+pub fn Checksums.followed_by(take self, more: Checksums) -> Checksums {
+  for subject, clues in more.clues { @clues.get_or_insert(subject, []).extend(clues) }
+  self
+}
+
 const vouched_place = "the --checksums file"
 
 // Reads a member's own list, which may have lines as sha256sum prints them and any that a page may.
-pub fn Checksums.vouched(file: [u8], base: Str) -> Checksums {
+// The releases that were `reached` tell a size from a name that begins with a number.
+pub fn Checksums.vouched(file: [u8], base: Str, reached: [Address]) -> Checksums {
+  var on_record = Set<Subject>()
+  for release in reached {
+    on_record.add(:address(release.text().lower_ascii()))
+    on_record.add(:file_name(release.file_name().lower_ascii()))
+  }
+
   var sums = Checksums(), subjects = Subjects()
   for written in (file.strip_prefix("\u{feff}") else file).lines() {
     if parse_sum_line(legacy_text(written)) is some((checksum, name)) {
       subjects = subjects_of_path(name, base)
+      if after_size(name) is some(rest) and not subjects.any((each, _) => on_record.has(each)) {
+        subjects = subjects_of_path(rest, base)
+      }
+
       sums.add(subjects, checksum, vouched_place)
 
       // Otherwise it may be a release's name and then a remark, as in "dust.zip (final)".
@@ -87,6 +103,11 @@ fn parse_sum_line(line: Str) -> (Checksum, Text)? {
   // A table may have a column for each algorithm.
   if parse_checksum(name.cut(' ').0) is not none { return none }
   (try parse_checksum(first), name.replace(`\\`, "/").replace(`\`, "/"))
+}
+
+fn after_size(name: Str) -> Str? {
+  (first, rest) = name.cut(' ')
+  if first.bytes.all(c => c.is_digit()) { (try rest).trim_start() } else { none }
 }
 
 fn has_extension(name: Str) -> Bool {

@@ -22,8 +22,8 @@ pub data Crawl {
   catalog: Catalog,
   goal: Goal,
   tenure: Tenure,
-  checksums: Checksums,
   keeps_going: Bool,  // whether to pass over a capture that the archive keeps failing to send
+  checksums: Checksums = Checksums(),
   layout: Layout = Layout(),
   ledger: Ledger = Ledger(),
 }

@@ -124,18 +124,17 @@ fn find_tenure(options: Options, goal: Goal, source: Archive, listed: Catalog) -
   owned
 }
 
-fn read_checksums(file: cli.File?, goal: Goal) -> Checksums {
-  named = file else return Checksums()
+fn read_checksums(file: cli.File?, base: Str) -> List<u8> {
+  named = file else return []
   text = io.read(named.path()) catch e { fail Failure { trouble: :bad_option, message: "{e}" } }
-  vouched = Checksums.vouched(text, Link.to(goal.front_page).url)
-  if vouched.is_empty() {
+  if Checksums.vouched(text, base, reached: []).is_empty() {
     fail Failure {
       trouble: :bad_option,
       message: "{named.text()} gives no checksum for a release's name. Give lines as sha256sum prints them",
     }
   }
 
-  vouched
+  text
 }
 
 fn run(options: Options) {
@@ -171,7 +170,8 @@ fn run(options: Options) {
     none => none
   }
 
-  vouched = read_checksums(options.checksums, goal)
+  base = Link.to(goal.front_page).url
+  own_list = read_checksums(options.checksums, base)
 
   if io.exists(options.out.path()) {
     fail Failure { trouble: :bad_option, message: "{options.out.text()} already exists" }
@@ -189,7 +189,6 @@ fn run(options: Options) {
     catalog: listed,
     goal,
     tenure: owned,
-    checksums: vouched,
     keeps_going: options.keep_going,
   }
 
@@ -198,7 +197,11 @@ fn run(options: Options) {
 
   output.create(options.out.path(), (edit tree) => {
     rescue.follow(edit tree, starts)
-    if community is some(files) { recovery.recover_releases(edit rescue, edit tree, files) }
+    if community is some(files) {
+      vouched = Checksums.vouched(own_list, base, rescue.ledger.releases())
+      rescue.checksums = vouched.followed_by(rescue.checksums)
+      recovery.recover_releases(edit rescue, edit tree, files)
+    }
 
     rescued = Manifest(rescue.ledger, goal, owned, rescue.archive)
     if rescued.files.is_empty() {
