@@ -469,6 +469,21 @@ test "however a site's folder is spelled in each place, the same pages are rescu
   })
 }
 
+test "a later owner's 404 doesn't hide another letter case, though the group's own does" {
+  (offset, is_saved) = each((988, true), (12, false))
+  records = [
+    page("/", -9, "Moth <img src=Logo.gif>"),
+    page("/", 654, filler(20)),
+    Record { url: "/logo.gif", day: -9, body: dot_gif },
+    Record { url: "/Logo.gif", day: offset, status: 404 },
+  ]
+  with_archive(records, () => {
+    expect rescue().exit_code == 0
+    expect written_manifest().files[1..].map(file => file.url)
+      == if is_saved { ["http://www.moth.example:80/logo.gif"] } else { [] }
+  })
+}
+
 test "a release on another server is rescued too" {
   release = Record { url: "http://ftp.party.example/dust.zip", day: 9, body: zip() }
   with_archive([page("/", 0, "Moth <a href={release.url}>"), release], () => {
