@@ -484,6 +484,43 @@ test "a later owner's 404 doesn't hide another letter case, though the group's o
   })
 }
 
+test "just the captures from the group's years decide which letter case is used" {
+  host = each("http://www.moth.example:80", "http://ftp.party.example")
+  (offset, status) = (each(-21, -20, -19, 19, 20, 21), each(200, 302, 404))
+  records = [
+    page("/", -20, filler(20)),
+    page("/", 0, "Moth <a href={host}/Dust.zip>"),
+    page("/", 20, filler(20)),
+    Record { url: "{host}/dust.zip", day: 0, body: zip() },
+    Record { url: "{host}/Dust.zip", day: offset, status, body: zip("exact") },
+  ]
+
+  expected: List<Moment> = if offset.abs() >= 20 {
+    [day(0)]
+  } else if status == 200 {
+    [day(offset)]
+  } else {
+    []
+  }
+
+  with_archive(records, () => {
+    expect rescue().exit_code == 0
+    expect written_manifest().files[1..].map(file => file.date) == expected
+  })
+}
+
+test "nor does a capture from after --owned-until decide the front page's letter case" {
+  records = [
+    page("/~moth/", -838, filler(20)),
+    page("/~moth/", -9, "Moth"),
+    Record { url: "/~Moth/", day: 988, status: 404 },
+  ]
+  with_archive(records, () => {
+    finished = rescue("--owned-until 2005-01-01", site: "moth.example/~Moth/")
+    expect finished.exit_code == 0 and finished.stdout.contains("up to 2001-01-01")
+  })
+}
+
 test "a release on another server is rescued too" {
   release = Record { url: "http://ftp.party.example/dust.zip", day: 9, body: zip() }
   with_archive([page("/", 0, "Moth <a href={release.url}>"), release], () => {
