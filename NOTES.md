@@ -4,7 +4,7 @@
 - Under `--owned-until`, does a parked or nameless front page count against the group if it follows one of the group's? Not as a loss, since the option is there to overrule that. Nor is a parked page after the festival ever taken for an earlier owner's. If the group's name only shows after one, the group is taken to have renewed the domain, and an earlier owner is looked for as if that page weren't there.
 - Which redirect of a loop is refused? The one that closes it, in the order that links are followed. If its address has no other capture, it stays a gap, even where the address that it leads to is then saved from another capture.
 - Is the SHA-1 that the archive lists for a capture a checksum "given for this exact address"? Yes, if the capture has that very address, so the file gets no caution about a namesake. Nor does a file that's verified by the address's own cut-off capture, though that doesn't clear one that's verified by a checksum. A line that spells an address in two letter cases is exact for neither.
-- Does a capture that's listed as an error, or is another owner's, count as the exact letter case having been captured? Yes. So a later 404 for /Logo.gif leaves a gap, though /logo.gif is sound. Ignoring those could take a different file on a server that told the two apart.
+- Which captures decide the letter case of the front page, and of the pages that it redirects to, while the group's years are still being worked out? All of them, or all up to `--owned-until`. So if SITE is typed in a case that only a later owner's 404 has, the rescue stops and asks for that option.
 
 ## Rules that must always hold
 1. Each address uses the acceptable capture closest to the target date, and the earlier one wins a tie.
@@ -24,7 +24,7 @@
 - At each further step, the nearest capture says where a visitor went, even one that's an error. Only a redirect to another spelling of the same address is left out. The loss is dated by the capture of the page, so a later owner's redirect that was captured before it is still followed. A page with a `<meta>` refresh counts as a redirect here, if it has under 20 words and doesn't name the group.
 - If nothing shows a later owner, a file gets the caution about the last sighting only if it's also from after the festival. With `--owned-until`, none gets it. Redirects get no cautions.
 - If no front page names the group, nothing is rescued until `--owned-until` is given.
-- http and https, a leading www., a default port and a final index.html make no difference to an address. Another letter case is used only if the exact one was never captured.
+- http and https, a leading www., a default port and a final index.html make no difference to an address. Another letter case is used only if the exact one has no capture from the group's years, not even an error.
 - The site is all that's in its front page's folder, in any letter case, and at the top of a host, its subdomains too. A link to another site becomes a gap that offers the live address, unless it's to a release, which is rescued.
 - A release is known by its extension: an archive, a program, a disk image, music or a video.
 - A captured redirect is acceptable if it leads to a saved file, or from a download script to a release. It isn't if it loops, sends a picture to a page or a release to a page, a picture or a text, or sends an inner page to the front page, directly or in steps. The page that the rescued front page leads to counts as the front page too. A subdomain, or index.php with a query of its own, is an inner page. /index.php isn't the front page unless / redirects there, so an inner page's redirect to it is followed. A sound page that a refused redirect led to is still saved at its own address.

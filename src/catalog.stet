@@ -1,6 +1,7 @@
 // The archive's list of a site, arranged by address.
 import ./address { Address }
 import ./capture { Capture }
+import ./tenure { Tenure }
 
 data Listing { address: Address, capture: Capture }
 
@@ -19,10 +20,12 @@ pub fn Catalog.new(captures: [Capture]) -> Catalog {
   Catalog { listings }
 }
 
-// Some servers ignored case, so other spellings are used if this one was never captured.
-pub fn Catalog.captures_of(self, wanted: Address) -> List<Capture> {
+// Some servers ignored case, so other spellings are used if this one was never captured while the
+// domain was the group's.
+pub fn Catalog.captures_of(self, wanted: Address, owned: Tenure) -> List<Capture> {
   alike = @listings.get(wanted.text().lower_ascii()) else return []
-  has_exact = alike.any(listing => listing.address == wanted)
+  has_exact =
+    alike.any(listing => listing.address == wanted and owned.includes(listing.capture.taken))
   alike
     .filter(listing => listing.address == wanted or not has_exact)
     .map(listing => listing.capture)

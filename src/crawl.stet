@@ -233,8 +233,8 @@ fn gap_entry(link: Link, gap: Gap) -> Entry {
 fn Crawl.is_wanted(self, at: Address) -> Bool { at.is_on_site(@goal.front_page) or at.is_release() }
 
 fn Crawl.captures_of(self, at: Address) -> List<Capture> {
-  if at.is_on_site(@goal.front_page) { return @catalog.captures_of(at) }
-  Catalog(@archive.list_address(at)).captures_of(at)
+  if at.is_on_site(@goal.front_page) { return @catalog.captures_of(at, @tenure) }
+  Catalog(@archive.list_address(at)).captures_of(at, @tenure)
 }
 
 type Verdict = sound(Download) | redirect(Link) | flawed(Flaw, Clue?)

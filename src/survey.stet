@@ -7,7 +7,7 @@ import ./choice
 import ./document { Link }
 import ./prose
 import ./screening { Download }
-import ./tenure { Owner, Sighting }
+import ./tenure { Owner, Sighting, Tenure }
 
 // What the group wants back.
 pub data Goal { front_page: Address, group: Text, target: Moment }
@@ -58,7 +58,8 @@ fn Stint.matters(self, end: Moment?) -> Bool {
 }
 
 fn history(site: Catalog, at: Address, lost: Moment?) -> List<Capture> {
-  site.captures_of(at).filter(listed => not (lost is some(end) and listed.taken >= end))
+  known = Tenure { lost }
+  site.captures_of(at, known).filter(listed => known.includes(listed.taken))
 }
 
 // If it's known when the domain was `lost`, just the captures from before then are read.

@@ -171,6 +171,13 @@ fn latest(sightings: [Sighting], counts: fn(Sighting) -> Bool) -> Moment? {
   sightings.filter(counts).max_by(seen => seen.taken.micros())?.taken
 }
 
+pub fn Tenure.includes(self, moment: Moment) -> Bool {
+  claim result == @has(moment)
+
+  not (@gained is some(gained) and moment <= gained)
+    and not (@lost is some(lost) and moment >= lost)
+}
+
 // Whether the domain may have had a new owner by then. If it was never seen to be lost, it's taken
 // to have been the group's up to the festival.
 pub fn Tenure.is_in_doubt(self, moment: Moment, target: Moment) -> Bool {
