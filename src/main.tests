@@ -667,6 +667,28 @@ test "a redirect that only means that the page is gone gives way to the page" {
   )
 }
 
+fn loop_of_two(links: Str) -> List<Record> {
+  [page("/", -9, "Moth {links}"), moved("/a", 0, "/b"), moved("/b", 7, "/a")]
+}
+
+test "a redirect that closed a loop works once its target is saved, in either order of links" {
+  links = each("<a href=a><a href=b>", "<a href=b><a href=a>")
+  with_archive(loop_of_two(links) + [page("/b", -49, "March")], () => {
+    expect rescue().stdout.ends_with("2 files saved, and 0 gaps.\n")
+    rescued = written_manifest()
+    expect rescued.files[1].date == day(-49)
+    expect rescued.redirects.map(redirect => (samples.at(redirect.url), redirect.path))
+      == [(samples.at("/a"), rescued.files[1].path)]
+    expect links_in(rescued.front_page) == [rescued.files[1].path, rescued.files[1].path]
+  })
+}
+
+test "a loop with no way out is all gaps" {
+  with_archive(loop_of_two(each("<a href=a><a href=b>", "<a href=b><a href=a>")), () => {
+    expect rescue().stdout.ends_with("1 file saved, and 2 gaps.\n")
+  })
+}
+
 test "a redirect to where the front page leads gives way to the page too" {
   with_archive(
     [
