@@ -689,6 +689,59 @@ test "a loop with no way out is all gaps" {
   })
 }
 
+table Knot | url: Str {
+  a        | "/a"
+  b        | "/b"
+  c        | "/c"
+  d        | "/d"
+}
+
+// Each knot has redirects on the days after the festival, and perhaps a sound page from before it.
+test "however redirects are tangled and linked, only an address with no way to a page is a gap" (
+  leads_to: [[Knot?; 2]; 4],
+  sound: [Knot?; 2],
+  seed: u64,
+) {
+  var order = copy Knot.all[..], rng = random.new(seed)
+  rng.shuffle(edit order)
+
+  var records: List<Record> = [
+    page("/", -9, "Moth {order.map(knot => "<a href={knot.url}>").join("")}"),
+  ]
+  var has_way = Set.of(sound.filter_map(knot => knot))
+  for knot in Knot.all {
+    if has_way.has(knot) { records.push(page(knot.url, -49, "March")) }
+    for offset, to in leads_to[Int(knot)] {
+      if to is some(next) { records.push(moved(knot.url, offset, next.url)) }
+    }
+  }
+
+  for _ in Knot.all {
+    for knot in Knot.all {
+      if leads_to[Int(knot)].any(to => to is some(next) and has_way.has(next)) { has_way.add(knot) }
+    }
+  }
+
+  with_archive(records, () => {
+    expect rescue().exit_code == 0
+    rescued = written_manifest()
+    expect rescued.files.size + rescued.redirects.size + rescued.gaps.size == 5
+
+    paths = links_in(rescued.front_page)
+    for index, knot in order {
+      expect written(paths[index]).contains(if has_way.has(knot) { "March" } else { "Gap" })
+    }
+
+    // Each redirect on record ends where the address that it names does.
+    for redirect in rescued.redirects {
+      from = order.find_where(knot => redirect.url.ends_with(knot.url)) else panic("it's a knot")
+      to = leads_to[Int(order[from])][if redirect.date == day(0) { 0 } else { 1 }]
+      next = order.find_where(knot => knot == to) else panic("it was captured as a redirect")
+      expect redirect.path == paths[from] and redirect.path == paths[next]
+    }
+  })
+}
+
 test "a redirect to where the front page leads gives way to the page too" {
   with_archive(
     [
@@ -1711,7 +1764,7 @@ test "a page that only a refused redirect led to is saved, and its links are set
   expect_as_modeled(site_of(shots, linked: [:script]))
 }
 
-test "of two redirects that lead to each other, the one that's reached last is refused" {
+test "of two redirects that lead to each other, the one whose address has no page is used" {
   shots: List<(Spot, Shot)> = [
     (:front, Shot { offset: 0, look: :ours }),
     (:crew, Shot { offset: 0, look: :moved, other: :script }),
@@ -1721,7 +1774,47 @@ test "of two redirects that lead to each other, the one that's reached last is r
   (first, last) = each((Spot.crew, Spot.script), (Spot.script, Spot.crew))
   site = site_of(shots, linked: [first, last])
   expected = site.rescued() else panic("the front page is sound")
-  expect expected.fates[last].refused.size == 1 and expected.fates[:crew].used?.offset == 1
-  expect (expected.fates[:script].used is none) == (last == :script)
+  expect expected.fates[:crew].refused.size == 1 and expected.fates[:crew].used?.offset == 1
+  expect expected.fates[:script].refused.is_empty() and expected.fates[:script].landing == :crew
   expect_as_modeled(site)
+}
+
+// The first loop ends at a file from the mirror, and the second at one from the archive.
+test "a download script in a loop leads to its release, whichever is linked first" {
+  var shots: List<(Spot, Shot)> = [
+    (:front, Shot { offset: 0, look: :ours }),
+    (:script, Shot { offset: 0, look: :moved, other: :dust }),
+    (:dust, Shot { offset: 1, look: :withheld }),
+  ]
+  landing = each(Spot.dust, Spot.namesake)
+  if landing == :dust {
+    shots.push((:dust, Shot { offset: 0, look: :moved, other: :script }))
+  } else {
+    shots.append([
+      (:dust, Shot { offset: 0, look: :moved, other: :namesake }),
+      (:namesake, Shot { offset: 0, look: :moved, other: :script }),
+      (:namesake, Shot { offset: 1, look: :ours }),
+    ])
+  }
+
+  linked: List<Spot> = [each(Spot.script, Spot.dust, landing), :script]
+  site = Site { ..site_of(shots, linked), mirrored: [("dust.zip", :final)] }
+  expected = site.rescued() else panic("the front page is sound")
+  expect expected.fates[:script].landing == landing and expected.fates[:dust].landing == landing
+  expect_as_modeled(site)
+}
+
+test "a site that's mostly redirects matches the model" (seed: u64) {
+  var rng = random.new(seed), shots = List<(Spot, Shot)>()
+  for spot in Spot.all {
+    for offset in 0..rng.below(4) {
+      shots.push((spot, Shot { offset, look: :moved, other: pick(edit rng, Spot.all) }))
+    }
+
+    if spot == :front or rng.below(3) == 0 { shots.push((spot, Shot { offset: 3, look: :ours })) }
+  }
+
+  var linked = copy Spot.all[..]
+  rng.shuffle(edit linked)
+  expect_as_modeled(site_of(shots, linked))
 }

@@ -136,9 +136,9 @@ pub data Rescue { site: Site, owned: Tenure, fates: Map<Spot, Fate> = Map() }
 // Returns none if there's nothing to rescue.
 pub fn Site.rescued(self) -> Rescue? {
   var rescue = Rescue { site: self, owned: try @tenure() }
-  _ = rescue.visit(:front, [])
+  rescue.follow(:front)
   if Spot.all.any(spot => rescue.page_at(spot) is not none) {
-    for spot in @linked { _ = rescue.visit(spot, []) }
+    for spot in @linked { rescue.follow(spot) }
   }
 
   for spot in rescue.fates.keys() {
@@ -158,6 +158,37 @@ pub fn Site.rescued(self) -> Rescue? {
 fn Rescue.page_at(self, spot: Spot) -> Shot? {
   fate = try @fates.get(spot)
   if fate.landing == spot and not spot.is_release { fate.used } else { none }
+}
+
+fn Rescue.follow(edit self, link: Spot) {
+  _ = @visit(link, [])
+
+  var has_changed = true
+  while has_changed {
+    has_changed = false
+    for spot in @fates.keys() { has_changed = has_changed or @retry(spot, []) }
+  }
+}
+
+// Gives a gap its closest redirect that has become acceptable, after doing so for where they lead.
+fn Rescue.retry(edit self, spot: Spot, trail: [Spot]) -> Bool {
+  if @fates[spot].used is not none or trail.has(spot) { return false }
+
+  refused = copy @fates[spot].refused
+  for index, (shot, flaw) in refused {
+    if shot.look != :moved or flaw != :dead_redirect { continue }
+    if @retry(@fates[shot.other].landing, trail + [spot]) { return true }
+
+    landing = @redirect(spot, shot.other, []) else continue
+    for other in @fates.keys() {
+      if @fates[other].landing == spot { @fates[other].landing = landing }
+    }
+
+    @fates[spot] = Fate { landing, used: shot, refused: refused[..index] }
+    return true
+  }
+
+  false
 }
 
 // Returns where a link to the address ends up.
