@@ -2,7 +2,7 @@
 
 ## Open questions
 - Under `--owned-until`, does a parked or nameless front page count against the group if it follows one of the group's? Not as a loss, since the option is there to overrule that. Nor is a parked page after the festival ever taken for an earlier owner's. If the group's name only shows after one, the group is taken to have renewed the domain, and an earlier owner is looked for as if that page weren't there.
-- Which redirect of a loop is refused? The one that closes it, in the order that links are followed. If its address has no other capture, it stays a gap, even where the address that it leads to is then saved from another capture.
+- Is a redirect "refused only for closing a loop" if another rule would refuse it too? No. So an inner page in a loop with the front page stays a gap, and so does a release in a loop with another that only the mirror has. A download script in a loop does lead to its lost release.
 - Is the SHA-1 that the archive lists for a capture a checksum "given for this exact address"? Yes, if the capture has that very address, so the file gets no caution about a namesake. Nor does a file that's verified by the address's own cut-off capture, though that doesn't clear one that's verified by a checksum. A line that spells an address in two letter cases is exact for neither.
 - Which captures decide the letter case of the front page, and of the pages that it redirects to, while the group's years are still being worked out? All of them, or all up to `--owned-until`. So if SITE is typed in a case that only a later owner's 404 has, the rescue stops and asks for that option.
 
@@ -28,6 +28,7 @@
 - The site is all that's in its front page's folder, in any letter case, and at the top of a host, its subdomains too. A link to another site becomes a gap that offers the live address, unless it's to a release, which is rescued.
 - A release is known by its extension: an archive, a program, a disk image, music or a video.
 - A captured redirect is acceptable if it leads to a saved file, or from a download script to a release. It isn't if it loops, sends a picture to a page or a release to a page, a picture or a text, or sends an inner page to the front page, directly or in steps. The page that the rescued front page leads to counts as the front page too. A subdomain, or index.php with a query of its own, is an inner page. /index.php isn't the front page unless / redirects there, so an inner page's redirect to it is followed. A sound page that a refused redirect led to is still saved at its own address.
+- The redirect that closes a loop, in the order that links are followed, is refused at first. If that leaves its address as a gap, the address takes its closest redirect that's acceptable once the loop is settled, and so does any other gap that leads to it. An address that has another acceptable capture keeps that.
 - Besides the usual messages, such as "Not Found", these mark an error page, in any letter case. A whole part of a title, an `<h1>` or an `<h2>` is "Error" or "HTTP", or both, with 403, 404, 500, 502 or 503, in any order. Or the page has 60 words or fewer, and such a part is "404" alone, or a line begins "Warning:" and ends "on line" and a number.
 - Any file that begins with `<`, and wasn't served as XML, is also read as a page to see whether it's parked or an error.
 - A capture that doesn't have its listed SHA-1 is refused, unless the site sent it in chunks, which crawlers hashed in different ways.

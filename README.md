@@ -42,7 +42,7 @@ The numbers are those of the rules in NOTES.md. Each part ends with where its pr
 **1. The closest capture**
 - A capture is saved, or used as a redirect, only if each one of that address that's closer, or as close and earlier, is from outside the group's years, is listed as an error, or was tried and refused. An address of the site, or a release, is left as a gap only if that's so of all its captures.
 - Bytes that pass screening aren't refused, and an outage refuses nothing without `--keep-going`.
-- Only tested: finding an address's captures, turning `--date` into noon, telling that the archive's answer is an error or is withheld, damaged or can't be unpacked, and which redirects are acceptable.
+- Only tested: finding an address's captures, turning `--date` into noon, telling that the archive's answer is an error or is withheld, damaged or can't be unpacked, which redirects are acceptable, and that one which closed a loop is tried again before its address is left as a gap.
 
 **2. Other owners**
 - No capture from outside the group's years is saved, used as a redirect or taken as a clue.

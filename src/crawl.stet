@@ -10,7 +10,7 @@ import ./choice { Choice }
 import ./document { Document, Link }
 import ./evidence { Clue }
 import ./layout { Layout }
-import ./ledger { Entry, Gap, Ledger, Redirect, SavedFile }
+import ./ledger { DeadEnd, Entry, Gap, Ledger, Redirect, SavedFile }
 import ./output
 import ./prose
 import ./screening { Download, Kind }
@@ -49,7 +49,12 @@ pub fn Crawl.follow(edit self, edit tree: TreeWriter, starts: [Address]) {
 
   var links = starts.map(at => Link.to(at))
   loop {
-    for link in links { _ = @settle(edit tree, link, trail: []) }
+    for link in links {
+      first = @ledger.entries.size
+      _ = @settle(edit tree, link, trail: [])
+      @retry_gaps(first)
+    }
+
     links = @ledger.unsettled_links()
     if links.is_empty() { return }
   }
@@ -104,6 +109,14 @@ fn Crawl.settle(edit self, edit tree: TreeWriter, link: Link, trail: [Address]) 
     every clue in entry.clues { entry.target is :address(at) and was_shown(at, clue) }
   }
 
+  // So do the redirects that it may yet use, and each was the best that was left.
+  claim before Ledger.add(_, entry) {
+    every dead_end in entry.dead_ends {
+      entry.target is :address(at)
+        and is_best_left(at, dead_end.capture, old @goal.target, old @tenure)
+    }
+  }
+
   claim @goal == old @goal and @tenure == old @tenure and @keeps_going == old @keeps_going
 
   if @ledger.positions.get(link.target) is some(position) { return position }
@@ -112,10 +125,15 @@ fn Crawl.settle(edit self, edit tree: TreeWriter, link: Link, trail: [Address]) 
 
   captures = @captures_of(at)
   var options = Choice(captures, @goal.target, @tenure), clues = List<Clue>()
+  var dead_ends = List<DeadEnd>()
   while options.best() is some(best) {
     invariant @goal == old @goal and @tenure == old @tenure
     invariant options.target == @goal.target and options.tenure == @tenure
     invariant every clue in clues { was_shown(at, clue) }
+    invariant every dead_end in dead_ends {
+      is_best_left(at, dead_end.capture, old @goal.target, old @tenure)
+    }
+
     invariant options.candidates.size == captures.size
     invariant every index, candidate in options.candidates {
       candidate.capture == captures[index]
@@ -135,7 +153,12 @@ fn Crawl.settle(edit self, edit tree: TreeWriter, link: Link, trail: [Address]) 
         return @ledger.add(Entry { ..entry, passed_over: options.passed_over() })
       }
       :redirect(onward) => match @follow_redirect(edit tree, at, onward, trail + [at]) {
-        none => options.reject(best, :dead_redirect)
+        none => {
+          options.reject(best, :dead_redirect)
+          if onward.target is :address(to) and trail.size < max_redirects {
+            dead_ends.push(DeadEnd { capture: listed, to })
+          }
+        }
         some(to) => {
           @ledger.add_redirect(Redirect {
             from: at,
@@ -151,7 +174,12 @@ fn Crawl.settle(edit self, edit tree: TreeWriter, link: Link, trail: [Address]) 
   }
 
   gap: Gap = if options.candidates.is_empty() { :never_captured } else { :nothing_acceptable }
-  @ledger.add(Entry { ..gap_entry(link, gap), passed_over: options.passed_over(), clues })
+  @ledger.add(Entry {
+    ..gap_entry(link, gap),
+    passed_over: options.passed_over(),
+    clues,
+    dead_ends,
+  })
 }
 
 // Whether this is one of the address's eligible captures, and any that beats it has been refused.
@@ -201,14 +229,65 @@ inline fn Crawl.follow_redirect(
   if trail.has(to) or trail.size > max_redirects or not @is_wanted(to) { return none }
 
   position = @settle(edit tree, onward, trail)
-  if @sends_inner_page_to_front(from, to, position) { return none }
+  if @may_redirect(from, to, position) { position } else { none }
+}
 
-  is_usable = match @ledger.entries[position].outcome {
+// Whether `from` may redirect to `to`, which was settled as the entry at this position.
+fn Crawl.may_redirect(self, from: Address, to: Address, position: Size) -> Bool {
+  if @sends_inner_page_to_front(from, to, position) { return false }
+
+  match @ledger.entries[position].outcome {
     :saved(file) => screening.may_replace(from, @address_of(position), file.kind)
     :gap(_) => to.is_release() and not from.is_release()  // A download script names the lost file.
+    :redirected => panic("nothing leads to such an entry")
+  }
+}
+
+// A redirect that closed a loop was refused before its target was settled, and others may have been
+// refused for leading to the gap that it left. So the gaps from `first` on get another try. Older
+// ones have had theirs.
+fn Crawl.retry_gaps(edit self, first: Size) {
+  var tried = Set<Size>(), position = first
+  while position < @ledger.entries.size {
+    if @retry(position, first, edit tried) {
+      tried.clear()
+      position = first
+    } else {
+      position += 1
+    }
+  }
+}
+
+// Returns whether this gap, or one that it leads to, became a redirect. Those that it leads to go
+// first, so that it doesn't settle for a capture that's further from the target.
+fn Crawl.retry(edit self, position: Size, first: Size, edit tried: Set<Size>) -> Bool {
+  // A gap only becomes one of its own redirects.
+  claim before Ledger.redirect_gap(record, at, redirect) {
+    record.entries.get(at) is some(gap)
+      and gap.dead_ends.any(dead_end => dead_end.capture == redirect.capture)
   }
 
-  if is_usable { position } else { none }
+  claim @goal == old @goal and @tenure == old @tenure and @keeps_going == old @keeps_going
+  claim if succeeds and not result { identical(@ledger, old @ledger) }
+
+  if position < first or @ledger.entries[position].outcome is not :gap(_) { return false }
+  if not tried.add(position) { return false }
+
+  for dead_end in copy @ledger.entries[position].dead_ends {
+    to = @ledger.positions.get(:address(dead_end.to)) else continue
+    if @retry(to, first, edit tried) { return true }
+
+    from = @address_of(position)
+    if not @may_redirect(from, dead_end.to, to) { continue }
+
+    passed_over = @ledger.entries[position].passed_over.filter(
+      other => choice.beats(other.capture.taken, dead_end.capture.taken, @goal.target)
+    )
+    @ledger.redirect_gap(position, Redirect { from, capture: dead_end.capture, to, passed_over })
+    return true
+  }
+
+  false
 }
 
 // Many servers sent every unknown address to the front page. That may itself redirect, so what

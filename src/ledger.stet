@@ -19,7 +19,11 @@ pub data Entry {
   links: List<Link> = [],
   clues: List<Clue> = [],  // what flawed captures showed of a gap's contents
   namesakes: List<Namesake> = [],
+  dead_ends: List<DeadEnd> = [],  // a gap's redirects, the closest first
 }
+
+// A redirect that was no use when it was tried.
+pub data DeadEnd { capture: Capture, to: Address }
 
 // Whether the links on record are the ones that will be rewritten.
 pub spec fn Entry.has_its_links(self) -> Bool {
@@ -37,7 +41,8 @@ pub fn Namesake.new(source: Str, body: [u8]) -> Namesake {
   Namesake { source, size: body.size, sha256: codec.hex(sha256.sha256(body)) }
 }
 
-pub type Outcome = saved(SavedFile) | gap(Gap)
+// An entry is `redirected` if it was a gap until one of its redirects came to work.
+pub type Outcome = saved(SavedFile) | gap(Gap) | redirected
 
 // `size` and `sha256` describe the file as it was downloaded. A page or a style sheet keeps its
 // `document`, which can't be written until all of its links are settled.
@@ -86,7 +91,9 @@ pub type Ledger {
   finished: Size = 0,  // how many entries are known to have all of their links settled
 }
   // A settled target leads to an entry, which is a saved file or a gap.
-  claim every _, position in @positions { position < @entries.size }
+  claim every _, position in @positions {
+    position < @entries.size and @entries[position].outcome is not :redirected
+  }
   // That entry is the target's own, unless a redirect that's on record leads there.
   claim every target, position in @positions {
     @entries[position].target == target or any redirect in @redirects {
@@ -111,6 +118,7 @@ pub fn Ledger.new() -> Ledger { Ledger {} }
 
 // Returns the new entry's position.
 pub fn Ledger.add(edit self, take entry: Entry) -> Size {
+  require entry.outcome is not :redirected
   proved require entry.has_its_links()
   claim result < @entries.size
   claim @entries == old @entries + [old entry] and @positions.get((old entry).target) == result
@@ -122,11 +130,30 @@ pub fn Ledger.add(edit self, take entry: Entry) -> Size {
 }
 
 pub fn Ledger.add_redirect(edit self, take redirect: Redirect) {
-  require redirect.to < @entries.size
+  require redirect.to < @entries.size and @entries[redirect.to].outcome is not :redirected
   claim @redirects == old @redirects + [old redirect]
   claim @positions.get(:address((old redirect).from)) == (old redirect).to
 
   @positions[:address(redirect.from)] = redirect.to
+  @redirects.push(redirect)
+}
+
+// Puts a redirect in a gap's place. All that led to the gap now leads on to where the redirect
+// does.
+pub fn Ledger.redirect_gap(edit self, position: Size, take redirect: Redirect) {
+  require position < @entries.size and @entries[position].outcome is :gap(_)
+  require @entries[position].target == :address(redirect.from) and redirect.to != position
+  require redirect.to < @entries.size and @entries[redirect.to].outcome is not :redirected
+
+  for _, edit at in @positions {
+    if at == position { at = redirect.to }
+  }
+
+  for edit earlier in @redirects {
+    if earlier.to == position { earlier.to = redirect.to }
+  }
+
+  @entries[position].outcome = :redirected
   @redirects.push(redirect)
 }
 
@@ -183,5 +210,6 @@ pub fn Ledger.path_of(self, position: Size, role: Role = :visit) -> Text {
     :saved(file) => file.path
     :gap(_) if role == :picture => "gaps/{position}.svg"
     :gap(_) => "gaps/{position}.html"
+    :redirected => panic("nothing leads to such an entry")
   }
 }

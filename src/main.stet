@@ -30,6 +30,7 @@ claim never uses output.add except [Crawl.save, recovery.recover, output.finish]
 claim never uses Crawl.save except [Crawl.settle]
 claim never uses Ledger.add except [Crawl.settle]
 claim never uses Ledger.add_redirect except [Crawl.settle]
+claim never uses Ledger.redirect_gap except [Crawl.retry]
 claim never uses Ledger.fill_gap except [recovery.recover]
 claim never uses recovery.recover except [recovery.recover_releases]
 

@@ -56,7 +56,7 @@ fn shows_a_file(listed: Capture, owned: Tenure) -> Bool {
 fn name_of(release: Address) -> Text { release.file_name().lower_ascii() }
 
 spec fn is_named(entry: Entry, name: Text) -> Bool {
-  entry.target is :address(at) and name_of(at) == name
+  entry.outcome is not :redirected and entry.target is :address(at) and name_of(at) == name
 }
 
 fn count_names(entries: [Entry]) -> Map<Text, Int> {
@@ -66,7 +66,9 @@ fn count_names(entries: [Entry]) -> Map<Text, Int> {
 
   var counts = Map<Text, Int>()
   for entry in entries {
-    if entry.target is :address(at) { counts.increment(name_of(at)) }
+    if entry.outcome is not :redirected and entry.target is :address(at) {
+      counts.increment(name_of(at))
+    }
   }
 
   counts
