@@ -46,7 +46,7 @@ The numbers are those of the rules in NOTES.md. Each part ends with where its pr
 
 **2. Other owners**
 - No capture from outside the group's years is saved, used as a redirect or taken as a clue.
-- When those years are worked out, they include no front page that was seen to be parked, and nothing after the first one that follows the festival. They include a stranger's front page only if it's between two of the group's.
+- When those years are worked out from the front page alone, they include no front page that was seen to be parked, and nothing after the first one that follows the festival. They include a stranger's front page only if it's between two of the group's.
 - The last sighting is the group's latest front page up to the loss. An archived file from after it has a caution, unless no loss was seen and the file is from the festival or earlier.
 - With `--owned-until` alone, the years still begin after each front page of someone else's that was seen before all of the group's, unless it's a parked one from after the festival. If the group was never seen, they have no start.
 - Only tested: following the front page's redirects, judging each page, choosing among spells of the group's that parked pages divide, turning `--owned-from` and `--owned-until` into times, and reading no further than the latter.

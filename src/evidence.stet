@@ -75,6 +75,14 @@ pub fn Clue.fits(self, body: [u8]) -> Bool {
   }
 }
 
+spec fn Clue.capture(self) -> Capture? {
+  match self {
+    :published(_, _) => none
+    :listed(_, listed) => listed
+    :fragment(start) => start.capture
+  }
+}
+
 // The time of the capture that it comes from, if it does.
 pub fn Clue.taken(self) -> Moment? {
   match self {
@@ -86,6 +94,9 @@ pub fn Clue.taken(self) -> Moment? {
 
 // Whether it's about this exact address, letter case included.
 pub fn Clue.is_for(self, release: Address) -> Bool {
+  claim if result and self is :published(_, notice) { notice.address == release }
+  claim if result and @capture() is some(listed) { Address.parse(listed.url) == release }
+
   match self {
     :published(_, notice) => notice.address == release
     :listed(_, listed) => Address.parse(listed.url) == release
@@ -95,6 +106,12 @@ pub fn Clue.is_for(self, release: Address) -> Bool {
 
 // The group's own word comes first, and then the captures, as they do for any address.
 pub fn Clue.outranks(self, other: Clue, target: Moment) -> Bool {
+  claim if other is :published(_, _) { not result }
+  claim if self is :published(_, _) and other is not :published(_, _) { result }
+  claim if @capture() is some(own) and other.capture() is some(theirs) {
+    result == choice.beats(own.taken, theirs.taken, target)
+  }
+
   theirs = other.taken() else return false
   own = @taken() else return true
   choice.beats(own, theirs, target)

@@ -147,6 +147,10 @@ fn recover(
         or not release.clues.any(clue => clue.outranks(origin.clue, old rescue.goal.target)))
   }
 
+  claim before evidence.verify(_, clues, target) {
+    clues == release.clues and target == old rescue.goal.target
+  }
+
   // If there's a namesake, it's named unless the file fits a clue about this exact address.
   claim before Ledger.fill_gap(_, _, file) {
     file.source is :mirror(origin)

@@ -142,7 +142,7 @@ pub fn ending_at(lost: Moment, sightings: [Sighting], target: Moment) -> Tenure 
   // Nothing is the group's up to a page of someone else's that comes before all of the group's.
   claim if sightings.any(seen => seen.owner == :group) {
     every seen in sightings {
-      if not seen.shows_lapse(target)
+      if (seen.owner == :stranger or seen.taken <= target)
           and sightings.all(ours => ours.owner != :group or seen.taken < ours.taken) {
         result.gained is some(gained) and seen.taken <= gained
       }
@@ -155,6 +155,7 @@ pub fn ending_at(lost: Moment, sightings: [Sighting], target: Moment) -> Tenure 
   Tenure { gained: found?.gained, lost }
 }
 
+// Whether the domain was parked after the festival.
 pub fn Sighting.shows_lapse(self, target: Moment) -> Bool { @owner == :parked and @taken > target }
 
 // Whether this is the group's front page, with no parked one between the festival and it.
