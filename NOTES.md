@@ -17,7 +17,7 @@
 
 ## Other rules
 - The archive speaks the Wayback Machine's protocol, and the mirror is a tree of ordinary folder listings.
-- The target is noon UTC on the given day. A file is used however far from it it is, with a caution beyond a year.
+- The target is noon UTC on the given day. A file is used however far off it is, with a caution beyond a year.
 - The domain changed hands at the first capture of the front page, after the last that names the group, that's parked, redirects to another site, or has 20 words without the name. A parked front page after the festival is final, even if the group really did renew the domain. Captures between the last sighting of the group and that date are used, with a caution.
 - Captures from an earlier owner are found and refused in the same way as a later one's. With `--owned-until`, that goes by the front page's captures up to that day, and there's no earlier owner if none of them names the group. The history is left unread only if `--owned-from` is given too.
 - While the front page redirects to a page of the site, directly or in steps, that page's captures show whose the domain was as the front page's do, each at its own date. "While" goes by the front page's capture that's nearest in time, the earlier on a tie. A redirect to a release or a picture shows nothing.

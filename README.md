@@ -62,7 +62,7 @@ The numbers are those of the rules in NOTES.md. Each part ends with where its pr
 - No other file that was verified fits a closer capture, or one that's as close and earlier. Every file of that name is asked for, unless the one that's saved fits the group's checksum or the closest capture that gave a clue. It has a caution if its capture would have had the one about the last sighting.
 - The captures are those of the release whose gap it fills. The group's checksums are those filed under its address or, if nothing else on record has that name, under its file name, in any letter case.
 - If another release of that name was found, the file has a caution unless it fits a checksum or a capture of its exact address.
-- Only tested: finding such a release and naming it in the caution, reading checksums and deciding which release each line names, when a line with other folders counts, how much of a disk image is needed to tell it from others, computing and comparing hashes, and that a fitting file is found and saved at all.
+- Only tested: finding such a release and naming it in the caution, that the first found wins among equals, reading checksums and deciding which release each line names, when a line with other folders counts, how much of a disk image is needed to tell it from others, computing and comparing hashes, and that a fitting file is found and saved at all.
 
 **5. Links**
 - Each link that's rewritten has a saved file or a gap on record. That's its own address's, or where a redirect on record leads.
