@@ -1,10 +1,7 @@
 # Notes
 
 ## Open questions
-- Under `--owned-until`, does a parked or nameless front page count against the group if it follows one of the group's? Not as a loss, since the option is there to overrule that. Nor is a parked page after the festival ever taken for an earlier owner's. If the group's name only shows after one, the group is taken to have renewed the domain, and an earlier owner is looked for as if that page weren't there.
-- Is a redirect "refused only for closing a loop" if another rule would refuse it too? No. So an inner page in a loop with the front page stays a gap, and so does a release in a loop with another that only the mirror has. A download script in a loop does lead to its lost release.
-- Is the SHA-1 that the archive lists for a capture a checksum "given for this exact address"? Yes, if the capture has that very address, so the file gets no caution about a namesake. Nor does a file that's verified by the address's own cut-off capture, though that doesn't clear one that's verified by a checksum. A line that spells an address in two letter cases is exact for neither.
-- Which captures decide the letter case of the front page, and of the pages that it redirects to, while the group's years are still being worked out? All of them, or all up to `--owned-until`. So if SITE is typed in a case that only a later owner's 404 has, the rescue stops and asks for that option.
+None.
 
 ## Rules that must always hold
 1. Each address uses the acceptable capture closest to the target date, and the earlier one wins a tie.
@@ -20,15 +17,18 @@
 - The target is noon UTC on the given day. A file is used however far off it is, with a caution beyond a year.
 - The domain changed hands at the first capture of the front page, after the last that names the group, that's parked, redirects to another site, or has 20 words without the name. A parked front page after the festival is final, even if the group really did renew the domain. Captures between the last sighting of the group and that date are used, with a caution.
 - Captures from an earlier owner are found and refused in the same way as a later one's. With `--owned-until`, that goes by the front page's captures up to that day, and there's no earlier owner if none of them names the group. The history is left unread only if `--owned-from` is given too.
+- Under `--owned-until`, a parked or nameless front page that follows one of the group's is no loss, and a parked page after the festival is never taken for an earlier owner's. If the group's name only shows after one, the group is taken to have renewed the domain, and an earlier owner is looked for as if that page weren't there.
 - While the front page redirects to a page of the site, directly or in steps, that page's captures show whose the domain was as the front page's do, each at its own date. "While" goes by the front page's capture that's nearest in time, the earlier on a tie. A redirect to a release or a picture shows nothing.
 - At each further step, the nearest capture says where a visitor went, even one that's an error. Only a redirect to another spelling of the same address is left out. The loss is dated by the capture of the page, so a later owner's redirect that was captured before it is still followed. A page with a `<meta>` refresh counts as a redirect here, if it has under 20 words and doesn't name the group.
 - If nothing shows a later owner, a file gets the caution about the last sighting only if it's also from after the festival. With `--owned-until`, none gets it. Redirects get no cautions.
 - If no front page names the group, nothing is rescued until `--owned-until` is given.
 - http and https, a leading www., a default port and a final index.html make no difference to an address. Another letter case is used only if the exact one has no capture from the group's years, not even an error.
+- While the group's years are still being worked out, all captures, or all up to `--owned-until`, decide the letter case of the front page and of the pages that it redirects to. So if SITE is typed in a case that only a later owner's 404 has, the rescue stops and asks for that option.
 - The site is all that's in its front page's folder, in any letter case, and at the top of a host, its subdomains too. A link to another site becomes a gap that offers the live address, unless it's to a release, which is rescued.
 - A release is known by its extension: an archive, a program, a disk image, music or a video.
 - A captured redirect is acceptable if it leads to a saved file, or from a download script to a release. It isn't if it loops, sends a picture to a page or a release to a page, a picture or a text, or sends an inner page to the front page, directly or in steps. The page that the rescued front page leads to counts as the front page too. A subdomain, or index.php with a query of its own, is an inner page. /index.php isn't the front page unless / redirects there, so an inner page's redirect to it is followed. A sound page that a refused redirect led to is still saved at its own address.
 - The redirect that closes a loop, in the order that links are followed, is refused at first. If that leaves its address as a gap, the address takes its closest redirect that's acceptable once the loop is settled, and so does any other gap that leads to it. An address that has another acceptable capture keeps that.
+- A redirect in a loop stays refused if another rule refuses it too. So an inner page in a loop with the front page stays a gap, and so does a release in a loop with another that only the mirror has. A download script in a loop does lead to its lost release.
 - Besides the usual messages, such as "Not Found", these mark an error page, in any letter case. A whole part of a title, an `<h1>` or an `<h2>` is "Error" or "HTTP", or both, with 403, 404, 500, 502 or 503, in any order. Or the page has 60 words or fewer, and such a part is "404" alone, or a line begins "Warning:" and ends "on line" and a number.
 - Any file that begins with `<`, and wasn't served as XML, is also read as a page to see whether it's parked or an error.
 - A capture that doesn't have its listed SHA-1 is refused, unless the site sent it in chunks, which crawlers hashed in different ways.
@@ -39,6 +39,7 @@
 - Of several right ones, the one that fits the capture closest to the target is saved, the earlier on a tie, and it gets the cautions that this capture would have had. Among those that fit the same capture, or the group's checksums, the first that's found wins.
 - A published checksum is for the one release named on its line, or the line above, even if its own line names a file that isn't a release. A bare file name counts only if no other release that was reached has it, in any letter case. A checksum for an address also counts for one that differs only in letter case.
 - If no checksum that a mirror file has was given for its exact address, letter case included, and another release has its file name in any letter case, it has a caution that names one such release. That one was reached, or has a capture from the group's years that isn't listed as an error.
+- The SHA-1 that the archive lists for a capture of that very address counts as given for it. A file that's verified by the address's own cut-off capture gets no caution about a namesake either, though that doesn't clear one that's verified by a checksum. A line that spells an address in two letter cases is exact for neither.
 - In a `--checksums` line as sha256sum prints it, the name is all that follows the checksum and its two spaces, or its space and star. A path that's a release's own on the site names that release. For a release that no line names in that way, the folders are ignored, and the rule for a bare file name applies. `SUM  dust.zip (final)` is a name and a remark. Folders are never ignored in checksums that the site itself published.
 - If that name begins with digits and then spaces, as in `SUM  4120 dust.zip`, they're a size, which isn't checked, and what follows is the name. That's unless a release was reached that has the whole as its file name, or as its path if it has folders, in any letter case.
 - A mirror file's date is that of its download. The mirror's own date is recorded too, if it gives one.
