@@ -1,4 +1,6 @@
 // Sample values that the tests of several modules share.
+import crc
+import gzip
 import ./address { Address }
 
 pub fn at(url: Str) -> Address {
@@ -18,4 +20,47 @@ pub fn zip(ending: Str = "final") -> List<u8> {
   file.put_le32(directory_at)
   file.put_le16(0)
   file
+}
+
+// A file to put in a ZIP. It's deflated if its `method` is 8.
+pub data Packed {
+  name: List<u8>,
+  contents: List<u8>,
+  method: u16 = 8,
+  flags: u16 = 0,
+  stated_size: u32? = none,
+  stated_crc: u32? = none,
+}
+
+pub fn packed(name: [u8], contents: [u8] = "") -> Packed { Packed { name, contents } }
+
+// A real ZIP. If it's given a `size`, its comment brings it up to that.
+pub fn zip_of(files: [Packed], size: Int? = none) -> List<u8> {
+  var zipped = List<u8>(), directory = List<u8>()
+  for file in files {
+    body = if file.method == 8 { gzip.compress(file.contents, :raw) } else { copy file.contents }
+    header = concat([
+      u16(20).le_bytes(),
+      file.flags.le_bytes(),
+      file.method.le_bytes(),
+      [0; 4],
+      (file.stated_crc else crc.crc32(0, file.contents)).le_bytes(),
+      u32(body.size).le_bytes(),
+      (file.stated_size else u32(file.contents.size)).le_bytes(),
+      u32(file.name.size).le_bytes(),
+    ])
+
+    start = u32(zipped.size).le_bytes()
+    directory.extend(concat(["PK\u{1}\u{2}", [20, 0], header, [0; 10], start, file.name]))
+    zipped.extend(concat(["PK\u{3}\u{4}", header, file.name, body]))
+  }
+
+  count = u16(files.size).le_bytes()
+  place = concat([u32(directory.size).le_bytes(), u32(zipped.size).le_bytes()])
+  zipped.extend(concat([directory, "PK\u{5}\u{6}", [0; 4], count, count, place]))
+
+  padding = size.map(total => total - zipped.size - 2) else 0
+  zipped.put_le16(u16(padding))
+  zipped.grow_by(padding, ' ')
+  zipped
 }
