@@ -32,7 +32,7 @@ pub fn owner_of(front_page: Prose, group: Str, host: Str) -> Owner? {
   if front_page.word_count() >= min_telling_words { :stranger } else { none }
 }
 
-fn has_name(text: Str, group: Str) -> Bool {
+pub fn has_name(text: Str, group: Str) -> Bool {
   name = spaced_words(group)
   if name.is_blank() { text.contains(group) } else { spaced_words(text).contains(name) }
 }

@@ -1,0 +1,37 @@
+// Looks for a sign that a mirror file is the lost one, where no checksum or capture can tell.
+import ./tenure
+import ./unzip { Member }
+
+pub type Sign = name_in(Text)  // the path of a file in the ZIP
+
+pub fn sign_of(body: [u8], group: Str) -> Sign? { :name_in(try member_naming(body, group)) }
+
+const max_description_size = 65_536
+
+// An .nfo's text doesn't count, since it greets other groups.
+fn member_naming(file: [u8], group: Str) -> Text? {
+  members = unzip.members(file)
+  descriptions = members
+    .filter(member => member.file_name().equals_no_case_ascii("file_id.diz"))
+    .sorted_by(member => member.start)
+
+  for index, member in descriptions {
+    // Each has to end before the next begins, or a ZIP could have the same bytes read many times.
+    end = min(descriptions.get(index + 1)?.start else file.size, file.size)
+    text = member.unpack(file[..end], max_description_size) else continue
+    if tenure.has_name(unzip.dos_text(text), group) { return member.path }
+  }
+
+  members.first_where(member => is_nfo_of(member, group))?.path
+}
+
+fn is_nfo_of(member: Member, group: Str) -> Bool {
+  (stem, some(extension)) = member.file_name().cut_last('.') else return false
+  extension.equals_no_case_ascii("nfo") and tenure.has_name(stem, group)
+}
+
+pub fn Sign.description(self) -> Text {
+  match self {
+    :name_in(path) => "It names the group in {path}."
+  }
+}
