@@ -23,6 +23,7 @@ pub data Crawl {
   goal: Goal,
   tenure: Tenure,
   keeps_going: Bool,  // whether to pass over a capture that the archive keeps failing to send
+  identifies: Bool,   // whether --identify was given
   checksums: Checksums = Checksums(),
   layout: Layout = Layout(),
   ledger: Ledger = Ledger(),

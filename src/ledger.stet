@@ -8,6 +8,7 @@ import ./document { Document, Link, Target }
 import ./evidence { Clue }
 import ./references { Role }
 import ./screening { Kind }
+import ./signs { Sign }
 
 // `url` is the original, as it was first linked to. `passed_over` has the captures that were closer
 // than the one that's used, and `links` are those in the saved file.
@@ -34,11 +35,16 @@ pub spec fn Entry.has_its_links(self) -> Bool {
   }
 }
 
-// A mirror file that has the right name, and was refused.
-pub data Namesake { source: Text, size: Int, sha256: Text }
+// A mirror file that has the right name, and that a gap shows as refused.
+pub data Namesake { source: Text, size: Int, sha256: Text, sign: Text? = none }
 
-pub fn Namesake.new(source: Str, body: [u8]) -> Namesake {
-  Namesake { source, size: body.size, sha256: codec.hex(sha256.sha256(body)) }
+pub fn Namesake.new(source: Str, body: [u8], sign: Sign? = none) -> Namesake {
+  Namesake {
+    source,
+    size: body.size,
+    sha256: codec.hex(sha256.sha256(body)),
+    sign: sign?.description(),
+  }
 }
 
 // An entry is `redirected` if it was a gap until one of its redirects came to work.
@@ -70,9 +76,12 @@ pub data MirrorSource {
   url: Text,
   fetched: Moment,
   modified: Moment?,
-  clue: Clue,
+  grounds: Grounds,
   may_be: Address?,
 }
+
+// A mirror file is either verified by a clue, or only identified by a sign.
+pub type Grounds = clue(Clue) | sign(Sign)
 
 pub table Gap        | label: Str {
   never_captured     | "The archive lists no capture of it."
@@ -201,6 +210,12 @@ pub fn Ledger.releases(self) -> List<Address> {
     at
   } else {
     none
+  })
+}
+
+pub fn Ledger.count_identified(self) -> Int {
+  @entries.count(entry => {
+    entry.outcome is :saved(file) and file.source is :mirror(copied) and copied.grounds is :sign(_)
   })
 }
 

@@ -14,6 +14,7 @@ import ./catalog { Catalog }
 import ./checksums { Checksums }
 import ./crawl { Crawl }
 import ./document { Link }
+import ./identification
 import ./ledger { Ledger }
 import ./manifest { Manifest }
 import ./mirror { Mirror }
@@ -26,13 +27,21 @@ import ./tenure { Sighting, Tenure }
 // Nothing is written except inside the new folder, and nothing gets there, or onto the record, by a
 // way that goes around the claims of these functions.
 claim never uses files except [files.read, output.create, output.add]
-claim never uses output.add except [Crawl.save, recovery.recover, output.finish]
+
+claim never uses output.add except [
+  Crawl.save,
+  recovery.recover,
+  identification.identify,
+  output.finish,
+]
+
 claim never uses Crawl.save except [Crawl.settle]
 claim never uses Ledger.add except [Crawl.settle]
 claim never uses Ledger.add_redirect except [Crawl.settle]
 claim never uses Ledger.redirect_gap except [Crawl.retry]
-claim never uses Ledger.fill_gap except [recovery.recover]
+claim never uses Ledger.fill_gap except [recovery.recover, identification.identify]
 claim never uses recovery.recover except [recovery.recover_releases]
+claim never uses identification.identify except [identification.identify_releases]
 
 // Rebuilds a vanished website from a web archive, as it stood around one day.
 data Options {
@@ -43,6 +52,7 @@ data Options {
   archive: cli.Setting?,  // an archive to use in place of https://web.archive.org
   mirror: cli.Setting?,  // a folder on a mirror, to search for missing releases
   checksums: cli.File?,  // checksums of releases that you vouch for, as sha256sum prints them
+  identify: Bool,  // take a mirror file that has no checksum, by its size or the group's name in it
   owned_from: time.Date?,  // the first day that the group had the domain
   owned_until: time.Date?,  // the last day that it did, in place of working that out
   unlinked: Bool,  // also save files that no link leads to, such as those that scripts load
@@ -50,7 +60,8 @@ data Options {
   pause: Pause = 1s,  // the least time between two calls to a server
 }
   where not (owned_from is some(first) and owned_until is some(last) and first > last),
-    "--owned-from is after --owned-until"
+    "--owned-from is after --owned-until",
+    not identify or mirror is not none, "--identify needs --mirror"
 
 type GroupName = Text where not it.is_blank(), "can't be blank"
 
@@ -164,7 +175,7 @@ fn run(options: Options) {
   }
 
   source = Archive { server: connect("--archive", archive_url, options.pause) }
-  community: Mirror? = match options.mirror {
+  var community: Mirror? = match options.mirror {
     some(given) => Mirror {
       server: connect("--mirror", settings.parse_url(given.setting()), options.pause),
     }
@@ -191,6 +202,7 @@ fn run(options: Options) {
     goal,
     tenure: owned,
     keeps_going: options.keep_going,
+    identifies: options.identify,
   }
 
   var starts: List<Address> = [goal.front_page], summary = ""
@@ -198,10 +210,13 @@ fn run(options: Options) {
 
   output.create(options.out.path(), (edit tree) => {
     rescue.follow(edit tree, starts)
-    if community is some(files) {
+    if edit community is some(files) {
       vouched = Checksums.vouched(own_list, base, rescue.ledger.releases())
       rescue.checksums = vouched.followed_by(rescue.checksums)
-      recovery.recover_releases(edit rescue, edit tree, files)
+      recovery.recover_releases(edit rescue, edit tree, edit files)
+      if options.identify {
+        identification.identify_releases(edit rescue, edit tree, edit files)
+      }
     }
 
     rescued = Manifest(rescue.ledger, goal, owned, rescue.archive)
@@ -217,6 +232,9 @@ fn run(options: Options) {
   })
 
   Console.print(summary)
+  if options.identify {
+    Console.print("Identified without a checksum: {rescue.ledger.count_identified()}")
+  }
 }
 
 fn main() -> u8 {

@@ -14,7 +14,7 @@ import server/scenarios {
 import ./digests { Algorithm }
 import ./fakes { Internet, Record, page }
 import ./model { Copied, Edition, Look, Rescue, Shot, Site, Spot }
-import ./samples { day, zip }
+import ./samples { Packed, day, zip, zip_of }
 
 with scenarios
 with Peers = Internet {}
@@ -1258,6 +1258,149 @@ test "a file that gives no release's checksum is refused first of all" {
     refused = rescue_with_mirror("--checksums sums")
     expect refused.exit_code == 2 and refused.stdout == "" and refused.stderr.contains(complaint)
     expect since.outgoing_calls("").is_empty()
+  })
+}
+
+// ## Releases that never had a checksum
+
+const unconfirmed = "No checksum confirms it."
+
+fn front(links: Str) -> Record { page("/", -9, "<h1>Moth</h1>{links}") }
+
+// A ZIP with a file_id.diz.
+fn described(text: [u8] = "Dust by Moth", size: Int? = none) -> List<u8> {
+  zip_of([samples.packed("file_id.diz", text)], size)
+}
+
+// Rescues with --identify, and expects this `count` to be printed last.
+fn identify_from(mirrored: [(Text, List<u8>)], count: Int, more_options: Str = "") -> Manifest {
+  Peers.mirrored = Map.of_pairs(mirrored)
+  finished = rescue("--mirror {peer_address("mirror")} --identify {more_options}")
+  expect finished.exit_code == 0
+  expect finished.stdout.ends_with(".\nIdentified without a checksum: {count}\n")
+  written_manifest()
+}
+
+fn mirror_url(name: Str) -> Text { "{peer_address("mirror")}/{name}" }
+
+test "--identify needs a mirror, which is checked before a folder that's there" {
+  (options, checksums, message) = each(
+    ("", "", "--mirror"),
+    ("--mirror ftp://mirror.example/pub/", "", "--mirror"),
+    ("--mirror https://mirror.example/pub/", "", "exists"),
+    ("--mirror https://mirror.example/pub/", "{hex_sha256(zip())}  lamp.zip\n", "exists"),
+    ("--mirror https://mirror.example/pub/", "dust.zip 4,241 bytes\n", "checksum"),
+  )
+  with_archive([], () => {
+    if message != "--mirror" or each(false, true) { write_file("out/keep.txt", "ours\n") }
+    write_file("sums", checksums)
+    refused =
+      rescue("--identify {options} {if checksums.is_empty() { "" } else { "--checksums sums" }}")
+    expect refused.exit_code == 2 and refused.stdout == "" and refused.stderr.contains(message)
+  })
+}
+
+fn by_mothership(nfo: Str = "readme.nfo") -> List<u8> {
+  zip_of([
+    samples.packed("file_id.diz", "Dust by Mothership"),
+    samples.packed(nfo, "greets to Moth"),
+  ])
+}
+
+test "a ZIP that names the group is identified, but only on request" {
+  ours = zip_of([samples.packed("Dust/FILE_ID.DIZ", [0xdb, 0x4d, 0x4f, 0x54, 0x48, 0xdb])])
+  mirrored: List<(Text, List<u8>)> = [("a/dust.zip", by_mothership()), ("b/dust.zip", ours)]
+  with_archive([front("<a href=/dust.zip>")], () => {
+    if each(false, true) {
+      expect rescue_from(mirrored).gaps.size == 1
+      expect not written("manifest.json").contains("sign")
+      return
+    }
+
+    since = checkpoint()
+    file = identify_from(mirrored, count: 1).files[1]
+    expect saved_dust() == ours and saved("index.html").contains("<a href=dust.zip>")
+    expect file.source == mirror_url("b/dust.zip") and file.cautions == [unconfirmed]
+    expect Clock.now() - 10s <= file.date <= Clock.now()
+    expect file.mirror?.modified == day(fakes.mirrored_on)
+
+    evidence = "It names the group in Dust/FILE_ID.DIZ."
+    expect file.mirror?.evidence == evidence
+    expect written("index.html").contains("{evidence} <strong>{unconfirmed}")
+    expect since.outgoing_calls("GET /b/").size == 2  // The listing and the file, once each.
+  })
+}
+
+test "an .nfo's name counts, and its greetings don't" {
+  (nfo, count) = each(("readme.nfo", 0), ("moth-dust.nfo", 1))
+  with_archive([front("<a href=/dust.zip>")], () => {
+    expect identify_from([("a/dust.zip", by_mothership(nfo))], count).gaps.size == 1 - count
+  })
+}
+
+test "the group's name may be in code page 437" {
+  with_archive([page("/", -9, "Mölkky <a href=/dust.zip>")], () => {
+    Peers.mirrored["dust.zip"] = described([0x4d, 0x94, 0x6c, 0x6b, 0x6b, 0x79])
+    servers = "--archive {peer_address("archive")} --mirror {peer_address("mirror")}"
+    expect run_command(
+      "moth.example --group Mölkky --date 2003-04-19 --out out {servers} --identify"
+    ).stdout.ends_with("checksum: 1\n")
+  })
+}
+
+fn two_described(first_size: Int, second_size: Int) -> List<(Text, List<u8>)> {
+  [("dust.zip", described(size: first_size)), ("b/dust.zip", described(size: second_size))]
+}
+
+test "different files that both name the group leave a gap, which shows their signs" {
+  with_archive([front("<a href=/dust.zip>")], () => {
+    gap = identify_from(two_described(4241, 4300) + [("b/c/dust.zip", zip())], count: 0).gaps[0]
+    sign = "It names the group in file_id.diz."
+    expect gap.namesakes.map(file => file.sign) == [sign, sign, none]
+    expect written(gap.path).count(sign) == 2
+  })
+}
+
+test "of two copies of one file, the first is saved" {
+  with_archive([front("<a href=/dust.zip>")], () => {
+    expect identify_from(two_described(4241, 4241), count: 1).files[1].source
+      == mirror_url("dust.zip")
+  })
+}
+
+test "a sign doesn't count where a checksum or a capture could decide" {
+  shop = [page("/", 654, filler(20)), withheld_zip("/dust.zip", 988)]
+  (beside, more, count, cautions): (Text, List<Record>, Int, List<List<Text>>) = each(
+    (hex_md5(zip()), [], 0, []),
+    ("", [withheld_zip("/dust.zip", -10)], 0, []),
+    ("", shop, 1, [[unconfirmed]]),
+    (hex_md5(described()), [], 0, [[]]),
+  )
+  with_archive([front("<a href=/dust.zip>Dust</a> {beside}")] + more, () => {
+    rescued = identify_from([("dust.zip", described())], count)
+    expect rescued.files[1..].map(file => file.cautions) == cautions
+    expect rescued.gaps.all(gap => gap.namesakes.map(file => file.sign) == [none])
+  })
+}
+
+test "a damaged ZIP leaves a gap, and doesn't stop the run" {
+  long = samples.packed("file_id.diz", "Moth ".pad_end(100_000))
+  body = each(
+    zip_of([long]),
+    zip_of([Packed { ..long, stated_size: 5 }]),
+    zip_of([Packed { ..samples.packed("file_id.diz", "Moth "), stated_crc: 1 }]),
+    copy described("Moth ")[..described("Moth ").size - 10],
+  )
+  with_archive([front("<a href=/dust.zip>")], () => {
+    expect identify_from([("dust.zip", body)], count: 0).gaps.size == 1
+  })
+}
+
+test "whatever fails, a file isn't identified for want of its rival" {
+  with_archive([front("<a href=/dust.zip>")], () => {
+    Peers.mirrored = Map.of_pairs(two_described(300, 400))
+    _ = simulate(() => rescue("--mirror {peer_address("mirror")} --identify"))
+    expect saved_dust() is none
   })
 }
 

@@ -3,7 +3,7 @@ import json { Json }
 import ./archive { Archive }
 import ./capture
 import ./choice { Candidate }
-import ./ledger { Entry, Gap, Ledger, MirrorSource, Namesake, SavedFile }
+import ./ledger { Entry, Gap, Grounds, Ledger, MirrorSource, Namesake, SavedFile }
 import ./survey { Goal }
 import ./tenure { Tenure }
 
@@ -122,14 +122,14 @@ spec fn FileRecord.is_true_of(self, file: SavedFile, source: Archive) -> Bool {
 
 // A file from after the group was last seen has a caution, if the domain was then lost or the
 // festival was over. So does a mirror file that such a capture vouches for, one of which only the
-// start could be checked, and one that may be a namesake.
+// start could be checked, one that only has a sign, and one that may be a namesake.
 spec fn needs_caution(file: SavedFile, target: Moment, owned: Tenure) -> Bool {
   match file.source {
     :archive(listed) => is_unwatched(listed.taken, target, owned)
-    :mirror(copied) => copied.may_be is not none or match copied.clue {
-      :published(_, _) => false
-      :listed(_, listed) => is_unwatched(listed.taken, target, owned)
-      :fragment(_) => true
+    :mirror(copied) => copied.may_be is not none or match copied.grounds {
+      :clue(:published(_, _)) => false
+      :clue(:listed(_, listed)) => is_unwatched(listed.taken, target, owned)
+      :clue(:fragment(_)) | :sign(_) => true
     }
   }
 }
@@ -167,11 +167,18 @@ fn file_record(
       source: copied.url,
       date: copied.fetched,
       cautions: mirror_cautions(entry, copied, goal, owned),
-      mirror: MirrorRecord { evidence: copied.clue.description(), modified: copied.modified },
+      mirror: MirrorRecord { evidence: evidence_of(copied.grounds), modified: copied.modified },
       size,
       sha256,
       passed_over,
     }
+  }
+}
+
+fn evidence_of(grounds: Grounds) -> Text {
+  match grounds {
+    :clue(clue) => clue.description()
+    :sign(sign) => sign.description()
   }
 }
 
@@ -202,9 +209,13 @@ fn capture_cautions(entry: Entry, taken: Moment, goal: Goal, owned: Tenure) -> L
 
 fn mirror_cautions(entry: Entry, copied: MirrorSource, goal: Goal, owned: Tenure) -> List<Text> {
   var found = List<Text>()
-  if copied.clue is :fragment(_) { found.push("Only its start and its size could be checked.") }
+  if copied.grounds is :sign(_) { found.push("No checksum confirms it.") }
+  if copied.grounds is :clue(:fragment(_)) {
+    found.push("Only its start and its size could be checked.")
+  }
+
   if copied.may_be is some(other) { found.push("It may be {other}, which has the same name.") }
-  if copied.clue.taken() is some(taken) {
+  if copied.grounds is :clue(clue) and clue.taken() is some(taken) {
     found.append(capture_cautions(entry, taken, goal, owned))
   }
 

@@ -5,13 +5,20 @@ import ./address { Address }
 import ./document { Link }
 import ./remote { Outage }
 
-pub data Mirror { server: web.Client }
+pub data Mirror { server: web.Client, files: Index? = none }
 
 // The URLs of the mirror's files, by their names in lower case.
 pub type Index = Map<Text, List<Text>>
 
+// The listings are read when this is first called.
+pub fn Mirror.urls_named(edit self, name: Str) -> List<Text> {
+  if @files is none { @files = @index() }
+  files = @files else panic("the listings were just read")
+  files.get(name) else []
+}
+
 // Reads every listing at or below the mirror's own address.
-pub fn Mirror.index(self) -> Index {
+fn Mirror.index(self) -> Index {
   top = remote.top(@server)
   var files = Index(), folders: List<Text> = [top], seen = Set<Address>()
   while folders.pop() is some(folder) {

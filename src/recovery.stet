@@ -12,9 +12,9 @@ import ./screening { Download }
 import ./tenure { Tenure }
 
 // A release that's a gap at this position in the ledger.
-data LostRelease { position: Size, address: Address, clues: List<Clue> }
+pub data LostRelease { position: Size, address: Address, clues: List<Clue> }
 
-pub fn recover_releases(edit rescue: Crawl, edit tree: TreeWriter, source: Mirror) {
+pub fn recover_releases(edit rescue: Crawl, edit tree: TreeWriter, edit source: Mirror) {
   claim if (old rescue.ledger).is_closed() { rescue.ledger.is_closed() }
   claim before recover(_, _, _, release, _, _) {
     any lost_releases returned lost { lost.has(release) }
@@ -23,18 +23,20 @@ pub fn recover_releases(edit rescue: Crawl, edit tree: TreeWriter, source: Mirro
   lost = lost_releases(rescue)
   if lost.is_empty() { return }
 
-  index = source.index()
   known = known_releases(rescue, lost).group_by(name_of)
   for release in lost {
+    // Nothing could be saved here, and its files will be downloaded to look for a sign.
+    if rescue.identifies and release.clues.is_empty() { continue }
+
     name = name_of(release.address)
-    urls = index.get(name) else continue
+    urls = source.urls_named(name)
     namesake = known[name].first_where(other => other != release.address)
     recover(edit rescue, edit tree, source, release, namesake, urls)
   }
 }
 
 // The releases that were reached, and those that the archive shows were there in the group's years.
-fn known_releases(rescue: Crawl, lost: [LostRelease]) -> List<Address> {
+pub fn known_releases(rescue: Crawl, lost: [LostRelease]) -> List<Address> {
   on_site = rescue.catalog
     .addresses(listed => shows_a_file(listed, rescue.tenure))
     .keys()
@@ -53,7 +55,7 @@ fn shows_a_file(listed: Capture, owned: Tenure) -> Bool {
   choice.listed_flaw(listed, owned) is none | some(:cut_off)
 }
 
-fn name_of(release: Address) -> Text { release.file_name().lower_ascii() }
+pub fn name_of(release: Address) -> Text { release.file_name().lower_ascii() }
 
 spec fn is_named(entry: Entry, name: Text) -> Bool {
   entry.outcome is not :redirected and entry.target is :address(at) and name_of(at) == name
@@ -74,7 +76,7 @@ fn count_names(entries: [Entry]) -> Map<Text, Int> {
   counts
 }
 
-fn lost_releases(rescue: Crawl) -> List<LostRelease> {
+pub fn lost_releases(rescue: Crawl) -> List<LostRelease> {
   // A release's clues are all of the checksums for it and what its own captures showed, and no
   // more.
   claim every release in result {
@@ -107,7 +109,7 @@ fn LostRelease.is_shown_to_be(self, file: Verified) -> Bool {
     )
 }
 
-data Find { body: List<u8>, origin: MirrorSource }
+data Find { body: List<u8>, clue: Clue, origin: MirrorSource }
 
 spec fn Find.was_downloaded(self) -> Bool {
   any Clock.now returned now { now == @origin.fetched }
@@ -140,11 +142,12 @@ fn recover(
   // No file that was verified fits a better clue, and the search only stops early at the best.
   claim before Ledger.fill_gap(_, _, file) {
     file.source is :mirror(origin)
+      and origin.grounds is :clue(used)
       and every evidence.verify returned answer {
-        if answer is some(other) { not other.clue.outranks(origin.clue, old rescue.goal.target) }
+        if answer is some(other) { not other.clue.outranks(used, old rescue.goal.target) }
       }
       and (urls.all(url => Mirror.fetch(url: url) called)
-        or not release.clues.any(clue => clue.outranks(origin.clue, old rescue.goal.target)))
+        or not release.clues.any(clue => clue.outranks(used, old rescue.goal.target)))
   }
 
   claim before evidence.verify(_, clues, target) {
@@ -172,13 +175,14 @@ fn recover(
   claim before Ledger.fill_gap(_, position, file) {
     position == release.position
       and file.source is :mirror(origin)
+      and origin.grounds is :clue(used)
       and any Clock.now returned now { now == origin.fetched }
       and any Mirror.fetch(_, url) returned some(found) {
         url == origin.url
           and found.modified == origin.modified
           and file.describes(found.body)
-          and release.clues.has(origin.clue)
-          and origin.clue.fits(found.body)
+          and release.clues.has(used)
+          and used.fits(found.body)
           and output.add(_, file.path, found.body) returned _
       }
   }
@@ -191,15 +195,16 @@ fn recover(
     invariant urls[..index].all(done => Mirror.fetch(url: done) called)
     invariant if best is some(leader) {
       leader.was_downloaded()
-        and release.clues.has(leader.origin.clue)
-        and leader.origin.clue.fits(leader.body)
+        and leader.origin.grounds == :clue(leader.clue)
+        and release.clues.has(leader.clue)
+        and leader.clue.fits(leader.body)
         and (leader.origin.may_be == namesake
           or any clue in release.clues { clue.is_for(release.address) and clue.fits(leader.body) })
     }
 
     invariant every evidence.verify returned answer {
       if answer is some(other) {
-        best is some(leader) and not other.clue.outranks(leader.origin.clue, target)
+        best is some(leader) and not other.clue.outranks(leader.clue, target)
       }
     }
 
@@ -209,17 +214,17 @@ fn recover(
     is_sound = screening.flaw_in(release.address, Download { body: found.body }) is none
     if is_sound and evidence.verify(found.body, release.clues, target) is some(verified) {
       clue = verified.clue
-      if best is some(leader) and not clue.outranks(leader.origin.clue, target) { continue }
+      if best is some(leader) and not clue.outranks(leader.clue, target) { continue }
 
       origin = MirrorSource {
         url,
         fetched: Clock.now(),
         modified: found.modified,
-        clue,
+        grounds: :clue(clue),
         may_be: if namesake is none or release.is_shown_to_be(verified) { none } else { namesake },
       }
 
-      best = Find { body: verified.body, origin }
+      best = Find { body: verified.body, clue, origin }
       if not release.clues.any(other => other.outranks(clue, target)) { break }
     } else {
       rescue.ledger.note_namesake(release.position, Namesake(url, found.body))

@@ -66,9 +66,10 @@ fn rejected(passed_over: [Rejection], is_open: Bool = false) -> Html {
 fn namesakes(gap: GapRecord) -> List<Html> {
   var paragraphs = List<Html>()
   for file in gap.namesakes {
+    sign = file.sign.map(shown => " {shown}") else ""
     paragraphs.push("""
       <p>The mirror has <a href="{file.source}">a file of the same name</a>, which couldn't be verified.
-      It has {file.size.with_commas()} bytes, and its SHA-256 is <code>{file.sha256}</code>.</p>
+      It has {file.size.with_commas()} bytes, and its SHA-256 is <code>{file.sha256}</code>.{sign}</p>
       """)
   }
 
