@@ -159,7 +159,7 @@ fn subjects_on(line: Line, base: Str) -> Subjects {
   subjects
 }
 
-fn release_at(base: Str, reference: Str) -> Address? {
+pub fn release_at(base: Str, reference: Str) -> Address? {
   :address(at) = (try document.resolve(base, reference)).target else return none
   if at.is_release() { at } else { none }
 }

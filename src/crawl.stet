@@ -12,7 +12,7 @@ import ./evidence { Clue }
 import ./layout { Layout }
 import ./ledger { DeadEnd, Entry, Gap, Ledger, Redirect, SavedFile }
 import ./output
-import ./prose
+import ./prose { Passage }
 import ./screening { Download, Kind }
 import ./survey { Goal }
 import ./tenure { Tenure }
@@ -25,6 +25,7 @@ pub data Crawl {
   keeps_going: Bool,  // whether to pass over a capture that the archive keeps failing to send
   identifies: Bool,   // whether --identify was given
   checksums: Checksums = Checksums(),
+  passages: List<Passage> = [],  // kept only for --identify
   layout: Layout = Layout(),
   ledger: Ledger = Ledger(),
 }
@@ -378,9 +379,9 @@ fn Crawl.save(
   kind = screening.kind_of(at, download)
   parsed = document_in(download, kind, listed.url)
   if kind == :page and parsed is some(page) {
-    @checksums.collect(prose.of_page(download.body), page.base, listed.url)
+    @note(Passage { said: prose.of_page(download.body), base: page.base, place: listed.url })
   } else if kind == :text {
-    @checksums.collect(prose.of_plain_text(download.body), listed.url, listed.url)
+    @note(Passage { said: prose.of_plain_text(download.body), base: listed.url, place: listed.url })
   }
 
   path = @layout.place(at, kind)
@@ -390,6 +391,11 @@ fn Crawl.save(
   links = parsed?.links() else []
   file = SavedFile { ..SavedFile(path, :archive(listed), download.body), kind, document: parsed }
   Entry { target: link.target, url: link.url, outcome: :saved(file), links }
+}
+
+fn Crawl.note(edit self, take passage: Passage) {
+  @checksums.collect(passage.said, passage.base, passage.place)
+  if @identifies { @passages.push(passage) }
 }
 
 fn document_in(download: Download, kind: Kind, url: Str) -> Document? {

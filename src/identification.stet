@@ -9,8 +9,10 @@ import ./output
 import ./recovery { LostRelease }
 import ./screening { Download }
 import ./signs { Sign }
+import ./sizes { StatedSize }
 
 pub fn identify_releases(edit rescue: Crawl, edit tree: TreeWriter, edit source: Mirror) {
+  stated = sizes.collect(rescue.passages)
   lost = recovery.lost_releases(rescue)
   known = recovery.known_releases(rescue, lost).group_by(recovery.name_of)
   for release in lost {
@@ -19,7 +21,15 @@ pub fn identify_releases(edit rescue: Crawl, edit tree: TreeWriter, edit source:
     name = recovery.name_of(release.address)
     namesake = known[name].first_where(other => other != release.address)
     urls = source.urls_named(name)
-    identify(edit rescue, edit tree, source, release, namesake, urls)
+    identify(
+      edit rescue,
+      edit tree,
+      source,
+      release,
+      stated.get(release.address) else [],
+      namesake,
+      urls,
+    )
   }
 }
 
@@ -31,6 +41,7 @@ fn identify(
   edit tree: TreeWriter,
   source: Mirror,
   release: LostRelease,
+  stated: [StatedSize],
   namesake: Address?,
   urls: [Text],
 ) {
@@ -38,12 +49,12 @@ fn identify(
   for url in urls {
     found = source.fetch(url) else continue
     is_sound = screening.flaw_in(release.address, Download { body: found.body }) is none
-    shown = if is_sound { signs.sign_of(found.body, rescue.goal.group) } else { none }
+    shown = if is_sound { signs.sign_of(found.body, stated, rescue.goal.group) } else { none }
     rescue.ledger.note_namesake(release.position, Namesake(url, found.body, shown))
 
     sign = shown else continue
-    if best is some(leader) {
-      if found.body != leader.body { is_contested = true }
+    if best is some(leader) and not sign.outranks(leader.sign) {
+      if not leader.sign.outranks(sign) and found.body != leader.body { is_contested = true }
       continue
     }
 
@@ -56,6 +67,7 @@ fn identify(
     }
 
     best = Find { body: found.body, sign, origin }
+    is_contested = false
   }
 
   chosen = best else return

@@ -1368,6 +1368,68 @@ test "of two copies of one file, the first is saved" {
   })
 }
 
+fn tune(size: Size) -> List<u8> { List.filled(size, u8(1)) }
+
+test "a file is identified by the size on its link's line" {
+  with_archive([front("<a href=tune.xm>Tune</a> 41.203 Bytes")], () => {
+    file = identify_from([("tune.xm", tune(41_203))], count: 1).files[1]
+    evidence = "It has the size of 41,203 bytes that's given in http://www.moth.example:80/."
+    expect file.mirror?.evidence == evidence and written("index.html").contains("41,203 bytes")
+    expect file.cautions == [unconfirmed]
+  })
+}
+
+test "a size is for each link of one name, and each file's caution names the other" {
+  links = "<a href=tune.xm>Tune</a> <a href=ftp://ftp.scene.example/tune.xm>FTP</a> 41.203 Bytes"
+  with_archive([front(links)], () => {
+    files = identify_from([("tune.xm", tune(41_203))], count: 2).files[1..]
+    expect files.map(file => file.cautions) == [
+      [unconfirmed, "It may be ftp.scene.example/tune.xm, which has the same name."],
+      [unconfirmed, namesake_caution("/tune.xm")],
+    ]
+  })
+}
+
+test "a size that's rough, shared, round or small identifies nothing" {
+  (beside, size): (Str, Size) = each(
+    ("40 kB", 41_203),
+    ("<a href=other.xm>Other</a> 41.203 Bytes", 41_203),
+    ("65,536 bytes", 65_536),
+    ("1,023 bytes", 1023),
+  )
+  with_archive([front("<a href=tune.xm>Tune</a> {beside}")], () => {
+    expect identify_from([("tune.xm", tune(size))], count: 0).files.size == 1
+  })
+}
+
+test "a size comes before the group's name, and rules nothing out if it doesn't match" {
+  both = two_described(4241, 4300)
+  (size, mirrored, source): (Str, List<(Text, List<u8>)>, Str) = each(
+    ("4,300", both, "b/dust.zip"),
+    ("4,241", both, "dust.zip"),
+    ("4,001", [both[0]], "dust.zip"),
+    ("4,001", both + [("b/c/dust.zip", described("Dust", 4001))], "b/c/dust.zip"),
+  )
+  with_archive([front("<a href=/dust.zip>Dust</a> {size} bytes")], () => {
+    expect identify_from(mirrored, count: 1).files[1].source == mirror_url(source)
+  })
+}
+
+test "two files with the size leave a gap, even if just one names the group" {
+  with_archive([front("<a href=/dust.zip>Dust</a> 4,300 bytes")], () => {
+    mirrored = two_described(4241, 4300) + [("b/c/dust.zip", described("Dust", 4300))]
+    gap = identify_from(mirrored, count: 0).gaps[0]
+    expect gap.namesakes.map(file => file.sign?.contains("4,300 bytes")) == [false, true, true]
+  })
+}
+
+test "an error page or half a file isn't identified by its size" {
+  body = each(page("/", 0, "<h1>Not Found</h1>{filler(300)}").body, copy zip()[..2000])
+  with_archive([front("<a href=/dust.zip>Dust</a> {body.size} bytes")], () => {
+    expect identify_from([("dust.zip", body)], count: 0).gaps[0].namesakes[0].sign is none
+  })
+}
+
 test "a sign doesn't count where a checksum or a capture could decide" {
   shop = [page("/", 654, filler(20)), withheld_zip("/dust.zip", 988)]
   (beside, more, count, cautions): (Text, List<Record>, Int, List<List<Text>>) = each(

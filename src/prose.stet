@@ -14,6 +14,9 @@ pub data Line {
 // `captions` are the words that a visitor may not see: pictures' labels and meta tags.
 pub data Prose { lines: List<Line> = [], captions: List<Text> = [] }
 
+// What a saved page or text says. Its links are relative to `base`, and `place` is its own URL.
+pub data Passage { said: Prose, base: Text, place: Text }
+
 fn starts_a_line(tag: Str) -> Bool {
   tag is "title" | "body" | "p" | "br" | "hr" | "div" | "li" | "dt" | "dd" | "tr" | "pre" | "table"
     | "h1" | "h2" | "h3" | "h4" | "h5" | "h6" | "center" | "address"

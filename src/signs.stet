@@ -1,10 +1,19 @@
 // Looks for a sign that a mirror file is the lost one, where no checksum or capture can tell.
+import ./sizes { StatedSize }
 import ./tenure
 import ./unzip { Member }
 
-pub type Sign = name_in(Text)  // the path of a file in the ZIP
+pub type Sign =
+  | size(StatedSize)
+  | name_in(Text)  // the path of a file in the ZIP
 
-pub fn sign_of(body: [u8], group: Str) -> Sign? { :name_in(try member_naming(body, group)) }
+// A size that doesn't match rules nothing out, since it's often the intro's and not the ZIP's.
+pub fn sign_of(body: [u8], stated: [StatedSize], group: Str) -> Sign? {
+  if stated.first_where(size => size.bytes == body.size) is some(size) { return :size(size) }
+  :name_in(try member_naming(body, group))
+}
+
+pub fn Sign.outranks(self, other: Sign) -> Bool { self is :size(_) and other is :name_in(_) }
 
 const max_description_size = 65_536
 
@@ -32,6 +41,8 @@ fn is_nfo_of(member: Member, group: Str) -> Bool {
 
 pub fn Sign.description(self) -> Text {
   match self {
+    :size(size) =>
+      "It has the size of {size.bytes.with_commas()} bytes that's given in {size.page}."
     :name_in(path) => "It names the group in {path}."
   }
 }

@@ -1,7 +1,7 @@
 import ./samples { Packed, packed, zip_of }
 
 fn is_named(path: Str, text: Str, group: Str) -> Bool {
-  sign = sign_of(zip_of([packed("dust.exe", "Moth"), packed(path, text)]), group)
+  sign = sign_of(zip_of([packed("dust.exe", "Moth"), packed(path, text)]), [], group)
   expect sign is none or sign == :name_in(path)
   sign is not none
 }
@@ -28,13 +28,13 @@ test is_named {
 test "text and names that aren't UTF-8 are code page 437" {
   name: List<u8> = [0x4d, 0x94, 0x6c, 0x6b, 0x6b, 0x79]
   file = each(packed("file_id.diz", concat([[0xdb], name, [0xdb]])), packed(concat([name, ".nfo"])))
-  expect sign_of(zip_of([file]), "Mölkky") is not none
+  expect sign_of(zip_of([file]), [], "Mölkky") is not none
 }
 
 test "a file_id.diz may have 65,536 bytes, and no more" {
   size = each(65_536, 65_537)
   file = Packed { ..packed("file_id.diz", "Moth".pad_end(size)), method: each(0, 8) }
-  expect (sign_of(zip_of([file]), "Moth") is not none) == (size == 65_536)
+  expect (sign_of(zip_of([file]), [], "Moth") is not none) == (size == 65_536)
 }
 
 test "a file_id.diz that shows nothing doesn't hide another sign" {
@@ -43,5 +43,5 @@ test "a file_id.diz that shows nothing doesn't hide another sign" {
     (packed("a/file_id.diz", "Moth"), "a/file_id.diz"),
     (Packed { ..packed("moth.nfo"), flags: 1 }, "moth.nfo"),
   )
-  expect sign_of(zip_of(each([locked, other], [other, locked])), "Moth") == :name_in(path)
+  expect sign_of(zip_of(each([locked, other], [other, locked])), [], "Moth") == :name_in(path)
 }
