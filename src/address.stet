@@ -73,6 +73,34 @@ const release_extensions: List<Text> = [
 
 pub fn Address.is_release(self) -> Bool { release_extensions.has(@extension()) }
 
+// A download script names just one release in its query, as dl.php?file=demos/lamp.zip does.
+pub fn Address.is_script(self) -> Bool { @scripted_file() is not none }
+
+// What a script's release is screened and saved as, such as dl.php/lamp.zip. Any other address is
+// left as it is.
+pub fn Address.as_file(self) -> Address { @scripted_file() else self }
+
+// The name in lower case that a release, or a script's release, is looked for by.
+pub fn Address.release_name(self) -> Text { @as_file().file_name().lower_ascii() }
+
+fn Address.scripted_file(self) -> Address? {
+  if @is_release() { return none }
+
+  named = @query.split('&').filter_map(pair => {
+    name = last_name_in(legacy_text((try pair.cut('=').1).percent_decode_lenient()))
+    file = Address { host: @host, path: "{@path.trim_suffix("/")}/{name.percent_encode()}" }
+    if file.is_release() { file } else { none }
+  })
+
+  if named is [file] { file } else { none }
+}
+
+// A URL's host isn't a file's name, though it may end in .com.
+fn last_name_in(value: Str) -> Text {
+  path = value.cut_text("://").1.map(rest => rest[rest.find_or_end('/')..]) else value
+  path.split_in(ascii_set(`/\`)).last() else ""
+}
+
 // The path of the folder that this address is in, with its final slash.
 pub fn Address.folder(self) -> Text { "{@path.cut_last('/').0}/" }
 

@@ -34,3 +34,20 @@ test "a release is known by its extension" {
   expect at("/files/DUST.ZIP").is_release() and at("/dust.lha?mirror=2").is_release()
   expect not at("/zip").is_release() and not at("http://example.com").is_release()
 }
+
+fn script_file(url: Str) -> Text? {
+  if at(url).is_script() { at(url).as_file().path } else { none }
+}
+
+test script_file {
+  "/dl.php?file=demos/lamp.zip"                       => "/dl.php/lamp.zip"
+  "/file.php?file=/parties/2003/LAMP.ZIP&fileinfo"    => "/file.php/LAMP.ZIP"
+  "/?id=3&url=ftp%3A%2F%2Fscene.example%2Fmy+lamp.xm" => "/my%20lamp.xm"
+  "/get/?f=demos%5Clamp.zip&from=http://scene.com"    => "/get/lamp.zip"
+  "/dl.php?id=3"                                      => none
+  "/dl.php?a=lamp.zip&b=ash.zip"                      => none
+  "/dl.php?a=lamp.zip&b=lamp.zip"                     => none
+  "/dl.php?file=lamp.zip.txt&in=lamp.zip/"            => none
+  "/dl.php?lamp.zip&ash.zip=1"                        => none
+  "/dl.exe?file=lamp.zip"                             => none
+}

@@ -2,9 +2,9 @@
 import codec
 import ./address { Address, legacy_text }
 import ./digests { Algorithm }
-import ./document
 import ./evidence { Checksum, Clue, Notice }
 import ./prose { Line, Prose }
+import ./releases { Releases }
 
 // How a line refers to a release, in lower case. `in_folder` is the file name at the end of a path
 // that may be on a member's own disk.
@@ -18,9 +18,11 @@ fn add_address(edit subjects: Subjects, release: Address) {
   if spelling != release { spelling = none }
 }
 
-pub type Checksums { clues: Map<Subject, List<Clue>> }
+pub type Checksums { releases: Releases, clues: Map<Subject, List<Clue>> }
 
-pub fn Checksums.new() -> Checksums { Checksums { clues: Map() } }
+pub fn Checksums.new(releases: Releases = Releases {}) -> Checksums {
+  Checksums { releases, clues: Map() }
+}
 
 pub fn Checksums.is_empty(self) -> Bool { @clues.is_empty() }
 
@@ -39,7 +41,7 @@ fn Checksums.collect_line(
   base: Str,
   place: Str,
 ) -> Subjects {
-  named = subjects_on(line, base)
+  named = subjects_on(line, base, @releases)
   found = line.text.split_in(between_checksums).filter_map(parse_checksum)
   if named.size > 1 { return Subjects() }
 
@@ -63,19 +65,24 @@ const vouched_place = "the --checksums file"
 
 // Reads a member's own list, which may have lines as sha256sum prints them and any that a page may.
 // The releases that were `reached` tell a size from a name that begins with a number.
-pub fn Checksums.vouched(file: [u8], base: Str, reached: [Address]) -> Checksums {
+pub fn Checksums.vouched(
+  file: [u8],
+  base: Str,
+  reached: [Address],
+  releases: Releases = Releases {},
+) -> Checksums {
   var on_record = Set<Subject>()
   for release in reached {
     on_record.add(:address(release.text().lower_ascii()))
-    on_record.add(:file_name(release.file_name().lower_ascii()))
+    on_record.add(:file_name(release.release_name()))
   }
 
-  var sums = Checksums(), subjects = Subjects()
+  var sums = Checksums(releases), subjects = Subjects()
   for written in (file.strip_prefix("\u{feff}") else file).lines() {
     if parse_sum_line(legacy_text(written)) is some((checksum, name)) {
-      subjects = subjects_of_path(name, base)
+      subjects = subjects_of_path(name, base, releases)
       if after_size(name) is some(rest) and not subjects.any((each, _) => on_record.has(each)) {
-        subjects = subjects_of_path(rest, base)
+        subjects = subjects_of_path(rest, base, releases)
       }
 
       sums.add(subjects, checksum, vouched_place)
@@ -115,12 +122,12 @@ fn has_extension(name: Str) -> Bool {
 }
 
 // In a file's name, % and # are ordinary letters. But a member may also have typed a link.
-fn subjects_of_path(path: Str, base: Str) -> Subjects {
+fn subjects_of_path(path: Str, base: Str, releases: Releases) -> Subjects {
   var subjects = Subjects()
   for reference in [path.percent_encode(keep: "/"), copy path] {
-    release = release_at(base, reference) else continue
-    name = release.file_name().lower_ascii()
-    if path.has('/') {
+    release = releases.linked(base, reference) else continue
+    name = release.release_name()
+    if path.has('/') or release.is_script() {
       add_address(edit subjects, release)
       subjects[:in_folder(name)] = none
     } else {
@@ -139,29 +146,24 @@ fn parse_checksum(word: Str) -> Checksum? {
   Checksum { algorithm, digest: try codec.from_hex(word) }
 }
 
-fn subjects_on(line: Line, base: Str) -> Subjects {
+fn subjects_on(line: Line, base: Str, releases: Releases) -> Subjects {
   var subjects = Subjects()
   for href in line.hrefs {
-    release = release_at(base, href) else continue
+    release = releases.linked(base, href) else continue
     add_address(edit subjects, release)
   }
 
   if not subjects.is_empty() { return subjects }
   for word in line.cased.split_in(between_names).filter(each => each.has('.')) {
-    release = release_at(base, word.trim_end_chars(ascii_set(".:"))) else continue
-    if word.has('/') {
+    release = releases.linked(base, word.trim_end_chars(ascii_set(".:"))) else continue
+    if word.has('/') or release.is_script() {
       add_address(edit subjects, release)
     } else {
-      subjects[:file_name(release.file_name().lower_ascii())] = none
+      subjects[:file_name(release.release_name())] = none
     }
   }
 
   subjects
-}
-
-pub fn release_at(base: Str, reference: Str) -> Address? {
-  :address(at) = (try document.resolve(base, reference)).target else return none
-  if at.is_release() { at } else { none }
 }
 
 spec fn Checksums.given_for(self, subject: Subject) -> [Clue] { @clues.get(subject) else [] }
@@ -172,7 +174,7 @@ pub fn Checksums.clues_for(self, release: Address, has_namesake: Bool) -> List<C
   spec own = @given_for(:address(release.text().lower_ascii()))
   claim if has_namesake { result == own }
   claim if not has_namesake {
-    file_name = release.file_name().lower_ascii()
+    file_name = release.release_name()
     named = own + @given_for(:file_name(file_name))
     result == named or result == named + @given_for(:in_folder(file_name))
   }
@@ -180,7 +182,7 @@ pub fn Checksums.clues_for(self, release: Address, has_namesake: Bool) -> List<C
   by_address = @clues.get(:address(release.text().lower_ascii())) else []
   if has_namesake { return by_address }
 
-  name = release.file_name().lower_ascii()
+  name = release.release_name()
   found = by_address + (@clues.get(:file_name(name)) else [])
   if by_address.any(clue => clue is :published(_, notice) and notice.place == vouched_place) {
     return found

@@ -335,7 +335,7 @@ fn Crawl.examine(self, at: Address, listed: Capture) -> Verdict {
   claim if succeeds and result is :flawed(_, some(clue)) {
     clue == evidence.from_listing(listed)
       or any Archive.replay returned :content(download) {
-        clue == evidence.from_cut_capture(at.extension(), listed, download)
+        clue == evidence.from_cut_capture(at.as_file().extension(), listed, download)
       }
   }
 
@@ -345,7 +345,8 @@ fn Crawl.examine(self, at: Address, listed: Capture) -> Verdict {
 
   match replay {
     :content(download) => match screening.flaw_in(at, download) {
-      some(flaw) => :flawed(flaw, evidence.from_cut_capture(at.extension(), listed, download))
+      some(flaw) =>
+        :flawed(flaw, evidence.from_cut_capture(at.as_file().extension(), listed, download))
       none => :sound(download)
     }
     :redirect(location) =>

@@ -20,6 +20,7 @@ import ./manifest { Manifest }
 import ./mirror { Mirror }
 import ./output
 import ./recovery
+import ./releases { Releases }
 import ./remote { Outage, Pause }
 import ./survey { Goal }
 import ./tenure { Sighting, Tenure }
@@ -40,7 +41,12 @@ claim never uses Ledger.add except [Crawl.settle]
 claim never uses Ledger.add_redirect except [Crawl.settle]
 claim never uses Ledger.redirect_gap except [Crawl.retry]
 claim never uses Ledger.fill_gap except [recovery.recover, identification.identify]
-claim never uses recovery.recover except [recovery.recover_releases]
+
+claim never uses recovery.recover except [
+  recovery.recover_releases,
+  identification.identify_releases,
+]
+
 claim never uses identification.identify except [identification.identify_releases]
 
 // Rebuilds a vanished website from a web archive, as it stood around one day.
@@ -136,10 +142,10 @@ fn find_tenure(options: Options, goal: Goal, source: Archive, listed: Catalog) -
   owned
 }
 
-fn read_checksums(file: cli.File?, base: Str) -> List<u8> {
+fn read_checksums(file: cli.File?, base: Str, releases: Releases) -> List<u8> {
   named = file else return []
   text = io.read(named.path()) catch e { fail Failure { trouble: :bad_option, message: "{e}" } }
-  if Checksums.vouched(text, base, reached: []).is_empty() {
+  if Checksums.vouched(text, base, reached: [], releases).is_empty() {
     fail Failure {
       trouble: :bad_option,
       message: "{named.text()} gives no checksum for a release's name. Give lines as sha256sum prints them",
@@ -183,7 +189,7 @@ fn run(options: Options) {
   }
 
   base = Link.to(goal.front_page).url
-  own_list = read_checksums(options.checksums, base)
+  own_list = read_checksums(options.checksums, base, Releases { has_scripts: options.identify })
 
   if io.exists(options.out.path()) {
     fail Failure { trouble: :bad_option, message: "{options.out.text()} already exists" }
@@ -215,7 +221,7 @@ fn run(options: Options) {
       rescue.checksums = vouched.followed_by(rescue.checksums)
       recovery.recover_releases(edit rescue, edit tree, edit files)
       if options.identify {
-        identification.identify_releases(edit rescue, edit tree, edit files)
+        identification.identify_releases(edit rescue, edit tree, edit files, own_list, base)
       }
     }
 

@@ -1466,6 +1466,124 @@ test "whatever fails, a file isn't identified for want of its rival" {
   })
 }
 
+// ## Download scripts
+
+const scene_script = "http://www.scene.example/file.php?file=/parties/2003/lamp.zip&fileinfo"
+const own_script = "/dl.php?file=lamp.zip"
+
+fn lamp() -> List<(Text, List<u8>)> { [("lamp.zip", described())] }
+
+// Where the front page's links lead.
+fn front_links() -> List<Text> { links_in("site/moth.example/index.html") }
+
+test "a script's release is identified on request, and its link leads there" {
+  (url, path) = each(
+    (scene_script, "site/scene.example/file.php/lamp.zip"),
+    (own_script, "site/moth.example/dl.php/lamp.zip"),
+  )
+  with_archive([front("<a href='{url}'>Lamp</a>")], () => {
+    if each(false, true) {
+      expect rescue_from(lamp()).gaps[0].namesakes.is_empty()
+    } else {
+      expect identify_from(lamp(), count: 1).files[1].cautions == [unconfirmed]
+      expect front_links() == [path] and read_file_bytes("out/{path}") == described()
+    }
+  })
+}
+
+test "a checksum for a script's link, address or file name decides as for any release" {
+  (url, is_right) = (each(scene_script, own_script), each(true, false))
+  body = if is_right { described() } else { zip() }
+  (md5, sha) = (hex_md5(body), hex_sha256(body))
+  (on_page, in_text, in_file): (Text, Text, Text) = each(
+    (md5, "", ""),
+    ("<br>{md5}", "", ""),
+    ("", "{md5} *LAMP.ZIP", ""),
+    ("", "{md5} {url}", ""),
+    ("", "", "{sha}  lamp.zip"),
+    ("", "", "{sha}  demos/lamp.zip"),
+    ("", "", "{sha}  {url}"),
+  )
+  records = [
+    front("<a href=md5.txt></a><a href='{url}'>Lamp</a> {on_page}"),
+    Record { url: "/md5.txt", day: -9, body: concat(["Checksums\n", in_text]) },
+  ]
+  with_archive(records, () => {
+    write_file("sums", in_file)
+    options = if in_file.is_empty() { "" } else { "--checksums sums" }
+    cautions = identify_from(lamp(), count: 0, options).files[2..].map(file => file.cautions)
+    expect cautions == if is_right { [[]] } else { [] }
+  })
+}
+
+test "a script that names no release, or two, stays a gap" {
+  with_archive([front("<a href='dl.php?id=3'><a href='dl.php?a=lamp.zip&b=ash.zip'>")], () => {
+    since = checkpoint()
+    expect identify_from(lamp(), count: 0).gaps.size == 2
+    expect since.outgoing_calls("GET /lamp.zip").is_empty()
+  })
+}
+
+test "a script has a release for a namesake, and not the other way round" {
+  (first, second) = each(("/lamp.zip", own_script), (own_script, "/lamp.zip"))
+  has_checksum = each(true, false)
+  with_archive([front("<a href='{first}'></a><a href='{second}'></a>")], () => {
+    write_file("sums", "{hex_sha256(described())}  lamp.zip\n")
+    rescued = if has_checksum {
+      identify_from(lamp(), count: 1, "--checksums sums")
+    } else {
+      identify_from(lamp(), count: 2)
+    }
+
+    cautions = Map.of(rescued.files, file => (file.path, file.cautions))
+    expect cautions["site/moth.example/lamp.zip"] == if has_checksum { [] } else { [unconfirmed] }
+    expect cautions["site/moth.example/dl.php/lamp.zip"]
+      == [unconfirmed, namesake_caution("/lamp.zip")]
+  })
+}
+
+test "a release keeps a checksum that's on a line with a script, or just above one's link" {
+  parting = each("", "<br>")
+  links = "<a href=lamp.zip></a>{parting}<a href='dl.php?file=ash.zip'></a> {hex_md5(described())}"
+  with_archive([front(links)], () => {
+    expect identify_from(lamp(), count: 0).files[1].cautions.is_empty()
+  })
+}
+
+test "a script shares a line's size or checksum, unless it was saved as a page" {
+  body = described("Lamp", size: 4300)
+  (beside, is_size) = each(("4,300 bytes", true), (hex_md5(body), false))
+  info = "/info.php?file=ash.zip"
+  (captured, is_page): (List<Record>, Bool) = each(
+    ([page(info, 0, "About Ash")], true),
+    ([Record { url: info, day: 0, body: zip() }], false),
+    ([], false),
+  )
+  links = "<a href='{own_script}'></a><a href='{info}'></a> {beside}"
+  with_archive([front(links)] + captured, () => {
+    _ = identify_from([("lamp.zip", body)], count: if is_size and is_page { 1 } else { 0 })
+    expect front_links()[0].ends_with("lamp.zip") == is_page
+  })
+}
+
+test "a script's own captures decide, as far as they would for a release" {
+  ours = disk_image(174_848, 91_536, "MOTH")
+  url = "/dl.php?file=lamp.d64"
+  (captured, saved_as): (Record, List<Text>) = each(
+    (Record { url, day: -9, body: ours, archive_status: 404 }, ["b/lamp.d64"]),
+    (Record { url, day: -9, body: copy ours[..99_000], full_size: ours.size }, ["b/lamp.d64"]),
+    (Record { url, day: -9, body: copy ours[..65_536], full_size: ours.size }, []),
+  )
+  with_archive([front("<a href='{url}'>"), captured], () => {
+    mirrored: List<(Text, List<u8>)> = [
+      ("lamp.d64", disk_image(174_848, 91_536, "WASP")),
+      ("b/lamp.d64", ours),
+    ]
+    expect identify_from(mirrored, count: 0).files[1..].map(file => file.source)
+      == saved_as.map(name => mirror_url(name))
+  })
+}
+
 // ## Sources and dates
 
 fn written_manifest() -> Manifest { json.decode<Manifest>(written("manifest.json")) }

@@ -11,7 +11,7 @@ import ./output
 import ./screening { Download }
 import ./tenure { Tenure }
 
-// A release that's a gap at this position in the ledger.
+// A release, or a download script, that's a gap at this position in the ledger.
 pub data LostRelease { position: Size, address: Address, clues: List<Clue> }
 
 pub fn recover_releases(edit rescue: Crawl, edit tree: TreeWriter, edit source: Mirror) {
@@ -55,7 +55,7 @@ fn shows_a_file(listed: Capture, owned: Tenure) -> Bool {
   choice.listed_flaw(listed, owned) is none | some(:cut_off)
 }
 
-pub fn name_of(release: Address) -> Text { release.file_name().lower_ascii() }
+fn name_of(release: Address) -> Text { release.file_name().lower_ascii() }
 
 spec fn is_named(entry: Entry, name: Text) -> Bool {
   entry.outcome is not :redirected and entry.target is :address(at) and name_of(at) == name
@@ -119,7 +119,7 @@ spec fn Find.was_downloaded(self) -> Bool {
 }
 
 // Saves the file that fits the best clue, and of several that do, the first.
-fn recover(
+pub fn recover(
   edit rescue: Crawl,
   edit tree: TreeWriter,
   source: Mirror,
@@ -165,7 +165,7 @@ fn recover(
   // It passed screening too.
   claim before output.add(_, _, contents) {
     any screening.flaw_in(at, download) returned none {
-      at == release.address and download.body == contents
+      at == release.address.as_file() and download.body == contents
     }
   }
 
@@ -211,7 +211,7 @@ fn recover(
     found = source.fetch(url) else continue
 
     // What the archive knows may itself be of an error page, or of half a file.
-    is_sound = screening.flaw_in(release.address, Download { body: found.body }) is none
+    is_sound = screening.flaw_in(release.address.as_file(), Download { body: found.body }) is none
     if is_sound and evidence.verify(found.body, release.clues, target) is some(verified) {
       clue = verified.clue
       if best is some(leader) and not clue.outranks(leader.clue, target) { continue }
@@ -232,7 +232,7 @@ fn recover(
   }
 
   chosen = best else return
-  path = rescue.layout.place(release.address, :binary(none))
+  path = rescue.layout.place(release.address.as_file(), :binary(none))
   output.add(edit tree, path, chosen.body)
   rescue.ledger.fill_gap(release.position, SavedFile(path, :mirror(chosen.origin), chosen.body))
 }

@@ -1,7 +1,7 @@
 // Collects the exact sizes that the saved pages give, and works out which releases each is for.
 import ./address { Address }
-import ./checksums
 import ./prose { Passage }
+import ./releases { Releases }
 
 // Competition limits and disk images have round sizes, which many files share.
 pub type TellingSize = Int where it > 1024 and it % 256 != 0
@@ -10,15 +10,15 @@ pub type TellingSize = Int where it > 1024 and it % 256 != 0
 pub data StatedSize { bytes: TellingSize, page: Text }
 
 // A size is for the releases that are linked on its line, if they all have one file name.
-pub fn collect(passages: [Passage]) -> Map<Address, List<StatedSize>> {
+pub fn collect(passages: [Passage], releases: Releases) -> Map<Address, List<StatedSize>> {
   var found = Map<Address, List<StatedSize>>()
   for passage in passages {
     for line in passage.said.lines {
       stated = sizes_in(line.text).map(bytes => StatedSize { bytes, page: passage.place })
       if stated.is_empty() { continue }
 
-      linked = line.hrefs.filter_map(href => checksums.release_at(passage.base, href))
-      if Set.of(linked.map(at => at.file_name().lower_ascii())).size > 1 { continue }
+      linked = line.hrefs.filter_map(href => releases.linked(passage.base, href))
+      if Set.of(linked.map(at => at.release_name())).size > 1 { continue }
       for release in Set.of(linked) { found.get_or_insert(release, []).extend(stated) }
     }
   }
