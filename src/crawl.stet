@@ -23,7 +23,8 @@ pub data Crawl {
   goal: Goal,
   tenure: Tenure,
   keeps_going: Bool,  // whether to pass over a capture that the archive keeps failing to send
-  identifies: Bool,   // whether --identify was given
+  identifies: Bool,  // whether --identify was given
+  wants_scripts: Bool = false,  // whether download scripts on other sites are looked up by now
   checksums: Checksums = Checksums(),
   passages: List<Passage> = [],  // kept only for --identify
   layout: Layout = Layout(),
@@ -62,6 +63,15 @@ pub fn Crawl.follow(edit self, edit tree: TreeWriter, starts: [Address]) {
   }
 }
 
+// Tries the captures of download scripts on other sites. Their redirects may lead to more releases,
+// which would take a bare name's checksum from their namesakes, so this has to come after the
+// mirror.
+pub fn Crawl.follow_scripts(edit self, edit tree: TreeWriter) {
+  @wants_scripts = true
+  @ledger.reopen_scripts()
+  @follow(edit tree, [])
+}
+
 // Returns the position of the entry that the link leads to. `trail` has the addresses whose
 // redirects led here, and are waiting to hear whether it's a dead end.
 fn Crawl.settle(edit self, edit tree: TreeWriter, link: Link, trail: [Address]) -> Size {
@@ -90,7 +100,7 @@ fn Crawl.settle(edit self, edit tree: TreeWriter, link: Link, trail: [Address]) 
   // What's saved is what the archive sent for that capture, and it passed screening.
   claim before Crawl.save(_, _, _, at, listed, download) {
     any Archive.replay(_, asked) returned :content(sent) { asked == listed and sent == download }
-      and screening.flaw_in(at, download) returned none
+      and screening.flaw_in(judged_as(at, old @goal), download) returned none
   }
 
   // A file goes on record as it was saved, and under the address that it was chosen for.
@@ -239,9 +249,9 @@ fn Crawl.may_redirect(self, from: Address, to: Address, position: Size) -> Bool 
   if @sends_inner_page_to_front(from, to, position) { return false }
 
   match @ledger.entries[position].outcome {
-    :saved(file) => screening.may_replace(from, @address_of(position), file.kind)
+    :saved(file) => screening.may_replace(judged_as(from, @goal), @address_of(position), file.kind)
     :gap(_) => to.is_release() and not from.is_release()  // A download script names the lost file.
-    :redirected => panic("nothing leads to such an entry")
+    :superseded => panic("nothing leads to such an entry")
   }
 }
 
@@ -311,7 +321,14 @@ fn gap_entry(link: Link, gap: Gap) -> Entry {
 }
 
 // Groups often kept their releases on someone else's server.
-fn Crawl.is_wanted(self, at: Address) -> Bool { at.is_on_site(@goal.front_page) or at.is_release() }
+fn Crawl.is_wanted(self, at: Address) -> Bool {
+  at.is_on_site(@goal.front_page) or at.is_release() or (@wants_scripts and at.is_script())
+}
+
+// A script on another site is only wanted for its release, so a page won't do.
+fn judged_as(at: Address, goal: Goal) -> Address {
+  if at.is_on_site(goal.front_page) { at } else { at.as_file() }
+}
 
 fn Crawl.captures_of(self, at: Address) -> List<Capture> {
   if at.is_on_site(@goal.front_page) { return @catalog.captures_of(at, @tenure) }
@@ -325,7 +342,9 @@ fn Crawl.examine(self, at: Address, listed: Capture) -> Verdict {
   claim Archive.replay(listed: listed) called
   claim if succeeds and result is not :sound(_) {
     every Archive.replay returned sent {
-      if sent is :content(download) { screening.flaw_in(at, download) is not none }
+      if sent is :content(download) {
+        screening.flaw_in(judged_as(at, @goal), download) is not none
+      }
     }
   }
 
@@ -344,7 +363,7 @@ fn Crawl.examine(self, at: Address, listed: Capture) -> Verdict {
   }
 
   match replay {
-    :content(download) => match screening.flaw_in(at, download) {
+    :content(download) => match screening.flaw_in(judged_as(at, @goal), download) {
       some(flaw) =>
         :flawed(flaw, evidence.from_cut_capture(at.as_file().extension(), listed, download))
       none => :sound(download)
@@ -377,7 +396,7 @@ fn Crawl.save(
 
   claim output.add.calls.size <= 1
 
-  kind = screening.kind_of(at, download)
+  kind = screening.kind_of(judged_as(at, @goal), download)
   parsed = document_in(download, kind, listed.url)
   if kind == :page and parsed is some(page) {
     @note(Passage { said: prose.of_page(download.body), base: page.base, place: listed.url })
@@ -385,7 +404,7 @@ fn Crawl.save(
     @note(Passage { said: prose.of_plain_text(download.body), base: listed.url, place: listed.url })
   }
 
-  path = @layout.place(at, kind)
+  path = @layout.place(judged_as(at, @goal), kind)
   if parsed is none { output.add(edit tree, path, download.body) }
   Console.print("{time.date(listed.taken)} {at}")
 

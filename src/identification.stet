@@ -14,14 +14,18 @@ import ./screening { Download }
 import ./signs { Sign }
 import ./sizes { StatedSize }
 
-// `own_list` is the --checksums file, whose paths are relative to `base`.
+// The gaps that were already `decided` stay as they are. `own_list` is the --checksums file, whose
+// paths are relative to `base`.
 pub fn identify_releases(
   edit rescue: Crawl,
   edit tree: TreeWriter,
   edit source: Mirror,
+  decided: Set<Size>,
   own_list: [u8],
   base: Str,
 ) {
+  rescue.follow_scripts(edit tree)
+
   // The pages are read again, now that it's known which scripts are releases.
   counted = with_scripts(rescue.ledger)
   reached = addresses_in(rescue.ledger).filter(at => counted.has(at))
@@ -29,7 +33,7 @@ pub fn identify_releases(
   var published = Checksums.vouched(own_list, base, rescue.ledger.releases() + reached, counted)
   for passage in rescue.passages { published.collect(passage.said, passage.base, passage.place) }
 
-  lost = recovery.lost_releases(rescue).filter(release => release.clues.is_empty())
+  lost = recovery.lost_releases(rescue).filter(release => not decided.has(release.position))
     + lost_scripts(rescue.ledger, published, reached)
 
   known = (recovery.known_releases(rescue, lost) + reached).group_by(at => at.release_name())
@@ -64,7 +68,7 @@ fn with_scripts(record: Ledger) -> Releases {
 // The addresses that are files or gaps.
 fn addresses_in(record: Ledger) -> List<Address> {
   record.entries.filter_map(entry => {
-    if entry.outcome is not :redirected and entry.target is :address(at) { at } else { none }
+    if entry.outcome is not :superseded and entry.target is :address(at) { at } else { none }
   })
 }
 

@@ -47,8 +47,9 @@ pub fn Namesake.new(source: Str, body: [u8], sign: Sign? = none) -> Namesake {
   }
 }
 
-// An entry is `redirected` if it was a gap until one of its redirects came to work.
-pub type Outcome = saved(SavedFile) | gap(Gap) | redirected
+// An entry is `superseded` if it was a gap until one of its redirects came to work, or until it was
+// reopened.
+pub type Outcome = saved(SavedFile) | gap(Gap) | superseded
 
 // `size` and `sha256` describe the file as it was downloaded. A page or a style sheet keeps its
 // `document`, which can't be written until all of its links are settled.
@@ -101,7 +102,7 @@ pub type Ledger {
 }
   // A settled target leads to an entry, which is a saved file or a gap.
   claim every _, position in @positions {
-    position < @entries.size and @entries[position].outcome is not :redirected
+    position < @entries.size and @entries[position].outcome is not :superseded
   }
   // That entry is the target's own, unless a redirect that's on record leads there.
   claim every target, position in @positions {
@@ -127,7 +128,7 @@ pub fn Ledger.new() -> Ledger { Ledger {} }
 
 // Returns the new entry's position.
 pub fn Ledger.add(edit self, take entry: Entry) -> Size {
-  require entry.outcome is not :redirected
+  require entry.outcome is not :superseded
   proved require entry.has_its_links()
   claim result < @entries.size
   claim @entries == old @entries + [old entry] and @positions.get((old entry).target) == result
@@ -139,7 +140,7 @@ pub fn Ledger.add(edit self, take entry: Entry) -> Size {
 }
 
 pub fn Ledger.add_redirect(edit self, take redirect: Redirect) {
-  require redirect.to < @entries.size and @entries[redirect.to].outcome is not :redirected
+  require redirect.to < @entries.size and @entries[redirect.to].outcome is not :superseded
   claim @redirects == old @redirects + [old redirect]
   claim @positions.get(:address((old redirect).from)) == (old redirect).to
 
@@ -152,7 +153,7 @@ pub fn Ledger.add_redirect(edit self, take redirect: Redirect) {
 pub fn Ledger.redirect_gap(edit self, position: Size, take redirect: Redirect) {
   require position < @entries.size and @entries[position].outcome is :gap(_)
   require @entries[position].target == :address(redirect.from) and redirect.to != position
-  require redirect.to < @entries.size and @entries[redirect.to].outcome is not :redirected
+  require redirect.to < @entries.size and @entries[redirect.to].outcome is not :superseded
 
   for _, edit at in @positions {
     if at == position { at = redirect.to }
@@ -162,8 +163,20 @@ pub fn Ledger.redirect_gap(edit self, position: Size, take redirect: Redirect) {
     if earlier.to == position { earlier.to = redirect.to }
   }
 
-  @entries[position].outcome = :redirected
+  @entries[position].outcome = :superseded
   @redirects.push(redirect)
+}
+
+// Takes back the gaps of download scripts on other sites, so that their links are settled afresh.
+pub fn Ledger.reopen_scripts(edit self) {
+  for edit entry in @entries {
+    if entry.outcome is :gap(:off_site) and entry.target is :address(at) and at.is_script() {
+      entry.outcome = :superseded
+    }
+  }
+
+  @positions.retain((_, position) => @entries[position].outcome is not :superseded)
+  @finished = 0
 }
 
 pub fn Ledger.fill_gap(edit self, position: Size, take file: SavedFile) {
@@ -225,6 +238,6 @@ pub fn Ledger.path_of(self, position: Size, role: Role = :visit) -> Text {
     :saved(file) => file.path
     :gap(_) if role == :picture => "gaps/{position}.svg"
     :gap(_) => "gaps/{position}.html"
-    :redirected => panic("nothing leads to such an entry")
+    :superseded => panic("nothing leads to such an entry")
   }
 }

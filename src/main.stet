@@ -40,6 +40,7 @@ claim never uses Crawl.save except [Crawl.settle]
 claim never uses Ledger.add except [Crawl.settle]
 claim never uses Ledger.add_redirect except [Crawl.settle]
 claim never uses Ledger.redirect_gap except [Crawl.retry]
+claim never uses Ledger.reopen_scripts except [Crawl.follow_scripts]
 claim never uses Ledger.fill_gap except [recovery.recover, identification.identify]
 
 claim never uses recovery.recover except [
@@ -219,9 +220,16 @@ fn run(options: Options) {
     if edit community is some(files) {
       vouched = Checksums.vouched(own_list, base, rescue.ledger.releases())
       rescue.checksums = vouched.followed_by(rescue.checksums)
-      recovery.recover_releases(edit rescue, edit tree, edit files)
+      decided = recovery.recover_releases(edit rescue, edit tree, edit files)
       if options.identify {
-        identification.identify_releases(edit rescue, edit tree, edit files, own_list, base)
+        identification.identify_releases(
+          edit rescue,
+          edit tree,
+          edit files,
+          decided,
+          own_list,
+          base,
+        )
       }
     }
 

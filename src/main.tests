@@ -1568,7 +1568,7 @@ test "a script shares a line's size or checksum, unless it was saved as a page" 
 
 test "a script's own captures decide, as far as they would for a release" {
   ours = disk_image(174_848, 91_536, "MOTH")
-  url = "/dl.php?file=lamp.d64"
+  url = each("/dl.php?file=lamp.d64", "http://scene.example/dl.php?file=lamp.d64")
   (captured, saved_as): (Record, List<Text>) = each(
     (Record { url, day: -9, body: ours, archive_status: 404 }, ["b/lamp.d64"]),
     (Record { url, day: -9, body: copy ours[..99_000], full_size: ours.size }, ["b/lamp.d64"]),
@@ -1581,6 +1581,75 @@ test "a script's own captures decide, as far as they would for a release" {
     ]
     expect identify_from(mirrored, count: 0).files[1..].map(file => file.source)
       == saved_as.map(name => mirror_url(name))
+  })
+}
+
+const scene_download = "http://scene.example/get.php?file=lamp.zip"
+const scene_file = "http://ftp.scene.example/lamp.zip"
+
+test "a script on another site is saved from the archive if it was captured as a release" {
+  records = [
+    front("<a href='{scene_download}'>"),
+    page(scene_download, 0, "About Lamp <a href=/ash.zip>"),
+    Record { url: scene_download, day: -20, body: zip() },
+  ]
+  with_archive(records, () => {
+    since = checkpoint()
+    if each(false, true) {
+      expect rescue_from(lamp()).gaps.map(gap => gap.reason) == [:off_site]
+      expect since.outgoing_calls("GET /cdx").size == 1
+      return
+    }
+
+    rescued = identify_from(lamp(), count: 0)
+    expect rescued.gaps.is_empty() and rescued.files[1].date == day(-20)
+    expect rescued.files[1].passed_over.map(other => other.reason) == [:error_page]
+    expect front_links() == ["site/scene.example/get.php/lamp.zip"]
+    expect read_file_bytes("out/{front_links()[0]}") == zip()
+  })
+}
+
+test "a script's page, or its redirect to one, leaves its release to the mirror" {
+  captured = each(
+    page(scene_download, 0, "About Lamp"),
+    moved(scene_download, 0, "http://moth.example/a.html"),
+  )
+  records = [
+    front("<a href='{scene_download}'><a href=a.html>"),
+    page("/a.html", 0, "News"),
+    captured,
+  ]
+  with_archive(records, () => {
+    expect identify_from(lamp(), count: 1).gaps.is_empty()
+    expect read_file_bytes("out/{front_links()[0]}") == described()
+  })
+}
+
+test "a release that only a script leads to doesn't change how its namesake is decided" {
+  vouched = each(described(), zip("party"))
+  records = [
+    front("<a href='{scene_download}'><a href=lamp.zip>"),
+    moved(scene_download, 0, scene_file),
+    Record { url: scene_file, day: 0, body: zip() },
+  ]
+  with_archive(records, () => {
+    write_file("sums", "{hex_sha256(vouched)}  lamp.zip\n")
+    _ = identify_from(lamp(), count: 0, "--checksums sums")
+    expect read_file_bytes("out/{front_links()[0]}") == zip()
+    expect read_file_bytes("out/site/moth.example/lamp.zip")
+      == if vouched == described() { vouched } else { none }
+  })
+}
+
+test "a page that redirects to a script on another site still gives way to the page" {
+  records = [
+    front("<a href='{scene_download}'><a href=a.html>"),
+    Record { url: scene_download, day: 0, body: zip() },
+    moved("/a.html", 0, scene_download),
+    page("/a.html", -20, "News"),
+  ]
+  with_archive(records, () => {
+    expect identify_from(lamp(), count: 0).redirects.is_empty() and saved("a.html").contains("News")
   })
 }
 

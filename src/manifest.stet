@@ -92,7 +92,7 @@ pub fn Manifest.new(record: Ledger, goal: Goal, owned: Tenure, source: Archive) 
         namesakes: entry.namesakes,
       })
       :saved(file) => manifest.files.push(file_record(entry, file, goal, owned, source))
-      :redirected => {}
+      :superseded => {}
     }
   }
 

@@ -14,14 +14,19 @@ import ./tenure { Tenure }
 // A release, or a download script, that's a gap at this position in the ledger.
 pub data LostRelease { position: Size, address: Address, clues: List<Clue> }
 
-pub fn recover_releases(edit rescue: Crawl, edit tree: TreeWriter, edit source: Mirror) {
+// Returns the positions of the releases that were decided by a checksum or a capture.
+pub fn recover_releases(
+  edit rescue: Crawl,
+  edit tree: TreeWriter,
+  edit source: Mirror,
+) -> Set<Size> {
   claim if (old rescue.ledger).is_closed() { rescue.ledger.is_closed() }
   claim before recover(_, _, _, release, _, _) {
     any lost_releases returned lost { lost.has(release) }
   }
 
   lost = lost_releases(rescue)
-  if lost.is_empty() { return }
+  if lost.is_empty() { return Set() }
 
   known = known_releases(rescue, lost).group_by(name_of)
   for release in lost {
@@ -33,6 +38,8 @@ pub fn recover_releases(edit rescue: Crawl, edit tree: TreeWriter, edit source: 
     namesake = known[name].first_where(other => other != release.address)
     recover(edit rescue, edit tree, source, release, namesake, urls)
   }
+
+  Set.of(lost.filter(release => not release.clues.is_empty()).map(release => release.position))
 }
 
 // The releases that were reached, and those that the archive shows were there in the group's years.
@@ -58,7 +65,7 @@ fn shows_a_file(listed: Capture, owned: Tenure) -> Bool {
 fn name_of(release: Address) -> Text { release.file_name().lower_ascii() }
 
 spec fn is_named(entry: Entry, name: Text) -> Bool {
-  entry.outcome is not :redirected and entry.target is :address(at) and name_of(at) == name
+  entry.outcome is not :superseded and entry.target is :address(at) and name_of(at) == name
 }
 
 fn count_names(entries: [Entry]) -> Map<Text, Int> {
@@ -68,7 +75,7 @@ fn count_names(entries: [Entry]) -> Map<Text, Int> {
 
   var counts = Map<Text, Int>()
   for entry in entries {
-    if entry.outcome is not :redirected and entry.target is :address(at) {
+    if entry.outcome is not :superseded and entry.target is :address(at) {
       counts.increment(name_of(at))
     }
   }
