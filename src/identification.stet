@@ -37,12 +37,20 @@ pub fn identify_releases(
     + lost_scripts(rescue.ledger, published, reached)
 
   known = (recovery.known_releases(rescue, lost) + reached).group_by(at => at.release_name())
-  for release in lost {
-    at = release.address
+  redirects = rescue.ledger.redirects.group_by(redirect => redirect.to)
+  for own in lost {
+    at = own.address
+
+    // What's said beside a script's link is about the lost release that it redirects to.
+    scripts = (redirects.get(own.position) else []).map(redirect => redirect.from)
+    passed_on = scripts.flat_map(script => published.clues_for(script, has_namesake: true))
+    release = LostRelease { ..own, clues: own.clues + passed_on }
+    given = (scripts + [at]).flat_map(link => copy (stated.get(link) else []))
+
     urls = source.urls_named(at.release_name())
     namesake = known[at.release_name()].first_where(other => is_namesake(other, at))
     if release.clues.is_empty() {
-      identify(edit rescue, edit tree, source, release, stated.get(at) else [], namesake, urls)
+      identify(edit rescue, edit tree, source, release, given, namesake, urls)
     } else {
       recovery.recover(edit rescue, edit tree, source, release, namesake, urls)
     }

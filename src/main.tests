@@ -1625,6 +1625,21 @@ test "a script's page, or its redirect to one, leaves its release to the mirror"
   })
 }
 
+test "what's beside a script's link counts for the lost release that it redirects to" {
+  url = each(scene_download, own_script)
+  body = described("Lamp", size: 4300)
+  (beside, count, cautions): (Text, Int, List<List<Text>>) = each(
+    ("4,300 bytes", 1, [[unconfirmed]]),
+    (hex_md5(body), 0, [[]]),
+    ("4,300 bytes {hex_md5(zip())}", 0, []),
+  )
+  with_archive([front("<a href='{url}'></a> {beside}"), moved(url, 0, scene_file)], () => {
+    rescued = identify_from([("lamp.zip", body)], count)
+    expect rescued.files[1..].map(file => file.cautions) == cautions
+    expect rescued.redirects.map(redirect => redirect.path) == front_links()
+  })
+}
+
 test "a release that only a script leads to doesn't change how its namesake is decided" {
   vouched = each(described(), zip("party"))
   records = [
