@@ -2,7 +2,7 @@
 import time
 import ./address { Address }
 import ./capture { Capture }
-import ./choice
+import ./choice { Candidate }
 import ./digests { Algorithm }
 import ./screening { Download }
 
@@ -102,6 +102,16 @@ pub fn Clue.is_for(self, release: Address) -> Bool {
     :listed(_, listed) => Address.parse(listed.url) == release
     :fragment(start) => Address.parse(start.capture.url) == release
   }
+}
+
+// The SHA-1 that's listed for a redirect or an error is that of the server's message. A repeat of
+// an earlier capture has no listed status, so it only shows as an error among those that were
+// `refused`.
+pub fn Clue.could_verify(self, refused: [Candidate]) -> Bool {
+  :listed(_, listed) = self else return true
+  status =
+    listed.status else return not refused.has(Candidate { capture: listed, flaw: :error_status })
+  status == 200
 }
 
 // The group's own word comes first, and then the captures, as they do for any address.

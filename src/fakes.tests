@@ -14,6 +14,7 @@ pub data Record {
   after_noon: Duration = 0s,
   body: List<u8> = [],
   status: Int = 200,
+  is_repeat: Bool = false,  // if so, its status isn't listed
   location: Text? = none,
   full_size: Int? = none,
   encoding: Text? = none,
@@ -57,7 +58,8 @@ fn list(records: [Record], request: PeerRequest) -> FakeResponse {
   var rows: List<List<Text>> = [["original", "timestamp", "statuscode", "digest"]]
   for record in matching[start..].first_items(rows_per_page) {
     digest = codec.base32(Algorithm.sha1.digest(record.body))
-    rows.push([record.original(), record.timestamp(), "{record.status}", digest])
+    status = if record.is_repeat { "-" } else { "{record.status}" }
+    rows.push([record.original(), record.timestamp(), status, digest])
   }
 
   if start + rows_per_page < matching.size { rows.append([[], ["{start + rows_per_page}"]]) }

@@ -44,7 +44,7 @@ pub fn identify_releases(
     // What's said beside a script's link is about the lost release that it redirects to.
     scripts = (redirects.get(own.position) else []).map(redirect => redirect.from)
     passed_on = scripts.flat_map(script => published.clues_for(script, has_namesake: true))
-    release = LostRelease { ..own, clues: own.clues + passed_on }
+    release = LostRelease { ..own, clues: own.telling_clues(rescue.ledger) + passed_on }
     given = (scripts + [at]).flat_map(link => copy (stated.get(link) else []))
 
     urls = source.urls_named(at.release_name())

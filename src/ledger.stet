@@ -188,10 +188,12 @@ pub fn Ledger.fill_gap(edit self, position: Size, take file: SavedFile) {
   @entries[position].outcome = :saved(file)
 }
 
+// This takes the place of any earlier note on the same file.
 pub fn Ledger.note_namesake(edit self, position: Size, take namesake: Namesake) {
   require position < @entries.size
   claim if (old self).is_closed() { @is_closed() }
 
+  @entries[position].namesakes.retain(other => other.source != namesake.source)
   @entries[position].namesakes.push(namesake)
 }
 

@@ -1445,6 +1445,22 @@ test "a sign doesn't count where a checksum or a capture could decide" {
   })
 }
 
+test "the SHA-1 of an error or a redirect doesn't keep a sign from counting" {
+  (captured, is_telling) = each(
+    (Record { ..page("/dust.zip", -10, "Gone"), status: 404, is_repeat: true }, false),
+    (Record { ..moved("/dust.zip", -10, "/new/dust.zip"), archive_status: 403 }, false),
+    (Record { ..withheld_zip("/dust.zip", -10), is_repeat: true }, true),
+  )
+  with_archive([front("<a href=/dust.zip>"), captured], () => {
+    if each(false, true) {
+      _ = identify_from([("dust.zip", described())], count: if is_telling { 0 } else { 1 })
+    } else {
+      gap = identify_from(two_described(300, 400), count: 0).gaps[0]
+      expect gap.namesakes.map(file => file.sign is none) == [is_telling, is_telling]
+    }
+  })
+}
+
 test "a damaged ZIP leaves a gap, and doesn't stop the run" {
   long = samples.packed("file_id.diz", "Moth ".pad_end(100_000))
   body = each(

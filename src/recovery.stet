@@ -39,7 +39,8 @@ pub fn recover_releases(
     recover(edit rescue, edit tree, source, release, namesake, urls)
   }
 
-  Set.of(lost.filter(release => not release.clues.is_empty()).map(release => release.position))
+  decided = lost.filter(release => not release.telling_clues(rescue.ledger).is_empty())
+  Set.of(decided.map(release => release.position))
 }
 
 // The releases that were reached, and those that the archive shows were there in the group's years.
@@ -105,6 +106,10 @@ pub fn lost_releases(rescue: Crawl) -> List<LostRelease> {
   }
 
   lost
+}
+
+pub fn LostRelease.telling_clues(self, record: Ledger) -> List<Clue> {
+  @clues.filter(clue => clue.could_verify(record.entries[@position].passed_over))
 }
 
 // Whether the file is tied to this exact address. Versions often begin alike, so a cut-off capture
