@@ -1950,16 +1950,26 @@ test "a generated site matches a simple model" (generated: List<Version>, last_d
 
 // ## Whole rescues, beside the model
 
+fn body_of(edition: Edition) -> List<u8> {
+  text = "{edition.name} by {if edition == :party { "Wasp" } else { "Moth" }}"
+  files = [samples.packed("dust.exe", "demo".repeat(1000)), samples.packed("file_id.diz", text)]
+  zip_of(files.map(file => Packed { ..file, method: 0 }))
+}
+
 fn record_of(site: Site, spot: Spot, shot: Shot) -> Record {
   (url, offset) = (spot.url, shot.offset)
   var markup = "{if shot.look == :theirs { filler(20) } else { "Moth" }}<p>{marker(spot, shot)}"
-  for to in site.linked { markup.add("<p><a href='{to.url}'></a>") }
-  if shot.other.is_release {
-    markup.add("<p>{shot.other.url} {hex_md5(zip(shot.edition.name))}")
+  for to in site.linked {
+    markup.add("<p><a href='{to.url}'></a>")
+    if site.sized.get(to) is some(edition) { markup.add("{body_of(edition).size} bytes") }
+  }
+
+  if shot.other.is_release or shot.other == :download {
+    markup.add("<p>Checksum<p>{shot.other.url} {hex_md5(body_of(shot.edition))}")
   }
 
   sound = if spot.is_release {
-    Record { url, day: offset, body: zip(shot.edition.name) }
+    Record { url, day: offset, body: body_of(shot.edition) }
   } else {
     page(url, offset, markup)
   }
@@ -2000,7 +2010,8 @@ fn expect_fate(expected: Rescue, spot: Spot, rescued: Manifest) -> Text {
       else panic("it should be a gap")
     expect gap.passed_over == passed_over and written(gap.path).contains("Gap")
     expect gap.reason == if passed_over.is_empty() { :never_captured } else { :nothing_acceptable }
-    expect gap.namesakes.size == if spot.is_release { expected.site.mirrored.size } else { 0 }
+    expect gap.namesakes.size
+      == if expected.site.is_release(spot) { expected.site.mirrored.size } else { 0 }
     return gap.path
   }
 
@@ -2017,7 +2028,8 @@ fn expect_fate(expected: Rescue, spot: Spot, rescued: Manifest) -> Text {
     return path
   }
 
-  file = rescued.files.first_where(told => told.path == "site/moth.example/{spot.path}")
+  path = if spot == :download and fate.used is none { "dl.php/dust.zip" } else { spot.path }
+  file = rescued.files.first_where(told => told.path == "site/moth.example/{path}")
     else panic("it should be a file")
   expect file.url == "http://www.moth.example:80{spot.url}" and file.passed_over == passed_over
   expect written("index.html").contains("<a href=\"{file.source}\">{time.date(file.date)}</a>")
@@ -2046,14 +2058,17 @@ fn count_cautions(expected: Rescue, shot: Shot) -> Int {
 }
 
 fn expect_from_mirror(expected: Rescue, copied: Copied, file: manifest.FileRecord) {
-  body = zip(copied.edition.name)
+  body = body_of(copied.edition)
   expect file.source == "{peer_address("mirror")}/{copied.name}"
   if copied.shot is some(shot) {
     expect file.cautions.size == count_cautions(expected, shot)
   } else {
-    expect file.cautions.size == if copied.may_be_namesake { 1 } else { 0 }
+    expect file.cautions.size
+      == [copied.sign is not none, copied.may_be_namesake].count(has_caution => has_caution)
   }
 
+  expect file.cautions.has(unconfirmed) == (copied.sign is not none)
+  expect file.mirror?.evidence.contains("the size of") == (copied.sign == :size)
   expect Clock.now() - 10s <= file.date <= Clock.now()
   expect file.mirror?.modified == day(fakes.mirrored_on)
   expect (file.size, file.sha256) == (body.size, hex_sha256(body))
@@ -2075,12 +2090,13 @@ fn links_in(path: Str) -> List<Text> {
 }
 
 fn rescue_site(site: Site) -> CommandResult {
-  Peers.mirrored = Map.of(site.mirrored, ((name, edition)) => (name, zip(edition.name)))
+  Peers.mirrored = Map.of(site.mirrored, ((name, edition)) => (name, body_of(edition)))
   var options = "--mirror {peer_address("mirror")}"
+  if site.identifies { options.add(" --identify") }
   if site.owned_from is some(first) { options.add(" --owned-from 2003-04-{19 + first}") }
   if site.owned_until is some(last) { options.add(" --owned-until 2003-04-{19 + last}") }
   if site.vouched is some(edition) {
-    write_file("sums", "{hex_sha256(zip(edition.name))}  dust.zip\n")
+    write_file("sums", "{hex_sha256(body_of(edition))}  dust.zip\n")
     options.add(" --checksums sums")
   }
 
@@ -2089,13 +2105,16 @@ fn rescue_site(site: Site) -> CommandResult {
 
 fn expect_as_modeled(site: Site) {
   with_archive(site.shots.map((key, shot) => record_of(site, key.0, shot)), () => {
-    exit_code = rescue_site(site).exit_code
+    CommandResult { exit_code, stdout, .. } = rescue_site(site)
     expected = site.rescued() else {
       expect exit_code == 1 and read_file("out/manifest.json") is none
       return
     }
 
     expect exit_code == 0
+    identified = expected.fates.count((_, fate) => fate.copied?.sign is not none)
+    expect stdout.ends_with("checksum: {identified}\n") == site.identifies
+
     rescued = written_manifest()
     expect rescued.ownership == expected.owned.description()
     expect rescued.files.size + rescued.redirects.size + rescued.gaps.size == expected.fates.size
@@ -2150,6 +2169,22 @@ fn draw_site(edit rng: random.Rng) -> Site {
 test "a site with redirects, releases, a mirror and other owners matches the model" (seed: u64) {
   var rng = random.new(seed)
   expect_as_modeled(draw_site(edit rng))
+}
+
+fn draw_sizes(edit rng: random.Rng) -> Map<Spot, Edition> {
+  Map.of(Spot.all.filter(_ => rng.below(2) == 0), spot => (spot, pick(edit rng, Edition.all)))
+}
+
+test "so does such a site with --identify" (seed: u64) {
+  var rng = random.new(seed)
+  var site = Site { ..draw_site(edit rng), identifies: true, sized: draw_sizes(edit rng) }
+
+  // Otherwise most releases would have a checksum or a capture.
+  if rng.below(3) > 0 {
+    site.shots.retain((key, shot) => key.0 == :front or shot.look == :moved or rng.below(3) == 0)
+  }
+
+  expect_as_modeled(site)
 }
 
 fn site_of(shots: [(Spot, Shot)], linked: [Spot]) -> Site {
@@ -2240,4 +2275,70 @@ test "a site that's mostly redirects matches the model" (seed: u64) {
   var linked = copy Spot.all[..]
   rng.shuffle(edit linked)
   expect_as_modeled(site_of(shots, linked))
+}
+
+// ## What --identify leaves alone
+
+// The model has no other sites, so these rescues are compared with ones that lack the option.
+const lamp_urls: List<Text> = [
+  "http://www.moth.example:80/lamp.zip",
+  "http://www.moth.example:80/LAMP.zip",
+  "http://www.moth.example:80/dl.php?file=lamp.zip",
+  "http://scene.example/get.php?file=lamp.zip",
+  "http://scene.example/file.php?file=lamp.zip",
+  "http://ftp.scene.example/lamp.zip",
+]
+
+fn draw_lamp_site(edit rng: random.Rng) -> List<Record> {
+  var markup = "", records = List<Record>()
+  for url in lamp_urls {
+    body = body_of(pick(edit rng, Edition.all))
+    beside: List<Text> = ["", "<br>", " {hex_md5(body)}<br>", " {body.size} bytes<br>"]
+    if rng.below(3) > 0 { markup.add("<a href='{url}'></a>{pick(edit rng, beside)}") }
+
+    for offset in 0..rng.below(3) {
+      captures = [
+        Record { url, day: offset, body },
+        Record { url, day: offset, body, archive_status: 403 },
+        page(url, offset, "lamp.zip {hex_md5(body)}"),
+        moved(url, offset, pick(edit rng, lamp_urls)),
+        moved(url, offset, pick(edit rng, lamp_urls)),
+      ]
+      records.push(pick(edit rng, captures))
+    }
+  }
+
+  records + [front(markup)]
+}
+
+test "whatever is saved without --identify is saved with it, in the same way" (seed: u64) {
+  var rng = random.new(seed)
+  with_archive(draw_lamp_site(edit rng), () => {
+    Peers.mirrored =
+      Map.of(["lamp.zip", "b/lamp.zip"], name => (Text(name), body_of(pick(edit rng, Edition.all))))
+    write_file("sums", "{hex_md5(body_of(:final))}  {pick(edit rng, ["lamp.zip", "ash.zip"])}\n")
+    options = "--mirror {peer_address("mirror")} --checksums sums"
+    expect run_command(
+      "moth.example --group Moth --date 2003-04-19 --out plain --archive {peer_address("archive")} {options}"
+    ).exit_code == 0
+    expect rescue("{options} --identify").exit_code == 0
+
+    plain = json.decode<Manifest>(read_file("plain/manifest.json") else panic("it was written"))
+    rescued = written_manifest()
+    for file in plain.files {
+      // The mirror's files were downloaded at another time.
+      expect rescued.files.any(other => manifest.FileRecord { ..other, date: file.date } == file)
+    }
+
+    for redirect in plain.redirects {
+      expect rescued.redirects.any(other => other.source == redirect.source)
+    }
+
+    var visited = Set<Text>()
+    for path in front_links().filter(each => each.ends_with(".html")) {
+      expect_no_dead_links(path, edit visited)
+    }
+
+    expect front_links().all(path => read_file_bytes("out/{path}") is not none)
+  })
 }

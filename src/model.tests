@@ -4,16 +4,17 @@ import ./capture { Flaw }
 import ./samples { day }
 import ./tenure { Owner, Tenure }
 
-pub table Spot | url: Str          | path: Str             | is_release: Bool {
-  front        | "/"               | "index.html"          | false
-  home         | "/index.php"      | "index.php.html"      | false
-  crew         | "/crew/ann/"      | "crew/ann/index.html" | false
-  script       | "/get.php?id=1"   | "get_id_1.php.html"   | false
-  dust         | "/files/dust.zip" | "files/dust.zip"      | true
-  namesake     | "/party/dust.zip" | "party/dust.zip"      | true
+pub table Spot | url: Str             | path: Str                | is_release: Bool {
+  front        | "/"                  | "index.html"             | false
+  home         | "/index.php"         | "index.php.html"         | false
+  crew         | "/crew/ann/"         | "crew/ann/index.html"    | false
+  script       | "/get.php?id=1"      | "get_id_1.php.html"      | false
+  download     | "/dl.php?f=dust.zip" | "dl_f_dust.zip.php.html" | false
+  dust         | "/files/dust.zip"    | "files/dust.zip"         | true
+  namesake     | "/party/dust.zip"    | "party/dust.zip"         | true
 }
 
-// All begin alike, and the first two have the same size.
+// All begin alike, and the first two have the same size. All but `party` name the group.
 pub type Edition = final | party | bootleg
 
 pub type Look =
@@ -38,6 +39,8 @@ pub data Site {
   vouched: Edition?,                // by --checksums, for the bare name dust.zip
   owned_from: Int?,
   owned_until: Int?,
+  identifies: Bool = false,
+  sized: Map<Spot, Edition> = Map(),  // the edition whose size is beside a link
 }
 
 const outward = [0, -1, 1, -2, 2, -3, 3, -4, 4]
@@ -128,8 +131,17 @@ fn Site.tenure(self) -> Tenure? {
 // another address if it redirects.
 pub data Fate { landing: Spot, used: Shot?, refused: List<(Shot, Flaw)>, copied: Copied? = none }
 
-// The mirror file that fills a gap. It has no `shot` if it's the group's checksum that it fits.
-pub data Copied { name: Text, edition: Edition, shot: Shot?, may_be_namesake: Bool = false }
+// The mirror file that fills a gap. It has no `shot` if it's the group's checksum that it fits, or
+// if it only has a sign.
+pub data Copied {
+  name: Text,
+  edition: Edition,
+  shot: Shot?,
+  may_be_namesake: Bool = false,
+  sign: Sign? = none,
+}
+
+pub type Sign = size | group
 
 pub data Rescue { site: Site, owned: Tenure, fates: Map<Spot, Fate> = Map() }
 
@@ -142,7 +154,7 @@ pub fn Site.rescued(self) -> Rescue? {
   }
 
   for spot in rescue.fates.keys() {
-    if spot.is_release and rescue.fates[spot].used is none {
+    if @is_release(spot) and rescue.fates[spot].used is none {
       copied = rescue.copy_for(spot)
       rescue.fates[spot].copied = copied
     }
@@ -153,6 +165,10 @@ pub fn Site.rescued(self) -> Rescue? {
   })
 
   if has_file { rescue } else { none }
+}
+
+pub fn Site.is_release(self, gap: Spot) -> Bool {
+  gap.is_release or (@identifies and gap == :download)
 }
 
 fn Rescue.page_at(self, spot: Spot) -> Shot? {
@@ -247,15 +263,21 @@ fn Rescue.redirect(edit self, from: Spot, to: Spot, trail: [Spot]) -> Spot? {
 
 // ## The mirror
 
-fn Rescue.copy_for(self, release: Spot) -> Copied? {
-  var published = Spot.all
+fn Rescue.published_for(self, release: Spot) -> List<Edition> {
+  Spot.all
     .filter_map(spot => @page_at(spot))
     .filter(shot => shot.other == release)
     .map(shot => shot.edition)
+}
 
-  own = published + @fates[release].refused
-    .filter(((_, flaw)) => flaw == :withheld)
-    .map(((shot, _)) => shot.edition)
+fn Rescue.copy_for(self, release: Spot) -> Copied? {
+  var published = @published_for(release)
+
+  // A script's captures are all of pages, so no mirror file fits them.
+  own = published
+    + @fates[release].refused
+      .filter(((_, flaw)) => flaw == :withheld and release.is_release)
+      .map(((shot, _)) => shot.edition)
 
   has_rival = @site.shots.any((key, shot) => {
     key.0.is_release
@@ -263,12 +285,21 @@ fn Rescue.copy_for(self, release: Spot) -> Copied? {
       and shot.flaw(@owned) is not some(:later_owner | :earlier_owner | :error_status)
   })
 
-  is_name_shared = @fates.has(:dust) and @fates.has(:namesake)
+  is_name_shared = @fates.any((other, _) => other.is_release and other != release)
   if @site.vouched is some(vouched) and not is_name_shared { published.push(vouched) }
   if not published.is_empty() {
     (name, edition) = try @site.mirrored.first_where(((_, each)) => published.has(each))
     return Copied { name, edition, shot: none, may_be_namesake: has_rival and not own.has(edition) }
   }
+
+  could_decide = @fates[release].refused.any(
+    ((_, flaw)) => flaw == :withheld or (flaw == :cut_off and release.is_release)
+  )
+  if @site.identifies and not could_decide {
+    return Copied { ..try @copy_on_request(release), may_be_namesake: has_rival or is_name_shared }
+  }
+
+  if not release.is_release { return none }
 
   // These were refused from the festival outward.
   for (shot, flaw) in @fates[release].refused {
@@ -282,4 +313,33 @@ fn Rescue.copy_for(self, release: Spot) -> Copied? {
   }
 
   none
+}
+
+fn Rescue.copy_on_request(self, release: Spot) -> Copied? {
+  of_script = @published_for(:download)
+  if @fates.get(:download)?.landing == release and not of_script.is_empty() {
+    (name, edition) = try @site.mirrored.first_where(((_, each)) => of_script.has(each))
+    return Copied { name, edition, shot: none }
+  }
+
+  has_page = Spot.all.any(spot => @page_at(spot) is not none)
+  stated = @site.linked
+    .filter(
+      link => has_page
+        and (link == release or (link == :download and @fates[link].landing == release))
+    )
+    .filter_map(link => @site.sized.get(link))
+
+  with_size = @site.mirrored.filter(
+    ((_, edition)) => stated.any(other => (other == :bootleg) == (edition == :bootleg))
+  )
+  best = if with_size.is_empty() {
+    @site.mirrored.filter(((_, edition)) => edition != :party)
+  } else {
+    copy with_size
+  }
+
+  (name, edition) = try best.first()
+  if best.any(((_, other)) => other != edition) { return none }
+  Copied { name, edition, shot: none, sign: if with_size.is_empty() { :group } else { :size } }
 }
