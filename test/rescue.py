@@ -1,6 +1,7 @@
 #!/usr/bin/env python3
 """Runs the built program against a local archive and mirror, for what the fakes can't show:
-connections that really break, compressed captures, and a site far larger than most groups had."""
+connections that really break, compressed captures, a site far larger than most groups had, and
+ZIPs that are built to be slow."""
 import base64
 import gzip
 import hashlib
@@ -11,14 +12,18 @@ import json
 import os
 import pathlib
 import random
+import struct
 import subprocess
 import threading
 import urllib.parse
 import xml.dom.minidom
 import zipfile
+import zlib
 
 PAGES = int(os.environ.get("PAGES", 2000))
 RELEASE_MB = int(os.environ.get("RELEASE_MB", 20))
+SCRIPTS = int(os.environ.get("SCRIPTS", 500))
+DESCRIPTIONS = int(os.environ.get("DESCRIPTIONS", 1000))
 SITE = "http://www.moth.example:80"
 
 rows = []  # the capture list
@@ -50,7 +55,8 @@ def release(megabytes):
 class Handler(http.server.BaseHTTPRequestHandler):
     def do_GET(self):
         if self.path.startswith("/cdx/search/cdx?"):
-            start = int(urllib.parse.parse_qs(self.path).get("resumeKey", [0])[0])
+            query = urllib.parse.parse_qs(self.path)
+            start = len(rows) if query["matchType"] == ["exact"] else int(query.get("resumeKey", [0])[0])
             end = start + 10000
             more = [[], [str(end)]] if end < len(rows) else []
             headers, body = {}, json.dumps(rows[start:end] + more).encode()
@@ -129,3 +135,54 @@ assert len(recorded) == PAGES + 5
 assert set(recorded) == {file for file in site.rglob("*") if file.is_file()}
 for file in site.rglob("*.html"):
     LinkChecker(file).feed(file.read_text("latin-1"))
+
+
+def described(*texts):
+    file = io.BytesIO()
+    with zipfile.ZipFile(file, "w", zipfile.ZIP_DEFLATED) as packed:
+        for number, text in enumerate(texts):
+            packed.writestr(f"{number}/file_id.diz", text)
+    return file.getvalue()
+
+
+def forged(deflated, crc, size, copies=1):
+    """A ZIP whose directory lists one file_id.diz this many times."""
+    header = struct.pack("<3H4x3I2H", 20, 0, 8, crc, len(deflated), size, 11, 0)
+    body = b"PK\3\4" + header + b"file_id.diz" + deflated
+    directory = (b"PK\1\2\24\0" + header + bytes(14) + b"file_id.diz") * copies
+    return body + directory + struct.pack("<4s4x2H2I2x", b"PK\5\6", copies, copies, len(directory), len(body))
+
+
+megabyte, crc = b"Moth ".ljust(1 << 20), 0
+for _ in range(1024):
+    crc = zlib.crc32(megabyte, crc)
+packer = zlib.compressobj(wbits=-15)
+gigabyte = (packer.compress(megabyte) + packer.flush(zlib.Z_FULL_FLUSH)) * 1024 + packer.flush()
+
+refused = {
+    "bomb.zip": forged(gigabyte, crc, 1 << 30),
+    "liar.zip": forged(gigabyte, zlib.crc32(b"Moth "), 5),
+    "echo.zip": forged(b"\0\0\0\xff\xff" * 2_000_000 + b"\3\0", 0, 0, copies=65535),
+}
+identified = {
+    "sized.zip": dust + b"!" * (len(dust) % 256 == 0),
+    "forged.zip": forged(zlib.compress(b"Moth")[2:-4], zlib.crc32(b"Moth"), 4),
+    "many.zip": described(*[b"\xdb\x94 " * 21845] * DESCRIPTIONS, "Moth"),
+} | {f"demo{number}.zip": described(f"Demo {number} by Moth") for number in range(SCRIPTS)}
+
+for name, body in (refused | identified).items():
+    mirror("2004/" + name, body)
+mirror("", b"<a href=2003/>2003</a> <a href=2004/>2004</a>")
+mirror("2004/", "".join(f"<a href={name}></a>" for name in refused | identified).encode())
+capture("/", "20030419", page("<h1>Moth</h1><a href='news.php?id=0&amp;all=1'>News</a>" + "".join(
+    f"<p><a href=http://scene.example/dl.php?file={name}></a> {len(identified['sized.zip']):,} bytes"
+    for name in refused | identified
+)))
+
+options = options.replace("--out out", "--out signs --identify")
+run = subprocess.run([os.environ["PROGRAM"], "moth.example", *options.split()],
+                     capture_output=True, text=True, timeout=600)
+assert run.returncode == 0, run.stderr
+assert run.stdout.endswith(f" 3 gaps.\nIdentified without a checksum: {len(identified)}\n"), run.stdout[-200:]
+found = pathlib.Path("signs/site/scene.example/dl.php").iterdir()
+assert {file.name: file.read_bytes() for file in found} == identified
