@@ -67,6 +67,8 @@ pub fn Crawl.follow(edit self, edit tree: TreeWriter, starts: [Address]) {
 // which would take a bare name's checksum from their namesakes, so this has to come after the
 // mirror.
 pub fn Crawl.follow_scripts(edit self, edit tree: TreeWriter) {
+  claim if succeeds { @ledger.is_closed() }
+
   @wants_scripts = true
   @ledger.reopen_scripts()
   @follow(edit tree, [])

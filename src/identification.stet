@@ -24,6 +24,21 @@ pub fn identify_releases(
   own_list: [u8],
   base: Str,
 ) {
+  claim if succeeds { rescue.ledger.is_closed() }
+
+  // A sign is only looked for if all that's known is the SHA-1 of what isn't listed as a success.
+  claim before identify(_, _, _, release, _, _, _) {
+    (any recovery.lost_releases returned lost { has_nothing_to_go_by(release.position, lost) }
+        and not decided.has(release.position))
+      or any lost_scripts returned lost { has_nothing_to_go_by(release.position, lost) }
+  }
+
+  // Otherwise the gap is decided as any is, and none of the group's checksums is left out.
+  claim before recovery.recover(_, _, _, release, _, _) {
+    any recovery.lost_releases returned lost { keeps_checksums(release, lost) }
+      or any lost_scripts returned lost { keeps_checksums(release, lost) }
+  }
+
   rescue.follow_scripts(edit tree)
 
   // The pages are read again, now that it's known which scripts are releases.
@@ -57,6 +72,23 @@ pub fn identify_releases(
   }
 }
 
+spec fn has_nothing_to_go_by(position: Size, lost: [LostRelease]) -> Bool {
+  any own in lost {
+    own.position == position
+      and every clue in own.clues { clue is :listed(_, listed) and listed.status != 200 }
+  }
+}
+
+spec fn keeps_checksums(release: LostRelease, lost: [LostRelease]) -> Bool {
+  any own in lost {
+    own.position == release.position
+      and own.address == release.address
+      and every clue in own.clues {
+        if clue is :published(_, _) { release.clues.has(clue) }
+      }
+  }
+}
+
 fn with_scripts(record: Ledger) -> Releases {
   var others = Set<Address>()
   for target, position in record.positions {
@@ -81,6 +113,15 @@ fn addresses_in(record: Ledger) -> List<Address> {
 }
 
 fn lost_scripts(record: Ledger, published: Checksums, reached: [Address]) -> List<LostRelease> {
+  // A script's clues are the checksums for it and what its own captures showed.
+  claim every release in result {
+    record.entries.get(release.position) is some(own)
+      and own.target == :address(release.address)
+      and own.outcome is :gap(_)
+      and (release.clues == published.clues_for(release.address, true) + own.clues
+        or release.clues == published.clues_for(release.address, false) + own.clues)
+  }
+
   by_name = reached.group_by(at => at.release_name())
   var lost = List<LostRelease>()
   for position, entry in record.entries {
@@ -100,6 +141,16 @@ fn is_namesake(other: Address, release: Address) -> Bool {
 
 data Find { body: List<u8>, sign: Sign, origin: MirrorSource }
 
+spec fn has_sign(contents: List<u8>, sign: Sign) -> Bool {
+  any signs.sign_of(body, _, _) returned some(shown) { body == contents and shown == sign }
+}
+
+// Whether it failed screening, or was searched for a sign.
+spec fn was_looked_at(contents: List<u8>) -> Bool {
+  any screening.flaw_in(_, download) returned some(_) { download.body == contents }
+    or any signs.sign_of(body, _, _) returned _ { body == contents }
+}
+
 // Saves the first file that has the best sign, unless a different file has as good a one.
 fn identify(
   edit rescue: Crawl,
@@ -110,8 +161,72 @@ fn identify(
   namesake: Address?,
   urls: [Text],
 ) {
+  // The file passed screening and has a sign. Its record has that, any namesake, the URL that sent
+  // those bytes, and the time.
+  claim output.add.calls.size <= 1
+  claim after output.add returned _ { Ledger.fill_gap called }
+  claim before Ledger.fill_gap(_, position, file) {
+    position == release.position
+      and file.source is :mirror(origin)
+      and origin.grounds is :sign(sign)
+      and origin.may_be == namesake
+      and any Clock.now returned now { now == origin.fetched }
+      and any Mirror.fetch(_, url) returned some(found) {
+        url == origin.url
+          and found.modified == origin.modified
+          and file.describes(found.body)
+          and output.add(_, file.path, found.body) returned _
+          and has_sign(found.body, sign)
+      }
+  }
+
+  claim before signs.sign_of(body, given, group) {
+    given == stated
+      and group == old rescue.goal.group
+      and any screening.flaw_in(at, download) returned none {
+        at == release.address.as_file() and download.body == body
+      }
+  }
+
+  // It's never a guess. Every file of that name was looked at, and any that has a sign and other
+  // bytes only names the group, while this one has the size.
+  claim before output.add(_, _, contents) {
+    urls.all(url => Mirror.fetch(url: url) called)
+      and every Mirror.fetch returned answer {
+        if answer is some(found) { was_looked_at(found.body) }
+      }
+      and every signs.sign_of(body, _, _) returned shown {
+        if shown is some(other) and body != contents {
+          other is :name_in(_)
+            and any signs.sign_of(own, _, _) returned some(:size(_)) { own == contents }
+        }
+      }
+  }
+
+  claim if (old rescue.ledger).is_closed() { rescue.ledger.is_closed() }
+
   var best: Find? = none, is_contested = false
-  for url in urls {
+  for index, url in urls {
+    invariant urls[..index].all(done => Mirror.fetch(url: done) called)
+    invariant every Mirror.fetch returned answer {
+      if answer is some(found) { was_looked_at(found.body) }
+    }
+
+    invariant if best is some(leader) {
+      recovery.was_downloaded(leader.body, leader.origin)
+        and has_sign(leader.body, leader.sign)
+        and leader.origin.grounds == :sign(leader.sign)
+        and leader.origin.may_be == namesake
+    }
+
+    invariant every signs.sign_of(body, _, _) returned shown {
+      if shown is some(other) {
+        best is some(leader)
+          and not other.outranks(leader.sign)
+          and (is_contested or leader.sign.outranks(other) or body == leader.body)
+      }
+    }
+
     found = source.fetch(url) else continue
     is_sound = screening.flaw_in(release.address.as_file(), Download { body: found.body }) is none
     shown = if is_sound { signs.sign_of(found.body, stated, rescue.goal.group) } else { none }

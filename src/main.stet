@@ -41,6 +41,7 @@ claim never uses Ledger.add except [Crawl.settle]
 claim never uses Ledger.add_redirect except [Crawl.settle]
 claim never uses Ledger.redirect_gap except [Crawl.retry]
 claim never uses Ledger.reopen_scripts except [Crawl.follow_scripts]
+claim never uses Crawl.follow_scripts except [identification.identify_releases]
 claim never uses Ledger.fill_gap except [recovery.recover, identification.identify]
 
 claim never uses recovery.recover except [
@@ -170,6 +171,11 @@ fn run(options: Options) {
     any Manifest.new(described, wanted, years, _) returned made {
       identical(described, record) and made == told and find_tenure(goal: wanted) returned years
     }
+  }
+
+  // Signs and scripts are only tried on request, and once the usual gaps have been filled.
+  claim before identification.identify_releases(_, _, _, decided, _, _) {
+    options.identify and recovery.recover_releases returned decided
   }
 
   // No folder is left without its manifest.

@@ -117,6 +117,7 @@ spec fn FileRecord.is_true_of(self, file: SavedFile, source: Archive) -> Bool {
       and more.modified == copied.modified
       and @source == copied.url
       and @date == copied.fetched
+      and if copied.grounds is :sign(_) { @cautions.has("No checksum confirms it.") }
   }
 }
 

@@ -25,11 +25,25 @@ pub fn recover_releases(
     any lost_releases returned lost { lost.has(release) }
   }
 
+  // With or without --identify, each release that has a clue is looked for here. If the clue is a
+  // checksum from the group, a cut-off capture or the SHA-1 of a success, that decides it.
+  claim if succeeds {
+    any lost_releases returned lost {
+      every release in lost {
+        (release.clues.is_empty() or recover(release: release) called)
+          and (result.has(release.position)
+            or every clue in release.clues { clue is :listed(_, listed) and listed.status != 200 })
+      }
+    }
+  }
+
   lost = lost_releases(rescue)
   if lost.is_empty() { return Set() }
 
   known = known_releases(rescue, lost).group_by(name_of)
-  for release in lost {
+  for index, release in lost {
+    invariant every done in lost[..index] { done.clues.is_empty() or recover(release: done) called }
+
     // Nothing could be saved here, and its files will be downloaded to look for a sign.
     if rescue.identifies and release.clues.is_empty() { continue }
 
@@ -123,10 +137,10 @@ fn LostRelease.is_shown_to_be(self, file: Verified) -> Bool {
 
 data Find { body: List<u8>, clue: Clue, origin: MirrorSource }
 
-spec fn Find.was_downloaded(self) -> Bool {
-  any Clock.now returned now { now == @origin.fetched }
+pub spec fn was_downloaded(body: List<u8>, origin: MirrorSource) -> Bool {
+  any Clock.now returned now { now == origin.fetched }
     and any Mirror.fetch(_, url) returned some(found) {
-      url == @origin.url and found.modified == @origin.modified and found.body == @body
+      url == origin.url and found.modified == origin.modified and found.body == body
     }
 }
 
@@ -206,7 +220,7 @@ pub fn recover(
   for index, url in urls {
     invariant urls[..index].all(done => Mirror.fetch(url: done) called)
     invariant if best is some(leader) {
-      leader.was_downloaded()
+      was_downloaded(leader.body, leader.origin)
         and leader.origin.grounds == :clue(leader.clue)
         and release.clues.has(leader.clue)
         and leader.clue.fits(leader.body)

@@ -9,6 +9,12 @@ pub type Sign =
 
 // A size that doesn't match rules nothing out, since it's often the intro's and not the ZIP's.
 pub fn sign_of(body: [u8], stated: [StatedSize], group: Str) -> Sign? {
+  // A file that has a stated size is always credited with it, and no other is.
+  claim (result is some(:size(_))) == stated.any(size => size.bytes == body.size)
+  claim if result is some(:size(size)) {
+    stated.has(size) and size.bytes == body.size and body.size > 1024 and body.size % 256 != 0
+  }
+
   if stated.first_where(size => size.bytes == body.size) is some(size) { return :size(size) }
   :name_in(try member_naming(body, group))
 }
