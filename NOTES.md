@@ -32,7 +32,7 @@ These are all about `--identify`.
 - If no front page names the group, nothing is rescued until `--owned-until` is given.
 - http and https, a leading www., a default port and a final index.html make no difference to an address. Another letter case is used only if the exact one has no capture from the group's years, not even an error.
 - While the group's years are still being worked out, all captures, or all up to `--owned-until`, decide the letter case of the front page and of the pages that it redirects to. So if SITE is typed in a case that only a later owner's 404 has, the rescue stops and asks for that option.
-- The site is all that's in its front page's folder, in any letter case, and at the top of a host, its subdomains too. A link to another site becomes a gap that offers the live address, unless it's to a release, which is rescued.
+- The site is all that's in its front page's folder, in any letter case, and at the top of a host, its subdomains too. A link to another site becomes a gap that offers the live address, unless it's to a release, or with `--identify` to a download script, which is rescued.
 - A release is known by its extension: an archive, a program, a disk image, music or a video.
 - A captured redirect is acceptable if it leads to a saved file, or from a download script to a release. It isn't if it loops, sends a picture to a page or a release to a page, a picture or a text, or sends an inner page to the front page, directly or in steps. The page that the rescued front page leads to counts as the front page too. A subdomain, or index.php with a query of its own, is an inner page. /index.php isn't the front page unless / redirects there, so an inner page's redirect to it is followed. A sound page that a refused redirect led to is still saved at its own address.
 - The redirect that closes a loop, in the order that links are followed, is refused at first. If that leaves its address as a gap, the address takes its closest redirect that's acceptable once the loop is settled, and so does any other gap that leads to it. An address that has another acceptable capture keeps that.

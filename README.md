@@ -25,12 +25,25 @@ The archive is the Wayback Machine, unless `--archive` names one with the same p
 | It has the wrong date for an earlier owner | `--owned-from DAY` |
 | The archive keeps failing on the front page's history | Both of those, which leaves it unread |
 | A gap shows a mirror file that couldn't be verified, and you know that it's yours | `--checksums FILE`, with a line as sha256sum prints it, which may have a size before the name. If two releases have that name, give its path on the site |
+| Releases that never had a checksum, or links such as `dl.php?file=lamp.zip`, are left as gaps | `--identify`, which is described below |
 | Scripts or Flash loaded files that no link names | `--unlinked` |
 | The archive keeps failing on one capture | `--keep-going` |
 
 It exits with 0 once the folder is written, gaps or not. Otherwise, 1 means that there's nothing to rescue, 2 a wrong option, a `--checksums` file that gives no release's checksum or a folder that's already there, 3 that a server kept failing, and 4 that the folder couldn't be written. Closing its output, as `| head` does, can stop it with 141, and output that can't be written gives 101 even if the folder was.
 
+## Releases that never had a checksum
+`--identify` needs `--mirror`, and only fills gaps. Where there's no checksum from the group, and no capture that could verify a file, it takes a sound mirror file that has the release's name and one of two signs:
+1. It has the exact size that a saved page gives on the link's line, such as "41.203 Bytes". The size must be over 1,024 and no multiple of 256.
+2. It's a ZIP that names the group, in the text of a file_id.diz or the file name of an .nfo.
+
+The size comes first. If different files have the best sign, the gap stays and shows each one's sign, so that you can choose with `--checksums`. An identified file has the caution "No checksum confirms it.", and the last line that's printed counts them.
+
+The option also makes a release of a download script's gap, on your site or another, if just one value in its query ends in a release's file name. `dl.php?file=demos/lamp.zip` is looked for as lamp.zip, and saved as dl.php/lamp.zip. In `--checksums`, give that name, or the script's address if another release has it too.
+
 ## Limits
+With `--identify`, another group's file passes if it happens to have the name and a sign.
+
+The date of the domain's loss can be wrong in two ways:
 - A later owner isn't noticed if its front page is only a frame, is cut off or is listed as an error. Its files can then be saved, with a caution.
 - The group's own front page, or the page that it refreshes to, can date the loss too early if its words don't name the group.
 
@@ -58,11 +71,12 @@ The numbers are those of the rules in NOTES.md. Each part ends with where its pr
 - Only tested: that recognizing, telling a file's kind and whether it begins like markup, noticing a broken transfer or a cut in a compressed one, and that sound files pass. These are rules of thumb, so the index links to each closer capture that was passed over. Error pages are known by a few common wordings, and other wordings can get through and be saved as ours.
 
 **4. The mirror**
-- If any checksums from the group were found for a release, the mirror file that's saved has one of them. Otherwise it has a checksum that the archive lists, or the size and all the surviving bytes, at least 1,024, of a cut-off capture. Such a file has a caution.
+- If any checksums from the group were found for a release, the mirror file that's saved has one of them. Otherwise it has a checksum that the archive lists, or the size and all the surviving bytes, at least 1,024, of a cut-off capture, in which case it has a caution. Or it was identified, as in 9.
 - No other file that was verified fits a closer capture, or one that's as close and earlier. Every file of that name is asked for, unless the one that's saved fits the group's checksum or the closest capture that gave a clue. It has a caution if its capture would have had the one about the last sighting.
 - The captures are those of the release whose gap it fills. The group's checksums are those filed under its address or, if nothing else on record has that name, under its file name, in any letter case.
 - If another release of that name was found, the file has a caution unless it fits a checksum or a capture of its exact address.
-- Only tested: finding such a release and naming it in the caution, that the first found wins among equals, reading checksums and deciding which release each line names, when a line with other folders counts, how much of a disk image is needed to tell it from others, computing and comparing hashes, and that a fitting file is found and saved at all.
+- A sign is only tried if no checksum from the group was found for the release, and its captures gave no cut-off start to compare and no SHA-1 that's listed as a success's.
+- Only tested: all that's gathered for a download script or passed on by its redirect, whether the SHA-1 of a capture with no listed status could verify a file, finding a namesake and naming it in the caution, that the first found wins among equals, reading checksums and deciding which release each line names, when a line with other folders counts, how much of a disk image is needed to tell it from others, computing and comparing hashes, and that a fitting file is found and saved at all.
 
 **5. Links**
 - Each link that's rewritten has a saved file or a gap on record. That's its own address's, or where a redirect on record leads.
@@ -79,5 +93,15 @@ The numbers are those of the rules in NOTES.md. Each part ends with where its pr
 - The compiler checks that the program writes nothing except by building the new folder.
 - Only tested: that an outage, a kill, a failing disk or a second run never leaves half a folder or a wrong one, and that a folder that's there is left alone.
 
+**8. `--identify` only fills gaps**
+- Signs and download scripts are only tried with that option, and only after each lost release that has a checksum or a capture to go by has been looked for as usual. Once a file is on record, no change to the record alters its source or date.
+- Only tested: that all up to then goes just as it does without the option.
+
+**9. Identified files**
+- An identified file has a sign, and the manifest gives it the caution "No checksum confirms it."
+- Every file of that name that was found on the mirror was asked for, and searched for a sign if it passed screening. Any that has a sign and other bytes only names the group, while the one that's saved has a stated size.
+- A file counts as having the size just if it has one that was found for the release, which is over 1,024 and no multiple of 256.
+- Only tested: reading sizes and deciding which release each is for, reading a ZIP and finding the name in it, that nothing in a ZIP stops the run, telling a download script, that the first found wins, the evidence and the count, and that a file with a sign is saved at all.
+
 ## How it's tested
-The tests use fake servers. Whole rescues of generated sites, with redirects, releases, a mirror and other owners, are compared with the plain model in src/model.tests, down to each source, date and link. It hasn't been run against the real Wayback Machine or a real mirror.
+The tests use fake servers. Whole rescues of generated sites, with redirects, releases, a mirror and other owners, are compared with the plain model in src/model.tests, down to each source, date and link. That's done with `--identify` and without, and generated sites with scripts on other sites are rescued both ways and compared. test/rescue.py gives the built program a large site, and ZIPs that unpack to a gigabyte. It hasn't been run against the real Wayback Machine or a real mirror.
