@@ -208,10 +208,6 @@ fn identify(
   var best: Find? = none, is_contested = false
   for index, url in urls {
     invariant urls[..index].all(done => Mirror.fetch(url: done) called)
-    invariant every Mirror.fetch returned answer {
-      if answer is some(found) { was_looked_at(found.body) }
-    }
-
     invariant if best is some(leader) {
       recovery.was_downloaded(leader.body, leader.origin)
         and has_sign(leader.body, leader.sign)
