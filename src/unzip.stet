@@ -1,7 +1,5 @@
 // Lists the files in a ZIP, and unpacks small ones. A ZIP may hold anything, so whatever can't be
 // read is just left out.
-import arrays
-import charset
 import crc
 import gzip
 import ./formats
@@ -21,9 +19,24 @@ pub fn Member.file_name(self) -> Str {
   @path[@path.bytes.find_last_where(c => c is '/' | '\\').map(slash => slash + 1) else 0..]
 }
 
+// The bytes from 0x80 up, in code page 437.
+const dos_characters: List<Char> = [
+  "ÇüéâäàåçêëèïîìÄÅÉæÆôöòûùÿÖÜ¢£¥₧ƒ",
+  "áíóúñÑªº¿⌐¬½¼¡«»░▒▓│┤╡╢╖╕╣║╗╝╜╛┐",
+  "└┴┬├─┼╞╟╚╔╩╦╠═╬╧╨╤╥╙╘╒╓╫╪┘┌█▄▌▐▀",
+  "αßΓπΣσµτΦΘΩδ∞φε∩≡±≥≤⌠⌡÷≈°∙·√ⁿ²■\u{a0}",
+].join("").char_list()
+
 // Reads bytes as UTF-8 if they're valid, and otherwise as DOS did.
 pub fn dos_text(bytes: [u8]) -> Text {
-  if bytes.utf8() is some(text) { text } else { charset.table_for(:ibm_437).decode_lossy(bytes) }
+  if bytes.utf8() is some(valid) { return valid }
+
+  var text = ""
+  for byte in bytes {
+    text.push_char(if byte < 0x80 { Char(byte) } else { dos_characters[byte - 0x80] })
+  }
+
+  text
 }
 
 // A file that isn't a ZIP has none.
@@ -79,7 +92,7 @@ fn member_at(file: [u8], at: Int) -> (Member, Int)? {
 
 // In ZIP64, a number that's all ones stands for the next one in the extra field of kind 1.
 fn widened(numbers: [u32; 3], extra: [u8]) -> [Int; 3] {
-  var wide = arrays.map(numbers, number => Int(number)), at = 0
+  var wide = [Int(numbers[0]), Int(numbers[1]), Int(numbers[2])], at = 0
   while extra.le16(at) != 1 { at += 4 + Int(extra.le16(at + 2) else return wide) }
 
   at += 4

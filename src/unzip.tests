@@ -14,6 +14,8 @@ test "another tool's ZIPs are read" {
   expect unpacked(file) == ["MZ", "Dust by Moth"]
 }
 
+expect dos_text([0x7e, 0x80, 0x9f, 0xa0, 0xdb, 0xe1, 0xff]) == "~Çƒá█ß\u{a0}"
+
 test "names are UTF-8 or else code page 437, with either slash" {
   file = zip_of([packed("a/Mölkky"), packed(concat([`a\M`, [0x94], "lkky"])), packed("Mölkky")])
   expect members(file).map(member => Text(member.file_name())) == ["Mölkky", "Mölkky", "Mölkky"]
