@@ -1,13 +1,7 @@
 # Notes
 
 ## Open questions
-These are all about `--identify`.
-- What if a script on another site was captured? Its captures are tried as a release's are, so a sound one is saved from the archive, a page is refused, and a redirect is followed. If it stays a gap, its label speaks of its captures, and no longer of another site.
-- Do a checksum and a size beside a script's link count if the script redirects to a lost release? Yes, for that release, unless it has a checksum of its own or a capture that could verify a file.
-- Is a script that isn't a gap a release, when lines are read and namesakes are counted? Yes, unless it led to a page, a picture or a text.
-- Could a capture of a redirect or an error "verify a file", if the archive lists its SHA-1? No, so the signs still apply.
-- Is `dl.php?lamp.zip` a download script? No, since a value is what follows a `=`. Nor is the host in `out.php?to=http://scene.com` a file name.
-- Does "moth.example" in a file_id.diz name Moth? Yes, though it doesn't on the front page, where any owner may show it. A name of several words may also run over a line's end there.
+None.
 
 ## Rules that must always hold
 1. Each address uses the acceptable capture closest to the target date, and the earlier one wins a tie.
@@ -50,12 +44,17 @@ These are all about `--identify`.
 - The SHA-1 that the archive lists for a capture of that very address counts as given for it. A file that's verified by the address's own cut-off capture gets no caution about a namesake either, though that doesn't clear one that's verified by a checksum. A line that spells an address in two letter cases is exact for neither.
 - In a `--checksums` line as sha256sum prints it, the name is all that follows the checksum and its two spaces, or its space and star. A path that's a release's own on the site names that release. For a release that no line names in that way, the folders are ignored, and the rule for a bare file name applies. `SUM  dust.zip (final)` is a name and a remark. Folders are never ignored in checksums that the site itself published.
 - If that name begins with digits and then spaces, as in `SUM  4120 dust.zip`, they're a size, which isn't checked, and what follows is the name. That's unless a release was reached that has the whole as its file name, or as its path if it has folders, in any letter case.
-- With `--identify`, a lost release that has no checksum from the group, and no capture that could verify a file, may be filled by a sound mirror file of its name that has one of two signs: its size, or the group's name inside it.
+- With `--identify`, a lost release that has no checksum from the group, and no capture that could verify a file, may be filled by a sound mirror file of its name that has one of two signs: its size, or the group's name inside it. A capture of a redirect or an error couldn't verify a file, even if the archive lists its SHA-1.
 - A size is digits, perhaps in threes parted by commas or dots, then perhaps a space, then "bytes" in any letter case, on a saved page. It's for the releases that are linked on its own line, if they all have one file name in any letter case. It must be over 1,024 and no multiple of 256. One that doesn't match rules nothing out.
 - A file that begins as a ZIP names the group if the name is there in whole words, in the text of a file_id.diz or before the extension of an .nfo's file name, in any folder and letter case. Text and names that aren't valid UTF-8 are code page 437. A file_id.diz shows nothing if it's encrypted, damaged, over 65,536 bytes unpacked, or neither stored nor deflated. Nothing inside a ZIP stops the run.
+- "moth.example" in a file_id.diz names Moth, though it doesn't on the front page, where any owner may show it. A name of several words may also run over a line's end in a file_id.diz.
 - Files with the size come before those that only name the group. If the best all have the same bytes, the first found is saved. If they differ, the gap stays, and its label and the manifest give each file's sign, which is the size if it has both.
 - An identified file's evidence gives the size and the page that states it, or else the file inside the ZIP. It has the caution "No checksum confirms it.", and then the one about a namesake if there's one. The last line that's printed counts these files, even if there are none.
 - With `--identify`, a gap that isn't a release is a download script, and a lost release, if exactly one value in its query ends in a release's file name. `dl.php?file=demos/lamp.zip` is looked for as lamp.zip, and saved as dl.php/lamp.zip. Checksums, its own captures and the signs count as for any release. Releases that aren't scripts keep their checksums, and don't count it as a namesake.
+- A value is what follows a `=`, so `dl.php?lamp.zip` isn't a download script. Nor is the host in `out.php?to=http://scene.com` a file name.
+- A script on another site has its captures tried as a release's are, so a sound one is saved from the archive, a page is refused, and a redirect is followed. If it stays a gap, its label speaks of its captures, and not of another site.
+- If a script redirects to a lost release, a checksum and a size beside the script's link count for that release, unless it has a checksum of its own or a capture that could verify a file.
+- When lines are read and namesakes are counted, a script that isn't a gap is a release too, unless it led to a page, a picture or a text.
 - A mirror file's date is that of its download. The mirror's own date is recorded too, if it gives one.
 - Pages keep their bytes, apart from their links, an emptied `<base>`, and a `<meta>` for a charset that the HTTP header gave. Scripts are kept and still run. An applet's code, and addresses inside scripts, Flash, SVG files and UTF-16 pages, aren't followed or rewritten.
 - File names are reduced to safe ASCII, with the query in them, and pages end in .html or .htm. Clashes get ~2, ~3 and so on.
