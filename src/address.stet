@@ -29,11 +29,16 @@ pub fn Address.parse(absolute: Str) -> Address? {
   var host: Text = domain.trim_prefix("www.")
   if parts.port is some(port) and Int(port) != usual_port { host.add(":{port}") }
 
-  whole_path = url.remove_dot_segments(if parts.path.is_empty() { "/" } else { parts.path })
+  Address.from_parts(host, parts.path, parts.query else "")
+}
+
+// The path and the query may be spelled in any way.
+pub fn Address.from_parts(host: Str, written_path: Str, written_query: Str) -> Address {
+  whole_path = url.remove_dot_segments(if written_path.is_empty() { "/" } else { written_path })
   var path = whole_path.split('/').map(name => respelled(name, plus_is_space: false)).join("/")
   if path.ends_with("/index.html") { path = path.trim_suffix("index.html") }
 
-  query = (parts.query else "").split('&').map(pair => {
+  query = written_query.split('&').map(pair => {
     pair.split('=').map(half => respelled(half, plus_is_space: true)).join("=")
   })
 
