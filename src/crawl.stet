@@ -31,12 +31,13 @@ pub data Crawl {
   ledger: Ledger = Ledger(),
 }
 
-// All of the site's addresses that were captured as successes while it was the group's.
+// All of the site's addresses that were captured as successes while it was the group's, and aren't
+// skipped.
 pub fn Crawl.listed_addresses(self) -> List<Address> {
   @catalog
     .addresses(listed => listed.status == 200 and choice.listed_flaw(listed, @tenure) is none)
     .keys()
-    .filter(at => at.is_on_site(@goal.front_page))
+    .filter(at => at.is_on_site(@goal.front_page) and not @goal.skips(at))
 }
 
 // Settles these addresses, and all that can be reached from them.
@@ -136,6 +137,7 @@ fn Crawl.settle(edit self, edit tree: TreeWriter, link: Link, trail: [Address]) 
   if @ledger.positions.get(link.target) is some(position) { return position }
   :address(at) = link.target else return @ledger.add(gap_entry(link, :broken_link))
   if not @is_wanted(at) { return @ledger.add(gap_entry(link, :off_site)) }
+  if @goal.skips(at) { return @ledger.add(gap_entry(link, :skipped)) }
 
   captures = @captures_of(at)
   var options = Choice(captures, @goal.target, @tenure), clues = List<Clue>()

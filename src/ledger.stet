@@ -89,6 +89,7 @@ pub table Gap        | label: Str {
   nothing_acceptable | "None of the archive's captures of it is acceptable."
   off_site           | "It's on another site, which isn't part of this rescue."
   broken_link        | "The link was already broken on the original site."
+  skipped            | "It was left out with --skip."
 }
 
 // An address whose chosen capture sends visitors on to the entry at position `to`.

@@ -19,6 +19,7 @@ import ./ledger { Ledger }
 import ./manifest { Manifest }
 import ./mirror { Mirror }
 import ./output
+import ./prefix { Prefix }
 import ./recovery
 import ./releases { Releases }
 import ./remote { Outage, Pause }
@@ -64,6 +65,7 @@ data Options {
   owned_from: time.Date?,  // the first day that the group had the domain
   owned_until: time.Date?,  // the last day that it did, in place of working that out
   unlinked: Bool,  // also save files that no link leads to, such as those that scripts load
+  skip: List<Text>,  // leave out the addresses that begin with this, such as /forum/
   keep_going: Bool,  // pass over a capture that the archive keeps failing to send
   pause: Pause = 1s,  // the least time between two calls to a server
 }
@@ -82,7 +84,8 @@ Options is cli.Cli {
   mirror as "--mirror URL",
   checksums as "--checksums FILE",
   owned_from as "--owned-from DAY",
-  owned_until as "--owned-until DAY"
+  owned_until as "--owned-until DAY",
+  skip as "--skip PATH"
 }
 
 table Trouble       | exit_code: u8 {
@@ -104,8 +107,21 @@ fn goal_of(options: Options) -> Goal {
   front_page = address.parse_front_page(options.site)
     else fail Failure { trouble: :bad_option, message: "SITE isn't a web address" }
 
+  skipped = options.skip.map(typed => parse_skip(typed, front_page))
+
   // From noon, any capture on the day itself is closer than those on other days.
-  Goal { front_page, group: options.group, target: options.date.start_of_day() + 12h }
+  Goal { front_page, group: options.group, target: options.date.start_of_day() + 12h, skipped }
+}
+
+fn parse_skip(typed: Str, front_page: Address) -> Prefix {
+  start = Prefix.parse(typed)
+    else fail Failure { trouble: :bad_option, message: "--skip {typed} doesn't begin with /" }
+
+  if start.begins(front_page) {
+    fail Failure { trouble: :bad_option, message: "--skip {typed} would skip {front_page} itself" }
+  }
+
+  start
 }
 
 fn find_tenure(options: Options, goal: Goal, source: Archive, listed: Catalog) -> Tenure {

@@ -1684,6 +1684,134 @@ test "a page that redirects to a script on another site still gives way to the p
   })
 }
 
+// ## Skipping
+
+fn linking_to(links: [Str]) -> Text { links.map(url => "<p><a href='{url}'></a>").join("") }
+
+fn sound_pages(links: [Str]) -> List<Record> { links.map(url => page(url, -9, "Hello")) }
+
+// Each gap's path on the site, with its reason.
+fn written_gaps() -> List<(Text, ledger.Gap)> {
+  written_manifest().gaps.map(gap => {
+    (Text(samples.at(gap.url).text().trim_prefix("moth.example")), gap.reason)
+  })
+}
+
+fn site_with_forum() -> List<Record> {
+  links = ["/news.html", "/forums.html", "/forum/", "/forum/t.php?id=1", "/Forum/old.html"]
+  smile = Record { url: "/forum/smile.gif", day: -9, body: dot_gif }
+  sound_pages(links) + [smile, front("{linking_to(links)}<img src=/forum/smile.gif>")]
+}
+
+test "a skipped address is a labeled gap, and none of its captures is asked for" {
+  with_archive(site_with_forum() + [Record { url: "/forum/", day: 0, status: 404 }], () => {
+    since = checkpoint()
+    expect rescue("--skip /forum/").stdout.ends_with("\n3 files saved, and 4 gaps.\n")
+    calls = since.outgoing_calls("GET")
+    expect calls.any(call => call.contains("/forums.html"))
+    expect not calls.any(call => call.contains("/forum/") or call.contains("/Forum/"))
+
+    for gap in written_manifest().gaps {
+      expect gap.reason == :skipped and gap.passed_over.is_empty()
+      expect written(gap.path).contains("It was left out with --skip.")
+    }
+
+    expect written("manifest.json").count(`"reason": "skipped"`) == 4
+    var visited = Set<Text>()
+    expect_no_dead_links("site/moth.example/index.html", edit visited)
+  })
+}
+
+test "a skipped path may end in the middle of a name" {
+  with_archive(site_with_forum(), () => {
+    expect rescue("--skip /forum").stdout.ends_with("\n2 files saved, and 5 gaps.\n")
+  })
+}
+
+test "a path that matches nothing changes nothing" {
+  with_archive(site_with_forum(), () => {
+    plain = run_command(
+      "moth.example --group Moth --date 2003-04-19 --out plain --archive {peer_address("archive")}"
+    )
+    expect plain.stdout.ends_with("\n7 files saved, and 0 gaps.\n")
+    expect rescue("--skip /wiki/") == plain
+    for path in written_manifest().files.map(file => file.path) + ["index.html", "manifest.json"] {
+      expect read_file_bytes("out/{path}") == read_file_bytes("plain/{path}")
+    }
+  })
+}
+
+test "several paths may be skipped, with queries and spaces" {
+  links = [
+    "/index.php?page=news",
+    "/index.php?page=guestbook",
+    "/index.php?page=guestbook&start=20",
+    "/old%20board/a.html",
+  ]
+  with_archive(sound_pages(links) + [front(linking_to(links))], () => {
+    expect rescue(`--skip "/index.php?page=guestbook" --skip "/old board/"`).exit_code == 0
+    expect saved("index_page_news.php.html").contains("Hello")
+    expect written_gaps() == links[1..].map(url => (Text(url), ledger.Gap.skipped))
+  })
+}
+
+test "a path is skipped on the site's subdomains, and not on other sites" {
+  links = ["http://old.moth.example/forum/", "http://friend.example/forum/"]
+  with_archive(sound_pages(links) + [front(linking_to(links))], () => {
+    expect rescue("--skip /forum/").exit_code == 0
+    expect written_manifest().gaps.map(gap => gap.reason) == [:skipped, :off_site]
+  })
+}
+
+test "a skipped page's links aren't followed, and --unlinked adds no skipped address" {
+  (option, count) = each(("", "1 file"), ("--unlinked", "2 files"))
+  links = ["/forum/t.php?id=1", "/rules.html"]
+  forum = page("/forum/", -9, linking_to(links))
+  with_archive(sound_pages(links) + [forum, front("<a href=/forum/>")], () => {
+    expect rescue("--skip /forum/ {option}").stdout.ends_with("\n{count} saved, and 1 gap.\n")
+    expect written_gaps() == [("/forum/", :skipped)]
+    expect (read_file("out/site/moth.example/rules.html") is none) == option.is_empty()
+  })
+}
+
+test "an unlinked page's link to a skipped address leads to a gap" {
+  rules = page("/rules.html", -9, "<a href=/forum/>")
+  with_archive(sound_pages(["/forum/"]) + [rules, front("")], () => {
+    expect rescue("--skip /forum/ --unlinked").exit_code == 0
+    expect written_gaps() == [("/forum/", :skipped)]
+    expect links_in("site/moth.example/rules.html") == [written_manifest().gaps[0].path]
+  })
+}
+
+test "a redirect to a skipped page gives way to the page that was there before" {
+  talk = [moved("/talk.html", 0, "/forum/"), page("/talk.html", -108, "Talk to us")]
+  with_archive(sound_pages(["/forum/"]) + talk + [front("<a href=/talk.html>")], () => {
+    expect rescue("--skip /forum/").exit_code == 0
+    expect saved("talk.html").contains("Talk to us") and written_gaps() == [("/forum/", :skipped)]
+    expect written_manifest().files[1].passed_over.map(other => (other.date, other.reason))
+      == [(day(0), :dead_redirect)]
+  })
+}
+
+test "a wrong --skip is refused before a folder that's there" {
+  (site, options, message) = each(
+    ("moth.example", "--skip forum/", "--skip"),
+    ("moth.example", "--skip ''", "--skip"),
+    ("moth.example", "--skip /forum/ --skip /", "--skip"),
+    ("moth.example", "--skip /index.html", "--skip"),
+    ("moth.example", "--skip /forum/ --skip '/index.php?page=guestbook'", "exists"),
+    ("moth.example/main.php", "--skip /MAIN", "--skip"),
+    ("uni.example/~moth/", "--skip /%7Emoth/", "--skip"),
+    ("uni.example/~moth", "--skip /~moth/", "--skip"),
+    ("uni.example/~moth/", "--skip /~moth/forum/", "exists"),
+  )
+  with_archive([], () => {
+    if message == "exists" or each(false, true) { write_file("out/keep.txt", "ours\n") }
+    refused = rescue(options, site)
+    expect refused.exit_code == 2 and refused.stdout == "" and refused.stderr.contains(message)
+  })
+}
+
 // ## Sources and dates
 
 fn written_manifest() -> Manifest { json.decode<Manifest>(written("manifest.json")) }

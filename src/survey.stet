@@ -5,12 +5,17 @@ import ./capture { Capture }
 import ./catalog { Catalog }
 import ./choice
 import ./document { Link }
+import ./prefix { Prefix }
 import ./prose
 import ./screening { Download }
 import ./tenure { Owner, Sighting, Tenure }
 
 // What the group wants back.
-pub data Goal { front_page: Address, group: Text, target: Moment }
+pub data Goal { front_page: Address, group: Text, target: Moment, skipped: List<Prefix> }
+
+pub fn Goal.skips(self, at: Address) -> Bool {
+  @skipped.any(start => start.begins(at)) and at.is_on_site(@front_page)
+}
 
 // The times from `first` to `last`, in microseconds.
 data Span { first: Int = Int.min_value(), last: Int = Int.max_value() }
