@@ -117,7 +117,7 @@ fn lost_scripts(record: Ledger, published: Checksums, reached: [Address]) -> Lis
   claim every release in result {
     record.entries.get(release.position) is some(own)
       and own.target == :address(release.address)
-      and own.outcome is :gap(_)
+      and own.outcome.is_lost()
       and (release.clues == published.clues_for(release.address, true) + own.clues
         or release.clues == published.clues_for(release.address, false) + own.clues)
   }
@@ -125,7 +125,7 @@ fn lost_scripts(record: Ledger, published: Checksums, reached: [Address]) -> Lis
   by_name = reached.group_by(at => at.release_name())
   var lost = List<LostRelease>()
   for position, entry in record.entries {
-    if entry.outcome is :gap(_) and entry.target is :address(at) and at.is_script() {
+    if entry.outcome.is_lost() and entry.target is :address(at) and at.is_script() {
       given = published.clues_for(at, has_namesake: by_name[at.release_name()].size > 1)
       lost.push(LostRelease { position, address: at, clues: given + entry.clues })
     }

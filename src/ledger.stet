@@ -51,6 +51,9 @@ pub fn Namesake.new(source: Str, body: [u8], sign: Sign? = none) -> Namesake {
 // reopened.
 pub type Outcome = saved(SavedFile) | gap(Gap) | superseded
 
+// Whether it's a gap that the group would like to have filled.
+pub fn Outcome.is_lost(self) -> Bool { self is :gap(reason) and reason != :skipped }
+
 // `size` and `sha256` describe the file as it was downloaded. A page or a style sheet keeps its
 // `document`, which can't be written until all of its links are settled.
 pub data SavedFile {

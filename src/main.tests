@@ -1812,6 +1812,55 @@ test "a wrong --skip is refused before a folder that's there" {
   })
 }
 
+test "a skipped release isn't looked for on the mirror, though one on another site is" {
+  option = each("", "--identify")
+  (dust, other) = (described(), described("Lamp by Moth"))
+  links = """
+    <p><a href=/big/dust.zip></a> {each(hex_md5(dust), "")}
+    <p><a href=ftp://ftp.scene.example/big/lamp.zip></a> {hex_md5(other)}
+    """
+  with_archive([front(links)], () => {
+    since = checkpoint()
+    rescued = rescue_from([("dust.zip", dust), ("lamp.zip", other)], "--skip /big/ {option}")
+    expect read_file_bytes("out/site/ftp.scene.example/big/lamp.zip") == other
+    expect rescued.files.size == 2 and written_gaps() == [("/big/dust.zip", :skipped)]
+    expect not since.outgoing_calls("GET").any(call => call.contains("dust.zip"))
+  })
+}
+
+test "nor is a skipped script's release" {
+  with_archive([front("<a href={own_script}></a> {each(hex_md5(described()), "")}")], () => {
+    since = checkpoint()
+    _ = identify_from(lamp(), count: 0, "--skip /dl.php")
+    expect written_gaps() == [(own_script, :skipped)]
+    expect not since.outgoing_calls("GET").any(call => call.contains("lamp.zip"))
+  })
+}
+
+test "a script that redirects to a skipped release leads to its gap" {
+  script = each(own_script, "http://scene.example/get.php?file=lamp.zip")
+  redirect = moved(script, 0, "http://moth.example/big/lamp.zip")
+  with_archive([front("<a href={script}></a> {hex_md5(described())}"), redirect], () => {
+    rescued = identify_from(lamp(), count: 0, "--skip /big/")
+    expect written_gaps() == [("/big/lamp.zip", :skipped)]
+    expect front_links() == [rescued.gaps[0].path]
+  })
+}
+
+test "a skipped release's checksum doesn't pass for its namesake's" {
+  is_linked = each(false, true)
+  links = "<p>dust.zip {hex_md5(zip())}<p><a href=/dust.zip></a>"
+  home = front("{links}{if is_linked { "<a href=/big/dust.zip>" } else { "" }}")
+  with_archive([home, Record { url: "/big/dust.zip", day: 0, body: zip() }], () => {
+    rescued = rescue_from([("dust.zip", zip())], "--skip /big/ {each("", "--unlinked")}")
+    if is_linked {
+      expect saved_dust() is none
+    } else {
+      expect rescued.files[1].cautions == [namesake_caution("/big/dust.zip")]
+    }
+  })
+}
+
 // ## Sources and dates
 
 fn written_manifest() -> Manifest { json.decode<Manifest>(written("manifest.json")) }

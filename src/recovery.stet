@@ -106,14 +106,14 @@ pub fn lost_releases(rescue: Crawl) -> List<LostRelease> {
     has_namesake = entries.count(entry => is_named(entry, name_of(release.address))) > 1
     entries.get(release.position) is some(own)
       and own.target == :address(release.address)
-      and own.outcome is :gap(_)
+      and own.outcome.is_lost()
       and release.clues == rescue.checksums.clues_for(release.address, has_namesake) + own.clues
   }
 
   name_counts = count_names(rescue.ledger.entries)
   var lost = List<LostRelease>()
   for position, entry in rescue.ledger.entries {
-    if entry.outcome is :gap(_) and entry.target is :address(at) and at.is_release() {
+    if entry.outcome.is_lost() and entry.target is :address(at) and at.is_release() {
       published = rescue.checksums.clues_for(at, has_namesake: name_counts[name_of(at)] > 1)
       lost.push(LostRelease { position, address: at, clues: published + entry.clues })
     }
