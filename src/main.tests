@@ -1861,6 +1861,15 @@ test "a skipped release's checksum doesn't pass for its namesake's" {
   })
 }
 
+test "the label in a skipped picture's place says why it's missing" {
+  with_archive([front("<img src=/forum/smile.gif><img src=/logo.gif>")], () => {
+    expect rescue("--skip /forum/").exit_code == 0
+    expect written("gaps/1.svg").contains("It was left out with --skip.")
+    expect written("gaps/1.svg").contains("smile.gif")
+    expect not written("gaps/2.svg").contains("--skip")
+  })
+}
+
 // ## Sources and dates
 
 fn written_manifest() -> Manifest { json.decode<Manifest>(written("manifest.json")) }

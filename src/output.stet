@@ -73,8 +73,9 @@ fn add_gap_pictures(edit tree: TreeWriter, record: Ledger) {
     for link in entry.links {
       position = position_of(record, link)
       linked = record.entries[position]
-      if link.role == :picture and linked.outcome is :gap(_) and done.add(position) {
-        add(edit tree, record.path_of(position, :picture), report.gap_picture(linked.url).xml())
+      if link.role == :picture and linked.outcome is :gap(reason) and done.add(position) {
+        label = report.gap_picture(linked.url, reason)
+        add(edit tree, record.path_of(position, :picture), label.xml())
       }
     }
   }

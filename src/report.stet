@@ -1,6 +1,7 @@
 // The pages that the rescue adds: its own index, and a label for each gap.
 import markup
 import time
+import ./ledger { Gap }
 import ./manifest { FileRecord, GapRecord, Manifest, RedirectRecord, Rejection }
 
 const style: Html = embed "style.html"
@@ -96,13 +97,19 @@ pub fn gap_page(gap: GapRecord) -> Html {
 }
 
 // An `<img>` can't show a page, so a missing picture gets a label that's a picture.
-pub fn gap_picture(url: Str) -> Html {
+pub fn gap_picture(url: Str, reason: Gap) -> Html {
   name = url.cut_last('/').1 else url
+  (height, why): (Int, Html) = if reason == :skipped {
+    (64, "<text x='80' y='53' fill='#e4e4ea' font-size='9'>{reason.label}</text>")
+  } else {
+    (48, "")
+  }
+
   """
-    <svg xmlns="http://www.w3.org/2000/svg" width="160" height="48" viewBox="0 0 160 48" font-family="monospace" font-size="12" text-anchor="middle">
-    <rect width="160" height="48" fill="#16161d" stroke="#ff9d8a" stroke-width="3" stroke-dasharray="6"/>
+    <svg xmlns="http://www.w3.org/2000/svg" width="160" height="{height}" viewBox="0 0 160 {height}" font-family="monospace" font-size="12" text-anchor="middle">
+    <rect width="160" height="{height}" fill="#16161d" stroke="#ff9d8a" stroke-width="3" stroke-dasharray="6"/>
     <text x="80" y="20" fill="#ff9d8a">Gap: missing picture</text>
-    <text x="80" y="37" fill="#e4e4ea">{name}</text>
+    <text x="80" y="37" fill="#e4e4ea">{name}</text>{why}
     </svg>
     """
 }
