@@ -1870,6 +1870,31 @@ test "the label in a skipped picture's place says why it's missing" {
   })
 }
 
+test "a later owner is noticed, even if its front page led to a skipped one" {
+  theirs = [moved("/", 20, "/forum/"), page("/forum/", 20, each(filler(20), for_sale))]
+  news = [page("/news.html", -300, "We won"), page("/news.html", 21, "Cheap pills")]
+  forum = [page("/forum/", -1, "Spam"), page("/forum/", 0, "More spam")]
+  with_archive([front("<a href=/news.html><a href=/forum/>")] + forum[..] + theirs + news, () => {
+    since = checkpoint()
+    expect rescue("--skip /forum/").stdout.starts_with("Captures from 2003-05-09 on")
+    expect saved("news.html").contains("We won") and written_gaps() == [("/forum/", :skipped)]
+
+    // Day 0's capture is the nearest for a part of the time that the front page led there.
+    expect since.outgoing_calls("GET").count(call => call.contains("/forum/")) == 2
+    expect since.outgoing_calls("GET /web/20030418120000id_").is_empty()
+  })
+}
+
+test "a skipped page that the front page led to isn't saved, nor read if the years are given" {
+  options = each("", "--owned-from 2001-01-01 --owned-until 2005-01-01")
+  with_archive([front(""), moved("/", 0, "/forum/"), page("/forum/", 0, "Moth")], () => {
+    since = checkpoint()
+    expect rescue("--skip /forum/ {options}").stdout.ends_with("\n1 file saved, and 1 gap.\n")
+    expect written_manifest().files[0].date == day(-9)
+    expect since.outgoing_calls("GET").any(call => call.contains("/forum/")) == options.is_empty()
+  })
+}
+
 // ## Sources and dates
 
 fn written_manifest() -> Manifest { json.decode<Manifest>(written("manifest.json")) }

@@ -67,7 +67,8 @@ fn history(site: Catalog, at: Address, lost: Moment?) -> List<Capture> {
   site.captures_of(at, known).filter(listed => known.includes(listed.taken))
 }
 
-// If it's known when the domain was `lost`, just the captures from before then are read.
+// If it's known when the domain was `lost`, just the captures from before then are read. A skipped
+// page is read like any other, since it may be all that shows another owner.
 pub fn sightings(source: Archive, site: Catalog, goal: Goal, lost: Moment?) -> List<Sighting> {
   starts = goal.entrances().flat_map(at => stints(at, history(site, at, lost), Span {}))
   var pending = oldest_last(starts), done = Set<Stint>()
