@@ -2220,9 +2220,10 @@ fn expect_fate(expected: Rescue, spot: Spot, rescued: Manifest) -> Text {
     gap = rescued.gaps.first_where(told => samples.at(told.url) == samples.at(spot.url))
       else panic("it should be a gap")
     expect gap.passed_over == passed_over and written(gap.path).contains("Gap")
-    expect gap.reason == if passed_over.is_empty() { :never_captured } else { :nothing_acceptable }
+    usual: ledger.Gap = if passed_over.is_empty() { :never_captured } else { :nothing_acceptable }
+    expect gap.reason == if expected.site.skips(spot) { :skipped } else { usual }
     expect gap.namesakes.size
-      == if expected.site.is_release(spot) { expected.site.mirrored.size } else { 0 }
+      == if expected.site.is_looked_for(spot) { expected.site.mirrored.size } else { 0 }
     return gap.path
   }
 
@@ -2304,6 +2305,7 @@ fn rescue_site(site: Site) -> CommandResult {
   Peers.mirrored = Map.of(site.mirrored, ((name, edition)) => (name, body_of(edition)))
   var options = "--mirror {peer_address("mirror")}"
   if site.identifies { options.add(" --identify") }
+  for start in site.skipped { options.add(" --skip '{start}'") }
   if site.owned_from is some(first) { options.add(" --owned-from 2003-04-{19 + first}") }
   if site.owned_until is some(last) { options.add(" --owned-until 2003-04-{19 + last}") }
   if site.vouched is some(edition) {
@@ -2396,6 +2398,20 @@ test "so does such a site with --identify" (seed: u64) {
   }
 
   expect_as_modeled(site)
+}
+
+const skippable: List<Text> = [
+  "/index.php", "/CREW/", "/get.php?id", "/dl", "/files/", "/Party/dust.zip", "/wiki/",
+]
+
+test "so does such a site with --skip" (seed: u64) {
+  var rng = random.new(seed)
+  expect_as_modeled(Site {
+    ..draw_site(edit rng),
+    identifies: rng.below(2) == 0,
+    sized: draw_sizes(edit rng),
+    skipped: skippable.filter(_ => rng.below(3) == 0),
+  })
 }
 
 fn site_of(shots: [(Spot, Shot)], linked: [Spot]) -> Site {

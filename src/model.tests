@@ -41,6 +41,11 @@ pub data Site {
   owned_until: Int?,
   identifies: Bool = false,
   sized: Map<Spot, Edition> = Map(),  // the edition whose size is beside a link
+  skipped: List<Text> = [],
+}
+
+pub fn Site.skips(self, spot: Spot) -> Bool {
+  @skipped.any(start => spot.url.starts_with(start.lower_ascii()))
 }
 
 const outward = [0, -1, 1, -2, 2, -3, 3, -4, 4]
@@ -154,7 +159,7 @@ pub fn Site.rescued(self) -> Rescue? {
   }
 
   for spot in rescue.fates.keys() {
-    if @is_release(spot) and rescue.fates[spot].used is none {
+    if @is_looked_for(spot) and rescue.fates[spot].used is none {
       copied = rescue.copy_for(spot)
       rescue.fates[spot].copied = copied
     }
@@ -167,8 +172,8 @@ pub fn Site.rescued(self) -> Rescue? {
   if has_file { rescue } else { none }
 }
 
-pub fn Site.is_release(self, gap: Spot) -> Bool {
-  gap.is_release or (@identifies and gap == :download)
+pub fn Site.is_looked_for(self, gap: Spot) -> Bool {
+  not @skips(gap) and (gap.is_release or (@identifies and gap == :download))
 }
 
 fn Rescue.page_at(self, spot: Spot) -> Shot? {
@@ -213,6 +218,8 @@ fn Rescue.visit(edit self, spot: Spot, trail: [Spot]) -> Spot {
 
   var fate = Fate { landing: spot, used: none, refused: [] }
   for offset in outward {
+    if @site.skips(spot) { break }
+
     shot = @site.shots.get((spot, offset)) else continue
     var flaw = shot.flaw(@owned)
     if flaw is none and shot.look == :moved {
