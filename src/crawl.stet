@@ -34,6 +34,8 @@ pub data Crawl {
 // All of the site's addresses that were captured as successes while it was the group's, and aren't
 // skipped.
 pub fn Crawl.listed_addresses(self) -> List<Address> {
+  claim every at in result { not @goal.skips(at) }
+
   @catalog
     .addresses(listed => listed.status == 200 and choice.listed_flaw(listed, @tenure) is none)
     .keys()
@@ -89,9 +91,25 @@ fn Crawl.settle(edit self, edit tree: TreeWriter, link: Link, trail: [Address]) 
     is_best_left(redirect.from, redirect.capture, old @goal.target, old @tenure)
   }
 
-  // An address that's wanted is only left as a gap once every eligible capture has been refused.
+  // An address goes on record as skipped just if it is, and then has nothing passed over.
   claim before Ledger.add(_, entry) {
-    if entry.outcome is :gap(_) and entry.target is :address(at) and (old self).is_wanted(at) {
+    if entry.target is :address(at) and (old @goal).skips(at) {
+      entry.outcome is :gap(:skipped) and entry.passed_over.is_empty()
+    } else {
+      entry.outcome is not :gap(:skipped)
+    }
+  }
+
+  // It costs no download, and none of its captures is saved.
+  claim before Crawl.examine(_, at, _) { not (old @goal).skips(at) }
+  claim before Crawl.save(_, _, _, at, _, _) { not (old @goal).skips(at) }
+
+  // Any other that's wanted is only left as a gap once every eligible capture has been refused.
+  claim before Ledger.add(_, entry) {
+    if entry.outcome is :gap(reason)
+        and reason != :skipped
+        and entry.target is :address(at)
+        and (old self).is_wanted(at) {
       any Crawl.captures_of(_, wanted) returned captures {
         wanted == at and every listed in captures {
           if choice.is_eligible(listed, old @tenure) { was_refused(at, listed) }

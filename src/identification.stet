@@ -117,7 +117,8 @@ fn lost_scripts(record: Ledger, published: Checksums, reached: [Address]) -> Lis
   claim every release in result {
     record.entries.get(release.position) is some(own)
       and own.target == :address(release.address)
-      and own.outcome.is_lost()
+      and own.outcome is :gap(reason)
+      and reason != :skipped
       and (release.clues == published.clues_for(release.address, true) + own.clues
         or release.clues == published.clues_for(release.address, false) + own.clues)
   }

@@ -106,7 +106,8 @@ pub fn lost_releases(rescue: Crawl) -> List<LostRelease> {
     has_namesake = entries.count(entry => is_named(entry, name_of(release.address))) > 1
     entries.get(release.position) is some(own)
       and own.target == :address(release.address)
-      and own.outcome.is_lost()
+      and own.outcome is :gap(reason)
+      and reason != :skipped
       and release.clues == rescue.checksums.clues_for(release.address, has_namesake) + own.clues
   }
 

@@ -14,6 +14,9 @@ import ./tenure { Owner, Sighting, Tenure }
 pub data Goal { front_page: Address, group: Text, target: Moment, skipped: List<Prefix> }
 
 pub fn Goal.skips(self, at: Address) -> Bool {
+  // Nothing is left out without --skip, or on another site.
+  claim if @skipped.is_empty() or not at.is_on_site(@front_page) { not result }
+
   @skipped.any(start => start.begins(at)) and at.is_on_site(@front_page)
 }
 
