@@ -24,10 +24,12 @@ PAGES = int(os.environ.get("PAGES", 2000))
 RELEASE_MB = int(os.environ.get("RELEASE_MB", 20))
 SCRIPTS = int(os.environ.get("SCRIPTS", 500))
 DESCRIPTIONS = int(os.environ.get("DESCRIPTIONS", 1000))
+TOPICS = int(os.environ.get("TOPICS", 10000))
 SITE = "http://www.moth.example:80"
 
 rows = []  # the capture list
 replies = {}  # headers and a body, by path
+asked = []  # the paths that were asked for
 
 
 def capture(path, day, body, headers=None):
@@ -54,6 +56,7 @@ def release(megabytes):
 
 class Handler(http.server.BaseHTTPRequestHandler):
     def do_GET(self):
+        asked.append(self.path)
         if self.path.startswith("/cdx/search/cdx?"):
             query = urllib.parse.parse_qs(self.path)
             start = len(rows) if query["matchType"] == ["exact"] else int(query.get("resumeKey", [0])[0])
@@ -186,3 +189,24 @@ assert run.returncode == 0, run.stderr
 assert run.stdout.endswith(f" 3 gaps.\nIdentified without a checksum: {len(identified)}\n"), run.stdout[-200:]
 found = pathlib.Path("signs/site/scene.example/dl.php").iterdir()
 assert {file.name: file.read_bytes() for file in found} == identified
+
+for number in range(TOPICS):
+    capture(f"/forum/t.php?id={number}", "20030419", page("Cheap pills"))
+capture("/board.html", "20030419", page("<img src='forum/a&b.gif'>" + "".join(
+    f"<p><a href='forum/t.php?id={number}'></a>" for number in range(TOPICS // 10)
+)))
+
+asked.clear()
+options = options.replace("--out signs --identify", "--out skips --unlinked --skip /Forum/ --skip /news.php?")
+run = subprocess.run([os.environ["PROGRAM"], "moth.example", *options.split()],
+                     capture_output=True, text=True, timeout=600)
+assert run.returncode == 0, run.stderr
+assert not any("/forum/" in path or "/news.php" in path for path in asked)
+
+out = pathlib.Path("skips")
+gaps = json.loads((out / "manifest.json").read_bytes())["gaps"]
+assert sum(gap["reason"] == "skipped" for gap in gaps) == TOPICS // 10 + 2
+[label] = out.glob("gaps/*.svg")
+xml.dom.minidom.parse(str(label))
+for file in (out / "site").rglob("*.html"):
+    LinkChecker(file).feed(file.read_text("latin-1"))
