@@ -27,6 +27,7 @@ The archive is the Wayback Machine, unless `--archive` names one with the same p
 | A gap shows a mirror file that couldn't be verified, and you know that it's yours | `--checksums FILE`, with a line as sha256sum prints it, which may have a size before the name. If two releases have that name, give its path on the site |
 | Releases that never had a checksum, or links such as `dl.php?file=lamp.zip`, are left as gaps | `--identify`, which is described below |
 | Scripts or Flash loaded files that no link names | `--unlinked` |
+| A forum or a guestbook takes hours, and you don't want it back | `--skip PATH` for each, such as `--skip /forum/`, which is described below |
 | The archive keeps failing on one capture | `--keep-going` |
 
 It exits with 0 once the folder is written, gaps or not. Otherwise, 1 means that there's nothing to rescue, 2 a wrong option, a `--checksums` file that gives no release's checksum or a folder that's already there, 3 that a server kept failing, and 4 that the folder couldn't be written. Closing its output, as `| head` does, can stop it with 141, and output that can't be written gives 101 even if the folder was.
@@ -39,6 +40,11 @@ It exits with 0 once the folder is written, gaps or not. Otherwise, 1 means that
 The size comes first. If different files have the best sign, the gap stays and shows each one's sign, so that you can choose with `--checksums`. An identified file has the caution "No checksum confirms it.", and the last line that's printed counts them.
 
 The option also makes a release of a download script's gap, on your site or another, if just one value in its query ends in a release's file name. `dl.php?file=demos/lamp.zip` is looked for as lamp.zip, and saved as dl.php/lamp.zip. In `--checksums`, give that name, or the script's address if another release has it too.
+
+## Leaving parts out
+`--skip PATH` leaves out each address of the site whose path from the top of its host, with its query, begins with PATH. Letter case makes no difference, and nor do spellings such as %20 for a space, or a final index.html. So `/forum` covers /forums.html too, and `"/index.php?page=guestbook"` covers all of that guestbook's pages. PATH must begin with `/`, and mustn't cover SITE itself.
+
+A skipped address isn't downloaded or looked for on the mirror, so the links and checksums on it go unread. A link to it leads to a gap with the reason `skipped`, and `--unlinked` doesn't add it. There's one exception: if the front page ever redirected to a skipped page, that page is still read to see whose the domain was then, though it isn't saved.
 
 ## Limits
 With `--identify`, another group's file passes if it happens to have the name and a sign.
@@ -53,7 +59,7 @@ In both cases, give the true day with `--owned-until`.
 The numbers are those of the rules in NOTES.md. Each part ends with where its proofs stop.
 
 **1. The closest capture**
-- A capture is saved, or used as a redirect, only if each one of that address that's closer, or as close and earlier, is from outside the group's years, is listed as an error, or was tried and refused. An address of the site, or a release, is left as a gap only if that's so of all its captures.
+- A capture is saved, or used as a redirect, only if each one of that address that's closer, or as close and earlier, is from outside the group's years, is listed as an error, or was tried and refused. An address of the site, or a release, is left as a gap only if that's so of all its captures, or it's skipped.
 - Bytes that pass screening aren't refused, and an outage refuses nothing without `--keep-going`.
 - Only tested: finding an address's captures, turning `--date` into noon, telling that the archive's answer is an error or is withheld, damaged or can't be unpacked, which redirects are acceptable, and that one which closed a loop is tried again before its address is left as a gap.
 
@@ -103,5 +109,11 @@ The numbers are those of the rules in NOTES.md. Each part ends with where its pr
 - A file counts as having the size just if it has one that was found for the release, which is over 1,024 and no multiple of 256.
 - Only tested: reading sizes and deciding which release each is for, reading a ZIP and finding the name in it, that nothing in a ZIP stops the run, telling a download script, that the first found wins, the evidence and the count, and that a file with a sign is saved at all.
 
+**10. `--skip`**
+- The crawl tries and saves no capture of a skipped address. It goes on record as a gap with the reason `skipped` and nothing passed over, and no other address gets that reason.
+- Such a gap is never among the releases and scripts that are looked for on the mirror, and a skipped address is never among those that `--unlinked` starts from.
+- Nothing is skipped on another site, or if there's no PATH.
+- Only tested: reading each PATH and telling which addresses begin with it, refusing a wrong one, redirects to a skipped address, the labels, and that the group's years don't depend on the option.
+
 ## How it's tested
-The tests use fake servers. Whole rescues of generated sites, with redirects, releases, a mirror and other owners, are compared with the plain model in src/model.tests, down to each source, date and link. That's done with `--identify` and without, and generated sites with scripts on other sites are rescued both ways and compared. test/rescue.py gives the built program a large site, and ZIPs that unpack to a gigabyte. It hasn't been run against the real Wayback Machine or a real mirror.
+The tests use fake servers. Whole rescues of generated sites, with redirects, releases, a mirror and other owners, are compared with the plain model in src/model.tests, down to each source, date and link. That's done with and without `--identify` and `--skip`. Generated sites with scripts on other sites are rescued with `--identify` and without, and compared. test/rescue.py gives the built program a large site, a large forum to skip, and ZIPs that unpack to a gigabyte. It hasn't been run against the real Wayback Machine or a real mirror.
