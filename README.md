@@ -49,14 +49,17 @@ A skipped address isn't downloaded or looked for on the mirror, so the links and
 ## Limits
 With `--identify`, another group's file passes if it happens to have the name and a sign.
 
-The date of the domain's loss can be wrong in two ways:
-- A later owner isn't noticed if its front page is only a frame, is cut off or is listed as an error. Its files can then be saved, with a caution.
+The date of the domain's loss can be wrong in three ways:
+- A later owner isn't noticed if its front page is only a frame, is cut off or is listed as an error. Its files can then be saved, and those from before the festival may have no caution.
+- A later owner's front page passes for the group's if it has the group's name, even as an ordinary word. That owner's files up to then can be saved with no caution.
 - The group's own front page, or the page that it refreshes to, can date the loss too early if its words don't name the group.
 
-In both cases, give the true day with `--owned-until`.
+In each case, give the true day with `--owned-until`.
 
 ## What's proved
-The numbers are those of the rules in NOTES.md. Each part ends with where its proofs stop.
+The numbers are those of the rules in NOTES.md. Each part ends with where its proofs stop. "The group's years" are those in which it's taken to have had the domain, and "screening" is the check for parked pages, error pages and cuts.
+
+Two things are only tested throughout. One is reading an address: which spellings are the same, and whether it's the site's or a release's. The other is what a caution says, apart from the one in 9.
 
 **1. The closest capture**
 - A capture is saved, or used as a redirect, only if each one of that address that's closer, or as close and earlier, is from outside the group's years, is listed as an error, or was tried and refused. An address of the site, or a release, is left as a gap only if that's so of all its captures, or it's skipped.
@@ -65,24 +68,27 @@ The numbers are those of the rules in NOTES.md. Each part ends with where its pr
 
 **2. Other owners**
 - No capture from outside the group's years is saved, used as a redirect or taken as a clue.
-- When those years are worked out from the front page alone, they include no front page that was seen to be parked, and nothing after the first one that follows the festival. They include a stranger's front page only if it's between two of the group's.
-- The last sighting is the group's latest front page up to the loss. An archived file from after it has a caution, unless no loss was seen and the file is from the festival or earlier.
-- With `--owned-until` alone, the years still begin after each front page of someone else's that was seen before all of the group's, unless it's a parked one from after the festival. If the group was never seen, they have no start.
+- Without `--owned-from` or `--owned-until`, those years include no front page that was seen to be parked. If one was parked after the festival, they end there at the latest. They include a stranger's front page only if it's between two that were taken for the group's.
+- Without `--owned-until`, an archived file has a caution if it's from after the group's last front page in those years. That's unless no later owner was seen and the file is from the festival or earlier.
+- With `--owned-until` alone, the years begin after any other owner's front page that came before the group's first. A parked page from after the festival doesn't count here. If the group was never seen, the years have no start.
+- It isn't proved that all in those years is the group's. They begin right after an earlier owner's last front page, so that owner's other pages can be saved with no caution, even from the same day. "Limits" says how a later owner's can.
 - Only tested: following the front page's redirects, judging each page, choosing among spells of the group's that parked pages divide, turning `--owned-from` and `--owned-until` into times, and reading no further than the latter.
 
 **3. Parked pages, error pages and cuts**
 - All that's saved, from the archive or the mirror, passed screening as it was downloaded.
 - A capture fails screening if its transfer is marked as broken, the archive warns that it's truncated, or it's shorter than its stated size.
-- A page, a text other than a .js file, or anything that begins like markup and wasn't served as XML, fails if it's recognized as parked or an error. So does a file of a known format whose end is found to be missing.
-- Only tested: that recognizing, telling a file's kind and whether it begins like markup, noticing a broken transfer or a cut in a compressed one, and that sound files pass. These are rules of thumb, so the index links to each closer capture that was passed over. Error pages are known by a few common wordings, and other wordings can get through and be saved as ours.
+- A file fails if it's recognized as parked or an error. That covers pages, texts other than .js files, and anything that begins like markup and wasn't served as XML.
+- A ZIP, LHA, RAR, PNG, GIF, JPEG or AVI file fails if its end is found to be missing. Any other file, such as a program or a page, can be saved cut off if the archive gives no size and no warning.
+- Only tested: recognizing parked pages, error pages and missing ends, telling a file's kind and whether it begins like markup, noticing a broken transfer, a cut in a compressed one or a page that stops abruptly, and that sound files pass. These are rules of thumb, so the index links to each closer capture that was passed over. Error pages are known by a few common wordings, and other wordings can get through and be saved as ours.
 
 **4. The mirror**
-- If any checksums from the group were found for a release, the mirror file that's saved has one of them. Otherwise it has a checksum that the archive lists, or the size and all the surviving bytes, at least 1,024, of a cut-off capture, in which case it has a caution. Or it was identified, as in 9.
-- No other file that was verified fits a closer capture, or one that's as close and earlier. Every file of that name is asked for, unless the one that's saved fits the group's checksum or the closest capture that gave a clue. It has a caution if its capture would have had the one about the last sighting.
-- The captures are those of the release whose gap it fills. The group's checksums are those filed under its address or, if nothing else on record has that name, under its file name, in any letter case.
+- If any checksums from the group were found for a release, the mirror file that's saved has one of them. A file from the archive is never compared with them.
+- If none was found, the mirror file has a checksum that the archive lists, matches a cut-off capture, or was identified, as in 9. To match, it needs that capture's full size and all its surviving bytes, at least 1,024, and it then has a caution.
+- No other file that was verified fits a closer capture, or one that's as close and earlier. Every file of that name that was found on the mirror is asked for, unless the one that's saved fits the group's checksum or the closest capture that gave a clue. It has a caution if that capture would have had one by 2.
+- Only the release's own captures and checksums count. A checksum is its own if it was read as being for its address, in any letter case. One for its bare file name counts if no other file or gap has that name.
 - If another release of that name was found, the file has a caution unless it fits a checksum or a capture of its exact address.
 - A sign is only tried if no checksum from the group was found for the release, and its captures gave no cut-off start to compare and no SHA-1 that's listed as a success's.
-- Only tested: all that's gathered for a download script or passed on by its redirect, whether the SHA-1 of a capture with no listed status could verify a file, finding a namesake and naming it in the caution, that the first found wins among equals, reading checksums and deciding which release each line names, when a line with other folders counts, how much of a disk image is needed to tell it from others, computing and comparing hashes, and that a fitting file is found and saved at all.
+- Only tested: finding the mirror's files of a name, all that's gathered for a download script or passed on by its redirect, whether the SHA-1 of a capture with no listed status could verify a file, finding a namesake and naming it in the caution, that the first found wins among equals, reading checksums and deciding which release each line names, when a line with other folders counts, how much of a disk image is needed to tell it from others, computing and comparing hashes, and that a fitting file is found and saved at all.
 
 **5. Links**
 - Each link that's rewritten has a saved file or a gap on record. That's its own address's, or where a redirect on record leads.
@@ -93,7 +99,7 @@ The numbers are those of the rules in NOTES.md. Each part ends with where its pr
 - A mirror file's record has the URL that was fetched for those bytes, and a time that was read from the clock during that release's search.
 - The size and SHA-256 on record are those of the download, once it's unpacked. It's written as it came or, for a page or a style sheet, by way of the rewriting of links.
 - A run that succeeds has written a manifest, which lists each file and redirect on record with its source and date, and no others.
-- Only tested: how a capture's URL is spelled, reading dates, unpacking, the HTTP calls themselves, what the rewriting changes, and index.html.
+- Only tested: how a capture's URL is spelled, reading dates, unpacking, the HTTP calls themselves, what the rewriting changes, the manifest's lists of gaps and of captures passed over, and index.html.
 
 **7. Failures**
 - The compiler checks that the program writes nothing except by building the new folder.
@@ -105,12 +111,12 @@ The numbers are those of the rules in NOTES.md. Each part ends with where its pr
 
 **9. Identified files**
 - An identified file has a sign, and the manifest gives it the caution "No checksum confirms it."
-- Every file of that name that was found on the mirror was asked for, and searched for a sign if it passed screening. Any that has a sign and other bytes only names the group, while the one that's saved has a stated size.
-- A file counts as having the size just if it has one that was found for the release, which is over 1,024 and no multiple of 256.
+- Every file of that name that was found on the mirror was asked for, and searched for a sign if it passed screening. If different files have a sign, one is saved only if it has a stated size and the others just name the group.
+- A file has the first sign exactly when its size is one that was found for the release. Such a size is over 1,024 and no multiple of 256.
 - Only tested: reading sizes and deciding which release each is for, reading a ZIP and finding the name in it, that nothing in a ZIP stops the run, telling a download script, that the first found wins, the evidence and the count, and that a file with a sign is saved at all.
 
 **10. `--skip`**
-- The crawl tries and saves no capture of a skipped address. It goes on record as a gap with the reason `skipped` and nothing passed over, and no other address gets that reason.
+- No capture of a skipped address is saved, or downloaded while links are followed. If it's reached, it goes on record as a gap with the reason `skipped` and nothing passed over, and no other address gets that reason.
 - Such a gap is never among the releases and scripts that are looked for on the mirror, and a skipped address is never among those that `--unlinked` starts from.
 - Nothing is skipped on another site, or if there's no PATH.
 - Only tested: reading each PATH and telling which addresses begin with it, refusing a wrong one, redirects to a skipped address, the labels, and that the group's years don't depend on the option.
