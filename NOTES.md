@@ -1,12 +1,7 @@
 # Notes
 
 ## Open questions
-These are all about `--skip`.
-- What if the front page redirected to a skipped page? That page's captures are still downloaded to see whose the domain was, though the ticket says that none is. Otherwise a later owner whose front page led to /forum/ would go unnoticed, against rule 2. None of them is saved, and `--owned-from` with `--owned-until` leaves them unread.
-- Does `--skip /forum/index.html` skip all of /forum/? Yes, since a final index.html makes no difference. For the same reason, `/forum/index` doesn't skip /forum/index.html, which is /forum/.
-- Does a final `?` in PATH count? Yes, so `/index.php?` skips that page with any query, and keeps /index.php.
-- What if a page that only `--unlinked` found links or redirects to a skipped address? That's a gap, as it is for any other page. The link needs one by rule 5.
-- Is a skipped release still a namesake? Yes, for rule 4. If it was reached, a checksum for the bare name counts for neither. If it was only captured, the other's file has the caution.
+None.
 
 ## Rules that must always hold
 1. Each address uses the acceptable capture closest to the target date, and the earlier one wins a tie.
@@ -36,6 +31,11 @@ These are all about `--skip`.
 - A release is known by its extension: an archive, a program, a disk image, music or a video.
 - An address of the site, on any of its hosts, is skipped if its path and query begin with a `--skip` PATH, in any letter case and any spelling of the same address. Addresses on other sites never are. A PATH that doesn't begin with `/`, or that would skip SITE, is a wrong option, which is reported before a folder that's there.
 - A skipped address has none of its captures downloaded, except for the front page's history, and isn't looked for on the mirror. If it's reached, it's a gap with the reason `skipped` and nothing passed over, and a redirect to it is judged as one to any gap. Its label says "It was left out with --skip.", even in a picture's place. `--unlinked` doesn't add it.
+- If the front page redirected to a skipped page, that page's captures are still downloaded to see whose the domain was, for rule 2. None of them is saved, and `--owned-from` with `--owned-until` leaves them unread.
+- `--skip /forum/index.html` skips all of /forum/, since a final index.html makes no difference. For the same reason, `/forum/index` doesn't skip /forum/index.html, which is /forum/.
+- A final `?` in PATH counts, so `/index.php?` skips that page with any query, and keeps /index.php.
+- If a page that only `--unlinked` found links or redirects to a skipped address, that's a gap, as it is for any other page.
+- A skipped release is still a namesake, for rule 4. If it was reached, a checksum for the bare name counts for neither. If it was only captured, the other's file has the caution.
 - A captured redirect is acceptable if it leads to a saved file, or from a download script to a release. It isn't if it loops, sends a picture to a page or a release to a page, a picture or a text, or sends an inner page to the front page, directly or in steps. The page that the rescued front page leads to counts as the front page too. A subdomain, or index.php with a query of its own, is an inner page. /index.php isn't the front page unless / redirects there, so an inner page's redirect to it is followed. A sound page that a refused redirect led to is still saved at its own address.
 - The redirect that closes a loop, in the order that links are followed, is refused at first. If that leaves its address as a gap, the address takes its closest redirect that's acceptable once the loop is settled, and so does any other gap that leads to it. An address that has another acceptable capture keeps that.
 - A redirect in a loop stays refused if another rule refuses it too. So an inner page in a loop with the front page stays a gap, and so does a release in a loop with another that only the mirror has. A download script in a loop does lead to its lost release.

@@ -42,7 +42,7 @@ The size comes first. If different files have the best sign, the gap stays and s
 The option also makes a release of a download script's gap, on your site or another, if just one value in its query ends in a release's file name. `dl.php?file=demos/lamp.zip` is looked for as lamp.zip, and saved as dl.php/lamp.zip. In `--checksums`, give that name, or the script's address if another release has it too.
 
 ## Leaving parts out
-`--skip PATH` leaves out each address of the site whose path from the top of its host, with its query, begins with PATH. Letter case makes no difference, and nor do spellings such as %20 for a space, or a final index.html. So `/forum` covers /forums.html too, and `"/index.php?page=guestbook"` covers all of that guestbook's pages. PATH must begin with `/`, and mustn't cover SITE itself.
+`--skip PATH` leaves out each address of the site whose path from the top of its host, with its query, begins with PATH. Letter case makes no difference, and nor do spellings such as %20 for a space, or a final index.html. So `/forum` covers /forums.html too, and `"/index.php?page=guestbook"` covers all of that guestbook's pages. `--skip /prods/index.html` covers all of /prods/, and not just that page. PATH must begin with `/`, and mustn't cover SITE itself.
 
 A skipped address isn't downloaded or looked for on the mirror, so the links and checksums on it go unread. A link to it leads to a gap with the reason `skipped`, and `--unlinked` doesn't add it. There's one exception: if the front page ever redirected to a skipped page, that page is still read to see whose the domain was then, though it isn't saved.
 

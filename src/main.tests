@@ -1804,6 +1804,10 @@ test "a wrong --skip is refused before a folder that's there" {
     ("uni.example/~moth/", "--skip /%7Emoth/", "--skip"),
     ("uni.example/~moth", "--skip /~moth/", "--skip"),
     ("uni.example/~moth/", "--skip /~moth/forum/", "exists"),
+    ("moth.example/prods/dust.html", "--skip /prods/index.html", "--skip"),
+    ("moth.example/forum/index.html", "--skip /forum/index", "exists"),
+    ("moth.example/index.php", "--skip '/index.php?'", "exists"),
+    ("'moth.example/index.php?page=news'", "--skip '/index.php?'", "--skip"),
   )
   with_archive([], () => {
     if message == "exists" or each(false, true) { write_file("out/keep.txt", "ours\n") }
