@@ -11,6 +11,7 @@ import server/scenarios {
   CommandResult, Peers, checkpoint, peer_address, read_file, read_file_bytes, write_file,
   run_command, set_peer,
 }
+import ./capture
 import ./digests { Algorithm }
 import ./fakes { Internet, Record, page }
 import ./model { Copied, Edition, Look, Rescue, Shot, Site, Spot }
@@ -855,6 +856,32 @@ test "wherever a release redirects, its link leads to a release" {
     expect rescue().exit_code == 0
     expect read_file_bytes("out/{links_in("site/moth.example/index.html")[0]}")
       == if body == zip() { zip() } else { zip("party") }
+  })
+}
+
+// Why each of the closer captures wasn't used for this file.
+fn reasons_passed_over(file: manifest.FileRecord) -> List<capture.Flaw> {
+  file.passed_over.map(other => other.reason)
+}
+
+test "a front page that only refreshes to www. gives way to the real one" {
+  body = concat([`<meta http-equiv=refresh content="0;url=http://www.moth.example/">`])
+  records = [
+    front("<a href=news.html>"),
+    Record { url: "http://moth.example/", day: -1, body },
+    page("/news.html", -9, "We won"),
+  ]
+  with_archive(records, () => {
+    expect rescue().stdout.ends_with("2 files saved, and 0 gaps.\n")
+    expect reasons_passed_over(written_manifest().files[0]) == [:dead_redirect]
+  })
+}
+
+test "a page that just reloads itself is saved" {
+  cam = refresh("/cam.html", 0, each("cam.html", "http://www.moth.example/cam.html"))
+  with_archive([front("<a href=cam.html>"), cam], () => {
+    expect rescue().stdout.ends_with("2 files saved, and 0 gaps.\n")
+    expect saved("cam.html").contains("url=cam.html")
   })
 }
 
