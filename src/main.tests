@@ -885,6 +885,40 @@ test "a page that just reloads itself is saved" {
   })
 }
 
+// A way to write one address. A server can't tell whether the usual port was written.
+data Spelling { is_https: Bool, has_www: Bool, has_index: Bool, has_port: Bool }
+
+fn Spelling.url(self) -> Text {
+  (scheme, port) = if @is_https { ("https", ":443") } else { ("http", ":80") }
+  host = "{if @has_www { "www." } else { "" }}moth.example{if @has_port { port } else { "" }}"
+  "{scheme}://{host}/news/{if @has_index { "index.html" } else { "" }}"
+}
+
+test "a page gives way just if it says little, and sends its visitors to another spelling" (
+  captured: Spelling,
+  other: Spelling,
+) {
+  to = each(
+    other,
+    Spelling { ..captured, is_https: not captured.is_https },
+    Spelling { ..captured, has_www: not captured.has_www },
+    Spelling { ..captured, has_index: not captured.has_index },
+    Spelling { ..captured, has_port: not captured.has_port },
+  )
+  word_count = each(0, 19, 20)
+  records = [
+    front("<a href=news/>"),
+    refresh(captured.url(), 0, to.url(), "Moth ".repeat(word_count)),
+    page(to.url(), -9, "We won"),
+  ]
+
+  gives_way = word_count < 20 and Spelling { ..to, has_port: captured.has_port } != captured
+  with_archive(records, () => {
+    expect rescue().stdout.ends_with("2 files saved, and 0 gaps.\n")
+    expect saved("news/index.html").contains("We won") == gives_way
+  })
+}
+
 // ## The mirror
 
 // The mirror has two files called dust.zip, and `zip()` is the lost one.
