@@ -37,6 +37,7 @@ None.
 - If a page that only `--unlinked` found links or redirects to a skipped address, that's a gap, as it is for any other page.
 - A skipped release is still a namesake, for rule 4. If it was reached, a checksum for the bare name counts for neither. If it was only captured, the other's file has the caution.
 - A captured redirect is acceptable if it leads to a saved file, or from a download script to a release. It isn't if it loops, sends a picture to a page or a release to a page, a picture or a text, or sends an inner page to the front page, directly or in steps. The page that the rescued front page leads to counts as the front page too. A subdomain, or index.php with a query of its own, is an inner page. /index.php isn't the front page unless / redirects there, so an inner page's redirect to it is followed. A sound page that a refused redirect led to is still saved at its own address.
+- A page is passed over as `dead_redirect` if it has under 20 words, and its first `<meta>` refresh leads to its own address, spelled differently from the captured URL by www., https or a final index.html. That's so even if it names the group, though it then still shows whose the domain was. A page that just reloads itself is saved.
 - The redirect that closes a loop, in the order that links are followed, is refused at first. If that leaves its address as a gap, the address takes its closest redirect that's acceptable once the loop is settled, and so does any other gap that leads to it. An address that has another acceptable capture keeps that.
 - A redirect in a loop stays refused if another rule refuses it too. So an inner page in a loop with the front page stays a gap, and so does a release in a loop with another that only the mirror has. A download script in a loop does lead to its lost release.
 - Besides the usual messages, such as "Not Found", these mark an error page, in any letter case. A whole part of a title, an `<h1>` or an `<h2>` is "Error" or "HTTP", or both, with 403, 404, 500, 502 or 503, in any order. Or the page has 60 words or fewer, and such a part is "404" alone, or a line begins "Warning:" and ends "on line" and a number.

@@ -63,8 +63,8 @@ Two things are only tested throughout. One is reading an address: which spelling
 
 **1. The closest capture**
 - A capture is saved, or used as a redirect, only if each one of that address that's closer, or as close and earlier, is from outside the group's years, is listed as an error, or was tried and refused. An address of the site, or a release, is left as a gap only if that's so of all its captures, or it's skipped.
-- Bytes that pass screening aren't refused, and an outage refuses nothing without `--keep-going`.
-- Only tested: finding an address's captures, turning `--date` into noon, telling that the archive's answer is an error or is withheld, damaged or can't be unpacked, which redirects are acceptable, and that one which closed a loop is tried again before its address is left as a gap.
+- Bytes that pass screening aren't refused, unless they're found to be a page that only refreshes to another spelling of its address. Such a page is never saved. An outage refuses nothing without `--keep-going`.
+- Only tested: finding an address's captures, turning `--date` into noon, telling that the archive's answer is an error or is withheld, damaged or can't be unpacked, which redirects are acceptable, recognizing such a refresh, and that one which closed a loop is tried again before its address is left as a gap.
 
 **2. Other owners**
 - No capture from outside the group's years is saved, used as a redirect or taken as a clue.

@@ -32,6 +32,19 @@ pub fn Address.parse(absolute: Str) -> Address? {
   Address.from_parts(host, parts.path, parts.query else "")
 }
 
+// What an Address leaves out of a URL, though a server may have answered differently for it.
+pub data Spelling { is_https: Bool, has_www: Bool, has_index: Bool }
+
+pub fn spelling_of(absolute: Str) -> Spelling? {
+  repaired = try url.repair(absolute)
+  parts = try url.parse(repaired)
+  Spelling {
+    is_https: parts.normalized_scheme() == "https",
+    has_www: (try parts.normalized_host()).starts_with("www."),
+    has_index: parts.path.percent_decode_lenient().ends_with("/index.html"),
+  }
+}
+
 // The path and the query may be spelled in any way.
 pub fn Address.from_parts(host: Str, written_path: Str, written_query: Str) -> Address {
   whole_path = url.remove_dot_segments(if written_path.is_empty() { "/" } else { written_path })

@@ -118,10 +118,12 @@ fn Crawl.settle(edit self, edit tree: TreeWriter, link: Link, trail: [Address]) 
     }
   }
 
-  // What's saved is what the archive sent for that capture, and it passed screening.
+  // What's saved is what the archive sent for that capture. It passed screening, and isn't a dead
+  // refresh.
   claim before Crawl.save(_, _, _, at, listed, download) {
     any Archive.replay(_, asked) returned :content(sent) { asked == listed and sent == download }
       and screening.flaw_in(judged_as(at, old @goal), download) returned none
+      and screening.is_dead_refresh(at, listed.url, download) returned false
   }
 
   // A file goes on record as it was saved, and under the address that it was chosen for.
@@ -360,12 +362,14 @@ fn Crawl.captures_of(self, at: Address) -> List<Capture> {
 type Verdict = sound(Download) | redirect(Link) | flawed(Flaw, Clue?)
 
 fn Crawl.examine(self, at: Address, listed: Capture) -> Verdict {
-  // A capture isn't refused if its bytes pass screening, nor for an outage unless we keep going.
+  // A capture whose bytes pass screening is only refused if it's a dead refresh. None is refused
+  // for an outage unless we keep going.
   claim Archive.replay(listed: listed) called
   claim if succeeds and result is not :sound(_) {
     every Archive.replay returned sent {
       if sent is :content(download) {
         screening.flaw_in(judged_as(at, @goal), download) is not none
+          or screening.is_dead_refresh(at, listed.url, download)
       }
     }
   }
@@ -388,6 +392,7 @@ fn Crawl.examine(self, at: Address, listed: Capture) -> Verdict {
     :content(download) => match screening.flaw_in(judged_as(at, @goal), download) {
       some(flaw) =>
         :flawed(flaw, evidence.from_cut_capture(at.as_file().extension(), listed, download))
+      none if screening.is_dead_refresh(at, listed.url, download) => :flawed(:dead_redirect, none)
       none => :sound(download)
     }
     :redirect(location) =>

@@ -114,6 +114,9 @@ pub fn Document.links(self) -> List<Link> {
   @edits.filter_map(each => if each.change is :link(link) { link } else { none })
 }
 
+// Where the page's `<meta>` refresh sends its visitors.
+pub fn Document.refresh(self) -> Link? { @links().first_where(link => link.role == :refresh) }
+
 // Returns the source with each link replaced by what `href_for` gives, which mustn't need escaping.
 pub fn Document.rewritten(self, href_for: fn(Link) -> Text) -> List<u8> {
   var out = List<u8>(), done = 0

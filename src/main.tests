@@ -885,6 +885,18 @@ test "a page that just reloads itself is saved" {
   })
 }
 
+test "a refresh to www. gives way too where its capture stands in for another letter case" {
+  records = [
+    front("<a href=News.html>"),
+    refresh("http://moth.example/news.html", 0, "//www.moth.example/{each("news", "News")}.html"),
+    page("/news.html", -9, "We won"),
+  ]
+  with_archive(records, () => {
+    expect rescue().stdout.ends_with("2 files saved, and 0 gaps.\n")
+    expect saved("News.html").contains("We won")
+  })
+}
+
 // A way to write one address. A server can't tell whether the usual port was written.
 data Spelling { is_https: Bool, has_www: Bool, has_index: Bool, has_port: Bool }
 

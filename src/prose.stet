@@ -84,6 +84,9 @@ fn Prose.add(edit self, take line: Line) {
 
 pub fn Prose.word_count(self) -> Int { @lines.sum(line => line.text.words().count()) }
 
+// A splash screen, a frameset or a page that only sends its visitors on has few words of its own.
+pub fn Prose.is_doorway(self) -> Bool { @word_count() < 20 }
+
 fn Prose.says(self, phrase: Str) -> Bool { @lines.any(line => line.text.contains(phrase)) }
 
 // A group's own news may well mention an error or an expired domain. So one phrase in the body only

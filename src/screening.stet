@@ -107,6 +107,20 @@ pub fn flaw_in(at: Address, download: Download) -> Flaw? {
   if download.is_short() { :cut_off } else { content_flaw(at, download) }
 }
 
+// Whether the capture of `url` is a page that only sends its visitors to another spelling of its
+// own address. The two are saved as one file, so it would lead nowhere but to itself.
+pub fn is_dead_refresh(at: Address, url: Str, download: Download) -> Bool {
+  if kind_of(at, download) != :page or not prose.of_page(download.body).is_doorway() {
+    return false
+  }
+
+  // The capture may be in another letter case than the address that it stands in for.
+  document.page(download.body, url).refresh() is some(onward)
+    and onward.target is :address(to)
+    and (to == at or to == Address.parse(url))
+    and address.spelling_of(onward.url) != address.spelling_of(url)
+}
+
 spec fn is_stand_in(said: Prose) -> Bool { said.is_parked() or said.is_error() }
 
 fn content_flaw(at: Address, download: Download) -> Flaw? {

@@ -156,6 +156,5 @@ fn view_of_content(at: Address, listed: Capture, download: Download, goal: Goal)
   if tenure.owner_of(said, goal.group, goal.front_page.host) is some(owner) { return :owner(owner) }
 
   // It says too little to tell, but it may send its visitors on.
-  links = document.page(download.body, listed.url).links()
-  view_of_redirect(try links.first_where(link => link.role == :refresh), goal)
+  view_of_redirect(try document.page(download.body, listed.url).refresh(), goal)
 }

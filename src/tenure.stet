@@ -21,15 +21,12 @@ pub type Owner = group | stranger | parked
 // One capture of the front page that shows whose it was.
 pub data Sighting { taken: Moment, owner: Owner }
 
-// A splash screen or a frameset has too few words for the lack of a name to mean anything.
-const min_telling_words = 20
-
 // Judges a front page that's neither parked nor an error. Any owner may show the host's name, so
 // the group's name doesn't count as a part of that.
 pub fn owner_of(front_page: Prose, group: Str, host: Str) -> Owner? {
   said = front_page.lines.map(line => line.text) + front_page.captions
   if said.any(text => has_name(text.replace(host, " "), group)) { return :group }
-  if front_page.word_count() >= min_telling_words { :stranger } else { none }
+  if front_page.is_doorway() { none } else { :stranger }
 }
 
 pub fn has_name(text: Str, group: Str) -> Bool {
