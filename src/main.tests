@@ -115,6 +115,48 @@ test "the history isn't read past --owned-until, nor at all with --owned-from to
   })
 }
 
+const not_yet_seen = "Taken before the front page was first seen as the group's."
+
+// Day -49 is 2003-03-01.
+fn plumber_then_group() -> List<Record> {
+  [
+    Record { ..page("/", -49, "Acme Plumbing {filler(68)}"), after_noon: -2h },
+    Record { ..page("/contact.html", -49, "Call Acme"), after_noon: -2h + 5s },
+    Record { ..page("/about.html", -48, "About"), after_noon: -12h },
+    front("<a href=contact.html><a href=about.html><a href=news.html>"),
+    page("/contact.html", 73, "Write to Moth"),
+  ]
+}
+
+fn written_file(path: Str) -> manifest.FileRecord {
+  written_manifest().files.first_where(file => file.path == "site/moth.example/{path}")
+    else panic("the file should be on record")
+}
+
+test "an earlier owner's last day is refused, and what follows has a caution" {
+  options = each("", "--owned-until 2005-01-01", "--owned-from 2003-03-02")
+  with_archive(plumber_then_group(), () => {
+    expect rescue(options).stdout.contains("Captures up to 2003-03-01 are an earlier owner's.\n")
+    expect saved("contact.html").contains("Write to Moth")
+    expect reasons_passed_over(written_file("contact.html")) == [:earlier_owner]
+
+    cautions: List<Text> = if options.contains("--owned-from") { [] } else { [not_yet_seen] }
+    expect written_file("about.html").cautions == cautions
+  })
+}
+
+test "if the group's front page follows on that day, the rest of it is the group's" {
+  afternoon = [
+    Record { ..page("/", -49, "Moth"), after_noon: 3h },
+    Record { ..page("/news.html", -49, "We won"), after_noon: 3h + 5s },
+  ]
+  with_archive(plumber_then_group() + afternoon, () => {
+    expect rescue(each("", "--owned-until 2005-01-01")).exit_code == 0
+    expect written_file("news.html").cautions.is_empty()
+    expect reasons_passed_over(written_file("contact.html")) == [:earlier_owner]
+  })
+}
+
 test "a later owner's file isn't used, however close and sound it is" {
   with_archive(
     [
