@@ -157,6 +157,57 @@ test "if the group's front page follows on that day, the rest of it is the group
   })
 }
 
+fn words_of(owner: tenure.Owner) -> Text {
+  match owner {
+    :group => "Moth"
+    :stranger => filler(20)
+    :parked => for_sale
+  }
+}
+
+// Days and times after noon, in order, which crowd around a midnight.
+const instants: List<(Int, Duration)> = [
+  (-2, -12h),
+  (-2, 0s),
+  (-2, 1s),
+  (-2, 12h - 1s),
+  (-1, -12h),
+  (-1, -12h + 1s),
+  (-1, 0s),
+]
+
+// Each instant has a file of its own, and perhaps a front page. The group has one after them all.
+test "whenever the domain changed hands, a file is refused, in doubt or ours by when it's from" (
+  owners: [tenure.Owner?; 7],
+) {
+  var records: List<Record> = [page("/", 0, "Moth")]
+  for index, (offset, after_noon) in instants {
+    records.push(Record { ..page("/{index}.html", offset, "News"), after_noon })
+    records.push(Record { ..page("/", offset, words_of(owners[index] else continue)), after_noon })
+  }
+
+  unparked = owners.find_last_where(owner => owner == :parked).map(index => index + 1) else 0
+  first_ours = owners[unparked..].find(:group).map(index => unparked + index) else owners.size
+  last_theirs = owners[..first_ours].find_last_where(owner => owner is not none)
+  with_archive(records, () => {
+    expect rescue("--unlinked {each("", "--owned-until 2005-01-01")}").exit_code == 0
+    files = written_manifest().files
+    for index, (offset, _) in instants {
+      cautions = files.first_where(file => file.url.ends_with("/{index}.html"))?.cautions.join(" ")
+      expected: Text? = match last_theirs {
+        some(theirs) if index < first_ours => if offset <= instants[theirs].0 {
+          none
+        } else {
+          not_yet_seen
+        }
+        else => ""
+      }
+
+      expect cautions == expected
+    }
+  })
+}
+
 test "a later owner's file isn't used, however close and sound it is" {
   with_archive(
     [
@@ -369,11 +420,7 @@ test "whatever day is given for the loss, the group's years begin after an earli
     offset = index - 3
     records.push(page("/{index}.html", offset, "News"))
     owner = drawn else continue
-    records.push(page("/", offset, match owner {
-      :group => "Moth"
-      :stranger => filler(20)
-      :parked => for_sale
-    }))
+    records.push(page("/", offset, words_of(owner)))
 
     // A parked page after the festival could only show a loss, and the user has dated that.
     if offset > last_day or (owner == :parked and offset > 0) { continue }

@@ -43,11 +43,23 @@ fn spaced_words(text: Str) -> Text {
   unicode.lower(" {plain.words().list().join(" ")} ")
 }
 
+spec fn utc_day(moment: Moment) -> Int { moment.micros().floor_div(86_400_000_000) }
+
+// On the last day that's called an earlier owner's, nothing is the group's before its front page.
+spec fn Tenure.yields_earlier_day(self, sightings: [Sighting]) -> Bool {
+  every moment: Moment {
+    if @gained is some(gained) and utc_day(moment) == utc_day(gained) and gained < moment {
+      any ours in sightings { ours.owner == :group and gained < ours.taken <= moment }
+    }
+  }
+}
+
 // Starts from the group's own front page that's closest to the target, and reaches out each way to
 // the last one that comes before any parked page. The next sighting past that ends the tenure.
 // Returns none if there's nowhere to start.
 pub fn infer(sightings: [Sighting], target: Moment) -> Tenure? {
   claim (result is not none) == sightings.any(seen => is_credible(seen, sightings, target))
+  claim if result is some(owned) { owned.yields_earlier_day(sightings) }
 
   // The domain is never taken for the group's while it's parked. Once it's parked after the
   // festival, it's gone for good, even if a later owner puts up the group's name.
@@ -133,6 +145,7 @@ pub fn infer(sightings: [Sighting], target: Moment) -> Tenure? {
 // The group's years if it's known when they ended, from the sightings before then.
 pub fn ending_at(lost: Moment, sightings: [Sighting], target: Moment) -> Tenure {
   claim result.lost == lost and result.last_seen is none
+  claim result.yields_earlier_day(sightings)
   claim if infer(sightings, target) is some(usual) { result.gained == usual.gained }
   claim if not sightings.any(seen => seen.owner == :group) { result.gained is none }
 
