@@ -1,11 +1,11 @@
 # Notes
 
 ## Open questions
-None.
+- What if the group's first front page is reached by a redirect, on an earlier owner's last day? The group's part of the day begins with the page that names it, so a redirect that was captured seconds before is refused, since it may be the earlier owner's. If / has no other capture, the rescue then needs `--owned-from`.
 
 ## Rules that must always hold
 1. Each address uses the acceptable capture closest to the target date, and the earlier one wins a tie.
-2. Nothing from years shown to be another owner's is saved as ours, whether or not the front page redirects, and even with `--owned-until`.
+2. Nothing from years shown to be another owner's is saved as ours, whether or not the front page redirects, and even with `--owned-until`. A file from between an earlier owner's years and our first front page has a caution.
 3. No parked page, error page or cut-off download is saved as the real thing.
 4. A mirror file is never accepted on its name alone, or on a sign where a checksum or a capture could decide. It has a caution if its checksum may be a namesake's.
 5. Every rewritten link leads to a saved file or a labeled gap.
@@ -19,7 +19,8 @@ None.
 - The archive speaks the Wayback Machine's protocol, and the mirror is a tree of ordinary folder listings.
 - The target is noon UTC on the given day. A file is used however far off it is, with a caution beyond a year.
 - The domain changed hands at the first capture of the front page, after the last that names the group, that's parked, redirects to another site, or has 20 words without the name. A parked front page after the festival is final, even if the group really did renew the domain. Captures between the last sighting of the group and that date are used, with a caution.
-- Captures from an earlier owner are found and refused in the same way as a later one's. With `--owned-until`, that goes by the front page's captures up to that day, and there's no earlier owner if none of them names the group. The history is left unread only if `--owned-from` is given too.
+- An earlier owner is found in the same way as a later one. With `--owned-until`, that goes by the front page's captures up to that day, and there's no earlier owner if none of them names the group. The history is left unread only if `--owned-from` is given too.
+- An earlier owner's years take in all of the day of its last front page, in UTC, or just the part before the group's own front page if that follows on the same day. A file from then until the group's first front page has the caution "Taken before the front page was first seen as the group's.", or if it's on another site, just the caution about that. Both rules apply with `--owned-until` alone. Neither does with `--owned-from`, or if there's no earlier owner.
 - Under `--owned-until`, a parked or nameless front page that follows one of the group's is no loss, and a parked page after the festival is never taken for an earlier owner's. If the group's name only shows after one, the group is taken to have renewed the domain, and an earlier owner is looked for as if that page weren't there.
 - While the front page redirects to a page of the site, directly or in steps, that page's captures show whose the domain was as the front page's do, each at its own date. "While" goes by the front page's capture that's nearest in time, the earlier on a tie. A redirect to a release or a picture shows nothing.
 - At each further step, the nearest capture says where a visitor went, even one that's an error. Only a redirect to another spelling of the same address is left out. The loss is dated by the capture of the page, so a later owner's redirect that was captured before it is still followed. A page with a `<meta>` refresh counts as a redirect here, if it has under 20 words and doesn't name the group.

@@ -56,6 +56,8 @@ The date of the domain's loss can be wrong in three ways:
 
 In each case, give the true day with `--owned-until`.
 
+An earlier owner's years end with the day of its last front page, in UTC, or at the group's own front page if that follows on the same day. Nothing shows whose the captures are from then until the group's first front page, so that owner's pages can still be saved. They have the caution "Taken before the front page was first seen as the group's." To leave them out, give the true day with `--owned-from`.
+
 ## What's proved
 The numbers are those of the rules in NOTES.md. Each part ends with where its proofs stop. "The group's years" are those in which it's taken to have had the domain, and "screening" is the check for parked pages, error pages and cuts.
 
@@ -71,7 +73,8 @@ Two things are only tested throughout. One is reading an address: which spelling
 - Without `--owned-from` or `--owned-until`, those years include no front page that was seen to be parked. If one was parked after the festival, they end there at the latest. They include a stranger's front page only if it's between two that were taken for the group's.
 - Without `--owned-until`, an archived file has a caution if it's from after the group's last front page in those years. That's unless no later owner was seen and the file is from the festival or earlier.
 - With `--owned-until` alone, the years begin after any other owner's front page that came before the group's first. A parked page from after the festival doesn't count here. If the group was never seen, the years have no start.
-- It isn't proved that all in those years is the group's. They begin right after an earlier owner's last front page, so that owner's other pages can be saved with no caution, even from the same day. "Limits" says how a later owner's can.
+- Without `--owned-from`, the years include nothing from an earlier owner's last day, in UTC, that comes before the group's own front page. An archived file from between that owner's years and the group's first front page has a caution.
+- It isn't proved that all in those years is the group's. "Limits" says how another owner's files can be saved.
 - Only tested: following the front page's redirects, judging each page, choosing among spells of the group's that parked pages divide, turning `--owned-from` and `--owned-until` into times, and reading no further than the latter.
 
 **3. Parked pages, error pages and cuts**

@@ -133,7 +133,8 @@ fn find_tenure(options: Options, goal: Goal, source: Archive, listed: Catalog) -
         and target == goal.target
         and result.lost == inferred.lost
         and result.last_seen == inferred.last_seen
-        and (options.owned_from is not none or result.gained == inferred.gained)
+        and (options.owned_from is not none
+          or (result.gained == inferred.gained and result.first_seen == inferred.first_seen))
     }
   }
 
@@ -148,7 +149,7 @@ fn find_tenure(options: Options, goal: Goal, source: Archive, listed: Catalog) -
   is_given = lost is not none and options.owned_from is not none
   history: List<Sighting> = if is_given { [] } else { survey.sightings(source, listed, goal, lost) }
 
-  var owned = match lost {
+  owned = match lost {
     some(end) => tenure.ending_at(end, history, goal.target)
     none => tenure.infer(history, goal.target) else fail Failure {
       trouble: :nothing_to_rescue,
@@ -156,8 +157,8 @@ fn find_tenure(options: Options, goal: Goal, source: Archive, listed: Catalog) -
     }
   }
 
-  if options.owned_from is some(first_day) { owned.gained = first_day.start_of_day() - 1s }
-  owned
+  first_day = options.owned_from else return owned
+  Tenure { ..owned, gained: first_day.start_of_day() - 1s, first_seen: none }
 }
 
 fn read_checksums(file: cli.File?, base: Str, releases: Releases) -> List<u8> {

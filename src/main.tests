@@ -157,6 +157,12 @@ test "if the group's front page follows on that day, the rest of it is the group
   })
 }
 
+test "a mirror file that only such an early capture vouches for has that caution too" {
+  with_archive([page("/", -49, filler(20)), dust_page(), withheld_zip("/dust.zip", -48)], () => {
+    expect rescue_from([("dust.zip", zip())]).files[1].cautions == [not_yet_seen]
+  })
+}
+
 fn words_of(owner: tenure.Owner) -> Text {
   match owner {
     :group => "Moth"
@@ -430,10 +436,18 @@ test "whatever day is given for the loss, the group's years begin after an earli
   with_archive([page("/", -9, "Enter")] + records, () => {
     expect rescue("--unlinked --owned-until 2003-04-{19 + last_day}").exit_code == 0
     files = written_manifest().files
-    expect files.all(file => file.cautions.is_empty())
+    kept = List
+      .filled_by(last_day + 4, index => index - 3)
+      .filter(offset => files.any(file => file.url.ends_with("/{offset + 3}.html")))
+
+    // Just those between the days that were refused and the group's next front page have a caution.
+    for file in files {
+      is_seen = kept.any(offset => ours.has(offset) and day(offset) <= file.date)
+      expect file.cautions.join(" ") == if is_seen or kept.has(-3) { "" } else { not_yet_seen }
+    }
 
     for offset in -3..=last_day {
-      is_saved = files.any(file => file.url.ends_with("/{offset + 3}.html"))
+      is_saved = kept.has(offset)
       later = theirs.filter(other => other >= offset)
       if later.is_empty() or ours.is_empty() { expect is_saved }
       if ours.first() is some(first) and later.any(other => other < first) { expect not is_saved }
@@ -2432,7 +2446,9 @@ fn expect_from_archive(expected: Rescue, spot: Spot, shot: Shot, file: manifest.
 fn count_cautions(expected: Rescue, shot: Shot) -> Int {
   is_unwatched = day(shot.offset) > (expected.owned.last_seen else day(99))
   is_in_doubt = is_unwatched and (expected.owned.lost is not none or shot.offset > 0)
-  [is_in_doubt, shot.look == :cut_off].count(has_caution => has_caution)
+  is_early = expected.owned.gained is not none
+    and day(shot.offset) < (expected.owned.first_seen else day(-99))
+  [is_in_doubt, is_early, shot.look == :cut_off].count(has_caution => has_caution)
 }
 
 fn expect_from_mirror(expected: Rescue, copied: Copied, file: manifest.FileRecord) {

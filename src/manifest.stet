@@ -122,8 +122,9 @@ spec fn FileRecord.is_true_of(self, file: SavedFile, source: Archive) -> Bool {
 }
 
 // A file from after the group was last seen has a caution, if the domain was then lost or the
-// festival was over. So does a mirror file that such a capture vouches for, one of which only the
-// start could be checked, one that only has a sign, and one that may be a namesake.
+// festival was over, and so has one from between an earlier owner and the group's first front page.
+// So does a mirror file that such a capture vouches for, one of which only the start could be
+// checked, one that only has a sign, and one that may be a namesake.
 spec fn needs_caution(file: SavedFile, target: Moment, owned: Tenure) -> Bool {
   match file.source {
     :archive(listed) => is_unwatched(listed.taken, target, owned)
@@ -136,7 +137,8 @@ spec fn needs_caution(file: SavedFile, target: Moment, owned: Tenure) -> Bool {
 }
 
 spec fn is_unwatched(taken: Moment, target: Moment, owned: Tenure) -> Bool {
-  owned.last_seen is some(last) and taken > last and (owned.lost is not none or taken > target)
+  (owned.last_seen is some(last) and taken > last and (owned.lost is not none or taken > target))
+    or (owned.gained is not none and owned.first_seen is some(first) and taken < first)
 }
 
 fn file_record(
@@ -203,6 +205,8 @@ fn capture_cautions(entry: Entry, taken: Moment, goal: Goal, owned: Tenure) -> L
     found.push("From another site, whose owner wasn't checked.")
   } else if owned.is_in_doubt(taken, goal.target) {
     found.push("Taken after the front page was last seen as the group's.")
+  } else if owned.may_be_too_early(taken) {
+    found.push("Taken before the front page was first seen as the group's.")
   }
 
   found

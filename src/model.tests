@@ -52,6 +52,8 @@ const outward = [0, -1, 1, -2, 2, -3, 3, -4, 4]
 
 // ## Whose domain it was
 
+fn end_of_day(offset: Int) -> Moment { day(offset) + 12h - 1us }
+
 // Walks a day at a time, out from the festival and then each way from the group's nearest day.
 pub fn walked_tenure(seen: [(Int, Owner)]) -> Tenure? {
   days = List.filled_by(9, index => index - 4)
@@ -73,8 +75,9 @@ pub fn walked_tenure(seen: [(Int, Owner)]) -> Tenure? {
   }
 
   Tenure {
-    gained: theirs.last_where(offset => offset < first).map(offset => day(offset)),
+    gained: theirs.last_where(offset => offset < first).map(offset => end_of_day(offset)),
     lost: theirs.first_where(offset => offset >= last).map(offset => day(offset)),
+    first_seen: day(first),
     last_seen: day(last),
   }
 }
@@ -117,17 +120,17 @@ fn Site.tenure_until(self, last: Int) -> Tenure {
   seen = so_far.history()
   walked = walked_tenure(seen)
     else walked_tenure(seen.filter(((offset, owner)) => owner != :parked or offset <= 0))
-  Tenure { gained: walked?.gained, lost: day(last + 1) }
+  Tenure { gained: walked?.gained, lost: day(last + 1), first_seen: walked?.first_seen }
 }
 
 fn Site.tenure(self) -> Tenure? {
-  var owned = match @owned_until {
+  owned = match @owned_until {
     some(last) => @tenure_until(last)
     none => try walked_tenure(@history())
   }
 
-  if @owned_from is some(first) { owned.gained = day(first - 1) }
-  owned
+  first = @owned_from else return owned
+  Tenure { ..owned, gained: end_of_day(first - 1), first_seen: none }
 }
 
 // ## The crawl

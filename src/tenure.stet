@@ -5,8 +5,13 @@ import ./choice
 import ./prose { Prose }
 
 // The group had the domain strictly between `gained` and `lost`, where none leaves that side open.
-// After `last_seen`, nothing shows whose it was.
-pub data Tenure { gained: Moment? = none, lost: Moment? = none, last_seen: Moment? = none }
+// Before `first_seen` and after `last_seen`, nothing shows whose it was.
+pub data Tenure {
+  gained: Moment? = none,
+  lost: Moment? = none,
+  first_seen: Moment? = none,
+  last_seen: Moment? = none,
+}
 
 pub spec fn Tenure.has(self, moment: Moment) -> Bool { @reaches(moment) and @lost != moment }
 
@@ -54,6 +59,18 @@ spec fn Tenure.yields_earlier_day(self, sightings: [Sighting]) -> Bool {
   }
 }
 
+// `first_seen` is a real sighting of the group, and none comes between the earlier owner and it.
+spec fn Tenure.has_first_sighting(self, sightings: [Sighting]) -> Bool {
+  if @gained is some(gained) {
+    @first_seen is some(first)
+      and gained < first
+      and sightings.any(seen => seen.owner == :group and seen.taken == first)
+      and not sightings.any(seen => seen.owner == :group and gained < seen.taken < first)
+  } else {
+    true
+  }
+}
+
 // Starts from the group's own front page that's closest to the target, and reaches out each way to
 // the last one that comes before any parked page. The next sighting past that ends the tenure.
 // Returns none if there's nowhere to start.
@@ -72,14 +89,19 @@ pub fn infer(sightings: [Sighting], target: Moment) -> Tenure? {
     }
   }
 
-  // None of the group's years are cut away without a sighting of someone else.
+  // None of the group's years are cut away without a sighting of someone else, which for their
+  // start may be earlier on the same day.
   claim if result is some(owned) and owned.lost is some(lost) {
     sightings.any(seen => seen.taken == lost and seen.owner != :group)
   }
 
   claim if result is some(owned) and owned.gained is some(gained) {
-    sightings.any(seen => seen.taken == gained and seen.owner != :group)
+    any seen in sightings {
+      seen.owner != :group and seen.taken <= gained and utc_day(seen.taken) == utc_day(gained)
+    }
   }
+
+  claim if result is some(owned) { owned.has_first_sighting(sightings) }
 
   // `last_seen` is a real sighting of the group, and none comes between it and the loss.
   claim if result is some(owned) {
@@ -135,9 +157,13 @@ pub fn infer(sightings: [Sighting], target: Moment) -> Tenure? {
   // This step makes the proofs several times quicker.
   prove first_seen <= anchor <= last_seen
 
+  // A crawler went on from an earlier owner's front page to its other pages, so the rest of that
+  // day is theirs too.
+  theirs = latest(sightings, seen => seen.owner != :group and seen.taken < first_seen)
   Tenure {
-    gained: latest(sightings, seen => seen.owner != :group and seen.taken < first_seen),
+    gained: theirs.map(taken => min((taken + 1us).round_up(24h), first_seen) - 1us),
     lost: earliest(sightings, seen => seen.owner != :group and seen.taken >= last_seen),
+    first_seen,
     last_seen,
   }
 }
@@ -145,7 +171,7 @@ pub fn infer(sightings: [Sighting], target: Moment) -> Tenure? {
 // The group's years if it's known when they ended, from the sightings before then.
 pub fn ending_at(lost: Moment, sightings: [Sighting], target: Moment) -> Tenure {
   claim result.lost == lost and result.last_seen is none
-  claim result.yields_earlier_day(sightings)
+  claim result.yields_earlier_day(sightings) and result.has_first_sighting(sightings)
   claim if infer(sightings, target) is some(usual) { result.gained == usual.gained }
   claim if not sightings.any(seen => seen.owner == :group) { result.gained is none }
 
@@ -162,7 +188,7 @@ pub fn ending_at(lost: Moment, sightings: [Sighting], target: Moment) -> Tenure 
   // If the group only shows after a lapse, it must have renewed the domain.
   found = infer(sightings, target)
     else infer(sightings.filter(seen => not seen.shows_lapse(target)), target)
-  Tenure { gained: found?.gained, lost }
+  Tenure { gained: found?.gained, lost, first_seen: found?.first_seen }
 }
 
 // Whether the domain was parked after the festival.
@@ -187,6 +213,11 @@ pub fn Tenure.includes(self, moment: Moment) -> Bool {
 
   not (@gained is some(gained) and moment <= gained)
     and not (@lost is some(lost) and moment >= lost)
+}
+
+// Whether an earlier owner may still have had the domain then.
+pub fn Tenure.may_be_too_early(self, moment: Moment) -> Bool {
+  @gained is not none and @first_seen is some(first) and moment < first
 }
 
 // Whether the domain may have had a new owner by then. If it was never seen to be lost, it's taken
