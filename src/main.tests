@@ -653,6 +653,29 @@ test "files that only a script names are saved on request" {
   )
 }
 
+// ## Pictures and halves in a release's place
+
+fn no_hotlinking() -> Record { Record { url: "/dust.zip", day: 0, body: dot_gif } }
+
+test "a picture at a release's address gives way to the release" {
+  real = Record { url: "/dust.zip", day: -18, body: zip() }
+  with_archive([front("<a href=dust.zip>"), no_hotlinking(), real], () => {
+    expect rescue().exit_code == 0
+    expect reasons_passed_over(written_file("dust.zip")) == [:error_page] and saved_dust() == zip()
+  })
+}
+
+test "if the picture is the only capture, the release is a gap that --identify fills" {
+  with_archive([front("<a href=dust.zip>"), no_hotlinking()], () => {
+    if each(false, true) {
+      expect identify_from([("dust.zip", described())], 1).gaps.is_empty()
+      expect saved_dust() == described()
+    } else {
+      expect rescue().stdout.ends_with("1 file saved, and 1 gap.\n")
+    }
+  })
+}
+
 // ## Compressed captures
 
 fn packed(record: Record, encoding: Str = "gzip", format: gzip.Format = :gzip) -> Record {
