@@ -16,6 +16,7 @@ pub data Record {
   status: Int = 200,
   is_repeat: Bool = false,  // if so, its status isn't listed
   location: Text? = none,
+  content_type: Text = "text/html",
   full_size: Int? = none,
   encoding: Text? = none,
   archive_status: Int? = none,  // what the archive answers in place of this capture
@@ -75,7 +76,7 @@ fn replay(records: [Record], request: PeerRequest) -> FakeResponse {
   if record.archive_status is some(status) { return FakeResponse { status } }
 
   var headers: List<(Text, Text)> = [
-    ("content-type", "text/html"),
+    ("content-type", record.content_type),
     ("memento-datetime", time.format_http(record.taken())),
   ]
   if record.location is some(location) { headers.push(("location", location)) }

@@ -676,6 +676,27 @@ test "if the picture is the only capture, the release is a gap that --identify f
   })
 }
 
+const dot_png: [u8] = embed "golden/dot.png"
+const thumbnail: [u8] = embed "golden/thumbnail.jpg"
+
+test "no picture is saved as a release, however it was sent and whatever vouches for it" {
+  body = each(dot_gif, dot_png, thumbnail, dot_png[..40])
+  (url, name) = each(
+    ("/dust.exe", "dust.exe"),
+    ("/DUST.TGZ", "dust.tgz"),
+    ("http://ftp.scene.example/dust.avi", "dust.avi"),
+    (scene_download, "lamp.zip"),
+  )
+
+  picture = Record { url, day: 0, body }
+  sent = each(picture, Record { ..picture, content_type: "application/zip" }, packed(picture))
+  with_archive([front("<a href={url}>Get it</a> {hex_md5(body)}"), sent], () => {
+    rescued = identify_from([(name, body)], 0)
+    expect rescued.files.size == 1
+    expect rescued.gaps[0].passed_over.map(other => other.reason) == [:error_page]
+  })
+}
+
 // ## Compressed captures
 
 fn packed(record: Record, encoding: Str = "gzip", format: gzip.Format = :gzip) -> Record {

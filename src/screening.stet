@@ -104,6 +104,11 @@ pub fn flaw_in(at: Address, download: Download) -> Flaw? {
     not embeds_parking_service(at, download.body) and not is_stand_in(prose.of_page(download.body))
   }
 
+  // A release is never a picture.
+  claim if result is none and at.is_release() {
+    formats.sniff(download.body) is not some(:gif | :png | :jpg)
+  }
+
   if download.is_short() { :cut_off } else { content_flaw(at, download) }
 }
 
