@@ -6,7 +6,7 @@
 ## Rules that must always hold
 1. Each address uses the acceptable capture closest to the target date, and the earlier one wins a tie.
 2. Nothing from years shown to be another owner's is saved as ours, whether or not the front page redirects, and even with `--owned-until`. A file from between an earlier owner's years and our first front page has a caution.
-3. No parked page, error page or cut-off download is saved as the real thing.
+3. No parked page, error page or cut-off download is saved as the real thing. No picture is saved as a release.
 4. A mirror file is never accepted on its name alone, or on a sign where a checksum or a capture could decide. It has a caution if its checksum may be a namesake's.
 5. Every rewritten link leads to a saved file or a labeled gap.
 6. Every saved file has its true source and date on record.
@@ -42,6 +42,7 @@
 - The redirect that closes a loop, in the order that links are followed, is refused at first. If that leaves its address as a gap, the address takes its closest redirect that's acceptable once the loop is settled, and so does any other gap that leads to it. An address that has another acceptable capture keeps that.
 - A redirect in a loop stays refused if another rule refuses it too. So an inner page in a loop with the front page stays a gap, and so does a release in a loop with another that only the mirror has. A download script in a loop does lead to its lost release.
 - Besides the usual messages, such as "Not Found", these mark an error page, in any letter case. A whole part of a title, an `<h1>` or an `<h2>` is "Error" or "HTTP", or both, with 403, 404, 500, 502 or 503, in any order. Or the page has 60 words or fewer, and such a part is "404" alone, or a line begins "Warning:" and ends "on line" and a number.
+- A GIF, PNG or JPEG at a release's address is passed over as `error_page`, whatever its content type, and even if it was sent as gzip for a .gz or .tgz file. Like any capture, it's `cut_off` if it's known to be short. On the mirror, it's refused even if it has the group's checksum.
 - Any file that begins with `<`, and wasn't served as XML, is also read as a page to see whether it's parked or an error.
 - A capture that doesn't have its listed SHA-1 is refused, unless the site sent it in chunks, which crawlers hashed in different ways.
 - A capture that was sent as gzip or deflate is unpacked, unless that's a .gz or .tgz file's own compression. One that can't be unpacked, as with Brotli, is passed over.

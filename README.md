@@ -1,6 +1,6 @@
 # site-rescue
 
-Rebuilds a vanished demo group's website from a web archive, as it stood around one festival. It follows links from the front page, takes each address's closest acceptable capture, and looks for missing releases on a mirror. It passes over parked pages, error pages saved as successes, cut-off downloads, and all that was captured while the domain was someone else's.
+Rebuilds a vanished demo group's website from a web archive, as it stood around one festival. It follows links from the front page, takes each address's closest acceptable capture, and looks for missing releases on a mirror. It passes over parked pages, error pages saved as successes, pictures in a release's place, cut-off downloads, and all that was captured while the domain was someone else's.
 
 ## Running it
 `stet build` writes the program to tmp/main. Put in your own site and mirror:
@@ -81,6 +81,7 @@ Two things are only tested throughout. One is reading an address: which spelling
 - All that's saved, from the archive or the mirror, passed screening as it was downloaded.
 - A capture fails screening if its transfer is marked as broken, the archive warns that it's truncated, or it's shorter than its stated size.
 - A file fails if it's recognized as parked or an error. That covers pages, texts other than .js files, and anything that begins like markup and wasn't served as XML.
+- A file at a release's address fails if it's recognized as a GIF, PNG or JPEG.
 - A ZIP, LHA, RAR, PNG, GIF, JPEG or AVI file fails if its end is found to be missing. Any other file, such as a program or a page, can be saved cut off if the archive gives no size and no warning.
 - Only tested: recognizing parked pages, error pages and missing ends, telling a file's kind and whether it begins like markup, noticing a broken transfer, a cut in a compressed one or a page that stops abruptly, and that sound files pass. These are rules of thumb, so the index links to each closer capture that was passed over. Error pages are known by a few common wordings, and other wordings can get through and be saved as ours.
 

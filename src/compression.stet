@@ -1,6 +1,7 @@
 // Undoes the compression that a site used for a transfer, which the archive keeps as it was.
 import gzip
 import ./address { Address }
+import ./formats
 
 pub type Unpacked = as_sent | unpacked(List<u8>) | cut_off | unreadable
 
@@ -34,8 +35,9 @@ fn begins_zlib(body: [u8]) -> Bool {
   body.be16(0) is some(header) and (header & 0x0f00) == 0x0800 and header % 31 == 0
 }
 
-// An error page in a release's place has to be unpacked to be recognized.
+// An error page or a picture in a release's place has to be unpacked to be recognized.
 fn may_be_stand_in(body: [u8]) -> Bool {
+  if formats.sniff(body) is some(format) and format.is_picture() { return true }
   body.trim_start().starts_with("<") or (body.size < tar_block_size and not body.has(0))
 }
 

@@ -3,6 +3,8 @@
 // A case's name is the format's usual extension.
 pub type Format = zip | lha | rar | png | gif | jpg | avi
 
+pub fn Format.is_picture(self) -> Bool { self is :png | :gif | :jpg }
+
 pub fn sniff(file: [u8]) -> Format? {
   match file {
     ['P', 'K', 3, 4, ..] => :zip

@@ -75,7 +75,7 @@ pub fn may_replace(wanted: Address, landing: Address, kind: Kind) -> Bool {
   match kind {
     :page => may_be_page(wanted)
     _ if not wanted.is_release() or landing.is_release() => true
-    :binary(some(format)) => format is not :png | :gif | :jpg
+    :binary(some(format)) => not format.is_picture()
     :binary(none) => expected(landing) == :anything
     :style_sheet | :text => false
   }
@@ -142,10 +142,10 @@ fn content_flaw(at: Address, download: Download) -> Flaw? {
   }
 
   match kind {
-    :binary(format) => if format is some(known) and not known.is_whole(body) {
-      :cut_off
-    } else {
-      none
+    :binary(none) => none
+    :binary(some(format)) => {
+      if format.is_picture() and at.is_release() { return :error_page }
+      if format.is_whole(body) { none } else { :cut_off }
     }
     :page => {
       if promised != :anything { return :error_page }
