@@ -1271,6 +1271,35 @@ test "a capture only clears a file of being a namesake if it's of the exact addr
   })
 }
 
+// Rescues a front page with this table, in which A and B stand for the MD5s of two versions.
+fn with_table(rows: Str, story: fn()) {
+  (party, final) = (zip("party"), zip())
+  markup = rows.replace("A", hex_md5(party)).replace("B", hex_md5(final))
+  with_archive([front("<table>{markup}</table>")], () => {
+    _ = rescue_from([("party/dust.zip", party), ("final/dust.zip", final)])
+    story()
+  })
+}
+
+test "releases side by side in a table each get their own checksum" {
+  row = "<tr><td><a href=party/dust.zip>party</a><br>MD5: A<td><a href=final/dust.zip>final</a><br>MD5: B"
+  with_table(row, () => {
+    expect written_file("final/dust.zip").source == mirror_url("final/dust.zip")
+    expect written_file("party/dust.zip").source == mirror_url("party/dust.zip")
+  })
+}
+
+test "checksums in the row below two releases are for neither" {
+  links = "<tr><td><a href=party/dust.zip>party</a><td><a href=final/dust.zip>final</a>"
+  with_table("{links}<tr><td>MD5: A<td>MD5: B", () => { expect written_manifest().gaps.size == 2 })
+}
+
+test "a row that links to one release twice is still read as one line" {
+  with_table("<tr><td><a href=dust.zip>Dust</a><td><a href=dust.zip>get</a><td>MD5: A", () => {
+    expect saved_dust() == zip("party")
+  })
+}
+
 test "a name alone leaves a gap, which shows what the mirror has" {
   with_archive([dust_page()], () => {
     expect rescue_with_mirror().stdout.ends_with("1 file saved, and 1 gap.\n")
