@@ -21,6 +21,69 @@ test count_for_dust {
   "dust.zip and ash.zip: #", false                           => 0
   "dust.zip<p>Our key<p>#", false                            => 0
   "dust.zip #00", false                                      => 0
+  "<td><a href=files/Dust.zip></a><br>#<td><a href=a.zip>", true => 1
+}
+
+// A part of a page, and the releases that it links to. Each # stands for an MD5 of its own.
+table Bit    | markup: Str                                | linked: Str {
+  dust       | "<a href=dust.zip>Dust</a>"                | "dust"
+  dust_again | "<a href=//www.moth.example/dust.zip></a>" | "dust"
+  upper_dust | "<a href=DUST.ZIP></a>"                    | "DUST"
+  lamp       | "<a href=lamp.zip><img src=lamp.gif></a>"  | "lamp"
+  bare_name  | " ash.zip "                                | ""
+  news       | "<a href=news.html>Hyvää&nbsp;\n <b>yö</b>tä</a><script>a b</script>" | ""
+  checksum   | " # "                                      | ""
+  next_line  | "<br>MD5: # "                              | ""
+  line_break | "<br>"                                     | ""
+  inner_row  | "<table><tr><td><a href=ash.zip></a><td>#</table>" | "ash"
+  inner_pair | "<table><td><a href=ash.zip></a><br>#<td><a href=lamp.zip></a></table>" | "ash lamp"
+}
+
+fn markup_of(bits: [Bit?], edit count: Int) -> Text {
+  var markup = ""
+  for bit in bits {
+    count += 1
+    markup.add((bit else continue).markup.replace("#", count.zero_pad(32)))
+  }
+
+  markup
+}
+
+fn clues_in(pages: [Text]) -> Map<Subject, List<Clue>> {
+  var found = Checksums()
+  for page in pages {
+    found.collect(prose.of_page(page), "http://moth.example/", "a page")
+  }
+
+  found.clues
+}
+
+test "a row reads as a page for each cell if two link to different releases, and else as one line" (
+  around: [[Bit?; 2]; 2],
+  row: [[Bit?; 3]; 3],
+) {
+  var count = 0
+  (above, below) = (markup_of(around[0], edit count), markup_of(around[1], edit count))
+  cells = row.map(bits => markup_of(bits, edit count))
+  linked = row.map(bits => bits.flat_map(bit => (bit?.linked else "").words().list()))
+  is_side_by_side = [(0, 1), (0, 2), (1, 2)].any(((left, right)) => {
+    linked[left].any(release => linked[right].any(other => other != release))
+  })
+
+  expected = if is_side_by_side {
+    clues_in([above] + cells + [below])
+  } else {
+    clues_in(["{above}<br>{cells.join(" ")}<br>{below}"])
+  }
+
+  // Old pages left out many of these tags.
+  page = each(
+    "{above}<table><tr><td>{cells.join("</td>\n<td>")}</td></tr></table>{below}",
+    "{above}<TABLE><TH>{cells.join("<TH>")}</TABLE>{below}",
+    "<table><tr><td>{above}<tr><td>{cells.join("<td>")}<tr><td>{below}",
+    "<table><td>{above}<table><tbody><td>{cells.join("<td>")}</tbody></table>{below}",
+  )
+  expect clues_in([page]) == expected
 }
 
 // Which checksums a member's list gives for /files/Dust.zip. A digit in <> stands for an MD5.
