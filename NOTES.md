@@ -2,12 +2,13 @@
 
 ## Open questions
 - What if the group's first front page is reached by a redirect, on an earlier owner's last day? The group's part of the day begins with the page that names it, so a redirect that was captured seconds before is refused, since it may be the earlier owner's. If / has no other capture, the rescue then needs `--owned-from`.
+- Is a row read a cell at a time if one cell links to a release and another to a download script? Only for the script. A script is no release without `--identify`, and by rule 8 the release has the same checksums with it. So the release can still get the script's checksum.
 
 ## Rules that must always hold
 1. Each address uses the acceptable capture closest to the target date, and the earlier one wins a tie.
 2. Nothing from years shown to be another owner's is saved as ours, whether or not the front page redirects, and even with `--owned-until`. A file from between an earlier owner's years and our first front page has a caution.
 3. No parked page, error page or cut-off download is saved as the real thing. No picture is saved as a release.
-4. A mirror file is never accepted on its name alone, or on a sign where a checksum or a capture could decide. It has a caution if its checksum may be a namesake's.
+4. A mirror file is never accepted on its name alone, or on a sign where a checksum or a capture could decide. It has a caution if its checksum may be a namesake's. A checksum never counts for a release just because its cell is beside another release's.
 5. Every rewritten link leads to a saved file or a labeled gap.
 6. Every saved file has its true source and date on record.
 7. A bad day on the network or the disk never leaves a folder that only looks finished, and nothing of ours is overwritten.
@@ -51,6 +52,7 @@
 - A mirror file is the right one if it has an MD5, SHA-1 or SHA-256 from the group, or the SHA-1 that the archive lists for a capture that it can't send, or the full size and all the surviving bytes of a cut-off capture. Those must be 1,024 or more, counted from the directory in an .adf, .d64 or .iso, and such a file gets a caution. If the group gave a checksum, only that counts.
 - Of several right ones, the one that fits the capture closest to the target is saved, the earlier on a tie, and it gets the cautions that this capture would have had. Among those that fit the same capture, or the group's checksums, the first that's found wins.
 - A published checksum is for the one release named on its line, or the line above, even if its own line names a file that isn't a release. A bare file name counts only if no other release that was reached has it, in any letter case. A checksum for an address also counts for one that differs only in letter case.
+- Where two cells of a table's row link to different releases, each cell of that row is read alone for checksums, as if it were a page. So a checksum inside one is only for a release that's linked or named there, and one outside isn't for a release inside just by being next to it. A cell takes in the tables inside it, whose rows are judged in the same way. Addresses that differ only in letter case are different releases here. Other rows, and all rows for sizes, are read as lines that run on from cell to cell.
 - If no checksum that a mirror file has was given for its exact address, letter case included, and another release has its file name in any letter case, it has a caution that names one such release. That one was reached, or has a capture from the group's years that isn't listed as an error.
 - The SHA-1 that the archive lists for a capture of that very address counts as given for it. A file that's verified by the address's own cut-off capture gets no caution about a namesake either, though that doesn't clear one that's verified by a checksum. A line that spells an address in two letter cases is exact for neither.
 - In a `--checksums` line as sha256sum prints it, the name is all that follows the checksum and its two spaces, or its space and star. A path that's a release's own on the site names that release. For a release that no line names in that way, the folders are ignored, and the rule for a bare file name applies. `SUM  dust.zip (final)` is a name and a remark. Folders are never ignored in checksums that the site itself published.

@@ -92,7 +92,7 @@ Two things are only tested throughout. One is reading an address: which spelling
 - Only the release's own captures and checksums count. A checksum is its own if it was read as being for its address, in any letter case. One for its bare file name counts if no other file or gap has that name.
 - If another release of that name was found, the file has a caution unless it fits a checksum or a capture of its exact address.
 - A sign is only tried if no checksum from the group was found for the release, and its captures gave no cut-off start to compare and no SHA-1 that's listed as a success's.
-- Only tested: finding the mirror's files of a name, all that's gathered for a download script or passed on by its redirect, whether the SHA-1 of a capture with no listed status could verify a file, finding a namesake and naming it in the caution, that the first found wins among equals, reading checksums and deciding which release each line names, when a line with other folders counts, how much of a disk image is needed to tell it from others, computing and comparing hashes, and that a fitting file is found and saved at all.
+- Only tested: finding the mirror's files of a name, all that's gathered for a download script or passed on by its redirect, whether the SHA-1 of a capture with no listed status could verify a file, finding a namesake and naming it in the caution, that the first found wins among equals, reading checksums and deciding which release each line or table cell names, when a line with other folders counts, how much of a disk image is needed to tell it from others, computing and comparing hashes, and that a fitting file is found and saved at all.
 
 **5. Links**
 - Each link that's rewritten has a saved file or a gap on record. That's its own address's, or where a redirect on record leads.

@@ -5,6 +5,7 @@ import ./digests { Algorithm }
 import ./evidence { Checksum, Clue, Notice }
 import ./prose { Line, Prose }
 import ./releases { Releases }
+import ./tables { Row }
 
 // How a line refers to a release, in lower case. `in_folder` is the file name at the end of a path
 // that may be on a member's own disk.
@@ -28,8 +29,23 @@ pub fn Checksums.is_empty(self) -> Bool { @clues.is_empty() }
 
 // `base` is the URL that links are relative to, and `place` says where the text was found.
 pub fn Checksums.collect(edit self, text: Prose, base: Str, place: Str) {
-  var subjects = Subjects()
-  for line in text.lines { subjects = @collect_line(line, subjects, base, place) }
+  // Resolving links is slow, and most pages have no checksum.
+  if text.lines.all(line => checksums_on(line).is_empty()) { return }
+
+  linked = text.lines.flat_map(line => line.hrefs.map(href => @releases.linked(base, href)))
+  for section in text.sections(text.rows.filter(row => is_side_by_side(row, linked))) {
+    var subjects = Subjects()
+    for line in section.lines { subjects = @collect_line(line, subjects, base, place) }
+  }
+}
+
+// Whether two of the row's cells link to different releases. `linked` has the release, if any, for
+// each of the page's links.
+fn is_side_by_side(row: Row, linked: [Address?]) -> Bool {
+  by_cell = row.cells.map(cell => linked[cell.start.links..cell.end.links])
+  firsts = by_cell.filter_map(links => try links.first_where(release => release is not none))
+  firsts.size > 1
+    and by_cell.any(links => links.any(release => release is some(other) and other != firsts[0]))
 }
 
 // A checksum is for the one release that's named on its line, or else on the line just above.
@@ -42,7 +58,7 @@ fn Checksums.collect_line(
   place: Str,
 ) -> Subjects {
   named = subjects_on(line, base, @releases)
-  found = line.text.split_in(between_checksums).filter_map(parse_checksum)
+  found = checksums_on(line)
   if named.size > 1 { return Subjects() }
 
   subjects: Subjects = if named.is_empty() and not found.is_empty() { above } else { named }
@@ -140,6 +156,10 @@ fn subjects_of_path(path: Str, base: Str, releases: Releases) -> Subjects {
 
 const between_checksums = ascii_set(" ()[]<>,;:=.\"'|")
 const between_names = ascii_set(" ()[]<>,;*\"'|")
+
+fn checksums_on(line: Line) -> List<Checksum> {
+  line.text.split_in(between_checksums).filter_map(parse_checksum)
+}
 
 fn parse_checksum(word: Str) -> Checksum? {
   algorithm = try Algorithm.all.first_where(each => each.size * 2 == word.size)

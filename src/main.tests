@@ -1831,6 +1831,17 @@ test "a script shares a line's size or checksum, unless it was saved as a page" 
   })
 }
 
+test "scripts side by side in a table each get their own checksum" {
+  versions = ["party", "final"]
+  cells = versions.map(name => "<td><a href=/{name}.php?f=lamp.zip></a><br>{hex_md5(zip(name))}")
+  with_archive([front("<table><tr>{cells.join("")}</table>")], () => {
+    _ = identify_from(versions.map(name => ("{name}/lamp.zip", zip(name))), 0)
+    for name in versions {
+      expect written_file("{name}.php/lamp.zip").source == mirror_url("{name}/lamp.zip")
+    }
+  })
+}
+
 test "a script's own captures decide, as far as they would for a release" {
   ours = disk_image(174_848, 91_536, "MOTH")
   url = each("/dl.php?file=lamp.d64", "http://scene.example/dl.php?file=lamp.d64")

@@ -1,6 +1,7 @@
 // What a page says, as lines of lower-case words, and whether that marks it as a stand-in.
 import html
 import ./address { legacy_text }
+import ./tables { Place, Row, Tables }
 
 // `cased` is the text in its own letter case. `hrefs` are the links on the line, as they're
 // written.
@@ -11,8 +12,9 @@ pub data Line {
   is_heading: Bool = false,
 }
 
-// `captions` are the words that a visitor may not see: pictures' labels and meta tags.
-pub data Prose { lines: List<Line> = [], captions: List<Text> = [] }
+// `captions` are the words that a visitor may not see: pictures' labels and meta tags. A line runs
+// on from one cell of a table to the next, and `rows` says where those are.
+pub data Prose { lines: List<Line> = [], captions: List<Text> = [], rows: List<Row> = [] }
 
 // What a saved page or text says. Its links are relative to `base`, and `place` is its own URL.
 pub data Passage { said: Prose, base: Text, place: Text }
@@ -34,9 +36,11 @@ pub fn decoded(source: [u8]) -> Text {
 pub fn of_page(source: [u8]) -> Prose {
   markup = decoded(source)
   var prose = Prose {}, line = Line {}, is_code = false, is_preformatted = false
+  var grid = Tables(), here = Place {}
   for token in html.tokenizer(markup) {
     match token {
       :start(tag) => {
+        grid.start_tag(tag.name, here)
         if starts_a_line(tag.name) {
           // A heading's words may be inside another tag, as in <h1><center>.
           is_heading =
@@ -47,12 +51,17 @@ pub fn of_page(source: [u8]) -> Prose {
         is_code = tag.name is "script" | "style"
         if tag.name == "pre" { is_preformatted = true }
         if tag.name is "td" | "th" | "a" { line.text.add(" ") }
-        if tag.name == "a" and tag.get("href") is some(href) { line.hrefs.push(href) }
+        if tag.name == "a" and tag.get("href") is some(href) {
+          line.hrefs.push(href)
+          here.links += 1
+        }
+
         if (tag.get("alt") else tag.get("content")) is some(caption) {
           prose.captions.push(caption.lower_ascii())
         }
       }
       :end(name) => {
+        grid.end_tag(name, here)
         if starts_a_line(name) { prose.add(replace(edit line, Line {})) }
         is_code = false
         if name == "pre" { is_preformatted = false }
@@ -60,12 +69,14 @@ pub fn of_page(source: [u8]) -> Prose {
       :text(text) if not is_code => for index, part in text.split('\n').list() {
         if index > 0 and is_preformatted { prose.add(replace(edit line, Line {})) }
         line.text.add(if index > 0 { " {part}" } else { part })
+        for word in spaced(part).words() { here.bytes += word.size }
       }
       :text(_) | :comment(_) => {}
     }
   }
 
   prose.add(line)
+  prose.rows = grid.finish(here)
   prose
 }
 
@@ -76,10 +87,38 @@ pub fn of_plain_text(source: [u8]) -> Prose {
 }
 
 fn Prose.add(edit self, take line: Line) {
-  spaced = line.text.replace("\u{a0}", " ")
-  cased = spaced.words().list().join(" ")
+  cased = spaced(line.text).words().list().join(" ")
   text = cased.lower_ascii()
   if not text.is_empty() or not line.hrefs.is_empty() { @lines.push(Line { ..line, text, cased }) }
+}
+
+fn spaced(text: Str) -> Text { text.replace("\u{a0}", " ") }
+
+// Cuts the lines at each edge of these rows' cells, and returns the sections in between.
+pub fn Prose.sections(self, rows: [Row]) -> List<Prose> {
+  var edges = List<Place>()
+  for cell in rows.flat_map(row => row.cells) { edges.extend([cell.start, cell.end]) }
+  edges.sort_by(edge => (edge.bytes, edge.links))
+
+  var sections = List.filled(edges.size + 1, Prose {}), here = Place {}
+  for line in @lines {
+    var pieces = Map<Size, Line>()
+    for word in line.cased.words() {
+      section = edges.partition_point(edge => edge.bytes <= here.bytes)
+      pieces.get_or_insert(section, Line {}).text.add(" {word}")
+      here.bytes += word.size
+    }
+
+    for href in line.hrefs {
+      section = edges.partition_point(edge => edge.links <= here.links)
+      pieces.get_or_insert(section, Line {}).hrefs.push(href)
+      here.links += 1
+    }
+
+    for section, piece in pieces { sections[section].add(piece) }
+  }
+
+  sections
 }
 
 pub fn Prose.word_count(self) -> Int { @lines.sum(line => line.text.words().count()) }

@@ -28,6 +28,7 @@ test for_tune {
   // Which release is it for?
   "@ <a href=ftp://scene.example/TUNE.XM></a> <a href=tune.txt></a> 41203 bytes" => [41_203]
   "@ <a href=other.xm></a> 41203 bytes"                  => []
+  "<tr><td>@ 41203 bytes<td><a href=other.xm></a>"       => []
   "@<br>41203 bytes"                                     => []
   "<pre>@ 41203 bytes\n<a href=other.xm></a> 4300 bytes" => [41_203]
   "tune.xm 41203 bytes"                                  => []
