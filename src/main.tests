@@ -697,6 +697,28 @@ test "no picture is saved as a release, however it was sent and whatever vouches
   })
 }
 
+test "half of a RAR 5, a marked ZIP or a ZIP's comment gives way, though no size was stated" {
+  demo = Packed { ..samples.packed("dust.exe", "demo".repeat(2200)), method: 0 }
+  commented = zip_of([demo], zip_of([demo]).size + 100)
+  (name, whole, kept) = each(
+    ("a.rar", samples.rar_of([demo.contents]), 4000),
+    ("b.zip", concat(["PK00", zip_of([demo])]), 4000),
+    ("c.zip", commented, commented.size - 10),
+  )
+
+  body = whole + List.filled(each(0, 50), u8(0))
+  records = [
+    front("<a href={name}>"),
+    Record { url: "/{name}", day: -18, body },
+    Record { url: "/{name}", day: 0, body: whole[..kept] },
+  ]
+  with_archive(records, () => {
+    expect rescue().exit_code == 0
+    expect reasons_passed_over(written_file(name)) == [:cut_off]
+    expect read_file_bytes("out/site/moth.example/{name}") == body
+  })
+}
+
 // ## Compressed captures
 
 fn packed(record: Record, encoding: Str = "gzip", format: gzip.Format = :gzip) -> Record {

@@ -64,3 +64,25 @@ pub fn zip_of(files: [Packed], size: Int? = none) -> List<u8> {
   zipped.grow_by(padding, ' ')
   zipped
 }
+
+// Seven bits to a byte, the lowest first.
+fn rar_number(number: Size) -> List<u8> {
+  if number < 128 { [u8(number)] } else { [u8(128 + number % 128)] + rar_number(number / 128) }
+}
+
+fn rar_header(fields: [u8]) -> List<u8> {
+  sized = concat([rar_number(fields.size), fields])
+  concat([crc.crc32(0, sized).le_bytes(), sized])
+}
+
+// A RAR 5 that stores these files. Each has a time in its header's extra area.
+pub fn rar_of(files: [List<u8>]) -> List<u8> {
+  var rar = concat(["Rar!", [0x1a, 7, 1, 0], rar_header([1, 0, 0])])
+  for index, file in files {
+    (size, name) = (rar_number(file.size), "{index}.exe")
+    about = concat([[0], size, [0, 0, 0], rar_number(name.size), name, [6, 3, 3, 0, 0, 0, 0]])
+    rar.extend(concat([rar_header(concat([[2, 3, 7], size, about])), file]))
+  }
+
+  rar + rar_header([5, 4, 0])
+}
