@@ -35,8 +35,8 @@ pub data Packed {
 pub fn packed(name: [u8], contents: [u8] = "") -> Packed { Packed { name, contents } }
 
 // A real ZIP. If it's given a `size`, its comment brings it up to that.
-pub fn zip_of(files: [Packed], size: Int? = none) -> List<u8> {
-  var zipped = List<u8>(), directory = List<u8>()
+pub fn zip_of(files: [Packed], size: Int? = none, marker: Str = "") -> List<u8> {
+  var zipped = concat([marker]), directory = List<u8>()
   for file in files {
     body = if file.method == 8 { gzip.compress(file.contents, :raw) } else { copy file.contents }
     header = concat([

@@ -1,4 +1,4 @@
-import ./samples { at, zip }
+import ./samples { Packed, at, packed, rar_of, zip, zip_of }
 
 fn served_as_html(path: Str, body: Str) -> Flaw? {
   flaw_in(at(path), Download { body: copy body.bytes, content_type: "text/html" })
@@ -95,6 +95,45 @@ test "an empty file is whole only if it's a text that the site said was empty" {
 test "half a zip is cut off, even if that's the size that was given" {
   expect flaw_in(at("/dust.zip"), Download { body: zip(), content_type: "text/html" }) is none
   expect flaw_in(at("/get.php"), Download { body: copy zip()[..2000], full_size: 2000 }) == :cut_off
+}
+
+const wide_zip: [u8] = embed "golden/wide.zip"
+
+// What an archive holds, or has after its end. Another archive's end mustn't be taken for its own.
+type Stuffing = bytes(List<u8>) | zeros(u8) | zip | zip64 | rar
+
+fn Stuffing.contents(self) -> List<u8> {
+  match self {
+    :bytes(drawn) => drawn
+    :zeros(count) => List.filled(count, u8(0))
+    :zip => zip_of([packed("a")])
+    :zip64 => wide_zip
+    :rar => rar_of([[1]])
+  }
+}
+
+test "a ZIP or a RAR 5 passes just if it reaches the end of its closing record" (
+  held: [Stuffing; 2],
+  comment_size: u8,
+  junk: Stuffing,
+) {
+  contents = held.map(stuffing => stuffing.contents())
+  files = contents.map(bytes => Packed { ..packed("a", bytes), method: 0 })
+  commented = zip_of(files, zip_of(files).size + comment_size)
+  whole = each(
+    rar_of(contents),
+    zip_of(files, marker: "PK00"),
+    concat([each("", "PK00"), each(commented, wide_zip)]),
+  )
+
+  release = at("/dust.zip")
+  expect flaw_in(release, Download { body: whole }) is none
+  expect flaw_in(release, Download { body: whole + junk.contents() }) is none
+  for size in 0..whole.size {
+    // The first few bytes alone look like a message.
+    flaw = flaw_in(release, Download { body: whole[..size] })
+    expect flaw == :cut_off or (size < 6 and flaw == :error_page)
+  }
 }
 
 expect flaw_in(at("/dust.zip"), Download { body: copy "Quota exceeded".bytes }) == :error_page
