@@ -1,13 +1,14 @@
 # Notes
 
 ## Open questions
+- What about a RAR 5 whose headers are encrypted, so that its closing record can't be read? It's taken for whole if the encrypted part is two or more whole blocks of 16 bytes. So with no stated size, one cut in 16 gets through, against rule 3, and a whole file with junk after it may be refused. The only way to keep that rule would be to refuse every such file, even one with the group's checksum.
 - What if the group's first front page is reached by a redirect, on an earlier owner's last day? The group's part of the day begins with the page that names it, so a redirect that was captured seconds before is refused, since it may be the earlier owner's. If / has no other capture, the rescue then needs `--owned-from`.
 - Is a row read a cell at a time if one cell links to a release and another to a download script? Only for the script. A script is no release without `--identify`, and by rule 8 the release has the same checksums with it. So the release can still get the script's checksum.
 
 ## Rules that must always hold
 1. Each address uses the acceptable capture closest to the target date, and the earlier one wins a tie.
 2. Nothing from years shown to be another owner's is saved as ours, whether or not the front page redirects, and even with `--owned-until`. A file from between an earlier owner's years and our first front page has a caution.
-3. No parked page, error page or cut-off download is saved as the real thing. No picture is saved as a release.
+3. No parked page, error page or cut-off download is saved as the real thing. No picture, and no RAR 5 or ZIP without its end, is saved as a release.
 4. A mirror file is never accepted on its name alone, or on a sign where a checksum or a capture could decide. It has a caution if its checksum may be a namesake's. A checksum never counts for a release just because its cell is beside another release's.
 5. Every rewritten link leads to a saved file or a labeled gap.
 6. Every saved file has its true source and date on record.
@@ -44,6 +45,7 @@
 - A redirect in a loop stays refused if another rule refuses it too. So an inner page in a loop with the front page stays a gap, and so does a release in a loop with another that only the mirror has. A download script in a loop does lead to its lost release.
 - Besides the usual messages, such as "Not Found", these mark an error page, in any letter case. A whole part of a title, an `<h1>` or an `<h2>` is "Error" or "HTTP", or both, with 403, 404, 500, 502 or 503, in any order. Or the page has 60 words or fewer, and such a part is "404" alone, or a line begins "Warning:" and ends "on line" and a number.
 - A GIF, PNG or JPEG at a release's address is passed over as `error_page`, whatever its content type, and even if it was sent as gzip for a .gz or .tgz file. Like any capture, it's `cut_off` if it's known to be short. On the mirror, it's refused even if it has the group's checksum.
+- A ZIP, even one that begins with the marker `PK00`, or a RAR 5 is `cut_off` if it stops before the end of its own closing record, comment included. Junk after that is allowed. A marked ZIP's offsets may count the marker or not.
 - Any file that begins with `<`, and wasn't served as XML, is also read as a page to see whether it's parked or an error.
 - A capture that doesn't have its listed SHA-1 is refused, unless the site sent it in chunks, which crawlers hashed in different ways.
 - A capture that was sent as gzip or deflate is unpacked, unless that's a .gz or .tgz file's own compression. One that can't be unpacked, as with Brotli, is passed over.
@@ -59,7 +61,7 @@
 - If that name begins with digits and then spaces, as in `SUM  4120 dust.zip`, they're a size, which isn't checked, and what follows is the name. That's unless a release was reached that has the whole as its file name, or as its path if it has folders, in any letter case.
 - With `--identify`, a lost release that has no checksum from the group, and no capture that could verify a file, may be filled by a sound mirror file of its name that has one of two signs: its size, or the group's name inside it. A capture of a redirect or an error couldn't verify a file, even if the archive lists its SHA-1.
 - A size is digits, perhaps in threes parted by commas or dots, then perhaps a space, then "bytes" in any letter case, on a saved page. It's for the releases that are linked on its own line, if they all have one file name in any letter case. It must be over 1,024 and no multiple of 256. One that doesn't match rules nothing out.
-- A file that begins as a ZIP names the group if the name is there in whole words, in the text of a file_id.diz or before the extension of an .nfo's file name, in any folder and letter case. Text and names that aren't valid UTF-8 are code page 437. A file_id.diz shows nothing if it's encrypted, damaged, over 65,536 bytes unpacked, or neither stored nor deflated. Nothing inside a ZIP stops the run.
+- A file that begins as a ZIP, without the marker `PK00`, names the group if the name is there in whole words, in the text of a file_id.diz or before the extension of an .nfo's file name, in any folder and letter case. Text and names that aren't valid UTF-8 are code page 437. A file_id.diz shows nothing if it's encrypted, damaged, over 65,536 bytes unpacked, or neither stored nor deflated. Nothing inside a ZIP stops the run.
 - "moth.example" in a file_id.diz names Moth, though it doesn't on the front page, where any owner may show it. A name of several words may also run over a line's end in a file_id.diz.
 - Files with the size come before those that only name the group. If the best all have the same bytes, the first found is saved. If they differ, the gap stays, and its label and the manifest give each file's sign, which is the size if it has both.
 - An identified file's evidence gives the size and the page that states it, or else the file inside the ZIP. It has the caution "No checksum confirms it.", and then the one about a namesake if there's one. The last line that's printed counts these files, even if there are none.

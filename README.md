@@ -49,6 +49,8 @@ A skipped address isn't downloaded or looked for on the mirror, so the links and
 ## Limits
 With `--identify`, another group's file passes if it happens to have the name and a sign.
 
+If a RAR 5's headers are encrypted, its end can't be read. With no stated size, one cut in 16 then goes unnoticed.
+
 The date of the domain's loss can be wrong in three ways:
 - A later owner isn't noticed if its front page is only a frame, is cut off or is listed as an error. Its files can then be saved, and those from before the festival may have no caution.
 - A later owner's front page passes for the group's if it has the group's name, even as an ordinary word. That owner's files up to then can be saved with no caution.

@@ -5,11 +5,12 @@ pub type Format = zip | lha | rar | png | gif | jpg | avi
 
 pub fn Format.is_picture(self) -> Bool { self is :png | :gif | :jpg }
 
+// The shortest patterns are for a file that was cut inside its signature.
 pub fn sniff(file: [u8]) -> Format? {
   match file {
-    ['P', 'K', 3, 4, ..] => :zip
+    ['P', 'K', 3] | ['P', 'K', 3, 4, ..] | ['P', 'K', '0', '0', 'P', 'K', ..] => :zip
     [_, _, '-', 'l', 'h', _, '-', ..] => :lha
-    ['R', 'a', 'r', '!', 0x1a, 7, 0, ..] => :rar
+    ['R', 'a', 'r', '!', 0x1a, 7] | ['R', 'a', 'r', '!', 0x1a, 7, 0..=1, ..] => :rar
     [0x89, 'P', 'N', 'G', ..] => :png
     ['G', 'I', 'F', '8', ..] => :gif
     [0xff, 0xd8, 0xff, ..] => :jpg
@@ -23,7 +24,7 @@ pub fn Format.is_whole(self, file: [u8]) -> Bool {
   end = match self {
     :zip => zip_end(file)
     :lha => lha_end(file)
-    :rar => rar_end(file)
+    :rar => if file.get(6) == 1 { rar5_end(file) } else { rar_end(file) }
     :png => png_end(file)
     :gif => gif_end(file)
     :jpg => jpeg_end(file)
@@ -36,12 +37,31 @@ pub fn Format.is_whole(self, file: [u8]) -> Bool {
 // Each of these returns where the file should end, or none if it stops before that shows.
 
 fn zip_end(file: [u8]) -> Int? {
-  record = try file.find_last_bytes("PK\u{5}\u{6}")
-  directory_end = Int(try file.le32(record + 12)) + Int(try file.le32(record + 16))
+  var record = file.size
+  loop {
+    record = try file[..record].find_last_bytes("PK\u{5}\u{6}")
 
-  // Otherwise the record belongs to another zip that's stored inside this one.
-  is_zip64 = file.slice(record - 20, record - 16) == "PK\u{6}\u{7}".bytes
-  if directory_end == record or is_zip64 { record + 22 } else { none }
+    // A zip's offsets may or may not count the marker before its first member.
+    if closes_zip(file, record)
+        or (file.starts_with("PK00") and closes_zip(file[4..], record - 4)) {
+      return record + 22 + Int(try file.le16(record + 20))
+    }
+  }
+}
+
+// Whether this closing record is the file's own, and not that of a zip inside it or after it.
+fn closes_zip(file: [u8], record: Int) -> Bool {
+  // In a ZIP64, a locator comes before it, and points to a record that ends at the locator.
+  if file.slice(record - 20, record - 16) == "PK\u{6}\u{7}".bytes
+      and file.le64(record - 12) is some(zip64_record)
+      and zip64_record < u64(record)
+      and file.le64(Int(zip64_record) + 4) == u64.of(record - 32 - Int(zip64_record)) {
+    return true
+  }
+
+  file.le32(record + 12) is some(directory_size)
+    and file.le32(record + 16) is some(directory_start)
+    and Int(directory_start) + Int(directory_size) == record
 }
 
 fn lha_end(file: [u8]) -> Int? {
@@ -67,6 +87,44 @@ fn rar_end(file: [u8]) -> Int? {
   }
 
   at
+}
+
+fn rar5_end(file: [u8]) -> Int? {
+  var at = 8
+  loop {
+    at += 4  // Each header begins with its checksum.
+    header_size = try rar5_number(file, edit at)
+    header_end = at + header_size
+    kind = try rar5_number(file, edit at)
+    flags = try rar5_number(file, edit at)
+
+    // the size of the header's extra area
+    _extra_size = if (flags & 1) != 0 { try rar5_number(file, edit at) } else { 0 }
+    data_size = if (flags & 2) != 0 { try rar5_number(file, edit at) } else { 0 }
+    at = header_end + data_size
+
+    if kind == rar5_closing { return at }
+
+    // All that follows is encrypted, so a cut only shows if it's inside one of the cipher's blocks,
+    // or leaves no room for a header.
+    if kind == rar5_encryption { return at + max(file.size - at, 32).round_up(16) }
+  }
+}
+
+const rar5_encryption = 4
+const rar5_closing = 5
+
+// Reads up to ten bytes of seven bits each, the lowest first.
+fn rar5_number(file: [u8], edit at: Int) -> Size? {
+  var number = i128(0)
+  for index in 0..10 {
+    byte = try file.get(at)
+    at += 1
+    number += i128(byte & 0x7f) << (7 * index)
+    if byte < 0x80 { return Size.of(try Int.of(number)) }
+  }
+
+  none
 }
 
 fn png_end(file: [u8]) -> Int? {

@@ -2,7 +2,6 @@
 // read is just left out.
 import crc
 import gzip
-import ./formats
 
 // One file, as the ZIP's directory describes it. `start` is where its own header is.
 pub data Member {
@@ -39,9 +38,9 @@ pub fn dos_text(bytes: [u8]) -> Text {
   text
 }
 
-// A file that isn't a ZIP has none.
+// A file that doesn't begin with a ZIP's member has none.
 pub fn members(file: [u8]) -> List<Member> {
-  if formats.sniff(file) != :zip { return [] }
+  if not has_at(file, 0, "PK\u{3}\u{4}") { return [] }
 
   var found = List<Member>(), at = directory_start(file) else return []
   while member_at(file, at) is some((member, next)) {
