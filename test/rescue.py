@@ -25,6 +25,7 @@ RELEASE_MB = int(os.environ.get("RELEASE_MB", 20))
 SCRIPTS = int(os.environ.get("SCRIPTS", 500))
 DESCRIPTIONS = int(os.environ.get("DESCRIPTIONS", 1000))
 TOPICS = int(os.environ.get("TOPICS", 10000))
+CELLS = int(os.environ.get("CELLS", 2000))
 SITE = "http://www.moth.example:80"
 
 rows = []  # the capture list
@@ -210,3 +211,34 @@ assert sum(gap["reason"] == "skipped" for gap in gaps) == TOPICS // 10 + 2
 xml.dom.minidom.parse(str(label))
 for file in (out / "site").rglob("*.html"):
     LinkChecker(file).feed(file.read_text("latin-1"))
+
+
+def rar_header(*numbers):
+    fields = b"".join(bytes(number >> shift & 127 | 128 for shift in range(0, 35, 7)) + b"\0" for number in numbers)
+    sized = bytes([len(fields)]) + fields
+    return struct.pack("<I", zlib.crc32(sized)) + sized
+
+
+# One very long row and a deep nest of tables, behind a front page that refreshes to https.
+versions = [described(f"Version {number}") for number in range(CELLS)]
+cells = [f"<td><a href=v{number}.zip>Get it</a><br>{hashlib.md5(body).hexdigest()}"
+         for number, body in enumerate(versions)]
+capture("/", "20030502", page("<meta http-equiv=refresh content='0;url=https://www.moth.example/'>"))
+capture("/", "20030501", page("<h1>Moth</h1><a href=big.rar></a><table>" + "".join(cells[::2])
+                              + "".join(f"<table>{cell}<td>" for cell in cells[1::2])))
+mirror("", "".join(f"<a href=v{number}.zip></a>" for number in range(CELLS)).encode())
+for number, body in enumerate(versions):
+    mirror(f"v{number}.zip", body)
+
+rar = b"Rar!\x1a\7\1\0" + (rar_header(2, 2, 1000) + bytes(1000)) * (RELEASE_MB << 10) + rar_header(5, 0, 0)
+capture("/big.rar", "20030502", rar[:-1])
+capture("/big.rar", "20030501", rar)
+
+options = f"--group Moth --date 2003-05-02 --out tables --archive {url} --mirror {url}/pub/ --pause 0s"
+run = subprocess.run([os.environ["PROGRAM"], "moth.example", *options.split()],
+                     capture_output=True, text=True, timeout=600)
+assert run.returncode == 0, run.stderr
+assert run.stdout.endswith(" files saved, and 0 gaps.\n"), run.stdout[-200:]
+site = pathlib.Path("tables/site/moth.example")
+assert (site / "big.rar").read_bytes() == rar
+assert [(site / f"v{number}.zip").read_bytes() for number in range(CELLS)] == versions
