@@ -154,7 +154,10 @@ pub fn infer(sightings: [Sighting], target: Moment) -> Tenure? {
     seen.owner == :group and not (parked_before is some(parked) and seen.taken <= parked)
   }) else panic("the anchor is such a sighting")
 
-  // This step makes the proofs several times quicker.
+  // These steps make the proofs several times quicker.
+  prove sightings.has(Sighting { taken: anchor, owner: :group })
+  prove if parked_before is some(parked) { parked < anchor }
+  prove if parked_after is some(parked) { anchor <= parked }
   prove first_seen <= anchor <= last_seen
 
   // A crawler went on from an earlier owner's front page to its other pages, so the rest of that
