@@ -97,9 +97,7 @@ fn rar5_end(file: [u8]) -> Int? {
     header_end = at + header_size
     kind = try rar5_number(file, edit at)
     flags = try rar5_number(file, edit at)
-
-    // the size of the header's extra area
-    _extra_size = if (flags & 1) != 0 { try rar5_number(file, edit at) } else { 0 }
+    _extra_area_size = if (flags & 1) != 0 { try rar5_number(file, edit at) } else { 0 }
     data_size = if (flags & 2) != 0 { try rar5_number(file, edit at) } else { 0 }
     at = header_end + data_size
 
