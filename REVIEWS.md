@@ -1,4 +1,5 @@
 # Reviews
+Bugs 1 and 2 of the first review, and 1 to 3 of the second, have since been fixed. The other findings stand.
 
 ## 2027-01-08, of 5766bdc
 I ran the built program against a local archive and mirror. These went as they should: `--skip` with other spellings, subdomains, redirects, scripts and the mirror; a tie; dates from year 1 to 9999; odd file names; 12,000 files of random markup and broken formats; 6,000 captures of a front page; a broken transfer; a kill and a rerun; and two runs at once.
