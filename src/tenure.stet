@@ -156,19 +156,26 @@ pub fn infer(sightings: [Sighting], target: Moment) -> Tenure? {
 
   // These steps make the proofs several times quicker.
   prove sightings.has(Sighting { taken: anchor, owner: :group })
-  prove if parked_before is some(parked) { parked < anchor }
+  prove if parked_before is some(parked) { parked < anchor and parked <= target }
   prove if parked_after is some(parked) { anchor <= parked }
   prove first_seen <= anchor <= last_seen
 
-  // A crawler went on from an earlier owner's front page to its other pages, so the rest of that
-  // day is theirs too.
   theirs = latest(sightings, seen => seen.owner != :group and seen.taken < first_seen)
   Tenure {
-    gained: theirs.map(taken => min((taken + 1us).round_up(24h), first_seen) - 1us),
+    gained: theirs.map(taken => end_of_earlier_years(taken, first_seen)),
     lost: earliest(sightings, seen => seen.owner != :group and seen.taken >= last_seen),
     first_seen,
     last_seen,
   }
+}
+
+// A crawler went on from an earlier owner's last front page to its other pages, so the rest of that
+// day is theirs too, up to the group's first front page.
+fn end_of_earlier_years(theirs: Moment, ours: Moment) -> Moment {
+  require theirs < ours
+  claim theirs <= result < ours and utc_day(result) == utc_day(theirs)
+
+  min((theirs + 1us).round_up(24h), ours) - 1us
 }
 
 // The group's years if it's known when they ended, from the sightings before then.
