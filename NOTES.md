@@ -1,15 +1,10 @@
 # Notes
 
-## Open questions
-- What about a RAR 5 whose headers are encrypted, so that its closing record can't be read? It's taken for whole if the encrypted part is two or more whole blocks of 16 bytes. So with no stated size, one cut in 16 gets through, against rule 3, and a whole file with junk after it may be refused. The only way to keep that rule would be to refuse every such file, even one with the group's checksum.
-- What if the group's first front page is reached by a redirect, on an earlier owner's last day? The group's part of the day begins with the page that names it, so a redirect that was captured seconds before is refused, since it may be the earlier owner's. If / has no other capture, the rescue then needs `--owned-from`.
-- Is a row read a cell at a time if one cell links to a release and another to a download script? Only for the script. A script is no release without `--identify`, and by rule 8 the release has the same checksums with it. So the release can still get the script's checksum.
-
 ## Rules that must always hold
 1. Each address uses the acceptable capture closest to the target date, and the earlier one wins a tie.
 2. Nothing from years shown to be another owner's is saved as ours, whether or not the front page redirects, and even with `--owned-until`. A file from between an earlier owner's years and our first front page has a caution.
-3. No parked page, error page or cut-off download is saved as the real thing. No picture, and no RAR 5 or ZIP without its end, is saved as a release.
-4. A mirror file is never accepted on its name alone, or on a sign where a checksum or a capture could decide. It has a caution if its checksum may be a namesake's. A checksum never counts for a release just because its cell is beside another release's.
+3. No parked page, error page or cut-off download is saved as the real thing. No picture, and no RAR 5 or ZIP without its end, is saved as a release. The exception is a RAR 5 with encrypted headers, which hide its end, so with no stated size a cut in one may go unnoticed.
+4. A mirror file is never accepted on its name alone, or on a sign where a checksum or a capture could decide. It has a caution if its checksum may be a namesake's. A checksum never counts for a release just because its cell is beside another release's, though it may if that cell is a download script's.
 5. Every rewritten link leads to a saved file or a labeled gap.
 6. Every saved file has its true source and date on record.
 7. A bad day on the network or the disk never leaves a folder that only looks finished, and nothing of ours is overwritten.
@@ -22,7 +17,7 @@
 - The target is noon UTC on the given day. A file is used however far off it is, with a caution beyond a year.
 - The domain changed hands at the first capture of the front page, after the last that names the group, that's parked, redirects to another site, or has 20 words without the name. A parked front page after the festival is final, even if the group really did renew the domain. Captures between the last sighting of the group and that date are used, with a caution.
 - An earlier owner is found in the same way as a later one. With `--owned-until`, that goes by the front page's captures up to that day, and there's no earlier owner if none of them names the group. The history is left unread only if `--owned-from` is given too.
-- An earlier owner's years take in all of the day of its last front page, in UTC, or just the part before the group's own front page if that follows on the same day. A file from then until the group's first front page has the caution "Taken before the front page was first seen as the group's.", or if it's on another site, just the caution about that. Both rules apply with `--owned-until` alone. Neither does with `--owned-from`, or if there's no earlier owner.
+- An earlier owner's years take in all of the day of its last front page, in UTC, or just the part before the group's own front page if that follows on the same day. The group's part begins with the page that names it, so a redirect to that page that was captured seconds before is refused. A file from then until the group's first front page has the caution "Taken before the front page was first seen as the group's.", or if it's on another site, just the caution about that. Both rules apply with `--owned-until` alone. Neither does with `--owned-from`, or if there's no earlier owner.
 - Under `--owned-until`, a parked or nameless front page that follows one of the group's is no loss, and a parked page after the festival is never taken for an earlier owner's. If the group's name only shows after one, the group is taken to have renewed the domain, and an earlier owner is looked for as if that page weren't there.
 - While the front page redirects to a page of the site, directly or in steps, that page's captures show whose the domain was as the front page's do, each at its own date. "While" goes by the front page's capture that's nearest in time, the earlier on a tie. A redirect to a release or a picture shows nothing.
 - At each further step, the nearest capture says where a visitor went, even one that's an error. Only a redirect to another spelling of the same address is left out. The loss is dated by the capture of the page, so a later owner's redirect that was captured before it is still followed. A page with a `<meta>` refresh counts as a redirect here, if it has under 20 words and doesn't name the group.
@@ -45,7 +40,7 @@
 - A redirect in a loop stays refused if another rule refuses it too. So an inner page in a loop with the front page stays a gap, and so does a release in a loop with another that only the mirror has. A download script in a loop does lead to its lost release.
 - Besides the usual messages, such as "Not Found", these mark an error page, in any letter case. A whole part of a title, an `<h1>` or an `<h2>` is "Error" or "HTTP", or both, with 403, 404, 500, 502 or 503, in any order. Or the page has 60 words or fewer, and such a part is "404" alone, or a line begins "Warning:" and ends "on line" and a number.
 - A GIF, PNG or JPEG at a release's address is passed over as `error_page`, whatever its content type, and even if it was sent as gzip for a .gz or .tgz file. Like any capture, it's `cut_off` if it's known to be short. On the mirror, it's refused even if it has the group's checksum.
-- A ZIP, even one that begins with the marker `PK00`, or a RAR 5 is `cut_off` if it stops before the end of its own closing record, comment included. Junk after that is allowed. A marked ZIP's offsets may count the marker or not.
+- A ZIP, even one that begins with the marker `PK00`, or a RAR 5 is `cut_off` if it stops before the end of its own closing record, comment included. Junk after that is allowed. A marked ZIP's offsets may count the marker or not. A RAR 5 with encrypted headers is whole if the encrypted part is two or more whole blocks of 16 bytes.
 - Any file that begins with `<`, and wasn't served as XML, is also read as a page to see whether it's parked or an error.
 - A capture that doesn't have its listed SHA-1 is refused, unless the site sent it in chunks, which crawlers hashed in different ways.
 - A capture that was sent as gzip or deflate is unpacked, unless that's a .gz or .tgz file's own compression. One that can't be unpacked, as with Brotli, is passed over.
@@ -54,7 +49,7 @@
 - A mirror file is the right one if it has an MD5, SHA-1 or SHA-256 from the group, or the SHA-1 that the archive lists for a capture that it can't send, or the full size and all the surviving bytes of a cut-off capture. Those must be 1,024 or more, counted from the directory in an .adf, .d64 or .iso, and such a file gets a caution. If the group gave a checksum, only that counts.
 - Of several right ones, the one that fits the capture closest to the target is saved, the earlier on a tie, and it gets the cautions that this capture would have had. Among those that fit the same capture, or the group's checksums, the first that's found wins.
 - A published checksum is for the one release named on its line, or the line above, even if its own line names a file that isn't a release. A bare file name counts only if no other release that was reached has it, in any letter case. A checksum for an address also counts for one that differs only in letter case.
-- Where two cells of a table's row link to different releases, each cell of that row is read alone for checksums, as if it were a page. So a checksum inside one is only for a release that's linked or named there, and one outside isn't for a release inside just by being next to it. A cell takes in the tables inside it, whose rows are judged in the same way. Addresses that differ only in letter case are different releases here. Other rows, and all rows for sizes, are read as lines that run on from cell to cell.
+- Where two cells of a table's row link to different releases, each cell of that row is read alone for checksums, as if it were a page. So a checksum inside one is only for a release that's linked or named there, and one outside isn't for a release inside just by being next to it. A cell takes in the tables inside it, whose rows are judged in the same way. Addresses that differ only in letter case are different releases here. A download script's cell doesn't make a row of this kind for a release that isn't a script, by rule 8. Other rows, and all rows for sizes, are read as lines that run on from cell to cell.
 - If no checksum that a mirror file has was given for its exact address, letter case included, and another release has its file name in any letter case, it has a caution that names one such release. That one was reached, or has a capture from the group's years that isn't listed as an error.
 - The SHA-1 that the archive lists for a capture of that very address counts as given for it. A file that's verified by the address's own cut-off capture gets no caution about a namesake either, though that doesn't clear one that's verified by a checksum. A line that spells an address in two letter cases is exact for neither.
 - In a `--checksums` line as sha256sum prints it, the name is all that follows the checksum and its two spaces, or its space and star. A path that's a release's own on the site names that release. For a release that no line names in that way, the folders are ignored, and the rule for a bare file name applies. `SUM  dust.zip (final)` is a name and a remark. Folders are never ignored in checksums that the site itself published.
