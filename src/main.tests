@@ -157,6 +157,20 @@ test "if the group's front page follows on that day, the rest of it is the group
   })
 }
 
+test "on that day, a redirect from seconds before the group's front page needs --owned-from" {
+  history = [
+    Record { ..page("/", -49, "Acme Plumbing {filler(68)}"), after_noon: -2h },
+    Record { ..moved("/", -49, "/main.php"), after_noon: 3h },
+    Record { ..page("/main.php", -49, "Moth"), after_noon: 3h + 5s },
+  ]
+  with_archive(history, () => {
+    refused = rescue()
+    expect refused.exit_code == 1 and refused.stderr.contains("has no acceptable capture")
+    expect rescue("--owned-from 2003-03-01").exit_code == 0
+    expect saved("main.php.html").contains("Moth")
+  })
+}
+
 test "a mirror file that only such an early capture vouches for has that caution too" {
   with_archive([page("/", -49, filler(20)), dust_page(), withheld_zip("/dust.zip", -48)], () => {
     expect rescue_from([("dust.zip", zip())]).files[1].cautions == [not_yet_seen]
@@ -1327,6 +1341,7 @@ test "a name alone leaves a gap, which shows what the mirror has" {
     expect rescue_with_mirror().stdout.ends_with("1 file saved, and 1 gap.\n")
     expect saved_dust() is none
     expect written("gaps/1.html").contains(codec.hex(sha256.sha256(zip())))
+    expect written("manifest.json").contains(`"namesakes": [`)
   })
 }
 
@@ -1387,6 +1402,17 @@ test "a member can vouch for a file by its checksum" {
     expect rescue_with_mirror("--checksums sums").exit_code == 2
     write_file("sums", "{codec.hex(sha256.sha256(zip()))}  dust.zip\n")
     expect rescue_with_mirror("--checksums sums").exit_code == 0 and saved_dust() == zip()
+  })
+}
+
+test "if the site gives the same checksum, the evidence names the member's file" {
+  line = "{hex_md5(zip())}  dust.zip\n"
+  published = Record { url: "/dust.zip.md5", day: -9, body: concat([line]) }
+  with_archive([front("<a href=dust.zip></a><a href=dust.zip.md5></a>"), published], () => {
+    write_file("sums", line)
+    expect rescue_from([("dust.zip", zip())], "--checksums sums").files.size == 3
+    expect written_file("dust.zip").mirror?.evidence
+      == "It has the MD5 that's given in the --checksums file."
   })
 }
 
@@ -1694,6 +1720,15 @@ test "two files with the size leave a gap, even if just one names the group" {
   })
 }
 
+test "a ZIP that begins with PK00 is identified by its size, and not by the name in it" {
+  marked = zip_of([samples.packed("file_id.diz", "Dust by Moth")], size: 4223, marker: "PK00")
+  (beside, count) = each(("", 0), ("4223 bytes", 1))
+  with_archive([front("<a href=/dust.zip>Dust</a> {beside}")], () => {
+    expect identify_from([("dust.zip", marked)], count).gaps.size == 1 - count
+    expect saved_dust() == if count == 1 { marked } else { none }
+  })
+}
+
 test "an error page or half a file isn't identified by its size" {
   body = each(page("/", 0, "<h1>Not Found</h1>{filler(300)}").body, copy zip()[..2000])
   with_archive([front("<a href=/dust.zip>Dust</a> {body.size} bytes")], () => {
@@ -1861,6 +1896,25 @@ test "scripts side by side in a table each get their own checksum" {
     for name in versions {
       expect written_file("{name}.php/lamp.zip").source == mirror_url("{name}/lamp.zip")
     }
+  })
+}
+
+test "a release and a script side by side are both saved, the script only on request" {
+  mirrored: List<(Text, List<u8>)> = [("dust.zip", zip("dust")), ("lamp.zip", zip("lamp"))]
+  row = """
+    <tr><td><a href=dust.zip>Dust</a><br>MD5: {hex_md5(zip("dust"))}
+    <td><a href=dl.php?file=lamp.zip>Lamp</a><br>MD5: {hex_md5(zip("lamp"))}
+    """
+  with_archive([front("<table>{row}</table>")], () => {
+    if each(false, true) {
+      expect identify_from(mirrored, count: 0).files[1..].map(file => file.cautions) == [[], []]
+      expect written_file("dl.php/lamp.zip").source == mirror_url("lamp.zip")
+    } else {
+      expect rescue_from(mirrored).files.size == 2
+      expect written_gaps() == [(own_script, :never_captured)]
+    }
+
+    expect saved_dust() == zip("dust")
   })
 }
 
@@ -2282,6 +2336,27 @@ test "days that are the wrong way round are refused before a folder that's there
     refused = rescue("--owned-from 2005-01-02 --owned-until 2005-01-01")
     expect refused.exit_code == 2 and refused.stdout == ""
     expect refused.stderr.contains("--owned-from")
+  })
+}
+
+test "of several things that are wrong, the same one is always reported" {
+  usual = "--group Moth --date 2003-04-19"
+  with_sums = "moth.example {usual} --mirror https://mirror.example/pub/ --checksums sums"
+  (arguments, complaint): (Text, Text) = each(
+    ("moth.example --group ' ' --date 2003-04-19", "--group"),
+    ("moth.example --group Moth --date 2003-02-30", "--date"),
+    ("gopher://moth.example/ {usual} --skip forum/", "SITE"),
+    ("moth.example {usual} --skip forum/ --archive ftp://archive.example/", "--skip"),
+    ("moth.example {usual} --archive ftp://archive.example/ --checksums lost.md5", "--archive"),
+    ("moth.example {usual} --checksums lost.md5", "lost.md5"),
+    (with_sums, "checksum"),
+    ("{with_sums} --identify", "exists"),
+  )
+  with_archive([], () => {
+    write_file("out/keep.txt", "ours\n")
+    write_file("sums", "MD5 (dl.php?file=lamp.zip&id=1) = 63712a25d63eb8793112cc6dc2641526\n")
+    refused = run_command("{arguments} --out out")
+    expect refused.exit_code == 2 and refused.stdout == "" and refused.stderr.contains(complaint)
   })
 }
 
