@@ -25,10 +25,31 @@ fn with_archive(take records: List<Record>, story: fn()) {
   scenarios.run(main, autostart: false, story)
 }
 
-fn rescue(more_options: Str = "", site: Str = "moth.example") -> CommandResult {
-  run_command(
-    "{site} --group Moth --date 2003-04-19 --out out --archive {peer_address("archive")} {more_options}"
-  )
+// A mirror's files, each with its path.
+type Mirrored = List<(Text, List<u8>)>
+
+// Runs the command on the fake archive. With `mirrored`, it's given a mirror that has just those
+// files.
+fn rescue(
+  options: Str = "",
+  site: Str = "moth.example",
+  group: Str = "Moth",
+  out: Str = "out",
+  mirrored: Mirrored? = none,
+) -> CommandResult {
+  var servers = "--archive {peer_address("archive")}"
+  if mirrored is some(files) {
+    Peers.mirrored = Map.of_pairs(files)
+    servers.add(" --mirror {peer_address("mirror")}")
+  }
+
+  run_command("{site} --group {group} --date 2003-04-19 --out {out} {servers} {options}")
+}
+
+// Expects a rescue to have succeeded, and returns its manifest.
+fn manifest_of(finished: CommandResult) -> Manifest {
+  expect finished.exit_code == 0
+  written_manifest()
 }
 
 fn written(path: Str) -> Text {
@@ -97,12 +118,9 @@ test "with --owned-until alone, an earlier owner is still kept out" {
 }
 
 test "there's no earlier owner if --owned-from says so, or if nothing names the group" {
-  options = each("--group Moth --owned-from 2000-01-01", "--group Lamp")
+  (group, options) = each(("Moth", "--owned-from 2000-01-01"), ("Lamp", ""))
   with_archive(dentist_then_group(), () => {
-    archive = peer_address("archive")
-    expect run_command(
-      "moth.example --date 2003-04-19 --out out --archive {archive} --owned-until 2005-01-01 {options}"
-    ).exit_code == 0
+    expect rescue("--owned-until 2005-01-01 {options}", group: group).exit_code == 0
     expect saved("about.html").contains("Our surgery")
   })
 }
@@ -173,7 +191,7 @@ test "on that day, a redirect from seconds before the group's front page needs -
 
 test "a mirror file that only such an early capture vouches for has that caution too" {
   with_archive([page("/", -49, filler(20)), dust_page(), withheld_zip("/dust.zip", -48)], () => {
-    expect rescue_from([("dust.zip", zip())]).files[1].cautions == [not_yet_seen]
+    expect manifest_of(rescue(mirrored: [("dust.zip", zip())])).files[1].cautions == [not_yet_seen]
   })
 }
 
@@ -1116,10 +1134,9 @@ test "a page gives way just if it says little, and sends its visitors to another
 
 // ## The mirror
 
-// The mirror has two files called dust.zip, and `zip()` is the lost one.
-fn rescue_with_mirror(more_options: Str = "") -> CommandResult {
-  Peers.mirrored = Map.of_pairs([("dust.zip", zip("someone else's")), ("2003/DUST.ZIP", zip())])
-  rescue("--mirror {peer_address("mirror")} {more_options}")
+// Two files called dust.zip, of which `zip()` is the lost one.
+fn two_dusts() -> Mirrored {
+  [("dust.zip", zip("someone else's")), ("2003/DUST.ZIP", zip())]
 }
 
 fn dust_page(after_link: Str = "") -> Record {
@@ -1141,21 +1158,15 @@ test "each kind of clue picks the right one of two namesakes" {
     ([dust_page("MD5: {md5}")], "It has the MD5"),
   )
   with_archive(records, () => {
-    expect rescue_with_mirror().stdout.ends_with("2 files saved, and 0 gaps.\n")
+    expect rescue(mirrored: two_dusts()).stdout.ends_with("2 files saved, and 0 gaps.\n")
     expect saved_dust() == zip() and saved("index.html").contains("<a href=dust.zip>")
-    expect written_manifest().files[1].source == "{peer_address("mirror")}/2003/DUST.ZIP"
+    expect written_manifest().files[1].source == mirror_url("2003/DUST.ZIP")
     expect written("index.html").contains(evidence)
   })
 }
 
 fn withheld_zip(url: Str, offset: Int, ending: Str = "final") -> Record {
   Record { url, day: offset, body: zip(ending), archive_status: 404 }
-}
-
-fn rescue_from(mirrored: [(Text, List<u8>)], more_options: Str = "") -> Manifest {
-  Peers.mirrored = Map.of_pairs(mirrored)
-  expect rescue("--mirror {peer_address("mirror")} {more_options}").exit_code == 0
-  written_manifest()
 }
 
 fn two_withheld_versions() -> List<Record> {
@@ -1169,14 +1180,17 @@ fn two_withheld_versions() -> List<Record> {
 test "the mirror's folder names don't decide which version is saved" {
   folder = each("final", "z")
   with_archive(two_withheld_versions(), () => {
-    rescued = rescue_from([("party/dust.zip", zip("party")), ("{folder}/dust.zip", zip())])
+    rescued = manifest_of(rescue(mirrored: [
+      ("party/dust.zip", zip("party")),
+      ("{folder}/dust.zip", zip()),
+    ]))
     expect saved_dust() == zip("party") and rescued.files[1].cautions.is_empty()
   })
 }
 
 test "a mirror file that fits only a late capture has that capture's cautions" {
   with_archive(two_withheld_versions(), () => {
-    expect rescue_from([("final/dust.zip", zip())]).files[1].cautions == [
+    expect manifest_of(rescue(mirrored: [("final/dust.zip", zip())])).files[1].cautions == [
       "Over a year from the target date.",
       "Taken after the front page was last seen as the group's.",
     ]
@@ -1193,7 +1207,7 @@ test "a release has the same cautions whether a capture gave its bytes or only i
     withheld_zip("{host}/dust.zip", offset),
   ]
   with_archive(records, () => {
-    files = rescue_from([("dust.zip", zip())]).files
+    files = manifest_of(rescue(mirrored: [("dust.zip", zip())])).files
     expect files[2].cautions == files[1].cautions
   })
 }
@@ -1214,7 +1228,7 @@ test "a checksum that may be an unlinked release's fills the gap, with a caution
   }
 
   with_archive(records, () => {
-    file = rescue_from([("dust.zip", zip("party"))]).files[1]
+    file = manifest_of(rescue(mirrored: [("dust.zip", zip("party"))])).files[1]
     caution = namesake_caution("/party/dust.zip")
     expect read_file_bytes("out/site/moth.example/final/dust.zip") == zip("party")
     expect file.cautions == if has_caution { [caution] } else { [] }
@@ -1225,7 +1239,8 @@ test "a checksum that may be an unlinked release's fills the gap, with a caution
 test "a checksum for another letter case fills the gap, with a caution" {
   links = "<a href=Dust.zip>Dust</a> {hex_md5(zip())}<br><a href=dust.zip>Dust</a>"
   with_archive([page("/", -9, "Moth {links}")], () => {
-    expect rescue_from([("dust.zip", zip())]).files[1..].map(file => file.cautions)
+    expect manifest_of(rescue(mirrored: [("dust.zip", zip())])).files[1..]
+        .map(file => file.cautions)
       == [[], [namesake_caution("/Dust.zip")]]
   })
 }
@@ -1268,7 +1283,8 @@ test "however a checksum is given, there's a caution just when it may be a names
   with_archive(records, () => {
     write_file("sums", voucher.in_file.replace("#", hex_md5(zip())))
     options = if voucher.in_file.is_empty() { "" } else { "--checksums sums" }
-    cautions = rescue_from([("dust.zip", zip())], options).files[1..].map(file => file.cautions)
+    cautions = manifest_of(rescue(options, mirrored: [("dust.zip", zip())])).files[1..]
+      .map(file => file.cautions)
     if voucher.is_by_name and rival.is_linked {
       expect cautions.is_empty()
     } else if rival.counts and not voucher.is_exact {
@@ -1302,7 +1318,7 @@ test "a capture only clears a file of being a namesake if it's of the exact addr
   // The start of a file isn't enough to tell which release a bare name meant.
   is_cleared = captured == "/dust.zip" and not (is_cut and has_checksum)
   with_archive(records, () => {
-    cautions = rescue_from([("dust.zip", zip())]).files[1].cautions
+    cautions = manifest_of(rescue(mirrored: [("dust.zip", zip())])).files[1].cautions
     expect cautions.any(caution => caution.contains("the same name")) == not is_cleared
   })
 }
@@ -1312,7 +1328,7 @@ fn with_table(rows: Str, story: fn()) {
   (party, final) = (zip("party"), zip())
   markup = rows.replace("A", hex_md5(party)).replace("B", hex_md5(final))
   with_archive([front("<table>{markup}</table>")], () => {
-    _ = rescue_from([("party/dust.zip", party), ("final/dust.zip", final)])
+    _ = manifest_of(rescue(mirrored: [("party/dust.zip", party), ("final/dust.zip", final)]))
     story()
   })
 }
@@ -1338,7 +1354,7 @@ test "a row that links to one release twice is still read as one line" {
 
 test "a name alone leaves a gap, which shows what the mirror has" {
   with_archive([dust_page()], () => {
-    expect rescue_with_mirror().stdout.ends_with("1 file saved, and 1 gap.\n")
+    expect rescue(mirrored: two_dusts()).stdout.ends_with("1 file saved, and 1 gap.\n")
     expect saved_dust() is none
     expect written("gaps/1.html").contains(codec.hex(sha256.sha256(zip())))
     expect written("manifest.json").contains(`"namesakes": [`)
@@ -1356,9 +1372,8 @@ test "another group's disk isn't taken for ours because both begin blank" {
   ours = disk_image(174_848, 91_536, "MOTH")
   cut = Record { url: "/dust.d64", day: 0, body: copy ours[..65_536], full_size: ours.size }
   with_archive([page("/", 0, "Moth <a href=dust.d64>"), cut], () => {
-    Peers.mirrored["dust.d64"] = disk_image(174_848, 91_536, "WASP")
-    expect rescue("--mirror {peer_address("mirror")}").stdout
-      .ends_with("1 file saved, and 1 gap.\n")
+    mirrored: Mirrored = [("dust.d64", disk_image(174_848, 91_536, "WASP"))]
+    expect rescue(mirrored: mirrored).stdout.ends_with("1 file saved, and 1 gap.\n")
   })
 }
 
@@ -1370,9 +1385,8 @@ test "wherever a disk image is cut, only our own is taken, and it is once its di
   ours = disk_image(size, title_at, "MOTH")
   cut = Record { url: "/{name}", day: 0, body: copy ours[..cut_at], full_size: size }
   with_archive([page("/", 0, "Moth <a href={name}>"), cut], () => {
-    Peers.mirrored[name] = disk_image(size, title_at, "WASP")
-    Peers.mirrored["moth/{name}"] = ours
-    expect rescue("--mirror {peer_address("mirror")}").exit_code == 0
+    mirrored: Mirrored = [(name, disk_image(size, title_at, "WASP")), ("moth/{name}", ours)]
+    expect rescue(mirrored: mirrored).exit_code == 0
     expected: List<Text> = if cut_at > title_at { [hex_sha256(ours)] } else { [] }
     expect written_manifest().files[1..].map(file => file.sha256) == expected
   })
@@ -1381,7 +1395,7 @@ test "wherever a disk image is cut, only our own is taken, and it is once its di
 test "a later owner's capture vouches for nothing" {
   theirs = Record { url: "/dust.zip", day: 9, body: zip(), archive_status: 404 }
   with_archive([dust_page(), page("/", 5, for_sale), theirs], () => {
-    expect rescue_with_mirror().exit_code == 0 and saved_dust() is none
+    expect rescue(mirrored: two_dusts()).exit_code == 0 and saved_dust() is none
   })
 }
 
@@ -1390,8 +1404,7 @@ test "an error page or half a file isn't taken from the mirror, even with the li
   with_archive(
     [dust_page(), Record { url: "/dust.zip", day: 0, body, archive_status: 404 }],
     () => {
-      Peers.mirrored["dust.zip"] = body
-      expect rescue("--mirror {peer_address("mirror")}").exit_code == 0 and saved_dust() is none
+      expect rescue(mirrored: [("dust.zip", body)]).exit_code == 0 and saved_dust() is none
       expect written_manifest().gaps[0].namesakes.size == 1
     },
   )
@@ -1399,9 +1412,10 @@ test "an error page or half a file isn't taken from the mirror, even with the li
 
 test "a member can vouch for a file by its checksum" {
   with_archive([dust_page()], () => {
-    expect rescue_with_mirror("--checksums sums").exit_code == 2
+    expect rescue("--checksums sums", mirrored: two_dusts()).exit_code == 2
     write_file("sums", "{codec.hex(sha256.sha256(zip()))}  dust.zip\n")
-    expect rescue_with_mirror("--checksums sums").exit_code == 0 and saved_dust() == zip()
+    expect rescue("--checksums sums", mirrored: two_dusts()).exit_code == 0
+      and saved_dust() == zip()
   })
 }
 
@@ -1410,7 +1424,7 @@ test "if the site gives the same checksum, the evidence names the member's file"
   published = Record { url: "/dust.zip.md5", day: -9, body: concat([line]) }
   with_archive([front("<a href=dust.zip></a><a href=dust.zip.md5></a>"), published], () => {
     write_file("sums", line)
-    expect rescue_from([("dust.zip", zip())], "--checksums sums").files.size == 3
+    expect manifest_of(rescue("--checksums sums", mirrored: [("dust.zip", zip())])).files.size == 3
     expect written_file("dust.zip").mirror?.evidence
       == "It has the MD5 that's given in the --checksums file."
   })
@@ -1419,15 +1433,15 @@ test "if the site gives the same checksum, the evidence names the member's file"
 test "a line as sha256sum prints it may have folders and spaces in its name" {
   links = ["/files/e.zip", "/files/f.zip", "/c%20d.zip", "/party/g.zip", "/final/g.zip"]
   with_archive([page("/", 0, "Moth {links.map(link => "<a href={link}>").join("")}")], () => {
-    var sums = ""
+    var sums = "", mirrored = Mirrored()
     for path in ["downloads/e.zip", "./f.zip", "c d.zip", "downloads/g.zip"] {
       name = path.cut_last('/').1 else path
-      Peers.mirrored[name] = zip(name)
+      mirrored.push((name, zip(name)))
       sums.add("{codec.hex(sha256.sha256(zip(name)))}  {path}\n")
     }
 
     write_file("sums", sums)
-    expect rescue("--mirror {peer_address("mirror")} --checksums sums").exit_code == 0
+    expect rescue("--checksums sums", mirrored: mirrored).exit_code == 0
     rescued = written_manifest()
     expect rescued.files[1..].map(file => read_file_bytes("out/{file.path}") else [])
       == [zip("e.zip"), zip("f.zip"), zip("c d.zip")]
@@ -1440,7 +1454,10 @@ test "a size may come before the name, unless a release has both as its name" {
   has_rival = each(false, true)
   with_archive([dust_page(if has_rival { "<a href='/4120 dust.zip'>" } else { "" })], () => {
     write_file("sums", "{hex_sha256(zip())}  4120 dust.zip\n")
-    rescued = rescue_from([("dust.zip", zip()), ("4120 dust.zip", zip())], "--checksums sums")
+    rescued = manifest_of(rescue("--checksums sums", mirrored: [
+      ("dust.zip", zip()),
+      ("4120 dust.zip", zip()),
+    ]))
     expect rescued.files[1..].map(file => file.path)
       == ["site/moth.example/{if has_rival { "4120_" } else { "" }}dust.zip"]
   })
@@ -1485,7 +1502,7 @@ test "whatever a file is called, its line vouches for it and for nothing else" (
 
   with_archive([page("/", 0, "Moth {links}")], () => {
     // Two of these fit a checksum that's given for some other name.
-    Peers.mirrored = Map.of_pairs([(name, zip("notes")), ("2003/{name}", zip()), ("d.zip", zip())])
+    mirrored: Mirrored = [(name, zip("notes")), ("2003/{name}", zip()), ("d.zip", zip())]
     var gap: Text = if is_binary { " *" } else { "  " }
     if size is some(bytes) { gap.add("{bytes}".pad_end(6)) }
 
@@ -1497,7 +1514,7 @@ test "whatever a file is called, its line vouches for it and for nothing else" (
         """,
     )
 
-    expect rescue("--mirror {peer_address("mirror")} --checksums sums").exit_code == 0
+    expect rescue("--checksums sums", mirrored: mirrored).exit_code == 0
     recovered = written_manifest().files[1..]
     expect recovered.size == if folder.is_own or not has_namesake { 1 } else { 0 }
     for file in recovered {
@@ -1523,12 +1540,9 @@ test "a name that begins with a number is read whole just when it's a reached re
   if is_captured { records.push(Record { url: whole, day: 0, status: 404 }) }
   with_archive(records, () => {
     write_file("sums", "{hex_sha256(zip())}  {path}\n")
-    mirrored: List<(Text, List<u8>)> = [
-      ("kb.zip", zip()),
-      ("64 kb.zip", zip()),
-      ("64 64 kb.zip", zip()),
-    ]
-    expect rescue_from(mirrored, "--checksums sums").files[1..].map(file => samples.at(file.url))
+    mirrored: Mirrored = [("kb.zip", zip()), ("64 kb.zip", zip()), ("64 64 kb.zip", zip())]
+    expect manifest_of(rescue("--checksums sums", mirrored: mirrored)).files[1..]
+        .map(file => samples.at(file.url))
       == [samples.at(if is_linked { whole } else { rest })]
   })
 }
@@ -1552,7 +1566,7 @@ test "a file that gives no release's checksum is refused first of all" {
     if has_folder { write_file("out/keep.txt", "ours\n") }
 
     since = checkpoint()
-    refused = rescue_with_mirror("--checksums sums")
+    refused = rescue("--checksums sums", mirrored: two_dusts())
     expect refused.exit_code == 2 and refused.stdout == "" and refused.stderr.contains(complaint)
     expect since.outgoing_calls("").is_empty()
   })
@@ -1570,12 +1584,10 @@ fn described(text: [u8] = "Dust by Moth", size: Int? = none) -> List<u8> {
 }
 
 // Rescues with --identify, and expects this `count` to be printed last.
-fn identify_from(mirrored: [(Text, List<u8>)], count: Int, more_options: Str = "") -> Manifest {
-  Peers.mirrored = Map.of_pairs(mirrored)
-  finished = rescue("--mirror {peer_address("mirror")} --identify {more_options}")
-  expect finished.exit_code == 0
+fn identify_from(mirrored: Mirrored, count: Int, options: Str = "") -> Manifest {
+  finished = rescue("--identify {options}", mirrored: mirrored)
   expect finished.stdout.ends_with(".\nIdentified without a checksum: {count}\n")
-  written_manifest()
+  manifest_of(finished)
 }
 
 fn mirror_url(name: Str) -> Text { "{peer_address("mirror")}/{name}" }
@@ -1606,10 +1618,10 @@ fn by_mothership(nfo: Str = "readme.nfo") -> List<u8> {
 
 test "a ZIP that names the group is identified, but only on request" {
   ours = zip_of([samples.packed("Dust/FILE_ID.DIZ", [0xdb, 0x4d, 0x4f, 0x54, 0x48, 0xdb])])
-  mirrored: List<(Text, List<u8>)> = [("a/dust.zip", by_mothership()), ("b/dust.zip", ours)]
+  mirrored: Mirrored = [("a/dust.zip", by_mothership()), ("b/dust.zip", ours)]
   with_archive([front("<a href=/dust.zip>")], () => {
     if each(false, true) {
-      expect rescue_from(mirrored).gaps.size == 1
+      expect manifest_of(rescue(mirrored: mirrored)).gaps.size == 1
       expect not written("manifest.json").contains("sign")
       return
     }
@@ -1637,15 +1649,13 @@ test "an .nfo's name counts, and its greetings don't" {
 
 test "the group's name may be in code page 437" {
   with_archive([page("/", -9, "Mölkky <a href=/dust.zip>")], () => {
-    Peers.mirrored["dust.zip"] = described([0x4d, 0x94, 0x6c, 0x6b, 0x6b, 0x79])
-    servers = "--archive {peer_address("archive")} --mirror {peer_address("mirror")}"
-    expect run_command(
-      "moth.example --group Mölkky --date 2003-04-19 --out out {servers} --identify"
-    ).stdout.ends_with("checksum: 1\n")
+    body = described([0x4d, 0x94, 0x6c, 0x6b, 0x6b, 0x79])
+    finished = rescue("--identify", group: "Mölkky", mirrored: [("dust.zip", body)])
+    expect finished.stdout.ends_with("checksum: 1\n")
   })
 }
 
-fn two_described(first_size: Int, second_size: Int) -> List<(Text, List<u8>)> {
+fn two_described(first_size: Int, second_size: Int) -> Mirrored {
   [("dust.zip", described(size: first_size)), ("b/dust.zip", described(size: second_size))]
 }
 
@@ -1701,7 +1711,7 @@ test "a size that's rough, shared, round or small identifies nothing" {
 
 test "a size comes before the group's name, and rules nothing out if it doesn't match" {
   both = two_described(4241, 4300)
-  (size, mirrored, source): (Str, List<(Text, List<u8>)>, Str) = each(
+  (size, mirrored, source): (Str, Mirrored, Str) = each(
     ("4,300", both, "b/dust.zip"),
     ("4,241", both, "dust.zip"),
     ("4,001", [both[0]], "dust.zip"),
@@ -1782,8 +1792,7 @@ test "a damaged ZIP leaves a gap, and doesn't stop the run" {
 
 test "whatever fails, a file isn't identified for want of its rival" {
   with_archive([front("<a href=/dust.zip>")], () => {
-    Peers.mirrored = Map.of_pairs(two_described(300, 400))
-    _ = simulate(() => rescue("--mirror {peer_address("mirror")} --identify"))
+    _ = simulate(() => rescue("--identify", mirrored: two_described(300, 400)))
     expect saved_dust() is none
   })
 }
@@ -1793,7 +1802,7 @@ test "whatever fails, a file isn't identified for want of its rival" {
 const scene_script = "http://www.scene.example/file.php?file=/parties/2003/lamp.zip&fileinfo"
 const own_script = "/dl.php?file=lamp.zip"
 
-fn lamp() -> List<(Text, List<u8>)> { [("lamp.zip", described())] }
+fn lamp() -> Mirrored { [("lamp.zip", described())] }
 
 // Where the front page's links lead.
 fn front_links() -> List<Text> { links_in("site/moth.example/index.html") }
@@ -1805,7 +1814,7 @@ test "a script's release is identified on request, and its link leads there" {
   )
   with_archive([front("<a href='{url}'>Lamp</a>")], () => {
     if each(false, true) {
-      expect rescue_from(lamp()).gaps[0].namesakes.is_empty()
+      expect manifest_of(rescue(mirrored: lamp())).gaps[0].namesakes.is_empty()
     } else {
       expect identify_from(lamp(), count: 1).files[1].cautions == [unconfirmed]
       expect front_links() == [path] and read_file_bytes("out/{path}") == described()
@@ -1900,7 +1909,7 @@ test "scripts side by side in a table each get their own checksum" {
 }
 
 test "a release and a script side by side are both saved, the script only on request" {
-  mirrored: List<(Text, List<u8>)> = [("dust.zip", zip("dust")), ("lamp.zip", zip("lamp"))]
+  mirrored: Mirrored = [("dust.zip", zip("dust")), ("lamp.zip", zip("lamp"))]
   row = """
     <tr><td><a href=dust.zip>Dust</a><br>MD5: {hex_md5(zip("dust"))}
     <td><a href=dl.php?file=lamp.zip>Lamp</a><br>MD5: {hex_md5(zip("lamp"))}
@@ -1910,7 +1919,7 @@ test "a release and a script side by side are both saved, the script only on req
       expect identify_from(mirrored, count: 0).files[1..].map(file => file.cautions) == [[], []]
       expect written_file("dl.php/lamp.zip").source == mirror_url("lamp.zip")
     } else {
-      expect rescue_from(mirrored).files.size == 2
+      expect manifest_of(rescue(mirrored: mirrored)).files.size == 2
       expect written_gaps() == [(own_script, :never_captured)]
     }
 
@@ -1927,10 +1936,7 @@ test "a script's own captures decide, as far as they would for a release" {
     (Record { url, day: -9, body: copy ours[..65_536], full_size: ours.size }, []),
   )
   with_archive([front("<a href='{url}'>"), captured], () => {
-    mirrored: List<(Text, List<u8>)> = [
-      ("lamp.d64", disk_image(174_848, 91_536, "WASP")),
-      ("b/lamp.d64", ours),
-    ]
+    mirrored: Mirrored = [("lamp.d64", disk_image(174_848, 91_536, "WASP")), ("b/lamp.d64", ours)]
     expect identify_from(mirrored, count: 0).files[1..].map(file => file.source)
       == saved_as.map(name => mirror_url(name))
   })
@@ -1948,7 +1954,7 @@ test "a script on another site is saved from the archive if it was captured as a
   with_archive(records, () => {
     since = checkpoint()
     if each(false, true) {
-      expect rescue_from(lamp()).gaps.map(gap => gap.reason) == [:off_site]
+      expect manifest_of(rescue(mirrored: lamp())).gaps.map(gap => gap.reason) == [:off_site]
       expect since.outgoing_calls("GET /cdx").size == 1
       return
     }
@@ -2066,9 +2072,7 @@ test "a skipped path may end in the middle of a name" {
 
 test "a path that matches nothing changes nothing" {
   with_archive(site_with_forum(), () => {
-    plain = run_command(
-      "moth.example --group Moth --date 2003-04-19 --out plain --archive {peer_address("archive")}"
-    )
+    plain = rescue(out: "plain")
     expect plain.stdout.ends_with("\n7 files saved, and 0 gaps.\n")
     expect rescue("--skip /wiki/") == plain
     for path in written_manifest().files.map(file => file.path) + ["index.html", "manifest.json"] {
@@ -2161,7 +2165,10 @@ test "a skipped release isn't looked for on the mirror, though one on another si
     """
   with_archive([front(links)], () => {
     since = checkpoint()
-    rescued = rescue_from([("dust.zip", dust), ("lamp.zip", other)], "--skip /big/ {option}")
+    rescued = manifest_of(rescue("--skip /big/ {option}", mirrored: [
+      ("dust.zip", dust),
+      ("lamp.zip", other),
+    ]))
     expect read_file_bytes("out/site/ftp.scene.example/big/lamp.zip") == other
     expect rescued.files.size == 2 and written_gaps() == [("/big/dust.zip", :skipped)]
     expect not since.outgoing_calls("GET").any(call => call.contains("dust.zip"))
@@ -2191,8 +2198,9 @@ test "a skipped release's checksum doesn't pass for its namesake's" {
   is_linked = each(false, true)
   links = "<p>dust.zip {hex_md5(zip())}<p><a href=/dust.zip></a>"
   home = front("{links}{if is_linked { "<a href=/big/dust.zip>" } else { "" }}")
+  options = "--skip /big/ {each("", "--unlinked")}"
   with_archive([home, Record { url: "/big/dust.zip", day: 0, body: zip() }], () => {
-    rescued = rescue_from([("dust.zip", zip())], "--skip /big/ {each("", "--unlinked")}")
+    rescued = manifest_of(rescue(options, mirrored: [("dust.zip", zip())]))
     if is_linked {
       expect saved_dust() is none
     } else {
@@ -2382,15 +2390,16 @@ test "a mirror that's down is noticed before the crawl" {
     _ = peer_address("mirror")
     set_peer("mirror", :down)
     since = checkpoint()
-    expect rescue_with_mirror().exit_code == 3 and since.outgoing_calls("GET /cdx").is_empty()
+    expect rescue(mirrored: two_dusts()).exit_code == 3
+      and since.outgoing_calls("GET /cdx").is_empty()
   })
 }
 
 test "an address that can't be asked for, or a locked folder on the mirror, isn't an outage" {
   (url, locked): (Str, Str) = each(("/%C0.html", "open"), ("/a.html", fakes.locked_folder))
   with_archive([dust_page("{hex_sha256(zip())} <a href={url}>"), page(url, 0, "News")], () => {
-    Peers.mirrored = Map.of_pairs([("{locked}/ash.zip", zip("ash")), ("dust.zip", zip())])
-    expect rescue("--mirror {peer_address("mirror")}").exit_code == 0 and saved_dust() == zip()
+    mirrored: Mirrored = [("{locked}/ash.zip", zip("ash")), ("dust.zip", zip())]
+    expect rescue(mirrored: mirrored).exit_code == 0 and saved_dust() == zip()
   })
 }
 
@@ -2419,13 +2428,13 @@ test "whatever fails, the folder is whole and right or isn't there, and a second
 
 test "whatever fails, a release that the mirror has isn't left as a gap" {
   with_archive([dust_page("SHA-256: {hex_sha256(zip())}")], () => {
-    first = simulate(() => rescue_with_mirror())
+    first = simulate(() => rescue(mirrored: two_dusts()))
     if count_written() == 0 {
-      expect first.exit_code != 0 and rescue_with_mirror().exit_code == 0
+      expect first.exit_code != 0 and rescue(mirrored: two_dusts()).exit_code == 0
     }
 
     expect count_written() == 4 and saved_dust() == zip()
-    expect written_manifest().files[1].source == "{peer_address("mirror")}/2003/DUST.ZIP"
+    expect written_manifest().files[1].source == mirror_url("2003/DUST.ZIP")
   })
 }
 
@@ -2634,7 +2643,7 @@ fn count_cautions(expected: Rescue, shot: Shot) -> Int {
 
 fn expect_from_mirror(expected: Rescue, copied: Copied, file: manifest.FileRecord) {
   body = body_of(copied.edition)
-  expect file.source == "{peer_address("mirror")}/{copied.name}"
+  expect file.source == mirror_url(copied.name)
   if copied.shot is some(shot) {
     expect file.cautions.size == count_cautions(expected, shot)
   } else {
@@ -2665,8 +2674,7 @@ fn links_in(path: Str) -> List<Text> {
 }
 
 fn rescue_site(site: Site) -> CommandResult {
-  Peers.mirrored = Map.of(site.mirrored, ((name, edition)) => (name, body_of(edition)))
-  var options = "--mirror {peer_address("mirror")}"
+  var options = ""
   if site.identifies { options.add(" --identify") }
   for start in site.skipped { options.add(" --skip '{start}'") }
   if site.owned_from is some(first) { options.add(" --owned-from 2003-04-{19 + first}") }
@@ -2676,7 +2684,7 @@ fn rescue_site(site: Site) -> CommandResult {
     options.add(" --checksums sums")
   }
 
-  rescue(options)
+  rescue(options, mirrored: site.mirrored.map(((name, edition)) => (name, body_of(edition))))
 }
 
 fn expect_as_modeled(site: Site) {
@@ -2904,14 +2912,11 @@ fn draw_lamp_site(edit rng: random.Rng) -> List<Record> {
 test "whatever is saved without --identify is saved with it, in the same way" (seed: u64) {
   var rng = random.new(seed)
   with_archive(draw_lamp_site(edit rng), () => {
-    Peers.mirrored =
-      Map.of(["lamp.zip", "b/lamp.zip"], name => (Text(name), body_of(pick(edit rng, Edition.all))))
+    mirrored =
+      ["lamp.zip", "b/lamp.zip"].map(name => (Text(name), body_of(pick(edit rng, Edition.all))))
     write_file("sums", "{hex_md5(body_of(:final))}  {pick(edit rng, ["lamp.zip", "ash.zip"])}\n")
-    options = "--mirror {peer_address("mirror")} --checksums sums"
-    expect run_command(
-      "moth.example --group Moth --date 2003-04-19 --out plain --archive {peer_address("archive")} {options}"
-    ).exit_code == 0
-    expect rescue("{options} --identify").exit_code == 0
+    expect rescue("--checksums sums", out: "plain", mirrored: mirrored).exit_code == 0
+    expect rescue("--checksums sums --identify", mirrored: mirrored).exit_code == 0
 
     plain = json.decode<Manifest>(read_file("plain/manifest.json") else panic("it was written"))
     rescued = written_manifest()
