@@ -15,7 +15,7 @@ import ./capture
 import ./digests { Algorithm }
 import ./fakes { Internet, Record, page }
 import ./model { Copied, Edition, Look, Rescue, Shot, Site, Spot }
-import ./samples { Packed, day, zip, zip_of }
+import ./samples { Packed, day, packed, zip, zip_of }
 
 with scenarios
 with Peers = Internet {}
@@ -113,7 +113,7 @@ test "with --owned-until alone, an earlier owner is still kept out" {
       "Captures from 2005-01-02 on are a later owner's. Captures up to 2001-01-01 are an earlier owner's.\n"
     )
     [about] = written_manifest().gaps else panic("there should be one gap")
-    expect about.passed_over.map(other => other.reason) == [:earlier_owner]
+    expect reasons(about.passed_over) == [:earlier_owner]
   })
 }
 
@@ -156,7 +156,7 @@ test "an earlier owner's last day is refused, and what follows has a caution" {
   with_archive(plumber_then_group(), () => {
     expect rescue(options).stdout.contains("Captures up to 2003-03-01 are an earlier owner's.\n")
     expect saved("contact.html").contains("Write to Moth")
-    expect reasons_passed_over(written_file("contact.html")) == [:earlier_owner]
+    expect reasons(written_file("contact.html").passed_over) == [:earlier_owner]
 
     cautions: List<Text> = if options.contains("--owned-from") { [] } else { [not_yet_seen] }
     expect written_file("about.html").cautions == cautions
@@ -171,7 +171,7 @@ test "if the group's front page follows on that day, the rest of it is the group
   with_archive(plumber_then_group() + afternoon, () => {
     expect rescue(each("", "--owned-until 2005-01-01")).exit_code == 0
     expect written_file("news.html").cautions.is_empty()
-    expect reasons_passed_over(written_file("contact.html")) == [:earlier_owner]
+    expect reasons(written_file("contact.html").passed_over) == [:earlier_owner]
   })
 }
 
@@ -281,7 +281,7 @@ test "a later owner shows on the page that the front page redirects to" {
       expect rescue().stdout.starts_with("Captures from 2005-02-01 on are a later owner's.\n")
       [about] = written_manifest().gaps else panic("there should be one gap")
       expect about.url.ends_with("/about.html")
-      expect about.passed_over.map(other => other.reason) == [:later_owner]
+      expect reasons(about.passed_over) == [:later_owner]
     },
   )
 }
@@ -543,9 +543,7 @@ test "a plain error page gives way, and a long page that looks a little like one
     expect rescue().exit_code == 0
     files = written_manifest().files[1..]
     expect files.map(file => file.date) == [day(-108), day(-108), day(-108), day(0), day(0)]
-    for file in files[..3] {
-      expect file.passed_over.map(other => other.reason) == [:error_page]
-    }
+    for file in files[..3] { expect reasons(file.passed_over) == [:error_page] }
   })
 }
 
@@ -693,7 +691,7 @@ test "a picture at a release's address gives way to the release" {
   real = Record { url: "/dust.zip", day: -18, body: zip() }
   with_archive([front("<a href=dust.zip>"), no_hotlinking(), real], () => {
     expect rescue().exit_code == 0
-    expect reasons_passed_over(written_file("dust.zip")) == [:error_page] and saved_dust() == zip()
+    expect reasons(written_file("dust.zip").passed_over) == [:error_page] and saved_dust() == zip()
   })
 }
 
@@ -721,16 +719,16 @@ test "no picture is saved as a release, however it was sent and whatever vouches
   )
 
   picture = Record { url, day: 0, body }
-  sent = each(picture, Record { ..picture, content_type: "application/zip" }, packed(picture))
+  sent = each(picture, Record { ..picture, content_type: "application/zip" }, compressed(picture))
   with_archive([front("<a href={url}>Get it</a> {hex_md5(body)}"), sent], () => {
     rescued = identify_from([(name, body)], 0)
     expect rescued.files.size == 1
-    expect rescued.gaps[0].passed_over.map(other => other.reason) == [:error_page]
+    expect reasons(rescued.gaps[0].passed_over) == [:error_page]
   })
 }
 
 test "half of a RAR 5, a marked ZIP or a ZIP's comment gives way, though no size was stated" {
-  demo = Packed { ..samples.packed("dust.exe", "demo".repeat(2200)), method: 0 }
+  demo = Packed { ..packed("dust.exe", "demo".repeat(2200)), method: 0 }
   commented = zip_of([demo], zip_of([demo]).size + 100)
   (name, whole, kept) = each(
     ("a.rar", samples.rar_of([demo.contents]), 4000),
@@ -746,20 +744,20 @@ test "half of a RAR 5, a marked ZIP or a ZIP's comment gives way, though no size
   ]
   with_archive(records, () => {
     expect rescue().exit_code == 0
-    expect reasons_passed_over(written_file(name)) == [:cut_off]
+    expect reasons(written_file(name).passed_over) == [:cut_off]
     expect read_file_bytes("out/site/moth.example/{name}") == body
   })
 }
 
 // ## Compressed captures
 
-fn packed(record: Record, encoding: Str = "gzip", format: gzip.Format = :gzip) -> Record {
+fn compressed(record: Record, encoding: Str = "gzip", format: gzip.Format = :gzip) -> Record {
   Record { ..record, body: gzip.compress(record.body, format), encoding }
 }
 
 test "a compressed error page, or half of a compressed page, gives way" {
-  whole = packed(page("/a.html", 0, "April"))
-  closest = each(packed(page("/a.html", 0, "<h1>Not Found</h1>"), "x-gzip"), Record {
+  whole = compressed(page("/a.html", 0, "April"))
+  closest = each(compressed(page("/a.html", 0, "<h1>Not Found</h1>"), "x-gzip"), Record {
     ..whole,
     body: copy whole.body[..20],
   })
@@ -775,8 +773,8 @@ test "a compressed error page, or half of a compressed page, gives way" {
 
 test "a release that's a gzip stays one, though it was served as compressed" {
   name = each("dust.tar.gz", "DUST.TGZ")
-  release = packed(Record { url: "/{name}", day: 0, body: concat(["dust", [0; 508]]) })
-  with_archive([page("/", 0, "Moth <a href={name}>"), each(release, packed(release))], () => {
+  release = compressed(Record { url: "/{name}", day: 0, body: concat(["dust", [0; 508]]) })
+  with_archive([page("/", 0, "Moth <a href={name}>"), each(release, compressed(release))], () => {
     expect rescue().exit_code == 0
     expect read_file_bytes("out/site/moth.example/{name}") == release.body
   })
@@ -784,32 +782,32 @@ test "a release that's a gzip stays one, though it was served as compressed" {
 
 test "a compressed error page isn't taken for a release that's a gzip" {
   body = concat([each("<p>Sorry{filler(200)}", "Quota exceeded")])
-  stand_in = packed(Record { url: "/dust.tgz", day: 0, body })
+  stand_in = compressed(Record { url: "/dust.tgz", day: 0, body })
   with_archive([page("/", 0, "Moth <a href=dust.tgz>"), stand_in], () => {
     expect rescue().stdout.ends_with("1 file saved, and 1 gap.\n")
   })
 }
 
-table Packing | encoding: Str | format: gzip.Format {
-  usual       | "gzip"        | :gzip
-  early       | "x-gzip"      | :gzip
-  capitals    | "GZIP"        | :gzip
-  deflate     | "deflate"     | :zlib
-  bare        | "Deflate"     | :raw
-  unknown     | "br"          | :raw
+table Compression | encoding: Str | format: gzip.Format {
+  usual           | "gzip"        | :gzip
+  early           | "x-gzip"      | :gzip
+  capitals        | "GZIP"        | :gzip
+  deflate         | "deflate"     | :zlib
+  bare            | "Deflate"     | :raw
+  unknown         | "br"          | :raw
 }
 
 test "however a page was compressed, it's saved as it was written or is passed over" (
-  packing: Packing,
+  method: Compression,
   cut_at: u8?,
   is_error: Bool,
 ) {
   plain = page("/a.html", 0, if is_error { "<h1>Not Found</h1>" } else { "April" })
-  var closest = packed(plain, packing.encoding, packing.format)
+  var closest = compressed(plain, method.encoding, method.format)
   if cut_at is some(size) { closest.body.truncate(Int(size) % closest.body.size) }
 
   fallback = page("/a.html", -108, "January")
-  is_sound = cut_at is none and not is_error and packing != :unknown
+  is_sound = cut_at is none and not is_error and method != :unknown
   with_archive([page("/", 0, "Moth <a href=a.html>"), closest, fallback], () => {
     expect rescue().exit_code == 0
     expect read_file_bytes("out/site/moth.example/a.html")
@@ -1060,9 +1058,9 @@ test "wherever a release redirects, its link leads to a release" {
   })
 }
 
-// Why each of the closer captures wasn't used for this file.
-fn reasons_passed_over(file: manifest.FileRecord) -> List<capture.Flaw> {
-  file.passed_over.map(other => other.reason)
+// Why each of the closer captures wasn't used, for a file or a gap.
+fn reasons(passed_over: [manifest.Rejection]) -> List<capture.Flaw> {
+  passed_over.map(other => other.reason)
 }
 
 test "a front page that only refreshes to www. gives way to the real one" {
@@ -1074,7 +1072,7 @@ test "a front page that only refreshes to www. gives way to the real one" {
   ]
   with_archive(records, () => {
     expect rescue().stdout.ends_with("2 files saved, and 0 gaps.\n")
-    expect reasons_passed_over(written_manifest().files[0]) == [:dead_redirect]
+    expect reasons(written_manifest().files[0].passed_over) == [:dead_redirect]
   })
 }
 
@@ -1356,7 +1354,7 @@ test "a name alone leaves a gap, which shows what the mirror has" {
   with_archive([dust_page()], () => {
     expect rescue(mirrored: two_dusts()).stdout.ends_with("1 file saved, and 1 gap.\n")
     expect saved_dust() is none
-    expect written("gaps/1.html").contains(codec.hex(sha256.sha256(zip())))
+    expect written("gaps/1.html").contains(hex_sha256(zip()))
     expect written("manifest.json").contains(`"namesakes": [`)
   })
 }
@@ -1413,7 +1411,7 @@ test "an error page or half a file isn't taken from the mirror, even with the li
 test "a member can vouch for a file by its checksum" {
   with_archive([dust_page()], () => {
     expect rescue("--checksums sums", mirrored: two_dusts()).exit_code == 2
-    write_file("sums", "{codec.hex(sha256.sha256(zip()))}  dust.zip\n")
+    write_file("sums", "{hex_sha256(zip())}  dust.zip\n")
     expect rescue("--checksums sums", mirrored: two_dusts()).exit_code == 0
       and saved_dust() == zip()
   })
@@ -1437,7 +1435,7 @@ test "a line as sha256sum prints it may have folders and spaces in its name" {
     for path in ["downloads/e.zip", "./f.zip", "c d.zip", "downloads/g.zip"] {
       name = path.cut_last('/').1 else path
       mirrored.push((name, zip(name)))
-      sums.add("{codec.hex(sha256.sha256(zip(name)))}  {path}\n")
+      sums.add("{hex_sha256(zip(name))}  {path}\n")
     }
 
     write_file("sums", sums)
@@ -1509,8 +1507,8 @@ test "whatever a file is called, its line vouches for it and for nothing else" (
     write_file(
       "sums",
       """
-        {codec.hex(sha256.sha256(zip()))}{gap}{folder.typed}{name}
-        {codec.hex(sha256.sha256(zip("notes")))}{gap}notes.txt
+        {hex_sha256(zip())}{gap}{folder.typed}{name}
+        {hex_sha256(zip("notes"))}{gap}notes.txt
         """,
     )
 
@@ -1580,7 +1578,7 @@ fn front(links: Str) -> Record { page("/", -9, "<h1>Moth</h1>{links}") }
 
 // A ZIP with a file_id.diz.
 fn described(text: [u8] = "Dust by Moth", size: Int? = none) -> List<u8> {
-  zip_of([samples.packed("file_id.diz", text)], size)
+  zip_of([packed("file_id.diz", text)], size)
 }
 
 // Rescues with --identify, and expects this `count` to be printed last.
@@ -1610,14 +1608,11 @@ test "--identify needs a mirror, which is checked before a folder that's there" 
 }
 
 fn by_mothership(nfo: Str = "readme.nfo") -> List<u8> {
-  zip_of([
-    samples.packed("file_id.diz", "Dust by Mothership"),
-    samples.packed(nfo, "greets to Moth"),
-  ])
+  zip_of([packed("file_id.diz", "Dust by Mothership"), packed(nfo, "greets to Moth")])
 }
 
 test "a ZIP that names the group is identified, but only on request" {
-  ours = zip_of([samples.packed("Dust/FILE_ID.DIZ", [0xdb, 0x4d, 0x4f, 0x54, 0x48, 0xdb])])
+  ours = zip_of([packed("Dust/FILE_ID.DIZ", [0xdb, 0x4d, 0x4f, 0x54, 0x48, 0xdb])])
   mirrored: Mirrored = [("a/dust.zip", by_mothership()), ("b/dust.zip", ours)]
   with_archive([front("<a href=/dust.zip>")], () => {
     if each(false, true) {
@@ -1731,7 +1726,7 @@ test "two files with the size leave a gap, even if just one names the group" {
 }
 
 test "a ZIP that begins with PK00 is identified by its size, and not by the name in it" {
-  marked = zip_of([samples.packed("file_id.diz", "Dust by Moth")], size: 4223, marker: "PK00")
+  marked = zip_of([packed("file_id.diz", "Dust by Moth")], size: 4223, marker: "PK00")
   (beside, count) = each(("", 0), ("4223 bytes", 1))
   with_archive([front("<a href=/dust.zip>Dust</a> {beside}")], () => {
     expect identify_from([("dust.zip", marked)], count).gaps.size == 1 - count
@@ -1778,11 +1773,11 @@ test "the SHA-1 of an error or a redirect doesn't keep a sign from counting" {
 }
 
 test "a damaged ZIP leaves a gap, and doesn't stop the run" {
-  long = samples.packed("file_id.diz", "Moth ".pad_end(100_000))
+  long = packed("file_id.diz", "Moth ".pad_end(100_000))
   body = each(
     zip_of([long]),
     zip_of([Packed { ..long, stated_size: 5 }]),
-    zip_of([Packed { ..samples.packed("file_id.diz", "Moth "), stated_crc: 1 }]),
+    zip_of([Packed { ..packed("file_id.diz", "Moth "), stated_crc: 1 }]),
     copy described("Moth ")[..described("Moth ").size - 10],
   )
   with_archive([front("<a href=/dust.zip>")], () => {
@@ -1961,7 +1956,7 @@ test "a script on another site is saved from the archive if it was captured as a
 
     rescued = identify_from(lamp(), count: 0)
     expect rescued.gaps.is_empty() and rescued.files[1].date == day(-20)
-    expect rescued.files[1].passed_over.map(other => other.reason) == [:error_page]
+    expect reasons(rescued.files[1].passed_over) == [:error_page]
     expect front_links() == ["site/scene.example/get.php/lamp.zip"]
     expect read_file_bytes("out/{front_links()[0]}") == zip()
   })
@@ -2270,7 +2265,7 @@ test "every file's source and date are on record, with what was passed over" {
         source,
         date: day(400),
         size: zip().size,
-        sha256: codec.hex(sha256.sha256(zip())),
+        sha256: hex_sha256(zip()),
         cautions: [
           "Over a year from the target date.",
           "Taken after the front page was last seen as the group's.",
@@ -2381,7 +2376,7 @@ test "a capture that can't be fetched stops the rescue, unless it's told to keep
   with_archive([page("/", 0, "Moth <a href=a.html>"), failing, page("/a.html", 9, "next")], () => {
     expect rescue().exit_code == 3 and read_file("out/index.html") is none
     expect rescue("--keep-going").exit_code == 0 and saved("a.html").contains("next")
-    expect written_manifest().files[1].passed_over.map(other => other.reason) == [:unreachable]
+    expect reasons(written_manifest().files[1].passed_over) == [:unreachable]
   })
 }
 
@@ -2533,7 +2528,7 @@ test "a generated site matches a simple model" (generated: List<Version>, last_d
 
 fn body_of(edition: Edition) -> List<u8> {
   text = "{edition.name} by {if edition == :party { "Wasp" } else { "Moth" }}"
-  files = [samples.packed("dust.exe", "demo".repeat(1000)), samples.packed("file_id.diz", text)]
+  files = [packed("dust.exe", "demo".repeat(1000)), packed("file_id.diz", text)]
   zip_of(files.map(file => Packed { ..file, method: 0 }))
 }
 
