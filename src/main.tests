@@ -1,64 +1,29 @@
 // These tests run the real command against fake servers, on a simulated machine.
-import codec
 import gzip
-import html
 import json
 import random
-import sha256
 import tasks
-import url as urls
 import server/scenarios {
-  CommandResult, Peers, checkpoint, peer_address, read_file, read_file_bytes, write_file,
-  run_command, set_peer,
+  CommandResult, Peers, checkpoint, peer_address, read_file, read_file_bytes, run_command, set_peer,
+  write_file,
 }
-import ./capture
-import ./digests { Algorithm }
 import ./fakes { Internet, Record, page }
 import ./model { Copied, Edition, Look, Rescue, Shot, Site, Spot }
-import ./samples { Packed, day, packed, zip, zip_of }
+import ./rescues/command { Mirrored, identify_from, manifest_of, mirror_url, rescue, with_archive }
+import ./rescues/folder {
+  expect_no_dead_links, front_links, links_in, namesake_caution, reasons, saved, saved_dust,
+  unconfirmed, written, written_file, written_gaps, written_manifest,
+}
+import ./rescues/sites {
+  Offset, compressed, dust_page, entrance, filler, for_sale, front, lamp, moved, own_script,
+  refresh, scene_download, two_dusts, withheld_zip,
+}
+import ./samples {
+  Packed, day, described, disk_image, dot_gif, hex_md5, hex_sha256, packed, zip, zip_of,
+}
 
 with scenarios
 with Peers = Internet {}
-
-fn with_archive(take records: List<Record>, story: fn()) {
-  Peers.records = records
-  scenarios.run(main, autostart: false, story)
-}
-
-// A mirror's files, each with its path.
-type Mirrored = List<(Text, List<u8>)>
-
-// Runs the command on the fake archive. With `mirrored`, it's given a mirror that has just those
-// files.
-fn rescue(
-  options: Str = "",
-  site: Str = "moth.example",
-  group: Str = "Moth",
-  out: Str = "out",
-  mirrored: Mirrored? = none,
-) -> CommandResult {
-  var servers = "--archive {peer_address("archive")}"
-  if mirrored is some(files) {
-    Peers.mirrored = Map.of_pairs(files)
-    servers.add(" --mirror {peer_address("mirror")}")
-  }
-
-  run_command("{site} --group {group} --date 2003-04-19 --out {out} {servers} {options}")
-}
-
-// Expects a rescue to have succeeded, and returns its manifest.
-fn manifest_of(finished: CommandResult) -> Manifest {
-  expect finished.exit_code == 0
-  written_manifest()
-}
-
-fn written(path: Str) -> Text {
-  read_file("out/{path}") else panic("the file should have been written")
-}
-
-fn saved(path: Str) -> Text { written("site/moth.example/{path}") }
-
-const for_sale = "This domain is for sale."
 
 // ## Whose domain it was
 
@@ -144,11 +109,6 @@ fn plumber_then_group() -> List<Record> {
     front("<a href=contact.html><a href=about.html><a href=news.html>"),
     page("/contact.html", 73, "Write to Moth"),
   ]
-}
-
-fn written_file(path: Str) -> manifest.FileRecord {
-  written_manifest().files.first_where(file => file.path == "site/moth.example/{path}")
-    else panic("the file should be on record")
 }
 
 test "an earlier owner's last day is refused, and what follows has a caution" {
@@ -267,8 +227,6 @@ test "a dash beside the group's name doesn't lose it the domain" {
   })
 }
 
-fn filler(word_count: Int) -> Text { "<p>{"word ".repeat(word_count)}" }
-
 test "a later owner shows on the page that the front page redirects to" {
   with_archive(
     [
@@ -284,10 +242,6 @@ test "a later owner shows on the page that the front page redirects to" {
       expect reasons(about.passed_over) == [:later_owner]
     },
   )
-}
-
-fn refresh(url: Str, offset: Int, location: Str, words: Str = "") -> Record {
-  page(url, offset, "<meta http-equiv=refresh content='0; url={location}'>{words}")
 }
 
 test "a front page that refreshes to another site has changed hands, unless it names the group" {
@@ -334,18 +288,6 @@ test "halfway between two captures of the front page, the earlier one says where
       expect rescue().stdout.starts_with(if is_lost { "Captures from" } else { "Nothing shows" })
     },
   )
-}
-
-// Captures of one day, in which `start` leads by `steps` redirects to a page with this markup.
-fn entrance(start: Str, offset: Int, steps: Int, markup: Str) -> List<Record> {
-  var records = List<Record>(), url: Text = start
-  for step in 0..steps {
-    next = "/{offset}/step{step}.php"
-    records.push(moved(url, offset, next))
-    url = next
-  }
-
-  records + [page(url, offset, markup)]
 }
 
 test "however either owner's front page is reached, nothing of the later one's is saved" {
@@ -751,10 +693,6 @@ test "half of a RAR 5, a marked ZIP or a ZIP's comment gives way, though no size
 
 // ## Compressed captures
 
-fn compressed(record: Record, encoding: Str = "gzip", format: gzip.Format = :gzip) -> Record {
-  Record { ..record, body: gzip.compress(record.body, format), encoding }
-}
-
 test "a compressed error page, or half of a compressed page, gives way" {
   whole = compressed(page("/a.html", 0, "April"))
   closest = each(compressed(page("/a.html", 0, "<h1>Not Found</h1>"), "x-gzip"), Record {
@@ -822,10 +760,6 @@ test "a page that only claims to be compressed is saved as it is" {
 }
 
 // ## Redirects
-
-fn moved(url: Str, offset: Int, location: Str) -> Record {
-  Record { url, day: offset, status: 302, location }
-}
 
 test "a link to a redirect goes straight to where it led" {
   with_archive(
@@ -995,8 +929,6 @@ test "a release isn't replaced by the page that it redirects to" {
   )
 }
 
-const dot_gif: [u8] = embed "golden/dot.gif"
-
 test "index.php with a query is an inner page, and a release isn't replaced by a picture" {
   (real, location): (Record, Str) = each(
     (page("/index.php?page=news", -108, "January"), "/"),
@@ -1056,11 +988,6 @@ test "wherever a release redirects, its link leads to a release" {
     expect read_file_bytes("out/{links_in("site/moth.example/index.html")[0]}")
       == if body == zip() { zip() } else { zip("party") }
   })
-}
-
-// Why each of the closer captures wasn't used, for a file or a gap.
-fn reasons(passed_over: [manifest.Rejection]) -> List<capture.Flaw> {
-  passed_over.map(other => other.reason)
 }
 
 test "a front page that only refreshes to www. gives way to the real one" {
@@ -1132,17 +1059,6 @@ test "a page gives way just if it says little, and sends its visitors to another
 
 // ## The mirror
 
-// Two files called dust.zip, of which `zip()` is the lost one.
-fn two_dusts() -> Mirrored {
-  [("dust.zip", zip("someone else's")), ("2003/DUST.ZIP", zip())]
-}
-
-fn dust_page(after_link: Str = "") -> Record {
-  page("/", 0, "Moth <a href=dust.zip>Dust</a> {after_link}")
-}
-
-fn saved_dust() -> List<u8>? { read_file_bytes("out/site/moth.example/dust.zip") }
-
 test "each kind of clue picks the right one of two namesakes" {
   cut = Record { url: "/dust.zip", day: 0, body: copy zip()[..2000], full_size: zip().size }
   withheld = Record { url: "/dust.zip", day: 0, body: zip(), archive_status: 404 }
@@ -1161,10 +1077,6 @@ test "each kind of clue picks the right one of two namesakes" {
     expect written_manifest().files[1].source == mirror_url("2003/DUST.ZIP")
     expect written("index.html").contains(evidence)
   })
-}
-
-fn withheld_zip(url: Str, offset: Int, ending: Str = "final") -> Record {
-  Record { url, day: offset, body: zip(ending), archive_status: 404 }
 }
 
 fn two_withheld_versions() -> List<Record> {
@@ -1209,10 +1121,6 @@ test "a release has the same cautions whether a capture gave its bytes or only i
     expect files[2].cautions == files[1].cautions
   })
 }
-
-fn hex_md5(body: [u8]) -> Text { codec.hex(Algorithm.md5.digest(body)) }
-
-fn namesake_caution(url: Str) -> Text { "It may be moth.example{url}, which has the same name." }
 
 test "a checksum that may be an unlinked release's fills the gap, with a caution" {
   (name, is_captured, has_caution) =
@@ -1357,13 +1265,6 @@ test "a name alone leaves a gap, which shows what the mirror has" {
     expect written("gaps/1.html").contains(hex_sha256(zip()))
     expect written("manifest.json").contains(`"namesakes": [`)
   })
-}
-
-// A disk that's blank, apart from the title in its directory.
-fn disk_image(size: Size, directory_at: Size, title: Str) -> List<u8> {
-  var image = concat([List.filled(directory_at, u8(0)), title])
-  image.grow_to(size, 0)
-  image
 }
 
 test "another group's disk isn't taken for ours because both begin blank" {
@@ -1572,24 +1473,6 @@ test "a file that gives no release's checksum is refused first of all" {
 
 // ## Releases that never had a checksum
 
-const unconfirmed = "No checksum confirms it."
-
-fn front(links: Str) -> Record { page("/", -9, "<h1>Moth</h1>{links}") }
-
-// A ZIP with a file_id.diz.
-fn described(text: [u8] = "Dust by Moth", size: Int? = none) -> List<u8> {
-  zip_of([packed("file_id.diz", text)], size)
-}
-
-// Rescues with --identify, and expects this `count` to be printed last.
-fn identify_from(mirrored: Mirrored, count: Int, options: Str = "") -> Manifest {
-  finished = rescue("--identify {options}", mirrored: mirrored)
-  expect finished.stdout.ends_with(".\nIdentified without a checksum: {count}\n")
-  manifest_of(finished)
-}
-
-fn mirror_url(name: Str) -> Text { "{peer_address("mirror")}/{name}" }
-
 test "--identify needs a mirror, which is checked before a folder that's there" {
   (options, checksums, message) = each(
     ("", "", "--mirror"),
@@ -1795,12 +1678,6 @@ test "whatever fails, a file isn't identified for want of its rival" {
 // ## Download scripts
 
 const scene_script = "http://www.scene.example/file.php?file=/parties/2003/lamp.zip&fileinfo"
-const own_script = "/dl.php?file=lamp.zip"
-
-fn lamp() -> Mirrored { [("lamp.zip", described())] }
-
-// Where the front page's links lead.
-fn front_links() -> List<Text> { links_in("site/moth.example/index.html") }
 
 test "a script's release is identified on request, and its link leads there" {
   (url, path) = each(
@@ -1937,7 +1814,6 @@ test "a script's own captures decide, as far as they would for a release" {
   })
 }
 
-const scene_download = "http://scene.example/get.php?file=lamp.zip"
 const scene_file = "http://ftp.scene.example/lamp.zip"
 
 test "a script on another site is saved from the archive if it was captured as a release" {
@@ -2026,13 +1902,6 @@ test "a page that redirects to a script on another site still gives way to the p
 fn linking_to(links: [Str]) -> Text { links.map(url => "<p><a href='{url}'></a>").join("") }
 
 fn sound_pages(links: [Str]) -> List<Record> { links.map(url => page(url, -9, "Hello")) }
-
-// Each gap's path on the site, with its reason.
-fn written_gaps() -> List<(Text, ledger.Gap)> {
-  written_manifest().gaps.map(gap => {
-    (Text(samples.at(gap.url).text().trim_prefix("moth.example")), gap.reason)
-  })
-}
 
 fn site_with_forum() -> List<Record> {
   links = ["/news.html", "/forums.html", "/forum/", "/forum/t.php?id=1", "/Forum/old.html"]
@@ -2239,8 +2108,6 @@ test "a skipped page that the front page led to isn't saved, nor read if the yea
 }
 
 // ## Sources and dates
-
-fn written_manifest() -> Manifest { json.decode<Manifest>(written("manifest.json")) }
 
 test "every file's source and date are on record, with what was passed over" {
   with_archive(
@@ -2467,7 +2334,6 @@ table Place | url: Str              | path: Str {
 }
 
 type Quality = sound | parked | error_page | error_status | cut_off | withheld
-type Offset = Int where -3 <= it <= 3
 data Version { place: Place, offset: Offset, quality: Quality, links: List<Place> }
 
 fn Version.record(self) -> Record {
@@ -2480,23 +2346,6 @@ fn Version.record(self) -> Record {
     :error_status => Record { ..sound, status: 404 }
     :cut_off => Record { ..sound, full_size: sound.body.size + 1 }
     :withheld => Record { ..sound, archive_status: 403 }
-  }
-}
-
-// Follows links as a visitor would, and expects each to lead to a file.
-fn expect_no_dead_links(path: Str, edit visited: Set<Text>) {
-  if not visited.add(path) { return }
-  contents = written(path)
-  if path.starts_with("gaps/") {
-    expect contents.contains("Gap")
-    return
-  }
-
-  for token in html.tokens(contents) {
-    :start(tag) = token else continue
-    reference = tag.get("href") else tag.get("src") else continue
-    next = urls.resolve("file:///out/{path}", reference) else panic("a rewritten link is valid")
-    expect_no_dead_links(next.trim_prefix("file:///out/"), edit visited)
   }
 }
 
@@ -2567,8 +2416,6 @@ fn record_of(site: Site, spot: Spot, shot: Shot) -> Record {
 }
 
 fn marker(spot: Spot, shot: Shot) -> Text { "{spot.name} on day {shot.offset}." }
-
-fn hex_sha256(body: [u8]) -> Text { codec.hex(sha256.sha256(body)) }
 
 fn archived_at(spot: Spot, shot: Shot) -> Text {
   "{peer_address("archive")}/web/200304{19 + shot.offset}120000id_/http://www.moth.example:80{spot.url}"
@@ -2652,20 +2499,6 @@ fn expect_from_mirror(expected: Rescue, copied: Copied, file: manifest.FileRecor
   expect file.mirror?.modified == day(fakes.mirrored_on)
   expect (file.size, file.sha256) == (body.size, hex_sha256(body))
   expect read_file_bytes("out/{file.path}") == body
-}
-
-// The paths in the folder that a saved page's links lead to.
-fn links_in(path: Str) -> List<Text> {
-  contents = written(path)
-  var paths = List<Text>()
-  for token in html.tokens(contents) {
-    :start(tag) = token else continue
-    next = urls.resolve("file:///out/{path}", tag.get("href") else continue)
-      else panic("a rewritten link is valid")
-    paths.push(next.trim_prefix("file:///out/"))
-  }
-
-  paths
 }
 
 fn rescue_site(site: Site) -> CommandResult {

@@ -1,7 +1,10 @@
 // Sample values that the tests of several modules share.
+import codec
 import crc
 import gzip
+import sha256
 import ./address { Address }
+import ./digests { Algorithm }
 
 pub fn at(url: Str) -> Address {
   Address.parse(if url.starts_with("/") { "http://moth.example{url}" } else { url })
@@ -86,3 +89,21 @@ pub fn rar_of(files: [List<u8>]) -> List<u8> {
 
   rar + rar_header([5, 4, 0])
 }
+
+pub const dot_gif: [u8] = embed "golden/dot.gif"
+
+// A ZIP with a file_id.diz.
+pub fn described(text: [u8] = "Dust by Moth", size: Int? = none) -> List<u8> {
+  zip_of([packed("file_id.diz", text)], size)
+}
+
+// A disk that's blank, apart from the title in its directory.
+pub fn disk_image(size: Size, directory_at: Size, title: Str) -> List<u8> {
+  var image = concat([List.filled(directory_at, u8(0)), title])
+  image.grow_to(size, 0)
+  image
+}
+
+pub fn hex_md5(body: [u8]) -> Text { codec.hex(Algorithm.md5.digest(body)) }
+
+pub fn hex_sha256(body: [u8]) -> Text { codec.hex(sha256.sha256(body)) }
