@@ -128,4 +128,4 @@ Two things are only tested throughout. One is reading an address: which spelling
 - Only tested: reading each PATH and telling which addresses begin with it, refusing a wrong one, redirects to a skipped address, the labels, and that the group's years don't depend on the option.
 
 ## How it's tested
-The tests use fake servers. Whole rescues of generated sites, with redirects, releases, a mirror and other owners, are compared with the plain model in src/model.tests, down to each source, date and link. That's done with and without `--identify` and `--skip`. Generated sites with scripts on other sites are rescued with `--identify` and without, and compared. test/rescue.py gives the built program a large site, a large forum to skip, long and deeply nested tables, a large RAR 5, and ZIPs that unpack to a gigabyte. It hasn't been run against the real Wayback Machine or a real mirror.
+The tests use fake servers. Whole rescues of generated sites, with redirects, releases, a mirror and other owners, are compared with the plain model in src/model.tests, down to each source, date and link. That's done with and without `--identify` and `--skip`. Generated sites with scripts on other sites are rescued with `--identify` and without, and compared. The scripts in test/ give the built program a large site, a large forum to skip, long and deeply nested tables, a large RAR 5, and ZIPs that unpack to a gigabyte. It hasn't been run against the real Wayback Machine or a real mirror.
