@@ -5,7 +5,7 @@ import file_trees { TreeWriter }
 import ./address { Address }
 import ./checksums { Checksums }
 import ./crawl { Crawl }
-import ./ledger { Ledger, MirrorSource, Namesake, SavedFile }
+import ./ledger { Ledger, MirrorSource, RefusedFile, SavedFile }
 import ./mirror { Mirror }
 import ./output
 import ./recovery { LostRelease }
@@ -227,7 +227,7 @@ fn identify(
     found = source.fetch(url) else continue
     is_sound = screening.flaw_in(release.address.as_file(), Download { body: found.body }) is none
     shown = if is_sound { signs.sign_of(found.body, stated, rescue.goal.group) } else { none }
-    rescue.ledger.note_namesake(release.position, Namesake(url, found.body, shown))
+    rescue.ledger.note_refused(release.position, RefusedFile(url, found.body, shown))
 
     sign = shown else continue
     if best is some(leader) and not sign.outranks(leader.sign) {

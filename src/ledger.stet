@@ -19,7 +19,7 @@ pub data Entry {
   passed_over: List<Candidate> = [],
   links: List<Link> = [],
   clues: List<Clue> = [],  // what flawed captures showed of a gap's contents
-  namesakes: List<Namesake> = [],
+  refused_files: List<RefusedFile> = [],
   dead_ends: List<DeadEnd> = [],  // a gap's redirects, the closest first
 }
 
@@ -36,10 +36,10 @@ pub spec fn Entry.has_its_links(self) -> Bool {
 }
 
 // A mirror file that has the right name, and that a gap shows as refused.
-pub data Namesake { source: Text, size: Int, sha256: Text, sign: Text? = none }
+pub data RefusedFile { source: Text, size: Int, sha256: Text, sign: Text? = none }
 
-pub fn Namesake.new(source: Str, body: [u8], sign: Sign? = none) -> Namesake {
-  Namesake {
+pub fn RefusedFile.new(source: Str, body: [u8], sign: Sign? = none) -> RefusedFile {
+  RefusedFile {
     source,
     size: body.size,
     sha256: codec.hex(sha256.sha256(body)),
@@ -193,12 +193,12 @@ pub fn Ledger.fill_gap(edit self, position: Size, take file: SavedFile) {
 }
 
 // This takes the place of any earlier note on the same file.
-pub fn Ledger.note_namesake(edit self, position: Size, take namesake: Namesake) {
+pub fn Ledger.note_refused(edit self, position: Size, take file: RefusedFile) {
   require position < @entries.size
   claim if (old self).is_closed() { @is_closed() }
 
-  @entries[position].namesakes.retain(other => other.source != namesake.source)
-  @entries[position].namesakes.push(namesake)
+  @entries[position].refused_files.retain(other => other.source != file.source)
+  @entries[position].refused_files.push(file)
 }
 
 // Whether every link in every saved file leads to a saved file or a gap.

@@ -3,7 +3,7 @@ import json { Json }
 import ./archive { Archive }
 import ./capture
 import ./choice { Candidate }
-import ./ledger { Entry, Gap, Grounds, Ledger, MirrorSource, Namesake, SavedFile }
+import ./ledger { Entry, Gap, Grounds, Ledger, MirrorSource, RefusedFile, SavedFile }
 import ./survey { Goal }
 import ./tenure { Tenure }
 
@@ -49,8 +49,11 @@ pub data GapRecord {
   url: Text,
   reason: Gap,
   passed_over: List<Rejection>,
-  namesakes: List<Namesake>,
+  refused_files: List<RefusedFile>,
 }
+
+// Other programs read the manifest by this key.
+pub GapRecord is Json { refused_files as "namesakes" }
 
 pub data Rejection { source: Text, date: Moment, reason: capture.Flaw }
 
@@ -89,7 +92,7 @@ pub fn Manifest.new(record: Ledger, goal: Goal, owned: Tenure, source: Archive) 
         url: entry.url,
         reason,
         passed_over: rejections(entry.passed_over, source),
-        namesakes: entry.namesakes,
+        refused_files: entry.refused_files,
       })
       :saved(file) => manifest.files.push(file_record(entry, file, goal, owned, source))
       :superseded => {}

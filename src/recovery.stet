@@ -5,7 +5,7 @@ import ./capture { Capture }
 import ./choice
 import ./crawl { Crawl }
 import ./evidence { Clue, Verified }
-import ./ledger { Entry, Ledger, MirrorSource, Namesake, SavedFile }
+import ./ledger { Entry, Ledger, MirrorSource, RefusedFile, SavedFile }
 import ./mirror { Mirror }
 import ./output
 import ./screening { Download }
@@ -254,7 +254,7 @@ pub fn recover(
       best = Find { body: verified.body, clue, origin }
       if not release.clues.any(other => other.outranks(clue, target)) { break }
     } else {
-      rescue.ledger.note_namesake(release.position, Namesake(url, found.body))
+      rescue.ledger.note_refused(release.position, RefusedFile(url, found.body))
     }
   }
 

@@ -48,7 +48,7 @@ fn redirect_row(redirect: RedirectRecord) -> Html {
 }
 
 fn gap_row(gap: GapRecord) -> Html {
-  row(gap.path, gap.url, "{gap.reason.label}", "{rejected(gap.passed_over)}{namesakes(gap)}")
+  row(gap.path, gap.url, "{gap.reason.label}", "{rejected(gap.passed_over)}{refused_files(gap)}")
 }
 
 // Each date links to the capture, so that a reader can judge it too.
@@ -64,9 +64,9 @@ fn rejected(passed_over: [Rejection], is_open: Bool = false) -> Html {
   "<details open={is_open}><summary>{count} passed over</summary><ul>{items}</ul></details>"
 }
 
-fn namesakes(gap: GapRecord) -> List<Html> {
+fn refused_files(gap: GapRecord) -> List<Html> {
   var paragraphs = List<Html>()
-  for file in gap.namesakes {
+  for file in gap.refused_files {
     sign = file.sign.map(shown => " {shown}") else ""
     paragraphs.push("""
       <p>The mirror has <a href="{file.source}">a file of the same name</a>, which couldn't be verified.
@@ -90,7 +90,7 @@ pub fn gap_page(gap: GapRecord) -> Html {
     <p><code>{gap.url}</code></p>
     <p><strong>{gap.reason.label}</strong></p>
     {rejected(gap.passed_over, is_open: true)}
-    {namesakes(gap)}
+    {refused_files(gap)}
     {live}
     <p><a href="../index.html" target="_top">All files and gaps</a></p>
     """

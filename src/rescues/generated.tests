@@ -167,7 +167,7 @@ fn expect_fate(expected: Rescue, spot: Spot, rescued: Manifest) -> Text {
     expect gap.passed_over == passed_over and written(gap.path).contains("Gap")
     usual: ledger.Gap = if passed_over.is_empty() { :never_captured } else { :nothing_acceptable }
     expect gap.reason == if expected.site.skips(spot) { :skipped } else { usual }
-    expect gap.namesakes.size
+    expect gap.refused_files.size
       == if expected.site.is_looked_for(spot) { expected.site.mirrored.size } else { 0 }
     return gap.path
   }

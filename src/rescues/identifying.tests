@@ -77,7 +77,7 @@ test "different files that both name the group leave a gap, which shows their si
   with_archive([front("<a href=/dust.zip>")], () => {
     gap = identify_from(two_described(4241, 4300) + [("b/c/dust.zip", zip())], count: 0).gaps[0]
     sign = "It names the group in file_id.diz."
-    expect gap.namesakes.map(file => file.sign) == [sign, sign, none]
+    expect gap.refused_files.map(file => file.sign) == [sign, sign, none]
     expect written(gap.path).count(sign) == 2
   })
 }
@@ -140,7 +140,7 @@ test "two files with the size leave a gap, even if just one names the group" {
   with_archive([front("<a href=/dust.zip>Dust</a> 4,300 bytes")], () => {
     mirrored = two_described(4241, 4300) + [("b/c/dust.zip", described("Dust", 4300))]
     gap = identify_from(mirrored, count: 0).gaps[0]
-    expect gap.namesakes.map(file => file.sign?.contains("4,300 bytes")) == [false, true, true]
+    expect gap.refused_files.map(file => file.sign?.contains("4,300 bytes")) == [false, true, true]
   })
 }
 
@@ -156,7 +156,7 @@ test "a ZIP that begins with PK00 is identified by its size, and not by the name
 test "an error page or half a file isn't identified by its size" {
   body = each(page("/", 0, "<h1>Not Found</h1>{filler(300)}").body, copy zip()[..2000])
   with_archive([front("<a href=/dust.zip>Dust</a> {body.size} bytes")], () => {
-    expect identify_from([("dust.zip", body)], count: 0).gaps[0].namesakes[0].sign is none
+    expect identify_from([("dust.zip", body)], count: 0).gaps[0].refused_files[0].sign is none
   })
 }
 
@@ -171,7 +171,7 @@ test "a sign doesn't count where a checksum or a capture could decide" {
   with_archive([front("<a href=/dust.zip>Dust</a> {beside}")] + more, () => {
     rescued = identify_from([("dust.zip", described())], count)
     expect rescued.files[1..].map(file => file.cautions) == cautions
-    expect rescued.gaps.all(gap => gap.namesakes.map(file => file.sign) == [none])
+    expect rescued.gaps.all(gap => gap.refused_files.map(file => file.sign) == [none])
   })
 }
 
@@ -186,7 +186,7 @@ test "the SHA-1 of an error or a redirect doesn't keep a sign from counting" {
       _ = identify_from([("dust.zip", described())], count: if is_telling { 0 } else { 1 })
     } else {
       gap = identify_from(two_described(300, 400), count: 0).gaps[0]
-      expect gap.namesakes.map(file => file.sign is none) == [is_telling, is_telling]
+      expect gap.refused_files.map(file => file.sign is none) == [is_telling, is_telling]
     }
   })
 }

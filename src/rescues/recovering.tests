@@ -9,7 +9,7 @@ import ./sites { dust_page, for_sale, front, two_dusts, withheld_zip }
 with scenarios
 with Peers = Internet {}
 
-test "each kind of clue picks the right one of two namesakes" {
+test "each kind of clue picks the right one of two files with its name" {
   cut = Record { url: "/dust.zip", day: 0, body: copy zip()[..2000], full_size: zip().size }
   withheld = Record { url: "/dust.zip", day: 0, body: zip(), archive_status: 404 }
   md5 = hex_md5(zip())
@@ -254,7 +254,7 @@ test "an error page or half a file isn't taken from the mirror, even with the li
     [dust_page(), Record { url: "/dust.zip", day: 0, body, archive_status: 404 }],
     () => {
       expect rescue(mirrored: [("dust.zip", body)]).exit_code == 0 and saved_dust() is none
-      expect written_manifest().gaps[0].namesakes.size == 1
+      expect written_manifest().gaps[0].refused_files.size == 1
     },
   )
 }

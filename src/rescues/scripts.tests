@@ -21,7 +21,7 @@ test "a script's release is identified on request, and its link leads there" {
   )
   with_archive([front("<a href='{url}'>Lamp</a>")], () => {
     if each(false, true) {
-      expect manifest_of(rescue(mirrored: lamp())).gaps[0].namesakes.is_empty()
+      expect manifest_of(rescue(mirrored: lamp())).gaps[0].refused_files.is_empty()
     } else {
       expect identify_from(lamp(), count: 1).files[1].cautions == [unconfirmed]
       expect front_links() == [path] and read_file_bytes("out/{path}") == described()
