@@ -5,12 +5,13 @@ import file_trees { TreeWriter }
 import ./address { Address }
 import ./checksums { Checksums }
 import ./crawl { Crawl }
-import ./ledger { Ledger, MirrorSource, RefusedFile, SavedFile }
+import ./finds { Find }
+import ./ledger { Ledger, RefusedFile }
 import ./mirror { Mirror }
 import ./output
 import ./recovery { LostRelease }
 import ./releases { Releases }
-import ./screening { Download }
+import ./screening
 import ./signs { Sign }
 import ./sizes { StatedSize }
 
@@ -140,8 +141,6 @@ fn is_namesake(other: Address, release: Address) -> Bool {
   other != release and (other.is_release() or release.is_script())
 }
 
-data Find { body: List<u8>, sign: Sign, origin: MirrorSource }
-
 spec fn has_sign(contents: List<u8>, sign: Sign) -> Bool {
   any signs.sign_of(body, _, _) returned some(shown) { body == contents and shown == sign }
 }
@@ -210,47 +209,36 @@ fn identify(
   for index, url in urls {
     invariant urls[..index].all(done => Mirror.fetch(url: done) called)
     invariant if best is some(leader) {
-      recovery.was_downloaded(leader.body, leader.origin)
-        and has_sign(leader.body, leader.sign)
-        and leader.origin.grounds == :sign(leader.sign)
+      leader.was_downloaded()
+        and leader.origin.grounds is :sign(used)
+        and has_sign(leader.body, used)
         and leader.origin.may_be == namesake
     }
 
     invariant every signs.sign_of(body, _, _) returned shown {
       if shown is some(other) {
         best is some(leader)
-          and not other.outranks(leader.sign)
-          and (is_contested or leader.sign.outranks(other) or body == leader.body)
+          and leader.origin.grounds is :sign(used)
+          and not other.outranks(used)
+          and (is_contested or used.outranks(other) or body == leader.body)
       }
     }
 
-    found = source.fetch(url) else continue
-    is_sound = screening.flaw_in(release.address.as_file(), Download { body: found.body }) is none
-    shown = if is_sound { signs.sign_of(found.body, stated, rescue.goal.group) } else { none }
-    rescue.ledger.note_refused(release.position, RefusedFile(url, found.body, shown))
+    offer = finds.fetch(source, url, release) else continue
+    shown = if offer.is_sound { signs.sign_of(offer.body, stated, rescue.goal.group) } else { none }
+
+    // A file that has a sign is noted too, since a rival may yet leave the gap as it is.
+    rescue.ledger.note_refused(release.position, RefusedFile(url, offer.body, shown))
 
     sign = shown else continue
-    if best is some(leader) and not sign.outranks(leader.sign) {
-      if not leader.sign.outranks(sign) and found.body != leader.body { is_contested = true }
+    if best is some(leader) and leader.origin.grounds is :sign(used) and not sign.outranks(used) {
+      if not used.outranks(sign) and offer.body != leader.body { is_contested = true }
       continue
     }
 
-    origin = MirrorSource {
-      url,
-      fetched: Clock.now(),
-      modified: found.modified,
-      grounds: :sign(sign),
-      may_be: namesake,
-    }
-
-    best = Find { body: found.body, sign, origin }
+    best = Find(offer, :sign(sign), may_be: namesake)
     is_contested = false
   }
 
-  chosen = best else return
-  if is_contested { return }
-
-  path = rescue.layout.place(release.address.as_file(), :binary(none))
-  output.add(edit tree, path, chosen.body)
-  rescue.ledger.fill_gap(release.position, SavedFile(path, :mirror(chosen.origin), chosen.body))
+  if best is some(chosen) and not is_contested { chosen.save(edit rescue, edit tree, release) }
 }

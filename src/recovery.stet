@@ -5,10 +5,11 @@ import ./capture { Capture }
 import ./choice
 import ./crawl { Crawl }
 import ./evidence { Clue, Verified }
-import ./ledger { Entry, Ledger, MirrorSource, RefusedFile, SavedFile }
+import ./finds { Find }
+import ./ledger { Entry, Ledger, RefusedFile }
 import ./mirror { Mirror }
 import ./output
-import ./screening { Download }
+import ./screening
 import ./tenure { Tenure }
 
 // A release, or a download script, that's a gap at this position in the ledger.
@@ -136,15 +137,6 @@ fn LostRelease.is_shown_to_be(self, file: Verified) -> Bool {
     )
 }
 
-data Find { body: List<u8>, clue: Clue, origin: MirrorSource }
-
-pub spec fn was_downloaded(body: List<u8>, origin: MirrorSource) -> Bool {
-  any Clock.now returned now { now == origin.fetched }
-    and any Mirror.fetch(_, url) returned some(found) {
-      url == origin.url and found.modified == origin.modified and found.body == body
-    }
-}
-
 // Saves the file that fits the best clue, and of several that do, the first.
 pub fn recover(
   edit rescue: Crawl,
@@ -221,45 +213,36 @@ pub fn recover(
   for index, url in urls {
     invariant urls[..index].all(done => Mirror.fetch(url: done) called)
     invariant if best is some(leader) {
-      was_downloaded(leader.body, leader.origin)
-        and leader.origin.grounds == :clue(leader.clue)
-        and release.clues.has(leader.clue)
-        and leader.clue.fits(leader.body)
+      leader.was_downloaded()
+        and leader.origin.grounds is :clue(used)
+        and release.clues.has(used)
+        and used.fits(leader.body)
         and (leader.origin.may_be == namesake
           or any clue in release.clues { clue.is_for(release.address) and clue.fits(leader.body) })
     }
 
     invariant every evidence.verify returned answer {
       if answer is some(other) {
-        best is some(leader) and not other.clue.outranks(leader.clue, target)
+        best is some(leader)
+          and leader.origin.grounds is :clue(used)
+          and not other.clue.outranks(used, target)
       }
     }
 
-    found = source.fetch(url) else continue
-
-    // What the archive knows may itself be of an error page, or of half a file.
-    is_sound = screening.flaw_in(release.address.as_file(), Download { body: found.body }) is none
-    if is_sound and evidence.verify(found.body, release.clues, target) is some(verified) {
+    offer = finds.fetch(source, url, release) else continue
+    if offer.is_sound and evidence.verify(offer.body, release.clues, target) is some(verified) {
       clue = verified.clue
-      if best is some(leader) and not clue.outranks(leader.clue, target) { continue }
-
-      origin = MirrorSource {
-        url,
-        fetched: Clock.now(),
-        modified: found.modified,
-        grounds: :clue(clue),
-        may_be: if namesake is none or release.is_shown_to_be(verified) { none } else { namesake },
+      if best?.origin.grounds is some(:clue(leader)) and not clue.outranks(leader, target) {
+        continue
       }
 
-      best = Find { body: verified.body, clue, origin }
+      may_be = if namesake is none or release.is_shown_to_be(verified) { none } else { namesake }
+      best = Find(offer, :clue(clue), may_be)
       if not release.clues.any(other => other.outranks(clue, target)) { break }
     } else {
-      rescue.ledger.note_refused(release.position, RefusedFile(url, found.body))
+      rescue.ledger.note_refused(release.position, RefusedFile(url, offer.body))
     }
   }
 
-  chosen = best else return
-  path = rescue.layout.place(release.address.as_file(), :binary(none))
-  output.add(edit tree, path, chosen.body)
-  rescue.ledger.fill_gap(release.position, SavedFile(path, :mirror(chosen.origin), chosen.body))
+  if best is some(chosen) { chosen.save(edit rescue, edit tree, release) }
 }
