@@ -4,9 +4,9 @@ import file_trees { TreeWriter }
 import ./address { Address }
 import ./crawl { Crawl }
 import ./ledger { Grounds, MirrorSource, SavedFile }
+import ./losses { LostRelease }
 import ./mirror { Mirror }
 import ./output
-import ./recovery { LostRelease }
 import ./screening { Download }
 
 // A mirror file that has a lost release's name. It `is_sound` if it passed screening.

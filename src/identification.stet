@@ -7,9 +7,10 @@ import ./checksums { Checksums }
 import ./crawl { Crawl }
 import ./finds { Find }
 import ./ledger { Ledger, RefusedFile }
+import ./losses { LostRelease }
 import ./mirror { Mirror }
 import ./output
-import ./recovery { LostRelease }
+import ./recovery
 import ./releases { Releases }
 import ./screening
 import ./signs { Sign }
@@ -29,15 +30,15 @@ pub fn identify_releases(
 
   // A sign is only looked for if all that's known is the SHA-1 of what isn't listed as a success.
   claim before identify(_, _, _, release, _, _, _) {
-    (any recovery.lost_releases returned lost { has_nothing_to_go_by(release.position, lost) }
+    (any losses.lost_releases returned lost { has_nothing_to_go_by(release.position, lost) }
         and not decided.has(release.position))
-      or any lost_scripts returned lost { has_nothing_to_go_by(release.position, lost) }
+      or any losses.lost_scripts returned lost { has_nothing_to_go_by(release.position, lost) }
   }
 
   // Otherwise the gap is decided as any is, and none of the group's checksums is left out.
   claim before recovery.recover(_, _, _, release, _, _) {
-    any recovery.lost_releases returned lost { keeps_checksums(release, lost) }
-      or any lost_scripts returned lost { keeps_checksums(release, lost) }
+    any losses.lost_releases returned lost { keeps_checksums(release, lost) }
+      or any losses.lost_scripts returned lost { keeps_checksums(release, lost) }
   }
 
   rescue.follow_scripts(edit tree)
@@ -49,8 +50,8 @@ pub fn identify_releases(
   var published = Checksums.vouched(own_list, base, rescue.ledger.releases() + reached, counted)
   for passage in rescue.passages { published.collect(passage.said, passage.base, passage.place) }
 
-  lost = recovery.lost_releases(rescue).filter(release => not decided.has(release.position))
-    + lost_scripts(rescue.ledger, published, reached)
+  lost = losses.lost_releases(rescue).filter(release => not decided.has(release.position))
+    + losses.lost_scripts(rescue.ledger, published, counted)
 
   known = (recovery.known_releases(rescue, lost) + reached).group_by(at => at.release_name())
   redirects = rescue.ledger.redirects.group_by(redirect => redirect.to)
@@ -111,29 +112,6 @@ fn addresses_in(record: Ledger) -> List<Address> {
   record.entries.filter_map(entry => {
     if entry.outcome is not :superseded and entry.target is :address(at) { at } else { none }
   })
-}
-
-fn lost_scripts(record: Ledger, published: Checksums, reached: [Address]) -> List<LostRelease> {
-  // A script's clues are the checksums for it and what its own captures showed.
-  claim every release in result {
-    record.entries.get(release.position) is some(own)
-      and own.target == :address(release.address)
-      and own.outcome is :gap(reason)
-      and reason != :skipped
-      and (release.clues == published.clues_for(release.address, true) + own.clues
-        or release.clues == published.clues_for(release.address, false) + own.clues)
-  }
-
-  by_name = reached.group_by(at => at.release_name())
-  var lost = List<LostRelease>()
-  for position, entry in record.entries {
-    if entry.outcome.is_lost() and entry.target is :address(at) and at.is_script() {
-      given = published.clues_for(at, has_namesake: by_name[at.release_name()].size > 1)
-      lost.push(LostRelease { position, address: at, clues: given + entry.clues })
-    }
-  }
-
-  lost
 }
 
 // Releases that aren't scripts don't count a script as one.

@@ -4,16 +4,14 @@ import ./address { Address }
 import ./capture { Capture }
 import ./choice
 import ./crawl { Crawl }
-import ./evidence { Clue, Verified }
+import ./evidence { Verified }
 import ./finds { Find }
-import ./ledger { Entry, Ledger, RefusedFile }
+import ./ledger { Ledger, RefusedFile }
+import ./losses { LostRelease }
 import ./mirror { Mirror }
 import ./output
 import ./screening
 import ./tenure { Tenure }
-
-// A release, or a download script, that's a gap at this position in the ledger.
-pub data LostRelease { position: Size, address: Address, clues: List<Clue> }
 
 // Returns the positions of the releases that were decided by a checksum or a capture.
 pub fn recover_releases(
@@ -23,13 +21,13 @@ pub fn recover_releases(
 ) -> Set<Size> {
   claim if (old rescue.ledger).is_closed() { rescue.ledger.is_closed() }
   claim before recover(_, _, _, release, _, _) {
-    any lost_releases returned lost { lost.has(release) }
+    any losses.lost_releases returned lost { lost.has(release) }
   }
 
   // With or without --identify, each release that has a clue is looked for here. If the clue is a
   // checksum from the group, a cut-off capture or the SHA-1 of a success, that decides it.
   claim if succeeds {
-    any lost_releases returned lost {
+    any losses.lost_releases returned lost {
       every release in lost {
         (release.clues.is_empty() or recover(release: release) called)
           and (result.has(release.position)
@@ -38,17 +36,17 @@ pub fn recover_releases(
     }
   }
 
-  lost = lost_releases(rescue)
+  lost = losses.lost_releases(rescue)
   if lost.is_empty() { return Set() }
 
-  known = known_releases(rescue, lost).group_by(name_of)
+  known = known_releases(rescue, lost).group_by(at => at.release_name())
   for index, release in lost {
     invariant every done in lost[..index] { done.clues.is_empty() or recover(release: done) called }
 
     // Nothing could be saved here, and its files will be downloaded to look for a sign.
     if rescue.identifies and release.clues.is_empty() { continue }
 
-    name = name_of(release.address)
+    name = release.address.release_name()
     urls = source.urls_named(name)
     namesake = known[name].first_where(other => other != release.address)
     recover(edit rescue, edit tree, source, release, namesake, urls)
@@ -78,62 +76,12 @@ fn shows_a_file(listed: Capture, owned: Tenure) -> Bool {
   choice.listed_flaw(listed, owned) is none | some(:cut_off)
 }
 
-fn name_of(release: Address) -> Text { release.file_name().lower_ascii() }
-
-spec fn is_named(entry: Entry, name: Text) -> Bool {
-  entry.outcome is not :superseded and entry.target is :address(at) and name_of(at) == name
-}
-
-fn count_names(entries: [Entry]) -> Map<Text, Int> {
-  claim every name: Text {
-    (result.get(name) else 0) == entries.count(entry => is_named(entry, name))
-  }
-
-  var counts = Map<Text, Int>()
-  for entry in entries {
-    if entry.outcome is not :superseded and entry.target is :address(at) {
-      counts.increment(name_of(at))
-    }
-  }
-
-  counts
-}
-
-pub fn lost_releases(rescue: Crawl) -> List<LostRelease> {
-  // A release's clues are all of the checksums for it and what its own captures showed, and no
-  // more.
-  claim every release in result {
-    entries = rescue.ledger.entries
-    has_namesake = entries.count(entry => is_named(entry, name_of(release.address))) > 1
-    entries.get(release.position) is some(own)
-      and own.target == :address(release.address)
-      and own.outcome is :gap(reason)
-      and reason != :skipped
-      and release.clues == rescue.checksums.clues_for(release.address, has_namesake) + own.clues
-  }
-
-  name_counts = count_names(rescue.ledger.entries)
-  var lost = List<LostRelease>()
-  for position, entry in rescue.ledger.entries {
-    if entry.outcome.is_lost() and entry.target is :address(at) and at.is_release() {
-      published = rescue.checksums.clues_for(at, has_namesake: name_counts[name_of(at)] > 1)
-      lost.push(LostRelease { position, address: at, clues: published + entry.clues })
-    }
-  }
-
-  lost
-}
-
-pub fn LostRelease.telling_clues(self, record: Ledger) -> List<Clue> {
-  @clues.filter(clue => clue.could_verify(record.entries[@position].passed_over))
-}
-
 // Whether the file is tied to this exact address. Versions often begin alike, so a cut-off capture
 // doesn't say which of them a checksum meant.
-fn LostRelease.is_shown_to_be(self, file: Verified) -> Bool {
-  file.clue.is_for(@address)
-    or @clues.any(
-      clue => clue is not :fragment(_) and clue.is_for(@address) and clue.fits(file.body)
+fn is_tied_to(release: LostRelease, file: Verified) -> Bool {
+  file.clue.is_for(release.address)
+    or release.clues.any(
+      clue => clue is not :fragment(_) and clue.is_for(release.address) and clue.fits(file.body)
     )
 }
 
@@ -236,7 +184,7 @@ pub fn recover(
         continue
       }
 
-      may_be = if namesake is none or release.is_shown_to_be(verified) { none } else { namesake }
+      may_be = if namesake is none or is_tied_to(release, verified) { none } else { namesake }
       best = Find(offer, :clue(clue), may_be)
       if not release.clues.any(other => other.outranks(clue, target)) { break }
     } else {
