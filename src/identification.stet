@@ -3,15 +3,15 @@
 // of it.
 import file_trees { TreeWriter }
 import ./address { Address }
-import ./checksums { Checksums }
 import ./crawl { Crawl }
 import ./finds { Find }
 import ./ledger { Ledger, RefusedFile }
 import ./losses { LostRelease }
 import ./mirror { Mirror }
+import ./namesakes { Namesakes }
 import ./output
 import ./recovery
-import ./releases { Releases }
+import ./rereading { Rereading }
 import ./screening
 import ./signs { Sign }
 import ./sizes { StatedSize }
@@ -43,31 +43,21 @@ pub fn identify_releases(
 
   rescue.follow_scripts(edit tree)
 
-  // The pages are read again, now that it's known which scripts are releases.
-  counted = with_scripts(rescue.ledger)
-  reached = addresses_in(rescue.ledger).filter(at => counted.has(at))
-  stated = sizes.collect(rescue.passages, counted)
-  var published = Checksums.vouched(own_list, base, rescue.ledger.releases() + reached, counted)
-  for passage in rescue.passages { published.collect(passage.said, passage.base, passage.place) }
-
+  reading = Rereading(rescue, own_list, base)
   lost = losses.lost_releases(rescue).filter(release => not decided.has(release.position))
-    + losses.lost_scripts(rescue.ledger, published, counted)
+    + losses.lost_scripts(rescue.ledger, reading.checksums, reading.counted)
 
-  known = (recovery.known_releases(rescue, lost) + reached).group_by(at => at.release_name())
-  redirects = rescue.ledger.redirects.group_by(redirect => redirect.to)
+  known = Namesakes(rescue, lost, reading.scripts)
   for own in lost {
-    at = own.address
+    release = LostRelease {
+      ..own,
+      clues: own.telling_clues(rescue.ledger) + reading.checksums_passed_to(own),
+    }
 
-    // What's said beside a script's link is about the lost release that it redirects to.
-    scripts = (redirects.get(own.position) else []).map(redirect => redirect.from)
-    passed_on = scripts.flat_map(script => published.clues_for(script, has_namesake: true))
-    release = LostRelease { ..own, clues: own.telling_clues(rescue.ledger) + passed_on }
-    given = (scripts + [at]).flat_map(link => copy (stated.get(link) else []))
-
-    urls = source.urls_named(at.release_name())
-    namesake = known[at.release_name()].first_where(other => is_namesake(other, at))
+    urls = source.urls_named(own.address.release_name())
+    namesake = known.first_of(own.address)
     if release.clues.is_empty() {
-      identify(edit rescue, edit tree, source, release, given, namesake, urls)
+      identify(edit rescue, edit tree, source, release, reading.sizes_of(own), namesake, urls)
     } else {
       recovery.recover(edit rescue, edit tree, source, release, namesake, urls)
     }
@@ -89,34 +79,6 @@ spec fn keeps_checksums(release: LostRelease, lost: [LostRelease]) -> Bool {
         if clue is :published(_, _) { release.clues.has(clue) }
       }
   }
-}
-
-fn with_scripts(record: Ledger) -> Releases {
-  var others = Set<Address>()
-  for target, position in record.positions {
-    :address(at) = target else continue
-    landing = record.entries[position]
-    if at.is_script()
-        and landing.target is :address(to)
-        and landing.outcome is :saved(file)
-        and not screening.may_replace(at.as_file(), to, file.kind) {
-      others.add(at)
-    }
-  }
-
-  Releases { has_scripts: true, others }
-}
-
-// The addresses that are files or gaps.
-fn addresses_in(record: Ledger) -> List<Address> {
-  record.entries.filter_map(entry => {
-    if entry.outcome is not :superseded and entry.target is :address(at) { at } else { none }
-  })
-}
-
-// Releases that aren't scripts don't count a script as one.
-fn is_namesake(other: Address, release: Address) -> Bool {
-  other != release and (other.is_release() or release.is_script())
 }
 
 spec fn has_sign(contents: List<u8>, sign: Sign) -> Bool {

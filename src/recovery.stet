@@ -1,17 +1,15 @@
 // Fills the gaps that are release files from a mirror. A name only says which files to look at.
 import file_trees { TreeWriter }
 import ./address { Address }
-import ./capture { Capture }
-import ./choice
 import ./crawl { Crawl }
 import ./evidence { Verified }
 import ./finds { Find }
 import ./ledger { Ledger, RefusedFile }
 import ./losses { LostRelease }
 import ./mirror { Mirror }
+import ./namesakes { Namesakes }
 import ./output
 import ./screening
-import ./tenure { Tenure }
 
 // Returns the positions of the releases that were decided by a checksum or a capture.
 pub fn recover_releases(
@@ -39,41 +37,19 @@ pub fn recover_releases(
   lost = losses.lost_releases(rescue)
   if lost.is_empty() { return Set() }
 
-  known = known_releases(rescue, lost).group_by(at => at.release_name())
+  known = Namesakes(rescue, lost)
   for index, release in lost {
     invariant every done in lost[..index] { done.clues.is_empty() or recover(release: done) called }
 
     // Nothing could be saved here, and its files will be downloaded to look for a sign.
     if rescue.identifies and release.clues.is_empty() { continue }
 
-    name = release.address.release_name()
-    urls = source.urls_named(name)
-    namesake = known[name].first_where(other => other != release.address)
-    recover(edit rescue, edit tree, source, release, namesake, urls)
+    urls = source.urls_named(release.address.release_name())
+    recover(edit rescue, edit tree, source, release, known.first_of(release.address), urls)
   }
 
   decided = lost.filter(release => not release.telling_clues(rescue.ledger).is_empty())
   Set.of(decided.map(release => release.position))
-}
-
-// The releases that were reached, and those that the archive shows were there in the group's years.
-pub fn known_releases(rescue: Crawl, lost: [LostRelease]) -> List<Address> {
-  on_site = rescue.catalog
-    .addresses(listed => shows_a_file(listed, rescue.tenure))
-    .keys()
-    .filter(at => at.is_release() and at.is_on_site(rescue.goal.front_page))
-
-  // A release on another site may have been captured in another letter case.
-  respelled = lost
-    .flat_map(release => rescue.ledger.entries[release.position].passed_over)
-    .filter(tried => shows_a_file(tried.capture, rescue.tenure))
-    .filter_map(tried => Address.parse(tried.capture.url))
-
-  rescue.ledger.releases() + on_site + respelled
-}
-
-fn shows_a_file(listed: Capture, owned: Tenure) -> Bool {
-  choice.listed_flaw(listed, owned) is none | some(:cut_off)
 }
 
 // Whether the file is tied to this exact address. Versions often begin alike, so a cut-off capture
