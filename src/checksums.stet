@@ -2,8 +2,8 @@
 import codec
 import ./address { Address, legacy_text }
 import ./digests { Algorithm }
-import ./evidence { Checksum, Clue, Notice }
-import ./prose { Line, Prose }
+import ./evidence { Checksum, Clue, Notice, Publication }
+import ./prose { Line, Passage }
 import ./releases { Releases }
 import ./tables { Row }
 
@@ -27,12 +27,14 @@ pub fn Checksums.new(releases: Releases = Releases {}) -> Checksums {
 
 pub fn Checksums.is_empty(self) -> Bool { @clues.is_empty() }
 
-// `base` is the URL that links are relative to, and `place` says where the text was found.
-pub fn Checksums.collect(edit self, text: Prose, base: Str, place: Str) {
+pub fn Checksums.collect(edit self, passage: Passage) {
+  Passage { said: text, base, url } = passage
+
   // Resolving links is slow, and most pages have no checksum.
   if text.lines.all(line => checksums_on(line).is_empty()) { return }
 
   linked = text.lines.flat_map(line => line.hrefs.map(href => @releases.linked(base, href)))
+  place = Publication.page(url)
   for section in text.sections(text.rows.filter(row => is_side_by_side(row, linked))) {
     var subjects = Subjects()
     for line in section.lines { subjects = @collect_line(line, subjects, base, place) }
@@ -55,7 +57,7 @@ fn Checksums.collect_line(
   line: Line,
   take above: Subjects,
   base: Str,
-  place: Str,
+  place: Publication,
 ) -> Subjects {
   named = subjects_on(line, base, @releases)
   found = checksums_on(line)
@@ -66,7 +68,7 @@ fn Checksums.collect_line(
   subjects
 }
 
-fn Checksums.add(edit self, subjects: Subjects, checksum: Checksum, place: Str) {
+fn Checksums.add(edit self, subjects: Subjects, checksum: Checksum, place: Publication) {
   for subject, address in subjects {
     @clues.get_or_insert(subject, []).push(:published(checksum, Notice { place, address }))
   }
@@ -76,8 +78,6 @@ pub fn Checksums.followed_by(take self, more: Checksums) -> Checksums {
   for subject, clues in more.clues { @clues.get_or_insert(subject, []).extend(clues) }
   self
 }
-
-const vouched_place = "the --checksums file"
 
 // Reads a member's own list, which may have lines as sha256sum prints them and any that a page may.
 // The releases that were `reached` tell a size from a name that begins with a number.
@@ -101,14 +101,14 @@ pub fn Checksums.vouched(
         subjects = subjects_of_path(rest, base, releases)
       }
 
-      sums.add(subjects, checksum, vouched_place)
+      sums.add(subjects, checksum, :checksums_file)
 
       // Otherwise it may be a release's name and then a remark, as in "dust.zip (final)".
       if not subjects.is_empty() or has_extension(name) { continue }
     }
 
     for line in prose.of_plain_text(written).lines {
-      subjects = sums.collect_line(line, subjects, base, vouched_place)
+      subjects = sums.collect_line(line, subjects, base, :checksums_file)
     }
   }
 
@@ -204,7 +204,7 @@ pub fn Checksums.clues_for(self, release: Address, has_namesake: Bool) -> List<C
 
   name = release.release_name()
   found = by_address + (@clues.get(:file_name(name)) else [])
-  if by_address.any(clue => clue is :published(_, notice) and notice.place == vouched_place) {
+  if by_address.any(clue => clue is :published(_, notice) and notice.place == :checksums_file) {
     return found
   }
 

@@ -1,13 +1,13 @@
 import ./samples { at }
 
+fn passage(take said: prose.Prose) -> Passage {
+  Passage { said, base: "http://moth.example/", url: "a page" }
+}
+
 // How many checksums a page gives for /files/Dust.zip. Each # stands for an MD5.
 fn count_for_dust(markup: Str, has_namesake: Bool) -> Int {
   var found = Checksums()
-  found.collect(
-    prose.of_page(markup.replace("#", "0A".repeat(16))),
-    "http://moth.example/",
-    "a page",
-  )
+  found.collect(passage(prose.of_page(markup.replace("#", "0A".repeat(16)))))
   found.clues_for(at("/files/Dust.zip"), has_namesake).size
 }
 
@@ -51,10 +51,7 @@ fn markup_of(bits: [Bit?], edit count: Int) -> Text {
 
 fn clues_in(pages: [Text]) -> Map<Subject, List<Clue>> {
   var found = Checksums()
-  for page in pages {
-    found.collect(prose.of_page(page), "http://moth.example/", "a page")
-  }
-
+  for page in pages { found.collect(passage(prose.of_page(page))) }
   found.clues
 }
 
@@ -122,7 +119,7 @@ test "a path on the site's own pages is an address, and doesn't silence a member
   var found =
     Checksums.vouched("{"1".repeat(32)}  old/dust.zip", "http://moth.example/", reached: [])
   published = "{"2".repeat(32)}  files/dust.zip\n{"3".repeat(32)}  party/dust.zip"
-  found.collect(prose.of_plain_text(published), "http://moth.example/", "a page")
+  found.collect(passage(prose.of_plain_text(published)))
   expect found.clues_for(at("/files/dust.zip"), has_namesake: false).map(clue => clue.description())
     == [
       "It has the MD5 that's given in a page.",

@@ -426,9 +426,9 @@ fn Crawl.save(
   kind = screening.kind_of(judged_as(at, @goal), download)
   parsed = document_in(download, kind, listed.url)
   if kind == :page and parsed is some(page) {
-    @note(Passage { said: prose.of_page(download.body), base: page.base, place: listed.url })
+    @note(Passage { said: prose.of_page(download.body), base: page.base, url: listed.url })
   } else if kind == :text {
-    @note(Passage { said: prose.of_plain_text(download.body), base: listed.url, place: listed.url })
+    @note(Passage { said: prose.of_plain_text(download.body), base: listed.url, url: listed.url })
   }
 
   path = @layout.place(judged_as(at, @goal), kind)
@@ -441,7 +441,7 @@ fn Crawl.save(
 }
 
 fn Crawl.note(edit self, take passage: Passage) {
-  @checksums.collect(passage.said, passage.base, passage.place)
+  @checksums.collect(passage)
   if @identifies { @passages.push(passage) }
 }
 

@@ -15,7 +15,20 @@ pub type Clue =
   | fragment(Fragment)
 
 // Where the group gave a checksum, and the exact address that it gave it for, if it named one.
-pub data Notice { place: Text, address: Address? }
+pub data Notice { place: Publication, address: Address? }
+
+pub type Publication =
+  | page(Text)  // the URL of a saved page or text
+  | checksums_file
+
+pub Publication is Shown {
+  fn text(self) -> Text {
+    match self {
+      :page(url) => url
+      :checksums_file => "the --checksums file"
+    }
+  }
+}
 
 // The first `size` bytes of a file that had `full_size`, from a capture that was cut off.
 pub data Fragment { size: FragmentSize, checksum: Checksum, full_size: Int, capture: Capture }

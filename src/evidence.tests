@@ -35,7 +35,7 @@ test "a short fragment, or one of a file of unknown size, is no clue" {
 
 test "the group's own checksum overrules a fragment" {
   party = Checksum { algorithm: :md5, digest: Algorithm.md5.digest(zip("party")) }
-  clues =
-    cut_at(2000, zip().size) + [:published(party, Notice { place: "the news", address: none })]
+  clues = cut_at(2000, zip().size)
+    + [:published(party, Notice { place: :page("the news"), address: none })]
   expect verify(zip(), clues, day(0)) is none and verify(zip("party"), clues, day(0)) is not none
 }

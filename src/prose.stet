@@ -16,8 +16,8 @@ pub data Line {
 // on from one cell of a table to the next, and `rows` says where those are.
 pub data Prose { lines: List<Line> = [], captions: List<Text> = [], rows: List<Row> = [] }
 
-// What a saved page or text says. Its links are relative to `base`, and `place` is its own URL.
-pub data Passage { said: Prose, base: Text, place: Text }
+// What a saved page or text says. Its links are relative to `base`, and `url` is its own.
+pub data Passage { said: Prose, base: Text, url: Text }
 
 fn starts_a_line(tag: Str) -> Bool {
   tag is "title" | "body" | "p" | "br" | "hr" | "div" | "li" | "dt" | "dd" | "tr" | "pre" | "table"

@@ -23,7 +23,7 @@ pub fn Rereading.new(rescue: Crawl, own_list: [u8], base: Str) -> Rereading {
   counted = with_scripts(rescue.ledger)
   scripts = addresses_in(rescue.ledger).filter(at => at.is_script() and counted.has(at))
   var published = Checksums.vouched(own_list, base, rescue.ledger.releases() + scripts, counted)
-  for passage in rescue.passages { published.collect(passage.said, passage.base, passage.place) }
+  for passage in rescue.passages { published.collect(passage) }
 
   Rereading {
     counted,

@@ -14,7 +14,7 @@ pub fn collect(passages: [Passage], releases: Releases) -> Map<Address, List<Sta
   var found = Map<Address, List<StatedSize>>()
   for passage in passages {
     for line in passage.said.lines {
-      stated = sizes_in(line.text).map(bytes => StatedSize { bytes, page: passage.place })
+      stated = sizes_in(line.text).map(bytes => StatedSize { bytes, page: passage.url })
       if stated.is_empty() { continue }
 
       linked = line.hrefs.filter_map(href => releases.linked(passage.base, href))

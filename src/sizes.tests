@@ -3,7 +3,7 @@ import ./samples { at }
 // The sizes that a page gives for /tune.xm. Each @ stands for a link to it.
 fn for_tune(markup: Str) -> List<Int> {
   said = prose.of_page(markup.replace("@", "<a href=tune.xm>Tune</a>"))
-  found = collect([Passage { said, base: "http://moth.example/", place: "a page" }], Releases {})
+  found = collect([Passage { said, base: "http://moth.example/", url: "a page" }], Releases {})
   (found.get(at("/tune.xm")) else []).map(size => size.bytes)
 }
 
