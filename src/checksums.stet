@@ -1,10 +1,9 @@
 // Collects the checksums that the group published, and works out which release each is for.
-import codec
-import ./address { Address, legacy_text }
-import ./digests { Algorithm }
+import ./address { Address }
 import ./evidence { Checksum, Clue, Notice, Publication }
 import ./prose { Line, Passage }
 import ./releases { Releases }
+import ./sums_file { SumsFile }
 import ./tables { Row }
 
 // How a line refers to a release, in lower case. `in_folder` is the file name at the end of a path
@@ -79,11 +78,10 @@ pub fn Checksums.followed_by(take self, more: Checksums) -> Checksums {
   self
 }
 
-// Reads a member's own list, which may have lines as sha256sum prints them and any that a page may.
-// The releases that were `reached` tell a size from a name that begins with a number.
+// The checksums in a member's own list. The releases that were `reached` tell a size from a name
+// that begins with a number.
 pub fn Checksums.vouched(
-  file: [u8],
-  base: Str,
+  file: SumsFile,
   reached: [Address],
   releases: Releases = Releases {},
 ) -> Checksums {
@@ -94,47 +92,24 @@ pub fn Checksums.vouched(
   }
 
   var sums = Checksums(releases), subjects = Subjects()
-  for written in (file.strip_prefix("\u{feff}") else file).lines() {
-    if parse_sum_line(legacy_text(written)) is some((checksum, name)) {
-      subjects = subjects_of_path(name, base, releases)
-      if after_size(name) is some(rest) and not subjects.any((each, _) => on_record.has(each)) {
-        subjects = subjects_of_path(rest, base, releases)
+  for line in file.lines {
+    if line.printed is some(sum) {
+      subjects = subjects_of_path(sum.name, file.base, releases)
+      if sum.name_after_size() is some(rest)
+          and not subjects.any((each, _) => on_record.has(each)) {
+        subjects = subjects_of_path(rest, file.base, releases)
       }
 
-      sums.add(subjects, checksum, :checksums_file)
-
-      // Otherwise it may be a release's name and then a remark, as in "dust.zip (final)".
-      if not subjects.is_empty() or has_extension(name) { continue }
+      sums.add(subjects, sum.checksum, :checksums_file)
+      if not subjects.is_empty() { continue }
     }
 
-    for line in prose.of_plain_text(written).lines {
-      subjects = sums.collect_line(line, subjects, base, :checksums_file)
+    for words in line.as_prose {
+      subjects = sums.collect_line(words, subjects, file.base, :checksums_file)
     }
   }
 
   sums
-}
-
-// Returns a line's checksum and name. sha256sum begins it with a backslash if it doubled one in the
-// name.
-fn parse_sum_line(line: Str) -> (Checksum, Text)? {
-  (first, rest) = line.trim().trim_prefix("\\").cut(' ')
-  marked = try rest
-  name =
-    (try (marked.strip_prefix(" ") else marked.strip_prefix("*"))).trim_start_chars(ascii_set(" *"))
-
-  // A table may have a column for each algorithm.
-  if parse_checksum(name.cut(' ').0) is not none { return none }
-  (try parse_checksum(first), name.replace(`\\`, "/").replace(`\`, "/"))
-}
-
-fn after_size(name: Str) -> Str? {
-  (first, rest) = name.cut(' ')
-  if first.bytes.all(c => c.is_digit()) { (try rest).trim_start() } else { none }
-}
-
-fn has_extension(name: Str) -> Bool {
-  name.cut_last('.').1 is some(end) and not end.is_empty() and end.bytes.all(c => c.is_letter())
 }
 
 // In a file's name, % and # are ordinary letters. But a member may also have typed a link.
@@ -158,12 +133,7 @@ const between_checksums = ascii_set(" ()[]<>,;:=.\"'|")
 const between_names = ascii_set(" ()[]<>,;*\"'|")
 
 fn checksums_on(line: Line) -> List<Checksum> {
-  line.text.split_in(between_checksums).filter_map(parse_checksum)
-}
-
-fn parse_checksum(word: Str) -> Checksum? {
-  algorithm = try Algorithm.all.first_where(each => each.size * 2 == word.size)
-  Checksum { algorithm, digest: try codec.from_hex(word) }
+  line.text.split_in(between_checksums).filter_map(Checksum.parse)
 }
 
 fn subjects_on(line: Line, base: Str, releases: Releases) -> Subjects {

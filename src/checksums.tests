@@ -87,7 +87,7 @@ test "a row reads as a page for each cell if two link to different releases, and
 fn vouched_for_dust(list: Str, has_namesake: Bool) -> Text {
   var file: Text = list
   for digit in 1..=2 { file = file.replace("<{digit}>", "A{digit}".repeat(16)) }
-  Checksums.vouched(file, "http://moth.example/", reached: [])
+  Checksums.vouched(SumsFile.parse(file, "http://moth.example/"), reached: [])
     .clues_for(at("/files/Dust.zip"), has_namesake)
     .filter_map(clue => if clue is :published(sum, _) { "{sum.digest[0] % 16}" } else { none })
     .join("")
@@ -116,8 +116,8 @@ test vouched_for_dust {
 }
 
 test "a path on the site's own pages is an address, and doesn't silence a member's" {
-  var found =
-    Checksums.vouched("{"1".repeat(32)}  old/dust.zip", "http://moth.example/", reached: [])
+  own_list = SumsFile.parse("{"1".repeat(32)}  old/dust.zip", "http://moth.example/")
+  var found = Checksums.vouched(own_list, reached: [])
   published = "{"2".repeat(32)}  files/dust.zip\n{"3".repeat(32)}  party/dust.zip"
   found.collect(passage(prose.of_plain_text(published)))
   expect found.clues_for(at("/files/dust.zip"), has_namesake: false).map(clue => clue.description())

@@ -1,4 +1,5 @@
 // Decides whether a file from the mirror is the one that was lost. Nothing here sees a file's name.
+import codec
 import time
 import ./address { Address }
 import ./capture { Capture }
@@ -7,6 +8,12 @@ import ./digests { Algorithm }
 import ./screening { Download }
 
 pub data Checksum { algorithm: Algorithm, digest: List<u8> }
+
+// Reads one in hexadecimal, whose length says which kind it is.
+pub fn Checksum.parse(word: Str) -> Checksum? {
+  algorithm = try Algorithm.all.first_where(each => each.size * 2 == word.size)
+  Checksum { algorithm, digest: try codec.from_hex(word) }
+}
 
 // Something that's known about the lost file's contents.
 pub type Clue =

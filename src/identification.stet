@@ -15,16 +15,15 @@ import ./rereading { Rereading }
 import ./screening
 import ./signs { Sign }
 import ./sizes { StatedSize }
+import ./sums_file { SumsFile }
 
-// The gaps that were already `decided` stay as they are. `own_list` is the --checksums file, whose
-// paths are relative to `base`.
+// The gaps that were already `decided` stay as they are.
 pub fn identify_releases(
   edit rescue: Crawl,
   edit tree: TreeWriter,
   edit source: Mirror,
   decided: Set<Size>,
-  own_list: [u8],
-  base: Str,
+  own_list: SumsFile,
 ) {
   claim if succeeds { rescue.ledger.is_closed() }
 
@@ -43,7 +42,7 @@ pub fn identify_releases(
 
   rescue.follow_scripts(edit tree)
 
-  reading = Rereading(rescue, own_list, base)
+  reading = Rereading(rescue, own_list)
   lost = losses.lost_releases(rescue).filter(release => not decided.has(release.position))
     + losses.lost_scripts(rescue.ledger, reading.checksums, reading.counted)
 

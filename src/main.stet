@@ -23,6 +23,7 @@ import ./prefix { Prefix }
 import ./recovery
 import ./releases { Releases }
 import ./remote { Outage, Pause }
+import ./sums_file { SumsFile }
 import ./survey { Goal }
 import ./tenure { Sighting, Tenure }
 
@@ -161,17 +162,20 @@ fn find_tenure(options: Options, goal: Goal, source: Archive, listed: Catalog) -
   Tenure { ..owned, gained: first_day.start_of_day() - 1s, first_seen: none }
 }
 
-fn read_checksums(file: cli.File?, base: Str, releases: Releases) -> List<u8> {
-  named = file else return []
+fn read_checksums(options: Options, front_page: Address) -> SumsFile {
+  base = Link.to(front_page).url
+  named = options.checksums else return SumsFile { base, lines: [] }
   text = io.read(named.path()) catch e { fail Failure { trouble: :bad_option, message: "{e}" } }
-  if Checksums.vouched(text, base, reached: [], releases).is_empty() {
+  own_list = SumsFile.parse(text, base)
+  releases = Releases { has_scripts: options.identify }
+  if Checksums.vouched(own_list, reached: [], releases).is_empty() {
     fail Failure {
       trouble: :bad_option,
       message: "{named.text()} gives no checksum for a release's name. Give lines as sha256sum prints them",
     }
   }
 
-  text
+  own_list
 }
 
 fn run(options: Options) {
@@ -191,7 +195,7 @@ fn run(options: Options) {
   }
 
   // Signs and scripts are only tried on request, and once the usual gaps have been filled.
-  claim before identification.identify_releases(_, _, _, decided, _, _) {
+  claim before identification.identify_releases(_, _, _, decided, _) {
     options.identify and recovery.recover_releases returned decided
   }
 
@@ -212,8 +216,7 @@ fn run(options: Options) {
     none => none
   }
 
-  base = Link.to(goal.front_page).url
-  own_list = read_checksums(options.checksums, base, Releases { has_scripts: options.identify })
+  own_list = read_checksums(options, goal.front_page)
 
   if io.exists(options.out.path()) {
     fail Failure { trouble: :bad_option, message: "{options.out.text()} already exists" }
@@ -241,18 +244,11 @@ fn run(options: Options) {
   output.create(options.out.path(), (edit tree) => {
     rescue.follow(edit tree, starts)
     if edit community is some(files) {
-      vouched = Checksums.vouched(own_list, base, rescue.ledger.releases())
+      vouched = Checksums.vouched(own_list, rescue.ledger.releases())
       rescue.checksums = vouched.followed_by(rescue.checksums)
       decided = recovery.recover_releases(edit rescue, edit tree, edit files)
       if options.identify {
-        identification.identify_releases(
-          edit rescue,
-          edit tree,
-          edit files,
-          decided,
-          own_list,
-          base,
-        )
+        identification.identify_releases(edit rescue, edit tree, edit files, decided, own_list)
       }
     }
 

@@ -1,6 +1,6 @@
-// For --identify, reads the saved pages and the --checksums file again, now that it's known which
-// download scripts are releases. The crawl's own reading is left as it is, so that the option can't
-// take a checksum away from a release.
+// For --identify, goes through the saved pages and the --checksums file again, now that it's known
+// which download scripts are releases. The crawl's own reading is left as it is, so that the option
+// can't take a checksum away from a release.
 import ./address { Address }
 import ./checksums { Checksums }
 import ./crawl { Crawl }
@@ -10,6 +10,7 @@ import ./losses { LostRelease }
 import ./releases { Releases }
 import ./screening
 import ./sizes { StatedSize }
+import ./sums_file { SumsFile }
 
 pub type Rereading {
   pub readonly counted: Releases,
@@ -19,10 +20,10 @@ pub type Rereading {
   redirects: Map<Size, List<Redirect>>,  // by the position that they lead to
 }
 
-pub fn Rereading.new(rescue: Crawl, own_list: [u8], base: Str) -> Rereading {
+pub fn Rereading.new(rescue: Crawl, own_list: SumsFile) -> Rereading {
   counted = with_scripts(rescue.ledger)
   scripts = addresses_in(rescue.ledger).filter(at => at.is_script() and counted.has(at))
-  var published = Checksums.vouched(own_list, base, rescue.ledger.releases() + scripts, counted)
+  var published = Checksums.vouched(own_list, rescue.ledger.releases() + scripts, counted)
   for passage in rescue.passages { published.collect(passage) }
 
   Rereading {
