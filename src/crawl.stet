@@ -9,12 +9,12 @@ import ./checksums { Checksums }
 import ./choice { Choice }
 import ./document { Document, Link }
 import ./evidence { Clue }
+import ./goal { Goal }
 import ./layout { Layout }
 import ./ledger { DeadEnd, Entry, Gap, Ledger, Redirect, SavedFile }
 import ./output
 import ./prose { Passage }
 import ./screening { Download, Kind }
-import ./survey { Goal }
 import ./tenure { Tenure }
 
 pub data Crawl {

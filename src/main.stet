@@ -14,6 +14,7 @@ import ./catalog { Catalog }
 import ./checksums { Checksums }
 import ./crawl { Crawl }
 import ./document { Link }
+import ./goal { Goal }
 import ./identification
 import ./ledger { Ledger }
 import ./manifest { Manifest }
@@ -24,7 +25,7 @@ import ./recovery
 import ./releases { Releases }
 import ./remote { Outage, Pause }
 import ./sums_file { SumsFile }
-import ./survey { Goal }
+import ./survey
 import ./tenure { Sighting, Tenure }
 
 // Nothing is written except inside the new folder, and nothing gets there, or onto the record, by a

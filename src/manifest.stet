@@ -3,8 +3,8 @@ import json { Json }
 import ./archive { Archive }
 import ./capture
 import ./choice { Candidate }
+import ./goal { Goal }
 import ./ledger { Entry, Gap, Grounds, Ledger, MirrorSource, RefusedFile, SavedFile }
-import ./survey { Goal }
 import ./tenure { Tenure }
 
 // Each `path` is inside the rescued folder, each `url` is on the lost site, and each `source` is

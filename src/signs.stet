@@ -1,6 +1,6 @@
 // Looks for a sign that a mirror file is the lost one, where no checksum or capture can tell.
+import ./naming
 import ./sizes { StatedSize }
-import ./tenure
 import ./unzip { Member }
 
 pub type Sign =
@@ -34,7 +34,7 @@ fn member_naming(file: [u8], group: Str) -> Text? {
     // Each has to end before the next begins, or a ZIP could have the same bytes read many times.
     end = min(descriptions.get(index + 1)?.start else file.size, file.size)
     text = member.unpack(file[..end], max_description_size) else continue
-    if tenure.has_name(unzip.dos_text(text), group) { return member.path }
+    if naming.has_name(unzip.dos_text(text), group) { return member.path }
   }
 
   members.first_where(member => is_nfo_of(member, group))?.path
@@ -42,7 +42,7 @@ fn member_naming(file: [u8], group: Str) -> Text? {
 
 fn is_nfo_of(member: Member, group: Str) -> Bool {
   (stem, some(extension)) = member.file_name().cut_last('.') else return false
-  extension.equals_no_case_ascii("nfo") and tenure.has_name(stem, group)
+  extension.equals_no_case_ascii("nfo") and naming.has_name(stem, group)
 }
 
 pub fn Sign.description(self) -> Text {

@@ -5,20 +5,10 @@ import ./capture { Capture }
 import ./catalog { Catalog }
 import ./choice
 import ./document { Link }
-import ./prefix { Prefix }
+import ./goal { Goal }
 import ./prose
 import ./screening { Download }
 import ./tenure { Owner, Sighting, Tenure }
-
-// What the group wants back.
-pub data Goal { front_page: Address, group: Text, target: Moment, skipped: List<Prefix> }
-
-pub fn Goal.skips(self, at: Address) -> Bool {
-  // Nothing is left out without --skip, or on another site.
-  claim if @skipped.is_empty() or not at.is_on_site(@front_page) { not result }
-
-  @skipped.any(start => start.begins(at)) and at.is_on_site(@front_page)
-}
 
 // The times from `first` to `last`, in microseconds.
 data Span { first: Int = Int.min_value(), last: Int = Int.max_value() }
@@ -53,9 +43,9 @@ fn oldest_last(found: [Stint]) -> List<Stint> {
 
 // A front page such as /main.php just stops being captured when the domain is lost. The new owner
 // shows at the top of its folder.
-fn Goal.entrances(self) -> List<Address> {
-  top = Address { host: @front_page.host, path: @front_page.folder() }
-  if top == @front_page { [top] } else { [@front_page, top] }
+fn entrances(front_page: Address) -> List<Address> {
+  top = Address { host: front_page.host, path: front_page.folder() }
+  if top == front_page { [top] } else { [front_page, top] }
 }
 
 // Whether the capture can show anything before `end`. If it's a redirect, which any page may turn
@@ -73,7 +63,7 @@ fn history(site: Catalog, at: Address, lost: Moment?) -> List<Capture> {
 // If it's known when the domain was `lost`, just the captures from before then are read. A skipped
 // page is read like any other, since it may be all that shows another owner.
 pub fn sightings(source: Archive, site: Catalog, goal: Goal, lost: Moment?) -> List<Sighting> {
-  starts = goal.entrances().flat_map(at => stints(at, history(site, at, lost), Span {}))
+  starts = entrances(goal.front_page).flat_map(at => stints(at, history(site, at, lost), Span {}))
   var pending = oldest_last(starts), done = Set<Stint>()
   var found = List<Sighting>(), views = Views {}, end: Moment? = none
   while pending.pop() is some(stint) {
@@ -146,7 +136,9 @@ fn view_of_redirect(link: Link, goal: Goal) -> View? {
 
 fn view_of_content(at: Address, listed: Capture, download: Download, goal: Goal) -> View? {
   // A redirect may lead to a release or a picture, whose bytes aren't words.
-  if not goal.entrances().has(at) and screening.kind_of(at, download) is :binary(_) { return none }
+  if not entrances(goal.front_page).has(at) and screening.kind_of(at, download) is :binary(_) {
+    return none
+  }
 
   if screening.flaw_in(at, download) is some(flaw) {
     return if flaw == :parked { :owner(:parked) } else { none }

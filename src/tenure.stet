@@ -1,7 +1,7 @@
 // Works out when the domain was the group's, from what its front page showed over the years.
 import time
-import unicode
 import ./choice
+import ./naming
 import ./prose { Prose }
 
 // The group had the domain strictly between `gained` and `lost`, where none leaves that side open.
@@ -30,22 +30,8 @@ pub data Sighting { taken: Moment, owner: Owner }
 // the group's name doesn't count as a part of that.
 pub fn owner_of(front_page: Prose, group: Str, host: Str) -> Owner? {
   said = front_page.lines.map(line => line.text) + front_page.captions
-  if said.any(text => has_name(text.replace(host, " "), group)) { return :group }
+  if said.any(text => naming.has_name(text.replace(host, " "), group)) { return :group }
   if front_page.is_doorway() { none } else { :stranger }
-}
-
-pub fn has_name(text: Str, group: Str) -> Bool {
-  name = spaced_words(group)
-  if name.is_blank() { text.contains(group) } else { spaced_words(text).contains(name) }
-}
-
-fn spaced_words(text: Str) -> Text {
-  var plain = ""
-  for c in text.chars {
-    plain.push_char(if unicode.is_letter(c) or unicode.is_digit(c) { c } else { ' ' })
-  }
-
-  unicode.lower(" {plain.words().list().join(" ")} ")
 }
 
 spec fn utc_day(moment: Moment) -> Int { moment.micros().floor_div(86_400_000_000) }

@@ -1,3 +1,4 @@
+import unicode
 import ./model { walked_tenure }
 import ./samples { day }
 
