@@ -4,27 +4,21 @@
 import cli
 import error
 import io
-import settings
 import system
-import time
-import web
 import ./address { Address }
 import ./archive { Archive }
 import ./catalog { Catalog }
 import ./checksums { Checksums }
 import ./crawl { Crawl }
-import ./document { Link }
+import ./failure { Failure }
 import ./goal { Goal }
 import ./identification
 import ./ledger { Ledger }
 import ./manifest { Manifest }
-import ./mirror { Mirror }
 import ./output
-import ./prefix { Prefix }
 import ./recovery
-import ./releases { Releases }
-import ./remote { Outage, Pause }
-import ./sums_file { SumsFile }
+import ./remote { Outage }
+import ./setup { Options, Setup }
 import ./survey
 import ./tenure { Sighting, Tenure }
 
@@ -53,78 +47,6 @@ claim never uses recovery.recover except [
 ]
 
 claim never uses identification.identify except [identification.identify_releases]
-
-// Rebuilds a vanished website from a web archive, as it stood around one day.
-data Options {
-  site: Text,  // the lost front page, such as moth.example or example.org/~moth/
-  group: GroupName,  // the group's name, as its front page gave it
-  date: time.Date,  // the day of the festival, such as 2003-04-19
-  out: cli.File,  // the folder to create
-  archive: cli.Setting?,  // an archive to use in place of https://web.archive.org
-  mirror: cli.Setting?,  // a folder on a mirror, to search for missing releases
-  checksums: cli.File?,  // checksums of releases that you vouch for, as sha256sum prints them
-  identify: Bool,  // take a mirror file that has no checksum, by its size or the group's name in it
-  owned_from: time.Date?,  // the first day that the group had the domain
-  owned_until: time.Date?,  // the last day that it did, in place of working that out
-  unlinked: Bool,  // also save files that no link leads to, such as those that scripts load
-  skip: List<Text>,  // leave out the addresses that begin with this, such as /forum/
-  keep_going: Bool,  // pass over a capture that the archive keeps failing to send
-  pause: Pause = 1s,  // the least time between two calls to a server
-}
-  where not (owned_from is some(first) and owned_until is some(last) and first > last),
-    "--owned-from is after --owned-until",
-    not identify or mirror is not none, "--identify needs --mirror"
-
-type GroupName = Text where not it.is_blank(), "can't be blank"
-
-Options is cli.Cli {
-  site as "SITE",
-  group as "--group NAME",
-  date as "--date DAY",
-  out as "--out FOLDER",
-  archive as "--archive URL",
-  mirror as "--mirror URL",
-  checksums as "--checksums FILE",
-  owned_from as "--owned-from DAY",
-  owned_until as "--owned-until DAY",
-  skip as "--skip PATH"
-}
-
-table Trouble       | exit_code: u8 {
-  nothing_to_rescue | 1
-  bad_option        | 2
-  outage            | 3
-  cannot_write      | 4
-}
-
-data Failure { trouble: Trouble, message: Text }
-
-fn connect(option: Str, url: Url?, pause: Pause) -> web.Client {
-  invalid = Failure { trouble: :bad_option, message: "{option} needs a plain http or https URL" }
-  valid = url else fail invalid
-  remote.client(valid, pause) catch _ { fail invalid }
-}
-
-fn goal_of(options: Options) -> Goal {
-  front_page = address.parse_front_page(options.site)
-    else fail Failure { trouble: :bad_option, message: "SITE isn't a web address" }
-
-  skipped = options.skip.map(typed => parse_skip(typed, front_page))
-
-  // From noon, any capture on the day itself is closer than those on other days.
-  Goal { front_page, group: options.group, target: options.date.start_of_day() + 12h, skipped }
-}
-
-fn parse_skip(typed: Str, front_page: Address) -> Prefix {
-  start = Prefix.parse(typed)
-    else fail Failure { trouble: :bad_option, message: "--skip {typed} doesn't begin with /" }
-
-  if start.begins(front_page) {
-    fail Failure { trouble: :bad_option, message: "--skip {typed} would skip {front_page} itself" }
-  }
-
-  start
-}
 
 fn find_tenure(options: Options, goal: Goal, source: Archive, listed: Catalog) -> Tenure {
   // Without --owned-until, whatever the user doesn't give is just what the front page's history
@@ -163,28 +85,12 @@ fn find_tenure(options: Options, goal: Goal, source: Archive, listed: Catalog) -
   Tenure { ..owned, gained: first_day.start_of_day() - 1s, first_seen: none }
 }
 
-fn read_checksums(options: Options, front_page: Address) -> SumsFile {
-  base = Link.to(front_page).url
-  named = options.checksums else return SumsFile { base, lines: [] }
-  text = io.read(named.path()) catch e { fail Failure { trouble: :bad_option, message: "{e}" } }
-  own_list = SumsFile.parse(text, base)
-  releases = Releases { has_scripts: options.identify }
-  if Checksums.vouched(own_list, reached: [], releases).is_empty() {
-    fail Failure {
-      trouble: :bad_option,
-      message: "{named.text()} gives no checksum for a release's name. Give lines as sha256sum prints them",
-    }
-  }
-
-  own_list
-}
-
 fn run(options: Options) {
   // The crawl and the manifest both go by the date that was asked for and the years that were
   // found.
   claim before Crawl.follow(crawl, _, _) {
     any find_tenure(_, wanted, _, _) returned years {
-      goal_of returned wanted and crawl.goal == wanted and crawl.tenure == years
+      setup.goal_of returned wanted and crawl.goal == wanted and crawl.tenure == years
     }
   }
 
@@ -203,25 +109,8 @@ fn run(options: Options) {
   // No folder is left without its manifest.
   claim if succeeds { output.finish returned _ }
 
-  goal = goal_of(options)
-  archive_url: Url? = match options.archive {
-    some(given) => settings.parse_url(given.setting())
-    none => "https://web.archive.org"
-  }
-
-  source = Archive { server: connect("--archive", archive_url, options.pause) }
-  var community: Mirror? = match options.mirror {
-    some(given) => Mirror {
-      server: connect("--mirror", settings.parse_url(given.setting()), options.pause),
-    }
-    none => none
-  }
-
-  own_list = read_checksums(options, goal.front_page)
-
-  if io.exists(options.out.path()) {
-    fail Failure { trouble: :bad_option, message: "{options.out.text()} already exists" }
-  }
+  Setup { goal, archive: source, mirror: given, own_list } = Setup(options)
+  var community = given
 
   // A mistyped mirror should be noticed now, and not after an hour of crawling.
   if community is some(files) { files.check_reachable() }
