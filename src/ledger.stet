@@ -232,6 +232,12 @@ pub fn Ledger.releases(self) -> List<Address> {
   })
 }
 
+pub fn Ledger.summary(self) -> Text {
+  files = @entries.count(entry => entry.outcome is :saved(_))
+  gaps = @entries.count(entry => entry.outcome is :gap(_))
+  "{files.with_noun("file", "files")} saved, and {gaps.with_noun("gap", "gaps")}."
+}
+
 pub fn Ledger.count_identified(self) -> Int {
   @entries.count(entry => {
     entry.outcome is :saved(file) and file.source is :mirror(copied) and copied.grounds is :sign(_)

@@ -3,6 +3,7 @@
 // Rebuilds a vanished website from a web archive, as it stood around one day.
 import cli
 import error
+import file_trees { TreeWriter }
 import io
 import system
 import ./address { Address }
@@ -15,10 +16,12 @@ import ./goal { Goal }
 import ./identification
 import ./ledger { Ledger }
 import ./manifest { Manifest }
+import ./mirror { Mirror }
 import ./output
 import ./recovery
 import ./remote { Outage }
 import ./setup { Options, Setup }
+import ./sums_file { SumsFile }
 import ./survey
 import ./tenure { Sighting, Tenure }
 
@@ -128,35 +131,59 @@ fn run(options: Options) {
     identifies: options.identify,
   }
 
-  var starts: List<Address> = [goal.front_page], summary = ""
-  if options.unlinked { starts.append(rescue.listed_addresses()) }
-
+  starts = starting_points(options, rescue)
   output.create(options.out.path(), (edit tree) => {
     rescue.follow(edit tree, starts)
     if edit community is some(files) {
-      vouched = Checksums.vouched(own_list, rescue.ledger.releases())
-      rescue.checksums = vouched.followed_by(rescue.checksums)
-      decided = recovery.recover_releases(edit rescue, edit tree, edit files)
-      if options.identify {
-        identification.identify_releases(edit rescue, edit tree, edit files, decided, own_list)
-      }
+      search_mirror(options, edit rescue, edit tree, edit files, own_list)
     }
 
-    rescued = Manifest(rescue.ledger, goal, owned, rescue.archive)
-    if rescued.files.is_empty() {
-      fail Failure {
-        trouble: :nothing_to_rescue,
-        message: "{goal.front_page} has no acceptable capture",
-      }
-    }
-
-    output.finish(edit tree, rescue.ledger, rescued)
-    summary = rescued.summary()
+    finish(edit tree, rescue.ledger, Manifest(rescue.ledger, goal, owned, rescue.archive))
   })
 
-  Console.print(summary)
+  print_summary(options, rescue.ledger)
+}
+
+fn starting_points(options: Options, rescue: Crawl) -> List<Address> {
+  [rescue.goal.front_page] + if options.unlinked { rescue.listed_addresses() } else { [] }
+}
+
+fn search_mirror(
+  options: Options,
+  edit rescue: Crawl,
+  edit tree: TreeWriter,
+  edit community: Mirror,
+  own_list: SumsFile,
+) {
+  // The member's checksums come first, so a file that the site also vouches for is credited to
+  // them.
+  vouched = Checksums.vouched(own_list, rescue.ledger.releases())
+  rescue.checksums = vouched.followed_by(rescue.checksums)
+
+  decided = recovery.recover_releases(edit rescue, edit tree, edit community)
   if options.identify {
-    Console.print("Identified without a checksum: {rescue.ledger.count_identified()}")
+    identification.identify_releases(edit rescue, edit tree, edit community, decided, own_list)
+  }
+}
+
+// A folder that would have nothing but gaps isn't written.
+fn finish(edit tree: TreeWriter, record: Ledger, rescued: Manifest) {
+  proved require record.is_closed()
+
+  if rescued.files.is_empty() {
+    fail Failure {
+      trouble: :nothing_to_rescue,
+      message: "{rescued.site} has no acceptable capture",
+    }
+  }
+
+  output.finish(edit tree, record, rescued)
+}
+
+fn print_summary(options: Options, record: Ledger) {
+  Console.print(record.summary())
+  if options.identify {
+    Console.print("Identified without a checksum: {record.count_identified()}")
   }
 }
 

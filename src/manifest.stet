@@ -229,7 +229,3 @@ fn mirror_cautions(entry: Entry, copied: MirrorSource, goal: Goal, owned: Tenure
 
   found
 }
-
-pub fn Manifest.summary(self) -> Text {
-  "{@files.size.with_noun("file", "files")} saved, and {@gaps.size.with_noun("gap", "gaps")}."
-}

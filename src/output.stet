@@ -36,7 +36,7 @@ pub fn finish(edit tree: TreeWriter, record: Ledger, rescued: Manifest) {
   add_documents(edit tree, record)
   add_gap_pictures(edit tree, record)
   for gap in rescued.gaps { add(edit tree, gap.path, report.gap_page(gap).text()) }
-  add(edit tree, "index.html", report.index(rescued).text())
+  add(edit tree, "index.html", report.index(rescued, record.summary()).text())
   add(edit tree, "manifest.json", json.pretty(json.encode(rescued)))
 }
 

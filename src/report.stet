@@ -6,13 +6,13 @@ import ./manifest { FileRecord, GapRecord, Manifest, RedirectRecord, Rejection }
 
 const style: Html = embed "style.html"
 
-pub fn index(rescued: Manifest) -> Html {
+pub fn index(rescued: Manifest, summary: Str) -> Html {
   title = "{rescued.group}, around {time.date(rescued.target)}"
   """
     <!doctype html><meta charset="utf-8"><title>{title}</title>{style}
     <h1>{title}</h1>
     <p><a href="{rescued.front_page}">Enter {rescued.site}</a></p>
-    <p>{rescued.summary()} {rescued.ownership} <a href="manifest.json">manifest.json</a> has the exact times and checksums.</p>
+    <p>{summary} {rescued.ownership} <a href="manifest.json">manifest.json</a> has the exact times and checksums.</p>
     {section("Files", ["Address", "Source and date", "Notes"], rescued.files.map(file_row))}
     {section("Redirects", ["Address", "Source and date", "Notes"], rescued.redirects.map(redirect_row))}
     {section("Gaps", ["Address", "Why", "Notes"], rescued.gaps.map(gap_row))}
