@@ -23,13 +23,16 @@ pub data Crawl {
   goal: Goal,
   tenure: Tenure,
   keeps_going: Bool,  // whether to pass over a capture that the archive keeps failing to send
-  identifies: Bool,  // whether --identify was given
-  wants_scripts: Bool = false,  // whether download scripts on other sites are looked up by now
+  identifies: Bool,   // whether --identify was given
+  phase: Phase = :before_mirror,
   checksums: Checksums = Checksums(),
   passages: List<Passage> = [],  // kept only for --identify
   layout: Layout = Layout(),
   ledger: Ledger = Ledger(),
 }
+
+// Download scripts on other sites are only looked up `after_mirror`, which only --identify reaches.
+pub type Phase = before_mirror | after_mirror
 
 // All of the site's addresses that were captured as successes while it was the group's, and aren't
 // skipped.
@@ -72,7 +75,7 @@ pub fn Crawl.follow(edit self, edit tree: TreeWriter, starts: [Address]) {
 pub fn Crawl.follow_scripts(edit self, edit tree: TreeWriter) {
   claim if succeeds { @ledger.is_closed() }
 
-  @wants_scripts = true
+  @phase = :after_mirror
   @ledger.reopen_scripts()
   @follow(edit tree, [])
 }
@@ -346,7 +349,7 @@ fn gap_entry(link: Link, gap: Gap) -> Entry {
 
 // Groups often kept their releases on someone else's server.
 fn Crawl.is_wanted(self, at: Address) -> Bool {
-  at.is_on_site(@goal.front_page) or at.is_release() or (@wants_scripts and at.is_script())
+  at.is_on_site(@goal.front_page) or at.is_release() or (@phase == :after_mirror and at.is_script())
 }
 
 // A script on another site is only wanted for its release, so a page won't do.
