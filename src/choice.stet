@@ -19,7 +19,7 @@ pub type Choice {
 
 pub spec fn is_eligible(listed: Capture, owned: Tenure) -> Bool {
   (if owned.lost is some(lost) { listed.taken < lost } else { true })
-    and (if owned.gained is some(gained) { gained < listed.taken } else { true })
+    and (if owned.gained is some(gained) { gained <= listed.taken } else { true })
     and (if listed.status is some(status) {
       status is 200 | 301 | 302 | 303 | 307 | 308
     } else {
@@ -32,7 +32,7 @@ pub fn listed_flaw(listed: Capture, owned: Tenure) -> Flaw? {
   claim (result is none) == is_eligible(listed, owned)
 
   if owned.lost is some(lost) and listed.taken >= lost { return :later_owner }
-  if owned.gained is some(gained) and listed.taken <= gained { return :earlier_owner }
+  if owned.gained is some(gained) and listed.taken < gained { return :earlier_owner }
   status_flaw(try listed.status)
 }
 

@@ -85,7 +85,7 @@ fn find_tenure(options: Options, goal: Goal, source: Archive, listed: Catalog) -
   }
 
   first_day = options.owned_from else return owned
-  Tenure { ..owned, gained: first_day.start_of_day() - 1s, first_seen: none }
+  Tenure { ..owned, gained: first_day.start_of_day(), first_seen: none }
 }
 
 fn run(options: Options) {

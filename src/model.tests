@@ -52,7 +52,7 @@ const outward = [0, -1, 1, -2, 2, -3, 3, -4, 4]
 
 // ## Whose domain it was
 
-fn end_of_day(offset: Int) -> Moment { day(offset) + 12h - 1us }
+fn start_of_day(offset: Int) -> Moment { day(offset) - 12h }
 
 // Walks a day at a time, out from the festival and then each way from the group's nearest day.
 pub fn walked_tenure(seen: [(Int, Owner)]) -> Tenure? {
@@ -75,7 +75,7 @@ pub fn walked_tenure(seen: [(Int, Owner)]) -> Tenure? {
   }
 
   Tenure {
-    gained: theirs.last_where(offset => offset < first).map(offset => end_of_day(offset)),
+    gained: theirs.last_where(offset => offset < first).map(offset => start_of_day(offset + 1)),
     lost: theirs.first_where(offset => offset >= last).map(offset => day(offset)),
     first_seen: day(first),
     last_seen: day(last),
@@ -130,7 +130,7 @@ fn Site.tenure(self) -> Tenure? {
   }
 
   first = @owned_from else return owned
-  Tenure { ..owned, gained: end_of_day(first - 1), first_seen: none }
+  Tenure { ..owned, gained: start_of_day(first), first_seen: none }
 }
 
 // ## The crawl
@@ -246,7 +246,7 @@ fn Rescue.visit(edit self, spot: Spot, trail: [Spot]) -> Spot {
 
 fn Shot.flaw(self, owned: Tenure) -> Flaw? {
   if day(@offset) >= (owned.lost else day(99)) { return :later_owner }
-  if day(@offset) <= (owned.gained else day(-99)) { return :earlier_owner }
+  if day(@offset) < (owned.gained else day(-99)) { return :earlier_owner }
   match @look {
     :ours | :theirs | :moved => none
     :parked => :parked

@@ -4,8 +4,9 @@ import ./choice
 import ./naming
 import ./prose { Prose }
 
-// The group had the domain strictly between `gained` and `lost`, where none leaves that side open.
-// Before `first_seen` and after `last_seen`, nothing shows whose it was.
+// `gained` is the first moment that the group had the domain, and `lost` is the first that it no
+// longer did. None leaves that side open. Before `first_seen` and after `last_seen`, nothing shows
+// whose it was.
 pub data Tenure {
   gained: Moment? = none,
   lost: Moment? = none,
@@ -17,7 +18,7 @@ pub spec fn Tenure.has(self, moment: Moment) -> Bool { @reaches(moment) and @los
 
 // The group and someone else may be seen in the same second, which is then that of the loss.
 spec fn Tenure.reaches(self, moment: Moment) -> Bool {
-  (if @gained is some(gained) { gained < moment } else { true })
+  (if @gained is some(gained) { gained <= moment } else { true })
     and (if @lost is some(lost) { moment <= lost } else { true })
 }
 
@@ -36,11 +37,13 @@ pub fn owner_of(front_page: Prose, group: Str, host: Str) -> Owner? {
 
 spec fn utc_day(moment: Moment) -> Int { moment.micros().floor_div(86_400_000_000) }
 
+spec fn last_day_before(moment: Moment) -> Int { (moment.micros() - 1).floor_div(86_400_000_000) }
+
 // On the last day that's called an earlier owner's, nothing is the group's before its front page.
 spec fn Tenure.yields_earlier_day(self, sightings: [Sighting]) -> Bool {
   every moment: Moment {
-    if @gained is some(gained) and utc_day(moment) == utc_day(gained) and gained < moment {
-      any ours in sightings { ours.owner == :group and gained < ours.taken <= moment }
+    if @gained is some(gained) and utc_day(moment) == last_day_before(gained) and gained <= moment {
+      any ours in sightings { ours.owner == :group and gained <= ours.taken <= moment }
     }
   }
 }
@@ -49,9 +52,9 @@ spec fn Tenure.yields_earlier_day(self, sightings: [Sighting]) -> Bool {
 spec fn Tenure.has_first_sighting(self, sightings: [Sighting]) -> Bool {
   if @gained is some(gained) {
     @first_seen is some(first)
-      and gained < first
+      and gained <= first
       and sightings.any(seen => seen.owner == :group and seen.taken == first)
-      and not sightings.any(seen => seen.owner == :group and gained < seen.taken < first)
+      and not sightings.any(seen => seen.owner == :group and gained <= seen.taken < first)
   } else {
     true
   }
@@ -70,7 +73,7 @@ pub fn infer(sightings: [Sighting], target: Moment) -> Tenure? {
     every seen in sightings {
       if seen.owner == :parked {
         (owned.lost is some(lost) and lost <= seen.taken)
-          or (seen.taken <= target and owned.gained is some(gained) and seen.taken <= gained)
+          or (seen.taken <= target and owned.gained is some(gained) and seen.taken < gained)
       }
     }
   }
@@ -83,7 +86,9 @@ pub fn infer(sightings: [Sighting], target: Moment) -> Tenure? {
 
   claim if result is some(owned) and owned.gained is some(gained) {
     any seen in sightings {
-      seen.owner != :group and seen.taken <= gained and utc_day(seen.taken) == utc_day(gained)
+      seen.owner != :group
+        and seen.taken < gained
+        and utc_day(seen.taken) == last_day_before(gained)
     }
   }
 
@@ -148,7 +153,7 @@ pub fn infer(sightings: [Sighting], target: Moment) -> Tenure? {
 
   theirs = latest(sightings, seen => seen.owner != :group and seen.taken < first_seen)
   Tenure {
-    gained: theirs.map(taken => end_of_earlier_years(taken, first_seen)),
+    gained: theirs.map(taken => start_of_our_years(taken, first_seen)),
     lost: earliest(sightings, seen => seen.owner != :group and seen.taken >= last_seen),
     first_seen,
     last_seen,
@@ -157,11 +162,11 @@ pub fn infer(sightings: [Sighting], target: Moment) -> Tenure? {
 
 // A crawler went on from an earlier owner's last front page to its other pages, so the rest of that
 // day is theirs too, up to the group's first front page.
-fn end_of_earlier_years(theirs: Moment, ours: Moment) -> Moment {
+fn start_of_our_years(theirs: Moment, ours: Moment) -> Moment {
   require theirs < ours
-  claim theirs <= result < ours and utc_day(result) == utc_day(theirs)
+  claim theirs < result <= ours and last_day_before(result) == utc_day(theirs)
 
-  min((theirs + 1us).round_up(24h), ours) - 1us
+  min((theirs + 1us).round_up(24h), ours)
 }
 
 // The group's years if it's known when they ended, from the sightings before then.
@@ -176,7 +181,7 @@ pub fn ending_at(lost: Moment, sightings: [Sighting], target: Moment) -> Tenure 
     every seen in sightings {
       if (seen.owner == :stranger or seen.taken <= target)
           and sightings.all(ours => ours.owner != :group or seen.taken < ours.taken) {
-        result.gained is some(gained) and seen.taken <= gained
+        result.gained is some(gained) and seen.taken < gained
       }
     }
   }
@@ -207,8 +212,7 @@ fn latest(sightings: [Sighting], counts: fn(Sighting) -> Bool) -> Moment? {
 pub fn Tenure.includes(self, moment: Moment) -> Bool {
   claim result == @has(moment)
 
-  not (@gained is some(gained) and moment <= gained)
-    and not (@lost is some(lost) and moment >= lost)
+  not (@gained is some(gained) and moment < gained) and not (@lost is some(lost) and moment >= lost)
 }
 
 // Whether an earlier owner may still have had the domain then.
@@ -229,7 +233,7 @@ pub fn Tenure.description(self) -> Text {
   }
 
   if @gained is some(gained) {
-    text.add(" Captures up to {time.date(gained)} are an earlier owner's.")
+    text.add(" Captures up to {time.date(gained - 1us)} are an earlier owner's.")
   }
 
   text

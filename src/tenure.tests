@@ -15,7 +15,7 @@ fn owned_days(history: Str) -> Text? {
   owned = try infer(sightings, day(history.find_or_end('*')))
   List
     .filled_by(history.size, offset => {
-      if (owned.gained else day(-1)) < day(offset) < (owned.lost else day(99)) { "#" } else { "." }
+      if (owned.gained else day(-1)) <= day(offset) < (owned.lost else day(99)) { "#" } else { "." }
     })
     .join("")
 }

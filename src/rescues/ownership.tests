@@ -4,7 +4,7 @@ import ../fakes { Internet, Record, page }
 import ../samples { day, zip }
 import ../tenure
 import ./command { manifest_of, rescue, with_archive }
-import ./folder { reasons, saved, written_file, written_manifest }
+import ./folder { reasons, saved, written_file, written_gaps, written_manifest }
 import ./sites {
   Offset, dust_page, entrance, filler, for_sale, front, moved, refresh, withheld_zip,
 }
@@ -72,6 +72,18 @@ test "there's no earlier owner if --owned-from says so, or if nothing names the 
   with_archive(dentist_then_group(), () => {
     expect rescue("--owned-until 2005-01-01 {options}", group: group).exit_code == 0
     expect saved("about.html").contains("Our surgery")
+  })
+}
+
+test "--owned-from begins at midnight" {
+  records = [
+    front("<a href=late.html><a href=early.html>"),
+    Record { ..page("/late.html", -49, "Theirs"), after_noon: 12h - 1s },
+    Record { ..page("/early.html", -48, "Ours"), after_noon: -12h },
+  ]
+  with_archive(records, () => {
+    expect rescue("--owned-from 2003-03-02").exit_code == 0 and saved("early.html").contains("Ours")
+    expect written_gaps() == [("/late.html", :nothing_acceptable)]
   })
 }
 
