@@ -1,7 +1,16 @@
 // The binary formats whose own structure shows whether a file was cut off.
 
-// A case's name is the format's usual extension.
-pub type Format = zip | lha | rar | png | gif | jpg | avi
+// `rar4` is RAR 4 and those before it, with which RAR 5 shares only the start of its signature.
+pub table Format | extension: Str {
+  zip            | "zip"
+  lha            | "lha"
+  rar4           | "rar"
+  rar5           | "rar"
+  png            | "png"
+  gif            | "gif"
+  jpg            | "jpg"
+  avi            | "avi"
+}
 
 pub fn Format.is_picture(self) -> Bool { self is :png | :gif | :jpg }
 
@@ -10,7 +19,8 @@ pub fn sniff(file: [u8]) -> Format? {
   match file {
     ['P', 'K', 3] | ['P', 'K', 3, 4, ..] | ['P', 'K', '0', '0', 'P', 'K', ..] => :zip
     [_, _, '-', 'l', 'h', _, '-', ..] => :lha
-    ['R', 'a', 'r', '!', 0x1a, 7] | ['R', 'a', 'r', '!', 0x1a, 7, 0..=1, ..] => :rar
+    ['R', 'a', 'r', '!', 0x1a, 7] | ['R', 'a', 'r', '!', 0x1a, 7, 0, ..] => :rar4
+    ['R', 'a', 'r', '!', 0x1a, 7, 1, ..] => :rar5
     [0x89, 'P', 'N', 'G', ..] => :png
     ['G', 'I', 'F', '8', ..] => :gif
     [0xff, 0xd8, 0xff, ..] => :jpg
@@ -24,7 +34,8 @@ pub fn Format.is_whole(self, file: [u8]) -> Bool {
   end = match self {
     :zip => zip_end(file)
     :lha => lha_end(file)
-    :rar => if file.get(6) == 1 { rar5_end(file) } else { rar_end(file) }
+    :rar4 => rar4_end(file)
+    :rar5 => rar5_end(file)
     :png => png_end(file)
     :gif => gif_end(file)
     :jpg => jpeg_end(file)
@@ -75,7 +86,7 @@ fn lha_end(file: [u8]) -> Int? {
   at
 }
 
-fn rar_end(file: [u8]) -> Int? {
+fn rar4_end(file: [u8]) -> Int? {
   var at = 0
   while at < file.size {
     kind = try file.get(at + 2)

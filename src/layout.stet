@@ -53,7 +53,7 @@ fn file_name(at: Address, kind: Kind) -> (Text, Text) {
     :page => if lower is not ".html" | ".htm" { extension.add(".html") }
     :style_sheet => if lower != ".css" { extension.add(".css") }
     :binary(some(format)) => if lower is "" | ".php" | ".php3" | ".asp" | ".cgi" | ".pl" {
-      extension.add(".{format.name}")
+      extension.add(".{format.extension}")
     }
     :binary(none) | :text => {}
   }
