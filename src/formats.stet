@@ -1,4 +1,5 @@
 // The binary formats whose own structure shows whether a file was cut off.
+import ./zip_closing
 
 // `rar4` is RAR 4 and those before it, with which RAR 5 shares only the start of its signature.
 pub table Format | extension: Str {
@@ -32,7 +33,7 @@ pub fn sniff(file: [u8]) -> Format? {
 // Junk after the end is allowed, since many old tools added some.
 pub fn Format.is_whole(self, file: [u8]) -> Bool {
   end = match self {
-    :zip => zip_end(file)
+    :zip => zip_closing.own_end(file)
     :lha => lha_end(file)
     :rar4 => rar4_end(file)
     :rar5 => rar5_end(file)
@@ -46,34 +47,6 @@ pub fn Format.is_whole(self, file: [u8]) -> Bool {
 }
 
 // Each of these returns where the file should end, or none if it stops before that shows.
-
-fn zip_end(file: [u8]) -> Int? {
-  var record = file.size
-  loop {
-    record = try file[..record].find_last_bytes("PK\u{5}\u{6}")
-
-    // A zip's offsets may or may not count the marker before its first member.
-    if closes_zip(file, record)
-        or (file.starts_with("PK00") and closes_zip(file[4..], record - 4)) {
-      return record + 22 + Int(try file.le16(record + 20))
-    }
-  }
-}
-
-// Whether this closing record is the file's own, and not that of a zip inside it or after it.
-fn closes_zip(file: [u8], record: Int) -> Bool {
-  // In a ZIP64, a locator comes before it, and points to a record that ends at the locator.
-  if file.slice(record - 20, record - 16) == "PK\u{6}\u{7}".bytes
-      and file.le64(record - 12) is some(zip64_record)
-      and zip64_record < u64(record)
-      and file.le64(Int(zip64_record) + 4) == u64.of(record - 32 - Int(zip64_record)) {
-    return true
-  }
-
-  file.le32(record + 12) is some(directory_size)
-    and file.le32(record + 16) is some(directory_start)
-    and Int(directory_start) + Int(directory_size) == record
-}
 
 fn lha_end(file: [u8]) -> Int? {
   var at = 0

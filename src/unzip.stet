@@ -2,6 +2,7 @@
 // read is just left out.
 import crc
 import gzip
+import ./zip_closing
 
 // One file, as the ZIP's directory describes it. `start` is where its own header is.
 pub data Member {
@@ -42,7 +43,7 @@ pub fn dos_text(bytes: [u8]) -> Text {
 pub fn members(file: [u8]) -> List<Member> {
   if not has_at(file, 0, "PK\u{3}\u{4}") { return [] }
 
-  var found = List<Member>(), at = directory_start(file) else return []
+  var found = List<Member>(), at = zip_closing.last_directory_start(file) else return []
   while member_at(file, at) is some((member, next)) {
     found.push(member)
     at = next
@@ -51,19 +52,9 @@ pub fn members(file: [u8]) -> List<Member> {
   found
 }
 
-fn directory_start(file: [u8]) -> Int? {
-  record = try file.find_last_bytes("PK\u{5}\u{6}")
-  if not has_at(file, record - 20, "PK\u{6}\u{7}") { return Int(try file.le32(record + 16)) }
-
-  zip64_record = try wide_size(file, record - 12)
-  wide_size(file, zip64_record + 48)
-}
-
 fn has_at(file: [u8], at: Int, signature: [u8]) -> Bool {
   file.slice(at, at + signature.size) == signature
 }
-
-fn wide_size(bytes: [u8], at: Int) -> Size? { Size.of(try Int.of(try bytes.le64(at))) }
 
 // Returns the directory's entry at this position, and where the next begins.
 fn member_at(file: [u8], at: Int) -> (Member, Int)? {
@@ -97,7 +88,7 @@ fn widened(numbers: [u32; 3], extra: [u8]) -> [Int; 3] {
   at += 4
   for edit number in wide {
     if number != 0xffff_ffff { continue }
-    number = wide_size(extra, at) else break
+    number = zip_closing.wide_size(extra, at) else break
     at += 8
   }
 
