@@ -4,6 +4,7 @@ import ./capture { Flaw }
 import ./document
 import ./formats { Format }
 import ./prose { Prose }
+import ./stand_ins
 
 pub data Download {
   body: List<u8>,
@@ -126,7 +127,7 @@ pub fn is_dead_refresh(at: Address, url: Str, download: Download) -> Bool {
     and address.spelling_of(onward.url) != address.spelling_of(url)
 }
 
-spec fn is_stand_in(said: Prose) -> Bool { said.is_parked() or said.is_error() }
+spec fn is_stand_in(said: Prose) -> Bool { stand_ins.is_parked(said) or stand_ins.is_error(said) }
 
 fn content_flaw(at: Address, download: Download) -> Flaw? {
   body = download.body
@@ -165,7 +166,13 @@ fn is_message(at: Address, body: [u8]) -> Bool {
 }
 
 fn prose_flaw(said: Prose) -> Flaw? {
-  if said.is_parked() { :parked } else if said.is_error() { :error_page } else { none }
+  if stand_ins.is_parked(said) {
+    :parked
+  } else if stand_ins.is_error(said) {
+    :error_page
+  } else {
+    none
+  }
 }
 
 const parking_services: List<Text> = [
