@@ -3,6 +3,7 @@ import ./address { Address }
 import ./evidence { Checksum, Clue, Notice, Publication }
 import ./prose { Line, Passage }
 import ./releases { Releases }
+import ./sections
 import ./sums_file { SumsFile }
 import ./tables { Row }
 
@@ -34,7 +35,7 @@ pub fn Checksums.collect(edit self, passage: Passage) {
 
   linked = text.lines.flat_map(line => line.hrefs.map(href => @releases.linked(base, href)))
   place = Publication.page(url)
-  for section in text.sections(text.rows.filter(row => is_side_by_side(row, linked))) {
+  for section in sections.cut(text, text.rows.filter(row => is_side_by_side(row, linked))) {
     var subjects = Subjects()
     for line in section.lines { subjects = @collect_line(line, subjects, base, place) }
   }

@@ -1,7 +1,8 @@
 // What a page or a text says, as lines of lower-case words.
 import html
 import ./address { legacy_text }
-import ./tables { Place, Row, Tables }
+import ./place { Place }
+import ./tables { Row, Tables }
 
 // `cased` is the text in its own letter case. `hrefs` are the links on the line, as they're
 // written.
@@ -36,7 +37,7 @@ pub fn decoded(source: [u8]) -> Text {
 pub fn of_page(source: [u8]) -> Prose {
   markup = decoded(source)
   var prose = Prose {}, line = Line {}, is_code = false, is_preformatted = false
-  var grid = Tables(), here = Place {}
+  var grid = Tables(), here = Place()
   for token in html.tokenizer(markup) {
     match token {
       :start(tag) => {
@@ -53,7 +54,7 @@ pub fn of_page(source: [u8]) -> Prose {
         if tag.name is "td" | "th" | "a" { line.text.add(" ") }
         if tag.name == "a" and tag.get("href") is some(href) {
           line.hrefs.push(href)
-          here.links += 1
+          here.pass_link()
         }
 
         if (tag.get("alt") else tag.get("content")) is some(caption) {
@@ -69,7 +70,7 @@ pub fn of_page(source: [u8]) -> Prose {
       :text(text) if not is_code => for index, part in text.split('\n').list() {
         if index > 0 and is_preformatted { prose.add(replace(edit line, Line {})) }
         line.text.add(if index > 0 { " {part}" } else { part })
-        for word in spaced(part).words() { here.bytes += word.size }
+        for word in spaced(part).words() { here.pass_word(word) }
       }
       :text(_) | :comment(_) => {}
     }
@@ -86,40 +87,14 @@ pub fn of_plain_text(source: [u8]) -> Prose {
   prose
 }
 
-fn Prose.add(edit self, take line: Line) {
+// Parts its words by single spaces, and leaves out a line that has no words or links.
+pub fn Prose.add(edit self, take line: Line) {
   cased = spaced(line.text).words().list().join(" ")
   text = cased.lower_ascii()
   if not text.is_empty() or not line.hrefs.is_empty() { @lines.push(Line { ..line, text, cased }) }
 }
 
 fn spaced(text: Str) -> Text { text.replace("\u{a0}", " ") }
-
-// Cuts the lines at each edge of these rows' cells, and returns the sections in between.
-pub fn Prose.sections(self, rows: [Row]) -> List<Prose> {
-  var edges = List<Place>()
-  for cell in rows.flat_map(row => row.cells) { edges.extend([cell.start, cell.end]) }
-  edges.sort_by(edge => (edge.bytes, edge.links))
-
-  var sections = List.filled(edges.size + 1, Prose {}), here = Place {}
-  for line in @lines {
-    var pieces = Map<Size, Line>()
-    for word in line.cased.words() {
-      section = edges.partition_point(edge => edge.bytes <= here.bytes)
-      pieces.get_or_insert(section, Line {}).text.add(" {word}")
-      here.bytes += word.size
-    }
-
-    for href in line.hrefs {
-      section = edges.partition_point(edge => edge.links <= here.links)
-      pieces.get_or_insert(section, Line {}).hrefs.push(href)
-      here.links += 1
-    }
-
-    for section, piece in pieces { sections[section].add(piece) }
-  }
-
-  sections
-}
 
 pub fn Prose.word_count(self) -> Int { @lines.sum(line => line.text.words().count()) }
 

@@ -1,7 +1,5 @@
 // Finds the rows and cells of a page's tables, which may be nested and may lack closing tags.
-
-// A place in a page, by what comes before it: how many bytes of words, and how many links.
-pub data Place { bytes: Size = 0, links: Size = 0 }
+import ./place { Place }
 
 // A cell takes in any tables that are inside it.
 pub data Cell { start: Place, end: Place }
