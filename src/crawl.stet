@@ -121,12 +121,10 @@ fn Crawl.settle(edit self, edit tree: TreeWriter, link: Link, trail: [Address]) 
     }
   }
 
-  // What's saved is what the archive sent for that capture. It passed screening, and isn't a dead
-  // refresh.
+  // What's saved is what the archive sent for that capture. It passed screening.
   claim before Crawl.save(_, _, _, at, listed, download) {
     any Archive.replay(_, asked) returned :content(sent) { asked == listed and sent == download }
-      and screening.flaw_in(judged_as(at, old @goal), download) returned none
-      and screening.is_dead_refresh(at, listed.url, download) returned false
+      and screening.flaw_in_capture(judged_as(at, old @goal), listed.url, download) returned none
   }
 
   // A file goes on record as it was saved, and under the address that it was chosen for.
@@ -365,14 +363,13 @@ fn Crawl.captures_of(self, at: Address) -> List<Capture> {
 type Verdict = sound(Download) | redirect(Link) | flawed(Flaw, Clue?)
 
 fn Crawl.examine(self, at: Address, listed: Capture) -> Verdict {
-  // A capture whose bytes pass screening is only refused if it's a dead refresh. None is refused
-  // for an outage unless we keep going.
+  // A capture that passes screening is never refused, and none is refused for an outage unless we
+  // keep going.
   claim Archive.replay(listed: listed) called
   claim if succeeds and result is not :sound(_) {
     every Archive.replay returned sent {
       if sent is :content(download) {
-        screening.flaw_in(judged_as(at, @goal), download) is not none
-          or screening.is_dead_refresh(at, listed.url, download)
+        screening.flaw_in_capture(judged_as(at, @goal), listed.url, download) is not none
       }
     }
   }
@@ -392,10 +389,13 @@ fn Crawl.examine(self, at: Address, listed: Capture) -> Verdict {
   }
 
   match replay {
-    :content(download) => match screening.flaw_in(judged_as(at, @goal), download) {
+    :content(download) => match screening.flaw_in_capture(
+      judged_as(at, @goal),
+      listed.url,
+      download,
+    ) {
       some(flaw) =>
         :flawed(flaw, evidence.from_cut_capture(at.as_file().extension(), listed, download))
-      none if screening.is_dead_refresh(at, listed.url, download) => :flawed(:dead_redirect, none)
       none => :sound(download)
     }
     :redirect(location) =>

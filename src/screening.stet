@@ -82,6 +82,8 @@ pub fn may_replace(wanted: Address, landing: Address, kind: Kind) -> Bool {
   }
 }
 
+// Judges the bytes alone. That's all there is to a mirror file, and all that the front page's
+// history goes by, since a dead refresh that names the group still shows whose the domain was.
 pub fn flaw_in(at: Address, download: Download) -> Flaw? {
   // Nothing that's known to be short gets through, whatever it looks like.
   claim if download.is_truncated { result == :cut_off }
@@ -113,9 +115,18 @@ pub fn flaw_in(at: Address, download: Download) -> Flaw? {
   if download.is_short() { :cut_off } else { content_flaw(at, download) }
 }
 
+// Judges a capture that's to be saved, for which it also matters how its `url` was spelled.
+pub fn flaw_in_capture(at: Address, url: Str, download: Download) -> Flaw? {
+  claim (result is none)
+    == (flaw_in(at, download) is none and not is_dead_refresh(at, url, download))
+
+  if flaw_in(at, download) is some(flaw) { return flaw }
+  if is_dead_refresh(at, url, download) { :dead_redirect } else { none }
+}
+
 // Whether the capture of `url` is a page that only sends its visitors to another spelling of its
 // own address. The two are saved as one file, so it would lead nowhere but to itself.
-pub fn is_dead_refresh(at: Address, url: Str, download: Download) -> Bool {
+fn is_dead_refresh(at: Address, url: Str, download: Download) -> Bool {
   if kind_of(at, download) != :page or not prose.of_page(download.body).is_doorway() {
     return false
   }
