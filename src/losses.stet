@@ -56,6 +56,8 @@ spec fn is_named(entry: Entry, name: Text, counted: Releases) -> Bool {
 }
 
 fn lost_among(record: Ledger, published: Checksums, counted: Releases) -> List<LostRelease> {
+  claim every release in result { release.is_true_to(record, published, counted) }
+
   name_counts = count_names(record.entries, counted)
   var lost = List<LostRelease>()
   for position, entry in record.entries {
