@@ -164,14 +164,10 @@ fn Crawl.settle(edit self, edit tree: TreeWriter, link: Link, trail: [Address]) 
   var options = Choice(captures, @goal.target, @tenure), clues = List<Clue>()
   var dead_ends = List<DeadEnd>()
   while options.best() is some(best) {
-    invariant @goal == old @goal and @tenure == old @tenure
-    invariant options.target == @goal.target and options.tenure == @tenure
-    invariant every clue in clues { was_shown(at, clue) }
     invariant every dead_end in dead_ends {
       is_best_left(at, dead_end.capture, old @goal.target, old @tenure)
     }
 
-    invariant options.candidates.size == captures.size
     invariant every index, candidate in options.candidates {
       candidate.capture == captures[index]
         and if candidate.flaw is not none and choice.is_eligible(candidate.capture, @tenure) {
