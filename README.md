@@ -101,7 +101,7 @@ In short, the decisions are proved, and recognizing what's in a page or a file i
 - Each address gets the capture closest to the festival of those that weren't refused, and the earlier one wins a tie.
 - No capture is saved from outside the years in which the group is taken to have had the domain. Telling the group's front page from someone else's is only tested.
 - Nothing is saved that was recognized as a parked page, an error page or a cut-off download. Recognizing them is only tested, and goes by rules of thumb.
-- A mirror file is never saved for its name alone. It has to fit a checksum or a cut-off capture, or with `--identify` have a sign, and then it has a caution. Reading the checksums, and telling which release each is for, is only tested.
+- A mirror file is never saved for its name alone. It has to fit a checksum or a cut-off capture, or with `--identify` have a sign. Without a checksum, it has a caution. Reading the checksums, and telling which release each is for, is only tested.
 - Every link that's rewritten has a saved file or a gap on record. Finding the links, and writing the paths that replace them, is only tested.
 - The manifest gives each saved file's source and date.
 
