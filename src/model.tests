@@ -1,5 +1,6 @@
-// A plain model of a whole rescue, by the rules in NOTES.md. It's told what each capture is, and
-// calls none of the program's code. Days count from the festival, and run from -4 to 4.
+// A plain model of a whole rescue, by the rules in README.md and NOTES.md. It's told what each
+// capture is, and calls none of the program's code. Days count from the festival, and run from -4
+// to 4.
 import ./capture { Flaw }
 import ./samples { day }
 import ./tenure { Owner, Tenure }

@@ -1,5 +1,3 @@
-import arrays
-
 // Markup that one of the two counts of a Place could take differently from the other.
 table Bit      | markup: Str {
   word         | "Hyvää"
@@ -22,7 +20,8 @@ fn words_and_links(page: Prose) -> (List<Text>, List<Text>) {
 test "a cell's section has just its own words and links, whatever comes before it" (
   drawn: [[Bit; 3]; 4],
 ) {
-  [above, left, right, below] = arrays.map(drawn, bits => bits.map(bit => bit.markup).join(""))
+  [above, left, right, below] =
+    drawn.map(bits => bits.map(bit => bit.markup).join("")) else panic("four were drawn")
   page = prose.of_page("{above}<table><tr><td>{left}<td>{right}</table>{below}")
   expect cut(page, page.rows).map(words_and_links)
     == [above, left, "", right, below].map(markup => words_and_links(prose.of_page(markup)))
